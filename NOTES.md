@@ -1,0 +1,12 @@
+# Notes
+
+## Open questions
+- Should a number that's too large for a double be refused? SPEC.md lists overflow among the results, so it gives an infinity, as IEEE 754 rounding does.
+- Should a stream take separators other than white space? It doesn't, because `1,5` could be one number or two, and `1,,2` would lose a column without a word.
+
+## Rules that must always hold
+1. I get the double that's nearest to the number I wrote, and the even one on a tie, however small, large or long the number is.
+2. Text that isn't a number is never read as one. I'm told the first byte at which it went wrong.
+3. Where my input is cut into chunks makes no difference: I get the same numbers in the same order, and the same refusal.
+4. No input crashes or hangs the parser.
+5. Parsing allocates nothing, and tens of millions of coordinates pass in seconds.

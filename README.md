@@ -1,0 +1,2 @@
+# doubles
+A Stet package that converts decimal text to correctly rounded doubles.

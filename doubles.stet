@@ -1,0 +1,3 @@
+// Converts decimal text to correctly rounded doubles.
+
+pub module
