@@ -1,0 +1,34 @@
+// The leading 128 bits of each power of five that a double can need, computed at build time.
+
+import ./natural { Natural }
+
+// With a smaller exponent, every 64-bit number rounds to zero. With a larger one, even 1 overflows.
+pub const min_exponent = -342
+pub const max_exponent = 308
+
+pub type Exponent = Int where min_exponent <= it <= max_exponent
+
+// The top bit of `high` is set. The bits after `low` are cut off, and never rounded up.
+pub data Power { high: u64, low: u64 }
+
+const powers_of_five: List<Power> =
+  List.filled_by(max_exponent - min_exponent + 1, i => compute(min_exponent + i))
+
+pub inline fn of_five(exponent: Exponent) -> Power { powers_of_five[exponent - min_exponent] }
+
+// Returns log2(10^exponent), rounded down. The factor is log2(10) with 16 bits after the point.
+pub inline fn log2_of_ten(exponent: Exponent) -> Int { (exponent * 217_706) >> 16 }
+
+fn compute(exponent: Int) -> Power {
+  var power = Natural(1)
+  if exponent >= 0 {
+    power.multiply_by_power_of_five(exponent)
+  } else {
+    // Each division takes fewer than three bits, so at least 128 are left.
+    power.shift_left(128 - 3 * exponent)
+    for _ in exponent..0 { power.divide(5) }
+  }
+
+  (high, low) = power.leading_bits()
+  Power { high, low }
+}
