@@ -1,0 +1,71 @@
+// Rounds `digits * 10^exponent` to a double with a multiplication by a power of five, as in the
+// Eisel-Lemire method. A double is handled as its bits, without a sign. Adding 1 to those gives the
+// next double up, even from the largest subnormal, or from the largest double to infinity.
+
+import ./powers
+
+pub const fraction_bits = 52
+pub const infinity: u64 = 0x7ff0_0000_0000_0000
+
+const exponent_bias = 1023
+
+pub type Direction = down | up | in_doubt
+
+// The nearest double is `below` or the next one up.
+pub data Estimate { below: u64, direction: Direction }
+
+// Returns the nearest double, or none if it's in doubt.
+pub fn Estimate.nearest(self) -> u64? {
+  match @direction {
+    :down => @below
+    :up => @below + 1
+    :in_doubt => none
+  }
+}
+
+// It's only in doubt if the number agrees with a midpoint between two doubles for about 127 bits.
+pub fn estimate(digits: u64, exponent: Int) -> Estimate {
+  if digits == 0 or exponent < powers.min_exponent {
+    return Estimate { below: 0, direction: :down }
+  }
+
+  if exponent > powers.max_exponent { return Estimate { below: infinity, direction: :down } }
+
+  zeros = digits.leading_zeros()
+  (high, low) = leading_product(digits << zeros, powers.of_five(exponent))
+  top_bit = Int(high >> 63)
+  field = exponent_field(exponent, zeros, top_bit)
+  if field > 2 * exponent_bias { return Estimate { below: infinity, direction: :down } }
+
+  // This bit of `high` is worth half the gap between doubles. It's higher in a subnormal.
+  half_bit = 61 - fraction_bits + top_bit + max(1 - field, 0)
+  if half_bit > 63 { return Estimate { below: 0, direction: :down } }
+
+  // The true product is at least (high, low), and exceeds it by less than 2.
+  half = u64(1) << half_bit
+  rest = high & (half | (half - 1))
+  is_at_midpoint = (rest == half and low == 0) or (rest == half - 1 and low == u64.max_value())
+  Estimate {
+    below: assemble(max(field, 1), high >> half_bit >> 1),
+    direction: if is_at_midpoint { :in_doubt } else if rest >= half { :up } else { :down },
+  }
+}
+
+// Returns the top two words of the 192-bit product.
+fn leading_product(digits: u64, power: powers.Power) -> (u64, u64) {
+  carried = digits.mul_high(power.low)
+  low = digits *% power.high +% carried
+  (digits.mul_high(power.high) + u64(low < carried), low)
+}
+
+// Returns the double's biased exponent, as if that had no limits. The digits were shifted left by
+// `zeros`, and their product's first 1 is at bit `62 + top_bit` of its high word.
+inline fn exponent_field(exponent: powers.Exponent, zeros: Int, top_bit: Int) -> Int {
+  powers.log2_of_ten(exponent) + 63 - zeros + top_bit + exponent_bias
+}
+
+// A normal mantissa's leading 1 is added to the exponent field. A subnormal has none, and so its
+// field of 1 is stored as 0.
+inline fn assemble(field: Int, mantissa: u64) -> u64 {
+  (u64(field - 1) << fraction_bits) + mantissa
+}

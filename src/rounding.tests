@@ -1,0 +1,36 @@
+import random
+import ../tests/plain
+
+test "an estimate is right at every exponent" (seed: u64) {
+  var rng = random.new(seed)
+  for exponent in powers.min_exponent - 2 + rng.below(16)..=powers.max_exponent + 2 by 16 {
+    digits = rng.next() >> rng.below(64)
+    expected = plain.bits("{digits}e{exponent}")
+    guess = estimate(digits, exponent)
+    expect guess.below <= expected <= guess.below + 1
+    if guess.nearest() is some(bits) { expect bits == expected }
+  }
+}
+
+test "the table reaches as far as any digits can" {
+  expect plain.bits("{u64.max_value()}e{powers.min_exponent - 1}") == 0
+  expect plain.bits("1e{powers.max_exponent + 1}") == infinity
+}
+
+test "the ends of the range need no long arithmetic" {
+  expect estimate(24703282292062327, -340).nearest() == 0
+  expect estimate(24703282292062328, -340).nearest() == 1
+  expect estimate(22250738585072011, -324).nearest() == 0x000f_ffff_ffff_ffff
+  expect estimate(22250738585072012, -324).nearest() == 0x0010_0000_0000_0000
+  expect estimate(17976931348623158, 292).nearest() == infinity - 1
+  expect estimate(17976931348623159, 292).nearest() == infinity
+}
+
+test "a tie is in doubt, whether or not its power is exact, and its neighbors aren't" {
+  two_to_53: u64 = 0x4340_0000_0000_0000
+  for (tie, exponent) in [(u64(9007199254740993), 0), (9007199254740993_000, -3)] {
+    expect estimate(tie, exponent) == Estimate { below: two_to_53, direction: :in_doubt }
+    expect estimate(tie - 1, exponent).nearest() == two_to_53
+    expect estimate(tie + 1, exponent).nearest() == two_to_53 + 1
+  }
+}
