@@ -1,0 +1,61 @@
+// Checks and combines eight digits at a time in a 64-bit word. A word's lowest byte comes first in
+// the text.
+
+const every_byte: u64 = 0x0101_0101_0101_0101
+
+pub type ByteCount = Int where 0 <= it <= 8
+
+pub const powers_of_ten: List<u64> = List.filled_by(20, exponent => u64(10).pow(exponent))
+
+// Returns the eight bytes from a position on, with zeros for any that are past the end.
+pub inline fn load(text: [u8], at: Size) -> u64 {
+  if at + 8 <= text.size { text.load_le64(at) } else { text[at..].load_le64_padded() }
+}
+
+// Returns how many digits the word begins with.
+pub inline fn digit_count(word: u64) -> ByteCount {
+  claim every k in 0..8 {
+    if k < result { byte(word, k) is '0'..='9' }
+  } by bits
+
+  claim every k in 0..8 {
+    if k == result { byte(word, k) is not '0'..='9' }
+  } by bits
+
+  // A digit becomes its value, and adding 118 sets the top bit of anything more than 9. A carry out
+  // of a byte can only spoil those after the first that isn't a digit.
+  values = word ^ (every_byte * '0')
+  ((values | (values +% every_byte * 118)) & (every_byte * 0x80)).trailing_zeros() / 8
+}
+
+// Returns the number that's written in the first `count` bytes, which have to be digits.
+pub inline fn leading_value(word: u64, count: ByteCount) -> u64 {
+  // Shifting in two halves lets a count of 0 push out all 64 bits.
+  half_shift = 32 - 4 * count
+  combine((word & (every_byte * 0x0f)) <<% half_shift <<% half_shift)
+}
+
+// Returns the number whose eight decimal digits are the word's bytes, each from 0 to 9. Each
+// multiplication joins neighbors, into two digits, then four and then eight.
+inline fn combine(values: u64) -> u64 {
+  claim if (every k in 0..8 { byte(values, k) <= 9 }) { result == decimal_value(values) }
+
+  pairs = ((values *% (10 * 0x100 + 1)) >> 8) & 0x00ff_00ff_00ff_00ff
+  fours = ((pairs *% (100 * 0x1_0000 + 1)) >> 16) & 0x0000_ffff_0000_ffff
+  (fours *% (10_000 * 0x1_0000_0000 + 1)) >> 32
+}
+
+spec fn byte(word: u64, k: Int) -> Int {
+  if 0 <= k < 8 { (word >> (8 * k)) & 0xff } else { 0 }
+}
+
+spec fn decimal_value(values: u64) -> Int {
+  10_000_000 * byte(values, 0)
+    + 1_000_000 * byte(values, 1)
+    + 100_000 * byte(values, 2)
+    + 10_000 * byte(values, 3)
+    + 1000 * byte(values, 4)
+    + 100 * byte(values, 5)
+    + 10 * byte(values, 6)
+    + byte(values, 7)
+}
