@@ -4,9 +4,9 @@
 
 import ./powers
 
-pub const fraction_bits = 52
 pub const infinity: u64 = 0x7ff0_0000_0000_0000
 
+const fraction_bits = 52
 const exponent_bias = 1023
 
 pub type Direction = down | up | in_doubt
@@ -49,6 +49,13 @@ pub fn estimate(digits: u64, exponent: Int) -> Estimate {
     below: assemble(max(field, 1), high >> half_bit >> 1),
     direction: if is_at_midpoint { :in_doubt } else if rest >= half { :up } else { :down },
   }
+}
+
+// Returns the point halfway from a finite double to the next, as `(odd, twos)` for `odd * 2^twos`.
+pub fn midpoint_above(bits: u64) -> (u64, Int) {
+  field = max(Int(bits >> fraction_bits), 1)
+  mantissa = bits - assemble(field, 0)
+  (2 * mantissa + 1, field - exponent_bias - fraction_bits - 1)
 }
 
 // Returns the top two words of the 192-bit product.

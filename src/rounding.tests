@@ -34,3 +34,7 @@ test "a tie is in doubt, whether or not its power is exact, and its neighbors ar
     expect estimate(tie + 1, exponent).nearest() == two_to_53 + 1
   }
 }
+
+expect midpoint_above(0) == (1, -1075)
+expect midpoint_above(F64(1).bits()) == ((1 << 53) + 1, -53)
+expect midpoint_above(infinity - 1) == ((1 << 54) - 1, 970)
