@@ -58,6 +58,10 @@ pub fn midpoint_above(bits: u64) -> (u64, Int) {
   (2 * mantissa + 1, field - exponent_bias - fraction_bits - 1)
 }
 
+pub inline fn with_sign(bits: u64, is_negative: Bool) -> F64 {
+  F64.from_bits(bits | (u64(is_negative) << 63))
+}
+
 // Returns the top two words of the 192-bit product.
 fn leading_product(digits: u64, power: powers.Power) -> (u64, u64) {
   carried = digits.mul_high(power.low)

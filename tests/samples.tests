@@ -1,0 +1,43 @@
+// Makes up text to parse.
+
+import random { Rng }
+
+// Returns a well-formed number. Its parts have every length around those of one and two words.
+pub fn number(edit rng: Rng) -> Text {
+  longest = [4, 4, 9, 22][rng.below(4)]
+  var whole = digits(edit rng, rng.below(longest + 1))
+  fraction = if rng.chance(0.8) { "." + digits(edit rng, rng.below(longest + 1)) } else { "" }
+  if whole.is_empty() and fraction.size < 2 { whole = digits(edit rng, 1) }
+
+  var text = sign(edit rng) + whole + fraction
+  if rng.chance(0.3) {
+    text.add(if rng.chance(0.5) { "e" } else { "E" })
+    text.add(sign(edit rng) + rng.below([30, 350][rng.below(2)]).zero_pad(rng.below(5)))
+  }
+
+  text
+}
+
+// Returns a number with one byte added, changed or removed, which may leave it well formed.
+pub fn damaged_number(edit rng: Rng) -> List<u8> {
+  var text = number(edit rng).into_bytes()
+  at = rng.below(text.size)
+  byte = if rng.chance(0.7) { "+-.eE/:, ".bytes[rng.below(9)] } else { u8(rng.below(256)) }
+  match rng.below(3) {
+    0 => text.insert(at + rng.below(2), byte)
+    1 => text[at] = byte
+    else => _ = text.remove(at)
+  }
+
+  text
+}
+
+fn sign(edit rng: Rng) -> Text { ["", "", "-", "+"][rng.below(4)] }
+
+// Runs of zeros and nines are common, since they lead to carries and to skipped digits.
+fn digits(edit rng: Rng, count: Size) -> Text {
+  choices = ["0123456789", "0123456789", "00000001", "99999990"][rng.below(4)]
+  var text = ""
+  for _ in 0..count { text.push_char(Char(choices[rng.below(choices.size)])) }
+  text
+}
