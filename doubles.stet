@@ -9,6 +9,8 @@ pub module
 
 import ./src/scanner { Scanner }
 
+const white_space = ascii_set_where(byte => byte is ' ' | '\t'..='\r')
+
 // `position` counts bytes from 0, to the first one that no number could have there. `found` is that
 // byte, or none if the input ended while a digit was still needed.
 pub data Malformed { position: Size, found: u8? }
@@ -31,4 +33,63 @@ pub fn parse(text: [u8]) -> F64 fails Malformed {
   end = scanner.read(text, 0)
   if end == text.size and scanner.value() is some(value) { return value }
   fail Malformed { position: end, found: text.get(end) }
+}
+
+// Calls `visit` with each number of a text in which they're separated by white space.
+pub fn parse_each(text: [u8], visit: fn(F64)) fails Malformed {
+  var stream = Stream()
+  stream.push(text, visit)
+  stream.finish(visit)
+}
+
+// Parses numbers that are separated by white space, from chunks that may be cut anywhere. It takes
+// the same small amount of memory, however long a number is.
+pub unique type Stream {
+  // This is how many bytes came before the current chunk.
+  offset: Size = 0,
+  // This is a number that ran up to the end of the last chunk.
+  unfinished: Scanner? = none,
+  refusal: Malformed? = none,
+}
+
+pub fn Stream.new() -> Stream { Stream {} }
+
+// Calls `visit` with each number that the chunk completes. If it fails, all the numbers before the
+// malformed one have been visited, and every later call fails in the same way. A position counts
+// from the start of the first chunk.
+pub fn Stream.push(edit self, chunk: [u8], visit: fn(F64)) fails Malformed {
+  if @refusal is some(refusal) { fail refusal }
+
+  var at: Size = 0
+  if @unfinished.take() is some(scanner) { at = @scan(scanner, chunk, 0, visit) }
+  loop {
+    at = chunk.skip(at, white_space)
+    if at == chunk.size { break }
+    at = @scan(Scanner(), chunk, at, visit)
+  }
+
+  @offset += chunk.size
+}
+
+// Ends the input. If no white space followed the last number, it's only visited now.
+pub fn Stream.finish(take self, visit: fn(F64)) fails Malformed {
+  if @refusal is some(refusal) { fail refusal }
+  scanner = @unfinished else return
+  visit(scanner.value() else fail Malformed { position: @offset, found: none })
+}
+
+// Reads the rest of one number, or as much of it as the chunk has, and returns where it stopped.
+fn Stream.scan(edit self, take scanner: Scanner, chunk: [u8], start: Size, visit: fn(F64)) -> Size {
+  end = scanner.read(chunk, start)
+  if end == chunk.size {
+    @unfinished = scanner
+  } else if white_space.has(chunk[end]) and scanner.value() is some(value) {
+    visit(value)
+  } else {
+    refusal = Malformed { position: @offset + end, found: chunk[end] }
+    @refusal = refusal
+    fail refusal
+  }
+
+  end
 }

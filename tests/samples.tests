@@ -32,6 +32,19 @@ pub fn damaged_number(edit rng: Rng) -> List<u8> {
   text
 }
 
+// Returns numbers with white space between them. Each is damaged with the given probability.
+pub fn numbers(edit rng: Rng, count: Size, damage: F64) -> List<u8> {
+  var text = List<u8>()
+  for i in 0..count {
+    text.extend(if rng.chance(damage) { damaged_number(edit rng) } else { number(edit rng).bytes })
+    if i == count - 1 and rng.chance(0.5) { break }
+    gap = if rng.chance(0.7) { 1 } else { 1 + rng.below([4, 4, 4, 150][rng.below(4)]) }
+    for _ in 0..gap { text.push([u8(' '), ' ', 9, 10, 11, 12, 13][rng.below(7)]) }
+  }
+
+  text
+}
+
 fn sign(edit rng: Rng) -> Text { ["", "", "-", "+"][rng.below(4)] }
 
 // Runs of zeros and nines are common, since they lead to carries and to skipped digits.

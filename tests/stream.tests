@@ -1,0 +1,121 @@
+import doubles { Malformed, Stream }
+import random
+import ./plain
+import ./samples
+
+// This is all that a caller sees: the bits of each number, and then perhaps a refusal.
+data Outcome { numbers: List<u64> = [], refusal: Malformed? = none }
+
+fn plain_outcome(text: [u8]) -> Outcome {
+  var outcome = Outcome {}, start = 0
+  for end in 0..=text.size {
+    if end < text.size and text[end] is not 32 | 9 | 10 | 11 | 12 | 13 { continue }
+    word = text[start..end]
+    if word.size > 0 {
+      if plain.refusal(word) is some(at) {
+        outcome.refusal = Malformed { position: start + at, found: text.get(start + at) }
+        break
+      }
+
+      outcome.numbers.push(plain.bits(word))
+    }
+
+    start = end + 1
+  }
+
+  outcome
+}
+
+// The cuts are positions in the text, in order.
+fn streamed(text: [u8], cuts: [Int]) -> Outcome {
+  var outcome = Outcome {}, stream = Stream(), start = 0
+  {
+    for end in cuts + [text.size] {
+      stream.push(text[start..end], value => outcome.numbers.push(value.bits()))
+      start = end
+    }
+
+    stream.finish(value => outcome.numbers.push(value.bits()))
+  } catch e {
+    outcome.refusal = e
+  }
+
+  outcome
+}
+
+fn cuts_every(step: Int, size: Size) -> List<Int> { List.filled_by(size / step, i => i * step) }
+
+test "a whole text gives its numbers in order" {
+  var values = List<F64>()
+  doubles.parse_each("  11.104  6.134 -6.504\r\n1e3\t.5", value => values.push(value))
+  expect values == [11.104, 6.134, -6.504, 1000.0, 0.5]
+}
+
+test "white space alone has no numbers" {
+  for text in ["", " ", "\n".repeat(200)] { expect streamed(text, []) == Outcome {} }
+}
+
+test "a number is held back until it's known to have ended" {
+  var stream = Stream(), values = List<F64>()
+  stream.push("1.5 -2", value => values.push(value))
+  stream.push("5e", value => values.push(value))
+  stream.push("-1", value => values.push(value))
+  expect values == [1.5]
+  stream.finish(value => values.push(value))
+  expect values == [1.5, -2.5]
+}
+
+test "a refusal counts from the start of the stream, and is final" {
+  var stream = Stream(), values = List<F64>()
+  stream.push("1 2", value => values.push(value))
+  expect stream.push(" 3-4 5 ", value => values.push(value)) fails Malformed { position: 5, .. }
+  expect stream.push("6 ", value => values.push(value)) fails Malformed { position: 5, .. }
+  expect stream.finish(value => values.push(value)) fails Malformed { position: 5, .. }
+  expect values == [1.0, 2.0]
+}
+
+test "any two cuts make no difference" {
+  for text in [
+    "-12.5e+2 +.25\n\n3. 0.000012345678901234567890123E-300",
+    "1 2e+ 3",
+    "1 -.e5",
+    "1 2.5.5",
+    "1e--5",
+    "1 -+2",
+    "7 1e-",
+  ] {
+    expected = plain_outcome(text)
+    for first in 0..=text.size {
+      for second in first..=text.size { expect streamed(text, [first, second]) == expected }
+    }
+  }
+}
+
+test "a stream matches the plain method, however it's cut" (seed: u64, is_damaged: Bool) {
+  var rng = random.new(seed)
+  text = samples.numbers(edit rng, rng.below(60), if is_damaged { 0.05 } else { 0.0 })
+  expected = plain_outcome(text)
+  expect streamed(text, []) == expected
+  expect streamed(text, cuts_every(1, text.size)) == expected
+  expect streamed(text, List.filled_by(4, _ => rng.below(text.size + 1)).sorted()) == expected
+}
+
+test "a long near tie is rounded alike in chunks of any size" {
+  below = (u64(1) << 53) - 2
+  for nudge in -1..=1 {
+    text = plain.near_midpoint(below, nudge, 50)
+    for step in [1, 7, 19, 64, 779] {
+      expect streamed(text, cuts_every(step, text.size))
+        == Outcome { numbers: [below + u64(nudge > 0)] }
+    }
+  }
+}
+
+test "any byte, anywhere in a line of coordinates" {
+  line = "1.5 -22.25  333.125 4 ".repeat(8)
+  for byte in 0..256 {
+    var text = copy line.bytes
+    text[byte * 7 % line.size] = u8(byte)
+    expect streamed(text, []) == plain_outcome(text)
+  }
+}
