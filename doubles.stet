@@ -7,6 +7,7 @@
 
 pub module
 
+import ./src/quick
 import ./src/scanner { Scanner }
 
 const white_space = ascii_set_where(byte => byte is ' ' | '\t'..='\r')
@@ -29,6 +30,10 @@ Malformed is Shown {
 
 // Parses text that's exactly one number, with no white space around it.
 pub fn parse(text: [u8]) -> F64 fails Malformed {
+  if text.size > 0 and quick.read(text, 0) is some((value, end)) and end == text.size {
+    return value
+  }
+
   var scanner = Scanner()
   end = scanner.read(text, 0)
   if end == text.size and scanner.value() is some(value) { return value }
@@ -65,7 +70,14 @@ pub fn Stream.push(edit self, chunk: [u8], visit: fn(F64)) fails Malformed {
   loop {
     at = chunk.skip(at, white_space)
     if at == chunk.size { break }
-    at = @scan(Scanner(), chunk, at, visit)
+    if quick.read(chunk, at) is some((value, end))
+        and end < chunk.size
+        and white_space.has(chunk[end]) {
+      visit(value)
+      at = end + 1
+    } else {
+      at = @scan(Scanner(), chunk, at, visit)
+    }
   }
 
   @offset += chunk.size

@@ -9,6 +9,13 @@ pub const infinity: u64 = 0x7ff0_0000_0000_0000
 const fraction_bits = 52
 const exponent_bias = 1023
 
+// In a product whose first 1 is at bit 62, this is the bit that follows the mantissa.
+const lowest_half_bit = 61 - fraction_bits
+
+// With these exponents, any 64-bit number but 0 gives a normal, finite double.
+const min_quick_exponent = -307
+const max_quick_exponent = 288
+
 pub type Direction = down | up | in_doubt
 
 // The nearest double is `below` or the next one up.
@@ -38,7 +45,7 @@ pub fn estimate(digits: u64, exponent: Int) -> Estimate {
   if field > 2 * exponent_bias { return Estimate { below: infinity, direction: :down } }
 
   // This bit of `high` is worth half the gap between doubles. It's higher in a subnormal.
-  half_bit = 61 - fraction_bits + top_bit + max(1 - field, 0)
+  half_bit = lowest_half_bit + top_bit + max(1 - field, 0)
   if half_bit > 63 { return Estimate { below: 0, direction: :down } }
 
   // The true product is at least (high, low), and exceeds it by less than 2.
@@ -49,6 +56,26 @@ pub fn estimate(digits: u64, exponent: Int) -> Estimate {
     below: assemble(max(field, 1), high >> half_bit >> 1),
     direction: if is_at_midpoint { :in_doubt } else if rest >= half { :up } else { :down },
   }
+}
+
+// Returns the nearest double if the power's high word alone settles it, as it does for about 998
+// numbers in 1,000. It also returns none near the ends of the range.
+pub inline fn quick_nearest(digits: u64, exponent: Int) -> u64? {
+  tested claim if result is some(bits) { estimate(digits, exponent).nearest() == bits }
+
+  if digits == 0 { return 0 }
+  if not min_quick_exponent <= exponent <= max_quick_exponent { return none }
+
+  zeros = digits.leading_zeros()
+  high = (digits <<% zeros).mul_high(powers.of_five(exponent).high)
+  top_bit = Int(high >> 63)
+
+  // The true product is at least `high`, and exceeds it by less than 2. So it may be on either side
+  // of a midpoint if `high` is at one or just below. Dropping a bit only declines more.
+  aligned = high >> top_bit
+  half = u64(1) << lowest_half_bit
+  if (aligned - (half - 1)) % (2 * half) <= 1 { return none }
+  assemble(exponent_field(exponent, zeros, top_bit), (aligned + half) / (2 * half))
 }
 
 // Returns the point halfway from a finite double to the next, as `(odd, twos)` for `odd * 2^twos`.

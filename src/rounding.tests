@@ -38,3 +38,24 @@ test "a tie is in doubt, whether or not its power is exact, and its neighbors ar
 expect midpoint_above(0) == (1, -1075)
 expect midpoint_above(F64(1).bits()) == ((1 << 53) + 1, -53)
 expect midpoint_above(infinity - 1) == ((1 << 54) - 1, 970)
+
+test "the high word is only trusted away from a midpoint" (seed: u64) {
+  var rng = random.new(seed)
+  for _ in 0..5 {
+    // A midpoint's first 19 digits are as near to it as any that fit in a word.
+    (midpoint, places) = plain.near_midpoint(rng.next() % infinity, 0, 19).cut('e')
+    first_digits = midpoint[..19].to_u64() else panic("it's a number")
+    exponent = midpoint.size - 19 + (places?.to_int() else panic("it's a number"))
+    for digits in first_digits - 2..=first_digits + 2 {
+      if quick_nearest(digits, exponent) is some(bits) {
+        expect bits == plain.bits("{digits}e{exponent}")
+      }
+    }
+  }
+}
+
+test "the quick range has no subnormal and no overflow" {
+  expect quick_nearest(1, min_quick_exponent) == plain.bits("1e-307")
+  expect quick_nearest(u64.max_value(), max_quick_exponent) == plain.bits("{u64.max_value()}e288")
+  expect quick_nearest(1, -308) is none
+}
