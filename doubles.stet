@@ -9,8 +9,7 @@ pub module
 
 import ./src/quick
 import ./src/scanner { Scanner }
-
-const white_space = ascii_set_where(byte => byte is ' ' | '\t'..='\r')
+import ./src/windows
 
 // `position` counts bytes from 0, to the first one that no number could have there. `found` is that
 // byte, or none if the input ended while a digit was still needed.
@@ -30,9 +29,7 @@ Malformed is Shown {
 
 // Parses text that's exactly one number, with no white space around it.
 pub fn parse(text: [u8]) -> F64 fails Malformed {
-  if text.size > 0 and quick.read(text, 0) is some((value, end)) and end == text.size {
-    return value
-  }
+  if text.size > 0 and quick.parse(text, 0, text.size) is some(value) { return value }
 
   var scanner = Scanner()
   end = scanner.read(text, 0)
@@ -68,16 +65,9 @@ pub fn Stream.push(edit self, chunk: [u8], visit: fn(F64)) fails Malformed {
   var at: Size = 0
   if @unfinished.take() is some(scanner) { at = @scan(scanner, chunk, 0, visit) }
   loop {
-    at = chunk.skip(at, white_space)
+    at = windows.read_numbers(chunk, at, visit)
     if at == chunk.size { break }
-    if quick.read(chunk, at) is some((value, end))
-        and end < chunk.size
-        and white_space.has(chunk[end]) {
-      visit(value)
-      at = end + 1
-    } else {
-      at = @scan(Scanner(), chunk, at, visit)
-    }
+    at = @scan(Scanner(), chunk, at, visit)
   }
 
   @offset += chunk.size
@@ -95,7 +85,7 @@ fn Stream.scan(edit self, take scanner: Scanner, chunk: [u8], start: Size, visit
   end = scanner.read(chunk, start)
   if end == chunk.size {
     @unfinished = scanner
-  } else if white_space.has(chunk[end]) and scanner.value() is some(value) {
+  } else if windows.is_white_space(chunk[end]) and scanner.value() is some(value) {
     visit(value)
   } else {
     refusal = Malformed { position: @offset + end, found: chunk[end] }

@@ -5,36 +5,54 @@ import ./rounding
 import ./significand { group_size }
 import ./words
 
-// An exponent with more digits is either far out of range or padded with zeros.
-const max_exponent_digits = 3
+// Parses `text[start..end]`. It loads whole words, so it's faster if the text goes on past `end`.
+pub inline fn parse(text: [u8], start: Size, end: Size) -> F64? {
+  require start < end <= text.size
 
-// Returns the number that starts at a position, and where it ends.
-pub inline fn read(text: [u8], start: Size) -> (F64, Size)? {
-  require start < text.size
+  (is_negative, first) = read_sign(text, start)
+  (digits, exponent) = try (read_one_word(text, first, end) else read_parts(text, first, end))
+  rounding.with_sign(try rounding.quick_nearest(digits, exponent), is_negative)
+}
 
-  (is_negative, first_digit) = read_sign(text, start)
+// Returns the digits and the power of ten of a number such as 123.456, which has a point and fits
+// in a word. Most coordinates do, and with the point taken out, their digits are combined at once.
+inline fn read_one_word(text: [u8], start: Size, end: Size) -> (u64, Int)? {
+  count = end - start - 1
+  if not 1 <= count < 8 { return none }
+  word = words.load(text, start)
+  point = words.digit_count(word)
+  if point > count or text[start + point] != '.' { return none }
+  joined = words.without_byte(word, point)
+  if words.digit_count(joined) < count { return none }
+  (words.leading_value(joined, count), point - count)
+}
+
+// Returns the same for a number of any shape, by reading its parts in turn.
+inline fn read_parts(text: [u8], start: Size, end: Size) -> (u64, Int)? {
   var digits = u64(0), exponent = 0
-  var at = read_digits(text, first_digit, edit digits)
-  var digit_count = at - first_digit
-  if text.get(at) == '.' {
-    end = read_digits(text, at + 1, edit digits)
-    exponent = at + 1 - end
-    digit_count -= exponent
-    at = end
+  var at = read_digits(text, start, edit digits)
+  var digit_count = at - start
+  if at < end and text[at] == '.' {
+    fraction_end = read_digits(text, at + 1, edit digits)
+    places = fraction_end - (at + 1)
+    digit_count += places
+    exponent -= places
+    at = fraction_end
   }
 
   if not 1 <= digit_count <= group_size { return none }
-  if at + 1 < text.size and text[at] is 'e' | 'E' {
-    (is_exponent_negative, exponent_start) = read_sign(text, at + 1)
-    word = words.load(text, exponent_start)
-    count = words.digit_count(word)
-    if not 1 <= count <= max_exponent_digits { return none }
-    written = Int(words.leading_value(word, count))
-    exponent += written * (1 - 2 * Int(is_exponent_negative))
-    at = exponent_start + count
-  }
+  if at != end { exponent += try read_exponent(text, at, end) }
+  (digits, exponent)
+}
 
-  (rounding.with_sign(try rounding.quick_nearest(digits, exponent), is_negative), at)
+// Returns the value of an exponent, such as e-12, that reaches just to `end`.
+inline fn read_exponent(text: [u8], start: Size, end: Size) -> Int? {
+  if end - start < 2 or text[start] is not 'e' | 'E' { return none }
+  (is_negative, first) = read_sign(text, start + 1)
+  count = end - first
+  word = words.load(text, first)
+  if not 1 <= count <= words.digit_count(word) { return none }
+  Int(words.leading_value(word, count)) * (1 - 2 * Int(is_negative))
 }
 
 // Returns whether there's a minus, and the position after any sign. Signs come at random, so this

@@ -2,24 +2,38 @@ import random
 import ../tests/plain
 import ../tests/samples
 
-test "what it accepts, it reads as the plain method does" (seed: u64) {
+fn parse_whole(text: [u8]) -> F64? { parse(text, 0, text.size) }
+
+test "what it accepts, it reads as the plain method does, whatever is around it" (seed: u64) {
   var rng = random.new(seed)
   for _ in 0..40 {
-    text = concat([samples.damaged_number(edit rng), " "])
-    if read(text, 0) is some((value, end)) {
-      expect plain.refusal(text[..end]) is none
-      expect value.bits() == plain.bits(text[..end])
+    text = concat(["-", samples.damaged_number(edit rng), samples.number(edit rng)])
+    end = rng.between(2, text.size)
+    if parse(text, 1, end) is some(value) {
+      expect plain.refusal(text[1..end]) is none
+      expect value.bits() == plain.bits(text[1..end])
     }
   }
 }
 
 test "the usual ways to write a coordinate are all accepted" {
   for text in ["0", "-0.000", "12.500", "+7", "-123.456789", "1.5E-03", "123.4567890123456789"] {
-    expect read(text, 0) == (F64.from_bits(plain.bits(text)), text.size)
+    expect parse_whole(text)?.bits() == plain.bits(text)
   }
 }
 
 test "twenty digits are declined, even if they wrap to a small number" {
-  expect read("18446744073709551617", 0) is none
-  expect read("1844674407.3709551616", 0) is none
+  expect parse_whole("18446744073709551617") is none
+  expect parse_whole("1844674407.3709551616") is none
+}
+
+test "the point can be anywhere in a word" {
+  for count in 1..8 {
+    for point in 0..=count {
+      digits = "9876543"[..count]
+      text = "{digits[..point]}.{digits[point..]}"
+      expect read_one_word(text, 0, text.size)
+        == (digits.to_u64() else panic("it's a number"), point - count)
+    }
+  }
 }

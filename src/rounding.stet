@@ -74,7 +74,7 @@ pub inline fn quick_nearest(digits: u64, exponent: Int) -> u64? {
   // of a midpoint if `high` is at one or just below. Dropping a bit only declines more.
   aligned = high >> top_bit
   half = u64(1) << lowest_half_bit
-  if (aligned - (half - 1)) % (2 * half) <= 1 { return none }
+  if (aligned + half + 1) % (2 * half) <= 1 { return none }
   assemble(exponent_field(exponent, zeros, top_bit), (aligned + half) / (2 * half))
 }
 

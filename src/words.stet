@@ -35,6 +35,17 @@ pub inline fn leading_value(word: u64, count: ByteCount) -> u64 {
   combine((word & (every_byte * 0x0f)) <<% half_shift <<% half_shift)
 }
 
+// Takes a byte out, and moves the later ones down into its place.
+pub inline fn without_byte(word: u64, at: Int) -> u64 {
+  require 0 <= at < 8
+  claim every k in 0..8 {
+    byte(result, k) == byte(word, if k < at { k } else { k + 1 })
+  } by bits
+
+  before = (u64(1) << (8 * at)) - 1
+  (word & before) | ((word >> 8) & ~before)
+}
+
 // Returns the number whose eight decimal digits are the word's bytes, each from 0 to 9. Each
 // multiplication joins neighbors, into two digits, then four and then eight.
 inline fn combine(values: u64) -> u64 {
