@@ -29,6 +29,9 @@ Malformed is Shown {
 
 // Parses text that's exactly one number, with no white space around it.
 pub fn parse(text: [u8]) -> F64 fails Malformed {
+  claim never allocates
+  claim terminates
+
   if text.size > 0 and quick.parse(text, 0, text.size) is some(value) { return value }
 
   var scanner = Scanner()
@@ -60,14 +63,16 @@ pub fn Stream.new() -> Stream { Stream {} }
 // malformed one have been visited, and every later call fails in the same way. A position counts
 // from the start of the first chunk.
 pub fn Stream.push(edit self, chunk: [u8], visit: fn(F64)) fails Malformed {
+  claim fails == (@refusal is not none)
+  claim if old @refusal is not none { @refusal == old @refusal }
+
   if @refusal is some(refusal) { fail refusal }
 
   var at: Size = 0
   if @unfinished.take() is some(scanner) { at = @scan(scanner, chunk, 0, visit) }
-  loop {
+  while at < chunk.size {
     at = windows.read_numbers(chunk, at, visit)
-    if at == chunk.size { break }
-    at = @scan(Scanner(), chunk, at, visit)
+    if at < chunk.size { at = @scan(Scanner(), chunk, at, visit) }
   }
 
   @offset += chunk.size
@@ -75,23 +80,31 @@ pub fn Stream.push(edit self, chunk: [u8], visit: fn(F64)) fails Malformed {
 
 // Ends the input. If no white space followed the last number, it's only visited now.
 pub fn Stream.finish(take self, visit: fn(F64)) fails Malformed {
+  claim if old @refusal is not none { fails }
+
   if @refusal is some(refusal) { fail refusal }
   scanner = @unfinished else return
   visit(scanner.value() else fail Malformed { position: @offset, found: none })
 }
 
-// Reads the rest of one number, or as much of it as the chunk has, and returns where it stopped.
+// Reads the rest of one number and the byte that ends it, or as much as the chunk has. Returns the
+// position after that.
 fn Stream.scan(edit self, take scanner: Scanner, chunk: [u8], start: Size, visit: fn(F64)) -> Size {
+  require start <= chunk.size
+  claim if succeeds { result > start or result == chunk.size }
+
   end = scanner.read(chunk, start)
   if end == chunk.size {
     @unfinished = scanner
-  } else if windows.is_white_space(chunk[end]) and scanner.value() is some(value) {
-    visit(value)
-  } else {
-    refusal = Malformed { position: @offset + end, found: chunk[end] }
-    @refusal = refusal
-    fail refusal
+    return end
   }
 
-  end
+  if windows.is_white_space(chunk[end]) and scanner.value() is some(value) {
+    visit(value)
+    return end + 1
+  }
+
+  refusal = Malformed { position: @offset + end, found: chunk[end] }
+  @refusal = refusal
+  fail refusal
 }

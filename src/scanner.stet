@@ -30,6 +30,7 @@ pub fn Scanner.new() -> Scanner { Scanner {} }
 // it stopped. If that's the end of the text, the next call can go on with more.
 pub fn Scanner.read(edit self, text: [u8], start: Size) -> Size {
   require start <= text.size
+  claim start <= result <= text.size
 
   var at = start
   if @part is :sign and at < text.size {
@@ -75,12 +76,18 @@ pub fn Scanner.value(self) -> F64? {
 }
 
 fn Scanner.read_digits(edit self, text: [u8], start: Size) -> Size {
+  require start <= text.size
+  claim start <= result <= text.size
+
   end = @significand.append(text, start)
   if end > start { @has_digit = true }
   end
 }
 
 fn Scanner.read_exponent(edit self, text: [u8], start: Size) -> Size {
+  require start <= text.size
+  claim start <= result <= text.size
+
   for at in start..text.size {
     digit = text[at].to_digit(10) else return at
     @exponent = min(10 * @exponent + digit, exponent_limit)

@@ -28,6 +28,7 @@ pub fn Significand.new() -> Significand { Significand {} }
 // Adds the run of digits that starts at a position, and returns where it ends.
 pub fn Significand.append(edit self, text: [u8], start: Size) -> Size {
   require start <= text.size
+  claim start <= result <= text.size
 
   var at = if @digit_count == 0 { text.skip(start, "0") } else { start }
   while @digit_count < max_kept {

@@ -21,6 +21,7 @@ pub inline fn is_white_space(byte: u8) -> Bool {
 // window or that runs up to the end.
 pub simd fn read_numbers(text: [u8], from: Size, visit: fn(F64)) -> Size {
   require from <= text.size
+  claim result >= from
 
   var at = from, tail = [u8(0); padded_size]
   while at < text.size {
