@@ -17,6 +17,8 @@ pub inline fn parse(text: [u8], start: Size, end: Size) -> F64? {
 // Returns the digits and the power of ten of a number such as 123.456, which has a point and fits
 // in a word. Most coordinates do, and with the point taken out, their digits are combined at once.
 inline fn read_one_word(text: [u8], start: Size, end: Size) -> (u64, Int)? {
+  require start <= end <= text.size
+
   count = end - start - 1
   if not 1 <= count < 8 { return none }
   word = words.load(text, start)
