@@ -10,3 +10,8 @@
 3. Where my input is cut into chunks makes no difference: I get the same numbers in the same order, and the same refusal.
 4. No input crashes or hangs the parser.
 5. Parsing allocates nothing, and tens of millions of coordinates pass in seconds.
+
+## Other rules
+- A byte-order mark is refused like any other stray byte.
+- If white space cuts a number short in a stream, as in `1e 5`, the refusal is at that white space.
+- One stream takes up to 2^56 bytes (72 PB), which is as far as a position can count.
