@@ -8,7 +8,7 @@ fn stream_coordinates() {
   for style in Style.all {
     millions = if style is :three_places { 30 } else { 2 }
     elapsed = coordinates.sample(style).time(millions)
-    Console.print("{millions} million like {style.example.trim()} in {elapsed}")
+    Console.print("{millions} million like {style.example} in {elapsed}")
     if elapsed > 30s {
       panic("tens of millions of coordinates should pass in seconds")
     }
