@@ -7,6 +7,7 @@
 
 pub module
 
+import hint
 import ./src/quick
 import ./src/scanner { Scanner }
 import ./src/windows
@@ -28,10 +29,17 @@ Malformed is Shown {
 }
 
 // Parses text that's exactly one number, with no white space around it.
-pub fn parse(text: [u8]) -> F64 fails Malformed {
+pub inline fn parse(text: [u8]) -> F64 fails Malformed {
   claim never allocates
   claim terminates
 
+  if quick.parse_three_places(text) is some(value) { return value }
+  hint.cold_path()
+  parse_any(text)
+}
+
+fn parse_any(text: [u8]) -> F64 fails Malformed {
+  hint.no_inline()
   if text.size > 0 and quick.parse(text, 0, text.size) is some(value) { return value }
 
   var scanner = Scanner()

@@ -14,6 +14,22 @@ pub inline fn parse(text: [u8], start: Size, end: Size) -> F64? {
   rounding.with_sign(try rounding.quick_nearest(digits, exponent), is_negative)
 }
 
+// Parses text such as -12.345, with three places and at most eight bytes. That's how the PDB format
+// defines a coordinate, and with the point in a known place there's nothing to search for.
+pub inline fn parse_three_places(text: [u8]) -> F64? {
+  if not 5 <= text.size <= 8 or text[text.size - 4] != '.' { return none }
+
+  // A minus becomes a leading zero, and the shift drops the bytes that both loads have. The places
+  // then go over the point, which leaves a zero after them.
+  is_negative = text[0] == '-'
+  first = text.load_le32(0) +% ('0' - '-') * u32(is_negative)
+  whole = (first ^ 0x3030_3030) <<% (64 - 8 * text.size)
+  places = text.load_le32(text.size - 4) ^ 0x3030_302e
+  values = u64(whole) | (u64(places) << 24)
+  if words.above_nine(values) != 0 { return none }
+  rounding.three_places(words.combine(values), is_negative)
+}
+
 // Returns the digits and the power of ten of a number such as 123.456, which has a point and fits
 // in a word. Most coordinates do, and with the point taken out, their digits are combined at once.
 inline fn read_one_word(text: [u8], start: Size, end: Size) -> (u64, Int)? {

@@ -37,3 +37,24 @@ test "the point can be anywhere in a word" {
     }
   }
 }
+
+test "a PDB coordinate of any width is accepted" {
+  for text in ["0.000", "-0.000", "-.125", "7.001", "-7.001", "12.345", "-999.999", "9999.999"] {
+    expect parse_three_places(text)?.bits() == plain.bits(text)
+  }
+}
+
+test "a PDB coordinate with any byte changed is read as the plain method does, or declined" {
+  for coordinate in ["1.234", "-1.234", "-12.345", "-123.456"] {
+    for at in 0..coordinate.size {
+      for byte in 0..256 {
+        var text = copy coordinate.bytes
+        text[at] = u8(byte)
+        if parse_three_places(text) is some(value) {
+          expect plain.refusal(text) is none
+          expect value.bits() == plain.bits(text)
+        }
+      }
+    }
+  }
+}

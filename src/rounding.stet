@@ -9,12 +9,18 @@ pub const infinity: u64 = 0x7ff0_0000_0000_0000
 const fraction_bits = 52
 const exponent_bias = 1023
 
+// A double's sign is the bit above its exponent field.
+const sign_in_field = 1 << 11
+
 // In a product whose first 1 is at bit 62, this is the bit that follows the mantissa.
 const lowest_half_bit = 61 - fraction_bits
 
 // With these exponents, any 64-bit number but 0 gives a normal, finite double.
 const min_quick_exponent = -307
 const max_quick_exponent = 288
+
+const half_ten_thousandth = powers.of_five(-4).high >> 1
+const ten_thousandth_field = powers.log2_of_ten(-4) + exponent_bias + 2
 
 pub type Direction = down | up | in_doubt
 
@@ -76,6 +82,17 @@ pub inline fn quick_nearest(digits: u64, exponent: Int) -> u64? {
   half = u64(1) << lowest_half_bit
   if (aligned + half + 1) % (2 * half) <= 1 { return none }
   assemble(exponent_field(exponent, zeros, top_bit), (aligned + half) / (2 * half))
+}
+
+// Returns the double that's nearest to `digits / 10,000`, for eight digits that end in a zero. It's
+// never in doubt. A number with three places is at least 1/250 of the gap between doubles from any
+// midpoint. That's more than 2 in `high`, which is short of the true product by less than 2.
+pub inline fn three_places(digits: u64, is_negative: Bool) -> F64 {
+  // With the power halved, the product fits in an Int, and converting that rounds its top bits.
+  zeros = digits.leading_zeros()
+  high = (digits <<% (zeros % 64)).mul_high(half_ten_thousandth)
+  sign_and_field = sign_in_field * Int(is_negative) + ten_thousandth_field - zeros
+  F64(Int.wrap(high)) * F64.from_bits(u64(sign_and_field) << fraction_bits)
 }
 
 // Returns the point halfway from a finite double to the next, as `(odd, twos)` for `odd * 2^twos`.

@@ -22,10 +22,13 @@ pub inline fn digit_count(word: u64) -> ByteCount {
     if k == result { byte(word, k) is not '0'..='9' }
   } by bits
 
-  // A digit becomes its value, and adding 118 sets the top bit of anything more than 9. A carry out
-  // of a byte can only spoil those after the first that isn't a digit.
-  values = word ^ (every_byte * '0')
-  ((values | (values +% every_byte * 118)) & (every_byte * 0x80)).trailing_zeros() / 8
+  above_nine(word ^ (every_byte * '0')).trailing_zeros() / 8
+}
+
+// Sets the top bit of each byte that's more than 9, which adding 118 does. A carry out of a byte
+// can only spoil those after the first such one.
+pub inline fn above_nine(values: u64) -> u64 {
+  (values | (values +% every_byte * 118)) & (every_byte * 0x80)
 }
 
 // Returns the number that's written in the first `count` bytes, which have to be digits.
@@ -48,7 +51,7 @@ pub inline fn without_byte(word: u64, at: Int) -> u64 {
 
 // Returns the number whose eight decimal digits are the word's bytes, each from 0 to 9. Each
 // multiplication joins neighbors, into two digits, then four and then eight.
-inline fn combine(values: u64) -> u64 {
+pub inline fn combine(values: u64) -> u64 {
   claim if (every k in 0..8 { byte(values, k) <= 9 }) { result == decimal_value(values) }
 
   pairs = ((values *% (10 * 0x100 + 1)) >> 8) & 0x00ff_00ff_00ff_00ff

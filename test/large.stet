@@ -15,6 +15,15 @@ fn stream_coordinates() {
   }
 }
 
+// Both numbers in the division are exact, so its one rounding gives the nearest double.
+fn parse_every_pdb_coordinate() {
+  for thousandths in -999_999..=9_999_999 {
+    sign = if thousandths < 0 { "-" } else { "" }
+    number = "{sign}{thousandths.abs() / 1000}.{(thousandths.abs() % 1000).zero_pad(3)}"
+    if doubles.parse(number) != F64(thousandths) / 1000.0 { panic("{number} was misread") }
+  }
+}
+
 // The shortest text of any finite double has to give that double back.
 fn read_back_doubles() {
   var rng = random.new(2), text = "", written = List<u64>()
@@ -45,6 +54,7 @@ fn stream_one_huge_number() {
 
 fn main() {
   stream_coordinates()
+  parse_every_pdb_coordinate()
   read_back_doubles()
   stream_one_huge_number()
 }
