@@ -2,8 +2,10 @@
 // Eisel-Lemire method. A double is handled as its bits, without a sign. Adding 1 to those gives the
 // next double up, even from the largest subnormal, or from the largest double to infinity.
 
+import ./lanes { Row, high_half, low_half }
 import ./powers
 
+pub const sign_bit: u64 = 1 << 63
 pub const infinity: u64 = 0x7ff0_0000_0000_0000
 
 const fraction_bits = 52
@@ -93,6 +95,40 @@ pub inline fn three_places(digits: u64, is_negative: Bool) -> F64 {
   high = (digits <<% (zeros % 64)).mul_high(half_ten_thousandth)
   sign_and_field = sign_in_field * Int(is_negative) + ten_thousandth_field - zeros
   F64(Int.wrap(high)) * F64.from_bits(u64(sign_and_field) << fraction_bits)
+}
+
+// Rounds eight numbers side by side. Each sign is 0 or `sign_bit`. Also returns a bit for each lane
+// that's in doubt, as about 3 in 1,000 are. Those have only the right sign.
+pub inline fn nearest_in_lanes(
+  digits: Row,
+  exponents: [i8; lanes.count],
+  signs: Row,
+) -> ([F64; lanes.count], u64) {
+  zeros = lanes.row(k => u64(digits[k].leading_zeros()))
+  power = lanes.row(k => powers.of_five(exponents[k]).high)
+
+  // Vectors only multiply halves. Without the lowest of the four products, and the bits that are
+  // shifted out of two more, this is short of the true product by less than 4.
+  high = lanes.row(k => {
+    aligned = digits[k] <<% Int(zeros[k] % 64)
+    high_half(aligned) * high_half(power[k])
+      +% high_half(high_half(aligned) * low_half(power[k]))
+      +% high_half(low_half(aligned) * high_half(power[k]))
+  })
+
+  // Converting a word rounds its top bits, and multiplying by a power of two is exact.
+  var values = [0.0; lanes.count], doubts = u64(0)
+  for k in 0..lanes.count {
+    field = u64(powers.log2_of_ten(exponents[k]) + exponent_bias + 1) -% zeros[k]
+    values[k] = F64(high[k]) * F64.from_bits((field <<% fraction_bits) | signs[k])
+  }
+
+  for k in 0..lanes.count {
+    is_in_doubt = (digits[k] != 0) & (F64(high[k]) != F64(high[k] +% 4))
+    doubts |= if is_in_doubt { u64(1) << k } else { 0 }
+  }
+
+  (values, doubts)
 }
 
 // Returns the point halfway from a finite double to the next, as `(odd, twos)` for `odd * 2^twos`.

@@ -59,3 +59,37 @@ test "the quick range has no subnormal and no overflow" {
   expect quick_nearest(u64.max_value(), max_quick_exponent) == plain.bits("{u64.max_value()}e288")
   expect quick_nearest(1, -308) is none
 }
+
+// Returns how many lanes were in doubt.
+fn expect_lanes_as_plain(digits: Row, exponents: [i8; lanes.count], signs: Row) -> Int {
+  (values, doubts) = nearest_in_lanes(digits, exponents, signs)
+  for k, value in values {
+    expect value.bits() & sign_bit == signs[k]
+    if doubts & (1 << k) == 0 {
+      expect value.bits() == signs[k] | plain.bits("{digits[k]}e{exponents[k]}")
+    }
+  }
+
+  doubts.count_ones()
+}
+
+test "lanes are rounded as the plain method does, and are seldom in doubt" {
+  var rng = random.new(1), doubt_count = 0
+  for exponent in -128..=127 {
+    digits = lanes.row(k => if k == 0 { 0 } else { rng.next() >> rng.below(64) })
+    signs = lanes.row(_ => rng.next() & sign_bit)
+    doubt_count += expect_lanes_as_plain(digits, [i8(exponent); lanes.count], signs)
+  }
+
+  expect doubt_count < 20
+}
+
+test "a lane is only trusted away from a midpoint" (seed: u64) {
+  var rng = random.new(seed)
+  below = F64(rng.next() | 1).ldexp(rng.between(-300, 300)).bits()
+  (midpoint, places) = plain.near_midpoint(below, 0, 19).cut('e')
+  first_digits = midpoint[..19].to_u64() else panic("it's a number")
+  exponent = midpoint.size - 19 + (places?.to_int() else panic("it's a number"))
+  digits = lanes.row(k => first_digits + u64(k) - 3)
+  _ = expect_lanes_as_plain(digits, [i8(exponent); lanes.count], [0; lanes.count])
+}
