@@ -8,9 +8,17 @@
 pub module
 
 import hint
+import ./src/batch { Batch }
 import ./src/quick
 import ./src/scanner { Scanner }
 import ./src/windows
+
+// In a smaller chunk, setting up a batch takes longer than it saves.
+const min_batched_size = 384
+
+// These are in bytes. Text that suits no batch soon wastes almost no time on trying them.
+const min_backoff = 2048
+const max_backoff = 262_144
 
 // `position` counts bytes from 0, to the first one that no number could have there. `found` is that
 // byte, or none if the input ended while a digit was still needed.
@@ -63,6 +71,10 @@ pub unique type Stream {
   // This is a number that ran up to the end of the last chunk.
   unfinished: Scanner? = none,
   refusal: Malformed? = none,
+  // After a batch is declined, this many bytes are read singly before another is tried.
+  backoff: Size = 0,
+  // This is the offset at which those bytes end.
+  next_batch: Int = 0,
 }
 
 pub fn Stream.new() -> Stream { Stream {} }
@@ -78,11 +90,8 @@ pub fn Stream.push(edit self, chunk: [u8], visit: fn(F64)) fails Malformed {
 
   var at: Size = 0
   if @unfinished.take() is some(scanner) { at = @scan(scanner, chunk, 0, visit) }
-  while at < chunk.size {
-    at = windows.read_numbers(chunk, at, visit)
-    if at < chunk.size { at = @scan(Scanner(), chunk, at, visit) }
-  }
-
+  if chunk.size >= min_batched_size { at = @read_batches(chunk, at, visit) }
+  _ = @read_singly(chunk, at, chunk.size, visit)
   @offset += chunk.size
 }
 
@@ -93,6 +102,40 @@ pub fn Stream.finish(take self, visit: fn(F64)) fails Malformed {
   if @refusal is some(refusal) { fail refusal }
   scanner = @unfinished else return
   visit(scanner.value() else fail Malformed { position: @offset, found: none })
+}
+
+// Visits the numbers from a position that isn't inside one, and returns where it stopped, which is
+// near the end of the chunk.
+fn Stream.read_batches(edit self, chunk: [u8], from: Size, visit: fn(F64)) -> Size {
+  hint.no_inline()
+  var numbers = Batch(), at = from
+  loop {
+    start = (@next_batch - @offset).clamp(batch.margin, chunk.size)
+    if at < start { at = @read_singly(chunk, at, start, visit) }
+    if at + batch.min_text_size > chunk.size { return at }
+    if numbers.read(chunk, at) is some(end) {
+      numbers.visit_each(visit)
+      at = end
+      @backoff = 0
+    } else {
+      @backoff = (2 * @backoff).clamp(min_backoff, max_backoff)
+      @next_batch = @offset + at + @backoff
+    }
+  }
+}
+
+// Visits the numbers from a position that isn't inside one, at least as far as `until`. Returns
+// where it stopped.
+fn Stream.read_singly(edit self, chunk: [u8], from: Size, until: Size, visit: fn(F64)) -> Size {
+  require until <= chunk.size
+
+  var at = from
+  while at < until {
+    at = windows.read_numbers(chunk, at, until, visit)
+    if at < until { at = @scan(Scanner(), chunk, at, visit) }
+  }
+
+  at
 }
 
 // Reads the rest of one number and the byte that ends it, or as much as the chunk has. Returns the

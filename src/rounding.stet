@@ -5,7 +5,6 @@
 import ./lanes { Row, high_half, low_half }
 import ./powers
 
-pub const sign_bit: u64 = 1 << 63
 pub const infinity: u64 = 0x7ff0_0000_0000_0000
 
 const fraction_bits = 52
@@ -23,6 +22,9 @@ const max_quick_exponent = 288
 
 const half_ten_thousandth = powers.of_five(-4).high >> 1
 const ten_thousandth_field = powers.log2_of_ten(-4) + exponent_bias + 2
+
+// These are enough for 19 digits and an exponent of two digits.
+pub type LaneExponent = Int where -128 <= it < 128
 
 pub type Direction = down | up | in_doubt
 
@@ -97,15 +99,18 @@ pub inline fn three_places(digits: u64, is_negative: Bool) -> F64 {
   F64(Int.wrap(high)) * F64.from_bits(u64(sign_and_field) << fraction_bits)
 }
 
-// Rounds eight numbers side by side. Each sign is 0 or `sign_bit`. Also returns a bit for each lane
-// that's in doubt, as about 3 in 1,000 are. Those have only the right sign.
-pub inline fn nearest_in_lanes(
-  digits: Row,
-  exponents: [i8; lanes.count],
-  signs: Row,
-) -> ([F64; lanes.count], u64) {
+// Returns the sign and exponent field of the power of two that `nearest_in_lanes` scales a product
+// by, for digits with no leading zeros.
+pub inline fn lane_field(exponent: LaneExponent, is_negative: Bool) -> u64 {
+  field = u64(powers.log2_of_ten(exponent) + exponent_bias + 1)
+  if is_negative { field + sign_in_field } else { field }
+}
+
+// Rounds eight numbers side by side, given the high word of each one's power of five and its
+// `lane_field`. Also returns a bit for each lane that's in doubt, as about 3 in 1,000 are. Those
+// have only the right sign.
+pub inline fn nearest_in_lanes(digits: Row, power: Row, fields: Row) -> ([F64; lanes.count], u64) {
   zeros = lanes.row(k => u64(digits[k].leading_zeros()))
-  power = lanes.row(k => powers.of_five(exponents[k]).high)
 
   // Vectors only multiply halves. Without the lowest of the four products, and the bits that are
   // shifted out of two more, this is short of the true product by less than 4.
@@ -119,8 +124,7 @@ pub inline fn nearest_in_lanes(
   // Converting a word rounds its top bits, and multiplying by a power of two is exact.
   var values = [0.0; lanes.count], doubts = u64(0)
   for k in 0..lanes.count {
-    field = u64(powers.log2_of_ten(exponents[k]) + exponent_bias + 1) -% zeros[k]
-    values[k] = F64(high[k]) * F64.from_bits((field <<% fraction_bits) | signs[k])
+    values[k] = F64(high[k]) * F64.from_bits((fields[k] -% zeros[k]) <<% fraction_bits)
   }
 
   for k in 0..lanes.count {

@@ -61,12 +61,14 @@ test "the quick range has no subnormal and no overflow" {
 }
 
 // Returns how many lanes were in doubt.
-fn expect_lanes_as_plain(digits: Row, exponents: [i8; lanes.count], signs: Row) -> Int {
-  (values, doubts) = nearest_in_lanes(digits, exponents, signs)
+fn expect_lanes_as_plain(digits: Row, exponent: LaneExponent, is_negative: Bool) -> Int {
+  power = [powers.of_five(exponent).high; lanes.count]
+  fields = [lane_field(exponent, is_negative); lanes.count]
+  (values, doubts) = nearest_in_lanes(digits, power, fields)
   for k, value in values {
-    expect value.bits() & sign_bit == signs[k]
+    expect value.bits() >> 63 == u64(is_negative)
     if doubts & (1 << k) == 0 {
-      expect value.bits() == signs[k] | plain.bits("{digits[k]}e{exponents[k]}")
+      expect value.abs().bits() == plain.bits("{digits[k]}e{exponent}")
     }
   }
 
@@ -77,8 +79,7 @@ test "lanes are rounded as the plain method does, and are seldom in doubt" {
   var rng = random.new(1), doubt_count = 0
   for exponent in -128..=127 {
     digits = lanes.row(k => if k == 0 { 0 } else { rng.next() >> rng.below(64) })
-    signs = lanes.row(_ => rng.next() & sign_bit)
-    doubt_count += expect_lanes_as_plain(digits, [i8(exponent); lanes.count], signs)
+    doubt_count += expect_lanes_as_plain(digits, exponent, rng.chance(0.5))
   }
 
   expect doubt_count < 20
@@ -91,5 +92,5 @@ test "a lane is only trusted away from a midpoint" (seed: u64) {
   first_digits = midpoint[..19].to_u64() else panic("it's a number")
   exponent = midpoint.size - 19 + (places?.to_int() else panic("it's a number"))
   digits = lanes.row(k => first_digits + u64(k) - 3)
-  _ = expect_lanes_as_plain(digits, [i8(exponent); lanes.count], [0; lanes.count])
+  _ = expect_lanes_as_plain(digits, exponent, false)
 }

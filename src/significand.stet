@@ -25,6 +25,14 @@ pub type Significand {
 
 pub fn Significand.new() -> Significand { Significand {} }
 
+// Returns the bits of the double that's nearest to `digits * 10^exponent`, for up to 19 digits.
+pub fn nearest_to_group(digits: u64, exponent: Int) -> u64 {
+  if rounding.estimate(digits, exponent).nearest() is some(bits) { return bits }
+  var significand = Significand { digit_count: group_size }
+  significand.groups[0] = digits
+  significand.nearest(exponent)
+}
+
 // Adds the run of digits that starts at a position, and returns where it ends.
 pub fn Significand.append(edit self, text: [u8], start: Size) -> Size {
   require start <= text.size

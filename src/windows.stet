@@ -1,5 +1,6 @@
-// The hot loop of a stream. It finds all the white space in a window of 64 bytes at once, so that
-// the processor can start on each number without waiting to learn where the one before it ends.
+// Reads a stream's numbers one at a time, where a Batch can't. It finds all the white space in a
+// window of 64 bytes at once, so that the processor can start on each number without waiting to
+// learn where the one before it ends.
 
 import masks
 import ./quick
@@ -16,15 +17,15 @@ pub inline fn is_white_space(byte: u8) -> Bool {
   (byte == ' ') | (byte -% '\t' <= '\r' - '\t')
 }
 
-// Visits numbers from a position that isn't inside one. Returns the size of the text, or else the
-// start of a number that's left for the Scanner: one that the common path declines, that fills a
-// window or that runs up to the end.
-pub simd fn read_numbers(text: [u8], from: Size, visit: fn(F64)) -> Size {
-  require from <= text.size
+// Visits numbers from a position that isn't inside one, and returns another such position. If it's
+// before `until`, it starts a number that's left for the Scanner: one that the common path
+// declines, that fills a window or that runs up to the end.
+pub simd fn read_numbers(text: [u8], from: Size, until: Size, visit: fn(F64)) -> Size {
+  require until <= text.size
   claim result >= from
 
   var at = from, tail = [u8(0); padded_size]
-  while at < text.size {
+  while at < until {
     rest = if at + padded_size <= text.size {
       text[at..]
     } else {

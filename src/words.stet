@@ -1,7 +1,7 @@
 // Checks and combines eight digits at a time in a 64-bit word. A word's lowest byte comes first in
 // the text.
 
-const every_byte: u64 = 0x0101_0101_0101_0101
+pub const every_byte: u64 = 0x0101_0101_0101_0101
 
 pub type ByteCount = Int where 0 <= it <= 8
 

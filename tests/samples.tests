@@ -19,8 +19,10 @@ pub fn number(edit rng: Rng) -> Text {
 }
 
 // Returns a number with one byte added, changed or removed, which may leave it well formed.
-pub fn damaged_number(edit rng: Rng) -> List<u8> {
-  var text = number(edit rng).into_bytes()
+pub fn damaged_number(edit rng: Rng) -> List<u8> { damaged(edit rng, number(edit rng)) }
+
+fn damaged(edit rng: Rng, number_text: Str) -> List<u8> {
+  var text = copy number_text.bytes
   at = rng.below(text.size)
   byte = if rng.chance(0.7) { "+-.eE/:, ".bytes[rng.below(9)] } else { u8(rng.below(256)) }
   match rng.below(3) {
@@ -40,6 +42,35 @@ pub fn numbers(edit rng: Rng, count: Size, damage: F64) -> List<u8> {
     if i == count - 1 and rng.chance(0.5) { break }
     gap = if rng.chance(0.7) { 1 } else { 1 + rng.below([4, 4, 4, 150][rng.below(4)]) }
     for _ in 0..gap { text.push([u8(' '), ' ', 9, 10, 11, 12, 13][rng.below(7)]) }
+  }
+
+  text
+}
+
+// How a program writes all of a file's numbers. `whole_digits` is the most that one has.
+pub data Format { whole_digits: Int, places: Int }
+
+pub fn formatted(edit rng: Rng, format: Format) -> Text {
+  whole = digits(edit rng, 1 + rng.below(format.whole_digits))
+  ["", "-"][rng.below(2)] + whole + "." + digits(edit rng, format.places)
+}
+
+// Returns a file of numbers in one format, which may be just beyond what a batch can read. Each has
+// the given probability of being damaged or of another shape.
+pub fn file(edit rng: Rng, count: Size, oddity: F64) -> List<u8> {
+  format = Format { whole_digits: [1, 1, 3, 3, 4, 7][rng.below(6)], places: rng.below(21) }
+  width = [0, 0, 12, 40][rng.below(4)]
+  var text = List<u8>()
+  for _ in 0..count {
+    usual = formatted(edit rng, format)
+    text.extend(" ".repeat(max(width - usual.size, 0)))
+    if not rng.chance(oddity) {
+      text.extend(usual)
+    } else {
+      text.extend(if rng.chance(0.5) { damaged(edit rng, usual) } else { number(edit rng).bytes })
+    }
+
+    text.push([u8(' '), ' ', 9, 10, 11, 12, 13][rng.below(7)])
   }
 
   text

@@ -100,6 +100,27 @@ test "a stream matches the plain method, however it's cut" (seed: u64, is_damage
   expect streamed(text, List.filled_by(4, _ => rng.below(text.size + 1)).sorted()) == expected
 }
 
+test "a file in one format matches the plain method, however it's cut" (seed: u64, is_odd: Bool) {
+  var rng = random.new(seed)
+  text = samples.file(
+    edit rng,
+    rng.below([100, 100, 600][rng.below(3)]),
+    if is_odd { 0.01 } else { 0.0 },
+  )
+  expected = plain_outcome(text)
+  expect streamed(text, []) == expected
+  expect streamed(text, List.filled_by(2, _ => rng.below(text.size + 1)).sorted()) == expected
+}
+
+test "batches go on after a stretch that they can't read" {
+  text =
+    "-1.250 ".repeat(300) + "7".repeat(200) + " ".repeat(9000) + "8.5e0 " + "2.125\n".repeat(900)
+  expected = plain_outcome(text + "3..1 ".repeat(100))
+  for step in [500, 4096, 100_000] {
+    expect streamed(text + "3..1 ".repeat(100), cuts_every(step, text.size)) == expected
+  }
+}
+
 test "a long near tie is rounded alike in chunks of any size" {
   below = (u64(1) << 53) - 2
   for nudge in -1..=1 {

@@ -1,0 +1,221 @@
+// The hot path of a stream. It takes a few hundred numbers through four short loops, none of which
+// has a branch that depends on one number:
+//
+// 1. Mark where the numbers start and end, 64 bytes at a time.
+// 2. Copy a few words of each into arrays, so that a vector can hold the same word of eight.
+// 3. Check and combine their digits, eight numbers at a time.
+// 4. Round and visit them, eight at a time.
+//
+// No lane reads white space, or more than its own word of the text. So if the lengths that were
+// read add up to all the bytes that aren't white space, each word was one whole number. If they
+// don't, the batch is declined before anything has been visited.
+
+import hint
+import masks
+import ./fixed { Format }
+import ./lanes { Decimals }
+import ./rounding
+import ./significand
+import ./windows
+
+const window_size = 64
+const max_windows = 128
+
+// The words that are copied for a number reach at most this far outside its window.
+pub const margin = 32
+
+// A batch needs this much text from where it starts.
+pub const min_text_size = window_size + margin
+
+// No window is added once there are this many numbers.
+const enough = 256
+
+// The last window may add 32 numbers, and the loops run a little past the last one.
+const capacity = enough + 96
+
+const digits_column = 0
+const exponents_column = 1
+const powers_column = 2
+const fields_column = 3
+
+type Columns = [[u64; capacity]; 4]
+type Count = Int where 0 <= it < enough + window_size
+type WindowCount = Int where 0 <= it <= max_windows
+type Offset = Int where -margin <= it <= margin - 8
+
+pub type Batch {
+  window_count: WindowCount = 0,
+  // Each has a bit for each byte of a window. A number's end is the byte after it.
+  starts: [u64; max_windows] = [0; max_windows],
+  ends: [u64; max_windows] = [0; max_windows],
+  count: Count = 0,
+  // This is how many of the bytes aren't white space.
+  filled_size: Int = 0,
+  // At first these hold the numbers' words, and then what was read from them.
+  columns: Columns = [[0; capacity]; 4],
+  values: [F64; capacity] = [0.0; capacity],
+}
+
+pub fn Batch.new() -> Batch { Batch {} }
+
+// Reads the next numbers from a position that isn't inside one, and returns another such position.
+// Returns none if any of them is malformed, or only unusual.
+pub fn Batch.read(edit self, text: [u8], from: Size) -> Size? {
+  require margin <= from, from + min_text_size <= text.size
+  claim if result is some(end) { end > from }
+
+  hint.no_inline()
+  size = @mark(text[from..text.size - margin])
+  if size <= 0 { return none }
+  padded = text[from - margin..]
+  format = try @first_format(text[from..from + window_size])
+  is_read = if format.places <= fixed.max_head_places {
+    @read_fixed<0, 1, 6>(padded, format)
+  } else {
+    @read_fixed<1, 2, 7>(padded, format)
+  }
+
+  if is_read { from + size } else { none }
+}
+
+// Visits the numbers of a `read` that succeeded. The visitor's work is in the same loop as the
+// rounding, so that the processor can do both at once.
+pub simd fn Batch.visit_each(edit self, visit: fn(F64)) {
+  count = @count
+  @round(0)
+  @round(lanes.count)
+  var at: Size = 0
+  while at + lanes.count <= count {
+    @round(at + 2 * lanes.count)
+    for k in 0..lanes.count { visit(@values[at + k]) }
+    at += lanes.count
+  }
+
+  for i in at..count { visit(@values[i]) }
+}
+
+inline fn Batch.round(edit self, at: Size) {
+  (values, doubts) = rounding.nearest_in_lanes(
+    lanes.row(k => @columns[digits_column][at + k]),
+    lanes.row(k => @columns[powers_column][at + k]),
+    lanes.row(k => @columns[fields_column][at + k]),
+  )
+
+  for k in 0..lanes.count { @values[at + k] = values[k] }
+  if doubts != 0 {
+    hint.cold_path()
+    @settle(at, doubts)
+  }
+}
+
+fn Batch.settle(edit self, at: Size, doubts: u64) {
+  hint.no_inline()
+  var rest = doubts
+  while rest != 0 {
+    i = at + masks.first_set_bit(rest)
+    if i >= @count { return }
+    rest = masks.clear_first_set_bit(rest)
+    exponent = Int.wrap(@columns[exponents_column][i])
+    bits = significand.nearest_to_group(@columns[digits_column][i], exponent)
+    @values[i] = F64.from_bits(bits).copysign(@values[i])
+  }
+}
+
+// Marks as many whole windows as it needs. Returns their size, without a number that they cut.
+simd fn Batch.mark(edit self, text: [u8]) -> Int {
+  var window_count: WindowCount = 0, count: Count = 0, filled_size = 0, filled = u64(0)
+  while window_count < min(text.size / window_size, max_windows) and count < enough {
+    var window = [u8(0); window_size]
+    for i in 0..window_size { window[i] = text[window_size * window_count + i] }
+    carried = filled >> 63
+    filled = masks.bitmask_x64(i => not windows.is_white_space(window[i]))
+    follows_filled = (filled <<% 1) | carried
+    ends = ~filled & follows_filled
+    @starts[window_count] = filled & ~follows_filled
+    @ends[window_count] = ends
+    count += ends.count_ones()
+    filled_size += filled.count_ones()
+    window_count += 1
+  }
+
+  cut_size = (~filled).leading_zeros()
+  @window_count = window_count
+  @count = count
+  @filled_size = filled_size - cut_size
+  window_size * window_count - cut_size
+}
+
+fn Batch.first_format(self, window: [u8]) -> Format? {
+  Format.of(try window.slice(masks.first_set_bit(@starts[0]), masks.first_set_bit(@ends[0])))
+}
+
+simd fn Batch.read_fixed<tail_words, word_count, usual_count>(
+  edit self,
+  padded: [u8],
+  format: Format,
+) -> Bool {
+  var offsets: [Offset; word_count] = [0; word_count]
+  offsets[0] = -8 - format.tail_size(tail_words)
+  for j in 1..word_count { offsets[j] = 8 * (j - word_count) }
+  copy_words<word_count, usual_count>(padded, @ends[..@window_count], offsets, edit @columns)
+
+  var lengths = [u64(0); lanes.count]
+  for k in 0..lanes.count { @columns[0][@count + k] = 0 }
+  for at in 0..@count by lanes.count {
+    decimals = format.read<tail_words>((j, k) => @columns[j][at + k])
+    for k in 0..lanes.count { @columns[digits_column][at + k] = decimals.digits[k] }
+    for k in 0..lanes.count {
+      @columns[exponents_column][at + k] = u64.wrap(decimals.exponents[k])
+    }
+
+    for k in 0..lanes.count { @columns[powers_column][at + k] = decimals.powers[k] }
+    for k in 0..lanes.count { @columns[fields_column][at + k] = decimals.fields[k] }
+    for k in 0..lanes.count { lengths[k] +%= decimals.lengths[k] }
+  }
+
+  var total = u64(0)
+  for length in lengths { total +%= length }
+  total == 8 * @filled_size
+}
+
+// Copies the words at some offsets from each mark. A window's first `usual_count` marks are copied
+// whether it has that many or not, since a branch on how many it has would be mispredicted.
+inline fn copy_words<word_count, usual_count>(
+  padded: [u8],
+  marks: [u64],
+  offsets: [Offset; word_count],
+  edit words: Columns,
+) {
+  require padded.size >= window_size * marks.size + 2 * margin
+
+  var count: Size = 0
+  for start in 0..window_size * marks.size by window_size {
+    window_marks = marks[start / window_size]
+    window = padded[start..][..window_size + 2 * margin]
+    padded.prefetch(start + window_size * marks.size)
+    var rest = window_marks, at = count + usual_count
+    copy_next<word_count, usual_count>(window, edit rest, offsets, count, edit words)
+    while rest != 0 {
+      copy_next<word_count, 3>(window, edit rest, offsets, at, edit words)
+      at += 3
+    }
+
+    count += window_marks.count_ones()
+  }
+}
+
+inline fn copy_next<word_count, mark_count>(
+  window: [u8],
+  edit marks: u64,
+  offsets: [Offset; word_count],
+  at: Size,
+  edit words: Columns,
+) {
+  for i in 0..mark_count {
+    mark = masks.first_set_bit(marks)
+    marks = masks.clear_first_set_bit(marks)
+    for j in 0..word_count {
+      words[j][at + i] = window[margin + offsets[j]..].load_le64(mark)
+    }
+  }
+}

@@ -1,0 +1,64 @@
+import random
+import ../tests/plain
+import ../tests/samples
+
+// Returns what batches make of the text, or none if one is declined.
+fn read_all(text: [u8]) -> List<u64>? {
+  padded = concat([" ".repeat(margin), text, " ".repeat(min_text_size)])
+  var numbers = Batch(), at: Size = margin, visited = List<u64>()
+  while at + min_text_size <= padded.size {
+    at = try numbers.read(padded, at)
+    numbers.visit_each(value => visited.push(value.bits()))
+  }
+
+  visited
+}
+
+fn expect_read(text: Str) {
+  expect read_all(text) == text.words().map(number => plain.bits(number))
+}
+
+// Tries every byte in every place of a number that has others of its format around it.
+fn expect_only_numbers_accepted(number: Str) {
+  expected = plain.bits(number)
+  for at in 0..number.size {
+    for byte in 0..256 {
+      var changed = copy number.bytes
+      changed[at] = u8(byte)
+      visited = read_all(concat(["{number} ", changed, " {number}"])) else continue
+      parts = changed.split_in(ascii_set(" \t\n\u{b}\u{c}\r")).filter(part => part.size > 0)
+      expect parts.all(part => plain.refusal(part) is none)
+      expect visited == [expected] + parts.map(part => plain.bits(part)) + [expected]
+    }
+  }
+}
+
+test "coordinates with any fixed count of places are read, in columns or not" {
+  var rng = random.new(1)
+  for places in 0..=11 {
+    format = samples.Format { whole_digits: 3, places }
+    numbers = List.filled_by(300, _ => samples.formatted(edit rng, format))
+    expect_read(numbers.join("\n"))
+    expect_read(numbers.map(number => number.pad_start(20)).join(""))
+  }
+}
+
+test "a batch can be full of the shortest numbers" {
+  expect_read("7. ".repeat(1000))
+  expect read_all("7 ".repeat(1000)) is none
+}
+
+test "a changed byte is never missed" {
+  expect_only_numbers_accepted(each("1.5", "-123.456", "-12.345678", "-123.45678901234"))
+}
+
+test "a number that's longer than its words isn't cut short" {
+  for number in ["1234.567", "--12.345", "1-12.345", "x-123.456", "1".repeat(70) + ".345"] {
+    expect read_all("1.234 {number} 1.234") is none
+  }
+}
+
+test "a wrong length isn't made up for by another" {
+  expect read_all("1.234567 abcdef 1.234567") is none
+  expect read_all("1.234 12 x1.234 34") is none
+}
