@@ -12,7 +12,7 @@
 
 import hint
 import masks
-import ./fixed { Format }
+import ./fixed { Format, Layout }
 import ./lanes { Decimals }
 import ./rounding
 import ./significand
@@ -69,12 +69,7 @@ pub fn Batch.read(edit self, text: [u8], from: Size) -> Size? {
   if size <= 0 { return none }
   padded = text[from - margin..]
   format = try @first_format(text[from..from + window_size])
-  is_read = if format.places <= fixed.max_head_places {
-    @read_fixed<0, 1, 6>(padded, format)
-  } else {
-    @read_fixed<1, 2, 7>(padded, format)
-  }
-
+  is_read = @read_fixed(padded, format)
   if is_read { from + size } else { none }
 }
 
@@ -149,20 +144,38 @@ fn Batch.first_format(self, window: [u8]) -> Format? {
   Format.of(try window.slice(masks.first_set_bit(@starts[0]), masks.first_set_bit(@ends[0])))
 }
 
-simd fn Batch.read_fixed<tail_words, word_count, usual_count>(
+simd fn Batch.read_fixed(edit self, padded: [u8], format: Format) -> Bool {
+  match format.layout {
+    :short => @read_layout(padded, format, :short, 6)
+    :long => @read_layout(padded, format, :long, 7)
+    :scientific => @read_layout(padded, format, :scientific, 5)
+    :long_scientific => @read_layout(padded, format, :long_scientific, 3)
+  }
+}
+
+inline fn Batch.read_layout(
   edit self,
   padded: [u8],
   format: Format,
+  layout: Layout,
+  usual_count: Int,
 ) -> Bool {
-  var offsets: [Offset; word_count] = [0; word_count]
-  offsets[0] = -8 - format.tail_size(tail_words)
-  for j in 1..word_count { offsets[j] = 8 * (j - word_count) }
-  copy_words<word_count, usual_count>(padded, @ends[..@window_count], offsets, edit @columns)
+  head = -8 - format.tail_size
+  copy_words(
+    padded,
+    @ends[..@window_count],
+    usual_count,
+    1 + layout.tail_words,
+    edit @columns,
+    j => {
+      if j == 0 { head } else { 8 * (j - 1 - layout.tail_words) }
+    },
+  )
 
   var lengths = [u64(0); lanes.count]
   for k in 0..lanes.count { @columns[0][@count + k] = 0 }
   for at in 0..@count by lanes.count {
-    decimals = format.read<tail_words>((j, k) => @columns[j][at + k])
+    decimals = format.read(layout, (j, k) => @columns[j][at + k])
     for k in 0..lanes.count { @columns[digits_column][at + k] = decimals.digits[k] }
     for k in 0..lanes.count {
       @columns[exponents_column][at + k] = u64.wrap(decimals.exponents[k])
@@ -180,42 +193,49 @@ simd fn Batch.read_fixed<tail_words, word_count, usual_count>(
 
 // Copies the words at some offsets from each mark. A window's first `usual_count` marks are copied
 // whether it has that many or not, since a branch on how many it has would be mispredicted.
-inline fn copy_words<word_count, usual_count>(
+inline fn copy_words(
   padded: [u8],
   marks: [u64],
-  offsets: [Offset; word_count],
-  edit words: Columns,
+  usual_count: Int,
+  word_count: Int,
+  edit columns: Columns,
+  offset: fn(Int) -> Offset,
 ) {
   require padded.size >= window_size * marks.size + 2 * margin
 
   var count: Size = 0
   for start in 0..window_size * marks.size by window_size {
-    window_marks = marks[start / window_size]
     window = padded[start..][..window_size + 2 * margin]
     padded.prefetch(start + window_size * marks.size)
-    var rest = window_marks, at = count + usual_count
-    copy_next<word_count, usual_count>(window, edit rest, offsets, count, edit words)
+    var rest = marks[start / window_size], at = count + usual_count
+    found = rest.count_ones()
+    for i in 0..usual_count {
+      copy_number(window, edit rest, word_count, edit columns, count + i, offset)
+    }
+
     while rest != 0 {
-      copy_next<word_count, 3>(window, edit rest, offsets, at, edit words)
+      for i in 0..3 {
+        copy_number(window, edit rest, word_count, edit columns, at + i, offset)
+      }
+
       at += 3
     }
 
-    count += window_marks.count_ones()
+    count += found
   }
 }
 
-inline fn copy_next<word_count, mark_count>(
+inline fn copy_number(
   window: [u8],
   edit marks: u64,
-  offsets: [Offset; word_count],
+  word_count: Int,
+  edit columns: Columns,
   at: Size,
-  edit words: Columns,
+  offset: fn(Int) -> Offset,
 ) {
-  for i in 0..mark_count {
-    mark = masks.first_set_bit(marks)
-    marks = masks.clear_first_set_bit(marks)
-    for j in 0..word_count {
-      words[j][at + i] = window[margin + offsets[j]..].load_le64(mark)
-    }
+  mark = masks.first_set_bit(marks)
+  marks = masks.clear_first_set_bit(marks)
+  for j in 0..word_count {
+    columns[j][at] = window[margin + offset(j)..].load_le64(mark)
   }
 }

@@ -43,6 +43,24 @@ test "coordinates with any fixed count of places are read, in columns or not" {
   }
 }
 
+test "numbers with an exponent are read, with up to 19 digits" {
+  var rng = random.new(2)
+  for places in 0..=18 {
+    format = samples.Format { whole_digits: 1, places, has_exponent: true }
+    expect_read(List.filled_by(300, _ => samples.formatted(edit rng, format)).join(" "))
+  }
+}
+
+test "twenty digits are declined, even if they wrap to a small number" {
+  expect read_all("1.000000000000000000e+00 18.446744073709551617e+00") is none
+}
+
+test "a tie and its neighbors are settled exactly, in any lane" {
+  expect_read(
+    "9.007199254740993000e+15 -9.007199254740993001e+15 9.007199254740994999e+15 ".repeat(9)
+  )
+}
+
 test "a batch can be full of the shortest numbers" {
   expect_read("7. ".repeat(1000))
   expect read_all("7 ".repeat(1000)) is none
@@ -50,6 +68,10 @@ test "a batch can be full of the shortest numbers" {
 
 test "a changed byte is never missed" {
   expect_only_numbers_accepted(each("1.5", "-123.456", "-12.345678", "-123.45678901234"))
+}
+
+test "a changed byte is never missed in a number with an exponent" {
+  expect_only_numbers_accepted(each("1.e+00", "-1.23456789e+01", "-1.234567890123456789E-99"))
 }
 
 test "a number that's longer than its words isn't cut short" {

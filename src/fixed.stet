@@ -1,92 +1,200 @@
-// Reads eight numbers side by side that all have the same count of places, as C's %f writes them.
-// Counting back from a number's end, everything up to its whole part is then in a known place.
+// Reads eight numbers side by side that all have the same count of places, as C's %f and %e write
+// them. Counting back from a number's end, everything up to its whole part is then in a known
+// place.
 //
-// A number is cut into a head and a tail. The tail is the last few places, and the head is the word
-// that ends where those start. It has the sign, the whole part, the point and any other places.
+// A number is cut into a head and a tail. The tail is the last few places and any exponent, and the
+// head is the word that ends where it starts, with the sign, the whole part, the point and any
+// other places. What the words have from outside those is ignored.
 //
-//   -12.345      " -12.345"
-//   -12.345678   "    -12."  "2.345678"
+//   -12.345                     " -12.345"
+//   -12.345678                  "    -12."  "2.345678"
+//   -1.23456789e+01             " -1.2345"  "6789e+01"
+//   -1.234567890123456789e+01   "     -1."  "1.234567"  "89012345"  "6789e+01"
 
-import ./lanes { Decimals, Row, low_half }
-import ./powers
+import arrays
+import ./lanes { Decimals, Row, high_half, low_half }
 import ./rounding
+import ./significand { group_size }
 import ./words { every_byte }
 
 const zeros = every_byte * '0'
 const nines = every_byte * 9
 
-// With more, a head would have no room for a sign and three digits.
-pub const max_head_places = 3
+// An exponent has to be written as in e+01.
+const exponent_size = 4
 
-pub type Places = Int where 0 <= it <= max_head_places + 8
+// Each layout takes as many places as leave room in its head for a sign and a usual whole part.
+pub table Layout  | has_exponent: Bool | tail_words: Int | max_places: Int {
+  short           | false              | 0               | 3
+  long            | false              | 1               | 11
+  scientific      | true               | 1               | 8
+  long_scientific | true               | 3               | 18
+}
 
-pub data Format { places: Places }
+type Places = Int where 0 <= it < group_size
 
-data Heads { digits: Row, before: Row, lengths: Row }
+// All but the first two fields follow from those.
+pub type Format {
+  pub readonly layout: Layout,
+  places: Places,
+  pub readonly tail_size: Int where 0 <= it <= 24,
+  // These are the bytes of each tail word that belong to the tail.
+  tail_masks: [u64; 3],
+  // The head is `head_zeros` if all its digits are 0, and differs from that by `head_nines` at
+  // most.
+  head_zeros: u64,
+  head_nines: u64,
+  through_point: u64,
+  // A head is at least this long, in bits, with a digit before its point.
+  min_head_length: u64,
+  // The head's digits are worth this much each, and have to be below the limit to fit in a word.
+  head_scale: u64,
+  head_limit: u64,
+}
+
+// This has each count of places without an exponent, and then with one.
+const formats: List<Format?> =
+  List.filled_by(2 * group_size, i => { Format.compute(i % group_size, i >= group_size) })
 
 // Returns the format that a number seems to have, without checking it.
 pub fn Format.of(number: [u8]) -> Format? {
-  Format { places: try Places.of(number.size - 1 - try number.find_last('.')) }
+  has_exponent = number.get(number.size - exponent_size) is some('e' | 'E')
+  places_end = if has_exponent { number.size - exponent_size } else { number.size }
+  places = try Places.of(places_end - 1 - try number.find_last('.'))
+  formats[places + group_size * Int(has_exponent)]
 }
 
-// Returns how many bytes of a number are in its tail, if that's given `tail_words` words.
-pub inline fn Format.tail_size(self, tail_words: Size) -> Int { min(@places, 8 * tail_words) }
+fn Format.compute(places: Places, has_exponent: Bool) -> Format? {
+  layout =
+    try Layout.all.first_where(it => it.has_exponent == has_exponent and places <= it.max_places)
+  suffix_size = exponent_size * Int(has_exponent)
+  tail_places = min(places, 8 * layout.tail_words - suffix_size)
+  tail_size = tail_places + suffix_size
+  head_places = places - tail_places
+  point = 56 - 8 * head_places
+  Format {
+    layout,
+    places,
+    tail_size,
+    tail_masks: arrays.map([1, 2, 3], j => last_bytes(tail_size - 8 * (layout.tail_words - j))),
+    head_zeros: zeros ^ (u64('.' ^ '0') << point),
+    head_nines: nines ^ (u64(9) << point),
+    through_point: u64.max_value() >> (8 * head_places),
+    min_head_length: u64(8 * (head_places + 2)),
+    head_scale: words.powers_of_ten[tail_places],
+    head_limit: words.powers_of_ten[group_size - tail_places],
+  }
+}
 
-// `word` gives a lane's head, at 0, and then the words that end with its tail.
-pub inline fn Format.read<tail_words>(self, word: fn(Int, lanes.Lane) -> u64) -> Decimals {
-  tail_size = @tail_size(tail_words)
-  head = read_head(lanes.row(k => word(0, k)), min(@places - tail_size, 7))
-  var digits = copy head.digits, lengths = copy head.lengths
-  if tail_words == 1 {
-    values = lanes.row(k => (word(1, k) ^ zeros) & last_bytes(tail_size))
-    errors = lanes.excess(values, nines)
-    tail = lanes.combine(values)
-    scale = words.powers_of_ten[tail_size]
+fn last_bytes(count: Int) -> u64 {
+  if count <= 0 { 0 } else { u64.max_value() <<% (64 - 8 * min(count, 8)) }
+}
+
+// `word` gives a lane's head, at 0, and then the words that end with its tail. `layout` is the
+// format's own, and is a literal, so that each layout gets code with only what it needs.
+pub inline fn Format.read(self, layout: Layout, word: fn(Int, lanes.Lane) -> u64) -> Decimals {
+  head = @read_heads(lanes.row(k => word(0, k)))
+  tail = @read_tails(layout, word)
+  digits = lanes.row(k => match layout.tail_words {
+    0 => head.digits[k]
+    1 => low_half(head.digits[k]) * u64(u32.wrap(@head_scale)) +% tail.digits[k]
+    else => head.digits[k] *% @head_scale +% tail.digits[k]
+  })
+
+  lengths = lanes.row(k => {
+    fits = (layout.tail_words <= 1) | (head.digits[k] < @head_limit)
+    is_number = (head.lengths[k] >= @min_head_length) & (tail.errors[k] == 0) & fits
+    length = if layout.tail_words == 0 {
+      head.lengths[k]
+    } else {
+      head.lengths[k] +% 8 * u64(@tail_size)
+    }
+
+    signed = if is_minus(head.before[k]) { length +% 8 } else { length }
+    if is_number { signed } else { 0 }
+  })
+
+  factor = rounding.factor(-@places)
+  var exponents = [-@places; lanes.count]
+  var powers = [factor.power; lanes.count]
+  var fields = [factor.field; lanes.count]
+  if layout.has_exponent {
+    for k in 0..lanes.count { exponents[k] = tail.exponents[k] - @places }
     for k in 0..lanes.count {
-      digits[k] = low_half(digits[k]) * low_half(scale) +% tail[k]
-      is_number = (lengths[k] != 0) & (errors[k] == 0)
-      lengths[k] = if is_number { lengths[k] +% 8 * u64(tail_size) } else { 0 }
+      powers[k] = rounding.factor(exponents[k]).power
+      fields[k] = rounding.factor(exponents[k]).field
     }
   }
 
-  Decimals {
-    digits,
-    exponents: [-@places; lanes.count],
-    powers: [powers.of_five(-@places).high; lanes.count],
-    fields: lanes.row(k => rounding.lane_field(-@places, head.before[k] == '-' ^ '0')),
-    lengths,
+  for k in 0..lanes.count {
+    fields[k] = rounding.signed_field(fields[k], is_minus(head.before[k]))
   }
+
+  Decimals { digits, exponents, powers, fields, lengths }
 }
 
-// Reads the number that each word ends with, which has to have a digit before its point. A plus
-// isn't counted, and neither is a digit in the first byte.
-inline fn read_head(heads: Row, places: Int) -> Heads {
-  require 0 <= places < 8
+// The lengths are in bits, without a sign. `before` is the byte where a sign would be.
+data Heads { digits: Row, lengths: Row, before: Row }
 
-  // Each digit becomes its value, and the point a zero.
-  point = 56 - 8 * places
-  values = lanes.row(k => heads[k] ^ (zeros ^ (u64('.' ^ '0') << point)))
-  errors = lanes.excess(values, nines ^ (u64(9) << point))
-  unsigned_lengths = lanes.row(k => u64(errors[k].leading_zeros()) & 56)
+// Reads back from the end of each word, for as long as its bytes suit the format. That can't be
+// for all eight, which counts as none.
+inline fn Format.read_heads(self, heads: Row) -> Heads {
+  values = lanes.row(k => heads[k] ^ @head_zeros)
+  errors = lanes.excess(values, @head_nines)
+  lengths = lanes.row(k => u64(errors[k].leading_zeros()) & 56)
 
   // The whole part moves up, over the point.
-  through_point = u64.max_value() >> (8 * places)
   digits = lanes.combine(lanes.row(k => {
-    kept = values[k] & ~(u64.max_value() >> Int(unsigned_lengths[k]))
-    lanes.blend(through_point, kept <<% 8, kept)
+    kept = values[k] & ~(u64.max_value() >> Int(lengths[k]))
+    lanes.blend(@through_point, kept <<% 8, kept)
   }))
 
-  before = lanes.row(k => (values[k] <<% Int(unsigned_lengths[k])) >> 56)
-  lengths = lanes.row(k => {
-    length = if before[k] == '-' ^ '0' { unsigned_lengths[k] + 8 } else { unsigned_lengths[k] }
-    if unsigned_lengths[k] >= 8 * u64(places + 2) { length } else { 0 }
-  })
-
-  Heads { digits, before, lengths }
+  Heads { digits, lengths, before: lanes.row(k => (values[k] <<% Int(lengths[k])) >> 56) }
 }
 
-// Returns a mask of a word's last `count` bytes. Shifting in two halves lets it be empty.
-inline fn last_bytes(count: Int) -> u64 {
-  half_shift = 32 - 4 * count.clamp(0, 8)
-  u64.max_value() <<% half_shift <<% half_shift
+inline fn is_minus(before: u64) -> Bool { before == '-' ^ '0' }
+
+// A lane's `errors` is zero if its tail is well formed.
+data Tails { digits: Row, exponents: [Int; lanes.count], errors: Row }
+
+inline fn Format.read_tails(self, layout: Layout, word: fn(Int, lanes.Lane) -> u64) -> Tails {
+  var digits = [u64(0); lanes.count], errors = [u64(0); lanes.count], exponents = [0; lanes.count]
+  for j in 0..layout.tail_words - Int(layout.has_exponent) {
+    values = lanes.row(k => (word(1 + j, k) ^ zeros) & @tail_masks[j])
+    excess = lanes.excess(values, nines)
+    eights = lanes.combine(values)
+    for k in 0..lanes.count {
+      digits[k] = if j == 0 { eights[k] } else { low_half(digits[k]) * 100_000_000 +% eights[k] }
+      errors[k] |= excess[k]
+    }
+  }
+
+  if layout.has_exponent {
+    // The word is compared with "0000e+00", after an E is made lower case.
+    j = layout.tail_words - 1
+    differences =
+      lanes.row(k => ((word(1 + j, k) | (0x20 << 32)) ^ 0x3030_2b65_3030_3030) & @tail_masks[j])
+    minus = u64('+' ^ '-') << 40
+    values = lanes.row(k => if differences[k] & (0xff << 40) == minus {
+      differences[k] ^ minus
+    } else {
+      differences[k]
+    })
+
+    excess = lanes.excess(values, 0x0909_0000_0909_0909)
+    fours = lanes.combine_halves(values)
+    for k in 0..lanes.count {
+      digits[k] = if j == 0 {
+        low_half(fours[k])
+      } else {
+        digits[k] *% 10_000 +% low_half(fours[k])
+      }
+
+      magnitude = Int(high_half(fours[k]) & 127)
+      exponents[k] = if differences[k] & (0xff << 40) == minus { -magnitude } else { magnitude }
+      errors[k] |= excess[k]
+    }
+  }
+
+  Tails { digits, exponents, errors }
 }

@@ -23,8 +23,22 @@ const max_quick_exponent = 288
 const half_ten_thousandth = powers.of_five(-4).high >> 1
 const ten_thousandth_field = powers.log2_of_ten(-4) + exponent_bias + 2
 
-// These are enough for 19 digits and an exponent of two digits.
-pub type LaneExponent = Int where -128 <= it < 128
+// This covers a written exponent of two digits, less a count of places.
+const max_lane_exponent = 150
+
+pub type LaneExponent = Int where -max_lane_exponent <= it <= max_lane_exponent
+
+// What a lane multiplies its digits by: the high word of a power of five, and then the power of two
+// that has this exponent field, less the digits' leading zeros.
+pub data Factor { power: u64, field: u64 }
+
+const factors: List<Factor> = List.filled_by(2 * max_lane_exponent + 1, i => {
+  exponent = i - max_lane_exponent
+  Factor {
+    power: powers.of_five(exponent).high,
+    field: u64(powers.log2_of_ten(exponent) + exponent_bias + 1),
+  }
+})
 
 pub type Direction = down | up | in_doubt
 
@@ -99,16 +113,14 @@ pub inline fn three_places(digits: u64, is_negative: Bool) -> F64 {
   F64(Int.wrap(high)) * F64.from_bits(u64(sign_and_field) << fraction_bits)
 }
 
-// Returns the sign and exponent field of the power of two that `nearest_in_lanes` scales a product
-// by, for digits with no leading zeros.
-pub inline fn lane_field(exponent: LaneExponent, is_negative: Bool) -> u64 {
-  field = u64(powers.log2_of_ten(exponent) + exponent_bias + 1)
-  if is_negative { field + sign_in_field } else { field }
+pub inline fn factor(exponent: LaneExponent) -> Factor { factors[exponent + max_lane_exponent] }
+
+pub inline fn signed_field(field: u64, is_negative: Bool) -> u64 {
+  if is_negative { field | sign_in_field } else { field }
 }
 
-// Rounds eight numbers side by side, given the high word of each one's power of five and its
-// `lane_field`. Also returns a bit for each lane that's in doubt, as about 3 in 1,000 are. Those
-// have only the right sign.
+// Rounds eight numbers side by side, given each one's Factor, with its sign in the field. Also
+// returns a bit for each lane that's in doubt, as about 3 in 1,000 are. Those have the right sign.
 pub inline fn nearest_in_lanes(digits: Row, power: Row, fields: Row) -> ([F64; lanes.count], u64) {
   zeros = lanes.row(k => u64(digits[k].leading_zeros()))
 

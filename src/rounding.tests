@@ -62,8 +62,8 @@ test "the quick range has no subnormal and no overflow" {
 
 // Returns how many lanes were in doubt.
 fn expect_lanes_as_plain(digits: Row, exponent: LaneExponent, is_negative: Bool) -> Int {
-  power = [powers.of_five(exponent).high; lanes.count]
-  fields = [lane_field(exponent, is_negative); lanes.count]
+  power = [factor(exponent).power; lanes.count]
+  fields = [signed_field(factor(exponent).field, is_negative); lanes.count]
   (values, doubts) = nearest_in_lanes(digits, power, fields)
   for k, value in values {
     expect value.bits() >> 63 == u64(is_negative)
@@ -77,7 +77,7 @@ fn expect_lanes_as_plain(digits: Row, exponent: LaneExponent, is_negative: Bool)
 
 test "lanes are rounded as the plain method does, and are seldom in doubt" {
   var rng = random.new(1), doubt_count = 0
-  for exponent in -128..=127 {
+  for exponent in -max_lane_exponent..=max_lane_exponent {
     digits = lanes.row(k => if k == 0 { 0 } else { rng.next() >> rng.below(64) })
     doubt_count += expect_lanes_as_plain(digits, exponent, rng.chance(0.5))
   }

@@ -48,17 +48,24 @@ pub fn numbers(edit rng: Rng, count: Size, damage: F64) -> List<u8> {
 }
 
 // How a program writes all of a file's numbers. `whole_digits` is the most that one has.
-pub data Format { whole_digits: Int, places: Int }
+pub data Format { whole_digits: Int, places: Int, has_exponent: Bool = false }
 
 pub fn formatted(edit rng: Rng, format: Format) -> Text {
   whole = digits(edit rng, 1 + rng.below(format.whole_digits))
-  ["", "-"][rng.below(2)] + whole + "." + digits(edit rng, format.places)
+  text = ["", "-"][rng.below(2)] + whole + "." + digits(edit rng, format.places)
+  if not format.has_exponent { return text }
+  text + ["e+", "e-", "E+", "E-"][rng.below(4)] + digits(edit rng, 2)
 }
 
 // Returns a file of numbers in one format, which may be just beyond what a batch can read. Each has
 // the given probability of being damaged or of another shape.
 pub fn file(edit rng: Rng, count: Size, oddity: F64) -> List<u8> {
-  format = Format { whole_digits: [1, 1, 3, 3, 4, 7][rng.below(6)], places: rng.below(21) }
+  format = Format {
+    whole_digits: [1, 1, 3, 3, 4, 7][rng.below(6)],
+    places: rng.below(21),
+    has_exponent: rng.chance(0.4),
+  }
+
   width = [0, 0, 12, 40][rng.below(4)]
   var text = List<u8>()
   for _ in 0..count {
