@@ -14,6 +14,7 @@ import hint
 import masks
 import ./fixed { Format, Layout }
 import ./lanes { Decimals }
+import ./ragged
 import ./rounding
 import ./significand
 import ./windows
@@ -68,9 +69,11 @@ pub fn Batch.read(edit self, text: [u8], from: Size) -> Size? {
   size = @mark(text[from..text.size - margin])
   if size <= 0 { return none }
   padded = text[from - margin..]
-  format = try @first_format(text[from..from + window_size])
-  is_read = @read_fixed(padded, format)
-  if is_read { from + size } else { none }
+  if @first_format(text[from..]) is some(format) and @read_fixed(padded, format) {
+    return from + size
+  }
+
+  if @read_ragged(padded) { from + size } else { none }
 }
 
 // Visits the numbers of a `read` that succeeded. The visitor's work is in the same loop as the
@@ -172,10 +175,22 @@ inline fn Batch.read_layout(
     },
   )
 
+  @read_columns((columns, at) => format.read(layout, (j, k) => columns[j][at + k]))
+}
+
+simd fn Batch.read_ragged(edit self, padded: [u8]) -> Bool {
+  copy_words(padded, @starts[..@window_count], 4, ragged.word_count, edit @columns, j => 8 * j)
+  @read_columns((columns, at) => ragged.read((j, k) => columns[j][at + k]))
+}
+
+// Replaces the words in the columns with what's read from them, eight numbers at a time. Returns
+// whether each was one whole number.
+inline fn Batch.read_columns(edit self, read: fn(Columns, Size) -> Decimals) -> Bool {
+  // The lanes after the last number get a word in which nothing can be read.
   var lengths = [u64(0); lanes.count]
   for k in 0..lanes.count { @columns[0][@count + k] = 0 }
   for at in 0..@count by lanes.count {
-    decimals = format.read(layout, (j, k) => @columns[j][at + k])
+    decimals = read(@columns, at)
     for k in 0..lanes.count { @columns[digits_column][at + k] = decimals.digits[k] }
     for k in 0..lanes.count {
       @columns[exponents_column][at + k] = u64.wrap(decimals.exponents[k])

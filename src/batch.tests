@@ -51,8 +51,25 @@ test "numbers with an exponent are read, with up to 19 digits" {
   }
 }
 
+test "numbers with any counts of digits are read together" {
+  var rng = random.new(3), numbers = List<Text>()
+  for whole_digits in 1..=6 {
+    for places in 0..=19 - whole_digits {
+      for _ in 0..8 {
+        numbers.push(samples.formatted(edit rng, samples.Format { whole_digits, places }))
+      }
+    }
+  }
+
+  rng.shuffle(edit numbers)
+  expect_read(numbers.join(" "))
+  expect_read("1 +2 -0 1234567 +1.5 0.00123456789012345678 -0.00012345678901234567 1234.567")
+}
+
 test "twenty digits are declined, even if they wrap to a small number" {
   expect read_all("1.000000000000000000e+00 18.446744073709551617e+00") is none
+  expect read_all("18.446744073709551617") is none
+  expect read_all("-184467.44073709551617") is none
 }
 
 test "a tie and its neighbors are settled exactly, in any lane" {
@@ -63,7 +80,7 @@ test "a tie and its neighbors are settled exactly, in any lane" {
 
 test "a batch can be full of the shortest numbers" {
   expect_read("7. ".repeat(1000))
-  expect read_all("7 ".repeat(1000)) is none
+  expect_read("7 ".repeat(1000))
 }
 
 test "a changed byte is never missed" {
@@ -74,8 +91,14 @@ test "a changed byte is never missed in a number with an exponent" {
   expect_only_numbers_accepted(each("1.e+00", "-1.23456789e+01", "-1.234567890123456789E-99"))
 }
 
+test "a changed byte is never missed among numbers of no fixed format" {
+  expect_only_numbers_accepted(
+    each("7", "+12", "-1234.567", "1.2345678901234", "-0.00123456789012345678")
+  )
+}
+
 test "a number that's longer than its words isn't cut short" {
-  for number in ["1234.567", "--12.345", "1-12.345", "x-123.456", "1".repeat(70) + ".345"] {
+  for number in ["12345678.901", "--12.345", "1-12.345", "x-123.456", "1".repeat(70) + ".345"] {
     expect read_all("1.234 {number} 1.234") is none
   }
 }

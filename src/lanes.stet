@@ -31,6 +31,16 @@ pub inline fn blend(mask: u64, inside: u64, outside: u64) -> u64 {
   (inside & mask) | (outside & ~mask)
 }
 
+// Sets every bit of the bytes that pass a test, and clears the rest.
+pub inline fn flag_bytes(words: Row, is_flagged: fn(u8) -> Bool) -> Row {
+  var bytes = to_bytes(words)
+  for i in 0..8 * count {
+    bytes[i] = if is_flagged(bytes[i]) { 0xff } else { 0 }
+  }
+
+  from_bytes(bytes)
+}
+
 // Returns by how much each byte is more than the one at its place in `limits`, or else zero.
 pub inline fn excess(words: Row, limits: u64) -> Row {
   var bytes = to_bytes(words)

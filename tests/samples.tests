@@ -57,8 +57,8 @@ pub fn formatted(edit rng: Rng, format: Format) -> Text {
   text + ["e+", "e-", "E+", "E-"][rng.below(4)] + digits(edit rng, 2)
 }
 
-// Returns a file of numbers in one format, which may be just beyond what a batch can read. Each has
-// the given probability of being damaged or of another shape.
+// Returns a file of numbers in one format, or with fewer places, which may be just beyond what a
+// batch can read. Each has the given probability of being damaged or of another shape.
 pub fn file(edit rng: Rng, count: Size, oddity: F64) -> List<u8> {
   format = Format {
     whole_digits: [1, 1, 3, 3, 4, 7][rng.below(6)],
@@ -66,10 +66,12 @@ pub fn file(edit rng: Rng, count: Size, oddity: F64) -> List<u8> {
     has_exponent: rng.chance(0.4),
   }
 
+  is_ragged = rng.chance(0.3)
   width = [0, 0, 12, 40][rng.below(4)]
   var text = List<u8>()
   for _ in 0..count {
-    usual = formatted(edit rng, format)
+    places = if is_ragged { rng.below(format.places + 1) } else { format.places }
+    usual = formatted(edit rng, Format { ..format, places })
     text.extend(" ".repeat(max(width - usual.size, 0)))
     if not rng.chance(oddity) {
       text.extend(usual)
