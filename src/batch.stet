@@ -21,6 +21,7 @@ import ./windows
 
 const window_size = 64
 const max_windows = 128
+const prefetch_distance = 4096
 
 // The words that are copied for a number reach at most this far outside its window.
 pub const margin = 32
@@ -123,6 +124,7 @@ fn Batch.settle(edit self, at: Size, doubts: u64) {
 simd fn Batch.mark(edit self, text: [u8]) -> Int {
   var window_count: WindowCount = 0, count: Count = 0, filled_size = 0, filled = u64(0)
   while window_count < min(text.size / window_size, max_windows) and count < enough {
+    text.prefetch(window_size * window_count + prefetch_distance)
     var window = [u8(0); window_size]
     for i in 0..window_size { window[i] = text[window_size * window_count + i] }
     carried = filled >> 63
@@ -150,7 +152,7 @@ fn Batch.first_format(self, window: [u8]) -> Format? {
 simd fn Batch.read_fixed(edit self, padded: [u8], format: Format) -> Bool {
   match format.layout {
     :short => @read_layout(padded, format, :short, 6)
-    :long => @read_layout(padded, format, :long, 7)
+    :long => @read_layout(padded, format, :long, 6)
     :scientific => @read_layout(padded, format, :scientific, 5)
     :long_scientific => @read_layout(padded, format, :long_scientific, 3)
   }
@@ -175,7 +177,23 @@ inline fn Batch.read_layout(
     },
   )
 
-  @read_columns((columns, at) => format.read(layout, (j, k) => columns[j][at + k]))
+  is_read = @read_columns((columns, at) => format.read(layout, (j, k) => columns[j][at + k]))
+  if layout.has_exponent { @look_up_factors() }
+  is_read
+}
+
+// Fills in each number's Factor, keeping the sign that's in its field.
+inline fn Batch.look_up_factors(edit self) {
+  for at in 0..@count by lanes.count {
+    var powers = [u64(0); lanes.count], fields = [u64(0); lanes.count]
+    for k in 0..lanes.count {
+      factor = rounding.factor(i8.wrap(@columns[exponents_column][at + k]))
+      (powers[k], fields[k]) = (factor.power, factor.field)
+    }
+
+    for k in 0..lanes.count { @columns[powers_column][at + k] = powers[k] }
+    for k in 0..lanes.count { @columns[fields_column][at + k] |= fields[k] }
+  }
 }
 
 simd fn Batch.read_ragged(edit self, padded: [u8]) -> Bool {
@@ -221,7 +239,6 @@ inline fn copy_words(
   var count: Size = 0
   for start in 0..window_size * marks.size by window_size {
     window = padded[start..][..window_size + 2 * margin]
-    padded.prefetch(start + window_size * marks.size)
     var rest = marks[start / window_size], at = count + usual_count
     found = rest.count_ones()
     for i in 0..usual_count {

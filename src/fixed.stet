@@ -50,6 +50,10 @@ pub type Format {
   // The head's digits are worth this much each, and have to be below the limit to fit in a word.
   head_scale: u64,
   head_limit: u64,
+  // These are the numbers' Factor. They're zeros if each has its own exponent, since the caller can
+  // load those factors sooner in a loop of its own.
+  power: u64,
+  field: u64,
 }
 
 // This has each count of places without an exponent, and then with one.
@@ -83,6 +87,8 @@ fn Format.compute(places: Places, has_exponent: Bool) -> Format? {
     min_head_length: u64(8 * (head_places + 2)),
     head_scale: words.powers_of_ten[tail_places],
     head_limit: words.powers_of_ten[group_size - tail_places],
+    power: if has_exponent { 0 } else { rounding.factor(-places).power },
+    field: if has_exponent { 0 } else { rounding.factor(-places).field },
   }
 }
 
@@ -103,7 +109,8 @@ pub inline fn Format.read(self, layout: Layout, word: fn(Int, lanes.Lane) -> u64
 
   lengths = lanes.row(k => {
     fits = (layout.tail_words <= 1) | (head.digits[k] < @head_limit)
-    is_number = (head.lengths[k] >= @min_head_length) & (tail.errors[k] == 0) & fits
+    has_tail = (layout.tail_words == 0) | (tail.errors[k] == 0)
+    is_number = (head.lengths[k] >= @min_head_length) & has_tail & fits
     length = if layout.tail_words == 0 {
       head.lengths[k]
     } else {
@@ -114,23 +121,13 @@ pub inline fn Format.read(self, layout: Layout, word: fn(Int, lanes.Lane) -> u64
     if is_number { signed } else { 0 }
   })
 
-  factor = rounding.factor(-@places)
   var exponents = [-@places; lanes.count]
-  var powers = [factor.power; lanes.count]
-  var fields = [factor.field; lanes.count]
   if layout.has_exponent {
-    for k in 0..lanes.count { exponents[k] = tail.exponents[k] - @places }
-    for k in 0..lanes.count {
-      powers[k] = rounding.factor(exponents[k]).power
-      fields[k] = rounding.factor(exponents[k]).field
-    }
+    for k in 0..lanes.count { exponents[k] += tail.exponents[k] }
   }
 
-  for k in 0..lanes.count {
-    fields[k] = rounding.signed_field(fields[k], is_minus(head.before[k]))
-  }
-
-  Decimals { digits, exponents, powers, fields, lengths }
+  fields = lanes.row(k => rounding.signed_field(@field, is_minus(head.before[k])))
+  Decimals { digits, exponents, powers: [@power; lanes.count], fields, lengths }
 }
 
 // The lengths are in bits, without a sign. `before` is the byte where a sign would be.
