@@ -42,6 +42,8 @@ pub inline fn parse(text: [u8]) -> F64 fails Malformed {
   claim terminates
 
   if quick.parse_three_places(text) is some(value) { return value }
+
+  // Only the code above belongs in the caller's loop.
   hint.cold_path()
   parse_any(text)
 }
@@ -71,7 +73,8 @@ pub unique type Stream {
   // This is a number that ran up to the end of the last chunk.
   unfinished: Scanner? = none,
   refusal: Malformed? = none,
-  // After a batch is declined, this many bytes are read singly before another is tried.
+  // After a batch is declined, this many bytes are read singly before another is tried. It doubles
+  // each time, until one succeeds.
   backoff: Size = 0,
   // This is the offset at which those bytes end.
   next_batch: Int = 0,
@@ -107,12 +110,14 @@ pub fn Stream.finish(take self, visit: fn(F64)) fails Malformed {
 // Visits the numbers from a position that isn't inside one, and returns where it stopped, which is
 // near the end of the chunk.
 fn Stream.read_batches(edit self, chunk: [u8], from: Size, visit: fn(F64)) -> Size {
+  require chunk.size >= batch.margin
+
+  // The batch's arrays stay off the stack of a call that has no use for them.
   hint.no_inline()
-  var numbers = Batch(), at = from
-  loop {
-    start = (@next_batch - @offset).clamp(batch.margin, chunk.size)
-    if at < start { at = @read_singly(chunk, at, start, visit) }
-    if at + batch.min_text_size > chunk.size { return at }
+  var numbers = Batch()
+  first_batch = (@next_batch - @offset).clamp(batch.margin, chunk.size)
+  var at = @read_singly(chunk, from, first_batch, visit)
+  while at + batch.min_text_size <= chunk.size {
     if numbers.read(chunk, at) is some(end) {
       numbers.visit_each(visit)
       at = end
@@ -120,14 +125,18 @@ fn Stream.read_batches(edit self, chunk: [u8], from: Size, visit: fn(F64)) -> Si
     } else {
       @backoff = (2 * @backoff).clamp(min_backoff, max_backoff)
       @next_batch = @offset + at + @backoff
+      at = @read_singly(chunk, at, min(at + @backoff, chunk.size), visit)
     }
   }
+
+  at
 }
 
 // Visits the numbers from a position that isn't inside one, at least as far as `until`. Returns
 // where it stopped.
 fn Stream.read_singly(edit self, chunk: [u8], from: Size, until: Size, visit: fn(F64)) -> Size {
   require until <= chunk.size
+  claim if succeeds { result >= until }
 
   var at = from
   while at < until {
