@@ -6,16 +6,16 @@
 // 3. Check and combine their digits, eight numbers at a time.
 // 4. Round and visit them, eight at a time.
 //
-// No lane reads white space, or more than its own word of the text. So if the lengths that were
-// read add up to all the bytes that aren't white space, each word was one whole number. If they
-// don't, the batch is declined before anything has been visited.
+// A lane never counts white space in its number's length, and so can't reach into another number.
+// If the lengths add up to all the bytes that aren't white space, every number was therefore read
+// whole. If they don't, the batch is declined before anything has been visited.
 
 import hint
 import masks
 import ./fixed { Format, Layout }
-import ./lanes { Decimals }
+import ./lanes
 import ./ragged
-import ./rounding
+import ./rounding { Decimals, LaneExponent }
 import ./significand
 import ./windows
 
@@ -32,13 +32,13 @@ pub const min_text_size = window_size + margin
 // No window is added once there are this many numbers.
 const enough = 256
 
-// The last window may add 32 numbers, and the loops run a little past the last one.
-const capacity = enough + 96
+// The last window takes the count past `enough`, and rounding runs two rows ahead.
+const capacity = enough + window_size + 2 * lanes.count
 
+// Once the words in the columns have been read, these take their place.
 const digits_column = 0
-const exponents_column = 1
-const powers_column = 2
-const fields_column = 3
+const powers_column = 1
+const fields_column = 2
 
 type Columns = [[u64; capacity]; 4]
 type Count = Int where 0 <= it < enough + window_size
@@ -53,8 +53,9 @@ pub type Batch {
   count: Count = 0,
   // This is how many of the bytes aren't white space.
   filled_size: Int = 0,
-  // At first these hold the numbers' words, and then what was read from them.
+  // Each holds the same word of every number.
   columns: Columns = [[0; capacity]; 4],
+  exponents: [LaneExponent; capacity] = [0; capacity],
   values: [F64; capacity] = [0.0; capacity],
 }
 
@@ -78,7 +79,7 @@ pub fn Batch.read(edit self, text: [u8], from: Size) -> Size? {
 }
 
 // Visits the numbers of a `read` that succeeded. The visitor's work is in the same loop as the
-// rounding, so that the processor can do both at once.
+// rounding of later numbers, so that the processor can do both at once.
 pub simd fn Batch.visit_each(edit self, visit: fn(F64)) {
   count = @count
   @round(0)
@@ -107,6 +108,7 @@ inline fn Batch.round(edit self, at: Size) {
   }
 }
 
+// Rounds exactly each of a row's lanes that has a bit in `doubts`.
 fn Batch.settle(edit self, at: Size, doubts: u64) {
   hint.no_inline()
   var rest = doubts
@@ -114,8 +116,7 @@ fn Batch.settle(edit self, at: Size, doubts: u64) {
     i = at + masks.first_set_bit(rest)
     if i >= @count { return }
     rest = masks.clear_first_set_bit(rest)
-    exponent = Int.wrap(@columns[exponents_column][i])
-    bits = significand.nearest_to_group(@columns[digits_column][i], exponent)
+    bits = significand.nearest_to_group(@columns[digits_column][i], @exponents[i])
     @values[i] = F64.from_bits(bits).copysign(@values[i])
   }
 }
@@ -145,37 +146,26 @@ simd fn Batch.mark(edit self, text: [u8]) -> Int {
   window_size * window_count - cut_size
 }
 
-fn Batch.first_format(self, window: [u8]) -> Format? {
-  Format.of(try window.slice(masks.first_set_bit(@starts[0]), masks.first_set_bit(@ends[0])))
+fn Batch.first_format(self, text: [u8]) -> Format? {
+  Format.of(try text.slice(masks.first_set_bit(@starts[0]), masks.first_set_bit(@ends[0])))
 }
 
+// `padded` starts `margin` bytes before the first window.
 simd fn Batch.read_fixed(edit self, padded: [u8], format: Format) -> Bool {
   match format.layout {
-    :short => @read_layout(padded, format, :short, 6)
-    :long => @read_layout(padded, format, :long, 6)
-    :scientific => @read_layout(padded, format, :scientific, 5)
-    :long_scientific => @read_layout(padded, format, :long_scientific, 3)
+    :short => @read_layout(padded, format, :short)
+    :long => @read_layout(padded, format, :long)
+    :scientific => @read_layout(padded, format, :scientific)
+    :long_scientific => @read_layout(padded, format, :long_scientific)
   }
 }
 
-inline fn Batch.read_layout(
-  edit self,
-  padded: [u8],
-  format: Format,
-  layout: Layout,
-  usual_count: Int,
-) -> Bool {
+inline fn Batch.read_layout(edit self, padded: [u8], format: Format, layout: Layout) -> Bool {
   head = -8 - format.tail_size
-  copy_words(
-    padded,
-    @ends[..@window_count],
-    usual_count,
-    1 + layout.tail_words,
-    edit @columns,
-    j => {
-      if j == 0 { head } else { 8 * (j - 1 - layout.tail_words) }
-    },
-  )
+  word_count = 1 + layout.tail_words
+  copy_words(edit @columns, padded, @ends[..@window_count], layout.per_window, word_count, j => {
+    if j == 0 { head } else { 8 * (j - word_count) }
+  })
 
   is_read = @read_columns((columns, at) => format.read(layout, (j, k) => columns[j][at + k]))
   if layout.has_exponent { @look_up_factors() }
@@ -187,7 +177,7 @@ inline fn Batch.look_up_factors(edit self) {
   for at in 0..@count by lanes.count {
     var powers = [u64(0); lanes.count], fields = [u64(0); lanes.count]
     for k in 0..lanes.count {
-      factor = rounding.factor(i8.wrap(@columns[exponents_column][at + k]))
+      factor = rounding.factor(@exponents[at + k])
       (powers[k], fields[k]) = (factor.power, factor.field)
     }
 
@@ -197,7 +187,8 @@ inline fn Batch.look_up_factors(edit self) {
 }
 
 simd fn Batch.read_ragged(edit self, padded: [u8]) -> Bool {
-  copy_words(padded, @starts[..@window_count], 4, ragged.word_count, edit @columns, j => 8 * j)
+  starts = @starts[..@window_count]
+  copy_words(edit @columns, padded, starts, ragged.per_window, ragged.word_count, j => 8 * j)
   @read_columns((columns, at) => ragged.read((j, k) => columns[j][at + k]))
 }
 
@@ -205,15 +196,14 @@ simd fn Batch.read_ragged(edit self, padded: [u8]) -> Bool {
 // whether each was one whole number.
 inline fn Batch.read_columns(edit self, read: fn(Columns, Size) -> Decimals) -> Bool {
   // The lanes after the last number get a word in which nothing can be read.
-  var lengths = [u64(0); lanes.count]
   for k in 0..lanes.count { @columns[0][@count + k] = 0 }
+
+  // A lane's length is under 512, so these sums never wrap.
+  var lengths = [u64(0); lanes.count]
   for at in 0..@count by lanes.count {
     decimals = read(@columns, at)
     for k in 0..lanes.count { @columns[digits_column][at + k] = decimals.digits[k] }
-    for k in 0..lanes.count {
-      @columns[exponents_column][at + k] = u64.wrap(decimals.exponents[k])
-    }
-
+    for k in 0..lanes.count { @exponents[at + k] = decimals.exponents[k] }
     for k in 0..lanes.count { @columns[powers_column][at + k] = decimals.powers[k] }
     for k in 0..lanes.count { @columns[fields_column][at + k] = decimals.fields[k] }
     for k in 0..lanes.count { lengths[k] +%= decimals.lengths[k] }
@@ -224,14 +214,14 @@ inline fn Batch.read_columns(edit self, read: fn(Columns, Size) -> Decimals) -> 
   total == 8 * @filled_size
 }
 
-// Copies the words at some offsets from each mark. A window's first `usual_count` marks are copied
-// whether it has that many or not, since a branch on how many it has would be mispredicted.
+// Copies some words from near each mark. A window's first `usual_count` marks are copied whether it
+// has that many or not, since a branch on how many it has would be mispredicted.
 inline fn copy_words(
+  edit columns: Columns,
   padded: [u8],
   marks: [u64],
   usual_count: Int,
   word_count: Int,
-  edit columns: Columns,
   offset: fn(Int) -> Offset,
 ) {
   require padded.size >= window_size * marks.size + 2 * margin
@@ -239,35 +229,31 @@ inline fn copy_words(
   var count: Size = 0
   for start in 0..window_size * marks.size by window_size {
     window = padded[start..][..window_size + 2 * margin]
-    var rest = marks[start / window_size], at = count + usual_count
-    found = rest.count_ones()
-    for i in 0..usual_count {
-      copy_number(window, edit rest, word_count, edit columns, count + i, offset)
-    }
-
+    var rest = marks[start / window_size], at = count
+    count += rest.count_ones()
+    copy_next(edit columns, at, window, edit rest, usual_count, word_count, offset)
+    at += usual_count
     while rest != 0 {
-      for i in 0..3 {
-        copy_number(window, edit rest, word_count, edit columns, at + i, offset)
-      }
-
+      copy_next(edit columns, at, window, edit rest, 3, word_count, offset)
       at += 3
     }
-
-    count += found
   }
 }
 
-inline fn copy_number(
-  window: [u8],
-  edit marks: u64,
-  word_count: Int,
+inline fn copy_next(
   edit columns: Columns,
   at: Size,
+  window: [u8],
+  edit marks: u64,
+  mark_count: Int,
+  word_count: Int,
   offset: fn(Int) -> Offset,
 ) {
-  mark = masks.first_set_bit(marks)
-  marks = masks.clear_first_set_bit(marks)
-  for j in 0..word_count {
-    columns[j][at] = window[margin + offset(j)..].load_le64(mark)
+  for i in 0..mark_count {
+    mark = masks.first_set_bit(marks)
+    marks = masks.clear_first_set_bit(marks)
+    for j in 0..word_count {
+      columns[j][at + i] = window[margin + offset(j)..].load_le64(mark)
+    }
   }
 }

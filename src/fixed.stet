@@ -12,8 +12,8 @@
 //   -1.234567890123456789e+01   "     -1."  "1.234567"  "89012345"  "6789e+01"
 
 import arrays
-import ./lanes { Decimals, Row, high_half, low_half }
-import ./rounding
+import ./lanes { Row, high_half, low_half }
+import ./rounding { Decimals, LaneExponent }
 import ./significand { group_size }
 import ./words { every_byte }
 
@@ -23,12 +23,16 @@ const nines = every_byte * 9
 // An exponent has to be written as in e+01.
 const exponent_size = 4
 
+// This is how a word that ends with e-01 differs from one that ends with e+01.
+const exponent_minus = u64('+' ^ '-') << 40
+
 // Each layout takes as many places as leave room in its head for a sign and a usual whole part.
-pub table Layout  | has_exponent: Bool | tail_words: Int | max_places: Int {
-  short           | false              | 0               | 3
-  long            | false              | 1               | 11
-  scientific      | true               | 1               | 8
-  long_scientific | true               | 3               | 18
+// `per_window` is how many of its numbers usually end in 64 bytes, which only affects the speed.
+pub table Layout  | has_exponent: Bool | tail_words: Int | max_places: Int | per_window: Int {
+  short           | false              | 0               | 3               | 6
+  long            | false              | 1               | 11              | 6
+  scientific      | true               | 1               | 8               | 5
+  long_scientific | true               | 3               | 18              | 3
 }
 
 type Places = Int where 0 <= it < group_size
@@ -40,10 +44,10 @@ pub type Format {
   pub readonly tail_size: Int where 0 <= it <= 24,
   // These are the bytes of each tail word that belong to the tail.
   tail_masks: [u64; 3],
-  // The head is `head_zeros` if all its digits are 0, and differs from that by `head_nines` at
-  // most.
+  // Each byte of a head is compared with `head_zeros`, and may differ by that of `head_nines`.
   head_zeros: u64,
   head_nines: u64,
+  // These are a head's bytes up to and including its point.
   through_point: u64,
   // A head is at least this long, in bits, with a digit before its point.
   min_head_length: u64,
@@ -58,7 +62,7 @@ pub type Format {
 
 // This has each count of places without an exponent, and then with one.
 const formats: List<Format?> =
-  List.filled_by(2 * group_size, i => { Format.compute(i % group_size, i >= group_size) })
+  List.filled_by(2 * group_size, i => Format.compute(i % group_size, i >= group_size))
 
 // Returns the format that a number seems to have, without checking it.
 pub fn Format.of(number: [u8]) -> Format? {
@@ -101,29 +105,29 @@ fn last_bytes(count: Int) -> u64 {
 pub inline fn Format.read(self, layout: Layout, word: fn(Int, lanes.Lane) -> u64) -> Decimals {
   head = @read_heads(lanes.row(k => word(0, k)))
   tail = @read_tails(layout, word)
-  digits = lanes.row(k => match layout.tail_words {
-    0 => head.digits[k]
-    1 => low_half(head.digits[k]) * u64(u32.wrap(@head_scale)) +% tail.digits[k]
-    else => head.digits[k] *% @head_scale +% tail.digits[k]
+
+  // This only wraps in a lane that doesn't fit, or isn't a number, and so gets no length.
+  digits = lanes.row(k => {
+    if layout.tail_words == 0 {
+      head.digits[k]
+    } else {
+      head.digits[k] *% @head_scale +% tail.digits[k]
+    }
   })
 
+  tail_length = if layout.tail_words == 0 { 0 } else { u64(8 * @tail_size) }
   lengths = lanes.row(k => {
     fits = (layout.tail_words <= 1) | (head.digits[k] < @head_limit)
     has_tail = (layout.tail_words == 0) | (tail.errors[k] == 0)
     is_number = (head.lengths[k] >= @min_head_length) & has_tail & fits
-    length = if layout.tail_words == 0 {
-      head.lengths[k]
-    } else {
-      head.lengths[k] +% 8 * u64(@tail_size)
-    }
-
-    signed = if is_minus(head.before[k]) { length +% 8 } else { length }
+    unsigned = head.lengths[k] + tail_length
+    signed = if is_minus(head.before[k]) { unsigned + 8 } else { unsigned }
     if is_number { signed } else { 0 }
   })
 
-  var exponents = [-@places; lanes.count]
+  var exponents: [LaneExponent; lanes.count] = [-@places; lanes.count]
   if layout.has_exponent {
-    for k in 0..lanes.count { exponents[k] += tail.exponents[k] }
+    for k in 0..lanes.count { exponents[k] = tail.exponents[k] - @places }
   }
 
   fields = lanes.row(k => rounding.signed_field(@field, is_minus(head.before[k])))
@@ -151,47 +155,56 @@ inline fn Format.read_heads(self, heads: Row) -> Heads {
 
 inline fn is_minus(before: u64) -> Bool { before == '-' ^ '0' }
 
-// A lane's `errors` is zero if its tail is well formed.
+// A lane's `errors` is zero if its tail is well formed, and otherwise the rest means nothing.
 data Tails { digits: Row, exponents: [Int; lanes.count], errors: Row }
 
 inline fn Format.read_tails(self, layout: Layout, word: fn(Int, lanes.Lane) -> u64) -> Tails {
-  var digits = [u64(0); lanes.count], errors = [u64(0); lanes.count], exponents = [0; lanes.count]
-  for j in 0..layout.tail_words - Int(layout.has_exponent) {
+  var digits = [u64(0); lanes.count], errors = [u64(0); lanes.count]
+  whole_words = layout.tail_words - Int(layout.has_exponent)
+  for j in 0..whole_words {
     values = lanes.row(k => (word(1 + j, k) ^ zeros) & @tail_masks[j])
     excess = lanes.excess(values, nines)
     eights = lanes.combine(values)
     for k in 0..lanes.count {
-      digits[k] = if j == 0 { eights[k] } else { low_half(digits[k]) * 100_000_000 +% eights[k] }
+      digits[k] = if j == 0 { eights[k] } else { low_half(digits[k]) * 100_000_000 + eights[k] }
       errors[k] |= excess[k]
     }
   }
 
-  if layout.has_exponent {
-    // The word is compared with "0000e+00", after an E is made lower case.
-    j = layout.tail_words - 1
-    differences =
-      lanes.row(k => ((word(1 + j, k) | (0x20 << 32)) ^ 0x3030_2b65_3030_3030) & @tail_masks[j])
-    minus = u64('+' ^ '-') << 40
-    values = lanes.row(k => if differences[k] & (0xff << 40) == minus {
-      differences[k] ^ minus
+  if not layout.has_exponent { return Tails { digits, exponents: [0; lanes.count], errors } }
+  last = read_exponent_words(lanes.row(k => word(1 + whole_words, k)), @tail_masks[whole_words])
+  if whole_words == 0 { return last }
+  Tails {
+    digits: lanes.row(k => digits[k] *% 10_000 +% last.digits[k]),
+    exponents: last.exponents,
+    errors: lanes.row(k => errors[k] | last.errors[k]),
+  }
+}
+
+// Reads words such as 6789e+01, leaving out any of the four digits that the mask does.
+inline fn read_exponent_words(last_words: Row, mask: u64) -> Tails {
+  // Each is compared with 0000e+00, after an E is made lower case.
+  differences = lanes.row(k => ((last_words[k] | (0x20 << 32)) ^ 0x3030_2b65_3030_3030) & mask)
+  values = lanes.row(k => {
+    if has_negative_exponent(differences[k]) {
+      differences[k] ^ exponent_minus
     } else {
       differences[k]
-    })
-
-    excess = lanes.excess(values, 0x0909_0000_0909_0909)
-    fours = lanes.combine_halves(values)
-    for k in 0..lanes.count {
-      digits[k] = if j == 0 {
-        low_half(fours[k])
-      } else {
-        digits[k] *% 10_000 +% low_half(fours[k])
-      }
-
-      magnitude = Int(high_half(fours[k]) & 127)
-      exponents[k] = if differences[k] & (0xff << 40) == minus { -magnitude } else { magnitude }
-      errors[k] |= excess[k]
     }
+  })
+
+  fours = lanes.combine_halves(values)
+  var exponents = [0; lanes.count]
+  for k in 0..lanes.count {
+    // It's only more than 99 in a lane with errors.
+    size = Int(high_half(fours[k]) % 128)
+    exponents[k] = if has_negative_exponent(differences[k]) { -size } else { size }
   }
 
-  Tails { digits, exponents, errors }
+  errors = lanes.excess(values, 0x0909_0000_0909_0909)
+  Tails { digits: lanes.row(k => low_half(fours[k])), exponents, errors }
+}
+
+inline fn has_negative_exponent(differences: u64) -> Bool {
+  differences & (0xff << 40) == exponent_minus
 }

@@ -6,17 +6,6 @@ pub const count = 8
 pub type Lane = Int where 0 <= it < count
 pub type Row = [u64; count]
 
-// What was read in each lane: the number `digits * 10^exponent`, and how many bits of text it took.
-// A length is 0 if there's no number, and may cover only part of a word, as it would in `1.5x`.
-pub data Decimals {
-  digits: Row,
-  exponents: [Int; count],
-  // These are what `rounding.nearest_in_lanes` needs to know about the exponent and the sign.
-  powers: Row,
-  fields: Row,
-  lengths: Row,
-}
-
 pub inline fn row(word_in: fn(Lane) -> u64) -> Row {
   var words = [u64(0); count]
   for k in 0..count { words[k] = word_in(k) }

@@ -32,6 +32,17 @@ pub type LaneExponent = Int where -max_lane_exponent <= it <= max_lane_exponent
 // that has this exponent field, less the digits' leading zeros.
 pub data Factor { power: u64, field: u64 }
 
+// What was read in each lane: the number `digits * 10^exponent`, and how many bits of text it took.
+// A length is 0 if there's no number, and may cover only part of a word, as it would in `1.5x`.
+pub data Decimals {
+  digits: Row,
+  exponents: [LaneExponent; lanes.count],
+  // These are the exponents' Factors, with each number's sign in its field.
+  powers: Row,
+  fields: Row,
+  lengths: Row,
+}
+
 const factors: List<Factor> = List.filled_by(2 * max_lane_exponent + 1, i => {
   exponent = i - max_lane_exponent
   Factor {
@@ -129,11 +140,12 @@ pub inline fn nearest_in_lanes(digits: Row, power: Row, fields: Row) -> ([F64; l
   high = lanes.row(k => {
     aligned = digits[k] <<% Int(zeros[k] % 64)
     high_half(aligned) * high_half(power[k])
-      +% high_half(high_half(aligned) * low_half(power[k]))
-      +% high_half(low_half(aligned) * high_half(power[k]))
+      + high_half(high_half(aligned) * low_half(power[k]))
+      + high_half(low_half(aligned) * high_half(power[k]))
   })
 
-  // Converting a word rounds its top bits, and multiplying by a power of two is exact.
+  // Converting a word rounds its top bits, and multiplying by a power of two is exact. Only a lane
+  // that holds no number can wrap.
   var values = [0.0; lanes.count], doubts = u64(0)
   for k in 0..lanes.count {
     values[k] = F64(high[k]) * F64.from_bits((fields[k] -% zeros[k]) <<% fraction_bits)
