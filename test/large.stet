@@ -1,7 +1,7 @@
 // Runs the built package on as much data as a user would.
 
 import doubles
-import random
+import random { Rng }
 import ../bench/coordinates { Style }
 
 fn stream_coordinates() {
@@ -21,6 +21,63 @@ fn parse_every_pdb_coordinate() {
     sign = if thousandths < 0 { "-" } else { "" }
     number = "{sign}{thousandths.abs() / 1000}.{(thousandths.abs() % 1000).zero_pad(3)}"
     if doubles.parse(number) != F64(thousandths) / 1000.0 { panic("{number} was misread") }
+  }
+}
+
+fn random_digits(edit rng: Rng, count: Size) -> Text {
+  choices = ["0123456789", "0123456789", "00000005", "99999994"][rng.below(4)]
+  var text = ""
+  for _ in 0..count { text.push_char(Char(choices[rng.below(choices.size)])) }
+  text
+}
+
+// Returns a file whose numbers are of one kind, which may have a wrong byte somewhere.
+fn random_file(edit rng: Rng) -> List<u8> {
+  whole_digits = [1, 1, 3, 3, 4, 7][rng.below(6)]
+  most_places = rng.below(21)
+  kind = rng.below(3)
+  var text = List<u8>()
+  for _ in 0..rng.below(2000) {
+    text.extend(["", "-"][rng.below(2)] + random_digits(edit rng, 1 + rng.below(whole_digits)))
+    text.extend(
+      "."
+        + random_digits(edit rng, if kind == 0 { rng.below(most_places + 1) } else { most_places })
+    )
+    if kind == 1 {
+      text.extend(["e+", "e-", "E+"][rng.below(3)] + random_digits(edit rng, 2))
+    }
+
+    text.extend([" ", " ", "\r\n", "\t   "][rng.below(4)])
+  }
+
+  if text.size > 0 and rng.chance(0.5) { text[rng.below(text.size)] = u8(rng.below(256)) }
+  text
+}
+
+// Returns the bits of the numbers, and then the position of any refusal.
+fn outcome(text: [u8], chunk_size: Size) -> (List<u64>, Size?) {
+  require chunk_size > 0
+
+  var stream = doubles.Stream(), numbers = List<u64>()
+  {
+    for chunk in text.chunks(chunk_size) { stream.push(chunk, value => numbers.push(value.bits())) }
+    stream.finish(value => numbers.push(value.bits()))
+  } catch e {
+    return (numbers, e.position)
+  }
+
+  (numbers, none)
+}
+
+// Tests run vector code a lane at a time, so this compares the real instructions with the path that
+// small chunks take.
+fn compare_batches_with_single_numbers() {
+  var rng = random.new(3)
+  for i in 0..10_000 {
+    text = random_file(edit rng)
+    if outcome(text, rng.between(1000, 70_000)) != outcome(text, 200) {
+      panic("batches read file {i} differently")
+    }
   }
 }
 
@@ -55,6 +112,7 @@ fn stream_one_huge_number() {
 fn main() {
   stream_coordinates()
   parse_every_pdb_coordinate()
+  compare_batches_with_single_numbers()
   read_back_doubles()
   stream_one_huge_number()
 }
