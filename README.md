@@ -50,40 +50,49 @@ demo/main.stet streams x, y and z from standard input, and prints the box around
     printf '11.104 6.134 -6.504\n11.639 6.071 -5.147\n' | tmp/demo
 
 ## Speed
-bench/main.stet streams made-up coordinates from memory, in chunks of 64 KiB. Its argument is how many millions.
+bench/main.stet reads made-up coordinates from memory: streams in chunks of 64 KiB, and PDB lines a field at a time. Its argument is how many millions make a tenth of that load.
 
     stet build bench/main.stet -o tmp/bench
     tmp/bench 30
 
-These are the times for a billion, on one core of a 2.1 GHz Xeon.
+These are nanoseconds a number, which is also seconds for a billion, on one core of a Xeon at about 3 GHz. The second column is from a build with `--no-avx512`. No other kind of processor has been timed, and the vector code is likely to be slow where it's emulated, as in JavaScript.
 
-| Numbers like | Seconds | MB/s |
+| Numbers like | AVX-512 | AVX2 |
 |-|-:|-:|
-| `-12.345` | 12 | 660 |
-| `-12.345`, in padded columns | 12 | 910 |
-| `-12.345678` | 17 | 650 |
-| `-1.23456789e+01` | 26 | 600 |
-| `-12.345678901234567` | 21 | 900 |
-| `-12.34567890123456789012` | 84 | 300 |
+| `-12.345` | 2.3 | 5.2 |
+| `-12.345`, in padded columns | 2.4 | 5.3 |
+| `-12.345678` | 3.2 | 6.5 |
+| `-1.23456789e+01` | 4.0 | 7.6 |
+| `-12.345678901234567` | 4.9 | 14 |
+| `-1.234567890123456789e+01` | 5.9 | 9.9 |
+| `-12.345` from a PDB line by `parse`, of which 9 is the caller's slicing and `trim` | 12 | 12 |
+| A different style for each number | 28 | 29 |
+| `-1.2345678901234567e-123` | 35 | 35 |
+| `-12.34567890123456789012` | 80 | 81 |
+
+A stream is fastest in chunks of 4 KiB or more, with numbers of up to 19 digits, of which at most six are before the point. If they have exponents, they should all have one of two digits, and the same count of places, as C's `%e` writes them. Other text is read one number at a time, as in the last three rows. A `push` uses about 20 KB of stack.
 
 ## How it works
 | Module in src/ | Its job |
 |-|-|
-| windows | Finds where a stream's numbers start and end, 64 bytes at a time. |
-| quick | Reads a number of up to 19 digits, and declines anything unusual. |
+| batch | Finds a few hundred of a stream's numbers, has them read eight at a time, and declines them all if any is unusual. |
+| fixed, ragged | Read eight numbers side by side, with the same count of places or with different ones. |
+| windows | Finds a stream's numbers one at a time, where a batch is declined or doesn't fit. |
+| quick | Reads one number of up to 19 digits, with a shortcut for a PDB coordinate, and declines anything unusual. |
 | scanner | Reads what's left: long numbers, malformed ones and those cut by a chunk's end. |
-| words | Checks and combines eight digits at a time in a 64-bit word. |
+| words, lanes | Check and combine eight digits at a time in a 64-bit word, and in eight such words side by side. |
 | rounding, powers | Multiply by a 128-bit power of five, from a table that's computed at build time, and read the double off the top bits. |
 | significand, natural | Keep the first 779 digits, and settle a doubtful rounding with long integers on the stack. |
 
 ## What's proved
 - Parsing never allocates and never loops forever. For a stream and `parse_each`, that's proved with a visitor that adds the numbers up (proved.stet). What your own visitor does is up to you.
 - Once a stream has refused its input, every later `push` and `finish` fails too.
-- For every 64-bit word, the word tricks count its leading digits, take out a byte and combine eight digit values correctly. Lining up fewer than eight digits is only tested.
+- For every 64-bit word, the tricks in src/words.stet count its leading digits, take out a byte and combine eight digit values correctly. Lining up fewer than eight digits is only tested, and so are the side-by-side versions that a batch uses.
 
 ## What's only tested
-- **The rounding.** It's compared bit for bit with a slow exact method that shares no code with the package (tests/plain.tests), on numbers of every shape, and at and beside the midpoints between doubles. Every entry of the table is checked too.
+- **The rounding.** It's compared bit for bit with a slow exact method that shares no code with the package (tests/plain.tests), on numbers of every shape, and at and beside the midpoints between doubles. Every entry of the table is checked too, and so is every coordinate that fits a PDB field.
 - **What's refused, and where.** It's compared with a plain version on damaged numbers, and on every short text made from one byte of each kind.
+- **That a batch only takes well-formed numbers, and reads them rightly.** It's compared with the same plain method in every format, and with every byte in every place of a number. test/large.stet compares the built vector code with the one-at-a-time path on 10,000 files.
 - **That cuts between chunks make no difference,** to the numbers or to a refusal.
 - **That no input makes it panic.** Some indexes and sums, such as the room in a long integer, are checked at run time and aren't proved.
-- **Real sizes.** test/large.stet streams 40 million coordinates, and one number with a billion digits.
+- **Real sizes.** test/large.stet reads 50 million coordinates, and streams one number with a billion digits.

@@ -1,5 +1,6 @@
-// The common path, for a well-formed number of at most 19 digits that's all in one slice. It
-// declines anything else, and leaves the Scanner to round it or to say what's wrong with it.
+// The common path for one number, if it's well formed, has at most 19 digits and is all in one
+// slice. It declines anything else, and leaves the Scanner to round it or to say what's wrong with
+// it.
 
 import ./rounding
 import ./significand { group_size }
