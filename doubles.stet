@@ -7,7 +7,6 @@
 
 pub module
 
-import hint
 import ./src/batch { Batch }
 import ./src/quick
 import ./src/scanner { Scanner }
@@ -41,15 +40,11 @@ pub inline fn parse(text: [u8]) -> F64 fails Malformed {
   claim never allocates
   claim terminates
 
-  if quick.parse_three_places(text) is some(value) { return value }
-
-  // Only the code above belongs in the caller's loop.
-  hint.cold_path()
-  parse_any(text)
+  quick.parse_three_places(text) catch _ { parse_any(text) }
 }
 
-fn parse_any(text: [u8]) -> F64 fails Malformed {
-  hint.no_inline()
+// It has no vector code. `simd` only keeps it from being inlined into the caller's loop.
+simd fn parse_any(text: [u8]) -> F64 fails Malformed {
   if text.size > 0 and quick.parse(text, 0, text.size) is some(value) { return value }
 
   var scanner = Scanner()
@@ -112,8 +107,6 @@ pub fn Stream.finish(take self, visit: fn(F64)) fails Malformed {
 fn Stream.read_batches(edit self, chunk: [u8], from: Size, visit: fn(F64)) -> Size {
   require chunk.size >= batch.margin
 
-  // The batch's arrays stay off the stack of a call that has no use for them.
-  hint.no_inline()
   var numbers = Batch()
   first_batch = (@next_batch - @offset).clamp(batch.margin, chunk.size)
   var at = @read_singly(chunk, from, first_batch, visit)

@@ -10,7 +10,6 @@
 // If the lengths add up to all the bytes that aren't white space, every number was therefore read
 // whole. If they don't, the batch is declined before anything has been visited.
 
-import hint
 import masks
 import ./fixed { Format, Layout }
 import ./lanes
@@ -67,7 +66,6 @@ pub fn Batch.read(edit self, text: [u8], from: Size) -> Size? {
   require margin <= from, from + min_text_size <= text.size
   claim if result is some(end) { end > from }
 
-  hint.no_inline()
   size = @mark(text[from..text.size - margin])
   if size <= 0 { return none }
   padded = text[from - margin..]
@@ -102,15 +100,11 @@ inline fn Batch.round(edit self, at: Size) {
   )
 
   for k in 0..lanes.count { @values[at + k] = values[k] }
-  if doubts != 0 {
-    hint.cold_path()
-    @settle(at, doubts)
-  }
+  if doubts != 0 { @settle(at, doubts) }
 }
 
 // Rounds exactly each of a row's lanes that has a bit in `doubts`.
 fn Batch.settle(edit self, at: Size, doubts: u64) {
-  hint.no_inline()
   var rest = doubts
   while rest != 0 {
     i = at + masks.first_set_bit(rest)

@@ -11,7 +11,6 @@
 //   -1.23456789e+01             " -1.2345"  "6789e+01"
 //   -1.234567890123456789e+01   "     -1."  "1.234567"  "89012345"  "6789e+01"
 
-import arrays
 import ./lanes { Row, high_half, low_half }
 import ./rounding { Decimals, LaneExponent }
 import ./significand { group_size }
@@ -78,13 +77,18 @@ fn Format.compute(places: Places, has_exponent: Bool) -> Format? {
   suffix_size = exponent_size * Int(has_exponent)
   tail_places = min(places, 8 * layout.tail_words - suffix_size)
   tail_size = tail_places + suffix_size
+  first_word_size = tail_size - 8 * (layout.tail_words - 1)
   head_places = places - tail_places
   point = 56 - 8 * head_places
   Format {
     layout,
     places,
     tail_size,
-    tail_masks: arrays.map([1, 2, 3], j => last_bytes(tail_size - 8 * (layout.tail_words - j))),
+    tail_masks: [
+      last_bytes(first_word_size),
+      last_bytes(first_word_size + 8),
+      last_bytes(first_word_size + 16),
+    ],
     head_zeros: zeros ^ (u64('.' ^ '0') << point),
     head_nines: nines ^ (u64(9) << point),
     through_point: u64.max_value() >> (8 * head_places),

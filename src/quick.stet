@@ -15,10 +15,14 @@ pub inline fn parse(text: [u8], start: Size, end: Size) -> F64? {
   rounding.with_sign(try rounding.quick_nearest(digits, exponent), is_negative)
 }
 
+// The compiler takes a failure to be rare, as it doesn't a none, and so keeps the code that handles
+// this one out of the caller's loop.
+pub data Declined {}
+
 // Parses text such as -12.345, with three places and at most eight bytes. That's how the PDB format
 // defines a coordinate, and with the point in a known place there's nothing to search for.
-pub inline fn parse_three_places(text: [u8]) -> F64? {
-  if not 5 <= text.size <= 8 or text[text.size - 4] != '.' { return none }
+pub inline fn parse_three_places(text: [u8]) -> F64 fails Declined {
+  if not 5 <= text.size <= 8 or text[text.size - 4] != '.' { fail Declined {} }
 
   // A minus becomes a leading zero, and the shift drops the bytes that both loads have. The places
   // then go over the point, which leaves a zero after them.
@@ -27,7 +31,7 @@ pub inline fn parse_three_places(text: [u8]) -> F64? {
   whole = (first ^ 0x3030_3030) <<% (64 - 8 * text.size)
   places = text.load_le32(text.size - 4) ^ 0x3030_302e
   values = u64(whole) | (u64(places) << 24)
-  if words.above_nine(values) != 0 { return none }
+  if words.above_nine(values) != 0 { fail Declined {} }
   rounding.three_places(words.combine(values), is_negative)
 }
 

@@ -40,7 +40,7 @@ test "the point can be anywhere in a word" {
 
 test "a PDB coordinate of any width is accepted" {
   for text in ["0.000", "-0.000", "-.125", "7.001", "-7.001", "12.345", "-999.999", "9999.999"] {
-    expect parse_three_places(text)?.bits() == plain.bits(text)
+    expect parse_three_places(text).bits() == plain.bits(text)
   }
 }
 
@@ -50,10 +50,9 @@ test "a PDB coordinate with any byte changed is read as the plain method does, o
       for byte in 0..256 {
         var text = copy coordinate.bytes
         text[at] = u8(byte)
-        if parse_three_places(text) is some(value) {
-          expect plain.refusal(text) is none
-          expect value.bits() == plain.bits(text)
-        }
+        value = parse_three_places(text) catch _ { continue }
+        expect plain.refusal(text) is none
+        expect value.bits() == plain.bits(text)
       }
     }
   }
