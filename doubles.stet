@@ -73,6 +73,8 @@ pub unique type Stream {
   backoff: Size = 0,
   // This is the offset at which those bytes end.
   next_batch: Int = 0,
+  // This is how many bytes were read in batches. No answer shows that, so tests look here.
+  batched_size: Size = 0,
 }
 
 pub fn Stream.new() -> Stream { Stream {} }
@@ -113,6 +115,7 @@ fn Stream.read_batches(edit self, chunk: [u8], from: Size, visit: fn(F64)) -> Si
   while at + batch.min_text_size <= chunk.size {
     if numbers.read(chunk, at) is some(end) {
       numbers.visit_each(visit)
+      @batched_size.add_capped(end - at)
       at = end
       @backoff = 0
     } else {

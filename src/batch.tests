@@ -33,6 +33,22 @@ fn expect_only_numbers_accepted(number: Str) {
   }
 }
 
+// The ragged reader would give the same answers for many of these, but takes twice as long.
+fn is_read_as_fixed(text: Str) -> Bool {
+  padded = concat([" ".repeat(margin), text, " ".repeat(min_text_size)])
+  var numbers = Batch()
+  _ = numbers.mark(padded[margin..padded.size - margin])
+  numbers.first_format(padded[margin..]) is some(format) and numbers.read_fixed(padded, format)
+}
+
+test "numbers with a fixed count of places aren't left to the slower reader" {
+  var rng = random.new(4)
+  for places in 0..=11 {
+    format = samples.Format { whole_digits: 3, places }
+    expect is_read_as_fixed(List.filled_by(40, _ => samples.formatted(edit rng, format)).join(" "))
+  }
+}
+
 test "coordinates with any fixed count of places are read, in columns or not" {
   var rng = random.new(1)
   for places in 0..=11 {

@@ -3,6 +3,7 @@
 import doubles
 import random { Rng }
 import ../bench/coordinates { Style }
+import ../src/batch { Batch }
 
 fn stream_coordinates() {
   for style in Style.all {
@@ -69,16 +70,37 @@ fn outcome(text: [u8], chunk_size: Size) -> (List<u64>, Size?) {
   (numbers, none)
 }
 
+// Returns the bits of the numbers that batches read, until one is declined. It has no Stream, so it
+// can't fall back on reading them one at a time.
+fn batched(text: [u8]) -> List<u64> {
+  padded = concat([" ".repeat(batch.margin), text, " ".repeat(batch.min_text_size)])
+  var numbers = Batch(), at: Size = batch.margin, visited = List<u64>()
+  while at + batch.min_text_size <= padded.size {
+    at = numbers.read(padded, at) else break
+    numbers.visit_each(value => visited.push(value.bits()))
+  }
+
+  visited
+}
+
 // Tests run vector code a lane at a time, so this compares the real instructions with the path that
-// small chunks take.
+// chunks take when they're too small for a batch.
 fn compare_batches_with_single_numbers() {
-  var rng = random.new(3)
+  var rng = random.new(3), batched_count = 0
   for i in 0..10_000 {
     text = random_file(edit rng)
-    if outcome(text, rng.between(1000, 70_000)) != outcome(text, 200) {
+    singly = outcome(text, batch.min_text_size - 1)
+    visited = batched(text)
+    batched_count += visited.size
+    if outcome(text, rng.between(1000, 70_000)) != singly
+        or singly.0.first_items(visited.size) != visited {
       panic("batches read file {i} differently")
     }
   }
+
+  // The files have about 10 million numbers, and many are meant to be beyond a batch.
+  Console.print("{batched_count.with_commas()} numbers were compared in batches")
+  if batched_count < 4_000_000 { panic("batches declined too much to be compared") }
 }
 
 // The shortest text of any finite double has to give that double back.
