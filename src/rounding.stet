@@ -2,10 +2,9 @@
 // Eisel-Lemire method. A double is handled as its bits, without a sign. Adding 1 to those gives the
 // next double up, even from the largest subnormal, or from the largest double to infinity.
 
+import ./exact { infinity }
 import ./lanes { Row, high_half, low_half }
 import ./powers
-
-pub const infinity: u64 = 0x7ff0_0000_0000_0000
 
 const fraction_bits = 52
 const exponent_bias = 1023

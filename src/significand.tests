@@ -1,3 +1,4 @@
+import ./exact
 import ../tests/plain
 
 // Rounds text of the form that `plain.near_midpoint` writes.
@@ -20,7 +21,7 @@ test "rounding turns exactly at a midpoint" (field: u16, fraction: u64, extra_pl
 
 test "the midpoints with the most digits, and those at the ends of the range" {
   smallest_normal = u64(1) << 52
-  for below in [0, 1, smallest_normal - 1, 2 * smallest_normal - 2, rounding.infinity - 1] {
+  for below in [0, 1, smallest_normal - 1, 2 * smallest_normal - 2, exact.infinity - 1] {
     // These put the deciding digit on each side of the last one that's kept.
     for extra_places in [1, 10, 11, 12, 13, 27, 28, 470, 471, 1000] {
       expect_turn_at_midpoint(below, extra_places)
