@@ -1,5 +1,6 @@
 // The leading 128 bits of each power of five that a double can need, computed at build time.
 
+import ./exact { is_just_above }
 import ./natural { Natural }
 
 // With a smaller exponent, every 64-bit number rounds to zero. With a larger one, even 1 overflows.
@@ -18,6 +19,30 @@ pub inline fn of_five(exponent: Exponent) -> Power { powers_of_five[exponent - m
 
 // Returns log2(10^exponent), rounded down. The factor is log2(10) with 16 bits after the point.
 pub inline fn log2_of_ten(exponent: Exponent) -> Int { (exponent * 217_706) >> 16 }
+
+// Every entry is the first 128 bits of its power of ten, at the scale that `log2_of_ten` gives.
+pub proof fn entry_is_right(exponent: Exponent) {
+  spec power = of_five(exponent)
+  claim 1 << 63 <= power.high < (1 << 64) - 4 by { cases exponent }
+  claim is_just_above(
+    1,
+    exponent,
+    power.high * (1 << 64) + power.low,
+    1,
+    log2_of_ten(exponent) - 127,
+  )
+
+  spec whole = power.high * (1 << 64) + power.low
+  spec twos = log2_of_ten(exponent) - 127
+  prove whole * pow2(twos) * pow10(-exponent)
+      <= pow10(exponent) * pow2(-twos)
+      < (whole + 1) * pow2(twos) * pow10(-exponent) by {
+    cases exponent
+  }
+
+  unfold exact.order(1, exponent, whole, twos)
+  unfold exact.order(1, exponent, whole + 1, twos)
+}
 
 fn compute(exponent: Int) -> Power {
   var power = Natural(1)

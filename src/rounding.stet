@@ -2,7 +2,9 @@
 // Eisel-Lemire method. A double is handled as its bits, without a sign. Adding 1 to those gives the
 // next double up, even from the largest subnormal, or from the largest double to infinity.
 
-import ./exact { infinity }
+part proofs/rounding
+
+import ./exact { infinity, is_just_above, mantissa, nearest, order, scale }
 import ./lanes { Row, high_half, low_half }
 import ./powers
 
@@ -53,7 +55,16 @@ const factors: List<Factor> = List.filled_by(2 * max_lane_exponent + 1, i => {
 pub type Direction = down | up | in_doubt
 
 // The nearest double is `below` or the next one up.
-pub data Estimate { below: u64, direction: Direction }
+pub data Estimate { below: u64, direction: Direction } where below <= infinity
+
+pub spec fn Estimate.is_right_for(self, digits: Int, exponent: Int) -> Bool {
+  bits = nearest(digits, exponent)
+  match @direction {
+    :down => bits == @below
+    :up => bits == @below + 1
+    :in_doubt => @below < infinity and @below <= bits <= @below + 1
+  }
+}
 
 // Returns the nearest double, or none if it's in doubt.
 pub fn Estimate.nearest(self) -> u64? {
@@ -66,6 +77,16 @@ pub fn Estimate.nearest(self) -> u64? {
 
 // It's only in doubt if the number agrees with a midpoint between two doubles for about 127 bits.
 pub fn estimate(digits: u64, exponent: Int) -> Estimate {
+  claim result.is_right_for(digits, exponent)
+  claim if exponent < powers.min_exponent or exponent > powers.max_exponent or digits == 0 {
+    result.direction is :down
+  }
+
+  // With 19 digits, adding 1 to the last is far less than the gap between doubles.
+  claim if digits >= 1_000_000_000_000_000_000 { nearest(digits + 1, exponent) <= result.below + 1 }
+  claim never panics
+
+  proof outside_table(digits, exponent)
   if digits == 0 or exponent < powers.min_exponent {
     return Estimate { below: 0, direction: :down }
   }
@@ -76,6 +97,8 @@ pub fn estimate(digits: u64, exponent: Int) -> Estimate {
   (high, low) = leading_product(digits << zeros, powers.of_five(exponent))
   top_bit = Int(high >> 63)
   field = exponent_field(exponent, zeros, top_bit)
+  proof wide_product_is_close(digits, exponent, high, low)
+  proof product_rounds(digits, exponent, high, low, field)
   if field > 2 * exponent_bias { return Estimate { below: infinity, direction: :down } }
 
   // This bit of `high` is worth half the gap between doubles. It's higher in a subnormal.
@@ -95,8 +118,10 @@ pub fn estimate(digits: u64, exponent: Int) -> Estimate {
 // Returns the nearest double if the power's high word alone settles it, as it does for about 998
 // numbers in 1,000. It also returns none near the ends of the range.
 pub inline fn quick_nearest(digits: u64, exponent: Int) -> u64? {
-  tested claim if result is some(bits) { estimate(digits, exponent).nearest() == bits }
+  claim if result is some(bits) { bits == nearest(digits, exponent) }
+  claim never panics
 
+  proof exact.nearest_to_zero(exponent)
   if digits == 0 { return 0 }
   if not min_quick_exponent <= exponent <= max_quick_exponent { return none }
 
@@ -109,6 +134,8 @@ pub inline fn quick_nearest(digits: u64, exponent: Int) -> u64? {
   aligned = high >> top_bit
   half = u64(1) << lowest_half_bit
   if (aligned + half + 1) % (2 * half) <= 1 { return none }
+  proof high_word_is_close(digits, exponent, high)
+  proof high_word_rounds(digits, exponent, high, exponent_field(exponent, zeros, top_bit))
   assemble(exponent_field(exponent, zeros, top_bit), (aligned + half) / (2 * half))
 }
 
@@ -160,9 +187,12 @@ pub inline fn nearest_in_lanes(digits: Row, power: Row, fields: Row) -> ([F64; l
 
 // Returns the point halfway from a finite double to the next, as `(odd, twos)` for `odd * 2^twos`.
 pub fn midpoint_above(bits: u64) -> (u64, Int) {
+  require bits < infinity
+  claim result.0 == 2 * mantissa(bits) + 1, result.1 == scale(bits) - 1
+  claim never panics
+
   field = max(Int(bits >> fraction_bits), 1)
-  mantissa = bits - assemble(field, 0)
-  (2 * mantissa + 1, field - exponent_bias - fraction_bits - 1)
+  (2 * (bits - assemble(field, 0)) + 1, field - exponent_bias - fraction_bits - 1)
 }
 
 pub inline fn with_sign(bits: u64, is_negative: Bool) -> F64 {
@@ -171,6 +201,12 @@ pub inline fn with_sign(bits: u64, is_negative: Bool) -> F64 {
 
 // Returns the top two words of the 192-bit product.
 fn leading_product(digits: u64, power: powers.Power) -> (u64, u64) {
+  spec product = digits * (power.high * (1 << 64) + power.low)
+  claim 0 <= product - (result.0 * (1 << 64) + result.1) * (1 << 64) < 1 << 64
+  claim never panics
+
+  proof wide_product(digits, power.high)
+  proof wide_product(digits, power.low)
   carried = digits.mul_high(power.low)
   low = digits *% power.high +% carried
   (digits.mul_high(power.high) + u64(low < carried), low)
@@ -184,6 +220,6 @@ inline fn exponent_field(exponent: powers.Exponent, zeros: Int, top_bit: Int) ->
 
 // A normal mantissa's leading 1 is added to the exponent field. A subnormal has none, and so its
 // field of 1 is stored as 0.
-inline fn assemble(field: Int, mantissa: u64) -> u64 {
-  (u64(field - 1) << fraction_bits) + mantissa
+inline fn assemble(field: Int, mantissa_bits: u64) -> u64 {
+  (u64(field - 1) << fraction_bits) + mantissa_bits
 }

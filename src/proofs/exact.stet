@@ -203,6 +203,43 @@ pub spec fn is_just_above(digits: Int, tens: Int, whole: Int, error: Int, twos: 
   order(digits, tens, whole, twos) >= 0 and order(digits, tens, whole + error, twos) < 0
 }
 
+// Multiplying by `aligned`, which is the digits shifted left, scales the error along with the
+// power. The product is then cut to `whole`, by dropping its last bits.
+pub proof fn product_is_close(
+  digits: Int,
+  tens: Int,
+  zeros: Int,
+  power: Int,
+  twos: Int,
+  whole: Int,
+  error: Int,
+  dropped: Int,
+) {
+  spec aligned = digits * pow2(zeros)
+
+  require digits > 0, zeros >= 0, dropped >= 0, is_just_above(1, tens, power, 1, twos)
+  require whole * pow2(dropped) <= aligned * power
+  require aligned * (power + 1) <= (whole + error) * pow2(dropped)
+
+  claim is_just_above(digits, tens, whole, error, twos + dropped - zeros)
+
+  order_of_multiples(1, tens, power, twos, digits)
+  order_moves_twos(digits, tens, power * digits, twos - zeros, zeros)
+  order_falls(digits, tens, whole * pow2(dropped), power * digits * pow2(zeros), twos - zeros)
+  order_moves_twos(digits, tens, whole, twos - zeros, dropped)
+
+  order_of_multiples(1, tens, power + 1, twos, digits)
+  order_moves_twos(digits, tens, (power + 1) * digits, twos - zeros, zeros)
+  order_falls(
+    digits,
+    tens,
+    (power + 1) * digits * pow2(zeros),
+    (whole + error) * pow2(dropped),
+    twos - zeros,
+  )
+  order_moves_twos(digits, tens, whole + error, twos - zeros, dropped)
+}
+
 // Every quick method finds the number to within `error`, in a unit that's `half_bit + 1` bits finer
 // than the gap between doubles. That's `rest` above the double `below`, and settles the rounding
 // unless the error could carry it across the midpoint.

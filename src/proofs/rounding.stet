@@ -1,0 +1,230 @@
+// Bounds the error of each way to multiply by a power, and says when that settles the rounding.
+
+part of rounding
+
+spec fn aligned_digits(digits: u64) -> u64 { digits <<% (digits.leading_zeros() % 64) }
+
+spec fn whole_power(exponent: powers.Exponent) -> Int {
+  powers.of_five(exponent).high * (1 << 64) + powers.of_five(exponent).low
+}
+
+// A product's high word counts in units of 2 to this power.
+spec fn high_unit(digits: u64, exponent: powers.Exponent) -> Int {
+  powers.log2_of_ten(exponent) + 1 - digits.leading_zeros()
+}
+
+proof fn alignment(digits: u64) {
+  require digits != 0
+  claim digits.leading_zeros() < 64, aligned_digits(digits) >= 1 << 63
+  claim aligned_digits(digits) == digits <<% digits.leading_zeros()
+  claim aligned_digits(digits) == digits * pow2(digits.leading_zeros())
+  claim if digits >= 1_000_000_000_000_000_000 { pow2(digits.leading_zeros()) <= 16 }
+
+  pow2_is_shift(digits.leading_zeros())
+}
+
+proof fn wide_product(a: u64, b: u64) {
+  claim a * b == a.mul_high(b) * (1 << 64) + (a *% b)
+  claim a * b <= ((1 << 64) - 1) * b
+}
+
+proof fn outside_table(digits: u64, exponent: Int) {
+  claim if digits == 0 { nearest(digits, exponent) == 0 }
+  claim if exponent < powers.min_exponent {
+    nearest(digits, exponent) == 0 and nearest(digits + 1, exponent) == 0
+  }
+
+  claim if digits != 0 and exponent > powers.max_exponent { nearest(digits, exponent) == infinity }
+
+  exact.nearest_to_zero(exponent)
+  if exponent < powers.min_exponent {
+    exact.nearest_underflows(digits, exponent)
+    exact.nearest_underflows(digits + 1, exponent)
+  }
+
+  if digits != 0 and exponent > powers.max_exponent { exact.nearest_overflows(digits, exponent) }
+}
+
+// The top two words of the product are short by less than 2. With 19 digits, they're also short of
+// the next number's by less than 17 in the high word.
+spec fn is_wide_product(digits: u64, exponent: powers.Exponent, high: u64, low: u64) -> Bool {
+  whole = high * (1 << 64) + low
+  twos = high_unit(digits, exponent) - 64
+  1 << 62 <= high < (1 << 64) - 1
+    and is_just_above(digits, exponent, whole, 2, twos)
+    and (digits < 1_000_000_000_000_000_000
+      or is_just_above(digits + 1, exponent, whole, 17 * (1 << 64), twos))
+}
+
+proof fn wide_product_is_close(digits: u64, exponent: powers.Exponent, high: u64, low: u64) {
+  spec whole = high * (1 << 64) + low
+  spec aligned = aligned_digits(digits)
+  spec power = whole_power(exponent)
+
+  require digits != 0, 0 <= aligned * power - whole * (1 << 64) < 1 << 64
+
+  claim is_wide_product(digits, exponent, high, low)
+
+  spec zeros = digits.leading_zeros()
+  spec twos = powers.log2_of_ten(exponent) - 127
+  alignment(digits)
+  powers.entry_is_right(exponent)
+  product_grows(1 << 63, 1 << 127, aligned, power)
+  product_grows(aligned, power, (1 << 64) - 1, 1 << 128)
+  multiply_both_sides(aligned, digits * pow2(zeros), power)
+  exact.product_is_close(digits, exponent, zeros, power, twos, whole, 2, 64)
+  if digits >= 1_000_000_000_000_000_000 {
+    product_grows(pow2(zeros), power + 1, 16, 1 << 128)
+    exact.product_is_close(digits + 1, exponent, zeros, power, twos, whole, 17 * (1 << 64), 64)
+  }
+}
+
+spec fn half_bit_of(high: u64, field: Int) -> Int {
+  lowest_half_bit + Int(high >> 63) + max(1 - field, 0)
+}
+
+// These are the bits of the high word that make the mantissa, and those that are left.
+spec fn kept_bits(high: u64, half_bit: Int) -> Int {
+  if 0 <= half_bit <= 63 { high >> half_bit >> 1 } else { 0 }
+}
+
+spec fn rest_bits(high: u64, half_bit: Int) -> Int {
+  if not 0 <= half_bit <= 63 { return high }
+  half = u64(1) << half_bit
+  high & (half | (half - 1))
+}
+
+proof fn word_splits(word: u64, half_bit: Int) {
+  require 0 <= half_bit <= 63
+  claim word == 2 * pow2(half_bit) * kept_bits(word, half_bit) + rest_bits(word, half_bit)
+
+  prove word == (kept_bits(word, half_bit) << half_bit << 1) + rest_bits(word, half_bit) by bits
+
+  pow2_is_shift(half_bit)
+}
+
+proof fn high_word_splits(high: u64, field: Int) {
+  spec half_bit = half_bit_of(high, field)
+  spec kept = kept_bits(high, half_bit)
+  spec below = (max(field, 1) - 1) * (1 << 52) + kept
+
+  require high >= 1 << 62
+
+  claim high == 2 * pow2(half_bit) * kept + rest_bits(high, half_bit)
+  claim 0 <= rest_bits(high, half_bit) < 2 * pow2(half_bit), pow2(half_bit) >= 512
+  claim if half_bit <= 63 {
+    pow2(half_bit) == u64(1) << half_bit
+  } else {
+    pow2(half_bit) >= 1 << 64
+  }
+
+  claim 0 <= kept < 1 << 53, field < 1 or kept >= 1 << 52
+  claim mantissa(below) == kept, scale(below) == max(field, 1) - 1075
+
+  pow2_grows(9, half_bit)
+  if half_bit <= 63 {
+    pow2_is_shift(half_bit)
+    word_splits(high, half_bit)
+    prove 0 <= kept < 1 << 53 and (field < 1) == (kept < 1 << 52) by { cases half_bit }
+  } else {
+    pow2_grows(64, half_bit)
+  }
+}
+
+proof fn product_rounds(digits: u64, exponent: powers.Exponent, high: u64, low: u64, field: Int) {
+  spec half_bit = half_bit_of(high, field)
+  spec below = (max(field, 1) - 1) * (1 << 52) + kept_bits(high, half_bit)
+  spec rest = rest_bits(high, half_bit) * (1 << 64) + low
+  spec half = pow2(half_bit) * (1 << 64)
+  spec bits = nearest(digits, exponent)
+
+  require is_wide_product(digits, exponent, high, low)
+  require field == high_unit(digits, exponent) + 62 + Int(high >> 63) + exponent_bias
+
+  claim if field > 2 * exponent_bias { bits == infinity }
+  claim if field <= 2 * exponent_bias {
+    0 <= below < infinity
+      and below <= bits <= below + 1
+      and (rest + 2 > half or bits == below)
+      and (rest <= half or bits == below + 1)
+      and (digits < 1_000_000_000_000_000_000 or nearest(digits + 1, exponent) <= below + 1)
+  }
+
+  claim if half_bit <= 63 { pow2(half_bit) == u64(1) << half_bit } else { rest + 2 <= half }
+
+  spec whole = high * (1 << 64) + low
+  spec twos = high_unit(digits, exponent) - 64
+  high_word_splits(high, field)
+  pow2_of_sum(half_bit, 64)
+  prove pow2(half_bit + 64) == half
+  prove whole == 2 * pow2(half_bit + 64) * mantissa(below) + rest
+  if field > 2 * exponent_bias {
+    exact.order_moves_twos(digits, exponent, mantissa(below), twos, half_bit + 65)
+    prove pow2(half_bit + 65) == 2 * pow2(half_bit + 64)
+    exact.order_falls(digits, exponent, mantissa(below) * pow2(half_bit + 65), whole, twos)
+    exact.nearest_at_least(digits, exponent, below)
+  } else {
+    exact.nearest_by_rest(digits, exponent, below, half_bit + 64, rest, 2)
+    if digits >= 1_000_000_000_000_000_000 {
+      exact.nearest_by_rest(digits + 1, exponent, below, half_bit + 64, rest, 17 * (1 << 64))
+    }
+  }
+}
+
+// If a word is less than `shortfall` below the top of the product with the power's high word, it's
+// less than 1 more than that below the true one.
+proof fn word_is_close(digits: u64, exponent: powers.Exponent, high: u64, shortfall: Int) {
+  spec product = aligned_digits(digits) * powers.of_five(exponent).high
+
+  require digits != 0, high * (1 << 64) <= product < (high + shortfall) * (1 << 64)
+
+  claim is_just_above(digits, exponent, high, shortfall + 1, high_unit(digits, exponent))
+  claim (1 << 62) - shortfall < high < (1 << 64) - 4
+
+  spec aligned = aligned_digits(digits)
+  spec zeros = digits.leading_zeros()
+  spec power = powers.of_five(exponent)
+  alignment(digits)
+  powers.entry_is_right(exponent)
+  product_grows(1 << 63, 1 << 63, aligned, power.high)
+  product_grows(aligned, power.high, (1 << 64) - 1, (1 << 64) - 5)
+  product_grows(aligned, power.low + 1, 1 << 64, 1 << 64)
+  prove aligned * whole_power(exponent) == product * (1 << 64) + aligned * power.low
+  multiply_both_sides(aligned, digits * pow2(zeros), whole_power(exponent))
+  exact.product_is_close(
+    digits,
+    exponent,
+    zeros,
+    whole_power(exponent),
+    powers.log2_of_ten(exponent) - 127,
+    high,
+    shortfall + 1,
+    128,
+  )
+}
+
+proof fn high_word_is_close(digits: u64, exponent: powers.Exponent, high: u64) {
+  require digits != 0
+  require high == (digits <<% digits.leading_zeros()).mul_high(powers.of_five(exponent).high)
+  claim is_just_above(digits, exponent, high, 2, high_unit(digits, exponent)), high >= 1 << 62
+
+  alignment(digits)
+  wide_product(aligned_digits(digits), powers.of_five(exponent).high)
+  word_is_close(digits, exponent, high, 1)
+}
+
+proof fn high_word_rounds(digits: u64, exponent: powers.Exponent, high: u64, field: Int) {
+  spec aligned = high >> Int(high >> 63)
+
+  require is_just_above(digits, exponent, high, 2, high_unit(digits, exponent)), high >= 1 << 62
+  require field == high_unit(digits, exponent) + 62 + Int(high >> 63) + exponent_bias
+  require 1 <= field <= 2 * exponent_bias, (aligned + 513) % 1024 > 1
+
+  claim nearest(digits, exponent) == (field - 1) * (1 << 52) + (aligned + 512) / 1024
+
+  spec half_bit = half_bit_of(high, field)
+  spec below = (field - 1) * (1 << 52) + kept_bits(high, half_bit)
+  high_word_splits(high, field)
+  exact.nearest_by_rest(digits, exponent, below, half_bit, rest_bits(high, half_bit), 2)
+  cases high >> 63 == 0
+}
