@@ -48,6 +48,11 @@ pub spec fn nearest(digits: Int, tens: Int) -> Int {
   first_not_passed(digits, tens, 0)
 }
 
+// These are all 64 bits of the answer. A zero keeps its sign too.
+pub spec fn nearest_signed(is_negative: Bool, digits: Int, tens: Int) -> Int {
+  nearest(digits, tens) + if is_negative { 1 << 63 } else { 0 }
+}
+
 spec fn first_not_passed(digits: Int, tens: Int, from: Int) -> Int {
   require 0 <= from <= infinity
   decreases Int(infinity) - from

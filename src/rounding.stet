@@ -4,7 +4,8 @@
 
 part proofs/rounding
 
-import ./exact { infinity, is_just_above, mantissa, nearest, order, scale }
+import ./exact { infinity, is_just_above, mantissa, nearest, nearest_signed, scale }
+import ./floats
 import ./lanes { Row, high_half, low_half }
 import ./powers
 
@@ -143,22 +144,54 @@ pub inline fn quick_nearest(digits: u64, exponent: Int) -> u64? {
 // never in doubt. A number with three places is at least 1/250 of the gap between doubles from any
 // midpoint. That's more than 2 in `high`, which is short of the true product by less than 2.
 pub inline fn three_places(digits: u64, is_negative: Bool) -> F64 {
+  spec is_covered = floats.are_ieee() and digits < 100_000_000 and digits % 10 == 0
+  claim if is_covered { result.bits() == nearest_signed(is_negative, digits, -4) }
+  claim never panics
+
   // With the power halved, the product fits in an Int, and converting that rounds its top bits.
   zeros = digits.leading_zeros()
   high = (digits <<% (zeros % 64)).mul_high(half_ten_thousandth)
   sign_and_field = sign_in_field * Int(is_negative) + ten_thousandth_field - zeros
+  proof if is_covered { three_places_round(digits, high, u64(sign_and_field)) }
+  prove identical(F64(Int.wrap(high)), F64(high))
   F64(Int.wrap(high)) * F64.from_bits(u64(sign_and_field) << fraction_bits)
 }
 
 pub inline fn factor(exponent: LaneExponent) -> Factor { factors[exponent + max_lane_exponent] }
 
+pub inline fn is_negative_field(field: u64) -> Bool { field >= sign_in_field }
+
 pub inline fn signed_field(field: u64, is_negative: Bool) -> u64 {
   if is_negative { field | sign_in_field } else { field }
+}
+
+// Says that a lane has this exponent's Factor, with a sign in its field.
+pub spec fn is_factor(power: u64, field: u64, exponent: LaneExponent, is_negative: Bool) -> Bool {
+  power == factor(exponent).power and field == signed_field(factor(exponent).field, is_negative)
+}
+
+// Says that a value is the nearest double, for whichever sign and exponent the lane was given.
+pub spec fn is_rounded_lane(value: F64, digits: u64, power: u64, field: u64) -> Bool {
+  opaque
+
+  every exponent: LaneExponent {
+    if is_factor(power, field, exponent, is_negative_field(field)) {
+      value.bits() == nearest_signed(is_negative_field(field), digits, exponent)
+    }
+  }
 }
 
 // Rounds eight numbers side by side, given each one's Factor, with its sign in the field. Also
 // returns a bit for each lane that's in doubt, as about 3 in 1,000 are. Those have the right sign.
 pub inline fn nearest_in_lanes(digits: Row, power: Row, fields: Row) -> ([F64; lanes.count], u64) {
+  claim every k in 0..lanes.count {
+    if floats.are_ieee() and not has_bit(result.1, k) {
+      is_rounded_lane(result.0[k], digits[k], power[k], fields[k])
+    }
+  }
+
+  claim never panics
+
   zeros = lanes.row(k => u64(digits[k].leading_zeros()))
 
   // Vectors only multiply halves. Without the lowest of the four products, and the bits that are
@@ -170,6 +203,8 @@ pub inline fn nearest_in_lanes(digits: Row, power: Row, fields: Row) -> ([F64; l
       + high_half(low_half(aligned) * high_half(power[k]))
   })
 
+  prove every k in 0..lanes.count { high[k] == lane_product(digits[k], power[k]) }
+
   // Converting a word rounds its top bits, and multiplying by a power of two is exact. Only a lane
   // that holds no number can wrap.
   var values = [0.0; lanes.count], doubts = u64(0)
@@ -178,8 +213,21 @@ pub inline fn nearest_in_lanes(digits: Row, power: Row, fields: Row) -> ([F64; l
   }
 
   for k in 0..lanes.count {
+    invariant every j in 0..k {
+      has_bit(doubts, j) or not is_lane_in_doubt(digits[j], power[j])
+    }
+
     is_in_doubt = (digits[k] != 0) & (F64(high[k]) != F64(high[k] +% 4))
+    proof set_bit_if(doubts, k, is_in_doubt)
     doubts |= if is_in_doubt { u64(1) << k } else { 0 }
+  }
+
+  prove every k in 0..lanes.count {
+    if floats.are_ieee() and not has_bit(doubts, k) {
+      is_rounded_lane(values[k], digits[k], power[k], fields[k])
+    }
+  } by {
+    lane_is_rounded(digits[k], power[k], fields[k])
   }
 
   (values, doubts)
@@ -196,6 +244,10 @@ pub fn midpoint_above(bits: u64) -> (u64, Int) {
 }
 
 pub inline fn with_sign(bits: u64, is_negative: Bool) -> F64 {
+  claim if bits <= infinity {
+    result.bits() == bits + if is_negative { 1 << 63 } else { 0 }
+  }
+
   F64.from_bits(bits | (u64(is_negative) << 63))
 }
 

@@ -228,3 +228,136 @@ proof fn high_word_rounds(digits: u64, exponent: powers.Exponent, high: u64, fie
   exact.nearest_by_rest(digits, exponent, below, half_bit, rest_bits(high, half_bit), 2)
   cases high >> 63 == 0
 }
+
+// In these units a midpoint is a multiple of 256, and the number is a multiple of 2^46 / 125. So
+// it's at least 256 / 125 away, and none lies between `high` and `high + 2`.
+proof fn no_midpoint_is_near(high: Int, multiple: Int) {
+  require 1 << 61 <= high < 1 << 63, 125 * high <= multiple * (1 << 46) < 125 * (high + 2)
+  claim nearest(high, 0) == nearest(high + 2, 0)
+
+  spec bits = nearest(high, 0)
+  spec odd = 2 * mantissa(bits) + 1
+  spec midpoint = floats.whole_midpoint(bits)
+  floats.large_word(high)
+  floats.word_by_midpoint(high, bits)
+  floats.word_by_midpoint(high + 2, bits)
+  exact.nearest_grows(high, high + 2, 0)
+  prove 9 <= scale(bits) <= 11
+  prove midpoint == 256 * odd or midpoint == 512 * odd or midpoint == 1024 * odd by {
+    cases scale(bits) == 9, scale(bits) == 10
+  }
+
+  prove midpoint % 256 == 0 and midpoint % 2048 != 0
+  prove 125 * (midpoint / 256) != multiple * (1 << 38)
+}
+
+proof fn three_places_round(digits: u64, high: u64, sign_and_field: u64) {
+  spec zeros = digits.leading_zeros()
+
+  require floats.are_ieee(), digits < 100_000_000, digits % 10 == 0
+  require high == aligned_digits(digits).mul_high(half_ten_thousandth)
+  require sign_and_field < 4096, sign_and_field % 2048 == ten_thousandth_field - zeros
+
+  claim (F64(high) * F64.from_bits(sign_and_field << 52)).bits()
+    == nearest_signed(sign_and_field >= 2048, digits, -4)
+
+  spec aligned = aligned_digits(digits)
+  wide_product(aligned, half_ten_thousandth)
+  prove half_ten_thousandth * 625 <= 1 << 72 < (half_ten_thousandth + 1) * 625
+  if digits == 0 {
+    floats.scaled_zero(sign_and_field)
+    exact.nearest_to_zero(-4)
+  } else {
+    alignment(digits)
+    prove zeros >= 37
+    pow2_of_sum(zeros - 37, 37)
+    spec multiple = digits / 10 * pow2(zeros - 37)
+    multiply_both_sides(digits, digits / 10 * 10, pow2(zeros - 37))
+    prove aligned == multiple * 10 * (1 << 37)
+    no_midpoint_is_near(high, multiple)
+
+    prove is_just_above(1, -4, half_ten_thousandth, 1, -76)
+    multiply_both_sides(aligned, digits * pow2(zeros), half_ten_thousandth)
+    exact.product_is_close(digits, -4, zeros, half_ten_thousandth, -76, high, 2, 64)
+    floats.scaled_word_is_nearest(digits, -4, high, 2, sign_and_field)
+  }
+}
+
+spec fn lane_product(digits: u64, power: u64) -> Int {
+  aligned = aligned_digits(digits)
+  high_half(aligned) * high_half(power)
+    + high_half(high_half(aligned) * low_half(power))
+    + high_half(low_half(aligned) * high_half(power))
+}
+
+spec fn is_lane_in_doubt(digits: u64, power: u64) -> Bool {
+  high = u64.wrap(lane_product(digits, power))
+  digits != 0 and F64(high) != F64(high +% 4)
+}
+
+spec fn lane_value(digits: u64, power: u64, field: u64) -> F64 {
+  F64(u64.wrap(lane_product(digits, power)))
+    * F64.from_bits((field -% u64(digits.leading_zeros())) <<% fraction_bits)
+}
+
+proof fn lane_product_is_close(digits: u64, power: u64) {
+  spec high = lane_product(digits, power)
+  claim 0 <= high * (1 << 64) <= aligned_digits(digits) * power < (high + 3) * (1 << 64)
+
+  spec aligned = aligned_digits(digits)
+  spec (a, b) = (high_half(aligned), low_half(aligned))
+  spec (c, d) = (high_half(power), low_half(power))
+  prove aligned == a * (1 << 32) + b and power == c * (1 << 32) + d
+  prove aligned * power == (a * (1 << 32) + b) * (c * (1 << 32) + d)
+  product_grows(b, d, (1 << 32) - 1, (1 << 32) - 1)
+}
+
+pub proof fn factor_is_right(exponent: LaneExponent) {
+  claim factor(exponent).power == powers.of_five(exponent).high by { cases exponent }
+  claim factor(exponent).field == powers.log2_of_ten(exponent) + 1024 by { cases exponent }
+}
+
+proof fn lane_is_nearest(digits: u64, power: u64, field: u64, exponent: LaneExponent) {
+  require floats.are_ieee(), not is_lane_in_doubt(digits, power)
+  require is_factor(power, field, exponent, is_negative_field(field))
+  claim lane_value(digits, power, field).bits()
+    == nearest_signed(is_negative_field(field), digits, exponent)
+
+  spec sign_and_field = field -% u64(digits.leading_zeros())
+  factor_is_right(exponent)
+  prove field < 4096 and field % 2048 == powers.log2_of_ten(exponent) + 1024
+  prove sign_and_field % 2048 - 1023 == high_unit(digits, exponent)
+  prove sign_and_field < 4096 and (sign_and_field >= 2048) == is_negative_field(field)
+  lane_product_is_close(digits, power)
+  spec high = u64(lane_product(digits, power))
+  if digits == 0 {
+    prove high == 0
+    floats.scaled_zero(sign_and_field)
+    exact.nearest_to_zero(exponent)
+  } else {
+    word_is_close(digits, exponent, high, 3)
+    floats.converts(high)
+    floats.converts(high + 4)
+    floats.large_word(high)
+    prove F64(high).bits() == F64(high + 4).bits()
+    floats.scaled_word_is_nearest(digits, exponent, high, 4, sign_and_field)
+  }
+}
+
+proof fn lane_is_rounded(digits: u64, power: u64, field: u64) {
+  spec value = lane_value(digits, power, field)
+
+  require floats.are_ieee(), not is_lane_in_doubt(digits, power)
+
+  claim is_rounded_lane(value, digits, power, field)
+
+  prove every exponent: LaneExponent {
+    if is_factor(power, field, exponent, is_negative_field(field)) {
+      value.bits() == nearest_signed(is_negative_field(field), digits, exponent)
+    }
+  } by {
+    lane_is_nearest(digits, power, field, exponent)
+  }
+
+  unfold is_rounded_lane(value, digits, power, field)
+}

@@ -1,0 +1,23 @@
+import random
+import ../tests/plain
+
+test "converting a word gives the nearest double" (word: u64) {
+  expect F64(word).bits() == plain.bits("{word}")
+}
+
+test "converting a word turns at a midpoint, at every size" (seed: u64) {
+  var rng = random.new(seed)
+  for half_bit in 0..=10 {
+    midpoint = ((rng.next() >> 10) | (1 << 53) | 1) << half_bit
+    for word in [midpoint - 1, midpoint, midpoint + 1] {
+      expect F64(word).bits() == plain.bits("{word}")
+    }
+  }
+}
+
+test "every power of two scales a double exactly" (bits: u64) {
+  for sign_and_field in u64(0)..4096 {
+    expect scales_exactly(F64.from_bits(bits >> 1), sign_and_field)
+    expect scales_exactly(F64(bits), sign_and_field)
+  }
+}
