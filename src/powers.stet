@@ -44,7 +44,7 @@ pub proof fn entry_is_right(exponent: Exponent) {
   unfold exact.order(1, exponent, whole + 1, twos)
 }
 
-fn compute(exponent: Int) -> Power {
+fn compute(exponent: Exponent) -> Power {
   var power = Natural(1)
   if exponent >= 0 {
     power.multiply_by_power_of_five(exponent)

@@ -4,7 +4,7 @@
 
 part proofs/rounding
 
-import ./exact { infinity, is_just_above, mantissa, nearest, nearest_signed, scale }
+import ./exact { infinity, is_just_above, mantissa, nearest, nearest_signed, scale, wide_product }
 import ./floats
 import ./lanes { Row, high_half, low_half }
 import ./powers

@@ -1,6 +1,8 @@
 // Checks and combines eight digits at a time in a 64-bit word. A word's lowest byte comes first in
 // the text.
 
+import ./numerals { are_digits, byte_at, is_digit, value_of, with_digit }
+
 pub const every_byte: u64 = 0x0101_0101_0101_0101
 
 pub type ByteCount = Int where 0 <= it <= 8
@@ -9,6 +11,8 @@ pub const powers_of_ten: List<u64> = List.filled_by(20, exponent => u64(10).pow(
 
 // Returns the eight bytes from a position on, with zeros for any that are past the end.
 pub inline fn load(text: [u8], at: Size) -> u64 {
+  claim is_word_at(result, text, at)
+
   if at + 8 <= text.size { text.load_le64(at) } else { text[at..].load_le64_padded() }
 }
 
@@ -33,6 +37,8 @@ pub inline fn above_nine(values: u64) -> u64 {
 
 // Returns the number that's written in the first `count` bytes, which have to be digits.
 pub inline fn leading_value(word: u64, count: ByteCount) -> u64 {
+  claim if count <= digit_count(word) { result == written_value(word, 0, count) } by { cases count }
+
   // Shifting in two halves lets a count of 0 push out all 64 bits.
   half_shift = 32 - 4 * count
   combine((word & (every_byte * 0x0f)) <<% half_shift <<% half_shift)
@@ -59,11 +65,11 @@ pub inline fn combine(values: u64) -> u64 {
   (fours *% (10_000 * 0x1_0000_0000 + 1)) >> 32
 }
 
-spec fn byte(word: u64, k: Int) -> Int {
+pub spec fn byte(word: u64, k: Int) -> Int {
   if 0 <= k < 8 { (word >> (8 * k)) & 0xff } else { 0 }
 }
 
-spec fn decimal_value(values: u64) -> Int {
+pub spec fn decimal_value(values: u64) -> Int {
   10_000_000 * byte(values, 0)
     + 1_000_000 * byte(values, 1)
     + 100_000 * byte(values, 2)
@@ -72,4 +78,50 @@ spec fn decimal_value(values: u64) -> Int {
     + 100 * byte(values, 5)
     + 10 * byte(values, 6)
     + byte(values, 7)
+}
+
+pub spec fn is_word_at(word: u64, text: [u8], at: Int) -> Bool {
+  every k in 0..8 { byte(word, k) == byte_at(text, at + k) }
+}
+
+// This is `numerals.value_of` for a range of a word's bytes.
+pub spec fn written_value(word: u64, from: Int, to: Int) -> Int {
+  decreases to - from
+
+  if to <= from {
+    0
+  } else {
+    with_digit(written_value(word, from, to - 1), byte(word, to - 1))
+  }
+}
+
+pub proof fn word_has_value(word: u64, text: [u8], at: Int, from: Int, to: Int) {
+  require is_word_at(word, text, at), 0 <= from <= to <= 8
+  decreases to
+  claim written_value(word, from, to) == value_of(text, at + from, at + to)
+
+  if from < to { word_has_value(word, text, at, from, to - 1) }
+}
+
+// Says what the digits that begin a word are in the text that it came from.
+pub proof fn leading_digits(word: u64, text: [u8], at: Int, count: ByteCount) {
+  require is_word_at(word, text, at), 0 <= at <= text.size, count <= digit_count(word)
+  claim at + count <= text.size, are_digits(text, at, at + count)
+  claim leading_value(word, count) == value_of(text, at, at + count)
+  claim value_of(text, at, at + count) < pow10(count)
+  claim if count == digit_count(word) and count < 8 { not is_digit(byte_at(text, at + count)) }
+
+  prove every i in at..at + count { is_digit(byte_at(text, i)) } by {
+    prove byte(word, i - at) == byte_at(text, i)
+  }
+
+  prove count == 0 or is_digit(byte_at(text, at + count - 1))
+
+  word_has_value(word, text, at, 0, count)
+  numerals.value_joins(text, at, at, at + count)
+}
+
+pub proof fn power_of_ten(exponent: Int) {
+  require 0 <= exponent < 20
+  claim powers_of_ten[exponent] == pow10(exponent) by { cases exponent }
 }

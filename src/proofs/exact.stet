@@ -340,3 +340,8 @@ proof fn midpoint_is_halfway(digits: Int, tens: Int, bits: Int) {
   prove pow10(tens + max(-tens, 0)) == pow10(tens) and pow10(max(-tens, 0)) == pow10(-tens)
   order_as_wholes(digits, tens, odd, scale(bits) - 1, max(-tens, 0), 1076)
 }
+
+pub proof fn wide_product(a: u64, b: u64) {
+  claim a * b == a.mul_high(b) * (1 << 64) + (a *% b)
+  claim a * b <= ((1 << 64) - 1) * b
+}

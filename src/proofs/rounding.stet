@@ -23,11 +23,6 @@ proof fn alignment(digits: u64) {
   pow2_is_shift(digits.leading_zeros())
 }
 
-proof fn wide_product(a: u64, b: u64) {
-  claim a * b == a.mul_high(b) * (1 << 64) + (a *% b)
-  claim a * b <= ((1 << 64) - 1) * b
-}
-
 proof fn outside_table(digits: u64, exponent: Int) {
   claim if digits == 0 { nearest(digits, exponent) == 0 }
   claim if exponent < powers.min_exponent {
