@@ -62,3 +62,11 @@ pub proof fn value_grows(number: Int, text: [u8], from: Int, middle: Int, to: In
 pub spec fn followed_by(number: Int, text: [u8], from: Int, to: Int) -> Int {
   number * pow10(to - from) + value_of(text, from, to)
 }
+
+pub proof fn one_more_digit(number: Int, text: [u8], from: Int, at: Int) {
+  require from <= at, is_digit(byte_at(text, at))
+  claim followed_by(number, text, from, at + 1)
+    == with_digit(followed_by(number, text, from, at), byte_at(text, at))
+
+  prove pow10(at + 1 - from) == 10 * pow10(at - from)
+}
