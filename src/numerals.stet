@@ -70,3 +70,6 @@ pub proof fn one_more_digit(number: Int, text: [u8], from: Int, at: Int) {
 
   prove pow10(at + 1 - from) == 10 * pow10(at - from)
 }
+
+// Lets a proof keep a number that's too long for the code to.
+pub spec data Written { value: Int }

@@ -1,10 +1,9 @@
-// Reads one number, which may arrive in pieces. This defines the syntax:
-//
-//   number   = [sign] (digits ["." [digits]] | "." digits) [("e" | "E") [sign] digits]
-//   sign     = "+" | "-"
+// Reads one number, which may arrive in pieces, as `syntax.stet` says to.
 
+import ./numerals { Written, are_digits, byte_at, followed_by, is_digit }
 import ./rounding
-import ./significand { Significand }
+import ./significand { Significand, far_exponents_agree }
+import ./syntax { Reading, Stage, is_sign, next_stage, reads_byte, reads_digits }
 
 // An exponent stops growing here, which changes no result. It would take more than the 2^56 digits
 // that a Size can count to bring such a number back into a double's range.
@@ -22,62 +21,156 @@ pub type Scanner {
   decimal_places: Size = 0,
   is_exponent_negative: Bool = false,
   exponent: Int = 0,
+  written_exponent: ProofOnly<Written> = proof_only(Written { value: 0 }),
 } where 0 <= exponent <= exponent_limit
+  claim @exponent == min(@written_exponent.value, exponent_limit)
+  claim if @part is :sign | :exponent_sign { not @has_digit }
+  claim if @is_negative { @part is not :sign }
+  claim if @is_exponent_negative { @part is :exponent }
 
-pub fn Scanner.new() -> Scanner { Scanner {} }
+// This is what the syntax would have made of the same bytes.
+pub spec fn Scanner.reading(self) -> Reading {
+  stage: Stage = match @part {
+    :sign => :start
+    :whole => if @has_digit { :whole } else { :sign }
+    :fraction => if @has_digit { :fraction } else { :bare_point }
+    :exponent_sign => :e
+    :exponent => if @has_digit { :exponent } else { :exponent_sign }
+  }
+
+  Reading {
+    stage,
+    is_negative: @is_negative,
+    digits: @significand.value(),
+    places: @decimal_places,
+    is_exponent_negative: @is_exponent_negative,
+    exponent: @written_exponent.value,
+  }
+}
+
+// Says that it stands for a reading that has got as far as a position. It may be past the place for
+// a sign, if the next byte isn't one.
+spec fn Scanner.is_at(self, reading: Reading, text: [u8], at: Int) -> Bool {
+  lacks_sign = at < text.size and not is_sign(byte_at(text, at))
+  @reading() == reading
+    or (lacks_sign
+      and reading.stage is :start
+      and @reading() == Reading { ..reading, stage: :sign })
+    or (lacks_sign
+      and reading.stage is :e
+      and @reading() == Reading { ..reading, stage: :exponent_sign })
+}
+
+// This is its largest count, which grows by at most 1 for each byte.
+pub spec fn Scanner.count(self) -> Int { max(@significand.digit_count, @decimal_places) }
+
+pub fn Scanner.new() -> Scanner {
+  claim result.reading() == Reading {}, result.count() == 0
+
+  Scanner {}
+}
 
 // Reads from a position until the text ends or a byte can't continue the number, and returns where
 // it stopped. If that's the end of the text, the next call can go on with more.
 pub fn Scanner.read(edit self, text: [u8], start: Size) -> Size {
+  spec before = (old self).reading()
+  spec after = before.read(text, start, result)
   require start <= text.size
+  proved require @count() + (text.size - start) <= Size.largest()
   claim start <= result <= text.size
+  claim @count() <= (old self).count() + (result - start)
+  claim after.stage is not :wrong, @reading().is_complete() == after.is_complete()
+  claim if result == text.size or after.is_complete() { @reading() == after }
+  claim result == text.size or next_stage(after.stage, byte_at(text, result)) is :wrong
+  claim never panics
 
   var at = start
+  proof syntax.reads_nothing(before, text, start)
   if @part is :sign and at < text.size {
+    proof reads_byte(before, text, start, at)
     @is_negative = text[at] == '-'
     at += Int(text[at] is '+' | '-')
     @part = :whole
   }
 
+  prove @is_at(before.read(text, start, at), text, at)
   if @part is :whole {
-    at = @read_digits(text, at)
+    end = @read_digits(text, at)
+    proof reads_digits(before, text, start, at, end)
+    at = end
+    prove @is_at(before.read(text, start, at), text, at)
     if text.get(at) == '.' {
+      proof reads_byte(before, text, start, at)
       @part = :fraction
       at += 1
     }
   }
 
+  prove @is_at(before.read(text, start, at), text, at)
   if @part is :fraction {
     end = @read_digits(text, at)
+    proof reads_digits(before, text, start, at, end)
     @decimal_places += end - at
     at = end
   }
 
+  prove @is_at(before.read(text, start, at), text, at)
   if @part is :whole | :fraction and @has_digit and text.get(at) is some('e' | 'E') {
+    proof reads_byte(before, text, start, at)
     @part = :exponent_sign
     @has_digit = false
     at += 1
   }
 
+  prove @is_at(before.read(text, start, at), text, at)
   if @part is :exponent_sign and at < text.size {
+    proof reads_byte(before, text, start, at)
     @is_exponent_negative = text[at] == '-'
     at += Int(text[at] is '+' | '-')
     @part = :exponent
   }
 
-  if @part is :exponent { @read_exponent(text, at) } else { at }
+  prove @is_at(before.read(text, start, at), text, at)
+  if @part is :exponent {
+    end = @read_exponent(text, at)
+    proof reads_digits(before, text, start, at, end)
+    at = end
+  }
+
+  prove @is_at(before.read(text, start, at), text, at)
+  at
 }
 
 // Returns the number that has been read, or none if it still needs a digit.
 pub fn Scanner.value(self) -> F64? {
+  claim (result is not none) == @reading().is_complete()
+  claim if result is some(value) { value.bits() == @reading().bits() }
+  claim never panics
+
   if not @has_digit { return none }
   exponent = if @is_exponent_negative { -@exponent } else { @exponent }
+  spec written = if @is_exponent_negative {
+    -@written_exponent.value
+  } else {
+    @written_exponent.value
+  }
+
+  proof if written != exponent {
+    far_exponents_agree(@significand, exponent - @decimal_places, written - @decimal_places)
+  }
+
   rounding.with_sign(@significand.nearest(exponent - @decimal_places), @is_negative)
 }
 
 fn Scanner.read_digits(edit self, text: [u8], start: Size) -> Size {
   require start <= text.size
+  proved require @part is :whole | :fraction, @count() + (text.size - start) <= Size.largest()
   claim start <= result <= text.size
+  claim are_digits(text, start, result), not is_digit(byte_at(text, result))
+  claim @significand.value() == followed_by((old self).significand.value(), text, start, result)
+  claim @significand.digit_count <= old @significand.digit_count + (result - start)
+  claim @has_digit == (old @has_digit or result > start)
+  claim never panics
 
   end = @significand.append(text, start)
   if end > start { @has_digit = true }
@@ -86,11 +179,22 @@ fn Scanner.read_digits(edit self, text: [u8], start: Size) -> Size {
 
 fn Scanner.read_exponent(edit self, text: [u8], start: Size) -> Size {
   require start <= text.size
+  proved require @part is :exponent
   claim start <= result <= text.size
+  claim are_digits(text, start, result), not is_digit(byte_at(text, result))
+  claim @written_exponent.value == followed_by(old @written_exponent.value, text, start, result)
+  claim @has_digit == (old @has_digit or result > start)
+  claim never panics
 
   for at in start..text.size {
+    invariant are_digits(text, start, at), @has_digit == (old @has_digit or at > start)
+    invariant @written_exponent.value == followed_by(old @written_exponent.value, text, start, at)
+    invariant @exponent == min(@written_exponent.value, exponent_limit)
+
     digit = text[at].to_digit(10) else return at
+    proof numerals.one_more_digit(old @written_exponent.value, text, start, at)
     @exponent = min(10 * @exponent + digit, exponent_limit)
+    @written_exponent = proof_only(Written { value: 10 * @written_exponent.value + digit })
     @has_digit = true
   }
 

@@ -5,7 +5,7 @@ part proofs/significand
 
 import ./exact { infinity, versus_midpoint }
 import ./natural { Natural }
-import ./numerals { are_digits, byte_at, followed_by, is_digit, value_of }
+import ./numerals { Written, are_digits, byte_at, followed_by, is_digit, value_of }
 import ./powers
 import ./rounding
 import ./words
@@ -24,15 +24,13 @@ const decimal_digits = ascii_set("0123456789")
 type KeptExponent = Int
   where powers.min_exponent - (max_kept - group_size) <= it <= powers.max_exponent
 
-// This is the whole number that all the digits make, which only proofs can see.
-spec data Written { value: Int }
-
 pub type Significand {
   // The digits in order, from the first that isn't zero. The last group may not be full.
   groups: [u64; group_count] = [0; group_count],
   // This includes those that weren't kept.
   pub readonly digit_count: Size = 0,
   has_dropped_nonzero: Bool = false,
+  // This is the whole number that all the digits make.
   written: ProofOnly<Written> = proof_only(Written { value: 0 }),
 }
   claim holds(@groups, @digit_count, @has_dropped_nonzero, @written.value)

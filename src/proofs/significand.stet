@@ -289,3 +289,30 @@ proof fn kept_digits_decide(number: Int, kept: Int, dropped: Int, tens: Int, bit
     exact.order_grows(number, (kept + 1) * pow10(dropped), tens, odd, odd, twos)
   }
 }
+
+// No count of digits can make up for an exponent that's this far out.
+pub proof fn far_exponents_agree(significand: Significand, a: Int, b: Int) {
+  spec lowest = -400 - significand.digit_count
+
+  require min(a, b) >= 309 or max(a, b) <= lowest
+
+  claim exact.nearest(significand.value(), a) == exact.nearest(significand.value(), b)
+
+  spec number = significand.value()
+  spec first = significand.groups[0]
+  spec later = max(significand.digit_count - group_size, 0)
+  what_is_held(significand.groups, significand.digit_count, significand.has_dropped_nonzero, number)
+  if a >= 309 {
+    exact.nearest_to_zero(a)
+    exact.nearest_to_zero(b)
+    if number != 0 {
+      exact.nearest_overflows(number, a)
+      exact.nearest_overflows(number, b)
+    }
+  } else {
+    first_digits_bound(number, first, later, a)
+    first_digits_bound(number, first, later, b)
+    exact.nearest_underflows(first + 1, a + later)
+    exact.nearest_underflows(first + 1, b + later)
+  }
+}
