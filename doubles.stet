@@ -8,8 +8,10 @@
 pub module
 
 import ./src/batch { Batch }
+import ./src/floats
 import ./src/quick
 import ./src/scanner { Scanner }
+import ./src/syntax { begins_number, reading_of }
 import ./src/windows
 
 // In a smaller chunk, setting up a batch takes longer than it saves.
@@ -35,8 +37,24 @@ Malformed is Shown {
   }
 }
 
+// Says that all of the text before the position could begin a number, and that it can't go on.
+spec fn Malformed.is_first_fault_in(self, text: [u8]) -> Bool {
+  @position <= text.size
+    and @found == text.get(@position)
+    and begins_number(text, @position)
+    and (@position == text.size or not begins_number(text, @position + 1))
+}
+
 // Parses text that's exactly one number, with no white space around it.
 pub inline fn parse(text: [u8]) -> F64 fails Malformed {
+  // It accepts every number and nothing else, and returns the nearest double.
+  claim succeeds == reading_of(text, 0, text.size).is_complete()
+  claim if succeeds and floats.are_ieee() { result.bits() == reading_of(text, 0, text.size).bits() }
+  claim if fails malformed { malformed.is_first_fault_in(text) }
+
+  // A PDB coordinate takes the shortcut.
+  claim if quick.has_three_places(text) { parse_any never called }
+  claim never panics
   claim never allocates
   claim terminates
 
@@ -45,11 +63,21 @@ pub inline fn parse(text: [u8]) -> F64 fails Malformed {
 
 // It has no vector code. `simd` only keeps it from being inlined into the caller's loop.
 simd fn parse_any(text: [u8]) -> F64 fails Malformed {
+  claim succeeds == reading_of(text, 0, text.size).is_complete()
+  claim if succeeds { result.bits() == reading_of(text, 0, text.size).bits() }
+  claim if fails malformed { malformed.is_first_fault_in(text) }
+  claim never panics
+
   if text.size > 0 and quick.parse(text, 0, text.size) is some(value) { return value }
 
   var scanner = Scanner()
   end = scanner.read(text, 0)
   if end == text.size and scanner.value() is some(value) { return value }
+  proof if end < text.size {
+    syntax.reads_byte(syntax.Reading {}, text, 0, end)
+    syntax.stays_wrong(syntax.Reading {}, text, 0, end + 1, text.size)
+  }
+
   fail Malformed { position: end, found: text.get(end) }
 }
 

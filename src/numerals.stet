@@ -73,3 +73,11 @@ pub proof fn one_more_digit(number: Int, text: [u8], from: Int, at: Int) {
 
 // Lets a proof keep a number that's too long for the code to.
 pub spec data Written { value: Int }
+
+pub proof fn nothing_before_counts(text: [u8], from: Int, middle: Int, to: Int) {
+  require from <= middle <= to, value_of(text, from, middle) == 0
+  decreases to - middle
+  claim value_of(text, from, to) == value_of(text, middle, to)
+
+  if middle < to { nothing_before_counts(text, from, middle, to - 1) }
+}

@@ -2,16 +2,26 @@
 // slice. It declines anything else, and leaves the Scanner to round it or to say what's wrong with
 // it.
 
+part proofs/quick
+
+import ./exact { nearest_signed }
+import ./floats
+import ./grammar { after_sign, exponent_value, is_exponent }
+import ./numerals { are_digits, byte_at, followed_by, is_digit, value_of }
 import ./rounding
 import ./significand { group_size }
-import ./words
+import ./syntax { is_number }
+import ./words { byte, is_word_at, written_value }
 
 // Parses `text[start..end]`. It loads whole words, so it's faster if the text goes on past `end`.
 pub inline fn parse(text: [u8], start: Size, end: Size) -> F64? {
   require start < end <= text.size
+  claim if result is some(value) { is_number(text, start, end, value.bits()) }
+  claim never panics
 
   (is_negative, first) = read_sign(text, start)
   (digits, exponent) = try (read_one_word(text, first, end) else read_parts(text, first, end))
+  proof signed_number(text, start, end, digits, exponent)
   rounding.with_sign(try rounding.quick_nearest(digits, exponent), is_negative)
 }
 
@@ -19,9 +29,21 @@ pub inline fn parse(text: [u8], start: Size, end: Size) -> F64? {
 // this one out of the caller's loop.
 pub data Declined {}
 
+pub spec fn has_three_places(text: [u8]) -> Bool {
+  5 <= text.size <= 8
+    and byte_at(text, text.size - 4) == '.'
+    and are_digits(text, Int(byte_at(text, 0) == '-'), text.size - 4)
+    and are_digits(text, text.size - 3, text.size)
+}
+
 // Parses text such as -12.345, with three places and at most eight bytes. That's how the PDB format
 // defines a coordinate, and with the point in a known place there's nothing to search for.
 pub inline fn parse_three_places(text: [u8]) -> F64 fails Declined {
+  claim if succeeds { syntax.reading_of(text, 0, text.size).is_complete() }
+  claim if succeeds and floats.are_ieee() { is_number(text, 0, text.size, result.bits()) }
+  claim succeeds == has_three_places(text)
+  claim never panics
+
   if not 5 <= text.size <= 8 or text[text.size - 4] != '.' { fail Declined {} }
 
   // A minus becomes a leading zero, and the shift drops the bytes that both loads have. The places
@@ -31,7 +53,10 @@ pub inline fn parse_three_places(text: [u8]) -> F64 fails Declined {
   whole = (first ^ 0x3030_3030) <<% (64 - 8 * text.size)
   places = text.load_le32(text.size - 4) ^ 0x3030_302e
   values = u64(whole) | (u64(places) << 24)
+  prove values == three_place_values(text)
+  proof three_places_are_checked(text, values)
   if words.above_nine(values) != 0 { fail Declined {} }
+  proof three_places_are_read(text, values)
   rounding.three_places(words.combine(values), is_negative)
 }
 
@@ -39,6 +64,8 @@ pub inline fn parse_three_places(text: [u8]) -> F64 fails Declined {
 // in a word. Most coordinates do, and with the point taken out, their digits are combined at once.
 inline fn read_one_word(text: [u8], start: Size, end: Size) -> (u64, Int)? {
   require start <= end <= text.size
+  claim if result is some((digits, exponent)) { is_unsigned(text, start, end, digits, exponent) }
+  claim never panics
 
   count = end - start - 1
   if not 1 <= count < 8 { return none }
@@ -47,13 +74,19 @@ inline fn read_one_word(text: [u8], start: Size, end: Size) -> (u64, Int)? {
   if point > count or text[start + point] != '.' { return none }
   joined = words.without_byte(word, point)
   if words.digit_count(joined) < count { return none }
+  proof point_is_taken_out(text, start, word, point, joined, count)
   (words.leading_value(joined, count), point - count)
 }
 
 // Returns the same for a number of any shape, by reading its parts in turn.
 inline fn read_parts(text: [u8], start: Size, end: Size) -> (u64, Int)? {
+  require start <= text.size, end <= text.size
+  claim if result is some((digits, exponent)) { is_unsigned(text, start, end, digits, exponent) }
+  claim never panics
+
   var digits = u64(0), exponent = 0
   var at = read_digits(text, start, edit digits)
+  spec point = at
   var digit_count = at - start
   if at < end and text[at] == '.' {
     fraction_end = read_digits(text, at + 1, edit digits)
@@ -64,17 +97,36 @@ inline fn read_parts(text: [u8], start: Size, end: Size) -> (u64, Int)? {
   }
 
   if not 1 <= digit_count <= group_size { return none }
+  proof digits_fit(text, start, point, at)
+  prove digits == value_of(text, start, at)
   if at != end { exponent += try read_exponent(text, at, end) }
+  proof unsigned_number(text, start, point, at, end)
   (digits, exponent)
 }
 
 // Returns the value of an exponent, such as e-12, that reaches just to `end`.
 inline fn read_exponent(text: [u8], start: Size, end: Size) -> Int? {
+  require end <= text.size
+  claim if result is some(value) {
+    is_exponent(text, start, end) and value == exponent_value(text, start, end)
+  }
+
+  claim if result is some(value) { -100_000_000 < value < 100_000_000 }
+  claim never panics
+
   if end - start < 2 or text[start] is not 'e' | 'E' { return none }
   (is_negative, first) = read_sign(text, start + 1)
   count = end - first
   word = words.load(text, first)
   if not 1 <= count <= words.digit_count(word) { return none }
+  proof {
+    words.leading_digits(word, text, first, count)
+    pow10_grows(count, 8)
+    prove value_of(text, start, start + 1) == 0
+    prove value_of(text, start, first) == 0
+    numerals.value_joins(text, start, first, end)
+  }
+
   Int(words.leading_value(word, count)) * (1 - 2 * Int(is_negative))
 }
 
@@ -88,10 +140,29 @@ inline fn read_sign(text: [u8], at: Size) -> (Bool, Size) {
 // Appends a run of digits, and returns where it ends. `digits` wraps if there are more than 19 in
 // all, and the caller then declines the number.
 inline fn read_digits(text: [u8], start: Size, edit digits: u64) -> Size {
+  spec exact_value = followed_by(old digits, text, start, result)
+  require start <= text.size
+  claim start <= result <= text.size, are_digits(text, start, result)
+  claim if exact_value < 1 << 64 { digits == exact_value }
+  claim never panics
+
   var at = start
   loop {
+    spec so_far = followed_by(old digits, text, start, at)
+
+    invariant start <= at <= text.size, are_digits(text, start, at)
+    invariant if so_far < 1 << 64 { digits == so_far }
+
     word = words.load(text, at)
     count = words.digit_count(word)
+    proof {
+      words.leading_digits(word, text, at, count)
+      words.power_of_ten(count)
+      numerals.value_grows(old digits, text, start, at, at + count)
+      mul_monotonic(1, pow10(count), so_far)
+      words.appends_exactly(digits, words.powers_of_ten[count], words.leading_value(word, count))
+    }
+
     digits = digits *% words.powers_of_ten[count] +% words.leading_value(word, count)
     if count < 8 { return at + count }
     at += 8

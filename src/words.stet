@@ -125,3 +125,8 @@ pub proof fn power_of_ten(exponent: Int) {
   require 0 <= exponent < 20
   claim powers_of_ten[exponent] == pow10(exponent) by { cases exponent }
 }
+
+// Digits that are appended with wrapping arithmetic are exact, if they fit.
+pub proof fn appends_exactly(digits: u64, scale: u64, added: u64) {
+  claim if digits * scale + added < 1 << 64 { digits *% scale +% added == digits * scale + added }
+}
