@@ -12,6 +12,7 @@ import ./src/floats
 import ./src/quick
 import ./src/scanner { Scanner }
 import ./src/syntax { begins_number, reading_of }
+import ./src/visits { Visits }
 import ./src/windows
 
 // In a smaller chunk, setting up a batch takes longer than it saves.
@@ -103,6 +104,7 @@ pub unique type Stream {
   next_batch: Int = 0,
   // This is how many bytes were read in batches. No answer shows that, so tests look here.
   batched_size: Size = 0,
+  visits: Visits = Visits(),
 }
 
 pub fn Stream.new() -> Stream { Stream {} }
@@ -164,7 +166,7 @@ fn Stream.read_singly(edit self, chunk: [u8], from: Size, until: Size, visit: fn
 
   var at = from
   while at < until {
-    at = windows.read_numbers(chunk, at, until, visit)
+    at = windows.read_numbers(chunk, at, until, edit @visits, visit)
     if at < until { at = @scan(Scanner(), chunk, at, visit) }
   }
 

@@ -2,8 +2,14 @@
 // window of 64 bytes at once, so that the processor can start on each number without waiting to
 // learn where the one before it ends.
 
+part proofs/windows
+
 import masks
+import ./numerals { byte_at }
 import ./quick
+import ./spacing { are_numbers, are_spaces, is_space, numbers_in }
+import ./syntax { is_number }
+import ./visits { Visits }
 
 const window_size = 64
 
@@ -20,12 +26,27 @@ pub inline fn is_white_space(byte: u8) -> Bool {
 // Visits numbers from a position that isn't inside one, and returns another such position. If it's
 // before `until`, it starts a number that's left for the Scanner: one that the common path
 // declines, that fills a window or that runs up to the end.
-pub simd fn read_numbers(text: [u8], from: Size, until: Size, visit: fn(F64)) -> Size {
+pub simd fn read_numbers(
+  text: [u8],
+  from: Size,
+  until: Size,
+  edit visits: Visits,
+  visit: fn(F64),
+) -> Size {
   require until <= text.size
-  claim result >= from
+  claim from <= result <= max(from, text.size)
+  claim are_numbers(text, from, result, numbers_in(text, from, result))
+  claim visits.numbers() == (old visits).numbers() + numbers_in(text, from, result)
+  claim result == from or is_space(byte_at(text, result - 1))
+  claim result >= until or not is_space(byte_at(text, result))
 
   var at = from, tail = [u8(0); padded_size]
+  proof spacing.no_numbers_yet(text, from)
   while at < until {
+    invariant from <= at <= max(from, text.size), at == from or is_space(byte_at(text, at - 1))
+    invariant are_numbers(text, from, at, numbers_in(text, from, at))
+    invariant visits.numbers() == (old visits).numbers() + numbers_in(text, from, at)
+
     rest = if at + padded_size <= text.size {
       text[at..]
     } else {
@@ -37,17 +58,47 @@ pub simd fn read_numbers(text: [u8], from: Size, until: Size, visit: fn(F64)) ->
 
     // With a fixed size, the loads below need no bounds checks.
     window = rest[..padded_size]
+    prove every k in 0..window_size { window[k] == byte_at(text, at + k) }
     filled = ~masks.bitmask_x64(k => is_white_space(window[k]))
+    prove is_filled_mask(filled, text, at)
     var starts = filled & ~(filled <<% 1), ends = ~filled & (filled <<% 1)
+    spec var done = 0
     while ends != 0 {
+      invariant 0 <= done <= window_size, are_marks_from(filled, done, starts, ends)
+      invariant are_numbers(text, from, at + done, numbers_in(text, from, at + done))
+      invariant visits.numbers() == (old visits).numbers() + numbers_in(text, from, at + done)
+
       start = masks.first_set_bit(starts)
-      visit(quick.parse(window, start, masks.first_set_bit(ends)) else return at + start)
+      end = masks.first_set_bit(ends)
+      proof {
+        next_start(text, at, filled, done, starts, ends)
+        next_end(filled, done, starts, ends)
+        spacing.more_spaces(text, from, at + done, at + start, numbers_in(text, from, at + done))
+      }
+
+      value = quick.parse(window, start, end) else return at + start
+      proof {
+        syntax.same_bytes_read_alike(window, start, text, at + start, end - start)
+        spacing.one_more_number(
+          text,
+          from,
+          at + start,
+          at + end,
+          numbers_in(text, from, at + start),
+          value.bits(),
+        )
+      }
+
+      visits.visit(value, visit)
       starts = masks.clear_first_set_bit(starts)
       ends = masks.clear_first_set_bit(ends)
+      spec done = end + 1
     }
 
     // The next window begins at the number that this one cuts, or else where this one ends.
     step = masks.first_set_bit(starts)
+    proof next_start(text, at, filled, done, starts, ends)
+    proof spacing.more_spaces(text, from, at + done, at + step, numbers_in(text, from, at + done))
     if step == 0 { break }
     at += step
   }

@@ -1,0 +1,22 @@
+// Lets a claim say what a visitor was given, which it can't ask of the visitor itself. A Visits
+// takes no room, and only grows when the visitor is called. So always call a visitor through
+// `visit`.
+
+spec data Given { bits: List<Int> }
+
+pub type Visits { given: ProofOnly<Given> }
+
+pub spec fn Visits.numbers(self) -> [Int] { @given.bits }
+
+pub inline fn Visits.new() -> Visits {
+  claim result.numbers() == []
+
+  Visits { given: proof_only(Given { bits: [] }) }
+}
+
+pub inline fn Visits.visit(edit self, value: F64, visitor: fn(F64)) {
+  claim @numbers() == (old self).numbers() + [value.bits()]
+
+  visitor(value)
+  @given = proof_only(Given { bits: @given.bits + [value.bits()] })
+}
