@@ -66,7 +66,20 @@ pub inline fn combine(values: u64) -> u64 {
 }
 
 pub spec fn byte(word: u64, k: Int) -> Int {
+  claim 0 <= result <= 255
+
   if 0 <= k < 8 { (word >> (8 * k)) & 0xff } else { 0 }
+}
+
+pub spec fn are_values(values: u64) -> Bool {
+  every k in 0..8 { byte(values, k) <= 9 }
+}
+
+pub spec fn four_digits(values: u64, k: Int) -> Int {
+  1000 * byte(values, k)
+    + 100 * byte(values, k + 1)
+    + 10 * byte(values, k + 2)
+    + byte(values, k + 3)
 }
 
 pub spec fn decimal_value(values: u64) -> Int {
