@@ -11,10 +11,18 @@
 //   -1.23456789e+01             " -1.2345"  "6789e+01"
 //   -1.234567890123456789e+01   "     -1."  "1.234567"  "89012345"  "6789e+01"
 
-import ./lanes { Row, high_half, low_half }
-import ./rounding { Decimals, LaneExponent }
+part proofs/fixed
+
+import ./exact { nearest_signed }
+import ./grammar { exponent_value, is_exponent }
+import ./lanes { Row, high_half, is_excess, low_half }
+import ./numerals { are_digits, byte_at, is_digit, value_of }
+import ./rounding { Decimals, LaneExponent, is_negative_field, signed_field }
 import ./significand { group_size }
-import ./words { every_byte }
+import ./syntax { is_number }
+import ./words {
+  are_values, byte, decimal_value, every_byte, has_digits, is_word_at, written_value,
+}
 
 const zeros = every_byte * '0'
 const nines = every_byte * 9
@@ -58,6 +66,9 @@ pub type Format {
   power: u64,
   field: u64,
 }
+  claim @has_fitting_sizes()
+  claim @has_fitting_masks()
+  claim @has_fitting_scales()
 
 // This has each count of places without an exponent, and then with one.
 const formats: List<Format?> =
@@ -65,6 +76,8 @@ const formats: List<Format?> =
 
 // Returns the format that a number seems to have, without checking it.
 pub fn Format.of(number: [u8]) -> Format? {
+  claim never panics
+
   has_exponent = number.get(number.size - exponent_size) is some('e' | 'E')
   places_end = if has_exponent { number.size - exponent_size } else { number.size }
   places = try Places.of(places_end - 1 - try number.find_last('.'))
@@ -80,6 +93,8 @@ fn Format.compute(places: Places, has_exponent: Bool) -> Format? {
   first_word_size = tail_size - 8 * (layout.tail_words - 1)
   head_places = places - tail_places
   point = 56 - 8 * head_places
+  proof words.power_of_ten(tail_places)
+  proof words.power_of_ten(group_size - tail_places)
   Format {
     layout,
     places,
@@ -104,9 +119,47 @@ fn last_bytes(count: Int) -> u64 {
   if count <= 0 { 0 } else { u64.max_value() <<% (64 - 8 * min(count, 8)) }
 }
 
+// Says that if these are the words that were copied for some position of any text, then `length`
+// bits before it there's a number that ends there, and whose nearest double has these bits.
+pub spec fn Format.finds(self, row: [u64; 4], length: u64, bits: Int) -> Bool {
+  opaque
+
+  every text: [u8] {
+    every end: Size {
+      if @are_words_at(row, text, end) { is_number(text, end - length / 8, end, bits) }
+    }
+  }
+}
+
+pub spec fn Format.are_words_at(self, row: [u64; 4], text: [u8], end: Int) -> Bool {
+  is_word_at(row[0], text, end - @tail_size - 8) and every j in 1..4 {
+    j > @layout.tail_words or is_word_at(row[j], text, end - 8 * (@layout.tail_words + 1 - j))
+  }
+}
+
+// Says that a lane has no length, or else is right. With an exponent, its Factor is left for later.
+pub spec fn Format.is_right(self, row: [u64; 4], decimals: Decimals, k: lanes.Lane) -> Bool {
+  length = decimals.lengths[k]
+  has_factor = if @layout.has_exponent {
+    decimals.fields[k] & ~(1 << 11) == 0
+  } else {
+    decimals.has_factor(k)
+  }
+
+  has_factor
+    and length % 8 == 0
+    and length <= 256
+    and (length == 0 or (row[0] != 0 and @finds(row, length, decimals.bits(k))))
+}
+
 // `word` gives a lane's head, at 0, and then the words that end with its tail. `layout` is the
 // format's own, and is a literal, so that each layout gets code with only what it needs.
 pub inline fn Format.read(self, layout: Layout, word: fn(Int, lanes.Lane) -> u64) -> Decimals {
+  proved require layout == @layout
+  claim every k in 0..lanes.count {
+    @is_right([word(0, k), word(1, k), word(2, k), word(3, k)], result, k)
+  }
+
   head = @read_heads(lanes.row(k => word(0, k)))
   tail = @read_tails(layout, word)
 
@@ -134,8 +187,26 @@ pub inline fn Format.read(self, layout: Layout, word: fn(Int, lanes.Lane) -> u64
     for k in 0..lanes.count { exponents[k] = tail.exponents[k] - @places }
   }
 
-  fields = lanes.row(k => rounding.signed_field(@field, is_minus(head.before[k])))
-  Decimals { digits, exponents, powers: [@power; lanes.count], fields, lengths }
+  fields = lanes.row(k => signed_field(@field, is_minus(head.before[k])))
+  decimals = Decimals { digits, exponents, powers: [@power; lanes.count], fields, lengths }
+  prove every k in 0..lanes.count {
+    @is_right([word(0, k), word(1, k), word(2, k), word(3, k)], decimals, k)
+  } by {
+    lane_has_factor(self, is_minus(head.before[k]))
+    if lengths[k] != 0 {
+      lane_is_found(
+        self,
+        [word(0, k), word(1, k), word(2, k), word(3, k)],
+        head.lengths[k],
+        head.digits[k],
+        head.before[k],
+        tail.digits[k],
+        tail.exponents[k],
+      )
+    }
+  }
+
+  decimals
 }
 
 // The lengths are in bits, without a sign. `before` is the byte where a sign would be.
@@ -144,17 +215,32 @@ data Heads { digits: Row, lengths: Row, before: Row }
 // Reads back from the end of each word, for as long as its bytes suit the format. That can't be
 // for all eight, which counts as none.
 inline fn Format.read_heads(self, heads: Row) -> Heads {
+  claim every k in 0..lanes.count {
+    result.lengths[k] <= 56
+      and (result.lengths[k] < @min_head_length
+        or @is_head(heads[k], result.lengths[k], result.digits[k], result.before[k]))
+  }
+
   values = lanes.row(k => heads[k] ^ @head_zeros)
   errors = lanes.excess(values, @head_nines)
   lengths = lanes.row(k => u64(errors[k].leading_zeros()) & 56)
+  digits = lanes.combine(lanes.row(k => without_point(values[k], lengths[k], @through_point)))
+  before = lanes.row(k => (values[k] <<% Int(lengths[k])) >> 56)
+  prove every k in 0..lanes.count {
+    lengths[k] < @min_head_length or @is_head(heads[k], lengths[k], digits[k], before[k])
+  } by {
+    if lengths[k] >= @min_head_length { head_is_read(self, heads[k], errors[k], lengths[k]) }
+  }
 
-  // The whole part moves up, over the point.
-  digits = lanes.combine(lanes.row(k => {
-    kept = values[k] & ~(u64.max_value() >> Int(lengths[k]))
-    lanes.blend(@through_point, kept <<% 8, kept)
-  }))
+  Heads { digits, lengths, before }
+}
 
-  Heads { digits, lengths, before: lanes.row(k => (values[k] <<% Int(lengths[k])) >> 56) }
+// Keeps the last `length` bits, and moves the whole part up, over the point.
+inline fn without_point(values: u64, length: u64, through_point: u64) -> u64 {
+  require length < 64
+
+  kept = values & ~(u64.max_value() >> Int(length))
+  lanes.blend(through_point, kept <<% 8, kept)
 }
 
 inline fn is_minus(before: u64) -> Bool { before == '-' ^ '0' }
@@ -163,30 +249,90 @@ inline fn is_minus(before: u64) -> Bool { before == '-' ^ '0' }
 data Tails { digits: Row, exponents: [Int; lanes.count], errors: Row }
 
 inline fn Format.read_tails(self, layout: Layout, word: fn(Int, lanes.Lane) -> u64) -> Tails {
+  proved require layout == @layout
+  claim every k in 0..lanes.count { -128 < result.exponents[k] < 128 }
+  claim every k in 0..lanes.count {
+    if result.errors[k] == 0 or layout.tail_words == 0 {
+      @is_tail(word(1, k), word(2, k), word(3, k), result.digits[k], result.exponents[k])
+    }
+  }
+
   var digits = [u64(0); lanes.count], errors = [u64(0); lanes.count]
   whole_words = layout.tail_words - Int(layout.has_exponent)
   for j in 0..whole_words {
+    invariant every k in 0..lanes.count {
+      if errors[k] == 0 or j == 0 { @are_whole_words(word(1, k), word(2, k), j, digits[k]) }
+    }
+
     values = lanes.row(k => (word(1 + j, k) ^ zeros) & @tail_masks[j])
     excess = lanes.excess(values, nines)
     eights = lanes.combine(values)
+    prove every k in 0..lanes.count {
+      if excess[k] == 0 { is_word_of_digits(word(1 + j, k), @first_byte(j), eights[k]) }
+    } by {
+      digits_are_read(word(1 + j, k), @first_byte(j), values[k], excess[k])
+    }
+
+    spec (earlier, earlier_errors) = (digits, errors)
     for k in 0..lanes.count {
+      invariant every i in k..lanes.count {
+        digits[i] == earlier[i] and errors[i] == earlier_errors[i]
+      }
+
+      invariant every i in 0..k {
+        if errors[i] == 0 { @are_whole_words(word(1, i), word(2, i), j + 1, digits[i]) }
+      }
+
       digits[k] = if j == 0 { eights[k] } else { low_half(digits[k]) * 100_000_000 + eights[k] }
       errors[k] |= excess[k]
     }
   }
 
   if not layout.has_exponent { return Tails { digits, exponents: [0; lanes.count], errors } }
-  last = read_exponent_words(lanes.row(k => word(1 + whole_words, k)), @tail_masks[whole_words])
+  last = read_exponent_words(
+    lanes.row(k => word(1 + whole_words, k)),
+    @tail_masks[whole_words],
+    proof_only(@first_byte(whole_words)),
+  )
+
   if whole_words == 0 { return last }
-  Tails {
+  tails = Tails {
     digits: lanes.row(k => digits[k] *% 10_000 +% last.digits[k]),
     exponents: last.exponents,
     errors: lanes.row(k => errors[k] | last.errors[k]),
   }
+
+  prove every k in 0..lanes.count {
+    if tails.errors[k] == 0 {
+      @is_tail(word(1, k), word(2, k), word(3, k), tails.digits[k], tails.exponents[k])
+    }
+  } by {
+    prove errors[k] == 0 and last.errors[k] == 0
+    long_tail(
+      self,
+      word(1, k),
+      word(2, k),
+      word(3, k),
+      digits[k],
+      last.digits[k],
+      last.exponents[k],
+    )
+  }
+
+  tails
 }
 
-// Reads words such as 6789e+01, leaving out any of the four digits that the mask does.
-inline fn read_exponent_words(last_words: Row, mask: u64) -> Tails {
+// Reads words such as 6789e+01, leaving out any of the four digits that the mask does. It keeps
+// the bytes from `first` on.
+inline fn read_exponent_words(last_words: Row, mask: u64, first: ProofOnly<Int>) -> Tails {
+  proved require 0 <= first <= 4, mask == bytes_from(first)
+  claim every k in 0..lanes.count { -128 < result.exponents[k] < 128 }
+  claim every k in 0..lanes.count {
+    if result.errors[k] == 0 {
+      is_exponent_word(last_words[k], first, result.digits[k], result.exponents[k])
+    }
+  }
+
   // Each is compared with 0000e+00, after an E is made lower case.
   differences = lanes.row(k => ((last_words[k] | (0x20 << 32)) ^ 0x3030_2b65_3030_3030) & mask)
   values = lanes.row(k => {
@@ -206,6 +352,14 @@ inline fn read_exponent_words(last_words: Row, mask: u64) -> Tails {
   }
 
   errors = lanes.excess(values, 0x0909_0000_0909_0909)
+  prove every k in 0..lanes.count {
+    if errors[k] == 0 {
+      is_exponent_word(last_words[k], first, low_half(fours[k]), exponents[k])
+    }
+  } by {
+    exponent_word_is_read(last_words[k], first, differences[k], values[k])
+  }
+
   Tails { digits: lanes.row(k => low_half(fours[k])), exponents, errors }
 }
 

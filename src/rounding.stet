@@ -45,6 +45,15 @@ pub data Decimals {
   lengths: Row,
 }
 
+// These are the bits of a lane's nearest double.
+pub spec fn Decimals.bits(self, k: lanes.Lane) -> Int {
+  nearest_signed(is_negative_field(@fields[k]), @digits[k], @exponents[k])
+}
+
+pub spec fn Decimals.has_factor(self, k: lanes.Lane) -> Bool {
+  is_factor(@powers[k], @fields[k], @exponents[k], is_negative_field(@fields[k]))
+}
+
 const factors: List<Factor> = List.filled_by(2 * max_lane_exponent + 1, i => {
   exponent = i - max_lane_exponent
   Factor {

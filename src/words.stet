@@ -143,3 +143,29 @@ pub proof fn power_of_ten(exponent: Int) {
 pub proof fn appends_exactly(digits: u64, scale: u64, added: u64) {
   claim if digits * scale + added < 1 << 64 { digits *% scale +% added == digits * scale + added }
 }
+
+pub spec fn has_digits(word: u64, from: Int, to: Int) -> Bool {
+  every k in 0..8 {
+    if from <= k < to { is_digit(byte(word, k)) }
+  }
+}
+
+pub proof fn word_has_digits(word: u64, text: [u8], at: Int, from: Int, to: Int) {
+  require is_word_at(word, text, at), 0 <= from <= to <= 8, has_digits(word, from, to)
+  claim are_digits(text, at + from, at + to)
+  claim written_value(word, from, to) == value_of(text, at + from, at + to)
+
+  prove every i in at + from..at + to { is_digit(byte_at(text, i)) } by {
+    prove byte(word, i - at) == byte_at(text, i)
+  }
+
+  word_has_value(word, text, at, from, to)
+}
+
+pub proof fn written_is_small(word: u64, from: Int, to: Int) {
+  require from <= to
+  decreases to - from
+  claim 0 <= written_value(word, from, to) < pow10(to - from)
+
+  if from < to { written_is_small(word, from, to - 1) }
+}
