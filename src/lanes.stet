@@ -38,6 +38,12 @@ pub inline fn flag_bytes(words: Row, is_flagged: fn(u8) -> Bool) -> Row {
   from_bytes(bytes)
 }
 
+pub spec fn flags_over_nine(flags: u64, values: u64) -> Bool {
+  every i in 0..8 {
+    byte(flags, i) == if byte(values, i) > 9 { 0xff } else { 0 }
+  }
+}
+
 // Returns by how much each byte is more than the one at its place in `limits`, or else zero.
 pub inline fn excess(words: Row, limits: u64) -> Row {
   claim every k in 0..count { is_excess(result[k], words[k], limits) }

@@ -1,0 +1,318 @@
+// Says where a batch's numbers start and end, and proves that lengths which add up mean that every
+// number was read whole. None of this runs.
+//
+// A position here counts from the batch's first window, which is `margin` bytes into its text.
+
+import ./numerals { byte_at }
+import ./spacing { are_numbers, is_space }
+import ./syntax { is_number }
+
+// The words that are copied for a number reach at most this far outside its window.
+pub const margin = 32
+
+// A number's end is the byte after it. A filled byte is one that isn't white space.
+pub type Mark = start | end | filled
+
+pub spec fn is_filled(text: [u8], at: Int) -> Bool {
+  at >= 0 and not is_space(byte_at(text, margin + at))
+}
+
+pub spec fn is_marked(text: [u8], mark: Mark, at: Int) -> Bool {
+  match mark {
+    :start => is_filled(text, at) and not is_filled(text, at - 1)
+    :end => not is_filled(text, at) and is_filled(text, at - 1)
+    :filled => is_filled(text, at)
+  }
+}
+
+pub spec fn count_before(text: [u8], mark: Mark, at: Int) -> Int {
+  decreases at
+  claim 0 <= result <= max(at, 0)
+
+  if at <= 0 {
+    0
+  } else {
+    count_before(text, mark, at - 1) + Int(is_marked(text, mark, at - 1))
+  }
+}
+
+// This is the position of the mark that has `index` others before it.
+pub spec fn position(text: [u8], mark: Mark, index: Int) -> Int {
+  opaque
+
+  claim 0 <= result <= text.size
+
+  last_with_count(text, mark, index, text.size)
+}
+
+spec fn last_with_count(text: [u8], mark: Mark, index: Int, limit: Int) -> Int {
+  decreases limit
+  claim 0 <= result <= max(limit, 0)
+
+  if limit <= 0 { return 0 }
+  if count_before(text, mark, limit) <= index { return limit }
+  last_with_count(text, mark, index, limit - 1)
+}
+
+pub proof fn counts_grow(text: [u8], mark: Mark, from: Int, to: Int) {
+  require 0 <= from <= to
+  decreases to - from
+  claim count_before(text, mark, from) <= count_before(text, mark, to)
+
+  if from < to { counts_grow(text, mark, from, to - 1) }
+}
+
+pub proof fn counts_stay(text: [u8], mark: Mark, from: Int, to: Int) {
+  require 0 <= from <= to, every at in from..to { not is_marked(text, mark, at) }
+  decreases to - from
+  claim count_before(text, mark, from) == count_before(text, mark, to)
+
+  if from < to { counts_stay(text, mark, from, to - 1) }
+}
+
+proof fn search_finds(text: [u8], mark: Mark, at: Int, limit: Int) {
+  require 0 <= at <= limit, is_marked(text, mark, at)
+  decreases limit
+  claim last_with_count(text, mark, count_before(text, mark, at), limit) == at
+
+  if at < limit {
+    counts_grow(text, mark, at + 1, limit)
+    search_finds(text, mark, at, limit - 1)
+  }
+}
+
+pub proof fn position_of_mark(text: [u8], mark: Mark, at: Int) {
+  require 0 <= at <= text.size, is_marked(text, mark, at)
+  claim position(text, mark, count_before(text, mark, at)) == at
+
+  search_finds(text, mark, at, text.size)
+  unfold position(text, mark, count_before(text, mark, at))
+}
+
+// Says that a lane took no text, or else `length` bits beside its mark, and that those are a number
+// whose nearest double has these bits. That may be only part of what's there, as in `1.5x`.
+pub spec fn is_found(text: [u8], mark: Mark, index: Int, length: u64, bits: Int) -> Bool {
+  opaque
+
+  at = margin + position(text, mark, index)
+  start = if mark is :start { at } else { at - length / 8 }
+  length == 0 or (length % 8 == 0 and is_number(text, start, start + length / 8, bits))
+}
+
+// This is where the filled bytes that run up to a position begin.
+spec fn run_start(text: [u8], at: Int) -> Int {
+  decreases at
+  claim if at >= 0 { 0 <= result <= at and not is_filled(text, result - 1) }
+  claim every i in result..at { is_filled(text, i) }
+
+  if is_filled(text, at - 1) { run_start(text, at - 1) } else { at }
+}
+
+// Starts and ends take turns.
+pub proof fn marks_alternate(text: [u8], at: Int) {
+  spec ends = count_before(text, :end, at)
+
+  require at >= 0
+  decreases at
+
+  claim count_before(text, :start, at) == ends + Int(is_filled(text, at - 1))
+  claim count_before(text, :start, run_start(text, at)) == ends
+
+  if at > 0 { marks_alternate(text, at - 1) }
+}
+
+// A number has no white space, so a lane can't reach beyond the bytes that its mark belongs to.
+proof fn lane_stays_inside(text: [u8], mark: Mark, end: Int, length: u64, bits: Int) {
+  spec start = run_start(text, end)
+
+  require mark is :start | :end, 0 <= end <= text.size, is_marked(text, :end, end)
+  require is_space(byte_at(text, margin - 1))
+  require is_found(text, mark, count_before(text, :end, end), length, bits)
+
+  claim length <= 8 * (end - start)
+  claim if length == 8 * (end - start) { is_number(text, margin + start, margin + end, bits) }
+
+  spec from = margin + if mark is :start { start } else { end - length / 8 }
+  unfold is_found(text, mark, count_before(text, :end, end), length, bits)
+  prove start < end and is_filled(text, start)
+  prove is_space(byte_at(text, margin + start - 1)) and is_space(byte_at(text, margin + end))
+  marks_alternate(text, end)
+  position_of_mark(text, :start, start)
+  position_of_mark(text, :end, end)
+  if length != 0 {
+    spacing.within_number(spacing.Progress {}, text, from, from + length / 8)
+  }
+}
+
+pub spec fn are_found(text: [u8], mark: Mark, lengths: [u64], numbers: [Int]) -> Bool {
+  numbers.size <= lengths.size
+    and every i in 0..numbers.size { is_found(text, mark, i, lengths[i], numbers[i]) }
+}
+
+// The lanes never take more than there is, and if they take all of it, they have its numbers.
+proof fn lengths_so_far(text: [u8], mark: Mark, lengths: [u64], numbers: [Int], at: Int) {
+  spec count = count_before(text, :end, at)
+  spec start = run_start(text, at)
+  spec taken = lengths[..count].sum() + 8 * (at - start)
+
+  require mark is :start | :end, 0 <= at <= text.size, is_space(byte_at(text, margin - 1))
+  require are_found(text, mark, lengths, numbers), count <= numbers.size
+  decreases at
+
+  claim taken <= 8 * count_before(text, :filled, at)
+  claim if taken == 8 * count_before(text, :filled, at) {
+    are_numbers(text, margin, margin + start, numbers[..count])
+  }
+
+  if at == 0 {
+    spacing.no_numbers_yet(text, margin)
+    return
+  }
+
+  spec last = at - 1
+  spec last_start = run_start(text, last)
+  lengths_so_far(text, mark, lengths, numbers, last)
+  if is_marked(text, :end, last) {
+    prove count == count_before(text, :end, last) + 1 and start == at
+    lane_stays_inside(text, mark, last, lengths[count - 1], numbers[count - 1])
+    prove lengths[..count].sum() == lengths[..count - 1].sum() + lengths[count - 1]
+    prove numbers[..count] == numbers[..count - 1] + [numbers[count - 1]]
+    if taken == 8 * count_before(text, :filled, at) {
+      spacing.one_more_number(
+        text,
+        margin,
+        margin + last_start,
+        margin + last,
+        numbers[..count - 1],
+        numbers[count - 1],
+      )
+    }
+  } else {
+    prove count == count_before(text, :end, last)
+    if not is_filled(text, last) and taken == 8 * count_before(text, :filled, at) {
+      prove last_start == last and start == at
+      spacing.more_spaces(text, margin, margin + last, margin + at, numbers[..count])
+    }
+  }
+}
+
+// If the lengths add up to all the bytes that aren't white space, every number was read whole.
+pub proof fn lengths_add_up(text: [u8], mark: Mark, lengths: [u64], numbers: [Int], size: Int) {
+  require mark is :start | :end, 0 <= size <= text.size, is_space(byte_at(text, margin - 1))
+  require are_found(text, mark, lengths, numbers), numbers.size == count_before(text, :end, size)
+  require lengths[..numbers.size].sum() == 8 * count_before(text, :filled, size)
+  claim are_numbers(text, margin, margin + size, numbers)
+  claim is_space(byte_at(text, margin + size - 1))
+
+  lengths_so_far(text, mark, lengths, numbers, size)
+  prove run_start(text, size) == size and numbers[..numbers.size] == numbers
+}
+
+// Says that a word has a bit for each mark of the window that starts at a position.
+pub spec fn is_mask(word: u64, text: [u8], mark: Mark, at: Int) -> Bool {
+  every k in 0..64 { has_bit(word, k) == is_marked(text, mark, at + k) }
+}
+
+// Says the same of what's left of it, once some of its lowest bits have been cleared.
+pub spec fn is_rest_of_mask(rest: u64, text: [u8], mark: Mark, at: Int) -> Bool {
+  every k in 0..64 {
+    has_bit(rest, k) == (k >= rest.trailing_zeros() and is_marked(text, mark, at + k))
+  }
+}
+
+pub proof fn clearing_a_mark(rest: u64, text: [u8], mark: Mark, at: Int) {
+  spec first = rest.trailing_zeros()
+  spec next = rest & (rest -% 1)
+
+  require at >= 0, rest != 0, is_rest_of_mask(rest, text, mark, at)
+
+  claim is_marked(text, mark, at + first), is_rest_of_mask(next, text, mark, at)
+  claim next.count_ones() == rest.count_ones() - 1, next < rest
+  claim count_before(text, mark, at + next.trailing_zeros())
+    == count_before(text, mark, at + first) + 1
+
+  prove has_bit(rest, first) and first < next.trailing_zeros() by bits
+  prove every k in 0..64 { has_bit(next, k) == (has_bit(rest, k) and k != first) } by bits
+  prove every k in 0..64 { k >= next.trailing_zeros() or not has_bit(next, k) } by bits
+  prove every i in at + first + 1..at + next.trailing_zeros() { not is_marked(text, mark, i) } by {
+    prove not has_bit(next, i - at) and not has_bit(rest, i - at)
+  }
+
+  counts_stay(text, mark, at + first + 1, at + next.trailing_zeros())
+}
+
+pub proof fn rest_is_counted(rest: u64, text: [u8], mark: Mark, at: Int) {
+  require at >= 0, is_rest_of_mask(rest, text, mark, at)
+  decreases rest
+  claim count_before(text, mark, at + rest.trailing_zeros()) + rest.count_ones()
+    == count_before(text, mark, at + 64)
+
+  if rest != 0 {
+    clearing_a_mark(rest, text, mark, at)
+    rest_is_counted(rest & (rest -% 1), text, mark, at)
+  }
+}
+
+pub proof fn mask_is_counted(word: u64, text: [u8], mark: Mark, at: Int) {
+  require at >= 0, is_mask(word, text, mark, at)
+  claim is_rest_of_mask(word, text, mark, at)
+  claim count_before(text, mark, at) + word.count_ones() == count_before(text, mark, at + 64)
+
+  prove every k in 0..64 { k >= word.trailing_zeros() or not has_bit(word, k) } by bits
+  prove every i in at..at + word.trailing_zeros() { not is_marked(text, mark, i) } by {
+    prove not has_bit(word, i - at)
+  }
+
+  counts_stay(text, mark, at, at + word.trailing_zeros())
+  rest_is_counted(word, text, mark, at)
+}
+
+// A window's starts and ends follow from which of its bytes are filled, and the one before it.
+pub proof fn masks_follow(filled: u64, carried: u64, text: [u8], at: Int) {
+  spec follows_filled = (filled <<% 1) | carried
+
+  require is_mask(filled, text, :filled, at), carried == Int(is_filled(text, at - 1))
+
+  claim is_mask(filled & ~follows_filled, text, :start, at)
+  claim is_mask(~filled & follows_filled, text, :end, at)
+  claim filled >> 63 == Int(is_filled(text, at + 63))
+
+  prove every k in 0..64 {
+    has_bit(follows_filled, k) == if k == 0 { carried == 1 } else { has_bit(filled, k - 1) }
+  } by bits
+
+  prove every k in 0..64 { has_bit(follows_filled, k) == is_filled(text, at + k - 1) }
+  prove every k in 0..64 {
+    has_bit(filled & ~follows_filled, k) == (has_bit(filled, k) and not has_bit(follows_filled, k))
+      and has_bit(~filled & follows_filled, k)
+        == (not has_bit(filled, k) and has_bit(follows_filled, k))
+  } by bits
+
+  prove has_bit(filled, 63) == is_filled(text, at + 63)
+}
+
+// The filled bytes at the end of a window have no end among them.
+pub proof fn cut_is_counted(filled: u64, text: [u8], at: Int) {
+  spec cut = (~filled).leading_zeros()
+
+  require at >= 0, is_mask(filled, text, :filled, at)
+
+  claim count_before(text, :end, at + 64 - cut) == count_before(text, :end, at + 64)
+  claim count_before(text, :filled, at + 64 - cut) == count_before(text, :filled, at + 64) - cut
+
+  prove every k in 0..64 { k < 64 - cut or has_bit(filled, k) } by bits
+  prove every i in at + 64 - cut..at + 64 { is_filled(text, i) } by {
+    prove has_bit(filled, i - at)
+  }
+
+  counts_stay(text, :end, at + 64 - cut, at + 64)
+  filled_run_is_counted(text, at + 64 - cut, at + 64)
+}
+
+proof fn filled_run_is_counted(text: [u8], from: Int, to: Int) {
+  require 0 <= from <= to, every at in from..to { is_filled(text, at) }
+  decreases to - from
+  claim count_before(text, :filled, to) == count_before(text, :filled, from) + (to - from)
+
+  if from < to { filled_run_is_counted(text, from, to - 1) }
+}
