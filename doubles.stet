@@ -144,7 +144,7 @@ fn Stream.read_batches(edit self, chunk: [u8], from: Size, visit: fn(F64)) -> Si
   var at = @read_singly(chunk, from, first_batch, visit)
   while at + batch.min_text_size <= chunk.size {
     if numbers.read(chunk, at) is some(end) {
-      numbers.visit_each(visit)
+      numbers.visit_each(edit @visits, visit)
       @batched_size.add_capped(end - at)
       at = end
       @backoff = 0

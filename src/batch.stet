@@ -8,22 +8,31 @@
 //
 // A lane never counts white space in its number's length, and so can't reach into another number.
 // If the lengths add up to all the bytes that aren't white space, every number was therefore read
-// whole. If they don't, the batch is declined before anything has been visited.
+// whole. If they don't, the batch is declined before anything has been visited. marks.stet
+// proves that.
+
+part proofs/batch
 
 import masks
+import ./exact { nearest_signed }
 import ./fixed { Format, Layout }
-import ./lanes
+import ./floats
+import ./lanes { Row }
+import ./marks { Mark, count_before, is_filled, is_found, is_mask, is_rest_of_mask, position }
+import ./numerals { byte_at }
 import ./ragged
-import ./rounding { Decimals, LaneExponent }
+import ./rounding { Decimals, LaneExponent, is_negative_field }
 import ./significand
+import ./spacing { are_numbers, is_space }
+import ./visits { Visits }
 import ./windows
+import ./words
 
 const window_size = 64
 const max_windows = 128
 const prefetch_distance = 4096
 
-// The words that are copied for a number reach at most this far outside its window.
-pub const margin = 32
+pub const margin = marks.margin
 
 // A batch needs this much text from where it starts.
 pub const min_text_size = window_size + margin
@@ -40,9 +49,13 @@ const powers_column = 1
 const fields_column = 2
 
 type Columns = [[u64; capacity]; 4]
+type Exponents = [LaneExponent; capacity]
 type Count = Int where 0 <= it < enough + window_size
 type WindowCount = Int where 0 <= it <= max_windows
+
+// These say where each column's word starts, from a number's mark.
 type Offset = Int where -margin <= it <= margin - 8
+type Offsets = [Offset; 4]
 
 pub type Batch {
   window_count: WindowCount = 0,
@@ -50,49 +63,91 @@ pub type Batch {
   starts: [u64; max_windows] = [0; max_windows],
   ends: [u64; max_windows] = [0; max_windows],
   count: Count = 0,
-  // This is how many of the bytes aren't white space.
+  // This is the size of the windows, without a number that they cut.
+  size: Int = 0,
+  // This is how many of those bytes aren't white space.
   filled_size: Int = 0,
   // Each holds the same word of every number.
   columns: Columns = [[0; capacity]; 4],
-  exponents: [LaneExponent; capacity] = [0; capacity],
+  exponents: Exponents = [0; capacity],
   values: [F64; capacity] = [0.0; capacity],
 }
 
 pub fn Batch.new() -> Batch { Batch {} }
 
-// Reads the next numbers from a position that isn't inside one, and returns another such position.
-// Returns none if any of them is malformed, or only unusual.
+// These are the bits of the nearest double to each number that has been read.
+pub spec fn Batch.numbers(self) -> [Int] { numbers_in(@columns, @exponents, @count) }
+
+pub spec fn Batch.is_ready(self) -> Bool { have_factors(@columns, @exponents, 0, @count) }
+
+// Reads the next numbers from a position that follows white space, and returns another such
+// position. Returns none if any of them is malformed, or only unusual.
 pub fn Batch.read(edit self, text: [u8], from: Size) -> Size? {
   require margin <= from, from + min_text_size <= text.size
-  claim if result is some(end) { end > from }
-
-  size = @mark(text[from..text.size - margin])
-  if size <= 0 { return none }
-  padded = text[from - margin..]
-  if @first_format(text[from..]) is some(format) and @read_fixed(padded, format) {
-    return from + size
+  claim if result is some(end) { from < end <= text.size and @is_ready() }
+  claim if result is some(end) and is_space(byte_at(text, from - 1)) {
+    are_numbers(text, from, end, @numbers()) and is_space(byte_at(text, end - 1))
   }
 
-  if @read_ragged(padded) { from + size } else { none }
+  claim never panics
+
+  padded = text[from - margin..]
+  @mark(padded)
+  if @size <= 0 { return none }
+  proof spacing.same_bytes_go_alike(spacing.Progress {}, padded, margin, text, from, @size)
+  if @first_format(text[from..]) is some(format) and @read_fixed(padded, format) {
+    return from + @size
+  }
+
+  if @read_ragged(padded) { from + @size } else { none }
 }
 
 // Visits the numbers of a `read` that succeeded. The visitor's work is in the same loop as the
 // rounding of later numbers, so that the processor can do both at once.
-pub simd fn Batch.visit_each(edit self, visit: fn(F64)) {
+pub simd fn Batch.visit_each(edit self, edit visits: Visits, visit: fn(F64)) {
+  spec is_covered = floats.are_ieee() and (old self).is_ready()
+  spec numbers = (old self).numbers()
+  claim if is_covered { visits.numbers() == (old visits).numbers() + numbers }
+
   count = @count
   @round(0)
   @round(lanes.count)
   var at: Size = 0
   while at + lanes.count <= count {
+    invariant at <= count
+    invariant if is_covered { @are_rounded(at, at + 2 * lanes.count) }
+    invariant if is_covered { visits.numbers() == (old visits).numbers() + numbers[..at] }
+
     @round(at + 2 * lanes.count)
-    for k in 0..lanes.count { visit(@values[at + k]) }
+    for k in 0..lanes.count {
+      invariant if is_covered {
+        visits.numbers() == (old visits).numbers() + numbers[..at + k]
+      }
+
+      prove if is_covered {
+        numbers[..at + k + 1] == numbers[..at + k] + [@values[at + k].bits()]
+      }
+
+      visits.visit(@values[at + k], visit)
+    }
+
     at += lanes.count
   }
 
-  for i in at..count { visit(@values[i]) }
+  for i in at..count {
+    invariant if is_covered { visits.numbers() == (old visits).numbers() + numbers[..i] }
+
+    prove if is_covered { numbers[..i + 1] == numbers[..i] + [@values[i].bits()] }
+    visits.visit(@values[i], visit)
+  }
 }
 
 inline fn Batch.round(edit self, at: Size) {
+  require at + lanes.count <= capacity
+  claim if floats.are_ieee() and @is_ready() { @are_rounded(at, at + lanes.count) }
+  claim every i in 0..at { identical(@values[i], (old @values)[i]) }
+  claim never panics
+
   (values, doubts) = rounding.nearest_in_lanes(
     lanes.row(k => @columns[digits_column][at + k]),
     lanes.row(k => @columns[powers_column][at + k]),
@@ -100,32 +155,86 @@ inline fn Batch.round(edit self, at: Size) {
   )
 
   for k in 0..lanes.count { @values[at + k] = values[k] }
+  prove every i in at..min(at + lanes.count, @count) {
+    if floats.are_ieee() and @is_ready() and not has_bit(doubts, i - at) { @is_rounded(i) }
+  } by {
+    lane_is_rounded(@columns, @exponents, i, values[i - at])
+  }
+
   if doubts != 0 { @settle(at, doubts) }
 }
 
 // Rounds exactly each of a row's lanes that has a bit in `doubts`.
 fn Batch.settle(edit self, at: Size, doubts: u64) {
+  claim every i in 0..capacity {
+    if i < @count and has_bit(doubts, i - at) {
+      @is_rounded(i)
+    } else {
+      identical(@values[i], (old @values)[i])
+    }
+  }
+
+  claim never panics
+
   var rest = doubts
   while rest != 0 {
+    invariant every k in 0..64 { has_bit(doubts, k) or not has_bit(rest, k) }
+    invariant every i in 0..capacity {
+      if i < @count and has_bit(doubts, i - at) and not has_bit(rest, i - at) {
+        @is_rounded(i)
+      } else {
+        identical(@values[i], (old @values)[i])
+      }
+    }
+
     i = at + masks.first_set_bit(rest)
     if i >= @count { return }
     rest = masks.clear_first_set_bit(rest)
     bits = significand.nearest_to_group(@columns[digits_column][i], @exponents[i])
-    @values[i] = F64.from_bits(bits).copysign(@values[i])
+    @values[i] = rounding.with_sign(bits, is_negative_field(@columns[fields_column][i]))
   }
 }
 
-// Marks as many whole windows as it needs. Returns their size, without a number that they cut.
-simd fn Batch.mark(edit self, text: [u8]) -> Int {
+// Marks as many whole windows as it needs. `padded` starts `margin` bytes before the first.
+simd fn Batch.mark(edit self, padded: [u8]) {
+  require padded.size >= margin + min_text_size
+  claim @has_marked(padded)
+  claim never panics
+
+  text = padded[margin..padded.size - margin]
   var window_count: WindowCount = 0, count: Count = 0, filled_size = 0, filled = u64(0)
   while window_count < min(text.size / window_size, max_windows) and count < enough {
+    spec at = window_size * window_count
+
+    invariant at <= text.size, count == count_before(padded, :end, at)
+    invariant filled_size == count_before(padded, :filled, at)
+    invariant filled >> 63 == Int(is_filled(padded, at - 1))
+    invariant if window_count == 0 {
+      count == 0
+    } else {
+      is_mask(filled, padded, :filled, at - window_size)
+    }
+
+    invariant are_masks(@starts, window_count, padded, :start)
+    invariant are_masks(@ends, window_count, padded, :end)
+
     text.prefetch(window_size * window_count + prefetch_distance)
     var window = [u8(0); window_size]
     for i in 0..window_size { window[i] = text[window_size * window_count + i] }
+    prove every i in 0..window_size { window[i] == byte_at(padded, margin + at + i) }
     carried = filled >> 63
     filled = masks.bitmask_x64(i => not windows.is_white_space(window[i]))
     follows_filled = (filled <<% 1) | carried
     ends = ~filled & follows_filled
+    proof {
+      prove is_mask(filled, padded, :filled, at)
+      marks.masks_follow(filled, carried, padded, at)
+      marks.mask_is_counted(filled, padded, :filled, at)
+      marks.mask_is_counted(ends, padded, :end, at)
+      one_more_mask(@starts, window_count, filled & ~follows_filled, padded, :start)
+      one_more_mask(@ends, window_count, ends, padded, :end)
+    }
+
     @starts[window_count] = filled & ~follows_filled
     @ends[window_count] = ends
     count += ends.count_ones()
@@ -133,19 +242,26 @@ simd fn Batch.mark(edit self, text: [u8]) -> Int {
     window_count += 1
   }
 
+  proof marks.cut_is_counted(filled, padded, window_size * (window_count - 1))
   cut_size = (~filled).leading_zeros()
   @window_count = window_count
   @count = count
+  @size = window_size * window_count - cut_size
   @filled_size = filled_size - cut_size
-  window_size * window_count - cut_size
 }
 
 fn Batch.first_format(self, text: [u8]) -> Format? {
+  claim never panics
+
   Format.of(try text.slice(masks.first_set_bit(@starts[0]), masks.first_set_bit(@ends[0])))
 }
 
-// `padded` starts `margin` bytes before the first window.
+// This and `read_ragged` return whether each mark had one whole number.
 simd fn Batch.read_fixed(edit self, padded: [u8], format: Format) -> Bool {
+  proved require @has_marked(padded)
+  claim if result { @has_read(padded) and @is_ready() }
+  claim never panics
+
   match format.layout {
     :short => @read_layout(padded, format, :short)
     :long => @read_layout(padded, format, :long)
@@ -155,99 +271,257 @@ simd fn Batch.read_fixed(edit self, padded: [u8], format: Format) -> Bool {
 }
 
 inline fn Batch.read_layout(edit self, padded: [u8], format: Format, layout: Layout) -> Bool {
-  head = -8 - format.tail_size
-  word_count = 1 + layout.tail_words
-  copy_words(edit @columns, padded, @ends[..@window_count], layout.per_window, word_count, j => {
-    if j == 0 { head } else { 8 * (j - word_count) }
-  })
+  proved require @has_marked(padded), layout == format.layout
+  claim if result { @has_read(padded) and @is_ready() }
+  claim never panics
 
-  is_read = @read_columns((columns, at) => format.read(layout, (j, k) => columns[j][at + k]))
+  word_count = 1 + layout.tail_words
+  offsets: Offsets = [
+    -8 - format.tail_size,
+    8 - 8 * word_count,
+    16 - 8 * word_count,
+    24 - 8 * word_count,
+  ]
+  spec source = Source {
+    text: padded,
+    mark: :end,
+    offsets,
+    word_count,
+    has_factors: not layout.has_exponent,
+  }
+
+  @copy_words(padded, :end, layout.per_window, word_count, offsets, proof_only(source))
+
+  var tally = Tally.new()
+  for at in 0..@count by lanes.count {
+    invariant tally.taken.size == at, @is_partly_read(source, tally)
+
+    decimals = format.read(layout, (j, k) => @columns[j][at + k])
+    proof fixed_row_is_right(format, source, @columns, at, decimals)
+    @store(at, decimals, edit tally, proof_only(source))
+  }
+
+  is_read = @adds_up(tally, proof_only(source))
   if layout.has_exponent { @look_up_factors() }
   is_read
 }
 
 // Fills in each number's Factor, keeping the sign that's in its field.
 inline fn Batch.look_up_factors(edit self) {
+  proved require have_only_signs(@columns, 0, @count)
+  claim @is_ready(), @numbers() == (old self).numbers()
+  claim never panics
+
   for at in 0..@count by lanes.count {
+    invariant have_factors(@columns, @exponents, 0, min(at, @count)),
+      have_only_signs(@columns, at, @count)
+    invariant have_same_numbers(@columns, old @columns, @count)
+
     var powers = [u64(0); lanes.count], fields = [u64(0); lanes.count]
     for k in 0..lanes.count {
       factor = rounding.factor(@exponents[at + k])
       (powers[k], fields[k]) = (factor.power, factor.field)
     }
 
+    spec before = @columns
     for k in 0..lanes.count { @columns[powers_column][at + k] = powers[k] }
     for k in 0..lanes.count { @columns[fields_column][at + k] |= fields[k] }
+    prove every i in at..min(at + lanes.count, @count) {
+      has_factor(@columns, @exponents, i)
+        and is_negative_field(@columns[fields_column][i])
+          == is_negative_field(before[fields_column][i])
+    } by {
+      sign_takes_factor(before[fields_column][i], @exponents[i])
+    }
   }
+
+  proof same_numbers(@columns, old @columns, @exponents, @count)
 }
 
 simd fn Batch.read_ragged(edit self, padded: [u8]) -> Bool {
-  starts = @starts[..@window_count]
-  copy_words(edit @columns, padded, starts, ragged.per_window, ragged.word_count, j => 8 * j)
-  @read_columns((columns, at) => ragged.read((j, k) => columns[j][at + k]))
-}
+  proved require @has_marked(padded)
+  claim if result { @has_read(padded) and @is_ready() }
+  claim never panics
 
-// Replaces the words in the columns with what's read from them, eight numbers at a time. Returns
-// whether each was one whole number.
-inline fn Batch.read_columns(edit self, read: fn(Columns, Size) -> Decimals) -> Bool {
-  // The lanes after the last number get a word in which nothing can be read.
-  for k in 0..lanes.count { @columns[0][@count + k] = 0 }
-
-  // A lane's length is under 512, so these sums never wrap.
-  var lengths = [u64(0); lanes.count]
-  for at in 0..@count by lanes.count {
-    decimals = read(@columns, at)
-    for k in 0..lanes.count { @columns[digits_column][at + k] = decimals.digits[k] }
-    for k in 0..lanes.count { @exponents[at + k] = decimals.exponents[k] }
-    for k in 0..lanes.count { @columns[powers_column][at + k] = decimals.powers[k] }
-    for k in 0..lanes.count { @columns[fields_column][at + k] = decimals.fields[k] }
-    for k in 0..lanes.count { lengths[k] +%= decimals.lengths[k] }
+  offsets: Offsets = [0, 8, 16, 24]
+  spec source = Source {
+    text: padded,
+    mark: :start,
+    offsets,
+    word_count: ragged.word_count,
+    has_factors: true,
   }
 
+  @copy_words(padded, :start, ragged.per_window, ragged.word_count, offsets, proof_only(source))
+
+  var tally = Tally.new()
+  for at in 0..@count by lanes.count {
+    invariant tally.taken.size == at, @is_partly_read(source, tally)
+
+    decimals = ragged.read((j, k) => @columns[j][at + k])
+    proof ragged_row_is_right(source, @columns, at, decimals)
+    @store(at, decimals, edit tally, proof_only(source))
+  }
+
+  @adds_up(tally, proof_only(source))
+}
+
+// Each lane adds up the lengths of its numbers. Proofs also see every one of them, in order.
+data Tally { lengths: Row, taken: ProofOnly<List<u64>> }
+
+inline fn Tally.new() -> Tally { Tally { lengths: [0; lanes.count], taken: proof_only([]) } }
+
+// Replaces the words of eight numbers with what was read from them.
+inline fn Batch.store(
+  edit self,
+  at: Size,
+  decimals: Decimals,
+  edit tally: Tally,
+  source: ProofOnly<Source>,
+) {
+  proved require at == tally.taken.size, at < @count, @is_partly_read(source, tally)
+  proved require is_right_row(source, @columns, at, decimals)
+  claim tally.taken.size == at + lanes.count, @is_partly_read(source, tally)
+  claim never panics
+
+  for k in 0..lanes.count { @columns[digits_column][at + k] = decimals.digits[k] }
+  for k in 0..lanes.count { @exponents[at + k] = decimals.exponents[k] }
+  for k in 0..lanes.count { @columns[powers_column][at + k] = decimals.powers[k] }
+  for k in 0..lanes.count { @columns[fields_column][at + k] = decimals.fields[k] }
+
+  // A lane's length is at most 256, so these sums never wrap.
+  for k in 0..lanes.count { tally.lengths[k] +%= decimals.lengths[k] }
+  tally.taken = proof_only(tally.taken + decimals.lengths)
+  proof row_is_stored(
+    source,
+    @count,
+    old @columns,
+    old @exponents,
+    old tally.taken,
+    decimals,
+    @columns,
+    @exponents,
+  )
+  proof row_is_tallied(old tally.lengths, old tally.taken, decimals.lengths, tally.lengths)
+}
+
+inline fn Batch.adds_up(self, tally: Tally, source: ProofOnly<Source>) -> Bool {
+  proved require @has_marked(source.text), source.mark is :start | :end
+  proved require @count <= tally.taken.size <= capacity, @is_partly_read(source, tally)
+  claim if result { @has_read(source.text) }
+  claim if source.has_factors { @is_ready() } else { have_only_signs(@columns, 0, @count) }
+  claim never panics
+
   var total = u64(0)
-  for length in lengths { total +%= length }
+  for length in tally.lengths { total +%= length }
+  proof all_is_read(source, @count, @columns, @exponents, tally.taken, @size)
+  prove total == row_total(tally.lengths)
   total == 8 * @filled_size
 }
 
-// Copies some words from near each mark. A window's first `usual_count` marks are copied whether it
-// has that many or not, since a branch on how many it has would be mispredicted.
-inline fn copy_words(
-  edit columns: Columns,
+// Copies some words from near each start or each end. A window's first `usual_count` are copied
+// whether it has that many or not, since a branch on how many it has would be mispredicted.
+inline fn Batch.copy_words(
+  edit self,
   padded: [u8],
-  marks: [u64],
+  mark: Mark,
   usual_count: Int,
   word_count: Int,
-  offset: fn(Int) -> Offset,
+  offsets: Offsets,
+  source: ProofOnly<Source>,
 ) {
-  require padded.size >= window_size * marks.size + 2 * margin
+  require padded.size >= window_size * @window_count + 2 * margin
+  proved require @has_marked(padded),
+    mark is :start | :end,
+    0 <= usual_count <= 8,
+    1 <= word_count <= 4
+  proved require source.text == padded, source.mark == mark, source.copies(offsets, word_count)
+  claim is_read_so_far(source, @count, @columns, @exponents, [])
+  claim never panics
 
+  proof marks.marks_alternate(padded, window_size * @window_count)
   var count: Size = 0
-  for start in 0..window_size * marks.size by window_size {
-    window = padded[start..][..window_size + 2 * margin]
-    var rest = marks[start / window_size], at = count
+  for index in 0..@window_count {
+    invariant count == count_before(padded, mark, window_size * index),
+      are_copied(source, @columns, 0, count)
+
+    window = padded[window_size * index..][..window_size + 2 * margin]
+    var rest = if mark is :start { @starts[index] } else { @ends[index] }, at = count
+    proof {
+      prove is_mask(rest, padded, mark, window_size * index) by {
+        mask_at(if mark is :start { @starts } else { @ends }, @window_count, padded, mark, index)
+      }
+
+      marks.mask_is_counted(rest, padded, mark, window_size * index)
+      marks.counts_grow(
+        padded,
+        mark,
+        window_size * index + window_size,
+        window_size * @window_count,
+      )
+    }
+
     count += rest.count_ones()
-    copy_next(edit columns, at, window, edit rest, usual_count, word_count, offset)
+    spec place = Place { source, start: window_size * index }
+    copy_next(
+      edit @columns,
+      at,
+      window,
+      edit rest,
+      usual_count,
+      word_count,
+      offsets,
+      proof_only(place),
+    )
     at += usual_count
     while rest != 0 {
-      copy_next(edit columns, at, window, edit rest, 3, word_count, offset)
+      invariant place.is_copied_to(@columns, at, rest)
+      decreases rest
+
+      copy_next(edit @columns, at, window, edit rest, 3, word_count, offsets, proof_only(place))
       at += 3
     }
   }
+
+  // The lanes after the last number get a word in which nothing can be read.
+  spec copied = @columns
+  for k in 0..lanes.count { @columns[0][@count + k] = 0 }
+  proof nothing_is_read_yet(source, @count, copied, @columns, @exponents)
 }
 
 inline fn copy_next(
   edit columns: Columns,
   at: Size,
   window: [u8],
-  edit marks: u64,
+  edit rest: u64,
   mark_count: Int,
   word_count: Int,
-  offset: fn(Int) -> Offset,
+  offsets: Offsets,
+  place: ProofOnly<Place>,
 ) {
+  proved require mark_count >= 0, at + mark_count <= capacity, 0 <= word_count <= 4
+  proved require place.source.copies(offsets, word_count), place.is_window(window)
+  proved require place.is_copied_to(columns, at, rest)
+  claim place.is_copied_to(columns, at + mark_count, rest)
+  claim mark_count == 0 or rest == 0 or rest < old rest
+  claim never panics
+
   for i in 0..mark_count {
-    mark = masks.first_set_bit(marks)
-    marks = masks.clear_first_set_bit(marks)
+    invariant place.is_copied_to(columns, at + i, rest), i == 0 or rest == 0 or rest < old rest
+
+    spec (before, marked) = (columns, rest)
+    mark = masks.first_set_bit(rest)
+    rest = masks.clear_first_set_bit(rest)
     for j in 0..word_count {
-      columns[j][at + i] = window[margin + offset(j)..].load_le64(mark)
+      invariant every done in 0..j {
+        columns[done][at + i] == window_word(window, mark, offsets[done])
+      }
+
+      invariant are_same_rows(columns, before, 0, at + i)
+
+      columns[j][at + i] = window[margin + offsets[j]..].load_le64(mark)
     }
+
+    proof one_more_is_copied(place, window, before, columns, at + i, marked)
   }
 }

@@ -5,10 +5,10 @@ import ../tests/samples
 // Returns what batches make of the text, or none if one is declined.
 fn read_all(text: [u8]) -> List<u64>? {
   padded = concat([" ".repeat(margin), text, " ".repeat(min_text_size)])
-  var numbers = Batch(), at: Size = margin, visited = List<u64>()
+  var numbers = Batch(), at: Size = margin, visited = List<u64>(), visits = Visits()
   while at + min_text_size <= padded.size {
     at = try numbers.read(padded, at)
-    numbers.visit_each(value => visited.push(value.bits()))
+    numbers.visit_each(edit visits, value => visited.push(value.bits()))
   }
 
   visited
@@ -37,7 +37,7 @@ fn expect_only_numbers_accepted(number: Str) {
 fn is_read_as_fixed(text: Str) -> Bool {
   padded = concat([" ".repeat(margin), text, " ".repeat(min_text_size)])
   var numbers = Batch()
-  _ = numbers.mark(padded[margin..padded.size - margin])
+  numbers.mark(padded)
   numbers.first_format(padded[margin..]) is some(format) and numbers.read_fixed(padded, format)
 }
 

@@ -141,7 +141,7 @@ pub spec fn Format.are_words_at(self, row: [u64; 4], text: [u8], end: Int) -> Bo
 pub spec fn Format.is_right(self, row: [u64; 4], decimals: Decimals, k: lanes.Lane) -> Bool {
   length = decimals.lengths[k]
   has_factor = if @layout.has_exponent {
-    decimals.fields[k] & ~(1 << 11) == 0
+    rounding.is_only_sign(decimals.fields[k])
   } else {
     decimals.has_factor(k)
   }

@@ -170,6 +170,8 @@ pub inline fn factor(exponent: LaneExponent) -> Factor { factors[exponent + max_
 
 pub inline fn is_negative_field(field: u64) -> Bool { field >= sign_in_field }
 
+pub spec fn is_only_sign(field: u64) -> Bool { field == 0 or field == sign_in_field }
+
 pub inline fn signed_field(field: u64, is_negative: Bool) -> u64 {
   if is_negative { field | sign_in_field } else { field }
 }

@@ -4,6 +4,7 @@ import doubles
 import random { Rng }
 import ../bench/coordinates { Style }
 import ../src/batch { Batch }
+import ../src/visits { Visits }
 
 fn stream_coordinates() {
   for style in Style.all {
@@ -74,10 +75,10 @@ fn outcome(text: [u8], chunk_size: Size) -> (List<u64>, Size?) {
 // can't fall back on reading them one at a time.
 fn batched(text: [u8]) -> List<u64> {
   padded = concat([" ".repeat(batch.margin), text, " ".repeat(batch.min_text_size)])
-  var numbers = Batch(), at: Size = batch.margin, visited = List<u64>()
+  var numbers = Batch(), at: Size = batch.margin, visited = List<u64>(), visits = Visits()
   while at + batch.min_text_size <= padded.size {
     at = numbers.read(padded, at) else break
-    numbers.visit_each(value => visited.push(value.bits()))
+    numbers.visit_each(edit visits, value => visited.push(value.bits()))
   }
 
   visited

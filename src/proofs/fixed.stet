@@ -47,7 +47,7 @@ proof fn lane_has_factor(format: Format, is_negative: Bool) {
   spec field = signed_field(format.field, is_negative)
   claim is_negative_field(field) == is_negative
   claim if format.layout.has_exponent {
-    field & ~(1 << 11) == 0
+    rounding.is_only_sign(field)
   } else {
     rounding.is_factor(format.power, field, -format.places, is_negative)
   }
@@ -393,4 +393,20 @@ proof fn lane_is_found(
   }
 
   unfold format.finds(row, u64(8 * size), bits)
+}
+
+pub proof fn found_in(
+  format: Format,
+  row: [u64; 4],
+  length: u64,
+  bits: Int,
+  text: [u8],
+  end: Size,
+) {
+  require text.size <= Size.max_items(),
+    format.finds(row, length, bits),
+    format.are_words_at(row, text, end)
+  claim is_number(text, end - length / 8, end, bits)
+
+  unfold format.finds(row, length, bits)
 }
