@@ -9,9 +9,11 @@ pub module
 
 import ./src/batch { Batch }
 import ./src/floats
+import ./src/numerals { byte_at }
 import ./src/quick
 import ./src/scanner { Scanner }
-import ./src/syntax { begins_number, reading_of }
+import ./src/spacing { Progress, is_space }
+import ./src/syntax { Reading, begins_number, reading_of }
 import ./src/visits { Visits }
 import ./src/windows
 
@@ -75,8 +77,8 @@ simd fn parse_any(text: [u8]) -> F64 fails Malformed {
   end = scanner.read(text, 0)
   if end == text.size and scanner.value() is some(value) { return value }
   proof if end < text.size {
-    syntax.reads_byte(syntax.Reading {}, text, 0, end)
-    syntax.stays_wrong(syntax.Reading {}, text, 0, end + 1, text.size)
+    syntax.reads_byte(Reading {}, text, 0, end)
+    syntax.stays_wrong(Reading {}, text, 0, end + 1, text.size)
   }
 
   fail Malformed { position: end, found: text.get(end) }
@@ -84,16 +86,25 @@ simd fn parse_any(text: [u8]) -> F64 fails Malformed {
 
 // Calls `visit` with each number of a text in which they're separated by white space.
 pub fn parse_each(text: [u8], visit: fn(F64)) fails Malformed {
+  spec progress = spacing.progress_of(text)
+  claim if floats.are_ieee() { succeeds == progress.can_finish() }
+  claim if floats.are_ieee() and fails malformed { malformed.is_fault_of(progress) }
+
   var stream = Stream()
   stream.push(text, visit)
   stream.finish(visit)
 }
 
+// Says that this is the byte that was refused, or else that the input ended too soon.
+spec fn Malformed.is_fault_of(self, progress: Progress) -> Bool {
+  @position == progress.size and @found == progress.refused
+}
+
 // Parses numbers that are separated by white space, from chunks that may be cut anywhere. It takes
 // the same small amount of memory, however long a number is.
 pub unique type Stream {
-  // This is how many bytes came before the current chunk.
-  offset: Size = 0,
+  // This is how many bytes have been pushed, including all of the current chunk.
+  size: Size = 0,
   // This is a number that ran up to the end of the last chunk.
   unfinished: Scanner? = none,
   refusal: Malformed? = none,
@@ -105,53 +116,137 @@ pub unique type Stream {
   // This is how many bytes were read in batches. No answer shows that, so tests look here.
   batched_size: Size = 0,
   visits: Visits = Visits(),
+} where next_batch >= 0
+  claim if @unfinished is some(scanner) {
+    scanner.count() <= @size and scanner.reading().stage is not :start and @refusal is none
+  }
+
+  claim if @refusal is some(refusal) { refusal.found is not none }
+
+// This is what the stream has made of its input. Its numbers are those that have been visited.
+internal spec fn Stream.progress(self) -> Progress { @progress_at(@size) }
+
+spec fn Stream.progress_at(self, size: Int) -> Progress {
+  numbers = @visits.numbers()
+  if @refusal is some(refusal) {
+    return Progress { size: refusal.position, numbers, refused: refusal.found }
+  }
+
+  if @unfinished is some(scanner) {
+    return Progress { size, numbers, reading: scanner.reading() }
+  }
+
+  Progress { size, numbers }
 }
 
-pub fn Stream.new() -> Stream { Stream {} }
+pub fn Stream.new() -> Stream {
+  claim result.progress() == Progress {}, result.size == 0
+
+  Stream {}
+}
 
 // Calls `visit` with each number that the chunk completes. If it fails, all the numbers before the
 // malformed one have been visited, and every later call fails in the same way. A position counts
 // from the start of the first chunk.
 pub fn Stream.push(edit self, chunk: [u8], visit: fn(F64)) fails Malformed {
+  spec before = (old self).progress()
+  claim if floats.are_ieee() { @progress() == before.read(chunk, 0, chunk.size) }
+  claim fails == (@progress().refused is not none)
+  claim if fails malformed { malformed.is_fault_of(@progress()) }
   claim fails == (@refusal is not none)
   claim if old @refusal is not none { @refusal == old @refusal }
+  claim @size <= old @size + chunk.size
 
+  proof spacing.stands_still(before, chunk, 0)
+  proof if @refusal is not none { spacing.stays_refused(before, chunk, 0, 0, chunk.size) }
   if @refusal is some(refusal) { fail refusal }
+  if chunk.size > Size.largest() - @size { positions_ran_out() }
+  @size += chunk.size
 
   var at: Size = 0
-  if @unfinished.take() is some(scanner) { at = @scan(scanner, chunk, 0, visit) }
-  if chunk.size >= min_batched_size { at = @read_batches(chunk, at, visit) }
-  _ = @read_singly(chunk, at, chunk.size, visit)
-  @offset += chunk.size
+  if @unfinished.take() is some(scanner) {
+    at = @scan(scanner, chunk, 0, proof_only(before), visit)
+  }
+
+  if chunk.size >= min_batched_size { at = @read_batches(chunk, at, proof_only(before), visit) }
+  _ = @read_singly(chunk, at, chunk.size, proof_only(before), visit)
 }
+
+fn positions_ran_out() -> never { panic("a stream can't take more than 2^56 bytes") }
 
 // Ends the input. If no white space followed the last number, it's only visited now.
 pub fn Stream.finish(take self, visit: fn(F64)) fails Malformed {
+  claim succeeds == @progress().can_finish()
+  claim if fails malformed { malformed.is_fault_of(@progress()) }
   claim if old @refusal is not none { fails }
+
+  @visit_last(visit)
+}
+
+// This is apart from `finish`, so that it can say what has been visited in the end.
+fn Stream.visit_last(edit self, visit: fn(F64)) fails Malformed {
+  spec before = (old self).progress()
+  claim succeeds == before.can_finish(), @visits.numbers() == before.all_numbers()
+  claim if fails malformed { malformed.is_fault_of(before) }
 
   if @refusal is some(refusal) { fail refusal }
   scanner = @unfinished else return
-  visit(scanner.value() else fail Malformed { position: @offset, found: none })
+  @visits.visit(scanner.value() else fail Malformed { position: @size, found: none }, visit)
+}
+
+// Each of the functions below is given the progress from `before` the chunk. This says that the
+// stream has gone on from that as far as a position.
+spec fn Stream.has_reached(self, before: Progress, chunk: [u8], at: Int) -> Bool {
+  not floats.are_ieee() or @progress_at(@size - chunk.size + at) == before.read(chunk, 0, at)
+}
+
+// Says that it's between numbers, unless the chunk has ended.
+spec fn Stream.can_go_on(self, chunk: [u8], at: Int) -> Bool {
+  @refusal is none
+    and at <= chunk.size <= @size
+    and (at == chunk.size
+      or (@unfinished is none and (at == 0 or is_space(byte_at(chunk, at - 1)))))
 }
 
 // Visits the numbers from a position that isn't inside one, and returns where it stopped, which is
 // near the end of the chunk.
-fn Stream.read_batches(edit self, chunk: [u8], from: Size, visit: fn(F64)) -> Size {
+fn Stream.read_batches(
+  edit self,
+  chunk: [u8],
+  from: Size,
+  before: ProofOnly<Progress>,
+  visit: fn(F64),
+) -> Size {
   require chunk.size >= batch.margin
+  proved require @can_go_on(chunk, from), @has_reached(before, chunk, from)
+  claim if succeeds {
+    @can_go_on(chunk, result) and @has_reached(before, chunk, result)
+  }
+
+  claim if fails malformed {
+    @refusal == malformed and @has_reached(before, chunk, chunk.size)
+  }
 
   var numbers = Batch()
-  first_batch = (@next_batch - @offset).clamp(batch.margin, chunk.size)
-  var at = @read_singly(chunk, from, first_batch, visit)
+  offset = @size - chunk.size
+  first_batch = (@next_batch - offset).clamp(batch.margin, chunk.size)
+  var at = @read_singly(chunk, from, first_batch, before, visit)
   while at + batch.min_text_size <= chunk.size {
+    invariant at >= batch.margin, @can_go_on(chunk, at), @has_reached(before, chunk, at)
+
     if numbers.read(chunk, at) is some(end) {
+      proof if floats.are_ieee() {
+        spacing.takes_numbers(before, chunk, 0, at, end, numbers.numbers())
+      }
+
       numbers.visit_each(edit @visits, visit)
       @batched_size.add_capped(end - at)
       at = end
       @backoff = 0
     } else {
       @backoff = (2 * @backoff).clamp(min_backoff, max_backoff)
-      @next_batch = @offset + at + @backoff
-      at = @read_singly(chunk, at, min(at + @backoff, chunk.size), visit)
+      @next_batch = offset + at + @backoff
+      at = @read_singly(chunk, at, min(at + @backoff, chunk.size), before, visit)
     }
   }
 
@@ -160,14 +255,36 @@ fn Stream.read_batches(edit self, chunk: [u8], from: Size, visit: fn(F64)) -> Si
 
 // Visits the numbers from a position that isn't inside one, at least as far as `until`. Returns
 // where it stopped.
-fn Stream.read_singly(edit self, chunk: [u8], from: Size, until: Size, visit: fn(F64)) -> Size {
+fn Stream.read_singly(
+  edit self,
+  chunk: [u8],
+  from: Size,
+  until: Size,
+  before: ProofOnly<Progress>,
+  visit: fn(F64),
+) -> Size {
   require until <= chunk.size
+  proved require @can_go_on(chunk, from), @has_reached(before, chunk, from)
   claim if succeeds { result >= until }
+  claim if succeeds {
+    @can_go_on(chunk, result) and @has_reached(before, chunk, result)
+  }
+
+  claim if fails malformed {
+    @refusal == malformed and @has_reached(before, chunk, chunk.size)
+  }
 
   var at = from
   while at < until {
+    invariant @can_go_on(chunk, at), @has_reached(before, chunk, at)
+
+    spec start = at
     at = windows.read_numbers(chunk, at, until, edit @visits, visit)
-    if at < until { at = @scan(Scanner(), chunk, at, visit) }
+    proof if floats.are_ieee() {
+      spacing.takes_numbers(before, chunk, 0, start, at, spacing.numbers_in(chunk, start, at))
+    }
+
+    if at < until { at = @scan(Scanner(), chunk, at, before, visit) }
   }
 
   at
@@ -175,22 +292,50 @@ fn Stream.read_singly(edit self, chunk: [u8], from: Size, until: Size, visit: fn
 
 // Reads the rest of one number and the byte that ends it, or as much as the chunk has. Returns the
 // position after that.
-fn Stream.scan(edit self, take scanner: Scanner, chunk: [u8], start: Size, visit: fn(F64)) -> Size {
+fn Stream.scan(
+  edit self,
+  take scanner: Scanner,
+  chunk: [u8],
+  start: Size,
+  before: ProofOnly<Progress>,
+  visit: fn(F64),
+) -> Size {
+  spec reading = (old scanner).reading()
+  spec so_far = Progress { ..(old self).progress_at(old @size - chunk.size + start), reading }
   require start <= chunk.size
+  proved require @refusal is none, @unfinished is none, chunk.size <= @size
+  proved require scanner.count() <= @size - chunk.size + start
+  proved require reading.stage is not :start or (start < chunk.size and not is_space(chunk[start]))
+  proved require not floats.are_ieee() or so_far == before.read(chunk, 0, start)
   claim if succeeds { result > start or result == chunk.size }
+  claim if succeeds {
+    @can_go_on(chunk, result) and @has_reached(before, chunk, result)
+  }
+
+  claim if fails malformed {
+    @refusal == malformed and @has_reached(before, chunk, chunk.size)
+  }
 
   end = scanner.read(chunk, start)
+  proof {
+    syntax.reads_nothing(reading, chunk, start)
+    spacing.within_number(so_far, chunk, start, end)
+    spacing.joins(before, chunk, 0, start, end)
+    spacing.takes_byte(before, chunk, 0, end)
+  }
+
   if end == chunk.size {
     @unfinished = scanner
     return end
   }
 
   if windows.is_white_space(chunk[end]) and scanner.value() is some(value) {
-    visit(value)
+    @visits.visit(value, visit)
     return end + 1
   }
 
-  refusal = Malformed { position: @offset + end, found: chunk[end] }
+  proof if floats.are_ieee() { spacing.stays_refused(before, chunk, 0, end + 1, chunk.size) }
+  refusal = Malformed { position: @size - chunk.size + end, found: chunk[end] }
   @refusal = refusal
   fail refusal
 }

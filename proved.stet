@@ -1,9 +1,38 @@
-// Claims about a stream that also depend on its visitor. They can't go on the stream's own methods,
-// since a caller's visitor is free to allocate, or to run forever.
+// Claims about a whole run of a stream. Some depend on its visitor, and so can't go on the stream's
+// own methods, since a caller's visitor is free to allocate, to panic or to run forever.
 
-import ./doubles { Stream }
+import ./doubles { Malformed, Stream }
+import ./src/floats
+import ./src/grammar
+import ./src/spacing { progress_of }
+
+spec fn joined(chunks: [List<u8>], count: Int) -> [u8] {
+  require count <= chunks.size
+
+  if count <= 0 { [] } else { joined(chunks, count - 1) + chunks[count - 1] }
+}
+
+// However the input is cut, the stream has visited the numbers of the whole, and has refused the
+// same byte. This goes on after a refusal, to show that later chunks change nothing.
+pub fn push_all(chunks: [List<u8>]) -> Stream {
+  claim if floats.are_ieee() {
+    result.progress() == progress_of(joined(chunks, chunks.size))
+  }
+
+  var stream = Stream()
+  proof spacing.stands_still(spacing.Progress {}, [], 0)
+  for i, chunk in chunks {
+    invariant if floats.are_ieee() { stream.progress() == progress_of(joined(chunks, i)) }
+
+    proof spacing.cuts_make_no_difference(joined(chunks, i), chunk)
+    stream.push(chunk, _ => {}) catch _ {}
+  }
+
+  stream
+}
 
 pub fn sum_chunks(chunks: [List<u8>]) -> F64 {
+  claim never panics except [doubles.positions_ran_out]
   claim never allocates
   claim terminates
 
@@ -17,6 +46,7 @@ pub fn sum_chunks(chunks: [List<u8>]) -> F64 {
 }
 
 pub fn sum_text(text: [u8]) -> F64 {
+  claim never panics
   claim never allocates
   claim terminates
 

@@ -16,10 +16,10 @@ pub spec data Progress {
   // This is the one that hasn't yet.
   reading: Reading = Reading {},
   // This is the byte at `size`, if it was refused. Nothing is read after that.
-  refused: Int? = none,
+  refused: u8? = none,
 }
 
-pub spec fn Progress.next(self, byte: Int) -> Progress {
+pub spec fn Progress.next(self, byte: u8) -> Progress {
   if @refused is not none { return self }
   if is_space(byte) and @reading.stage is :start { return Progress { ..self, size: @size + 1 } }
   if is_space(byte) and @reading.is_complete() {
@@ -39,7 +39,7 @@ pub spec fn Progress.read(self, text: [u8], from: Int, to: Int) -> Progress {
 
   decreases to - from
 
-  if to <= from { self } else { @read(text, from, to - 1).next(byte_at(text, to - 1)) }
+  if to <= from { self } else { @read(text, from, to - 1).next(u8(byte_at(text, to - 1))) }
 }
 
 // Says that the input may end here.

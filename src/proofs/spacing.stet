@@ -27,7 +27,8 @@ pub proof fn stands_still(progress: Progress, text: [u8], at: Int) {
 
 pub proof fn takes_byte(progress: Progress, text: [u8], from: Int, at: Int) {
   require from <= at
-  claim progress.read(text, from, at + 1) == progress.read(text, from, at).next(byte_at(text, at))
+  claim progress.read(text, from, at + 1)
+    == progress.read(text, from, at).next(u8(byte_at(text, at)))
 
   unfold progress.read(text, from, at + 1)
 }
