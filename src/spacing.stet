@@ -62,3 +62,47 @@ pub proof fn cuts_make_no_difference(text: [u8], chunk: [u8]) {
   same_bytes_go_alike(progress_of(text), chunk, 0, text + chunk, text.size, chunk.size)
   joins(Progress {}, text + chunk, 0, text.size, text.size + chunk.size)
 }
+
+// The rest check `Progress` against what a user expects, without its steps. A lone number gives
+// just what `parse` does.
+pub proof fn lone_number_is_read(text: [u8], bits: Int) {
+  require is_number(text, 0, text.size, bits)
+  claim progress_of(text).can_finish(), progress_of(text).all_numbers() == [bits]
+
+  within_number(Progress {}, text, 0, text.size)
+}
+
+// A word that isn't a number is never read as one.
+pub proof fn other_word_is_refused(word: [u8]) {
+  require word.size > 0, every byte in word { not is_space(byte) }
+  require not reading_of(word, 0, word.size).is_complete()
+  claim not progress_of(word).can_finish(), progress_of(word).all_numbers() == []
+
+  within_word(word, word.size)
+}
+
+// White space between two texts neither loses a number nor joins two, and hides no fault.
+pub proof fn white_space_separates(first: [u8], space: u8, second: [u8]) {
+  spec both = progress_of(first + [space] + second)
+
+  require is_space(space)
+
+  claim both.can_finish() == (progress_of(first).can_finish() and progress_of(second).can_finish())
+  claim if progress_of(first).can_finish() {
+    both.all_numbers() == progress_of(first).all_numbers() + progress_of(second).all_numbers()
+  }
+
+  spec gap = progress_of(first + [space])
+  starts_afresh(first, first.size)
+  cuts_make_no_difference(first, [space])
+  stands_still(progress_of(first), [space], 0)
+  takes_byte(progress_of(first), [space], 0, 0)
+  prove gap == progress_of(first).next(space)
+  cuts_make_no_difference(first + [space], second)
+  stands_still(gap, second, 0)
+  if gap.refused is none {
+    goes_on_from_gap(gap, second, 0, second.size)
+  } else {
+    stays_refused(gap, second, 0, 0, second.size)
+  }
+}

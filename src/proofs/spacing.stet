@@ -178,3 +178,41 @@ pub proof fn takes_numbers(
   goes_on_from_gap(before, text, at, to)
   joins(progress, text, from, at, to)
 }
+
+proof fn within_word(word: [u8], size: Int) {
+  spec progress = Progress {}.read(word, 0, size)
+
+  require 0 <= size <= word.size, every byte in word { not is_space(byte) }
+
+  claim progress.numbers == []
+  claim if progress.refused is none {
+    progress.reading == reading_of(word, 0, size)
+      and (size == 0 or progress.reading.stage is not :start)
+  } else {
+    progress.reading == Reading {}
+  }
+
+  if size > 0 {
+    within_word(word, size - 1)
+    takes_byte(Progress {}, word, 0, size - 1)
+    syntax.reads_byte(Reading {}, word, 0, size - 1)
+  } else {
+    stands_still(Progress {}, word, 0)
+    syntax.reads_nothing(Reading {}, word, 0)
+  }
+}
+
+proof fn starts_afresh(text: [u8], size: Int) {
+  spec reading = Progress {}.read(text, 0, size).reading
+
+  require size >= 0
+
+  claim reading.stage is not :start or reading == Reading {}
+
+  if size > 0 {
+    starts_afresh(text, size - 1)
+    takes_byte(Progress {}, text, 0, size - 1)
+  } else {
+    stands_still(Progress {}, text, 0)
+  }
+}
