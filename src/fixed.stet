@@ -155,7 +155,7 @@ pub spec fn Format.is_right(self, row: [u64; 4], decimals: Decimals, k: lanes.La
 // `word` gives a lane's head, at 0, and then the words that end with its tail. `layout` is the
 // format's own, and is a literal, so that each layout gets code with only what it needs.
 pub inline fn Format.read(self, layout: Layout, word: fn(Int, lanes.Lane) -> u64) -> Decimals {
-  proved require layout == @layout
+  require layout == @layout
   claim every k in 0..lanes.count {
     @is_right([word(0, k), word(1, k), word(2, k), word(3, k)], result, k)
   }

@@ -62,7 +62,7 @@ spec fn Scanner.is_at(self, reading: Reading, text: [u8], at: Int) -> Bool {
 }
 
 // This is its largest count, which grows by at most 1 for each byte.
-pub spec fn Scanner.count(self) -> Int { max(@significand.digit_count, @decimal_places) }
+pub fn Scanner.count(self) -> Size { max(@significand.digit_count, @decimal_places) }
 
 pub fn Scanner.new() -> Scanner {
   claim result.reading() == Reading {}, result.count() == 0
@@ -76,7 +76,7 @@ pub fn Scanner.read(edit self, text: [u8], start: Size) -> Size {
   spec before = (old self).reading()
   spec after = before.read(text, start, result)
   require start <= text.size
-  proved require @count() + (text.size - start) <= Size.largest()
+  require @count() + (text.size - start) <= Size.largest()
   claim start <= result <= text.size
   claim @count() <= (old self).count() + (result - start)
   claim after.stage is not :wrong, @reading().is_complete() == after.is_complete()
