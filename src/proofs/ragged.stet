@@ -77,6 +77,18 @@ spec fn first_bytes(count: Int) -> u64 {
   if 0 <= count < 8 { (u64(1) <<% (8 * count)) -% 1 } else { u64.max_value() }
 }
 
+proof fn bytes_move_up(values: u64, point: Int, size: Int) {
+  spec joined =
+    lanes.blend((first_bytes(point) <<% 8) | 0xff, values <<% 8, values & first_bytes(size))
+
+  require 0 <= point < 8, 0 <= size <= 8
+
+  claim every k in 0..8 {
+    byte(joined, k)
+      == if k <= point { byte(values, k - 1) } else if k < size { byte(values, k) } else { 0 }
+  } by bits
+}
+
 proof fn whole_part_moves_up(word: u64, point: Int, size: Int, joined: u64) {
   spec values = unsigned_values(word)
 
@@ -84,7 +96,19 @@ proof fn whole_part_moves_up(word: u64, point: Int, size: Int, joined: u64) {
   require joined
     == lanes.blend((first_bytes(point) <<% 8) | 0xff, values <<% 8, values & first_bytes(size))
 
-  claim every k in 0..8 { byte(joined, k) == joined_digit(word, point, size, k) } by bits
+  claim every k in 0..8 { byte(joined, k) == joined_digit(word, point, size, k) }
+
+  spec first = Int(syntax.is_sign(byte(word, 0)))
+  prove every k in 0..8 {
+    byte(values, k) == if k < first { 0 } else { byte(word, k) ^ '0' }
+  } by bits
+
+  prove every k in 0..8 {
+    if k >= first and numerals.is_digit(byte(word, k)) { byte(values, k) == byte(word, k) - '0' }
+  }
+
+  bytes_move_up(values, point, size)
+  prove every k in 0..8 { byte(joined, k) == joined_digit(word, point, size, k) } by { cases k }
 }
 
 proof fn first_is_read(word: u64, stops: u64, points: u64, kept: u64, joined: u64) {
@@ -121,6 +145,23 @@ spec fn is_second(word: u64, kept: u64, digits: u64) -> Bool {
     and digits < 100_000_000
 }
 
+proof fn second_so_far(word: u64, size: Int, values: u64, count: Int) {
+  require 0 <= size <= 8, 0 <= count <= 8, has_digits(word, 0, size)
+  require every k in 0..8 {
+    byte(values, k) == if k < size { byte(word, k) - '0' } else { 0 }
+  }
+
+  decreases count
+  claim leading_values(values, count)
+    == written_value(word, 0, min(count, size)) * pow10(count - size)
+
+  if count > 0 {
+    second_so_far(word, size, values, count - 1)
+    prove byte(values, count - 1) == if count <= size { byte(word, count - 1) - '0' } else { 0 }
+    cases count <= size
+  }
+}
+
 proof fn second_is_read(word: u64, stops: u64, kept: u64) {
   spec values = (word ^ zeros) & kept
 
@@ -134,10 +175,8 @@ proof fn second_is_read(word: u64, stops: u64, kept: u64) {
     byte(values, k) == if k < size { byte(word, k) - '0' } else { 0 }
   } by bits
 
-  prove decimal_value(values) == written_value(word, 0, size) * pow10(8 - size) by {
-    cases size
-    unfold written_value(word, 0, size) 9
-  }
+  second_so_far(word, size, values, 8)
+  prove decimal_value(values) == leading_values(values, 8) by { unfold leading_values(values, 8) 9 }
 
   unfold is_second(word, kept, u64(decimal_value(values)))
 }

@@ -185,7 +185,10 @@ proof fn word_is_close(digits: u64, exponent: powers.Exponent, high: u64, shortf
   product_grows(aligned, power.high, (1 << 64) - 1, (1 << 64) - 5)
   product_grows(aligned, power.low + 1, 1 << 64, 1 << 64)
   prove aligned * whole_power(exponent) == product * (1 << 64) + aligned * power.low
+  prove pow2(128) == (1 << 64) * (1 << 64)
+  prove aligned * (whole_power(exponent) + 1) <= (high + shortfall + 1) * pow2(128)
   multiply_both_sides(aligned, digits * pow2(zeros), whole_power(exponent))
+  multiply_both_sides(aligned, digits * pow2(zeros), whole_power(exponent) + 1)
   exact.product_is_close(
     digits,
     exponent,
