@@ -1,5 +1,5 @@
-// A stream gives the same answers with or without batches, so only these tests see that it uses
-// them.
+// These tests look inside a stream. It gives the same answers with or without batches, so no others
+// see that it uses them.
 
 // Returns how much of a text goes through batches, as a percentage.
 fn batched_share(text: [u8], chunk_size: Size) -> Int {
@@ -34,4 +34,12 @@ test "batches are soon taken up again after an unusual number" {
 test "batches are taken up again after a long stretch of unusual numbers" {
   text = "1e-300 ".repeat(3000) + "-12.345 ".repeat(10_000)
   expect batched_share(text, each(4096, 65_536)) >= 60
+}
+
+test "positions count right up to a stream's limit" {
+  var stream = Stream { size: Size.largest() - 1003 }, count = 0
+  stream.push("1.25 ".repeat(200), _ => { count += 1 })
+  expect count == 200
+  expect stream.push("7 x", _ => {}) fails Malformed { position, .. }
+    and position == Size.largest() - 1
 }

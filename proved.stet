@@ -1,9 +1,8 @@
 // Claims about a whole run of a stream. Some depend on its visitor, and so can't go on the stream's
 // own methods, since a caller's visitor is free to allocate, to panic or to run forever.
 
-import ./doubles { Malformed, Stream }
+import ./doubles { Stream }
 import ./src/floats
-import ./src/grammar
 import ./src/spacing { progress_of }
 
 spec fn joined(chunks: [List<u8>], count: Int) -> [u8] {

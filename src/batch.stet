@@ -296,7 +296,8 @@ inline fn Batch.read_layout(edit self, padded: [u8], format: Format, layout: Lay
   for at in 0..@count by lanes.count {
     invariant tally.taken.size == at, @is_partly_read(source, tally)
 
-    decimals = format.read(layout, (j, k) => @columns[j][at + k])
+    row: Count = at  // A closure's proof only knows the types of what it captures.
+    decimals = format.read(layout, (j, k) => @columns[j][row + k])
     proof fixed_row_is_right(format, source, @columns, at, decimals)
     @store(at, decimals, edit tally, proof_only(source))
   }
