@@ -76,10 +76,7 @@ simd fn parse_any(text: [u8]) -> F64 fails Malformed {
   var scanner = Scanner()
   end = scanner.read(text, 0)
   if end == text.size and scanner.value() is some(value) { return value }
-  proof if end < text.size {
-    syntax.reads_byte(Reading {}, text, 0, end)
-    syntax.stays_wrong(Reading {}, text, 0, end + 1, text.size)
-  }
+  proof if end < text.size { syntax.stays_wrong(Reading {}, text, 0, end + 1, text.size) }
 
   fail Malformed { position: end, found: text.get(end) }
 }
@@ -157,8 +154,6 @@ pub fn Stream.push(edit self, chunk: [u8], visit: fn(F64)) fails Malformed {
   claim if old @refusal is not none { @refusal == old @refusal }
   claim @size <= old @size + chunk.size
 
-  proof spacing.stands_still(before, chunk, 0)
-  proof if @refusal is not none { spacing.stays_refused(before, chunk, 0, 0, chunk.size) }
   if @refusal is some(refusal) { fail refusal }
   if chunk.size > Size.largest() - @size { positions_ran_out() }
   @size += chunk.size
@@ -318,7 +313,6 @@ fn Stream.scan(
 
   end = scanner.read(chunk, start)
   proof {
-    syntax.reads_nothing(reading, chunk, start)
     spacing.within_number(so_far, chunk, start, end)
     spacing.joins(before, chunk, 0, start, end)
     spacing.takes_byte(before, chunk, 0, end)

@@ -21,6 +21,7 @@ pub fn push_all(chunks: [List<u8>]) -> Stream {
   var stream = Stream()
   proof spacing.stands_still(spacing.Progress {}, [], 0)
   for i, chunk in chunks {
+    // The stream has always made the same of the chunks so far as of their joined text.
     invariant if floats.are_ieee() { stream.progress() == progress_of(joined(chunks, i)) }
 
     proof spacing.cuts_make_no_difference(joined(chunks, i), chunk)

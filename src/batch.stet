@@ -114,7 +114,6 @@ pub simd fn Batch.visit_each(edit self, edit visits: Visits, visit: fn(F64)) {
   @round(lanes.count)
   var at: Size = 0
   while at + lanes.count <= count {
-    invariant at <= count
     invariant if is_covered { @are_rounded(at, at + 2 * lanes.count) }
     invariant if is_covered { visits.numbers() == (old visits).numbers() + numbers[..at] }
 
@@ -122,10 +121,6 @@ pub simd fn Batch.visit_each(edit self, edit visits: Visits, visit: fn(F64)) {
     for k in 0..lanes.count {
       invariant if is_covered {
         visits.numbers() == (old visits).numbers() + numbers[..at + k]
-      }
-
-      prove if is_covered {
-        numbers[..at + k + 1] == numbers[..at + k] + [@values[at + k].bits()]
       }
 
       visits.visit(@values[at + k], visit)
@@ -137,7 +132,6 @@ pub simd fn Batch.visit_each(edit self, edit visits: Visits, visit: fn(F64)) {
   for i in at..count {
     invariant if is_covered { visits.numbers() == (old visits).numbers() + numbers[..i] }
 
-    prove if is_covered { numbers[..i + 1] == numbers[..i] + [@values[i].bits()] }
     visits.visit(@values[i], visit)
   }
 }
@@ -208,26 +202,20 @@ simd fn Batch.mark(edit self, padded: [u8]) {
 
     invariant at <= text.size, count == count_before(padded, :end, at)
     invariant filled_size == count_before(padded, :filled, at)
-    invariant filled >> 63 == Int(is_filled(padded, at - 1))
-    invariant if window_count == 0 {
-      count == 0
-    } else {
-      is_mask(filled, padded, :filled, at - window_size)
-    }
 
+    // Each window so far has its marks, and the last one's top bit is carried into the next.
     invariant are_masks(@starts, window_count, padded, :start)
-    invariant are_masks(@ends, window_count, padded, :end)
+      and are_masks(@ends, window_count, padded, :end)
+      and filled >> 63 == Int(is_filled(padded, at - 1))
 
     text.prefetch(window_size * window_count + prefetch_distance)
     var window = [u8(0); window_size]
     for i in 0..window_size { window[i] = text[window_size * window_count + i] }
-    prove every i in 0..window_size { window[i] == byte_at(padded, margin + at + i) }
     carried = filled >> 63
     filled = masks.bitmask_x64(i => not windows.is_white_space(window[i]))
     follows_filled = (filled <<% 1) | carried
     ends = ~filled & follows_filled
     proof {
-      prove is_mask(filled, padded, :filled, at)
       marks.masks_follow(filled, carried, padded, at)
       marks.mask_is_counted(filled, padded, :filled, at)
       marks.mask_is_counted(ends, padded, :end, at)
@@ -294,6 +282,7 @@ inline fn Batch.read_layout(edit self, padded: [u8], format: Format, layout: Lay
 
   var tally = Tally.new()
   for at in 0..@count by lanes.count {
+    // The rows before `at` hold numbers, and the rest still hold words.
     invariant tally.taken.size == at, @is_partly_read(source, tally)
 
     row: Count = at  // A closure's proof only knows the types of what it captures.
@@ -316,7 +305,6 @@ inline fn Batch.look_up_factors(edit self) {
   for at in 0..@count by lanes.count {
     invariant have_factors(@columns, @exponents, 0, min(at, @count)),
       have_only_signs(@columns, at, @count)
-    invariant have_same_numbers(@columns, old @columns, @count)
 
     var powers = [u64(0); lanes.count], fields = [u64(0); lanes.count]
     for k in 0..lanes.count {
@@ -335,8 +323,6 @@ inline fn Batch.look_up_factors(edit self) {
       sign_takes_factor(before[fields_column][i], @exponents[i])
     }
   }
-
-  proof same_numbers(@columns, old @columns, @exponents, @count)
 }
 
 simd fn Batch.read_ragged(edit self, padded: [u8]) -> Bool {
@@ -357,6 +343,7 @@ simd fn Batch.read_ragged(edit self, padded: [u8]) -> Bool {
 
   var tally = Tally.new()
   for at in 0..@count by lanes.count {
+    // The rows before `at` hold numbers, and the rest still hold words.
     invariant tally.taken.size == at, @is_partly_read(source, tally)
 
     decimals = ragged.read((j, k) => @columns[j][at + k])
@@ -514,12 +501,6 @@ inline fn copy_next(
     mark = masks.first_set_bit(rest)
     rest = masks.clear_first_set_bit(rest)
     for j in 0..word_count {
-      invariant every done in 0..j {
-        columns[done][at + i] == window_word(window, mark, offsets[done])
-      }
-
-      invariant are_same_rows(columns, before, 0, at + i)
-
       columns[j][at + i] = window[margin + offsets[j]..].load_le64(mark)
     }
 

@@ -94,7 +94,6 @@ fn Format.compute(places: Places, has_exponent: Bool) -> Format? {
   head_places = places - tail_places
   point = 56 - 8 * head_places
   proof words.power_of_ten(tail_places)
-  proof words.power_of_ten(group_size - tail_places)
   Format {
     layout,
     places,
@@ -192,7 +191,6 @@ pub inline fn Format.read(self, layout: Layout, word: fn(Int, lanes.Lane) -> u64
   prove every k in 0..lanes.count {
     @is_right([word(0, k), word(1, k), word(2, k), word(3, k)], decimals, k)
   } by {
-    lane_has_factor(self, is_minus(head.before[k]))
     if lengths[k] != 0 {
       lane_is_found(
         self,
@@ -273,12 +271,7 @@ inline fn Format.read_tails(self, layout: Layout, word: fn(Int, lanes.Lane) -> u
       digits_are_read(word(1 + j, k), @first_byte(j), values[k], excess[k])
     }
 
-    spec (earlier, earlier_errors) = (digits, errors)
     for k in 0..lanes.count {
-      invariant every i in k..lanes.count {
-        digits[i] == earlier[i] and errors[i] == earlier_errors[i]
-      }
-
       invariant every i in 0..k {
         if errors[i] == 0 { @are_whole_words(word(1, i), word(2, i), j + 1, digits[i]) }
       }

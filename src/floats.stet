@@ -27,15 +27,11 @@ fn scales_exactly(x: F64, sign_and_field: u64) -> Bool {
 pub proof fn converts(word: u64) {
   require are_ieee()
   claim F64(word).bits() == nearest(word, 0)
-
-  unfold are_ieee()
 }
 
 proof fn scales(x: F64, sign_and_field: u64) {
   require are_ieee()
   claim scales_exactly(x, sign_and_field)
-
-  unfold are_ieee()
 }
 
 // Words from 2^61 on round to doubles whose midpoints are multiples of 256.
@@ -61,7 +57,6 @@ pub proof fn word_by_midpoint(word: Int, bits: Int) {
 
   exact.nearest_by_midpoint(word, 0, bits)
   prove pow2(1 - scale(bits)) == 1
-  unfold order(word, 0, 2 * mantissa(bits) + 1, scale(bits) - 1)
 }
 
 // Scaling by a power of two moves a midpoint to that of the double with the scaled exponent.
@@ -73,8 +68,6 @@ proof fn scaled_by_midpoint(digits: Int, tens: Int, bits: Int, twos: Int) {
 
   claim (nearest(digits, tens) > scaled) == (side > 0 or (side == 0 and bits % 2 == 1))
 
-  prove scale(scaled) == scale(bits) + twos and mantissa(scaled) == mantissa(bits)
-  prove scaled % 2 == bits % 2
   exact.nearest_by_midpoint(digits, tens, scaled)
   exact.order_moves_twos(digits, tens, 2 * mantissa(bits) + 1, twos, scale(bits) - 1)
 }
@@ -99,15 +92,12 @@ pub proof fn scaled_word_is_nearest(
   spec bits = nearest(word, 0)
   large_word(word)
   word_by_midpoint(word, bits - 1)
-  exact.order_falls(digits, tens, whole_midpoint(bits - 1), word, twos)
   scaled_by_midpoint(digits, tens, bits - 1, twos)
 
   word_by_midpoint(word + error, bits)
   exact.order_falls(digits, tens, word + error, whole_midpoint(bits), twos)
   scaled_by_midpoint(digits, tens, bits, twos)
-  prove nearest(digits, tens) == bits + twos * (1 << 52)
 
-  converts(word)
   scales(F64(word), sign_and_field)
 }
 

@@ -45,12 +45,9 @@ pub proof fn is_accepted(text: [u8], start: Int, point: Int, e: Int, end: Int) {
   if e != end {
     spec first = after_sign(text, e + 1)
     syntax.reads_byte(Reading {}, text, start, e)
-    syntax.reads_byte(Reading {}, text, start, e + 1)
     syntax.reads_digits(Reading {}, text, start, first, end)
     prove value_of(text, e, e + 1) == 0
-    prove value_of(text, e, first) == 0
     numerals.value_joins(text, e, first, end)
-    cases first == e + 1
   }
 }
 
@@ -135,12 +132,5 @@ proof fn stage_has_its_shape(text: [u8], start: Int, end: Int) {
 
   claim has_shape(reading_of(text, start, end).stage, text, start, point, e, end)
 
-  if start < end {
-    stage_has_its_shape(text, start, end - 1)
-    syntax.reads_byte(Reading {}, text, start, end - 1)
-    unfold part_ends(text, start, end)
-    cases reading_of(text, start, end - 1).stage
-  } else {
-    syntax.reads_nothing(Reading {}, text, start)
-  }
+  if start < end { stage_has_its_shape(text, start, end - 1) }
 }

@@ -83,8 +83,6 @@ pub inline fn combine_halves(values: Row) -> Row {
     every i in 0..4 {
       pairs[4 * k + i] == (10 * byte(values[k], 2 * i) + byte(values[k], 2 * i + 1)) % 256
     }
-  } by {
-    cases k, i
   }
 
   for i in 0..2 * count {
@@ -98,9 +96,6 @@ pub inline fn combine_halves(values: Row) -> Row {
   prove every k in 0..count {
     if are_values(values[k]) { are_halves(bytes.load_le64(8 * k), values[k]) }
   } by {
-    load_has_halves(bytes, 8 * k)
-    prove bytes.load_le32(4 * (2 * k)) == 100 * Int(pairs[4 * k]) + pairs[4 * k + 1]
-    prove bytes.load_le32(4 * (2 * k + 1)) == 100 * Int(pairs[4 * k + 2]) + pairs[4 * k + 3]
     prove pairs[4 * k] == 10 * byte(values[k], 0) + byte(values[k], 1)
     prove pairs[4 * k + 1] == 10 * byte(values[k], 2) + byte(values[k], 3)
     prove pairs[4 * k + 2] == 10 * byte(values[k], 4) + byte(values[k], 5)
@@ -112,12 +107,6 @@ pub inline fn combine_halves(values: Row) -> Row {
 
 pub spec fn are_halves(halves: u64, values: u64) -> Bool {
   low_half(halves) == four_digits(values, 0) and high_half(halves) == four_digits(values, 4)
-}
-
-proof fn load_has_halves(bytes: [u8], at: Int) {
-  require 0 <= at, at + 8 <= bytes.size
-  claim low_half(bytes.load_le64(at)) == bytes.load_le32(at)
-  claim high_half(bytes.load_le64(at)) == bytes.load_le32(at + 4)
 }
 
 inline fn to_bytes(words: Row) -> [u8; 8 * count] {

@@ -75,10 +75,7 @@ proof fn search_finds(text: [u8], mark: Mark, at: Int, limit: Int) {
   decreases limit
   claim last_with_count(text, mark, count_before(text, mark, at), limit) == at
 
-  if at < limit {
-    counts_grow(text, mark, at + 1, limit)
-    search_finds(text, mark, at, limit - 1)
-  }
+  if at < limit { search_finds(text, mark, at, limit - 1) }
 }
 
 pub proof fn position_of_mark(text: [u8], mark: Mark, at: Int) {
@@ -86,7 +83,6 @@ pub proof fn position_of_mark(text: [u8], mark: Mark, at: Int) {
   claim position(text, mark, count_before(text, mark, at)) == at
 
   search_finds(text, mark, at, text.size)
-  unfold position(text, mark, count_before(text, mark, at))
 }
 
 // Says that a lane took no text, or else `length` bits beside its mark, and that those are a number
@@ -133,12 +129,8 @@ proof fn lane_stays_inside(text: [u8], mark: Mark, end: Int, length: u64, bits: 
   claim if length == 8 * (end - start) { is_number(text, margin + start, margin + end, bits) }
 
   spec from = margin + if mark is :start { start } else { end - length / 8 }
-  unfold is_found(text, mark, count_before(text, :end, end), length, bits)
-  prove start < end and is_filled(text, start)
-  prove is_space(byte_at(text, margin + start - 1)) and is_space(byte_at(text, margin + end))
   marks_alternate(text, end)
   position_of_mark(text, :start, start)
-  position_of_mark(text, :end, end)
   if length != 0 {
     spacing.within_number(spacing.Progress {}, text, from, from + length / 8)
   }
@@ -164,19 +156,13 @@ proof fn lengths_so_far(text: [u8], mark: Mark, lengths: [u64], numbers: [Int], 
     are_numbers(text, margin, margin + start, numbers[..count])
   }
 
-  if at == 0 {
-    spacing.no_numbers_yet(text, margin)
-    return
-  }
+  if at == 0 { return }
 
   spec last = at - 1
   spec last_start = run_start(text, last)
   lengths_so_far(text, mark, lengths, numbers, last)
   if is_marked(text, :end, last) {
-    prove count == count_before(text, :end, last) + 1 and start == at
     lane_stays_inside(text, mark, last, lengths[count - 1], numbers[count - 1])
-    prove lengths[..count].sum() == lengths[..count - 1].sum() + lengths[count - 1]
-    prove numbers[..count] == numbers[..count - 1] + [numbers[count - 1]]
     if taken == 8 * count_before(text, :filled, at) {
       spacing.one_more_number(
         text,
@@ -186,12 +172,6 @@ proof fn lengths_so_far(text: [u8], mark: Mark, lengths: [u64], numbers: [Int], 
         numbers[..count - 1],
         numbers[count - 1],
       )
-    }
-  } else {
-    prove count == count_before(text, :end, last)
-    if not is_filled(text, last) and taken == 8 * count_before(text, :filled, at) {
-      prove last_start == last and start == at
-      spacing.more_spaces(text, margin, margin + last, margin + at, numbers[..count])
     }
   }
 }
@@ -205,7 +185,6 @@ pub proof fn lengths_add_up(text: [u8], mark: Mark, lengths: [u64], numbers: [In
   claim is_space(byte_at(text, margin + size - 1))
 
   lengths_so_far(text, mark, lengths, numbers, size)
-  prove run_start(text, size) == size and numbers[..numbers.size] == numbers
 }
 
 // Says that a word has a bit for each mark of the window that starts at a position.
@@ -231,12 +210,7 @@ pub proof fn clearing_a_mark(rest: u64, text: [u8], mark: Mark, at: Int) {
   claim count_before(text, mark, at + next.trailing_zeros())
     == count_before(text, mark, at + first) + 1
 
-  prove has_bit(rest, first) and first < next.trailing_zeros() by bits
   prove every k in 0..64 { has_bit(next, k) == (has_bit(rest, k) and k != first) } by bits
-  prove every k in 0..64 { k >= next.trailing_zeros() or not has_bit(next, k) } by bits
-  prove every i in at + first + 1..at + next.trailing_zeros() { not is_marked(text, mark, i) } by {
-    prove not has_bit(next, i - at) and not has_bit(rest, i - at)
-  }
 
   counts_stay(text, mark, at + first + 1, at + next.trailing_zeros())
 }
@@ -258,12 +232,6 @@ pub proof fn mask_is_counted(word: u64, text: [u8], mark: Mark, at: Int) {
   claim is_rest_of_mask(word, text, mark, at)
   claim count_before(text, mark, at) + word.count_ones() == count_before(text, mark, at + 64)
 
-  prove every k in 0..64 { k >= word.trailing_zeros() or not has_bit(word, k) } by bits
-  prove every i in at..at + word.trailing_zeros() { not is_marked(text, mark, i) } by {
-    prove not has_bit(word, i - at)
-  }
-
-  counts_stay(text, mark, at, at + word.trailing_zeros())
   rest_is_counted(word, text, mark, at)
 }
 
@@ -276,19 +244,6 @@ pub proof fn masks_follow(filled: u64, carried: u64, text: [u8], at: Int) {
   claim is_mask(filled & ~follows_filled, text, :start, at)
   claim is_mask(~filled & follows_filled, text, :end, at)
   claim filled >> 63 == Int(is_filled(text, at + 63))
-
-  prove every k in 0..64 {
-    has_bit(follows_filled, k) == if k == 0 { carried == 1 } else { has_bit(filled, k - 1) }
-  } by bits
-
-  prove every k in 0..64 { has_bit(follows_filled, k) == is_filled(text, at + k - 1) }
-  prove every k in 0..64 {
-    has_bit(filled & ~follows_filled, k) == (has_bit(filled, k) and not has_bit(follows_filled, k))
-      and has_bit(~filled & follows_filled, k)
-        == (not has_bit(filled, k) and has_bit(follows_filled, k))
-  } by bits
-
-  prove has_bit(filled, 63) == is_filled(text, at + 63)
 }
 
 // The filled bytes at the end of a window have no end among them.
@@ -301,11 +256,7 @@ pub proof fn cut_is_counted(filled: u64, text: [u8], at: Int) {
   claim count_before(text, :filled, at + 64 - cut) == count_before(text, :filled, at + 64) - cut
 
   prove every k in 0..64 { k < 64 - cut or has_bit(filled, k) } by bits
-  prove every i in at + 64 - cut..at + 64 { is_filled(text, i) } by {
-    prove has_bit(filled, i - at)
-  }
 
-  counts_stay(text, :end, at + 64 - cut, at + 64)
   filled_run_is_counted(text, at + 64 - cut, at + 64)
 }
 

@@ -51,7 +51,6 @@ pub fn Natural.multiply_add(edit self, factor: u64, addend: u64) {
 
   var carry = addend
   for i in 0..@size {
-    invariant every j in i..capacity { @limbs[j] == (old @limbs)[j] }
     invariant value_below(@limbs, i) + carry * weight(i)
       == value_below(old @limbs, i) * factor + addend
 
@@ -83,7 +82,6 @@ pub fn Natural.multiply_by_power_of_five(edit self, exponent: Size) {
   claim never panics
 
   for i in 0..exponent / fives_in_limb {
-    invariant @size <= old @size + i
     invariant @value() == (old self).value() * Int(5).power(fives_in_limb * i)
 
     proof power_of_sum(5, fives_in_limb * i, fives_in_limb)
@@ -103,12 +101,7 @@ pub fn Natural.shift_left(edit self, bits: Size) {
   @multiply_add(u64(1) << (bits % 64), 0)
   whole_limbs = bits / 64
   spec before = @limbs
-  for i in reverse 0..@size {
-    invariant every j in 0..i { @limbs[j] == before[j] }
-    invariant every j in i + whole_limbs..capacity { @limbs[j] == before[j - whole_limbs] }
-
-    @limbs[i + whole_limbs] = @limbs[i]
-  }
+  for i in reverse 0..@size { @limbs[i + whole_limbs] = @limbs[i] }
 
   for i in 0..whole_limbs { @limbs[i] = 0 }
   proof {
@@ -138,9 +131,6 @@ pub fn Natural.compare(self, other: Natural) -> Int {
   claim result == sign_of(@value() - other.value())
   claim never panics
 
-  spec size = max(@size, other.size)
-  proof zeros_add_nothing(@limbs, @size, size)
-  proof zeros_add_nothing(other.limbs, other.size, size)
   for i in reverse 0..max(@size, other.size) {
     invariant @value() - other.value() == value_below(@limbs, i) - value_below(other.limbs, i)
 

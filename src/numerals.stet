@@ -67,8 +67,6 @@ pub proof fn one_more_digit(number: Int, text: [u8], from: Int, at: Int) {
   require from <= at, is_digit(byte_at(text, at))
   claim followed_by(number, text, from, at + 1)
     == with_digit(followed_by(number, text, from, at), byte_at(text, at))
-
-  prove pow10(at + 1 - from) == 10 * pow10(at - from)
 }
 
 // Lets a proof keep a number that's too long for the code to.

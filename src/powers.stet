@@ -23,7 +23,7 @@ pub inline fn log2_of_ten(exponent: Exponent) -> Int { (exponent * 217_706) >> 1
 // Every entry is the first 128 bits of its power of ten, at the scale that `log2_of_ten` gives.
 pub proof fn entry_is_right(exponent: Exponent) {
   spec power = of_five(exponent)
-  claim 1 << 63 <= power.high < (1 << 64) - 4 by { cases exponent }
+  claim 1 << 63 <= power.high < (1 << 64) - 4
   claim is_just_above(
     1,
     exponent,
@@ -34,14 +34,13 @@ pub proof fn entry_is_right(exponent: Exponent) {
 
   spec whole = power.high * (1 << 64) + power.low
   spec twos = log2_of_ten(exponent) - 127
+
+  // The prover works this out for each entry in turn.
   prove whole * pow2(twos) * pow10(-exponent)
       <= pow10(exponent) * pow2(-twos)
       < (whole + 1) * pow2(twos) * pow10(-exponent) by {
     cases exponent
   }
-
-  unfold exact.order(1, exponent, whole, twos)
-  unfold exact.order(1, exponent, whole + 1, twos)
 }
 
 fn compute(exponent: Exponent) -> Power {

@@ -21,7 +21,6 @@ pub inline fn parse(text: [u8], start: Size, end: Size) -> F64? {
 
   (is_negative, first) = read_sign(text, start)
   (digits, exponent) = try (read_one_word(text, first, end) else read_parts(text, first, end))
-  proof signed_number(text, start, end, digits, exponent)
   rounding.with_sign(try rounding.quick_nearest(digits, exponent), is_negative)
 }
 
@@ -53,7 +52,6 @@ pub inline fn parse_three_places(text: [u8]) -> F64 fails Declined {
   whole = (first ^ 0x3030_3030) <<% (64 - 8 * text.size)
   places = text.load_le32(text.size - 4) ^ 0x3030_302e
   values = u64(whole) | (u64(places) << 24)
-  prove values == three_place_values(text)
   proof three_places_are_checked(text, values)
   if words.above_nine(values) != 0 { fail Declined {} }
   proof three_places_are_read(text, values)
@@ -98,7 +96,6 @@ inline fn read_parts(text: [u8], start: Size, end: Size) -> (u64, Int)? {
 
   if not 1 <= digit_count <= group_size { return none }
   proof digits_fit(text, start, point, at)
-  prove digits == value_of(text, start, at)
   if at != end { exponent += try read_exponent(text, at, end) }
   proof unsigned_number(text, start, point, at, end)
   (digits, exponent)
@@ -123,7 +120,6 @@ inline fn read_exponent(text: [u8], start: Size, end: Size) -> Int? {
     words.leading_digits(word, text, first, count)
     pow10_grows(count, 8)
     prove value_of(text, start, start + 1) == 0
-    prove value_of(text, start, first) == 0
     numerals.value_joins(text, start, first, end)
   }
 
@@ -160,7 +156,6 @@ inline fn read_digits(text: [u8], start: Size, edit digits: u64) -> Size {
       words.power_of_ten(count)
       numerals.value_grows(old digits, text, start, at, at + count)
       mul_monotonic(1, pow10(count), so_far)
-      words.appends_exactly(digits, words.powers_of_ten[count], words.leading_value(word, count))
     }
 
     digits = digits *% words.powers_of_ten[count] +% words.leading_value(word, count)

@@ -131,7 +131,6 @@ pub inline fn quick_nearest(digits: u64, exponent: Int) -> u64? {
   claim if result is some(bits) { bits == nearest(digits, exponent) }
   claim never panics
 
-  proof exact.nearest_to_zero(exponent)
   if digits == 0 { return 0 }
   if not min_quick_exponent <= exponent <= max_quick_exponent { return none }
 
@@ -162,7 +161,6 @@ pub inline fn three_places(digits: u64, is_negative: Bool) -> F64 {
   high = (digits <<% (zeros % 64)).mul_high(half_ten_thousandth)
   sign_and_field = sign_in_field * Int(is_negative) + ten_thousandth_field - zeros
   proof if is_covered { three_places_round(digits, high, u64(sign_and_field)) }
-  prove identical(F64(Int.wrap(high)), F64(high))
   F64(Int.wrap(high)) * F64.from_bits(u64(sign_and_field) << fraction_bits)
 }
 
@@ -229,7 +227,6 @@ pub inline fn nearest_in_lanes(digits: Row, power: Row, fields: Row) -> ([F64; l
     }
 
     is_in_doubt = (digits[k] != 0) & (F64(high[k]) != F64(high[k] +% 4))
-    proof set_bit_if(doubts, k, is_in_doubt)
     doubts |= if is_in_doubt { u64(1) << k } else { 0 }
   }
 
@@ -268,8 +265,6 @@ fn leading_product(digits: u64, power: powers.Power) -> (u64, u64) {
   claim 0 <= product - (result.0 * (1 << 64) + result.1) * (1 << 64) < 1 << 64
   claim never panics
 
-  proof wide_product(digits, power.high)
-  proof wide_product(digits, power.low)
   carried = digits.mul_high(power.low)
   low = digits *% power.high +% carried
   (digits.mul_high(power.high) + u64(low < carried), low)

@@ -93,14 +93,11 @@ pub fn Scanner.read(edit self, text: [u8], start: Size) -> Size {
     @part = :whole
   }
 
-  prove @is_at(before.read(text, start, at), text, at)
   if @part is :whole {
     end = @read_digits(text, at)
     proof reads_digits(before, text, start, at, end)
     at = end
-    prove @is_at(before.read(text, start, at), text, at)
     if text.get(at) == '.' {
-      proof reads_byte(before, text, start, at)
       @part = :fraction
       at += 1
     }
@@ -122,7 +119,6 @@ pub fn Scanner.read(edit self, text: [u8], start: Size) -> Size {
     at += 1
   }
 
-  prove @is_at(before.read(text, start, at), text, at)
   if @part is :exponent_sign and at < text.size {
     proof reads_byte(before, text, start, at)
     @is_exponent_negative = text[at] == '-'
@@ -187,12 +183,9 @@ fn Scanner.read_exponent(edit self, text: [u8], start: Size) -> Size {
   claim never panics
 
   for at in start..text.size {
-    invariant are_digits(text, start, at), @has_digit == (old @has_digit or at > start)
     invariant @written_exponent.value == followed_by(old @written_exponent.value, text, start, at)
-    invariant @exponent == min(@written_exponent.value, exponent_limit)
 
     digit = text[at].to_digit(10) else return at
-    proof numerals.one_more_digit(old @written_exponent.value, text, start, at)
     @exponent = min(10 * @exponent + digit, exponent_limit)
     @written_exponent = proof_only(Written { value: 10 * @written_exponent.value + digit })
     @has_digit = true

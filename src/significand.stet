@@ -40,7 +40,6 @@ pub spec fn Significand.value(self) -> Int { @written.value }
 pub fn Significand.new() -> Significand {
   claim result.value() == 0, result.digit_count == 0
 
-  proof holds_nothing([0; group_count])
   Significand {}
 }
 
@@ -51,7 +50,6 @@ pub fn nearest_to_group(digits: u64, exponent: Int) -> u64 {
 
   guess = rounding.estimate(digits, exponent)
   if guess.nearest() is some(bits) { return bits }
-  proof exact.nearest_by_midpoint(digits, exponent, guess.below)
   settle(guess.below, compare_with_midpoint(Natural(digits), exponent, guess.below))
 }
 
@@ -70,9 +68,10 @@ pub fn Significand.append(edit self, text: [u8], start: Size) -> Size {
   proof what_is_held(@groups, @digit_count, @has_dropped_nonzero, @written.value)
   while @digit_count < max_kept {
     invariant start <= at <= text.size, are_digits(text, start, at)
-    invariant @digit_count <= old @digit_count + (at - start)
     invariant @digit_count > 0 or byte_at(text, at) != '0'
     invariant @written.value == followed_by(old @written.value, text, start, at)
+
+    // The type's claim is true again after each run of digits.
     invariant holds(@groups, @digit_count, @has_dropped_nonzero, @written.value)
 
     word = words.load(text, at)
@@ -81,7 +80,6 @@ pub fn Significand.append(edit self, text: [u8], start: Size) -> Size {
     if count == 0 { return at }
     proof {
       words.power_of_ten(count)
-      numerals.value_grows(old @written.value, text, start, at, at + count)
       if @digit_count == 0 { first_digit_counts(text, at, at + count) }
       digits_are_kept(
         @groups,
@@ -171,7 +169,6 @@ fn Significand.kept_digits(self) -> Natural {
 
     size = min(kept - group_size * i, group_size)
     proof words.power_of_ten(size)
-    proof last_group(@groups, i, size)
     number.multiply_add(words.powers_of_ten[size], @groups[i])
   }
 
@@ -197,7 +194,6 @@ fn compare_with_midpoint(digits: Natural, tens: KeptExponent, below: u64) -> Int
   // The midpoint is `odd * 2^twos`. A negative power moves to the other side, so that both stay
   // whole.
   (odd, twos) = rounding.midpoint_above(below)
-  prove -1075 <= twos <= 970
   proof order_by_fives(digits.value(), tens, odd, twos)
   var number = copy digits, midpoint = Natural(odd)
   number.multiply_by_power_of_five(max(tens, 0))

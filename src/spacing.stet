@@ -58,7 +58,6 @@ pub spec fn progress_of(text: [u8]) -> Progress { Progress {}.read(text, 0, text
 pub proof fn cuts_make_no_difference(text: [u8], chunk: [u8]) {
   claim progress_of(text).read(chunk, 0, chunk.size) == progress_of(text + chunk)
 
-  same_bytes_go_alike(Progress {}, text, 0, text + chunk, 0, text.size)
   same_bytes_go_alike(progress_of(text), chunk, 0, text + chunk, text.size, chunk.size)
   joins(Progress {}, text + chunk, 0, text.size, text.size + chunk.size)
 }
@@ -95,11 +94,6 @@ pub proof fn white_space_separates(first: [u8], space: u8, second: [u8]) {
   spec gap = progress_of(first + [space])
   starts_afresh(first, first.size)
   cuts_make_no_difference(first, [space])
-  stands_still(progress_of(first), [space], 0)
-  takes_byte(progress_of(first), [space], 0, 0)
-  prove gap == progress_of(first).next(space)
-  cuts_make_no_difference(first + [space], second)
-  stands_still(gap, second, 0)
   if gap.refused is none {
     goes_on_from_gap(gap, second, 0, second.size)
   } else {

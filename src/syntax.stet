@@ -84,9 +84,6 @@ pub spec fn begins_number(text: [u8], size: Int) -> Bool {
 pub proof fn one_digit_completes_a_beginning(text: [u8]) {
   require begins_number(text, text.size)
   claim reading_of(text + ['0'], 0, text.size + 1).is_complete()
-
-  same_bytes_read_alike(text, 0, text + ['0'], 0, text.size)
-  reads_byte(Reading {}, text + ['0'], 0, text.size)
 }
 
 pub proof fn every_number_has_begun(text: [u8], size: Int) {

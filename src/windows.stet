@@ -41,7 +41,6 @@ pub simd fn read_numbers(
   claim result >= until or not is_space(byte_at(text, result))
 
   var at = from, tail = [u8(0); padded_size]
-  proof spacing.no_numbers_yet(text, from)
   while at < until {
     invariant from <= at <= max(from, text.size), at == from or is_space(byte_at(text, at - 1))
     invariant are_numbers(text, from, at, numbers_in(text, from, at))
@@ -60,12 +59,14 @@ pub simd fn read_numbers(
     window = rest[..padded_size]
     prove every k in 0..window_size { window[k] == byte_at(text, at + k) }
     filled = ~masks.bitmask_x64(k => is_white_space(window[k]))
-    prove is_filled_mask(filled, text, at)
     var starts = filled & ~(filled <<% 1), ends = ~filled & (filled <<% 1)
     spec var done = 0
     while ends != 0 {
-      invariant 0 <= done <= window_size, are_marks_from(filled, done, starts, ends)
-      invariant are_numbers(text, from, at + done, numbers_in(text, from, at + done))
+      // The window's first `done` bytes have been read, and the marks that are left come after
+      // them.
+      invariant 0 <= done <= window_size
+        and are_marks_from(filled, done, starts, ends)
+        and are_numbers(text, from, at + done, numbers_in(text, from, at + done))
       invariant visits.numbers() == (old visits).numbers() + numbers_in(text, from, at + done)
 
       start = masks.first_set_bit(starts)

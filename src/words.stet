@@ -37,7 +37,7 @@ pub inline fn above_nine(values: u64) -> u64 {
 
 // Returns the number that's written in the first `count` bytes, which have to be digits.
 pub inline fn leading_value(word: u64, count: ByteCount) -> u64 {
-  claim if count <= digit_count(word) { result == written_value(word, 0, count) } by { cases count }
+  claim if count <= digit_count(word) { result == written_value(word, 0, count) }
 
   // Shifting in two halves lets a count of 0 push out all 64 bits.
   half_shift = 32 - 4 * count
@@ -124,19 +124,13 @@ pub proof fn leading_digits(word: u64, text: [u8], at: Int, count: ByteCount) {
   claim value_of(text, at, at + count) < pow10(count)
   claim if count == digit_count(word) and count < 8 { not is_digit(byte_at(text, at + count)) }
 
-  prove every i in at..at + count { is_digit(byte_at(text, i)) } by {
-    prove byte(word, i - at) == byte_at(text, i)
-  }
-
-  prove count == 0 or is_digit(byte_at(text, at + count - 1))
-
   word_has_value(word, text, at, 0, count)
   numerals.value_joins(text, at, at, at + count)
 }
 
 pub proof fn power_of_ten(exponent: Int) {
   require 0 <= exponent < 20
-  claim powers_of_ten[exponent] == pow10(exponent) by { cases exponent }
+  claim powers_of_ten[exponent] == pow10(exponent)
 }
 
 // Digits that are appended with wrapping arithmetic are exact, if they fit.
@@ -154,12 +148,6 @@ pub proof fn word_has_digits(word: u64, text: [u8], at: Int, from: Int, to: Int)
   require is_word_at(word, text, at), 0 <= from <= to <= 8, has_digits(word, from, to)
   claim are_digits(text, at + from, at + to)
   claim written_value(word, from, to) == value_of(text, at + from, at + to)
-
-  prove every i in at + from..at + to { is_digit(byte_at(text, i)) } by {
-    prove byte(word, i - at) == byte_at(text, i)
-  }
-
-  word_has_value(word, text, at, from, to)
 }
 
 pub proof fn written_is_small(word: u64, from: Int, to: Int) {

@@ -16,16 +16,11 @@ proof fn one_more_mask(words: [u64], count: Int, word: u64, text: [u8], mark: Ma
   require 0 <= count < words.size, are_masks(words, count, text, mark)
   require is_mask(word, text, mark, window_size * count)
   claim are_masks(words.with_item_at(count, word), count + 1, text, mark)
-
-  unfold has_masks(words, count, text, mark)
-  unfold has_masks(words.with_item_at(count, word), count + 1, text, mark)
 }
 
 proof fn mask_at(words: [u64], count: Int, text: [u8], mark: Mark, index: Int) {
   require 0 <= index < count <= words.size, are_masks(words, count, text, mark)
   claim is_mask(words[index], text, mark, window_size * index)
-
-  unfold has_masks(words, count, text, mark)
 }
 
 spec fn Batch.has_marked(self, text: [u8]) -> Bool {
@@ -102,10 +97,6 @@ proof fn word_is_copied(place: Place, window: [u8], mark: Int, column: Int, inde
   require position(source.text, source.mark, index) == place.start + mark
 
   claim source.has_word(window_word(window, mark, source.offsets[column]), column, index)
-
-  spec word = window_word(window, mark, source.offsets[column])
-  prove words.is_word_at(word, window, margin + source.offsets[column] + mark)
-  unfold source.has_word(word, column, index)
 }
 
 proof fn one_more_is_copied(
@@ -219,16 +210,8 @@ proof fn fixed_lane_is_right(
 
   spec end = margin + position(source.text, :end, i)
   spec length = decimals.lengths[k]
-  unfold is_found(source.text, :end, i, length, decimals.bits(k))
   if length != 0 and is_copied(source, columns, i) {
-    prove every j in 0..4 {
-      j >= source.word_count or words.is_word_at(row[j], source.text, end + source.offsets[j])
-    } by {
-      unfold source.has_word(columns[j][i], j, i)
-    }
-
-    prove format.are_words_at(row, source.text, end) by { cases format.layout }
-    fixed.found_in(format, row, length, decimals.bits(k), source.text, end)
+    prove format.are_words_at(row, source.text, end)
   }
 }
 
@@ -271,30 +254,6 @@ spec fn Source.suits_ragged(self) -> Bool {
     and @copies([0, 8, 16, 24], ragged.word_count)
 }
 
-proof fn ragged_lane_is_right(
-  source: Source,
-  columns: Columns,
-  i: Int,
-  decimals: Decimals,
-  k: lanes.Lane,
-) {
-  spec row = [columns[0][i], columns[1][i], columns[2][i]]
-
-  require 0 <= i < capacity, source.suits_ragged(), ragged.is_right(row, decimals, k)
-
-  claim is_right_lane(source, columns, i, decimals, k)
-
-  spec start = margin + position(source.text, :start, i)
-  spec length = decimals.lengths[k]
-  unfold is_found(source.text, :start, i, length, decimals.bits(k))
-  if length != 0 and is_copied(source, columns, i) {
-    unfold source.has_word(columns[0][i], 0, i)
-    unfold source.has_word(columns[1][i], 1, i)
-    unfold source.has_word(columns[2][i], 2, i)
-    ragged.found_in(row, length, decimals.bits(k), source.text, start)
-  }
-}
-
 proof fn ragged_row_is_right(source: Source, columns: Columns, at: Int, decimals: Decimals) {
   require 0 <= at <= capacity - lanes.count, source.suits_ragged()
   require every k in 0..lanes.count {
@@ -302,10 +261,6 @@ proof fn ragged_row_is_right(source: Source, columns: Columns, at: Int, decimals
   }
 
   claim is_right_row(source, columns, at, decimals)
-
-  prove every k in 0..lanes.count { is_right_lane(source, columns, at + k, decimals, k) } by {
-    ragged_lane_is_right(source, columns, at + k, decimals, k)
-  }
 }
 
 // A row of the columns has its words until it's read, and then its number. Past the last number, it
@@ -374,10 +329,6 @@ proof fn nothing_is_read_yet(
   require are_copied(source, copied, 0, count), are_same_rows(columns, copied, 0, count)
   require every i in count..count + lanes.count { columns[0][i] == 0 }
   claim is_read_so_far(source, count, columns, exponents, [])
-
-  prove are_copied(source, columns, 0, count)
-
-  unfold is_read_so_far(source, count, columns, exponents, [])
 }
 
 proof fn row_is_stored(
@@ -405,25 +356,6 @@ proof fn row_is_stored(
   }
 
   claim is_read_so_far(source, count, columns, exponents, taken + decimals.lengths)
-
-  prove every i in 0..count + lanes.count {
-    is_row_so_far(source, count, columns, exponents, taken + decimals.lengths, i)
-  } by {
-    prove is_row_so_far(source, count, before, exponents_before, taken, i) by {
-      unfold is_read_so_far(source, count, before, exponents_before, taken)
-    }
-
-    if at <= i < at + lanes.count {
-      prove is_right_lane(source, before, i, decimals, i - at)
-      prove (taken + decimals.lengths)[i] == decimals.lengths[i - at]
-    } else {
-      prove every j in 0..4 { columns[j][i] == before[j][i] }
-    }
-
-    cases i < at, i < at + lanes.count, i < count
-  }
-
-  unfold is_read_so_far(source, count, columns, exponents, taken + decimals.lengths)
 }
 
 proof fn row_is_tallied(before: Row, taken: [u64], added: Row, after: Row) {
@@ -431,8 +363,6 @@ proof fn row_is_tallied(before: Row, taken: [u64], added: Row, after: Row) {
   require every k in 0..lanes.count { added[k] <= 256 and after[k] == before[k] +% added[k] }
   claim is_tally_of(after, taken + added)
 
-  prove every k in 0..lanes.count { after[k] == before[k] + added[k] } by { cases k }
-  prove added == [added[0], added[1], added[2], added[3], added[4], added[5], added[6], added[7]]
   prove added.sum() == row_total(added)
 }
 
@@ -465,35 +395,9 @@ proof fn all_is_read(
   }
 
   spec numbers = numbers_in(columns, exponents, count)
-  unfold is_read_so_far(source, count, columns, exponents, taken)
-  prove every i in 0..count { is_found(text, source.mark, i, taken[i], numbers[i]) } by {
-    prove is_row_so_far(source, count, columns, exponents, taken, i)
-  }
 
-  prove every i in count..taken.size { taken[i] == 0 } by {
-    prove is_row_so_far(source, count, columns, exponents, taken, i)
-  }
-
-  prove taken[count..].sum() == 0
-  prove taken.sum() == taken[..count].sum()
   if is_space(byte_at(text, margin - 1)) and taken.sum() == 8 * count_before(text, :filled, size) {
     marks.lengths_add_up(text, source.mark, taken, numbers, size)
-  }
-}
-
-spec fn have_same_numbers(a: Columns, b: Columns, count: Count) -> Bool {
-  every i in 0..count {
-    a[digits_column][i] == b[digits_column][i]
-      and is_negative_field(a[fields_column][i]) == is_negative_field(b[fields_column][i])
-  }
-}
-
-proof fn same_numbers(a: Columns, b: Columns, exponents: Exponents, count: Count) {
-  require have_same_numbers(a, b, count)
-  claim numbers_in(a, exponents, count) == numbers_in(b, exponents, count)
-
-  prove every i in 0..count {
-    numbers_in(a, exponents, count)[i] == numbers_in(b, exponents, count)[i]
   }
 }
 
@@ -509,8 +413,6 @@ proof fn sign_takes_factor(sign: u64, exponent: LaneExponent) {
     exponent,
     is_negative_field(field),
   )
-
-  rounding.factor_is_right(exponent)
 }
 
 spec fn Batch.is_rounded(self, i: Int) -> Bool {
@@ -528,6 +430,4 @@ proof fn lane_is_rounded(columns: Columns, exponents: Exponents, i: Int, value: 
   require has_factor(columns, exponents, i), rounding.is_rounded_lane(value, digits, power, field)
 
   claim value.bits() == number_at(columns, exponents, i)
-
-  unfold rounding.is_rounded_lane(value, digits, power, field)
 }

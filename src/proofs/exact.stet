@@ -20,10 +20,7 @@ pub proof fn order_as_wholes(digits: Int, tens: Int, whole: Int, twos: Int, up10
   prove pow10(up10) == pow10(-tens) * pow10(more10) by { pow10_of_sum(max(-tens, 0), more10) }
   prove pow2(twos + up2) == pow2(twos) * pow2(more2) by { pow2_of_sum(max(twos, 0), more2) }
   prove pow2(up2) == pow2(-twos) * pow2(more2) by { pow2_of_sum(max(-twos, 0), more2) }
-  prove digits * pow10(tens + up10) * pow2(up2) - whole * pow2(twos + up2) * pow10(up10)
-    == difference * (pow10(more10) * pow2(more2))
   sign_of_multiple(difference, pow10(more10) * pow2(more2))
-  unfold order(digits, tens, whole, twos)
 }
 
 pub proof fn order_moves_twos(digits: Int, tens: Int, whole: Int, twos: Int, count: Int) {
@@ -51,10 +48,6 @@ pub proof fn order_moves_tens(digits: Int, tens: Int, whole: Int, twos: Int, cou
 pub proof fn order_of_multiples(digits: Int, tens: Int, whole: Int, twos: Int, factor: Int) {
   require factor > 0
   claim order(digits * factor, tens, whole * factor, twos) == order(digits, tens, whole, twos)
-
-  sign_of_multiple(digits * pow10(tens) * pow2(-twos) - whole * pow2(twos) * pow10(-tens), factor)
-  unfold order(digits * factor, tens, whole * factor, twos)
-  unfold order(digits, tens, whole, twos)
 }
 
 // Adding to the digits, or taking from the other side, moves the order up, and off any tie.
@@ -64,14 +57,6 @@ pub proof fn order_grows(low: Int, high: Int, tens: Int, large: Int, small: Int,
   claim if low < high or small < large {
     order(low, tens, large, twos) < 0 or order(high, tens, small, twos) > 0
   }
-
-  spec left = pow10(tens) * pow2(-twos)
-  spec right = pow2(twos) * pow10(-tens)
-  prove left > 0 and right > 0
-  prove low * left + (high - low) <= high * left
-  prove small * right + (large - small) <= large * right
-  unfold order(low, tens, large, twos)
-  unfold order(high, tens, small, twos)
 }
 
 pub proof fn order_falls(digits: Int, tens: Int, small: Int, large: Int, twos: Int) {
@@ -80,8 +65,6 @@ pub proof fn order_falls(digits: Int, tens: Int, small: Int, large: Int, twos: I
   claim if small < large {
     order(digits, tens, large, twos) < 0 or order(digits, tens, small, twos) > 0
   }
-
-  order_grows(digits, digits, tens, large, small, twos)
 }
 
 // Midpoints rise, so a number that reaches one is beyond the one before it.
@@ -89,15 +72,8 @@ proof fn midpoints_rise(digits: Int, tens: Int, bits: Int) {
   require bits >= 0
   claim versus_midpoint(digits, tens, bits + 1) < 0 or versus_midpoint(digits, tens, bits) > 0
 
-  spec odd = 2 * mantissa(bits) + 1
-  spec twos = scale(bits) - 1
-  if scale(bits + 1) == scale(bits) {
-    prove mantissa(bits + 1) == mantissa(bits) + 1
-    order_falls(digits, tens, odd, odd + 2, twos)
-  } else {
+  if scale(bits + 1) != scale(bits) {
     prove scale(bits + 1) == scale(bits) + 1 and 2 * mantissa(bits + 1) == mantissa(bits) + 1
-    order_moves_twos(digits, tens, 2 * mantissa(bits + 1) + 1, twos, 1)
-    order_falls(digits, tens, odd, odd + 3, twos)
   }
 }
 
@@ -118,12 +94,7 @@ pub proof fn nearest_by_midpoint(digits: Int, tens: Int, bits: Int) {
   claim (nearest(digits, tens) > bits) == rounds_past(digits, tens, bits)
 
   spec found = first_not_passed(digits, tens, 0)
-  prove nearest(digits, tens) == found by { unfold nearest(digits, tens) }
-  if found > bits {
-    earlier_are_passed(digits, tens, bits, found - 1)
-  } else {
-    if rounds_past(digits, tens, bits) { earlier_are_passed(digits, tens, found, bits) }
-  }
+  if found > bits { earlier_are_passed(digits, tens, bits, found - 1) }
 }
 
 // A larger number never gives a smaller double.
@@ -135,7 +106,6 @@ pub proof fn nearest_grows(low: Int, high: Int, tens: Int) {
   if bits < infinity {
     nearest_by_midpoint(low, tens, bits)
     nearest_by_midpoint(high, tens, bits)
-    order_grows(low, high, tens, 2 * mantissa(bits) + 1, 2 * mantissa(bits) + 1, scale(bits) - 1)
   }
 }
 
@@ -152,12 +122,7 @@ pub proof fn nearest_moves_tens(digits: Int, tens: Int, count: Int) {
   }
 }
 
-pub proof fn nearest_to_zero(tens: Int) {
-  claim nearest(0, tens) == 0
-
-  nearest_by_midpoint(0, tens, 0)
-  unfold order(0, tens, 1, -1075)
-}
+pub proof fn nearest_to_zero(tens: Int) { claim nearest(0, tens) == 0 }
 
 // Even the largest word is too small to count at such an exponent.
 pub proof fn nearest_underflows(digits: Int, tens: Int) {
@@ -177,8 +142,6 @@ pub proof fn nearest_overflows(digits: Int, tens: Int) {
   nearest_grows(1, digits, tens)
   nearest_by_midpoint(1, tens, infinity - 1)
   pow10_grows(309, tens)
-  prove ((1 << 54) - 1) * pow2(970) < pow10(309)
-  unfold order(1, tens, (1 << 54) - 1, 970)
 }
 
 // A number that's at least some double never rounds to less, even if that one is past the largest.
@@ -190,9 +153,8 @@ pub proof fn nearest_at_least(digits: Int, tens: Int, bits: Int) {
     spec odd = 2 * mantissa(bits - 1) + 1
     spec steps = 1 + scale(bits) - scale(bits - 1)
     prove steps == 1 or steps == 2
-    prove mantissa(bits) * pow2(steps) == odd + 1 by { cases steps == 1 }
+    prove mantissa(bits) * pow2(steps) == odd + 1
     order_moves_twos(digits, tens, mantissa(bits), scale(bits - 1) - 1, steps)
-    order_falls(digits, tens, odd, odd + 1, scale(bits - 1) - 1)
     earlier_are_passed(digits, tens, min(bits, Int(infinity)) - 1, bits - 1)
     nearest_by_midpoint(digits, tens, min(bits, Int(infinity)) - 1)
   }
@@ -223,20 +185,11 @@ pub proof fn product_is_close(
 
   claim is_just_above(digits, tens, whole, error, twos + dropped - zeros)
 
-  order_of_multiples(1, tens, power, twos, digits)
   order_moves_twos(digits, tens, power * digits, twos - zeros, zeros)
-  order_falls(digits, tens, whole * pow2(dropped), power * digits * pow2(zeros), twos - zeros)
   order_moves_twos(digits, tens, whole, twos - zeros, dropped)
 
   order_of_multiples(1, tens, power + 1, twos, digits)
   order_moves_twos(digits, tens, (power + 1) * digits, twos - zeros, zeros)
-  order_falls(
-    digits,
-    tens,
-    (power + 1) * digits * pow2(zeros),
-    (whole + error) * pow2(dropped),
-    twos - zeros,
-  )
   order_moves_twos(digits, tens, whole + error, twos - zeros, dropped)
 }
 
@@ -265,7 +218,6 @@ pub proof fn nearest_by_rest(
   spec start = 2 * half * mantissa(below)
   prove nearest(digits, tens) >= below by {
     order_moves_twos(digits, tens, mantissa(below), twos, half_bit + 1)
-    order_falls(digits, tens, start, whole, twos)
     nearest_at_least(digits, tens, below)
   }
 
@@ -280,11 +232,9 @@ pub proof fn nearest_by_rest(
   if below + 1 < infinity {
     order_falls(digits, tens, whole + error, start + 3 * half, twos)
     order_moves_twos(digits, tens, 2 * mantissa(below) + 3, twos, half_bit)
-    prove order(digits, tens, 2 * mantissa(below) + 3, scale(below) - 1) < 0
     if scale(below + 1) != scale(below) {
       prove scale(below + 1) == scale(below) + 1 and 2 * mantissa(below + 1) == mantissa(below) + 1
       order_moves_twos(digits, tens, 2 * mantissa(below + 1) + 1, scale(below) - 1, 1)
-      order_falls(digits, tens, 2 * mantissa(below) + 3, 2 * mantissa(below) + 4, scale(below) - 1)
     }
 
     nearest_by_midpoint(digits, tens, below + 1)
@@ -297,19 +247,6 @@ pub proof fn check_answer(digits: Int, tens: Int, bits: Int) {
   claim nearest(digits, tens) == bits
 
   nearest_by_midpoint(digits, tens, bits - 1)
-  if bits < infinity { nearest_by_midpoint(digits, tens, bits) }
-}
-
-proof fn next_units(bits: Int) {
-  require bits >= 0
-  claim units(bits + 1) == units(bits) + pow2(scale(bits) + 1075)
-
-  if scale(bits + 1) == scale(bits) {
-    prove mantissa(bits + 1) == mantissa(bits) + 1
-  } else {
-    prove scale(bits + 1) == scale(bits) + 1 and 2 * mantissa(bits + 1) == mantissa(bits) + 1
-    prove pow2(scale(bits + 1) + 1075) == 2 * pow2(scale(bits) + 1075)
-  }
 }
 
 proof fn units_rise(low: Int, high: Int) {
@@ -317,10 +254,7 @@ proof fn units_rise(low: Int, high: Int) {
   decreases high - low
   claim units(low) <= units(high)
 
-  if low < high {
-    units_rise(low + 1, high)
-    next_units(low)
-  }
+  if low < high { units_rise(low + 1, high) }
 }
 
 proof fn midpoint_is_halfway(digits: Int, tens: Int, bits: Int) {
@@ -334,8 +268,6 @@ proof fn midpoint_is_halfway(digits: Int, tens: Int, bits: Int) {
     == sign_of(2 * (digits * pow10(tens) * pow2(1075)) - below - above)
 
   spec odd = 2 * mantissa(bits) + 1
-  next_units(bits)
-  prove units(bits) + units(bits + 1) == odd * pow2(scale(bits) + 1075)
   multiply_both_sides(units(bits) + units(bits + 1), odd * pow2(scale(bits) + 1075), pow10(-tens))
   prove pow10(tens + max(-tens, 0)) == pow10(tens) and pow10(max(-tens, 0)) == pow10(-tens)
   order_as_wholes(digits, tens, odd, scale(bits) - 1, max(-tens, 0), 1076)

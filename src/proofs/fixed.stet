@@ -43,18 +43,6 @@ spec fn Format.has_fitting_scales(self) -> Bool {
     }
 }
 
-proof fn lane_has_factor(format: Format, is_negative: Bool) {
-  spec field = signed_field(format.field, is_negative)
-  claim is_negative_field(field) == is_negative
-  claim if format.layout.has_exponent {
-    rounding.is_only_sign(field)
-  } else {
-    rounding.is_factor(format.power, field, -format.places, is_negative)
-  }
-
-  rounding.factor_is_right(-format.places)
-}
-
 // Says that the bytes from `first` on are digits, apart from a point that has a digit before it.
 spec fn has_point_among_digits(word: u64, first: Int, point: Int) -> Bool {
   1 <= first < point < 8
@@ -87,10 +75,7 @@ proof fn head_has_value(word: u64, first: Int, point: Int, joined: u64) {
   require has_point_among_digits(word, first, point)
   require every k in 0..8 { byte(joined, k) == joined_digit(word, first, point, k) }
   claim are_values(joined), decimal_value(joined) < 1_000_000
-  claim decimal_value(joined) == written_value(word, first, 8) by {
-    cases first, point
-    unfold written_value(word, first, 8) 8
-  }
+  claim decimal_value(joined) == written_value(word, first, 8)
 }
 
 proof fn head_bytes(word: u64, point: Int, errors: u64, length: u64) {
@@ -118,12 +103,9 @@ proof fn head_is_read(format: Format, word: u64, errors: u64, length: u64) {
 
   spec point = 7 - format.head_places()
   prove length % 8 == 0
-  prove format.head_nines == nines ^ (u64(9) <<% (8 * point))
   prove values == word ^ zeros ^ (u64('.' ^ '0') <<% (8 * point))
-  prove format.through_point == u64.max_value() >> (56 - 8 * point)
   head_bytes(word, point, errors, length)
   head_has_value(word, 8 - length / 8, point, joined)
-  unfold format.is_head(word, length, u64(decimal_value(joined)), (values <<% Int(length)) >> 56)
 }
 
 spec fn is_word_of_digits(word: u64, first: Int, value: Int) -> Bool {
@@ -141,7 +123,6 @@ proof fn digits_are_read(word: u64, first: Int, values: u64, excess: u64) {
   } by bits
 
   prove decimal_value(values) == written_value(word, first, 8) by {
-    cases first
     unfold written_value(word, first, 8) 9
   }
 }
@@ -180,11 +161,7 @@ proof fn exponent_word_is_read(word: u64, first: Int, differences: u64, values: 
     byte(values, k) == if k < first or k == 4 or k == 5 { 0 } else { byte(word, k) - '0' }
   } by bits
 
-  prove size == written_value(word, 6, 8) by { unfold written_value(word, 6, 8) 3 }
-  prove words.four_digits(values, 0) == written_value(word, first, 4) by {
-    cases first
-    unfold written_value(word, first, 4) 5
-  }
+  prove size == written_value(word, 6, 8)
 }
 
 // Says what the tail's first `count` words come to, which have only digits.
@@ -225,10 +202,6 @@ proof fn long_tail(
   claim format.is_tail(one, two, three, digits *% 10_000 +% last, exponent)
 
   words.written_is_small(one, format.first_byte(0), 8)
-  pow10_grows(8 - format.first_byte(0), 6)
-  prove digits < 100_000_000_000_000
-  spec joined = digits *% 10_000 +% last
-  prove joined / 10_000 == digits and joined % 10_000 == last
 }
 
 proof fn exponent_word_in_text(
@@ -244,13 +217,6 @@ proof fn exponent_word_in_text(
   claim are_digits(text, end - 8 + first, end - 4),
     digits == value_of(text, end - 8 + first, end - 4)
   claim is_exponent(text, end - 4, end), exponent == exponent_value(text, end - 4, end)
-
-  words.word_has_digits(word, text, end - 8, first, 4)
-  words.word_has_digits(word, text, end - 8, 6, 8)
-  prove byte(word, 4) == byte_at(text, end - 4) and byte(word, 5) == byte_at(text, end - 3)
-  prove value_of(text, end - 4, end - 3) == 0
-  prove value_of(text, end - 4, end - 2) == 0
-  numerals.nothing_before_counts(text, end - 4, end - 2, end)
 }
 
 proof fn tail_in_text(
@@ -305,11 +271,7 @@ proof fn head_in_text(
   claim is_minus(before) == (byte_at(text, first - 1) == '-')
 
   unfold format.is_head(word, length, digits, before)
-  words.word_has_digits(word, text, end - 8, 8 - length / 8, 7 - format.head_places())
-  words.word_has_digits(word, text, end - 8, 8 - format.head_places(), 8)
   words.word_has_value(word, text, end - 8, 8 - length / 8, 8)
-  prove byte(word, 7 - format.head_places()) == byte_at(text, point)
-  prove byte(word, 7 - length / 8) == byte_at(text, first - 1)
 }
 
 proof fn head_and_tail_join(text: [u8], first: Int, point: Int, middle: Int, e: Int, end: Int) {
@@ -325,9 +287,7 @@ proof fn head_and_tail_join(text: [u8], first: Int, point: Int, middle: Int, e: 
   claim is_number(text, first - Int(is_negative), end, nearest_signed(is_negative, digits, tens))
 
   spec start = first - Int(is_negative)
-  prove is_digit(byte_at(text, first))
   grammar.is_accepted(text, start, point, e, end)
-  prove value_of(text, start, first) == 0
   numerals.nothing_before_counts(text, start, first, e)
   numerals.value_joins(text, first, middle, e)
 }
@@ -340,13 +300,10 @@ proof fn tail_fits(format: Format, row: [u64; 4], head: u64, tail: u64, exponent
   spec places = format.tail_places()
   if format.layout.tail_words <= 1 {
     pow10_grows(places, 8)
-    product_grows(head, format.head_scale, 1_000_000, 100_000_000)
   } else {
     pow10_of_sum(group_size - places, places)
     mul_monotonic(head, format.head_limit, format.head_scale)
-    prove format.first_byte(0) >= 2
     words.written_is_small(row[1], format.first_byte(0), 8)
-    pow10_grows(8 - format.first_byte(0), 6)
   }
 }
 
@@ -371,9 +328,7 @@ proof fn lane_is_found(
   claim format.layout.tail_words > 0 or (digits == head and format.tail_size == 0)
   claim format.finds(row, u64(8 * size), bits)
 
-  unfold format.is_head(row[0], length, head, before)
   tail_fits(format, row, head, tail, exponent)
-  words.appends_exactly(head, format.head_scale, tail)
   prove every text: [u8] {
     every end: Size {
       if format.are_words_at(row, text, end) { is_number(text, end - size, end, bits) }
@@ -391,8 +346,6 @@ proof fn lane_is_found(
       end,
     )
   }
-
-  unfold format.finds(row, u64(8 * size), bits)
 }
 
 pub proof fn found_in(
@@ -407,6 +360,4 @@ pub proof fn found_in(
     format.finds(row, length, bits),
     format.are_words_at(row, text, end)
   claim is_number(text, end - length / 8, end, bits)
-
-  unfold format.finds(row, length, bits)
 }

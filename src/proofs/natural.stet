@@ -9,13 +9,6 @@ proof fn same_limbs(a: [u64], b: [u64], count: Int) {
   if count > 0 { same_limbs(a, b, count - 1) }
 }
 
-proof fn zeros_add_nothing(limbs: [u64], count: Int, more: Int) {
-  require 0 <= count <= more <= limbs.size, every i in count..more { limbs[i] == 0 }
-  claim value_below(limbs, more) == value_below(limbs, count)
-
-  if more > count { zeros_add_nothing(limbs, count, more - 1) }
-}
-
 proof fn weight_is_power(place: Int) {
   require place >= 0
   claim weight(place) == pow2(64 * place)
@@ -33,22 +26,14 @@ proof fn moved_limbs(before: [u64], after: [u64], by: Int, count: Int) {
   claim value_below(after, count + by) == value_below(before, count) * weight(by)
   claim weight(count + by) == weight(count) * weight(by)
 
-  if count > 0 {
-    moved_limbs(before, after, by, count - 1)
-    prove after[count + by - 1] == before[count - 1]
-  } else {
-    zeros_add_nothing(after, 0, by)
-  }
+  if count > 0 { moved_limbs(before, after, by, count - 1) }
 }
 
 proof fn value_is_below_weight(limbs: [u64], count: Int) {
   require 0 <= count <= limbs.size
   claim value_below(limbs, count) < weight(count)
 
-  if count > 0 {
-    value_is_below_weight(limbs, count - 1)
-    mul_monotonic(limbs[count - 1], (1 << 64) - 1, weight(count - 1))
-  }
+  if count > 0 { value_is_below_weight(limbs, count - 1) }
 }
 
 proof fn top_limb_decides(a: [u64], b: [u64], top: Int) {
@@ -56,5 +41,4 @@ proof fn top_limb_decides(a: [u64], b: [u64], top: Int) {
   claim if a[top] < b[top] { value_below(a, top + 1) < value_below(b, top + 1) }
 
   value_is_below_weight(a, top)
-  if a[top] < b[top] { mul_monotonic(a[top] + 1, b[top], weight(top)) }
 }

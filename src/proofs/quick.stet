@@ -13,13 +13,6 @@ spec fn is_unsigned(text: [u8], first: Int, end: Int, digits: Int, tens: Int) ->
   }
 }
 
-proof fn signed_number(text: [u8], start: Int, end: Int, digits: Int, tens: Int) {
-  require is_unsigned(text, after_sign(text, start), end, digits, tens)
-  claim is_number(text, start, end, nearest_signed(byte_at(text, start) == '-', digits, tens))
-
-  unfold is_unsigned(text, after_sign(text, start), end, digits, tens)
-}
-
 spec fn has_digits_around(text: [u8], first: Int, point: Int, end: Int) -> Bool {
   first <= point <= end
     and are_digits(text, first, point)
@@ -42,11 +35,8 @@ proof fn unsigned_number(text: [u8], first: Int, point: Int, e: Int, end: Int) {
     }
   } by {
     grammar.is_accepted(text, start, point, e, end)
-    prove value_of(text, start, first) == 0
     numerals.nothing_before_counts(text, start, first, e)
   }
-
-  unfold is_unsigned(text, first, end, digits, tens)
 }
 
 proof fn digits_fit(text: [u8], first: Int, point: Int, end: Int) {
@@ -64,11 +54,8 @@ proof fn digits_fit(text: [u8], first: Int, point: Int, end: Int) {
   pow10_grows(point - first + grammar.places(point, end), group_size)
   if point < end {
     spec places = end - point - 1
-    prove value_of(text, first, point + 1) == whole
     numerals.value_joins(text, first, point + 1, end)
     pow10_of_sum(point - first, places)
-    mul_monotonic(whole + 1, pow10(point - first), pow10(places))
-    mul_monotonic(1, pow10(places), whole)
   }
 }
 
@@ -81,11 +68,7 @@ proof fn value_without_point(word: u64, point: Int, joined: u64, count: Int) {
   decreases count
   claim written_value(joined, 0, count) == written_value(word, 0, count + Int(count >= point))
 
-  if count > 0 {
-    value_without_point(word, point, joined, count - 1)
-    prove byte(joined, count - 1) == byte(word, if count <= point { count - 1 } else { count })
-    unfold written_value(word, 0, count + 1) 2
-  }
+  if count > 0 { value_without_point(word, point, joined, count - 1) }
 }
 
 proof fn point_is_taken_out(
@@ -102,13 +85,10 @@ proof fn point_is_taken_out(
   claim is_unsigned(text, first, first + count + 1, written_value(joined, 0, count), point - count)
 
   spec end = first + count + 1
-  words.leading_digits(word, text, first, point)
   prove every at in first + point + 1..end { is_digit(byte_at(text, at)) } by {
     prove is_digit(byte(joined, at - first - 1))
-    prove byte(joined, at - first - 1) == byte(word, at - first)
   }
 
-  prove byte(word, point) == '.'
   value_without_point(word, point, joined, count)
   words.word_has_value(word, text, first, 0, count + 1)
   unsigned_number(text, first, first + point, end, end)
@@ -136,21 +116,11 @@ proof fn three_places_are_checked(text: [u8], values: u64) {
     every k in 0..8 { byte(values, k) <= 9 }
   }
 
-  prove every k in 0..8 { byte(values, k) == three_place_byte(text, k) ^ '0' } by {
-    cases text.size, k
-  }
+  prove every k in 0..8 { byte(values, k) == three_place_byte(text, k) ^ '0' }
 
   prove (words.above_nine(values) == 0) == every k in 0..8 { byte(values, k) <= 9 } by bits
   prove every k in 0..8 {
     (byte(values, k) <= 9) == is_digit(three_place_byte(text, k))
-  }
-
-  if words.above_nine(values) == 0 {
-    prove every at in 0..text.size {
-      at == text.size - 4 or (at == 0 and byte_at(text, 0) == '-') or is_digit(byte_at(text, at))
-    } by {
-      prove is_digit(three_place_byte(text, at + 8 - text.size - Int(at > text.size - 4)))
-    }
   }
 }
 
@@ -167,10 +137,7 @@ proof fn three_places_are_read(text: [u8], values: u64) {
     is_digit(three_place_byte(text, k)) and byte(values, k) == three_place_byte(text, k) - '0'
   }
 
-  prove digits == 10 * value_of(text, 0, text.size) by {
-    cases text.size
-    unfold value_of(text, 0, text.size) 9
-  }
+  prove digits == 10 * value_of(text, 0, text.size)
 
   grammar.is_accepted(text, 0, text.size - 4, text.size, text.size)
   exact.nearest_moves_tens(value_of(text, 0, text.size), -4, 1)

@@ -56,11 +56,7 @@ proof fn first_so_far(word: u64, point: Int, size: Int, joined: u64, count: Int)
     == written_value(word, 0, read) * pow10(count - max(size, point + 1))
 
   prove byte(joined, count - 1) == joined_digit(word, point, size, count - 1)
-  if count > 1 {
-    first_so_far(word, point, size, joined, count - 1)
-    unfold written_value(word, 0, read) 2
-    cases count <= point, count == point + 1, count <= size
-  }
+  if count > 1 { first_so_far(word, point, size, joined, count - 1) }
 }
 
 proof fn first_has_value(word: u64, point: Int, size: Int, joined: u64) {
@@ -108,7 +104,6 @@ proof fn whole_part_moves_up(word: u64, point: Int, size: Int, joined: u64) {
   }
 
   bytes_move_up(values, point, size)
-  prove every k in 0..8 { byte(joined, k) == joined_digit(word, point, size, k) } by { cases k }
 }
 
 proof fn first_is_read(word: u64, stops: u64, points: u64, kept: u64, joined: u64) {
@@ -132,7 +127,6 @@ proof fn first_is_read(word: u64, stops: u64, points: u64, kept: u64, joined: u6
   prove whole == first_bytes(point) and kept == first_bytes(size) by bits
   whole_part_moves_up(word, point, size, joined)
   first_has_value(word, point, size, joined)
-  unfold is_first(word, whole, kept, u64(decimal_value(joined)))
 }
 
 spec fn is_second(word: u64, kept: u64, digits: u64) -> Bool {
@@ -155,11 +149,7 @@ proof fn second_so_far(word: u64, size: Int, values: u64, count: Int) {
   claim leading_values(values, count)
     == written_value(word, 0, min(count, size)) * pow10(count - size)
 
-  if count > 0 {
-    second_so_far(word, size, values, count - 1)
-    prove byte(values, count - 1) == if count <= size { byte(word, count - 1) - '0' } else { 0 }
-    cases count <= size
-  }
+  if count > 0 { second_so_far(word, size, values, count - 1) }
 }
 
 proof fn second_is_read(word: u64, stops: u64, kept: u64) {
@@ -177,8 +167,6 @@ proof fn second_is_read(word: u64, stops: u64, kept: u64) {
 
   second_so_far(word, size, values, 8)
   prove decimal_value(values) == leading_values(values, 8) by { unfold leading_values(values, 8) 9 }
-
-  unfold is_second(word, kept, u64(decimal_value(values)))
 }
 
 spec fn is_third(word: u64, length: u64, digits: u64) -> Bool {
@@ -205,11 +193,8 @@ proof fn third_is_read(word: u64, errors: u64, length: u64) {
   } by bits
 
   prove decimal_value(values) == written_value(word, 0, size) by {
-    cases size
     unfold written_value(word, 0, size) 9
   }
-
-  unfold is_third(word, length, u64(decimal_value(values)))
 }
 
 proof fn lane_has_factor(index: Int, is_negative: Bool) {
@@ -217,10 +202,8 @@ proof fn lane_has_factor(index: Int, is_negative: Bool) {
 
   require 0 <= index < 16
 
-  claim is_negative_field(field) == is_negative by { cases index }
-  claim rounding.is_factor(factor_powers[index], field, min_exponent + index, is_negative) by {
-    cases index
-  }
+  claim is_negative_field(field) == is_negative
+  claim rounding.is_factor(factor_powers[index], field, min_exponent + index, is_negative)
 }
 
 // This is all that was read in one lane.
@@ -271,7 +254,6 @@ proof fn parts_in_text(row: [u64; 3], parts: Parts, text: [u8], start: Int) {
   words.word_has_value(row[0], text, start, 0, size)
   words.word_has_digits(row[1], text, start + 8, 0, second_size)
   words.word_has_digits(row[2], text, start + 16, 0, third_size)
-  prove grammar.is_mantissa(text, start, start + point, end)
   grammar.is_accepted(text, start, start + point, end, end)
 
   prove parts.digits() == value_of(text, start, end) * pow10(padding) by {
@@ -286,7 +268,6 @@ proof fn parts_in_text(row: [u64; 3], parts: Parts, text: [u8], start: Int) {
     }
   }
 
-  prove parts.exponent() + padding == -grammar.places(start + point, end)
   exact.nearest_moves_tens(value_of(text, start, end), parts.exponent(), padding)
 }
 
@@ -304,15 +285,9 @@ proof fn lane_is_found(row: [u64; 3], parts: Parts) {
     == parts.digits()
   claim finds(row, u64(length), bits)
 
-  unfold is_first(row[0], parts.whole, parts.kept, parts.first)
   unfold is_second(row[1], parts.second_kept, parts.second)
-  unfold is_third(row[2], parts.third_length, parts.third)
   prove length == 8 * parts.size() and byte(row[0], 0) == row[0] & 0xff
-  prove low_half(parts.first) == parts.first
   words.written_is_small(row[2], 0, count)
-  prove scales[count] == pow10(count) by { cases count }
-  prove parts.digits() < 1 << 64 by { cases count }
-  words.appends_exactly(u64(parts.first * 100_000_000 + parts.second), scales[count], parts.third)
   prove every text: [u8] {
     every start: Size {
       if are_words_at(row, text, start) { is_number(text, start, start + parts.size(), bits) }
@@ -320,13 +295,9 @@ proof fn lane_is_found(row: [u64; 3], parts: Parts) {
   } by {
     parts_in_text(row, parts, text, start)
   }
-
-  unfold finds(row, u64(length), bits)
 }
 
 pub proof fn found_in(row: [u64; 3], length: u64, bits: Int, text: [u8], start: Size) {
   require text.size <= Size.max_items(), finds(row, length, bits), are_words_at(row, text, start)
   claim is_number(text, start, start + length / 8, bits)
-
-  unfold finds(row, length, bits)
 }

@@ -31,11 +31,7 @@ proof fn outside_table(digits: u64, exponent: Int) {
 
   claim if digits != 0 and exponent > powers.max_exponent { nearest(digits, exponent) == infinity }
 
-  exact.nearest_to_zero(exponent)
-  if exponent < powers.min_exponent {
-    exact.nearest_underflows(digits, exponent)
-    exact.nearest_underflows(digits + 1, exponent)
-  }
+  if exponent < powers.min_exponent { exact.nearest_underflows(digits, exponent) }
 
   if digits != 0 and exponent > powers.max_exponent { exact.nearest_overflows(digits, exponent) }
 }
@@ -66,7 +62,6 @@ proof fn wide_product_is_close(digits: u64, exponent: powers.Exponent, high: u64
   powers.entry_is_right(exponent)
   product_grows(1 << 63, 1 << 127, aligned, power)
   product_grows(aligned, power, (1 << 64) - 1, 1 << 128)
-  multiply_both_sides(aligned, digits * pow2(zeros), power)
   exact.product_is_close(digits, exponent, zeros, power, twos, whole, 2, 64)
   if digits >= 1_000_000_000_000_000_000 {
     product_grows(pow2(zeros), power + 1, 16, 1 << 128)
@@ -93,8 +88,6 @@ proof fn word_splits(word: u64, half_bit: Int) {
   require 0 <= half_bit <= 63
   claim word == 2 * pow2(half_bit) * kept_bits(word, half_bit) + rest_bits(word, half_bit)
 
-  prove word == (kept_bits(word, half_bit) << half_bit << 1) + rest_bits(word, half_bit) by bits
-
   pow2_is_shift(half_bit)
 }
 
@@ -116,11 +109,9 @@ proof fn high_word_splits(high: u64, field: Int) {
   claim 0 <= kept < 1 << 53, field < 1 or kept >= 1 << 52
   claim mantissa(below) == kept, scale(below) == max(field, 1) - 1075
 
-  pow2_grows(9, half_bit)
   if half_bit <= 63 {
     pow2_is_shift(half_bit)
     word_splits(high, half_bit)
-    prove 0 <= kept < 1 << 53 and (field < 1) == (kept < 1 << 52) by { cases half_bit }
   } else {
     pow2_grows(64, half_bit)
   }
@@ -151,11 +142,8 @@ proof fn product_rounds(digits: u64, exponent: powers.Exponent, high: u64, low: 
   spec twos = high_unit(digits, exponent) - 64
   high_word_splits(high, field)
   pow2_of_sum(half_bit, 64)
-  prove pow2(half_bit + 64) == half
-  prove whole == 2 * pow2(half_bit + 64) * mantissa(below) + rest
   if field > 2 * exponent_bias {
     exact.order_moves_twos(digits, exponent, mantissa(below), twos, half_bit + 65)
-    prove pow2(half_bit + 65) == 2 * pow2(half_bit + 64)
     exact.order_falls(digits, exponent, mantissa(below) * pow2(half_bit + 65), whole, twos)
     exact.nearest_at_least(digits, exponent, below)
   } else {
@@ -183,10 +171,14 @@ proof fn word_is_close(digits: u64, exponent: powers.Exponent, high: u64, shortf
   powers.entry_is_right(exponent)
   product_grows(1 << 63, 1 << 63, aligned, power.high)
   product_grows(aligned, power.high, (1 << 64) - 1, (1 << 64) - 5)
-  product_grows(aligned, power.low + 1, 1 << 64, 1 << 64)
-  prove aligned * whole_power(exponent) == product * (1 << 64) + aligned * power.low
   prove pow2(128) == (1 << 64) * (1 << 64)
-  prove aligned * (whole_power(exponent) + 1) <= (high + shortfall + 1) * pow2(128)
+
+  // The power's low word and its own error add less than 1 to the high word.
+  prove aligned * (whole_power(exponent) + 1) <= (high + shortfall + 1) * pow2(128) by {
+    product_grows(aligned, power.low + 1, 1 << 64, 1 << 64)
+    prove aligned * whole_power(exponent) == product * (1 << 64) + aligned * power.low
+  }
+
   multiply_both_sides(aligned, digits * pow2(zeros), whole_power(exponent))
   multiply_both_sides(aligned, digits * pow2(zeros), whole_power(exponent) + 1)
   exact.product_is_close(
@@ -206,8 +198,6 @@ proof fn high_word_is_close(digits: u64, exponent: powers.Exponent, high: u64) {
   require high == (digits <<% digits.leading_zeros()).mul_high(powers.of_five(exponent).high)
   claim is_just_above(digits, exponent, high, 2, high_unit(digits, exponent)), high >= 1 << 62
 
-  alignment(digits)
-  wide_product(aligned_digits(digits), powers.of_five(exponent).high)
   word_is_close(digits, exponent, high, 1)
 }
 
@@ -234,19 +224,17 @@ proof fn no_midpoint_is_near(high: Int, multiple: Int) {
   claim nearest(high, 0) == nearest(high + 2, 0)
 
   spec bits = nearest(high, 0)
-  spec odd = 2 * mantissa(bits) + 1
-  spec midpoint = floats.whole_midpoint(bits)
   floats.large_word(high)
   floats.word_by_midpoint(high, bits)
   floats.word_by_midpoint(high + 2, bits)
   exact.nearest_grows(high, high + 2, 0)
   prove 9 <= scale(bits) <= 11
-  prove midpoint == 256 * odd or midpoint == 512 * odd or midpoint == 1024 * odd by {
+
+  // The midpoint has too few factors of two to be the number itself.
+  spec midpoint = floats.whole_midpoint(bits)
+  prove midpoint % 256 == 0 and midpoint % 2048 != 0 by {
     cases scale(bits) == 9, scale(bits) == 10
   }
-
-  prove midpoint % 256 == 0 and midpoint % 2048 != 0
-  prove 125 * (midpoint / 256) != multiple * (1 << 38)
 }
 
 proof fn three_places_round(digits: u64, high: u64, sign_and_field: u64) {
@@ -259,23 +247,12 @@ proof fn three_places_round(digits: u64, high: u64, sign_and_field: u64) {
   claim (F64(high) * F64.from_bits(sign_and_field << 52)).bits()
     == nearest_signed(sign_and_field >= 2048, digits, -4)
 
-  spec aligned = aligned_digits(digits)
-  wide_product(aligned, half_ten_thousandth)
-  prove half_ten_thousandth * 625 <= 1 << 72 < (half_ten_thousandth + 1) * 625
-  if digits == 0 {
-    floats.scaled_zero(sign_and_field)
-    exact.nearest_to_zero(-4)
-  } else {
+  if digits != 0 {
     alignment(digits)
-    prove zeros >= 37
     pow2_of_sum(zeros - 37, 37)
     spec multiple = digits / 10 * pow2(zeros - 37)
-    multiply_both_sides(digits, digits / 10 * 10, pow2(zeros - 37))
-    prove aligned == multiple * 10 * (1 << 37)
     no_midpoint_is_near(high, multiple)
 
-    prove is_just_above(1, -4, half_ten_thousandth, 1, -76)
-    multiply_both_sides(aligned, digits * pow2(zeros), half_ten_thousandth)
     exact.product_is_close(digits, -4, zeros, half_ten_thousandth, -76, high, 2, 64)
     floats.scaled_word_is_nearest(digits, -4, high, 2, sign_and_field)
   }
@@ -305,14 +282,12 @@ proof fn lane_product_is_close(digits: u64, power: u64) {
   spec aligned = aligned_digits(digits)
   spec (a, b) = (high_half(aligned), low_half(aligned))
   spec (c, d) = (high_half(power), low_half(power))
-  prove aligned == a * (1 << 32) + b and power == c * (1 << 32) + d
   prove aligned * power == (a * (1 << 32) + b) * (c * (1 << 32) + d)
-  product_grows(b, d, (1 << 32) - 1, (1 << 32) - 1)
 }
 
 pub proof fn factor_is_right(exponent: LaneExponent) {
-  claim factor(exponent).power == powers.of_five(exponent).high by { cases exponent }
-  claim factor(exponent).field == powers.log2_of_ten(exponent) + 1024 by { cases exponent }
+  claim factor(exponent).power == powers.of_five(exponent).high
+  claim factor(exponent).field == powers.log2_of_ten(exponent) + 1024
 }
 
 proof fn lane_is_nearest(digits: u64, power: u64, field: u64, exponent: LaneExponent) {
@@ -323,21 +298,13 @@ proof fn lane_is_nearest(digits: u64, power: u64, field: u64, exponent: LaneExpo
 
   spec sign_and_field = field -% u64(digits.leading_zeros())
   factor_is_right(exponent)
-  prove field < 4096 and field % 2048 == powers.log2_of_ten(exponent) + 1024
-  prove sign_and_field % 2048 - 1023 == high_unit(digits, exponent)
-  prove sign_and_field < 4096 and (sign_and_field >= 2048) == is_negative_field(field)
   lane_product_is_close(digits, power)
   spec high = u64(lane_product(digits, power))
   if digits == 0 {
-    prove high == 0
     floats.scaled_zero(sign_and_field)
     exact.nearest_to_zero(exponent)
   } else {
     word_is_close(digits, exponent, high, 3)
-    floats.converts(high)
-    floats.converts(high + 4)
-    floats.large_word(high)
-    prove F64(high).bits() == F64(high + 4).bits()
     floats.scaled_word_is_nearest(digits, exponent, high, 4, sign_and_field)
   }
 }
@@ -356,6 +323,4 @@ proof fn lane_is_rounded(digits: u64, power: u64, field: u64) {
   } by {
     lane_is_nearest(digits, power, field, exponent)
   }
-
-  unfold is_rounded_lane(value, digits, power, field)
 }

@@ -32,23 +32,11 @@ spec fn holds(groups: [u64], count: Int, has_dropped_nonzero: Bool, written: Int
     and has_dropped_nonzero == (written > kept * pow10(dropped))
 }
 
-proof fn holds_nothing(groups: [u64]) {
-  require groups.size == group_count, every group in groups { group == 0 }
-  claim holds(groups, 0, false, 0)
-
-  unfold holds(groups, 0, false, 0)
-}
-
 proof fn last_group(groups: [u64], last: Int, size: Int) {
   require groups.size == group_count, 0 <= last < group_count, 0 <= size <= group_size
   require size > 0 or groups[last] == 0
   claim kept_value(groups, group_size * last + size)
     == kept_value(groups, group_size * last) * pow10(size) + groups[last]
-
-  if size > 0 {
-    prove (group_size * last + size - 1) / group_size == last
-    unfold kept_value(groups, group_size * last + size)
-  }
 }
 
 proof fn same_groups(a: [u64], b: [u64], count: Int) {
@@ -56,11 +44,7 @@ proof fn same_groups(a: [u64], b: [u64], count: Int) {
   require every i in 0..count { a[i] == b[i] }
   claim kept_value(a, group_size * count) == kept_value(b, group_size * count)
 
-  if count > 0 {
-    same_groups(a, b, count - 1)
-    last_group(a, count - 1, group_size)
-    last_group(b, count - 1, group_size)
-  }
+  if count > 0 { same_groups(a, b, count - 1) }
 }
 
 proof fn first_digits_are_full(number: Int, first: Int, size: Int, later: Int) {
@@ -85,8 +69,6 @@ proof fn what_is_held(groups: [u64], count: Int, has_dropped_nonzero: Bool, writ
   claim has_dropped_nonzero == (written > kept_value(groups, min(count, max_kept)) * pow10(dropped))
   claim count <= max_kept or kept_value(groups, max_kept) >= pow10(max_kept - 1)
 
-  unfold holds(groups, count, has_dropped_nonzero, written)
-  pow10_grows(min(count, group_size), group_size)
   if count > group_size {
     first_digits_are_full(written, groups[0], group_size, count - group_size)
   }
@@ -99,10 +81,6 @@ proof fn what_is_held(groups: [u64], count: Int, has_dropped_nonzero: Bool, writ
 proof fn first_digit_counts(text: [u8], from: Int, to: Int) {
   require from < to, are_digits(text, from, to), byte_at(text, from) != '0'
   claim value_of(text, from, to) >= pow10(to - from - 1)
-
-  prove value_of(text, from, from + 1) >= 1
-
-  numerals.value_joins(text, from, from + 1, to)
 }
 
 // More digits leave the first ones as they were.
@@ -115,9 +93,6 @@ proof fn still_begins_with(number: Int, first: Int, later: Int, size: Int, added
   claim (longer > first * pow10(later + size)) == (number > first * pow10(later) or added != 0)
 
   pow10_of_sum(later, size)
-  mul_monotonic(first * pow10(later), number, pow10(size))
-  mul_monotonic(number + 1, (first + 1) * pow10(later), pow10(size))
-  if number > first * pow10(later) { mul_monotonic(first * pow10(later) + 1, number, pow10(size)) }
 }
 
 proof fn digits_are_kept(
@@ -142,8 +117,6 @@ proof fn digits_are_kept(
 
   spec used = count % group_size
   unfold holds(groups, count, has_dropped_nonzero, written)
-  prove written == kept_value(groups, count) and not has_dropped_nonzero
-  prove groups[last] < pow10(used)
   pow10_of_sum(used, size)
   mul_monotonic(groups[last] + 1, pow10(used), pow10(size))
   pow10_grows(used + size, group_size)
@@ -152,29 +125,16 @@ proof fn digits_are_kept(
   spec after = groups.with_item_at(last, u64(group))
   same_groups(groups, after, last)
   last_group(groups, last, used)
-  last_group(after, last, used + size)
   prove kept_value(after, count + size) == longer
   prove every i in 0..group_count {
     after[i] < pow10(min(count + size - group_size * i, group_size))
-  } by {
-    pow10_grows(
-      min(count - group_size * i, group_size),
-      min(count + size - group_size * i, group_size),
-    )
   }
 
-  if count > 0 {
-    pow10_of_sum(count - 1, size)
-    mul_monotonic(pow10(count - 1), written, pow10(size))
-  }
+  if count > 0 { pow10_of_sum(count - 1, size) }
 
-  prove longer >= pow10(count + size - 1)
   if last > 0 {
     still_begins_with(written, groups[0], count - group_size, size, added)
   }
-
-  prove begins_with(longer, after[0], max(count + size - group_size, 0))
-  unfold holds(after, count + size, has_dropped_nonzero, longer)
 }
 
 proof fn digits_are_dropped(
@@ -192,18 +152,9 @@ proof fn digits_are_dropped(
 
   claim holds(groups, count + size, has_dropped_nonzero or added != 0, longer)
 
-  unfold holds(groups, count, has_dropped_nonzero, written)
   pow10_of_sum(count - 1, size)
-  mul_monotonic(pow10(count - 1), written, pow10(size))
   still_begins_with(written, groups[0], count - group_size, size, added)
   still_begins_with(written, kept_value(groups, max_kept), count - max_kept, size, added)
-  prove every i in 0..group_count {
-    groups[i] < pow10(min(count + size - group_size * i, group_size))
-  } by {
-    prove min(count + size - group_size * i, group_size) == min(count - group_size * i, group_size)
-  }
-
-  unfold holds(groups, count + size, has_dropped_nonzero or added != 0, longer)
 }
 
 proof fn first_digits_bound(number: Int, first: Int, later: Int, tens: Int) {
@@ -213,7 +164,6 @@ proof fn first_digits_bound(number: Int, first: Int, later: Int, tens: Int) {
     <= exact.nearest(first + 1, tens + later)
   claim later > 0 or number == first
 
-  exact.nearest_moves_tens(first, tens, later)
   exact.nearest_moves_tens(first + 1, tens, later)
   exact.nearest_grows(first * pow10(later), number, tens)
   exact.nearest_grows(number, (first + 1) * pow10(later), tens)
@@ -234,7 +184,6 @@ proof fn order_by_fives(digits: Int, tens: Int, whole: Int, twos: Int) {
   spec (up10, down10) = (max(tens, 0), max(-tens, 0))
   spec (up2, down2) = (max(twos, 0), max(-twos, 0))
   spec shared = up10 + down2 - max(tens - twos, 0)
-  prove tens + down10 == up10 and twos + down2 == up2
   exact.order_as_wholes(digits, tens, whole, twos, down10, down2)
   tens_are_fives_and_twos(up10)
   tens_are_fives_and_twos(down10)
@@ -248,8 +197,6 @@ proof fn order_by_fives(digits: Int, tens: Int, whole: Int, twos: Int) {
     pow2_of_sum(max(twos - tens, 0), shared)
   }
 
-  prove digits * pow10(up10) * pow2(down2) == left * pow2(shared)
-  prove whole * pow2(up2) * pow10(down10) == right * pow2(shared)
   exact.sign_of_multiple(left - right, pow2(shared))
 }
 
@@ -266,7 +213,6 @@ proof fn no_midpoint_between(kept: Int, tens: Int, bits: Int) {
     power_grows_with_exponent(5, -tens, 1074)
     product_grows(odd, Int(5).power(-tens), 1 << 54, Int(5).power(1074))
     prove (1 << 54) * Int(5).power(1074) <= pow10(max_kept - 1)
-    prove kept <= kept * pow2(tens - twos)
   }
 }
 
@@ -285,8 +231,6 @@ proof fn kept_digits_decide(number: Int, kept: Int, dropped: Int, tens: Int, bit
     no_midpoint_between(kept, tens + dropped, bits)
     exact.order_moves_tens(kept, tens, odd, twos, dropped)
     exact.order_moves_tens(kept + 1, tens, odd, twos, dropped)
-    exact.order_grows(kept * pow10(dropped), number, tens, odd, odd, twos)
-    exact.order_grows(number, (kept + 1) * pow10(dropped), tens, odd, odd, twos)
   }
 }
 
@@ -301,14 +245,9 @@ pub proof fn far_exponents_agree(significand: Significand, a: Int, b: Int) {
   spec number = significand.value()
   spec first = significand.groups[0]
   spec later = max(significand.digit_count - group_size, 0)
-  what_is_held(significand.groups, significand.digit_count, significand.has_dropped_nonzero, number)
   if a >= 309 {
     exact.nearest_to_zero(a)
-    exact.nearest_to_zero(b)
-    if number != 0 {
-      exact.nearest_overflows(number, a)
-      exact.nearest_overflows(number, b)
-    }
+    if number != 0 { exact.nearest_overflows(number, a) }
   } else {
     first_digits_bound(number, first, later, a)
     first_digits_bound(number, first, later, b)

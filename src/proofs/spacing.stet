@@ -21,16 +21,12 @@ pub spec fn Progress.is_between_numbers(self) -> Bool {
 
 pub proof fn stands_still(progress: Progress, text: [u8], at: Int) {
   claim progress.read(text, at, at) == progress
-
-  unfold progress.read(text, at, at)
 }
 
 pub proof fn takes_byte(progress: Progress, text: [u8], from: Int, at: Int) {
   require from <= at
   claim progress.read(text, from, at + 1)
     == progress.read(text, from, at).next(u8(byte_at(text, at)))
-
-  unfold progress.read(text, from, at + 1)
 }
 
 pub proof fn joins(progress: Progress, text: [u8], from: Int, middle: Int, to: Int) {
@@ -38,13 +34,7 @@ pub proof fn joins(progress: Progress, text: [u8], from: Int, middle: Int, to: I
   decreases to - middle
   claim progress.read(text, from, middle).read(text, middle, to) == progress.read(text, from, to)
 
-  if middle < to {
-    joins(progress, text, from, middle, to - 1)
-    takes_byte(progress, text, from, to - 1)
-    takes_byte(progress.read(text, from, middle), text, middle, to - 1)
-  } else {
-    stands_still(progress.read(text, from, middle), text, middle)
-  }
+  if middle < to { joins(progress, text, from, middle, to - 1) }
 }
 
 pub proof fn same_bytes_go_alike(
@@ -62,11 +52,6 @@ pub proof fn same_bytes_go_alike(
 
   if size > 0 {
     same_bytes_go_alike(progress, a, a_from, b, b_from, size - 1)
-    takes_byte(progress, a, a_from, a_from + size - 1)
-    takes_byte(progress, b, b_from, b_from + size - 1)
-  } else {
-    stands_still(progress, a, a_from)
-    stands_still(progress, b, b_from)
   }
 }
 
@@ -75,10 +60,7 @@ pub proof fn stays_refused(progress: Progress, text: [u8], from: Int, at: Int, t
   decreases to - at
   claim progress.read(text, from, to) == progress.read(text, from, at)
 
-  if at < to {
-    stays_refused(progress, text, from, at, to - 1)
-    takes_byte(progress, text, from, to - 1)
-  }
+  if at < to { stays_refused(progress, text, from, at, to - 1) }
 }
 
 // What can be part of a number has no white space, so a stream reads it as a lone number does.
@@ -93,31 +75,17 @@ pub proof fn within_number(progress: Progress, text: [u8], from: Int, to: Int) {
   claim every at in from..to { not is_space(byte_at(text, at)) }
   claim from == to or reading.stage is not :start
 
-  if from < to {
-    syntax.reads_byte(progress.reading, text, from, to - 1)
-    within_number(progress, text, from, to - 1)
-    takes_byte(progress, text, from, to - 1)
-  } else {
-    syntax.reads_nothing(progress.reading, text, from)
-    stands_still(progress, text, from)
-  }
+  if from < to { within_number(progress, text, from, to - 1) }
 }
 
-pub proof fn no_numbers_yet(text: [u8], at: Int) {
-  claim are_numbers(text, at, at, [])
-
-  stands_still(Progress {}, text, at)
-}
+pub proof fn no_numbers_yet(text: [u8], at: Int) { claim are_numbers(text, at, at, []) }
 
 pub proof fn more_spaces(text: [u8], from: Int, at: Int, to: Int, numbers: [Int]) {
   require are_numbers(text, from, at, numbers), at <= to, are_spaces(text, at, to)
   decreases to - at
   claim are_numbers(text, from, to, numbers)
 
-  if at < to {
-    more_spaces(text, from, at, to - 1, numbers)
-    takes_byte(Progress {}, text, from, to - 1)
-  }
+  if at < to { more_spaces(text, from, at, to - 1, numbers) }
 }
 
 pub proof fn one_more_number(
@@ -134,7 +102,6 @@ pub proof fn one_more_number(
 
   within_number(Progress { size: start - from, numbers }, text, start, end)
   joins(Progress {}, text, from, start, end)
-  takes_byte(Progress {}, text, from, end)
 }
 
 // What came before a gap between numbers makes no difference to those after it.
@@ -150,14 +117,7 @@ proof fn goes_on_from_gap(progress: Progress, text: [u8], from: Int, to: Int) {
     numbers: progress.numbers + alone.numbers,
   }
 
-  if from < to {
-    goes_on_from_gap(progress, text, from, to - 1)
-    takes_byte(progress, text, from, to - 1)
-    takes_byte(Progress {}, text, from, to - 1)
-  } else {
-    stands_still(progress, text, from)
-    stands_still(Progress {}, text, from)
-  }
+  if from < to { goes_on_from_gap(progress, text, from, to - 1) }
 }
 
 pub proof fn takes_numbers(
@@ -192,14 +152,7 @@ proof fn within_word(word: [u8], size: Int) {
     progress.reading == Reading {}
   }
 
-  if size > 0 {
-    within_word(word, size - 1)
-    takes_byte(Progress {}, word, 0, size - 1)
-    syntax.reads_byte(Reading {}, word, 0, size - 1)
-  } else {
-    stands_still(Progress {}, word, 0)
-    syntax.reads_nothing(Reading {}, word, 0)
-  }
+  if size > 0 { within_word(word, size - 1) }
 }
 
 proof fn starts_afresh(text: [u8], size: Int) {
@@ -209,10 +162,5 @@ proof fn starts_afresh(text: [u8], size: Int) {
 
   claim reading.stage is not :start or reading == Reading {}
 
-  if size > 0 {
-    starts_afresh(text, size - 1)
-    takes_byte(Progress {}, text, 0, size - 1)
-  } else {
-    stands_still(Progress {}, text, 0)
-  }
+  if size > 0 { starts_afresh(text, size - 1) }
 }

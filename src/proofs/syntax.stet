@@ -4,15 +4,11 @@ part of syntax
 
 pub proof fn reads_nothing(reading: Reading, text: [u8], at: Int) {
   claim reading.read(text, at, at) == reading
-
-  unfold reading.read(text, at, at)
 }
 
 pub proof fn reads_byte(reading: Reading, text: [u8], from: Int, at: Int) {
   require from <= at
   claim reading.read(text, from, at + 1) == reading.read(text, from, at).next(byte_at(text, at))
-
-  unfold reading.read(text, from, at + 1)
 }
 
 pub spec fn Reading.after_digits(self, text: [u8], from: Int, to: Int) -> Reading {
@@ -35,14 +31,7 @@ pub proof fn reads_digits(reading: Reading, text: [u8], from: Int, at: Int, to: 
   decreases to - at
   claim reading.read(text, from, to) == reading.read(text, from, at).after_digits(text, at, to)
 
-  if at < to {
-    spec before = reading.read(text, from, at)
-    reads_digits(reading, text, from, at, to - 1)
-    reads_byte(reading, text, from, to - 1)
-    numerals.one_more_digit(before.digits, text, at, to - 1)
-    numerals.one_more_digit(before.exponent, text, at, to - 1)
-    cases before.stage
-  }
+  if at < to { reads_digits(reading, text, from, at, to - 1) }
 }
 
 pub proof fn stays_wrong(reading: Reading, text: [u8], from: Int, at: Int, to: Int) {
@@ -52,10 +41,7 @@ pub proof fn stays_wrong(reading: Reading, text: [u8], from: Int, at: Int, to: I
     reading.read(text, from, to).stage is :wrong
   }
 
-  if at < to {
-    stays_wrong(reading, text, from, at, to - 1)
-    reads_byte(reading, text, from, to - 1)
-  }
+  if at < to { stays_wrong(reading, text, from, at, to - 1) }
 }
 
 pub proof fn same_bytes_read_alike(a: [u8], a_from: Int, b: [u8], b_from: Int, size: Int) {
@@ -64,12 +50,5 @@ pub proof fn same_bytes_read_alike(a: [u8], a_from: Int, b: [u8], b_from: Int, s
   decreases size
   claim reading_of(a, a_from, a_from + size) == reading_of(b, b_from, b_from + size)
 
-  if size > 0 {
-    same_bytes_read_alike(a, a_from, b, b_from, size - 1)
-    reads_byte(Reading {}, a, a_from, a_from + size - 1)
-    reads_byte(Reading {}, b, b_from, b_from + size - 1)
-  } else {
-    reads_nothing(Reading {}, a, a_from)
-    reads_nothing(Reading {}, b, b_from)
-  }
+  if size > 0 { same_bytes_read_alike(a, a_from, b, b_from, size - 1) }
 }

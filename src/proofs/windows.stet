@@ -25,15 +25,9 @@ proof fn next_start(text: [u8], at: Int, filled: u64, done: Int, starts: u64, en
   claim start == 0 or is_space(byte_at(text, at + start - 1))
   claim start == 64 or not is_space(byte_at(text, at + start))
 
-  prove done <= start and not has_bit(filled, start - 1) by bits
-  prove start == 64 or has_bit(filled, start) by bits
   prove every k in 0..64 {
     if done <= k < start { not has_bit(filled, k) }
   } by bits
-
-  prove every i in at + done..at + start { is_space(byte_at(text, i)) } by {
-    prove not has_bit(filled, i - at)
-  }
 }
 
 proof fn next_end(filled: u64, done: Int, starts: u64, ends: u64) {
