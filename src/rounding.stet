@@ -65,7 +65,7 @@ const factors: List<Factor> = List.filled_by(2 * max_lane_exponent + 1, i => {
 pub type Direction = down | up | in_doubt
 
 // The nearest double is `below` or the next one up.
-pub data Estimate { below: u64, direction: Direction } where below <= infinity
+pub data Estimate { below: u64, direction: Direction }
 
 pub spec fn Estimate.is_right_for(self, digits: Int, exponent: Int) -> Bool {
   bits = nearest(digits, exponent)

@@ -54,9 +54,9 @@ pub fn nearest_to_group(digits: u64, exponent: Int) -> u64 {
 }
 
 // Adds the run of digits that starts at a position, and returns where it ends.
-pub fn Significand.append(edit self, text: [u8], start: Size) -> Size {
+internal fn Significand.append(edit self, text: [u8], start: Size) -> Size {
   require start <= text.size
-  require @digit_count + (text.size - start) <= Size.largest()
+  proved require @digit_count + (text.size - start) <= Size.largest()
   claim start <= result <= text.size
   claim are_digits(text, start, result), not is_digit(byte_at(text, result))
   claim @value() == followed_by((old self).value(), text, start, result)
@@ -122,8 +122,8 @@ pub fn Significand.append(edit self, text: [u8], start: Size) -> Size {
 
 // Returns the bits of the double that's nearest to the digits, as a whole number, times a power of
 // ten.
-pub fn Significand.nearest(self, exponent: Int) -> u64 {
-  require exponent <= 1 << 62
+internal fn Significand.nearest(self, exponent: Int) -> u64 {
+  proved require exponent <= 1 << 62
   claim result == exact.nearest(@value(), exponent)
   claim never panics
 
