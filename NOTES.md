@@ -14,4 +14,4 @@
 ## Other rules
 - A byte-order mark is refused like any other stray byte.
 - If white space cuts a number short in a stream, as in `1e 5`, the refusal is at that white space.
-- One stream takes up to 2^56 bytes (72 PB), which is as far as a position can count.
+- One stream takes up to 2^56 bytes (72 PB), which is as far as a position can count. A `push` beyond that panics before it reads any of its chunk.

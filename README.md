@@ -84,15 +84,39 @@ A stream is fastest in chunks of 4 KiB or more, with numbers of up to 19 digits,
 | rounding, powers | Multiply by a 128-bit power of five, from a table that's computed at build time, and read the double off the top bits. |
 | significand, natural | Keep the first 779 digits, and settle a doubtful rounding with long integers on the stack. |
 
+These modules never run. They give the claims their meaning, and src/proofs/ has the lemmas.
+
+| Module in src/ | What it defines |
+|-|-|
+| exact | The nearest double to `digits * 10^tens`, in whole numbers of any size. |
+| numerals, syntax, grammar | Which texts are numbers, and what each is worth. |
+| spacing | What a stream makes of its bytes, one at a time. |
+| marks | Where a batch's numbers start and end, and why lengths that add up mean that each was read whole. |
+| floats | The two facts about floats that the proofs suppose. |
+| visits | A record, for proofs alone, of what a visitor has been given. |
+
 ## What's proved
-- Parsing never allocates and never loops forever. For a stream and `parse_each`, that's proved with a visitor that adds the numbers up (proved.stet). What your own visitor does is up to you.
-- Once a stream has refused its input, every later `push` and `finish` fails too.
-- For every 64-bit word, the tricks in src/words.stet count its leading digits, take out a byte and combine eight digit values correctly. Lining up fewer than eight digits is only tested, and so are the side-by-side versions that a batch uses.
+These hold for input of any length, whichever path reads it. The claims are on `parse`, `parse_each`, `push` and `finish` in doubles.stet, and in proved.stet.
+
+- **`parse` accepts just the syntax above.** Otherwise it names the first byte that no number could have there, or the end of the text.
+- **It returns the nearest double,** with ties going to even, including subnormals, overflow and the sign of a zero. That covers every entry of the table, each quick method's error, the long arithmetic and the digits that aren't kept.
+- **A stream visits the nearest double to each of its numbers,** once each and in order, up to the first malformed one, and names the byte where that went wrong. That covers batches too.
+- **Cuts between chunks make no difference,** to the numbers or to a refusal. Once a stream has refused its input, every later `push` and `finish` fails in the same way.
+- **Parsing never panics, allocates or loops forever.** The one exception is that a stream panics if it's given more than 2^56 bytes. `stet check` still counts some guards that stay in the code, but none that parsing reaches can fail.
+- **`parse` reads a PDB coordinate by its shortcut,** if it has three places, at most eight bytes and no plus.
+
+The definitions are checked too. No double is closer than the one that's called nearest. The syntax is the grammar above, no more and no less. White space between two texts neither loses a number nor joins two.
+
+### Where the proofs stop
+- **Two facts about floats are supposed.** Converting a 64-bit word gives the nearest double, and multiplying that by a power of two is exact if nothing leaves the normal range. Stet defines both, as IEEE 754 does, but its prover can't follow them, so they're only tested (src/floats.tests). The value that `parse` returns rests on them, and so does all that's claimed of what a stream visits and first refuses. What `parse` refuses doesn't, and nor do panics, allocation or ending.
+- **A proof only sees a visit that goes through `Visits.visit`.** Every call of a visitor does today, and only tests would notice an extra one that didn't. That `parse_each` and `finish` pass your visitor on to the functions that are proved to visit is only tested too.
+- **A stream's claims are proved with this project's visitors.** For panics, allocation and ending, that's one that adds the numbers up. What your own visitor does is up to you.
 
 ## What's only tested
-- **The rounding.** It's compared bit for bit with a slow exact method that shares no code with the package (tests/plain.tests), on numbers of every shape, and at and beside the midpoints between doubles. Every entry of the table is checked too, and so is every coordinate that fits a PDB field.
-- **What's refused, and where.** It's compared with a plain version on damaged numbers, and on every short text made from one byte of each kind.
-- **That a batch only takes well-formed numbers, and reads them rightly.** It's compared with the same plain method in every format, and with every byte in every place of a number. test/large.stet compares the built vector code with the one-at-a-time path on 10,000 files.
-- **That cuts between chunks make no difference,** to the numbers or to a refusal.
-- **That no input makes it panic.** Some indexes and sums, such as the room in a long integer, are checked at run time and aren't proved.
-- **Real sizes.** test/large.stet reads 50 million coordinates, and streams one number with a billion digits.
+- **That a stream uses batches.** The proofs would still hold if it never did. doubles.tests checks that batches read at least 95% of an ordinary file in each format, and are taken up again after unusual text. src/batch.tests checks that a fixed count of places gets the faster reader.
+- **The built vector code.** The proofs are about the source. test/large.stet compares the real instructions with the one-at-a-time path on 10,000 files, and fails unless batches read at least 4 million of their numbers.
+- **Speed and real sizes.** test/large.stet reads 50 million coordinates, each style within 30 seconds, and streams one number with a billion digits. No test checks the times in the table above.
+- **The wording of a refusal,** and the demo.
+- **That a program can import the package** and release the example above, without proving the package again (test/importer.sh).
+
+Apart from the proofs, the tests compare answers and refusals with a slow exact method that shares no code with the package or its definitions (tests/plain.tests). They try numbers of every shape, the midpoints between doubles, damaged numbers and every cut of some short texts.
