@@ -103,7 +103,7 @@ These hold for input of any length, whichever path reads it. The claims are on `
 - **A stream visits the nearest double to each of its numbers,** once each and in order, up to the first malformed one, and names the byte where that went wrong. That covers batches too.
 - **Cuts between chunks make no difference,** to the numbers or to a refusal. Once a stream has refused its input, every later `push` and `finish` fails in the same way.
 - **Parsing never panics, allocates or loops forever.** The one exception is that a stream panics if it's given more than 2^56 bytes. `stet check` still counts some guards that stay in the code, but none that parsing reaches can fail.
-- **`parse` reads a PDB coordinate by its shortcut,** if it has three places, at most eight bytes and no plus.
+- **`parse` reads a PDB coordinate by its shortcut,** if it has three places, five to eight bytes and no plus.
 
 The definitions are checked too. No double is closer than the one that's called nearest. The syntax is the grammar above, no more and no less. White space between two texts neither loses a number nor joins two.
 
@@ -113,7 +113,7 @@ The definitions are checked too. No double is closer than the one that's called 
 - **A stream's claims are proved with this project's visitors.** For panics, allocation and ending, that's one that adds the numbers up. What your own visitor does is up to you.
 
 ## What's only tested
-- **That a stream uses batches.** The proofs would still hold if it never did. doubles.tests checks that batches read at least 95% of an ordinary file in each format, and are taken up again after unusual text. src/batch.tests checks that a fixed count of places gets the faster reader.
+- **That a stream uses batches.** The proofs would still hold if it never did. doubles.tests checks that batches read at least 95% of an ordinary file, in each of six formats, and are taken up again after unusual text. src/batch.tests checks that a fixed count of places gets the faster reader.
 - **The built vector code.** The proofs are about the source. test/large.stet compares the real instructions with the one-at-a-time path on 10,000 files, and fails unless batches read at least 4 million of their numbers.
 - **Speed and real sizes.** test/large.stet reads 50 million coordinates, each style within 30 seconds, and streams one number with a billion digits. No test checks the times in the table above.
 - **The wording of a refusal,** and the demo.
