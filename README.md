@@ -109,7 +109,7 @@ The definitions are checked too. No double is closer than the one that's called 
 
 ### Where the proofs stop
 - **Two facts about floats are supposed.** Converting a 64-bit word gives the nearest double, and multiplying that by a power of two is exact if nothing leaves the normal range. Stet defines both, as IEEE 754 does, but its prover can't follow them, so they're only tested (src/floats.tests). The value that `parse` returns rests on them, and so does all that's claimed of what a stream visits and first refuses. What `parse` refuses doesn't, and nor do panics, allocation or ending.
-- **A proof only sees a visit that goes through `Visits.visit`.** Every call of a visitor does today, and only tests would notice an extra one that didn't. That `parse_each` and `finish` pass your visitor on to the functions that are proved to visit is only tested too.
+- **A proof can't see your visitor being called,** only the record that `Visits.visit` keeps. The code that reads a chunk has no other way to reach the visitor. That `Visits.visit` calls it, and that `parse_each`, `push` and `finish` pass it there and do nothing else with it, is only tested.
 - **A stream's claims are proved with this project's visitors.** For panics, allocation and ending, that's one that adds the numbers up. What your own visitor does is up to you.
 
 ## What's only tested

@@ -157,14 +157,7 @@ pub fn Stream.push(edit self, chunk: [u8], visit: fn(F64)) fails Malformed {
   if @refusal is some(refusal) { fail refusal }
   if chunk.size > Size.largest() - @size { positions_ran_out() }
   @size += chunk.size
-
-  var at: Size = 0
-  if @unfinished.take() is some(scanner) {
-    at = @scan(scanner, chunk, 0, proof_only(before), visit)
-  }
-
-  if chunk.size >= min_batched_size { at = @read_batches(chunk, at, proof_only(before), visit) }
-  _ = @read_singly(chunk, at, chunk.size, proof_only(before), visit)
+  @read_chunk(chunk, proof_only(before), (edit visits, value) => visits.visit(value, visit))
 }
 
 fn positions_ran_out() -> never { panic("a stream can't take more than 2^56 bytes") }
@@ -203,6 +196,24 @@ spec fn Stream.can_go_on(self, chunk: [u8], at: Int) -> Bool {
       or (@unfinished is none and (at == 0 or is_space(byte_at(chunk, at - 1)))))
 }
 
+// Visits the numbers that a chunk completes. `size` already counts the chunk.
+inline fn Stream.read_chunk(
+  edit self,
+  chunk: [u8],
+  before: ProofOnly<Progress>,
+  visit: fn(edit Visits, F64),
+) {
+  proved require @refusal is none, chunk.size <= @size, @has_reached(before, chunk, 0)
+  proved require if @unfinished is some(scanner) { scanner.count() <= @size - chunk.size }
+  claim @has_reached(before, chunk, chunk.size)
+  claim if fails malformed { @refusal == malformed } else { @refusal is none }
+
+  var at: Size = 0
+  if @unfinished.take() is some(scanner) { at = @scan(scanner, chunk, 0, before, visit) }
+  if chunk.size >= min_batched_size { at = @read_batches(chunk, at, before, visit) }
+  _ = @read_singly(chunk, at, chunk.size, before, visit)
+}
+
 // Visits the numbers from a position that isn't inside one, and returns where it stopped, which is
 // near the end of the chunk.
 fn Stream.read_batches(
@@ -210,7 +221,7 @@ fn Stream.read_batches(
   chunk: [u8],
   from: Size,
   before: ProofOnly<Progress>,
-  visit: fn(F64),
+  visit: fn(edit Visits, F64),
 ) -> Size {
   require chunk.size >= batch.margin
   proved require @can_go_on(chunk, from), @has_reached(before, chunk, from)
@@ -256,7 +267,7 @@ fn Stream.read_singly(
   from: Size,
   until: Size,
   before: ProofOnly<Progress>,
-  visit: fn(F64),
+  visit: fn(edit Visits, F64),
 ) -> Size {
   require until <= chunk.size
   proved require @can_go_on(chunk, from), @has_reached(before, chunk, from)
@@ -293,7 +304,7 @@ fn Stream.scan(
   chunk: [u8],
   start: Size,
   before: ProofOnly<Progress>,
-  visit: fn(F64),
+  visit: fn(edit Visits, F64),
 ) -> Size {
   spec reading = (old scanner).reading()
   spec so_far = Progress { ..(old self).progress_at(old @size - chunk.size + start), reading }
@@ -324,7 +335,7 @@ fn Stream.scan(
   }
 
   if windows.is_white_space(chunk[end]) and scanner.value() is some(value) {
-    @visits.visit(value, visit)
+    visit(edit @visits, value)
     return end + 1
   }
 

@@ -104,7 +104,7 @@ pub fn Batch.read(edit self, text: [u8], from: Size) -> Size? {
 
 // Visits the numbers of a `read` that succeeded. The visitor's work is in the same loop as the
 // rounding of later numbers, so that the processor can do both at once.
-pub simd fn Batch.visit_each(edit self, edit visits: Visits, visit: fn(F64)) {
+pub simd fn Batch.visit_each(edit self, edit visits: Visits, visit: fn(edit Visits, F64)) {
   spec is_covered = floats.are_ieee() and (old self).is_ready()
   spec numbers = (old self).numbers()
   claim if is_covered { visits.numbers() == (old visits).numbers() + numbers }
@@ -123,7 +123,7 @@ pub simd fn Batch.visit_each(edit self, edit visits: Visits, visit: fn(F64)) {
         visits.numbers() == (old visits).numbers() + numbers[..at + k]
       }
 
-      visits.visit(@values[at + k], visit)
+      visit(edit visits, @values[at + k])
     }
 
     at += lanes.count
@@ -132,7 +132,7 @@ pub simd fn Batch.visit_each(edit self, edit visits: Visits, visit: fn(F64)) {
   for i in at..count {
     invariant if is_covered { visits.numbers() == (old visits).numbers() + numbers[..i] }
 
-    visits.visit(@values[i], visit)
+    visit(edit visits, @values[i])
   }
 }
 

@@ -8,7 +8,7 @@ fn read_all(text: [u8]) -> List<u64>? {
   var numbers = Batch(), at: Size = margin, visited = List<u64>(), visits = Visits()
   while at + min_text_size <= padded.size {
     at = try numbers.read(padded, at)
-    numbers.visit_each(edit visits, value => visited.push(value.bits()))
+    numbers.visit_each(edit visits, (_, value) => visited.push(value.bits()))
   }
 
   visited

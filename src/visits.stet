@@ -1,6 +1,8 @@
 // Lets a claim say what a visitor was given, which it can't ask of the visitor itself. A Visits
-// takes no room, and only grows when the visitor is called. So always call a visitor through
-// `visit`.
+// takes no room, and only grows when the visitor is called.
+//
+// The readers never get the caller's visitor, only a closure that passes it to `visit`. So if one
+// of them makes an extra call, or doesn't pass the closure on, the Visits shows it.
 
 spec data Given { bits: List<Int> }
 

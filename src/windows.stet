@@ -31,7 +31,7 @@ pub simd fn read_numbers(
   from: Size,
   until: Size,
   edit visits: Visits,
-  visit: fn(F64),
+  visit: fn(edit Visits, F64),
 ) -> Size {
   require until <= text.size
   claim from <= result <= max(from, text.size)
@@ -90,7 +90,7 @@ pub simd fn read_numbers(
         )
       }
 
-      visits.visit(value, visit)
+      visit(edit visits, value)
       starts = masks.clear_first_set_bit(starts)
       ends = masks.clear_first_set_bit(ends)
       spec done = end + 1

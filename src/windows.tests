@@ -1,7 +1,7 @@
 // Returns the numbers that were visited, and the text that was left.
 fn read_all(text: Str) -> (List<F64>, Text) {
   var values = List<F64>(), visits = Visits()
-  stop = read_numbers(text, 0, text.size, edit visits, value => values.push(value))
+  stop = read_numbers(text, 0, text.size, edit visits, (_, value) => values.push(value))
   (values, text[stop..])
 }
 

@@ -78,7 +78,9 @@ fn batched(text: [u8]) -> List<u64> {
   var numbers = Batch(), at: Size = batch.margin, visited = List<u64>(), visits = Visits()
   while at + batch.min_text_size <= padded.size {
     at = numbers.read(padded, at) else break
-    numbers.visit_each(edit visits, value => visited.push(value.bits()))
+    numbers.visit_each(edit visits, (edit record, value) => {
+      record.visit(value, number => visited.push(number.bits()))
+    })
   }
 
   visited
