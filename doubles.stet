@@ -87,6 +87,10 @@ pub fn parse_each(text: [u8], visit: fn(F64)) fails Malformed {
   claim if floats.are_ieee() { succeeds == progress.can_finish() }
   claim if floats.are_ieee() and fails malformed { malformed.is_fault_of(progress) }
 
+  // It only succeeds by finishing a stream that has visited the rest of the text's numbers.
+  claim if succeeds { Stream.finish.calls.size == 1 }
+  claim before Stream.finish(pushed) { not floats.are_ieee() or pushed.progress() == progress }
+
   var stream = Stream()
   stream.push(text, visit)
   stream.finish(visit)
@@ -167,6 +171,11 @@ pub fn Stream.finish(take self, visit: fn(F64)) fails Malformed {
   claim succeeds == @progress().can_finish()
   claim if fails malformed { malformed.is_fault_of(@progress()) }
   claim if old @refusal is not none { fails }
+
+  // The last number is neither lost nor given twice.
+  spec last = (old self).progress().reading
+  claim Visits.visit.calls.size == Int(last.is_complete())
+  claim before Visits.visit(_, value) { value.bits() == last.bits() }
 
   @visit_last(visit)
 }

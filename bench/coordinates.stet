@@ -61,7 +61,7 @@ fn read_stream(text: [u8], chunk_size: Size) -> u64 {
     stream.push(chunk, value => { checksum = mix(checksum, value) })
   }
 
-  stream.finish(_ => panic("the sample ends with white space"))
+  stream.finish(value => { checksum = mix(checksum, value) })
   checksum
 }
 
