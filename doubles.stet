@@ -156,7 +156,10 @@ pub fn Stream.push(edit self, chunk: [u8], visit: fn(F64)) fails Malformed {
   claim if fails malformed { malformed.is_fault_of(@progress()) }
   claim fails == (@refusal is not none)
   claim if old @refusal is not none { @refusal == old @refusal }
+
+  // It only gives up once it has been given more bytes than a position can count.
   claim @size <= old @size + chunk.size
+  claim before positions_ran_out { old @size + chunk.size > 1 << 56 }
 
   if @refusal is some(refusal) { fail refusal }
   if chunk.size > Size.largest() - @size { positions_ran_out() }
@@ -171,6 +174,7 @@ pub fn Stream.finish(take self, visit: fn(F64)) fails Malformed {
   claim succeeds == @progress().can_finish()
   claim if fails malformed { malformed.is_fault_of(@progress()) }
   claim if old @refusal is not none { fails }
+  claim positions_ran_out never called
 
   // The last number is neither lost nor given twice.
   spec last = (old self).progress().reading
