@@ -108,7 +108,7 @@ These hold for input of any length, whichever path reads it. The claims are on `
 The definitions are checked too. No double is closer than the one that's called nearest. The syntax is the grammar above, no more and no less. White space between two texts neither loses a number nor joins two.
 
 ### Where the proofs stop
-- **Two facts about floats are supposed.** Converting a 64-bit word gives the nearest double, and multiplying that by a power of two is exact if nothing leaves the normal range. Stet defines both, as IEEE 754 does, but its prover can't follow them, so they're only tested (src/floats.tests). The value that `parse` returns rests on them, and so does all that's claimed of what a stream visits and first refuses. What `parse` refuses doesn't, and nor do panics, allocation or ending.
+- **Two facts about floats are supposed.** Converting a 64-bit word gives the nearest double, and multiplying that by a power of two is exact if nothing leaves the normal range. Stet defines both, as IEEE 754 does, but its prover can't follow them, so they're only tested, in the very words that the proofs suppose (src/floats.stet and its tests). The value that `parse` returns rests on them, and so does all that's claimed of what a stream visits and first refuses. What `parse` refuses doesn't, and nor do panics, allocation or ending.
 - **A proof can't see your visitor being called,** only the record that `Visits.visit` keeps. The code that reads a chunk has no other way to reach the visitor. That `Visits.visit` calls it, and that `parse_each`, `push` and `finish` pass it there and do nothing else with it, is only tested.
 - **A stream's claims are proved with this project's visitors.** For panics, allocation and ending, that's one that adds the numbers up. What your own visitor does is up to you.
 

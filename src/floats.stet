@@ -3,14 +3,24 @@
 // claim that rests on them starts with `if floats.are_ieee()`, and floats.tests tries both.
 
 import ./exact { infinity, is_just_above, mantissa, nearest, nearest_signed, order, scale }
+import ./significand
 
 // Converting a word gives the nearest double, and scaling it is exact.
 pub spec fn are_ieee() -> Bool {
   opaque
 
-  (every word: u64 { F64(word).bits() == nearest(word, 0) }) and every x: F64 {
+  (every word: u64 { converts_to_nearest(word) }) and every x: F64 {
     every sign_and_field: u64 { scales_exactly(x, sign_and_field) }
   }
+}
+
+// If this were false, the claims that rest on it would still be proved, and would say nothing.
+pub proof fn supposed_facts_hold() { tested claim are_ieee() }
+
+// `nearest` is far too slow for a test to run. `nearest_to_group` is proved to agree with it, and
+// uses no floats.
+fn converts_to_nearest(word: u64) -> Bool {
+  F64(word).bits() == significand.nearest_to_group(word, 0)
 }
 
 // If a positive double, a power of two and their product are all normal, multiplying them only adds
