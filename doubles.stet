@@ -69,6 +69,9 @@ simd fn parse_any(text: [u8]) -> F64 fails Malformed {
   claim succeeds == reading_of(text, 0, text.size).is_complete()
   claim if succeeds { result.bits() == reading_of(text, 0, text.size).bits() }
   claim if fails malformed { malformed.is_first_fault_in(text) }
+
+  // The slower Scanner only gets what the common path declines.
+  claim before Scanner.read { text.size == 0 or quick.parse returned none }
   claim never panics
 
   if text.size > 0 and quick.parse(text, 0, text.size) is some(value) { return value }
