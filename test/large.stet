@@ -17,6 +17,22 @@ fn stream_coordinates() {
   }
 }
 
+// Batches take about a third of the time with vector instructions, and longer without them. Chunks
+// of 256 bytes are too small for a batch. Taking the best of several runs lets a busy machine pass.
+fn check_that_batches_use_vectors() {
+  sample = coordinates.sample(:three_places)
+  var in_batches = 1h, singly = 1h
+  for _ in 0..10 {
+    in_batches = min(in_batches, sample.time(1))
+    singly = min(singly, sample.time(1, chunk_size: 256))
+  }
+
+  Console.print("a million took {in_batches} in batches, and {singly} one at a time")
+  if in_batches >= singly {
+    panic("batches are no faster, so this build can't be using vectors")
+  }
+}
+
 // Both numbers in the division are exact, so its one rounding gives the nearest double.
 fn parse_every_pdb_coordinate() {
   for thousandths in -999_999..=9_999_999 {
@@ -135,6 +151,7 @@ fn stream_one_huge_number() {
 }
 
 fn main() {
+  check_that_batches_use_vectors()
   stream_coordinates()
   parse_every_pdb_coordinate()
   compare_batches_with_single_numbers()
