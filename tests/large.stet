@@ -1,4 +1,4 @@
-// Runs the built package on as much data as a user would.
+// Runs the built package on as much data as a user would. test/large.sh builds and runs it.
 
 import doubles
 import random { Rng }
