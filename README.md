@@ -115,7 +115,7 @@ The definitions are checked too. No double is closer than the one that's called 
 ## What's only tested
 - **That a stream uses batches.** The proofs would still hold if it never did. doubles.tests checks that batches read at least 95% of an ordinary file, in each of six formats, and are taken up again after unusual text. src/batch.tests checks that a fixed count of places gets the faster reader.
 - **The built vector code.** The proofs are about the source. test/large.sh makes optimized builds with and without AVX-512, and compares each one's batches with the one-at-a-time path on 10,000 files. It fails unless batches read at least 4 million of their numbers, and are the faster path. It can only try the instructions that its machine has.
-- **Speed and real sizes.** test/large.sh reads 50 million coordinates, each style within 30 seconds, and streams one number with a billion digits. No test checks the times in the table above.
+- **Speed and real sizes.** test/large.sh reads 50 million coordinates, and fails if a billion would take over five minutes in a style from the table's first seven rows, or half an hour in another. It also streams one number with a billion digits. No test checks the times in the table above.
 - **The wording of a refusal,** and the demo.
 - **That a program can import the package** and release the example above, without proving the package again (test/importer.sh).
 

@@ -6,13 +6,17 @@ import ../bench/coordinates { Style }
 import ../src/batch { Batch }
 import ../src/visits { Visits }
 
+// A billion have to pass in minutes: five for a usual style, and half an hour for any other. Each
+// limit is over ten times what's needed, so that a busy machine passes.
 fn stream_coordinates() {
   for style in Style.all {
     millions = if style is :three_places { 30 } else { 2 }
     elapsed = coordinates.sample(style).time(millions)
     Console.print("{millions} million like {style.example} in {elapsed}")
-    if elapsed > 30s {
-      panic("tens of millions of coordinates should pass in seconds")
+    for_billion = elapsed * 1000 / millions
+    limit = if style.share > 0 { 5m } else { 30m }
+    if for_billion > limit {
+      panic("a billion like {style.example} would take {for_billion}")
     }
   }
 }
