@@ -35,7 +35,7 @@ malformed number: found '.' at byte 3
 | `stream.push(chunk, visit)` | Does the same for the numbers that a chunk completes. |
 | `stream.finish(visit)` | Ends the input, and visits the last number if no white space followed it. |
 
-Each fails with `Malformed { position, found }`. `position` is the offset, from 0 at the start of the whole input, of the first byte that no number could have there. `found` is that byte, or none if the input ended too soon. A stream visits all the numbers before a malformed one, and then stays failed.
+Each fails with `Malformed { position, found }`. `position` is the offset, from 0 at the start of the whole input, of the first byte that no number could have there. `found` is that byte, or none if the input ended too soon. A stream visits all the numbers before a malformed one, and then stays failed. A visitor can't fail, so it has to catch its own failures.
 
 ## Syntax
     number = [sign] (digits ["." [digits]] | "." digits) [("e" | "E") [sign] digits]
@@ -70,7 +70,7 @@ These are nanoseconds a number, which is also seconds for a billion, on one core
 | `-1.2345678901234567e-123` | 35 | 35 |
 | `-12.34567890123456789012` | 80 | 81 |
 
-A stream is fastest in chunks of 4 KiB or more, with numbers of up to 19 digits, of which at most six are before the point. If they have exponents, they should all have one of two digits, and the same count of places, as C's `%e` writes them. Other text is read one number at a time, as in the last three rows. A `push` uses about 20 KB of stack.
+A stream is fastest in chunks of 4 KiB or more, with numbers of up to 19 digits, of which one to six are before the point. If they have exponents, they should all be as C's `%e` writes them: no leading plus, one digit, a point, the same count of places and an exponent of two digits. Other text is read one number at a time, as in the last three rows. A `push` uses about 20 KB of stack.
 
 ## How it works
 | Module in src/ | Its job |
@@ -111,6 +111,8 @@ The definitions are checked too. No double is closer than the one that's called 
 - **Two facts about floats are supposed.** Converting a 64-bit word gives the nearest double, and multiplying that by a power of two is exact if nothing leaves the normal range. Stet defines both, as IEEE 754 does, but its prover can't follow them, so they're only tested, in the very words that the proofs suppose (src/floats.stet and its tests). The value that `parse` returns rests on them, and so does all that's claimed of what a stream visits and first refuses. What `parse` refuses doesn't, and nor do panics, allocation or ending.
 - **A proof can't see your visitor being called,** only the record that `Visits.visit` keeps. The code that reads a chunk has no other way to reach the visitor. That `Visits.visit` calls it, and that `parse_each`, `push` and `finish` pass it there and do nothing else with it, is only tested.
 - **A stream's claims are proved with this project's visitors.** For panics, allocation and ending, that's one that adds the numbers up. What your own visitor does is up to you.
+- **A module that says `must not panic` can't call the package,** since that check doesn't use a package's claims. `claim never panics` on your own function that calls `parse` or `parse_each` can be proved.
+- **That nothing is allocated isn't checked for JavaScript.**
 
 ## What's only tested
 - **That a stream uses batches.** The proofs would still hold if it never did. doubles.tests checks that batches read at least 95% of an ordinary file, in each of six formats, and are taken up again after unusual text. src/batch.tests checks that a fixed count of places gets the faster reader.
