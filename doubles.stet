@@ -7,8 +7,11 @@
 
 pub module
 
+part records
+
 import ./src/batch { Batch }
 import ./src/floats
+import ./src/layouts
 import ./src/numerals { byte_at }
 import ./src/quick
 import ./src/scanner { Scanner }

@@ -1,0 +1,85 @@
+// Says which lines of a file are records, and where their numbers are.
+
+pub const max_fields = 16
+
+// Columns are a first and a last byte of the line, and a word is a place in it. All count from 1.
+pub type Field = columns(Int, Int) | word(Int)
+
+Field is Shown {
+  fn text(self) -> Text {
+    match self {
+      :columns(first, last) => "columns {first}-{last}"
+      :word(place) => "word {place}"
+    }
+  }
+}
+
+internal fn Field.first(self) -> Int {
+  match self {
+    :columns(first, _) | :word(first) => first
+  }
+}
+
+internal fn Field.last(self) -> Int {
+  match self {
+    :columns(_, last) | :word(last) => last
+  }
+}
+
+pub type BadLayout =
+  | field_count(Size)
+  | mixed_kinds
+  | before_line(Field)
+  | backward(Field)
+  | overlap(Field, Field)
+  | empty_beginning
+  | line_break_in_beginning
+  | negative_skip
+
+BadLayout is Shown {
+  fn text(self) -> Text {
+    reason = match self {
+      :field_count(count) => "it wants {count} fields, and has to want 1 to {max_fields}"
+      :mixed_kinds => "it wants both columns and words"
+      :before_line(field) => "it wants {field}, but they count from 1"
+      :backward(field) => "{field} run backward"
+      :overlap(a, b) => if a == b { "it wants {a} twice" } else { "{a} overlap {b}" }
+      :empty_beginning => "a beginning is empty"
+      :line_break_in_beginning => "a beginning holds a line feed or a carriage return"
+      :negative_skip => "it skips a negative count of lines"
+    }
+
+    "bad layout: {reason}"
+  }
+}
+
+pub type Layout {
+  pub readonly fields: List<Field>,
+  pub readonly beginnings: List<List<u8>>,
+  pub readonly skip: Int,
+}
+
+// A record's numbers come in the order of `fields`. If there are any `beginnings`, a record has to
+// start with one of them. The first `skip` lines aren't records.
+pub fn Layout.new(fields: [Field], beginnings: [[u8]] = [], skip: Int = 0) -> Layout
+    fails BadLayout {
+  if not 1 <= fields.size <= max_fields { fail :field_count(fields.size) }
+  for i, field in fields {
+    if (field is :word(_)) != (fields[0] is :word(_)) { fail :mixed_kinds }
+    if field.first() < 1 { fail :before_line(field) }
+    if field.last() < field.first() { fail :backward(field) }
+    for other in fields[..i] {
+      if other.first() <= field.last() and field.first() <= other.last() {
+        fail :overlap(other, field)
+      }
+    }
+  }
+
+  for beginning in beginnings {
+    if beginning.is_empty() { fail :empty_beginning }
+    if beginning.has('\n') or beginning.has('\r') { fail :line_break_in_beginning }
+  }
+
+  if skip < 0 { fail :negative_skip }
+  Layout { fields, beginnings: beginnings.map(beginning => copy beginning), skip }
+}
