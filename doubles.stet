@@ -10,8 +10,10 @@ pub module
 part records
 
 import ./src/batch { Batch }
+import ./src/field_reader
 import ./src/floats
-import ./src/layouts
+import ./src/layouts { max_fields }
+import ./src/line_reader { LineReader }
 import ./src/numerals { byte_at }
 import ./src/quick
 import ./src/scanner { Scanner }
@@ -33,14 +35,13 @@ pub data Malformed { position: Size, found: u8? }
 
 Malformed is Shown {
   fn text(self) -> Text {
-    found = match @found {
-      none => "the end of the input"
-      some(byte) if byte is '!'..='~' => "'{Char(byte)}'"
-      some(byte) => "0x{byte.hex(2)}"
-    }
-
+    found = @found.map(byte => byte_text(byte)) else "the end of the input"
     "malformed number: found {found} at byte {@position}"
   }
+}
+
+fn byte_text(byte: u8) -> Text {
+  if byte is '!'..='~' { "'{Char(byte)}'" } else { "0x{byte.hex(2)}" }
 }
 
 // Says that all of the text before the position could begin a number, and that it can't go on.

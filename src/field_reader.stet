@@ -14,6 +14,10 @@ pub type Flaw = malformed(u8?) | missing
 // `at` counts from the start of the line.
 pub data Fault { field: Field, flaw: Flaw, at: Size }
 
+pub fn Fault.comes_before(self, other: Fault) -> Bool {
+  (@at, @field.first()) < (other.at, other.field.first())
+}
+
 // This is how far it has got with the field's number.
 type Phase = before | within | after(F64) | refused(Size, u8?)
 

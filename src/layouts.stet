@@ -83,3 +83,7 @@ pub fn Layout.new(fields: [Field], beginnings: [[u8]] = [], skip: Int = 0) -> La
   if skip < 0 { fail :negative_skip }
   Layout { fields, beginnings: beginnings.map(beginning => copy beginning), skip }
 }
+
+internal inline fn Layout.allows_beginning(self, line: [u8]) -> Bool {
+  @beginnings.is_empty() or @beginnings.any(beginning => line.starts_with(beginning))
+}

@@ -1,0 +1,165 @@
+import doubles { BadRecord, Field, Flaw, Layout, RecordStream }
+
+// This is all that a caller sees: each record's line and the bits of its numbers, and then perhaps
+// a refusal.
+pub data Outcome { records: List<(Int, List<u64>)> = [], refusal: BadRecord? = none }
+
+fn record(line: Int, values: [F64]) -> (Int, List<u64>) {
+  (line, values.map(value => value.bits()))
+}
+
+fn refused(line: Int, field: Field, flaw: Flaw, offset: Size) -> Outcome {
+  Outcome { refusal: BadRecord { line, field, flaw, offset } }
+}
+
+// The cuts are positions in the text, in order.
+pub fn streamed(layout: Layout, text: [u8], cuts: [Int]) -> Outcome {
+  var outcome = Outcome {}, stream = RecordStream(layout), start = 0
+  {
+    for end in cuts + [text.size] {
+      stream.push(text[start..end], (line, values) => outcome.records.push(record(line, values)))
+      start = end
+    }
+
+    stream.finish((line, values) => outcome.records.push(record(line, values)))
+  } catch e {
+    outcome.refusal = e
+  }
+
+  outcome
+}
+
+// Returns a text's outcome, which has to be the same whole, cut in two anywhere and a byte at a
+// time.
+fn outcome_of(layout: Layout, text: [u8]) -> Outcome {
+  whole = streamed(layout, text, [])
+  for cut in 0..=text.size { expect streamed(layout, text, [cut]) == whole }
+  expect streamed(layout, text, List.filled_by(text.size, at => at)) == whole
+  whole
+}
+
+fn pdb() -> Layout {
+  Layout([:columns(31, 38), :columns(39, 46), :columns(47, 54)], ["ATOM", "HETATM"])
+}
+
+fn xyz() -> Layout { Layout([:word(2), :word(3), :word(4)], skip: 2) }
+
+const water = "HETATM    2  O   HOH A   2      12.345-123.456-100.001"
+
+test "a PDB file gives its atoms, though their fields touch" {
+  text = "REMARK 1.2.3 isn't a number\n"
+    + "ATOM      1  N   ALA A   1      11.104   6.134  -6.504  1.00  0.00           N\n"
+    + "TER\n{water}\nEND\n"
+  records = [record(2, [11.104, 6.134, -6.504]), record(4, [12.345, -123.456, -100.001])]
+  expect outcome_of(pdb(), text) == Outcome { records }
+}
+
+test "a carriage return only fills a column if no line feed follows it" {
+  short = water[..water.size - 1]
+  expect outcome_of(pdb(), short + "\r\n") == refused(1, :columns(47, 54), :missing, 53)
+  expect outcome_of(pdb(), short + each("\r", "\r\r\n", "\rx"))
+    == Outcome { records: [record(1, [12.345, -123.456, -100.0])] }
+}
+
+test "an mmCIF file gives its atoms, in the layout's order" {
+  text = """
+    loop_
+    _atom_site.group_PDB
+    ATOM 1 O "O5'" . DA A 1 1 ? 1.5 -2.25 3e1 1.00
+    #
+    HETATM 2 C 'C1'A B' . LIG B 2 . ? 4 5 6
+    """
+  expect outcome_of(Layout([:word(11), :word(12), :word(13)], ["ATOM", "HETATM"]), text)
+    == Outcome { records: [record(3, [1.5, -2.25, 30.0]), record(5, [4.0, 5.0, 6.0])] }
+  expect outcome_of(Layout([:word(13), :word(11)], ["ATOM", "HETATM"]), text)
+    == Outcome { records: [record(3, [30.0, 1.5]), record(5, [6.0, 4.0])] }
+}
+
+const short_xyz = "3\r\nwater 1.2.3\r\nO 0 -0.0 .5\r\n \r\nH 1 2\r\nH 4 5 6\r\n"
+
+test "an XYZ file gives the atoms before one that lacks a coordinate" {
+  expect outcome_of(xyz(), short_xyz)
+    == Outcome { ..refused(5, :word(4), :missing, 37), records: [record(3, [0.0, -0.0, 0.5])] }
+}
+
+test "a refusal is final" {
+  var stream = RecordStream(xyz()), lines = List<Int>()
+  refusal = BadRecord { line: 5, field: :word(4), flaw: :missing, offset: 37 }
+  for chunk in [short_xyz, "H 7 8 9\n", ""] {
+    expect stream.push(chunk, (line, _) => lines.push(line)) fails e and e == refusal
+  }
+
+  expect stream.finish((line, _) => lines.push(line)) fails e and e == refusal
+  expect lines == [3]
+}
+
+test "a record is handed over as soon as its line ends" {
+  var stream = RecordStream(Layout([:word(1)])), lines = List<Int>()
+  stream.push("1 x\r", (line, _) => lines.push(line))
+  expect lines == []
+  stream.push("\n2", (line, _) => lines.push(line))
+  expect lines == [1]
+  stream.finish((line, _) => lines.push(line))
+  expect lines == [1, 2]
+}
+
+test "malformed columns are refused at the earliest offset, and then the leftmost field" {
+  (left, right) = (Field.columns(1, 4), Field.columns(5, 8))
+  layout = Layout(each([left, right], [right, left]))
+  expect outcome_of(layout, "1 2    3") == refused(1, left, :malformed('2'), 2)
+  expect outcome_of(layout, "       3") == refused(1, left, :malformed(none), 4)
+  expect outcome_of(layout, "  1e5678") == refused(1, left, :malformed(none), 4)
+  expect outcome_of(layout, "1.5 x") == refused(1, right, :malformed('x'), 4)
+  expect outcome_of(layout, "  1ex") == refused(1, left, :malformed(none), 4)
+  expect outcome_of(layout, "  1e") == refused(1, left, :malformed(none), 4)
+  expect outcome_of(layout, "1e") == refused(1, left, :missing, 2)
+}
+
+test "so are words" {
+  layout = Layout([:word(3), :word(2)])
+  expect outcome_of(layout, "C ? x") == refused(1, :word(2), :malformed('?'), 2)
+  expect outcome_of(layout, "C 1e") == refused(1, :word(2), :malformed(none), 4)
+  expect outcome_of(layout, `C 1 "2"`) == refused(1, :word(3), :malformed('"'), 4)
+  expect outcome_of(layout, "'C 1 2\nC 3 4") == refused(1, :word(2), :missing, 6)
+}
+
+test "words and numbers may have any length" {
+  text = "x".repeat(1_000_000) + " 9007199254740993." + "0".repeat(1_000_000) + "1 -1e999"
+  expect streamed(Layout([:word(2), :word(3)]), text + each("", "\n"), [
+    each(0, 500_000, 1_500_000),
+  ]) == Outcome { records: [record(1, [9007199254740994.0, -F64.infinity()])] }
+}
+
+test "a field may be one column, and a record may have sixteen" {
+  expect outcome_of(Layout([:columns(1, 1), :columns(2, 2)]), "12")
+    == Outcome { records: [record(1, [1.0, 2.0])] }
+
+  places = List.filled_by(16, i => 16 - i)
+  text = places.reversed().map(place => "{place}").join(" ") + "\n"
+  expect outcome_of(Layout(places.map(place => Field.word(place))), text)
+    == Outcome { records: [record(1, places.map(place => F64(place)))] }
+}
+
+test "a beginning may be white space, or reach into a field" {
+  layout = Layout([:columns(1, 2)], [" ", "12.5", "x?!"])
+  expect outcome_of(layout, "   \n12.5\n12.\nx?\n 7\n1\n")
+    == Outcome { records: [record(2, [12.0]), record(5, [7.0])] }
+}
+
+test "a layout's numbers may be as large as an Int" {
+  far = Int.max_value()
+  field = each(Field.word(far), Field.columns(1, far), Field.columns(far, far))
+  expect outcome_of(Layout([field]), "\n12\n") == refused(2, field, :missing, 3)
+  expect outcome_of(Layout([field], skip: far), "\n12\n") == Outcome {}
+}
+
+fn message(field: Field, text: Str) -> Text? {
+  outcome_of(Layout([field]), text).refusal.map(refusal => "{refusal}")
+}
+
+test message {
+  :word(2), "\nC"       => "line 2, word 2: missing number: found the end of the line at offset 2"
+  :word(2), "C ?"       => "line 1, word 2: malformed number: found '?' at offset 2"
+  :columns(1, 3), "1e " => "line 1, columns 1-3: malformed number: found 0x20 at offset 2"
+  :columns(1, 2), "1e"  => "line 1, columns 1-2: malformed number: found the end of the field at offset 2"
+}
