@@ -1,8 +1,5 @@
 import doubles { BadRecord, Field, Flaw, Layout, RecordStream }
-
-// This is all that a caller sees: each record's line and the bits of its numbers, and then perhaps
-// a refusal.
-pub data Outcome { records: List<(Int, List<u64>)> = [], refusal: BadRecord? = none }
+import ./plain_records { Outcome }
 
 fn record(line: Int, values: [F64]) -> (Int, List<u64>) {
   (line, values.map(value => value.bits()))
@@ -29,10 +26,11 @@ pub fn streamed(layout: Layout, text: [u8], cuts: [Int]) -> Outcome {
   outcome
 }
 
-// Returns a text's outcome, which has to be the same whole, cut in two anywhere and a byte at a
-// time.
+// Returns a text's outcome, which has to be the slow way's whether the text is whole, cut in two
+// anywhere or given a byte at a time.
 fn outcome_of(layout: Layout, text: [u8]) -> Outcome {
   whole = streamed(layout, text, [])
+  expect plain_records.outcome(layout, text) == whole
   for cut in 0..=text.size { expect streamed(layout, text, [cut]) == whole }
   expect streamed(layout, text, List.filled_by(text.size, at => at)) == whole
   whole
