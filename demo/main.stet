@@ -1,6 +1,7 @@
 // Reads the x, y and z of each atom from standard input, and prints the box that holds them all.
+// The arguments name the input's format. With none, it's just numbers.
 
-import doubles
+import doubles { Layout }
 import io
 
 const axes = ["x", "y", "z"]
@@ -18,10 +19,48 @@ fn Extent.add(edit self, coordinate: F64) {
   @count += 1
 }
 
-fn main() -> u8 {
+fn Extent.add_atom(edit self, coordinates: [F64]) {
+  for coordinate in coordinates { @add(coordinate) }
+}
+
+// Returns none if the arguments name no format.
+fn layout_for(arguments: [Str]) -> Layout? {
+  match arguments {
+    ["pdb"] => Layout([:columns(31, 38), :columns(39, 46), :columns(47, 54)], ["ATOM", "HETATM"])
+    ["xyz"] => Layout([:word(2), :word(3), :word(4)], skip: 2)
+    ["cif", place] if place.to_int() is some(x) and 1 <= x <= Int.max_value() - 2 => {
+      Layout([:word(x), :word(x + 1), :word(x + 2)], ["ATOM", "HETATM"])
+    }
+    else => none
+  }
+}
+
+fn read_numbers() -> Extent {
   var extent = Extent {}, stream = doubles.Stream()
   while io.read_stdin_chunk() is some(chunk) { stream.push(chunk, value => extent.add(value)) }
   stream.finish(value => extent.add(value))
+  extent
+}
+
+fn read_atoms(take layout: Layout) -> Extent {
+  var extent = Extent {}, stream = doubles.RecordStream(layout)
+  while io.read_stdin_chunk() is some(chunk) {
+    stream.push(chunk, (_, atom) => extent.add_atom(atom))
+  }
+
+  stream.finish((_, atom) => extent.add_atom(atom))
+  extent
+}
+
+fn main() -> u8 {
+  arguments = Env.args()
+  extent = if arguments.is_empty() {
+    read_numbers()
+  } else if layout_for(arguments.map(argument => argument[..])) is some(layout) {
+    read_atoms(layout)
+  } else {
+    return io.report(2, "usage: demo [pdb | xyz | cif N], where x is word N, from 1")
+  }
 
   if extent.count % 3 != 0 { return io.report(1, "the last atom lacks a coordinate") }
   Console.print((extent.count / 3).with_noun("atom", "atoms"))
