@@ -22,9 +22,9 @@ pub table Style   | share: Int | example: Str {
 }
 
 // A line of a PDB file has 80 columns, with x, y and z in eight each.
-const pdb_head = "ATOM      1  CA  ALA A   1    "
-const pdb_tail = "  1.00 20.00           C  \n"
-const pdb_width = 8
+pub const pdb_head = "ATOM      1  CA  ALA A   1    "
+pub const pdb_tail = "  1.00 20.00           C  \n"
+pub const pdb_width = 8
 
 // `checksum` covers the bits of every number, in order, as the standard library parses them.
 pub data Sample { style: Style, text: List<u8>, checksum: u64 }
@@ -77,7 +77,7 @@ fn read_pdb(text: [u8]) -> u64 {
   checksum
 }
 
-inline fn mix(checksum: u64, value: F64) -> u64 { checksum.rotate_left(5) +% value.bits() }
+pub inline fn mix(checksum: u64, value: F64) -> u64 { checksum.rotate_left(5) +% value.bits() }
 
 fn made_up(style: Style, edit rng: Rng) -> Text {
   coordinate = 500.0 * rng.float() - 250.0

@@ -1,7 +1,8 @@
-// Times made-up coordinates in each style, and then in tiny chunks. The argument says how many
-// millions make a tenth of the usual load, so 30 gives 300 million.
+// Times made-up coordinates in each style, then in tiny chunks, and then as records. The argument
+// says how many millions make a tenth of the usual load, so 30 gives 300 million.
 
 import io
+import ./atoms { Format }
 import ./coordinates { Style }
 
 fn report(label: Str, millions: Int, elapsed: Duration) {
@@ -38,6 +39,24 @@ fn main() -> u8 {
   sample = coordinates.sample(:three_places)
   for chunk_size in [7, 24, 100, 500, 4096] {
     report("-12.345, {chunk_size} bytes a chunk", few, sample.time(few, chunk_size))
+  }
+
+  Console.print("")
+  for format in Format.all {
+    file = atoms.file(format)
+    report(
+      "{format.title} records",
+      millions,
+      file.time(millions, input => atoms.as_records(input)),
+    )
+    report(
+      "{format.title}, 4096 bytes a chunk",
+      millions,
+      file.time(millions, input => atoms.as_records(input, 4096)),
+    )
+    if format is :pdb {
+      report("PDB by hand", millions, file.time(millions, atoms.pdb_by_hand))
+    }
   }
 
   0
