@@ -20,6 +20,7 @@ import ./src/scanner { Scanner }
 import ./src/spacing { Progress, is_space }
 import ./src/syntax { Reading, begins_number, reading_of }
 import ./src/visits { Visits }
+import ./src/whole_line
 import ./src/windows
 
 // In a smaller chunk, setting up a batch takes longer than it saves.

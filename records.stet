@@ -48,15 +48,16 @@ pub fn RecordStream.push(edit self, chunk: [u8], visit: fn(Int, [F64])) fails Ba
   if @refusal is some(refusal) { fail refusal }
   if chunk.size > Size.largest() - @size() { positions_ran_out() }
 
-  var rest = chunk
-  while rest.find('\n') is some(end) {
-    @extend_line(rest[..end])
+  var at: Size = 0
+  loop {
+    if @size() == @line_start { at = @read_whole_lines(chunk, at, visit) }
+    end = at + chunk[at..].find_or_end('\n')
+    @extend_line(chunk[at..end])
+    if end == chunk.size { return }
     @visit_line(visit)
     @next_line()
-    rest = rest[end + 1..]
+    at = end + 1
   }
-
-  @extend_line(rest)
 }
 
 // Ends the input. If no line feed followed the last line, it's only visited or refused now.
@@ -69,11 +70,45 @@ pub fn RecordStream.finish(take self, visit: fn(Int, [F64])) fails BadRecord {
 // This is how many bytes have been read.
 fn RecordStream.size(self) -> Int { @line_start + @line.size + Int(@holds_return) }
 
+// Reads lines by the common path, from the start of one. Returns the start of the first that it
+// declines, or that the chunk cuts.
+simd fn RecordStream.read_whole_lines(
+  edit self,
+  chunk: [u8],
+  from: Size,
+  visit: fn(Int, [F64]),
+) -> Size {
+  require from <= chunk.size
+
+  layout = @line.layout
+  var at = from, count = @line_count, values = [0.0; max_fields]
+  loop {
+    end = whole_line.find_end(chunk, at)
+    if end == chunk.size { break }
+    line = without_return(chunk[at..end])
+    if count >= layout.skip and layout.allows_beginning(line) {
+      if not whole_line.store_values(layout.fields, line, edit values) { break }
+      visit(count + 1, values[..layout.fields.size])
+    }
+
+    count += 1
+    at = end + 1
+  }
+
+  @line_count = count
+  @line_start += at - from
+  at
+}
+
+inline fn without_return(text: [u8]) -> [u8] {
+  if text.last() == '\r' { text[..text.size - 1] } else { text }
+}
+
 // Reads more of a line, from a piece that has no line feed.
 fn RecordStream.extend_line(edit self, piece: [u8]) {
   last = piece.last() else return
   @release_return()
-  @line.read(piece[..piece.size - Int(last == '\r')])
+  @line.read(without_return(piece))
   @holds_return = last == '\r'
 }
 

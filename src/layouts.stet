@@ -57,7 +57,7 @@ pub type Layout {
   pub readonly fields: List<Field>,
   pub readonly beginnings: List<List<u8>>,
   pub readonly skip: Int,
-}
+} where 1 <= fields.size <= max_fields
 
 // A record's numbers come in the order of `fields`. If there are any `beginnings`, a record has to
 // start with one of them. The first `skip` lines aren't records.
@@ -84,6 +84,6 @@ pub fn Layout.new(fields: [Field], beginnings: [[u8]] = [], skip: Int = 0) -> La
   Layout { fields, beginnings: beginnings.map(beginning => copy beginning), skip }
 }
 
-internal inline fn Layout.allows_beginning(self, line: [u8]) -> Bool {
+pub inline fn Layout.allows_beginning(self, line: [u8]) -> Bool {
   @beginnings.is_empty() or @beginnings.any(beginning => line.starts_with(beginning))
 }

@@ -58,6 +58,23 @@ pub inline fn parse_three_places(text: [u8]) -> F64 fails Declined {
   rounding.three_places(words.combine(values), is_negative)
 }
 
+// Parses the same kind of number with spaces before it, in all eight of a PDB file's columns.
+// That's faster than trimming it, since neither load has to wait for the spaces to be counted.
+pub inline fn parse_padded(text: [u8]) -> F64 fails Declined {
+  require text.size == 8
+
+  if text[4] != '.' { fail Declined {} }
+
+  // The spaces and a minus become leading zeros.
+  first = text.load_le32(0)
+  padding = (first ^ 0x2020_2020).trailing_zeros() & 24
+  is_negative = (first >> padding) & 0xff == '-'
+  whole = u64(first ^ 0x3030_3030) & (u64.max_value() <<% (padding + 8 * Int(is_negative)))
+  values = whole | (u64(text.load_le32(4) ^ 0x3030_302e) << 24)
+  if words.above_nine(values) != 0 { fail Declined {} }
+  rounding.three_places(words.combine(values), is_negative)
+}
+
 // Returns the digits and the power of ten of a number such as 123.456, which has a point and fits
 // in a word. Most coordinates do, and with the point taken out, their digits are combined at once.
 inline fn read_one_word(text: [u8], start: Size, end: Size) -> (u64, Int)? {

@@ -1,7 +1,8 @@
 // Runs the built package on as much data as a user would. test/large.sh builds and runs it.
 
-import doubles
+import doubles { Layout, RecordStream }
 import random { Rng }
+import ../bench/atoms { Format }
 import ../bench/coordinates { Style }
 import ../src/batch { Batch }
 import ../src/visits { Visits }
@@ -39,10 +40,15 @@ fn check_that_batches_use_vectors() {
 
 // Both numbers in the division are exact, so its one rounding gives the nearest double.
 fn parse_every_pdb_coordinate() {
+  var stream = RecordStream(Layout([:columns(1, 8)]))
   for thousandths in -999_999..=9_999_999 {
     sign = if thousandths < 0 { "-" } else { "" }
     number = "{sign}{thousandths.abs() / 1000}.{(thousandths.abs() % 1000).zero_pad(3)}"
     if doubles.parse(number) != F64(thousandths) / 1000.0 { panic("{number} was misread") }
+
+    var in_record: F64? = none
+    stream.push(number.pad_start(8) + "\n", (_, values) => { in_record = values[0] })
+    if in_record != F64(thousandths) / 1000.0 { panic("{number} was misread in a record") }
   }
 }
 
@@ -154,6 +160,46 @@ fn stream_one_huge_number() {
   if values != [9007199254740994.0] { panic("the huge number came to {values}") }
 }
 
+// The limit is over ten times what's needed, so that a busy machine passes.
+fn stream_atoms() {
+  for format in Format.all {
+    elapsed = atoms.file(format).time(10, file => atoms.as_records(file))
+    Console.print("10 million in {format.title} records in {elapsed}")
+    if elapsed * 100 > 30m {
+      panic("a billion in {format.title} records would take {elapsed * 100}")
+    }
+  }
+}
+
+// Records take under two thirds of the time. Taking the best of many runs lets a busy machine pass.
+fn check_that_records_beat_slicing() {
+  pdb = atoms.file(:pdb)
+  var as_records = 1h, by_hand = 1h
+  for _ in 0..30 {
+    as_records = min(as_records, pdb.time(1, file => atoms.as_records(file)))
+    by_hand = min(by_hand, pdb.time(1, atoms.pdb_by_hand))
+  }
+
+  Console.print("a million in a PDB file took {as_records} as records, and {by_hand} by hand")
+  if as_records > by_hand { panic("records are slower than slicing by hand") }
+}
+
+// Its one line has a gigabyte in an unwanted word, and then the huge number again.
+fn stream_one_huge_line() {
+  letters = "x".repeat(1_000_000)
+  zeros = "0".repeat(1_000_000)
+  for layout in [Layout([:word(2)]), Layout([:columns(1_000_000_001, 2_000_000_030)])] {
+    var stream = RecordStream(layout), found = List<F64>()
+    for (chunk, count) in [(letters, 1000), (" 9007199254740993", 1), (zeros, 1000)] {
+      for _ in 0..count { stream.push(chunk, (_, values) => found.extend(values)) }
+    }
+
+    stream.push("1e-1000000001", (_, values) => found.extend(values))
+    stream.finish((_, values) => found.extend(values))
+    if found != [9007199254740994.0] { panic("the huge line came to {found}") }
+  }
+}
+
 fn main() {
   check_that_batches_use_vectors()
   stream_coordinates()
@@ -161,4 +207,7 @@ fn main() {
   compare_batches_with_single_numbers()
   read_back_doubles()
   stream_one_huge_number()
+  stream_atoms()
+  check_that_records_beat_slicing()
+  stream_one_huge_line()
 }
