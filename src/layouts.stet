@@ -26,6 +26,8 @@ internal fn Field.last(self) -> Int {
   }
 }
 
+pub spec fn Field.is_valid(self) -> Bool { 1 <= @first() <= @last() }
+
 pub type BadLayout =
   | field_count(Size)
   | mixed_kinds
@@ -58,6 +60,7 @@ pub type Layout {
   pub readonly beginnings: List<List<u8>>,
   pub readonly skip: Int,
 } where 1 <= fields.size <= max_fields
+  claim every field in @fields { field.is_valid() }
 
 // A record's numbers come in the order of `fields`. If there are any `beginnings`, a record has to
 // start with one of them. The first `skip` lines aren't records.

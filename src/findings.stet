@@ -1,0 +1,98 @@
+// Says what one field of a line holds, by reading the line a byte at a time. None of this runs.
+
+part proofs/findings
+
+import ./field_reader { Flaw }
+import ./layouts { Field }
+import ./numerals { byte_at }
+import ./spacing { are_spaces, is_space }
+import ./syntax { Reading, is_number, reading_of }
+import ./word_finder { Context }
+
+// `count` is how many words have begun.
+pub spec data Words { count: Int = 0, context: Context = :gap }
+
+pub spec fn Words.next(self, byte: u8) -> Words {
+  context: Context = match @context {
+    :gap | :bare_word | :closing_quote(_) if is_space(byte) => :gap
+    :gap if byte == '\'' or byte == '"' => :quoted_word(byte)
+    :gap | :bare_word => :bare_word
+    :quoted_word(quote) | :closing_quote(quote) if byte == quote => :closing_quote(quote)
+    :quoted_word(quote) | :closing_quote(quote) => :quoted_word(quote)
+  }
+
+  Words { count: @count + Int(@context is :gap and not is_space(byte)), context }
+}
+
+pub spec fn Words.read(self, text: [u8], from: Int, to: Int) -> Words {
+  opaque
+
+  decreases to - from
+
+  if to <= from { self } else { @read(text, from, to - 1).next(u8(byte_at(text, to - 1))) }
+}
+
+// This is how far the field's number has got. `after` has its bits, and `refused` has a position in
+// the line and any byte that's named.
+pub spec type Finding = before(Words) | within(Reading) | after(Int) | refused(Int, u8?)
+
+// Takes the byte that's at a position in the line.
+pub spec fn Finding.next(self, field: Field, at: Int, byte: u8) -> Finding {
+  if field is :columns(first, last) and not first <= at + 1 <= last { return self }
+  match self {
+    :before(words) if field is :word(place) and words.next(byte).count < place => {
+      :before(words.next(byte))
+    }
+    :before(_) if not is_space(byte) => next_in_number(Reading {}, at, byte)
+    :within(reading) if is_space(byte) and reading.is_complete() => :after(reading.bits())
+    :within(_) if is_space(byte) and field is :word(_) => :refused(at, none)
+    :within(reading) => next_in_number(reading, at, byte)
+    :after(_) if field is :columns(_, _) and not is_space(byte) => :refused(at, byte)
+    else => self
+  }
+}
+
+spec fn next_in_number(reading: Reading, at: Int, byte: u8) -> Finding {
+  if reading.next(byte).stage is :wrong { :refused(at, byte) } else { :within(reading.next(byte)) }
+}
+
+// The text starts at `offset` in the line.
+pub spec fn Finding.read(
+  self,
+  field: Field,
+  offset: Int,
+  text: [u8],
+  from: Int,
+  to: Int,
+) -> Finding {
+  opaque
+
+  decreases to - from
+
+  if to <= from { return self }
+  @read(field, offset, text, from, to - 1).next(field, offset + to - 1, u8(byte_at(text, to - 1)))
+}
+
+pub spec type Answer = number(Int) | flawed(Flaw, Int)
+
+// This is what the field holds, if the line ends at this size.
+pub spec fn Finding.answer(self, field: Field, size: Int) -> Answer {
+  match self {
+    :refused(at, found) => :flawed(:malformed(found), at)
+    _ if field is :columns(_, last) and size < last => :flawed(:missing, size)
+    :before(_) if field is :word(_) => :flawed(:missing, size)
+    :after(bits) => :number(bits)
+    :within(reading) if reading.is_complete() => :number(reading.bits())
+    else => :flawed(:malformed(none), if field is :columns(_, last) { last } else { size })
+  }
+}
+
+pub spec fn finding_of(field: Field, line: [u8], size: Int) -> Finding {
+  Finding.before(Words {}).read(field, 0, line, 0, size)
+}
+
+pub spec fn answer_of(field: Field, line: [u8]) -> Answer {
+  opaque
+
+  finding_of(field, line, line.size).answer(field, line.size)
+}

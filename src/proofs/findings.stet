@@ -1,0 +1,129 @@
+// Lets a proof read a field a run of bytes at a time.
+
+part of findings
+
+pub proof fn takes_byte(
+  finding: Finding,
+  field: Field,
+  offset: Int,
+  text: [u8],
+  from: Int,
+  at: Int,
+) {
+  require from <= at
+  claim finding.read(field, offset, text, from, at + 1)
+    == finding.read(field, offset, text, from, at).next(field, offset + at, u8(byte_at(text, at)))
+}
+
+pub proof fn joins(finding: Finding, field: Field, offset: Int, text: [u8], middle: Int, to: Int) {
+  require 0 <= middle <= to
+  decreases to - middle
+  claim finding.read(field, offset, text, 0, middle).read(field, offset, text, middle, to)
+    == finding.read(field, offset, text, 0, to)
+
+  if middle < to { joins(finding, field, offset, text, middle, to - 1) }
+}
+
+pub proof fn later_bytes_dont_count(
+  finding: Finding,
+  field: Field,
+  offset: Int,
+  a: [u8],
+  b: [u8],
+  size: Int,
+) {
+  require size >= 0, every at in 0..size { byte_at(a, at) == byte_at(b, at) }
+  decreases size
+  claim finding.read(field, offset, a, 0, size) == finding.read(field, offset, b, 0, size)
+
+  if size > 0 {
+    later_bytes_dont_count(finding, field, offset, a, b, size - 1)
+  }
+}
+
+// Reading a piece after the start of a line is the same as reading the two joined.
+pub proof fn pieces_join(field: Field, line: [u8], piece: [u8], size: Int) {
+  require 0 <= size <= piece.size
+  decreases size
+  claim finding_of(field, line, line.size).read(field, line.size, piece, 0, size)
+    == finding_of(field, line + piece, line.size + size)
+
+  if size > 0 {
+    pieces_join(field, line, piece, size - 1)
+  } else {
+    later_bytes_dont_count(:before(Words {}), field, 0, line, line + piece, line.size)
+  }
+}
+
+pub spec fn Finding.ignores(
+  self,
+  field: Field,
+  offset: Int,
+  text: [u8],
+  from: Int,
+  to: Int,
+) -> Bool {
+  if from == to or self is :refused(_, _) { return true }
+  :columns(first, last) = field else return self is :after(_)
+  offset + to < first
+    or offset + from >= last
+    or (self is not :within(_) and are_spaces(text, from, to))
+}
+
+pub proof fn skips(finding: Finding, field: Field, offset: Int, text: [u8], from: Int, to: Int) {
+  spec so_far = finding.read(field, offset, text, 0, from)
+
+  require 0 <= from <= to, so_far.ignores(field, offset, text, from, to)
+  decreases to - from
+
+  claim finding.read(field, offset, text, 0, to) == so_far
+
+  if from < to { skips(finding, field, offset, text, from, to - 1) }
+}
+
+pub proof fn counts_words(words: Words, field: Field, offset: Int, text: [u8], to: Int) {
+  require to >= 0, field is :word(place) and words.read(text, 0, to).count < place
+  decreases to
+  claim Finding.before(words).read(field, offset, text, 0, to) == :before(words.read(text, 0, to))
+
+  if to > 0 { counts_words(words, field, offset, text, to - 1) }
+}
+
+// Says that a range of the line isn't outside the field's columns, if it has any.
+pub spec fn may_be_in(field: Field, from: Int, to: Int) -> Bool {
+  if field is :columns(first, last) { first <= from + 1 and to <= last } else { true }
+}
+
+// Says that the number has started, or starts with this byte.
+pub spec fn Finding.is_at_number(self, field: Field, byte: Int) -> Bool {
+  :before(words) = self else return self is :within(_)
+  not is_space(byte) and (field is :columns(_, _) or words == Words { count: field.first() - 1 })
+}
+
+pub spec fn Finding.reading(self) -> Reading {
+  if self is :within(reading) { reading } else { Reading {} }
+}
+
+// What can be part of a number has no white space, so a field reads it as a lone number does.
+pub proof fn within_number(
+  finding: Finding,
+  field: Field,
+  offset: Int,
+  text: [u8],
+  from: Int,
+  to: Int,
+) {
+  spec reading = finding.reading().read(text, from, to)
+
+  require from <= to, may_be_in(field, offset + from, offset + to)
+  require finding.is_at_number(field, byte_at(text, from)), reading.stage is not :wrong
+  decreases to - from
+
+  claim finding.read(field, offset, text, from, to)
+    == if from < to { Finding.within(reading) } else { finding }
+
+  if from < to {
+    syntax.reads_byte(finding.reading(), text, from, to - 1)
+    within_number(finding, field, offset, text, from, to - 1)
+  }
+}
