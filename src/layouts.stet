@@ -1,5 +1,7 @@
 // Says which lines of a file are records, and where their numbers are.
 
+import ./lines
+
 pub const max_fields = 16
 
 // Columns are a first and a last byte of the line, and a word is a place in it. All count from 1.
@@ -88,5 +90,7 @@ pub fn Layout.new(fields: [Field], beginnings: [[u8]] = [], skip: Int = 0) -> La
 }
 
 pub inline fn Layout.allows_beginning(self, line: [u8]) -> Bool {
+  claim result == lines.has_beginning(self, line)
+
   @beginnings.is_empty() or @beginnings.any(beginning => line.starts_with(beginning))
 }

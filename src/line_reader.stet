@@ -4,7 +4,11 @@
 // of every line, and only judges them at the end.
 
 import ./field_reader { Fault, FieldReader, white_space }
-import ./layouts { Layout, max_fields }
+import ./findings { answer_of, finding_of }
+import ./layouts { Field, Layout, max_fields }
+import ./lines { FieldFault, first_fault }
+
+spec data Line { bytes: List<u8> }
 
 pub type LineReader {
   pub readonly layout: Layout,
@@ -13,41 +17,107 @@ pub type LineReader {
   // This has the line's first bytes, with room for the longest beginning.
   head: List<u8>,
   readers: List<FieldReader>,
+  given: ProofOnly<Line> = proof_only(Line { bytes: [] }),
+} where readers.size == layout.fields.size
+  claim @size == @given.bytes.size, @is_blank == lines.is_blank(@given.bytes)
+  claim every beginning in @layout.beginnings { beginning.size <= @head.size }
+  claim every at in 0..min(@size, @head.size) { @head[at] == @given.bytes[at] }
+  claim every i, reader in @readers { has_read(reader, @layout.fields[i], @given.bytes) }
+
+spec fn has_read(reader: FieldReader, field: Field, line: [u8]) -> Bool {
+  reader.field == field
+    and reader.size == line.size
+    and reader.finding() == finding_of(field, line, line.size)
 }
 
+// This is the line so far.
+pub spec fn LineReader.bytes(self) -> [u8] { @given.bytes }
+
 pub fn LineReader.new(take layout: Layout) -> LineReader {
+  claim result.layout == old layout, result.bytes() == []
+  claim never panics
+
   var head = List<u8>()
-  for beginning in layout.beginnings { head.grow_to(beginning.size, 0) }
+  for i, beginning in layout.beginnings {
+    invariant every earlier in layout.beginnings[..i] { earlier.size <= head.size }
+
+    head.grow_to(beginning.size, 0)
+  }
+
   readers = layout.fields.map(field => FieldReader(field))
   LineReader { layout, head, readers }
 }
 
 pub fn LineReader.start_line(edit self) {
+  claim @bytes() == []
+
   @size = 0
   @is_blank = true
   for edit reader in @readers { reader.start_line() }
+  @given = proof_only(Line { bytes: [] })
 }
 
 // Reads the line's next piece.
 pub fn LineReader.read(edit self, piece: [u8]) {
+  spec before = (old self).bytes()
   require @size + piece.size <= Size.largest()
+  claim @bytes() == before + piece
+  claim never panics
 
-  for at in @size..min(@size + piece.size, @head.size) { @head[at] = piece[at - @size] }
+  kept = min(piece.size, @head.size - @size)
+  if kept > 0 { @head[@size..@size + kept].copy_from(piece[..kept]) }
   @is_blank = @is_blank and piece.skip(0, white_space) == piece.size
-  for edit reader in @readers { reader.read(piece) }
+  for i in 0..@readers.size {
+    invariant every k in 0..i { has_read(@readers[k], @layout.fields[k], before + piece) }
+    invariant every k in i..@readers.size { has_read(@readers[k], @layout.fields[k], before) }
+
+    proof findings.pieces_join(@layout.fields[i], before, piece, piece.size)
+    @readers[i].read(piece)
+  }
+
   @size += piece.size
+  @given = proof_only(Line { bytes: before + piece })
 }
 
 // Says that the line is a record if it ends here, unless it's one of those that are skipped.
 pub fn LineReader.is_record(self) -> Bool {
-  not @is_blank and @layout.allows_beginning(@head.first_items(@size))
+  claim result == lines.is_record(@layout, @bytes())
+  claim never panics
+
+  head = @head.first_items(@size)
+  prove every beginning in @layout.beginnings {
+    beginning.is_prefix_of(head) == beginning.is_prefix_of(@bytes())
+  }
+
+  not @is_blank and @layout.allows_beginning(head)
+}
+
+spec fn as_spec(fault: Fault?) -> FieldFault? {
+  Fault { field, flaw, at } = try fault
+  FieldFault { field, flaw, at }
 }
 
 // Stores the number in each field, if the line ends here. Fails with the earliest fault, and of
 // those the leftmost field's.
 pub fn LineReader.store_values(self, edit values: [F64; max_fields]) fails Fault {
+  spec fields = @layout.fields
+  claim if succeeds { lines.hold_values(fields, fields.size, @bytes(), values) }
+  claim if fails fault {
+    first_fault(fields, fields.size, @bytes()) == as_spec(fault) and fault.at <= @size
+  }
+
+  claim never panics
+
   var first: Fault? = none
   for i, reader in @readers {
+    invariant first_fault(fields, i, @bytes()) == as_spec(first)
+    invariant if first is some(fault) {
+      fault.at <= @size
+    } else {
+      lines.hold_values(fields, i, @bytes(), values)
+    }
+
+    prove answer_of(fields[i], @bytes()) == reader.finding().answer(reader.field, reader.size)
     values[i] = reader.value() catch fault {
       if first is some(other) and not fault.comes_before(other) { continue }
       first = fault

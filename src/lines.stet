@@ -1,0 +1,85 @@
+// Says what a layout makes of one whole line. None of this runs.
+
+import ./field_reader { Flaw }
+import ./findings { answer_of }
+import ./layouts { Field, Layout }
+import ./spacing { is_space }
+
+pub spec fn is_blank(line: [u8]) -> Bool {
+  every byte in line { is_space(byte) }
+}
+
+pub spec fn has_beginning(layout: Layout, line: [u8]) -> Bool {
+  layout.beginnings.size == 0 or any beginning in layout.beginnings { beginning.is_prefix_of(line) }
+}
+
+// This leaves out whether the line is one of the first ones, which are skipped.
+pub spec fn is_record(layout: Layout, line: [u8]) -> Bool {
+  opaque
+
+  not is_blank(line) and has_beginning(layout, line)
+}
+
+pub spec data FieldFault { field: Field, flaw: Flaw, at: Int }
+
+// This is the fault that a line is refused for, among the first `count` fields.
+pub spec fn first_fault(fields: [Field], count: Int, line: [u8]) -> FieldFault? {
+  opaque
+
+  decreases count
+
+  if not 0 < count <= fields.size { return none }
+  earlier = first_fault(fields, count - 1, line)
+  field = fields[count - 1]
+  :flawed(flaw, at) = answer_of(field, line) else return earlier
+  if earlier is some(fault) and fault.is_no_later(field, at) { return earlier }
+  FieldFault { field, flaw, at }
+}
+
+pub spec fn FieldFault.is_no_later(self, field: Field, at: Int) -> Bool {
+  @at < at or (@at == at and @field.first() <= field.first())
+}
+
+// These are the bits of a record's numbers, if it has no fault.
+pub spec fn numbers_of(fields: [Field], line: [u8]) -> [Int] {
+  fields.map(field => if answer_of(field, line) is :number(bits) { bits } else { 0 })
+}
+
+pub spec fn bits_of(values: [F64]) -> [Int] { values.map(value => Int(value.bits())) }
+
+// Says that each of the first `count` fields holds the value that's in its place.
+pub spec fn hold_values(fields: [Field], count: Int, line: [u8], values: [F64]) -> Bool {
+  count <= fields.size
+    and count <= values.size
+    and every i in 0..count { answer_of(fields[i], line) == :number(values[i].bits()) }
+}
+
+// The first fault is one of the fields', no field has an earlier one, and none to its left has one
+// as early. If there's none, every field holds a number.
+pub proof fn first_fault_is_first(fields: [Field], count: Int, line: [u8]) {
+  spec first = first_fault(fields, count, line)
+
+  require 0 <= count <= fields.size
+  decreases count
+
+  claim if first is some(fault) {
+    fields[..count].has(fault.field)
+      and answer_of(fault.field, line) == :flawed(fault.flaw, fault.at)
+  }
+
+  claim every i in 0..count {
+    if answer_of(fields[i], line) is :flawed(_, at) {
+      first is some(fault) and fault.is_no_later(fields[i], at)
+    }
+  }
+
+  if count > 0 { first_fault_is_first(fields, count - 1, line) }
+}
+
+pub proof fn values_make_record(fields: [Field], line: [u8], values: [F64]) {
+  require hold_values(fields, fields.size, line, values)
+  claim first_fault(fields, fields.size, line) is none
+  claim numbers_of(fields, line) == bits_of(values[..fields.size])
+
+  first_fault_is_first(fields, fields.size, line)
+}
