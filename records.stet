@@ -87,7 +87,7 @@ simd fn RecordStream.read_whole_lines(
     if end == chunk.size { break }
     line = without_return(chunk[at..end])
     if count >= layout.skip and layout.allows_beginning(line) {
-      if not whole_line.store_values(layout.fields, line, edit values) { break }
+      if not whole_line.store_values(layout, line, edit values) { break }
       visit(count + 1, values[..layout.fields.size])
     }
 

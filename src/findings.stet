@@ -96,3 +96,47 @@ pub spec fn answer_of(field: Field, line: [u8]) -> Answer {
 
   finding_of(field, line, line.size).answer(field, line.size)
 }
+
+// The rest check `Finding` against what a user expects, without its steps. This says that a range
+// of the line is all that a field has, apart from white space around it.
+pub spec fn fills(field: Field, line: [u8], start: Int, end: Int) -> Bool {
+  match field {
+    :columns(first, last) => {
+      0 <= first - 1 <= start < end <= last <= line.size
+        and are_spaces(line, first - 1, start)
+        and are_spaces(line, end, last)
+    }
+    :word(place) => {
+      0 <= start < end <= line.size
+        and Words {}.read(line, 0, start) == Words { count: place - 1 }
+        and (end == line.size or is_space(byte_at(line, end)))
+    }
+  }
+}
+
+// A number that fills its field gives just what `parse` does.
+pub proof fn number_is_read(field: Field, line: [u8], start: Int, end: Int, bits: Int) {
+  require fills(field, line, start, end), is_number(line, start, end, bits)
+  claim answer_of(field, line) == :number(bits)
+
+  spec fresh = Finding.before(Words {})
+  if field is :columns(first, _) {
+    skips(fresh, field, 0, line, 0, first - 1)
+    skips(fresh, field, 0, line, first - 1, start)
+  } else {
+    counts_words(Words {}, field, 0, line, start)
+  }
+
+  spacing.within_number(spacing.Progress {}, line, start, end)
+  within_number(finding_of(field, line, start), field, 0, line, start, end)
+  joins(fresh, field, 0, line, start, end)
+  prove finding_of(field, line, end) == :within(reading_of(line, start, end))
+
+  spec field_end = if field is :columns(_, last) { last } else { line.size }
+  if end < field_end {
+    takes_byte(fresh, field, 0, line, 0, end)
+    skips(fresh, field, 0, line, end + 1, field_end)
+  }
+
+  skips(fresh, field, 0, line, field_end, line.size)
+}

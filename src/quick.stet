@@ -58,10 +58,21 @@ pub inline fn parse_three_places(text: [u8]) -> F64 fails Declined {
   rounding.three_places(words.combine(values), is_negative)
 }
 
+// This counts up to three spaces at the start of a text.
+pub spec fn padding_of(text: [u8]) -> Int {
+  if byte_at(text, 0) != ' ' { return 0 }
+  if byte_at(text, 1) != ' ' { return 1 }
+  if byte_at(text, 2) != ' ' { 2 } else { 3 }
+}
+
 // Parses the same kind of number with spaces before it, in all eight of a PDB file's columns.
 // That's faster than trimming it, since neither load has to wait for the spaces to be counted.
 pub inline fn parse_padded(text: [u8]) -> F64 fails Declined {
+  spec start = padding_of(text)
   require text.size == 8
+  claim if succeeds and floats.are_ieee() { is_number(text[start..], 0, 8 - start, result.bits()) }
+  claim succeeds == has_three_places(text[start..])
+  claim never panics
 
   if text[4] != '.' { fail Declined {} }
 
@@ -71,7 +82,14 @@ pub inline fn parse_padded(text: [u8]) -> F64 fails Declined {
   is_negative = (first >> padding) & 0xff == '-'
   whole = u64(first ^ 0x3030_3030) & (u64.max_value() <<% (padding + 8 * Int(is_negative)))
   values = whole | (u64(text.load_le32(4) ^ 0x3030_302e) << 24)
+  proof {
+    prove padding == 8 * start or (padding == 0 and text[0] == ' ' and text[start] == ' ')
+    padding_is_masked(text, padding / 8, is_negative, values)
+    three_places_are_checked(text[padding / 8..], values)
+  }
+
   if words.above_nine(values) != 0 { fail Declined {} }
+  proof three_places_are_read(text[padding / 8..], values)
   rounding.three_places(words.combine(values), is_negative)
 }
 

@@ -4,8 +4,12 @@
 import hint
 import masks
 import ./field_reader { white_space }
-import ./layouts { Field, max_fields }
+import ./findings { Words, answer_of }
+import ./floats
+import ./layouts { Field, Layout, max_fields }
+import ./lines { hold_values }
 import ./quick
+import ./syntax
 import ./windows { is_white_space }
 import ./word_finder { WordFinder }
 
@@ -14,9 +18,14 @@ import ./word_finder { WordFinder }
 pub inline fn find_end(text: [u8], from: Size) -> Size {
   require from <= text.size
   claim from <= result <= text.size
+  claim every at in from..result { text[at] != '\n' }
+  claim result == text.size or text[result] == '\n'
+  claim never panics
 
   var at = from
   while at + 64 <= text.size {
+    invariant every earlier in from..at { text[earlier] != '\n' }
+
     window = text[at..at + 64]
     feeds = masks.bitmask_x64(k => window[k] == '\n')
     if feeds != 0 { return at + masks.first_set_bit(feeds) }
@@ -27,12 +36,18 @@ pub inline fn find_end(text: [u8], from: Size) -> Size {
 }
 
 // Stores the number in each field, or returns false if it declines the line.
-pub inline fn store_values(fields: [Field], line: [u8], edit values: [F64; max_fields]) -> Bool {
-  require fields.size <= max_fields
+pub inline fn store_values(layout: Layout, line: [u8], edit values: [F64; max_fields]) -> Bool {
+  claim if result and floats.are_ieee() {
+    hold_values(layout.fields, layout.fields.size, line, values)
+  }
 
-  for i, field in fields {
+  claim never panics
+
+  for i, field in layout.fields {
+    invariant if floats.are_ieee() { hold_values(layout.fields, i, line, values) }
+
     values[i] = read_pdb_coordinate(line, field) catch _ {
-      return store_any_values(fields, line, edit values)
+      return store_any_values(layout, line, edit values)
     }
   }
 
@@ -40,18 +55,32 @@ pub inline fn store_values(fields: [Field], line: [u8], edit values: [F64; max_f
 }
 
 inline fn read_pdb_coordinate(line: [u8], field: Field) -> F64 fails quick.Declined {
+  claim if succeeds and floats.are_ieee() { answer_of(field, line) == :number(result.bits()) }
+  claim never panics
+
   :columns(first, last) = field else fail quick.Declined {}
   if not 8 <= last <= line.size or first != last - 7 { fail quick.Declined {} }
-  quick.parse_padded(line[last - 8..last])
+  text = line[last - 8..last]
+  value = quick.parse_padded(text)
+  spec padding = quick.padding_of(text)
+  proof if floats.are_ieee() {
+    syntax.same_bytes_read_alike(text[padding..], 0, line, last - 8 + padding, 8 - padding)
+    findings.number_is_read(field, line, last - 8 + padding, last, value.bits())
+  }
+
+  value
 }
 
 // Inlined, this would take the registers that a PDB file's loop needs.
-simd fn store_any_values(fields: [Field], line: [u8], edit values: [F64; max_fields]) -> Bool {
-  require fields.size <= max_fields
+simd fn store_any_values(layout: Layout, line: [u8], edit values: [F64; max_fields]) -> Bool {
+  claim if result { hold_values(layout.fields, layout.fields.size, line, values) }
+  claim never panics
 
   hint.no_inline()
   var finder = WordFinder {}, at: Size = 0
-  for i, field in fields {
+  for i, field in layout.fields {
+    invariant hold_values(layout.fields, i, line, values), has_read(finder, line, at)
+
     value = match field {
       :columns(first, last) => read_columns(line, first, last)
       :word(place) => read_word(line, place, edit finder, edit at)
@@ -64,22 +93,47 @@ simd fn store_any_values(fields: [Field], line: [u8], edit values: [F64; max_fie
 }
 
 inline fn read_columns(line: [u8], first: Int, last: Int) -> F64? {
+  proved require 1 <= first <= last
+  claim if result is some(value) {
+    answer_of(:columns(first, last), line) == :number(value.bits())
+  }
+
+  claim never panics
+
   if last > line.size { return none }
   text = line[..last]
   start = text.skip(first - 1, white_space)
   end = end_of_word(text, start)
   if start == end or text.skip(end, white_space) < last { return none }
-  quick.parse(text, start, end)
+  value = try quick.parse(text, start, end)
+  proof syntax.same_bytes_read_alike(text, start, line, start, end - start)
+  proof findings.number_is_read(:columns(first, last), line, start, end, value.bits())
+  value
+}
+
+spec fn has_read(finder: WordFinder, line: [u8], size: Int) -> Bool {
+  size <= line.size and finder.words() == Words {}.read(line, 0, size)
 }
 
 // The finder has read the line up to `at`, and is left just past the word.
 inline fn read_word(line: [u8], place: Int, edit finder: WordFinder, edit at: Size) -> F64? {
+  proved require place >= 1, has_read(finder, line, at)
+  claim if result is some(value) {
+    answer_of(:word(place), line) == :number(value.bits()) and has_read(finder, line, at)
+  }
+
+  claim never panics
+
   if finder.count >= place { (finder, at) = (WordFinder {}, 0) }
   start = finder.find(place, line, at)
+  proof findings.words_join(line, at, start)
   at = end_of_word(line, start)
   if start == at { return none }
   finder = WordFinder { count: place, context: :bare_word }
-  quick.parse(line, start, at)
+  value = try quick.parse(line, start, at)
+  proof findings.number_is_read(:word(place), line, start, at, value.bits())
+  proof findings.number_is_one_word(line, start, at, place)
+  value
 }
 
 inline fn end_of_word(text: [u8], start: Size) -> Size {

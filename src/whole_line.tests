@@ -2,7 +2,7 @@
 
 fn values_in(line: Str, fields: [Field]) -> List<F64>? {
   var values = [0.0; max_fields]
-  if store_values(fields, line, edit values) { values[..fields.size] } else { none }
+  if store_values(Layout(fields), line, edit values) { values[..fields.size] } else { none }
 }
 
 test "ordinary lines are read, and faulty ones declined" {

@@ -127,3 +127,21 @@ pub proof fn within_number(
     within_number(finding, field, offset, text, from, to - 1)
   }
 }
+
+pub proof fn words_join(line: [u8], middle: Int, to: Int) {
+  require 0 <= middle <= to
+  decreases to - middle
+  claim Words {}.read(line, 0, middle).read(line, middle, to) == Words {}.read(line, 0, to)
+
+  if middle < to { words_join(line, middle, to - 1) }
+}
+
+pub proof fn number_is_one_word(line: [u8], start: Int, end: Int, place: Int) {
+  require 0 <= start < end, Words {}.read(line, 0, start) == Words { count: place - 1 }
+  require reading_of(line, start, end).stage is not :wrong
+  decreases end - start
+  claim Words {}.read(line, 0, end) == Words { count: place, context: :bare_word }
+
+  syntax.reads_byte(Reading {}, line, start, end - 1)
+  if start < end - 1 { number_is_one_word(line, start, end - 1, place) }
+}

@@ -142,3 +142,15 @@ proof fn three_places_are_read(text: [u8], values: u64) {
   grammar.is_accepted(text, 0, text.size - 4, text.size, text.size)
   exact.nearest_moves_tens(value_of(text, 0, text.size), -4, 1)
 }
+
+// Once its spaces and minus are masked, padded text has the values that it would have if trimmed.
+proof fn padding_is_masked(text: [u8], spaces: Int, is_negative: Bool, values: u64) {
+  spec first = text.load_le32(0)
+  spec whole = u64(first ^ 0x3030_3030) & (u64.max_value() <<% (8 * spaces + 8 * Int(is_negative)))
+
+  require text.size == 8, 0 <= spaces <= 3, is_negative == ((first >> (8 * spaces)) & 0xff == '-')
+  require values == whole | (u64(text.load_le32(4) ^ 0x3030_302e) << 24)
+
+  claim is_negative == (text[spaces] == '-') by { cases spaces }
+  claim values == three_place_values(text[spaces..]) by { cases spaces }
+}
