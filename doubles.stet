@@ -14,12 +14,14 @@ import ./src/field_reader
 import ./src/floats
 import ./src/layouts { max_fields }
 import ./src/line_reader { LineReader }
+import ./src/lines
 import ./src/numerals { byte_at }
 import ./src/quick
 import ./src/scanner { Scanner }
 import ./src/spacing { Progress, is_space }
 import ./src/syntax { Reading, begins_number, reading_of }
-import ./src/visits { Visits }
+import ./src/transcripts { Record, Refusal, Transcript }
+import ./src/visits { RecordVisits, Visits }
 import ./src/whole_line
 import ./src/windows
 

@@ -1,9 +1,10 @@
 // Claims about a whole run of a stream. Some depend on its visitor, and so can't go on the stream's
 // own methods, since a caller's visitor is free to allocate, to panic or to run forever.
 
-import ./doubles { Stream }
+import ./doubles { Field, Layout, RecordStream, Stream }
 import ./src/floats
 import ./src/spacing { progress_of }
+import ./src/transcripts { transcript_of }
 
 spec fn joined(chunks: [List<u8>], count: Int) -> [u8] {
   require count <= chunks.size
@@ -53,4 +54,47 @@ pub fn sum_text(text: [u8]) -> F64 {
   var sum = 0.0
   doubles.parse_each(text, value => { sum += value })
   sum
+}
+
+// However the input is cut, a stream of records has visited those of the whole, and has the same
+// refusal. This too goes on after a refusal.
+pub fn push_all_records(layout: Layout, chunks: [List<u8>]) -> RecordStream {
+  claim if floats.are_ieee() {
+    result.transcript() == transcript_of(layout, joined(chunks, chunks.size))
+  }
+
+  var stream = RecordStream(layout)
+  proof transcripts.stands_still(stream.transcript(), [])
+  for i, chunk in chunks {
+    invariant if floats.are_ieee() {
+      stream.transcript() == transcript_of(layout, joined(chunks, i))
+    }
+
+    proof transcripts.cuts_make_no_difference(layout, joined(chunks, i), chunk)
+    stream.push(chunk, (_, _) => {}) catch _ {}
+  }
+
+  stream
+}
+
+pub fn make_record_stream(fields: [Field], beginnings: [[u8]], skip: Int) -> RecordStream {
+  claim never panics
+  claim terminates
+
+  RecordStream(Layout(fields, beginnings, skip))
+}
+
+pub fn sum_records(take stream: RecordStream, chunks: [List<u8>]) -> F64 {
+  claim never panics except [doubles.positions_ran_out]
+  claim never allocates
+  claim terminates
+
+  var sum = 0.0
+  for chunk in chunks { stream.push(chunk, (_, values) => add_up(edit sum, values)) }
+  stream.finish((_, values) => add_up(edit sum, values))
+  sum
+}
+
+fn add_up(edit sum: F64, values: [F64]) {
+  for value in values { sum += value }
 }

@@ -24,6 +24,10 @@ BadRecord is Shown {
   }
 }
 
+spec fn BadRecord.refusal(self) -> Refusal {
+  Refusal { line: @line, field: @field, flaw: @flaw, offset: @offset }
+}
+
 // Reads a layout's records from chunks that may be cut anywhere. Once it's made, it allocates
 // nothing, however long a line or a number is.
 pub unique type RecordStream {
@@ -35,9 +39,26 @@ pub unique type RecordStream {
   // A carriage return is kept from `line` until the next byte shows that it's part of it.
   holds_return: Bool = false,
   refusal: BadRecord? = none,
+  visits: RecordVisits = RecordVisits(),
+}
+  claim @line_count <= @line_start, @line_start + @line.size + Int(@holds_return) <= 1 << 56
+  claim @holds_return or not transcripts.ends_in_return(@line.bytes())
+
+// This is what the stream has made of its input. Its records are those that have been visited.
+internal spec fn RecordStream.transcript(self) -> Transcript {
+  Transcript {
+    layout: @line.layout,
+    records: @visits.records(),
+    refusal: if @refusal is some(bad) { bad.refusal() } else { none },
+    line_count: @line_count,
+    line_start: @line_start,
+    line: if @holds_return { @line.bytes() + ['\r'] } else { @line.bytes() },
+  }
 }
 
 pub fn RecordStream.new(take layout: Layout) -> RecordStream {
+  claim result.transcript() == Transcript { layout: old layout }, result.size() == 0
+
   RecordStream { line: LineReader(layout) }
 }
 
@@ -45,30 +66,93 @@ pub fn RecordStream.new(take layout: Layout) -> RecordStream {
 // record's numbers in the layout's order. If it fails, all the records before the refused one have
 // been visited, and every later call fails in the same way.
 pub fn RecordStream.push(edit self, chunk: [u8], visit: fn(Int, [F64])) fails BadRecord {
+  spec before = (old self).transcript()
+  claim if floats.are_ieee() { @transcript() == before.read(chunk, chunk.size) }
+  claim if fails bad {
+    @transcript().refusal == bad.refusal()
+  } else {
+    @transcript().refusal is none
+  }
+
+  claim if before.refusal is not none { @transcript() == before }
+
+  // It only gives up once it has been given more bytes than an offset can count.
+  claim @size() <= (old self).size() + chunk.size
+  claim before positions_ran_out { (old self).size() + chunk.size > 1 << 56 }
+
+  proof transcripts.stands_still(before, chunk)
+  proof transcripts.stays_refused(before, chunk, 0, chunk.size)
   if @refusal is some(refusal) { fail refusal }
   if chunk.size > Size.largest() - @size() { positions_ran_out() }
-
-  var at: Size = 0
-  loop {
-    if @size() == @line_start { at = @read_whole_lines(chunk, at, visit) }
-    end = at + chunk[at..].find_or_end('\n')
-    @extend_line(chunk[at..end])
-    if end == chunk.size { return }
-    @visit_line(visit)
-    @next_line()
-    at = end + 1
-  }
+  @read_chunk(
+    chunk,
+    proof_only(before),
+    (edit visits, line, values) => visits.visit(line, values, visit),
+  )
 }
 
 // Ends the input. If no line feed followed the last line, it's only visited or refused now.
 pub fn RecordStream.finish(take self, visit: fn(Int, [F64])) fails BadRecord {
+  spec before = (old self).transcript()
+  spec after = before.finished()
+  claim if fails bad { after.refusal == bad.refusal() } else { after.refusal is none }
+  claim positions_ran_out never called
+
+  // The last record is neither lost nor given twice.
+  claim RecordVisits.visit.calls.size == after.records.size - before.records.size
+  claim before RecordVisits.visit(_, line, values) {
+    after.records == before.records + [Record { line, numbers: lines.bits_of(values) }]
+  }
+
   if @refusal is some(refusal) { fail refusal }
-  @release_return()
-  @visit_line(visit)
+  if @holds_return { @line.read("\r") }
+  visit_line(@line, @line_count + 1, @line_start, edit @visits, (edit visits, line, values) => {
+    visits.visit(line, values, visit)
+  })
 }
 
 // This is how many bytes have been read.
 fn RecordStream.size(self) -> Int { @line_start + @line.size + Int(@holds_return) }
+
+// The next two functions are given the transcript from `before` the chunk. This says that the
+// stream has gone on from that as far as a position.
+spec fn RecordStream.has_reached(self, before: Transcript, chunk: [u8], at: Int) -> Bool {
+  not floats.are_ieee() or @transcript() == before.read(chunk, at)
+}
+
+spec fn RecordStream.can_take(self, count: Int) -> Bool {
+  @refusal is none and @size() + count <= 1 << 56
+}
+
+inline fn RecordStream.read_chunk(
+  edit self,
+  chunk: [u8],
+  before: ProofOnly<Transcript>,
+  visit: fn(edit RecordVisits, Int, [F64]),
+) {
+  proved require @can_take(chunk.size), @has_reached(before, chunk, 0)
+  claim @has_reached(before, chunk, chunk.size), @size() <= (old self).size() + chunk.size
+  claim if fails bad { @refusal == bad } else { @refusal is none }
+
+  var at: Size = 0
+  loop {
+    invariant at <= chunk.size, @size() == (old self).size() + at, @refusal is none
+    invariant @has_reached(before, chunk, at)
+    decreases chunk.size - at
+
+    if @size() == @line_start { at = @read_whole_lines(chunk, at, before, visit) }
+    end = at + chunk[at..].find_or_end('\n')
+    @extend_line(chunk[at..end])
+    proof transcripts.within_line(before, chunk, at, end)
+    prove @has_reached(before, chunk, end)
+    if end == chunk.size { return }
+
+    proof transcripts.takes_byte(before, chunk, end)
+    proof transcripts.stays_refused(before, chunk, end + 1, chunk.size)
+    @read_line_feed(visit)
+    at = end + 1
+  }
+}
 
 // Reads lines by the common path, from the start of one. Returns the start of the first that it
 // declines, or that the chunk cuts.
@@ -76,19 +160,43 @@ simd fn RecordStream.read_whole_lines(
   edit self,
   chunk: [u8],
   from: Size,
-  visit: fn(Int, [F64]),
+  before: ProofOnly<Transcript>,
+  visit: fn(edit RecordVisits, Int, [F64]),
 ) -> Size {
   require from <= chunk.size
+  proved require @can_take(chunk.size - from),
+    @size() == @line_start,
+    @has_reached(before, chunk, from)
+  claim from <= result <= chunk.size, @line_start == old @line_start + (result - from)
+  claim @has_reached(before, chunk, result)
 
   layout = @line.layout
   var at = from, count = @line_count, values = [0.0; max_fields]
   loop {
+    spec line_start = @line_start + (at - from)
+
+    invariant from <= at <= chunk.size, count <= line_start
+    invariant if floats.are_ieee() {
+      before.read(chunk, at)
+        == Transcript { layout, records: @visits.records(), line_count: count, line_start }
+    }
+
+    decreases chunk.size - at
+
     end = whole_line.find_end(chunk, at)
     if end == chunk.size { break }
+    proof transcripts.within_line(before, chunk, at, end)
+    proof transcripts.takes_byte(before, chunk, end)
+
     line = without_return(chunk[at..end])
     if count >= layout.skip and layout.allows_beginning(line) {
       if not whole_line.store_values(layout, line, edit values) { break }
-      visit(count + 1, values[..layout.fields.size])
+      proof if floats.are_ieee() {
+        lines.values_make_record(layout.fields, line, values)
+        prove lines.is_record(layout, line)
+      }
+
+      visit(edit @visits, count + 1, values[..layout.fields.size])
     }
 
     count += 1
@@ -101,41 +209,71 @@ simd fn RecordStream.read_whole_lines(
 }
 
 inline fn without_return(text: [u8]) -> [u8] {
+  claim result == transcripts.before_return(text)
+
   if text.last() == '\r' { text[..text.size - 1] } else { text }
 }
 
 // Reads more of a line, from a piece that has no line feed.
 fn RecordStream.extend_line(edit self, piece: [u8]) {
+  spec before = (old self).transcript()
+  proved require @can_take(piece.size)
+  claim @transcript() == Transcript { ..before, line: before.line + piece }
+  claim @size() == (old self).size() + piece.size
+  claim never panics
+
   last = piece.last() else return
-  @release_return()
+  if @holds_return { @line.read("\r") }
   @line.read(without_return(piece))
   @holds_return = last == '\r'
 }
 
-fn RecordStream.release_return(edit self) {
-  if @holds_return { @line.read("\r") }
-  @holds_return = false
-}
+fn RecordStream.read_line_feed(edit self, visit: fn(edit RecordVisits, Int, [F64])) {
+  proved require @can_take(1)
+  claim @transcript() == (old self).transcript().next('\n')
+  claim @size() == (old self).size() + Int(succeeds)
+  claim if fails bad { @refusal == bad } else { @refusal is none }
 
-// Visits or refuses the line that has just ended, if it's a record.
-fn RecordStream.visit_line(edit self, visit: fn(Int, [F64])) fails BadRecord {
-  if @line_count < @line.layout.skip or not @line.is_record() { return }
-
-  var values = [0.0; max_fields]
-  @line.store_values(edit values) catch fault {
-    offset = @line_start + fault.at
-    refusal = BadRecord { line: @line_count + 1, field: fault.field, flaw: fault.flaw, offset }
+  prove transcripts.before_return(@transcript().line) == @line.bytes()
+  visit_line(@line, @line_count + 1, @line_start, edit @visits, visit) catch refusal {
     @refusal = refusal
     fail refusal
   }
 
-  visit(@line_count + 1, values[..@line.layout.fields.size])
-}
-
-// Moves past a line feed.
-fn RecordStream.next_line(edit self) {
-  @line_count += 1
   @line_start = @size() + 1
+  @line_count += 1
   @line.start_line()
   @holds_return = false
+}
+
+// Visits or refuses a line that has ended, if it's a record. It starts at the offset `start`.
+fn visit_line(
+  line: LineReader,
+  number: Int,
+  start: Size,
+  edit visits: RecordVisits,
+  visit: fn(edit RecordVisits, Int, [F64]),
+) fails BadRecord {
+  spec records = (old visits).records()
+  spec before = Transcript {
+    layout: line.layout,
+    records,
+    line_count: number - 1,
+    line_start: start,
+  }
+
+  spec after = before.judge(line.bytes())
+  proved require start + line.size <= 1 << 56
+  claim visits.records() == after.records
+  claim if fails bad { after.refusal == bad.refusal() } else { after.refusal is none }
+
+  if number <= line.layout.skip or not line.is_record() { return }
+
+  var values = [0.0; max_fields]
+  line.store_values(edit values) catch fault {
+    fail BadRecord { line: number, field: fault.field, flaw: fault.flaw, offset: start + fault.at }
+  }
+
+  proof lines.values_make_record(line.layout.fields, line.bytes(), values)
+  visit(edit visits, number, values[..line.layout.fields.size])
 }

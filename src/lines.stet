@@ -77,9 +77,11 @@ pub proof fn first_fault_is_first(fields: [Field], count: Int, line: [u8]) {
 }
 
 pub proof fn values_make_record(fields: [Field], line: [u8], values: [F64]) {
-  require hold_values(fields, fields.size, line, values)
+  require fields.size > 0, hold_values(fields, fields.size, line, values)
   claim first_fault(fields, fields.size, line) is none
   claim numbers_of(fields, line) == bits_of(values[..fields.size])
+  claim not is_blank(line)
 
   first_fault_is_first(fields, fields.size, line)
+  if is_blank(line) { findings.spaces_start_nothing(fields[0], line, line.size) }
 }

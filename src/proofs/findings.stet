@@ -145,3 +145,11 @@ pub proof fn number_is_one_word(line: [u8], start: Int, end: Int, place: Int) {
   syntax.reads_byte(Reading {}, line, start, end - 1)
   if start < end - 1 { number_is_one_word(line, start, end - 1, place) }
 }
+
+pub proof fn spaces_start_nothing(field: Field, line: [u8], size: Int) {
+  require size >= 0, are_spaces(line, 0, size)
+  decreases size
+  claim finding_of(field, line, size) == :before(Words {})
+
+  if size > 0 { spaces_start_nothing(field, line, size - 1) }
+}
