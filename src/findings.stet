@@ -140,3 +140,17 @@ pub proof fn number_is_read(field: Field, line: [u8], start: Int, end: Int, bits
 
   skips(fresh, field, 0, line, field_end, line.size)
 }
+
+// Nothing else is read as a number, so none can come from outside its field.
+pub proof fn number_is_fields_own(field: Field, line: [u8], bits: Int) {
+  require field.is_valid(), answer_of(field, line) == :number(bits)
+  claim any start in 0..line.size {
+    any end in 0..=line.size {
+      fills(field, line, start, end) and is_number(line, start, end, bits)
+    }
+  }
+
+  spec span = span_of(field, line, line.size)
+  span_explains(field, line, line.size)
+  prove fills(field, line, span.start, span.end) and is_number(line, span.start, span.end, bits)
+}

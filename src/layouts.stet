@@ -64,12 +64,44 @@ pub type Layout {
 } where 1 <= fields.size <= max_fields
   claim every field in @fields { field.is_valid() }
 
+spec fn are_allowed(fields: [Field], beginnings: [[u8]], skip: Int) -> Bool {
+  1 <= fields.size <= 16
+    and (every i in 0..fields.size { fits_with_earlier(fields, i) })
+    and (every beginning in beginnings { can_begin_line(beginning) })
+    and skip >= 0
+}
+
+spec fn fits_with_earlier(fields: [Field], i: Int) -> Bool {
+  field = fields.get(i) else return false
+  field.is_valid() and every k in 0..i {
+    match (fields[k], field) {
+      (:word(a), :word(b)) => a != b
+      (:columns(a_first, a_last), :columns(b_first, b_last)) => a_last < b_first or b_last < a_first
+      else => false
+    }
+  }
+}
+
+spec fn can_begin_line(bytes: [u8]) -> Bool {
+  bytes.size > 0 and every byte in bytes { byte != '\n' and byte != '\r' }
+}
+
 // A record's numbers come in the order of `fields`. If there are any `beginnings`, a record has to
 // start with one of them. The first `skip` lines aren't records.
 pub fn Layout.new(fields: [Field], beginnings: [[u8]] = [], skip: Int = 0) -> Layout
     fails BadLayout {
+  claim succeeds == are_allowed(fields, beginnings, skip)
+  claim if succeeds {
+    result.fields == fields
+      and result.skip == skip
+      and result.beginnings.size == beginnings.size
+      and every i, beginning in beginnings { result.beginnings[i] == beginning }
+  }
+
   if not 1 <= fields.size <= max_fields { fail :field_count(fields.size) }
   for i, field in fields {
+    invariant every k in 0..i { fits_with_earlier(fields, k) }
+
     if (field is :word(_)) != (fields[0] is :word(_)) { fail :mixed_kinds }
     if field.first() < 1 { fail :before_line(field) }
     if field.last() < field.first() { fail :backward(field) }

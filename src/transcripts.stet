@@ -81,3 +81,43 @@ pub proof fn cuts_make_no_difference(layout: Layout, text: [u8], chunk: [u8]) {
 
   joins(Transcript { layout }, text, chunk, chunk.size)
 }
+
+// The rest check `Transcript` against what a user expects, without its steps. Every line counts
+// toward a line's number, and every byte toward an offset.
+pub proof fn everything_is_counted(layout: Layout, text: [u8], size: Int) {
+  spec so_far = Transcript { layout }.read(text, size)
+
+  require 0 <= size <= text.size
+  decreases size
+
+  claim so_far.layout == layout
+  claim if so_far.refusal is none {
+    so_far.line_count == text[..size].count_of('\n')
+      and so_far.line_start + so_far.line.size == size
+      and (so_far.line.size == 0) == (size == 0 or text[size - 1] == '\n')
+  }
+
+  if size > 0 {
+    everything_is_counted(layout, text, size - 1)
+    takes_byte(Transcript { layout }, text, size - 1)
+  }
+}
+
+// What a line gives depends on its own bytes and where it is, so a short line can't shift the next.
+pub proof fn each_line_stands_alone(layout: Layout, earlier: [u8], line: [u8]) {
+  spec before = transcript_of(layout, earlier)
+  spec after = transcript_of(layout, earlier + (line + ['\n']))
+  spec place = Transcript { layout, line_count: earlier.count_of('\n'), line_start: earlier.size }
+  spec alone = place.judge(before_return(line))
+
+  require earlier.size == 0 or earlier[earlier.size - 1] == '\n'
+  require before.refusal is none, not line.has('\n')
+
+  claim after.records == before.records + alone.records, after.refusal == alone.refusal
+
+  everything_is_counted(layout, earlier, earlier.size)
+  cuts_make_no_difference(layout, earlier, line + ['\n'])
+  stands_still(before, line + ['\n'])
+  within_line(before, line + ['\n'], 0, line.size)
+  takes_byte(before, line + ['\n'], line.size)
+}

@@ -153,3 +153,54 @@ pub proof fn spaces_start_nothing(field: Field, line: [u8], size: Int) {
 
   if size > 0 { spaces_start_nothing(field, line, size - 1) }
 }
+
+spec data Span { start: Int, end: Int }
+
+// This is the part of a line's first bytes that has been read as the field's number.
+spec fn span_of(field: Field, line: [u8], size: Int) -> Span {
+  decreases size
+
+  if size <= 0 { return Span { start: 0, end: 0 } }
+  earlier = span_of(field, line, size - 1)
+  match finding_of(field, line, size) {
+    :before(_) => Span { start: size, end: size }
+    :within(_) if may_be_in(field, size - 1, size) => Span { ..earlier, end: size }
+    else => earlier
+  }
+}
+
+spec fn Span.explains(self, finding: Finding, field: Field, line: [u8], size: Int) -> Bool {
+  reach = if field is :columns(_, last) { min(last, size) } else { size }
+  reading = reading_of(line, @start, @end)
+  has_started = 0 <= @start < @end <= reach and match field {
+    :columns(first, _) => first - 1 <= @start and are_spaces(line, first - 1, @start)
+    :word(place) => Words {}.read(line, 0, @start) == Words { count: place - 1 }
+  }
+
+  match finding {
+    :before(words) => @start == size and match field {
+      :columns(first, _) => are_spaces(line, first - 1, reach)
+      :word(place) => words == Words {}.read(line, 0, size) and words.count < place
+    }
+    :within(so_far) => has_started and @end == reach and so_far == reading
+    :after(bits) => {
+      gap_end = if field is :word(_) { @end + 1 } else { reach }
+      has_started and is_number(line, @start, @end, bits) and are_spaces(line, @end, gap_end)
+    }
+    :refused(_, _) => true
+  }
+}
+
+proof fn span_explains(field: Field, line: [u8], size: Int) {
+  require field.is_valid(), size >= 0
+  decreases size
+  claim span_of(field, line, size).explains(finding_of(field, line, size), field, line, size)
+
+  if size > 0 {
+    span_explains(field, line, size - 1)
+    takes_byte(:before(Words {}), field, 0, line, 0, size - 1)
+    spec start = span_of(field, line, size - 1).start
+    syntax.reads_nothing(Reading {}, line, start)
+    if start < size { syntax.reads_byte(Reading {}, line, start, size - 1) }
+  }
+}
