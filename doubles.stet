@@ -4,6 +4,8 @@
 // `-12.5`, `.5`, `5.` and `6.02E+23`. It may have any length. The result is the nearest double,
 // with ties going to the even one. A number that's too large gives an infinity, and one that's too
 // small gives a zero, each with the number's sign.
+//
+// records.stet has the stream that reads PDB, mmCIF and XYZ files.
 
 pub module
 

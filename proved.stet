@@ -66,6 +66,7 @@ pub fn push_all_records(layout: Layout, chunks: [List<u8>]) -> RecordStream {
   var stream = RecordStream(layout)
   proof transcripts.stands_still(stream.transcript(), [])
   for i, chunk in chunks {
+    // The stream has always made the same of the chunks so far as of their joined text.
     invariant if floats.are_ieee() {
       stream.transcript() == transcript_of(layout, joined(chunks, i))
     }

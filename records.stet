@@ -80,8 +80,6 @@ pub fn RecordStream.push(edit self, chunk: [u8], visit: fn(Int, [F64])) fails Ba
   claim @size() <= (old self).size() + chunk.size
   claim before positions_ran_out { (old self).size() + chunk.size > 1 << 56 }
 
-  proof transcripts.stands_still(before, chunk)
-  proof transcripts.stays_refused(before, chunk, 0, chunk.size)
   if @refusal is some(refusal) { fail refusal }
   if chunk.size > Size.largest() - @size() { positions_ran_out() }
   @read_chunk(
@@ -144,7 +142,6 @@ inline fn RecordStream.read_chunk(
     end = at + chunk[at..].find_or_end('\n')
     @extend_line(chunk[at..end])
     proof transcripts.within_line(before, chunk, at, end)
-    prove @has_reached(before, chunk, end)
     if end == chunk.size { return }
 
     proof transcripts.takes_byte(before, chunk, end)
@@ -175,7 +172,6 @@ simd fn RecordStream.read_whole_lines(
   loop {
     spec line_start = @line_start + (at - from)
 
-    invariant from <= at <= chunk.size, count <= line_start
     invariant if floats.are_ieee() {
       before.read(chunk, at)
         == Transcript { layout, records: @visits.records(), line_count: count, line_start }
@@ -186,10 +182,10 @@ simd fn RecordStream.read_whole_lines(
     end = whole_line.find_end(chunk, at)
     if end == chunk.size { break }
     proof transcripts.within_line(before, chunk, at, end)
-    proof transcripts.takes_byte(before, chunk, end)
 
     line = without_return(chunk[at..end])
     if count >= layout.skip and layout.allows_beginning(line) {
+      // A blank line has no numbers, so it's declined too.
       if not whole_line.store_values(layout, line, edit values) { break }
       proof if floats.are_ieee() {
         lines.values_make_record(layout.fields, line, values)
@@ -234,7 +230,6 @@ fn RecordStream.read_line_feed(edit self, visit: fn(edit RecordVisits, Int, [F64
   claim @size() == (old self).size() + Int(succeeds)
   claim if fails bad { @refusal == bad } else { @refusal is none }
 
-  prove transcripts.before_return(@transcript().line) == @line.bytes()
   visit_line(@line, @line_count + 1, @line_start, edit @visits, visit) catch refusal {
     @refusal = refusal
     fail refusal

@@ -131,7 +131,6 @@ fn FieldReader.read_columns(edit self, piece: [u8], offset: Size, from: Size) {
     proof findings.joins(before, @field, offset, piece, start, at)
   }
 
-  prove @finding() == before.read(@field, offset, piece, 0, at)
   if @phase is :after(_) {
     end = piece.skip(at, white_space)
     proof findings.skips(before, @field, offset, piece, at, end)
@@ -152,13 +151,10 @@ fn FieldReader.read_word(edit self, piece: [u8], offset: Size, place: Int) {
 
   start = if @phase is :before { @finder.find(place, piece, 0) } else { 0 }
   proof if before is :before(words) { findings.counts_words(words, @field, offset, piece, start) }
-  prove @finding() == before.read(@field, offset, piece, 0, start)
   if @phase is :before | :within and start < piece.size {
     end = @read_number(piece, offset, start)
     proof findings.joins(before, @field, offset, piece, start, end)
     proof findings.skips(before, @field, offset, piece, end, piece.size)
-  } else {
-    proof findings.skips(before, @field, offset, piece, start, piece.size)
   }
 }
 

@@ -130,13 +130,9 @@ pub proof fn number_is_read(field: Field, line: [u8], start: Int, end: Int, bits
   spacing.within_number(spacing.Progress {}, line, start, end)
   within_number(finding_of(field, line, start), field, 0, line, start, end)
   joins(fresh, field, 0, line, start, end)
-  prove finding_of(field, line, end) == :within(reading_of(line, start, end))
 
   spec field_end = if field is :columns(_, last) { last } else { line.size }
-  if end < field_end {
-    takes_byte(fresh, field, 0, line, 0, end)
-    skips(fresh, field, 0, line, end + 1, field_end)
-  }
+  if end < field_end { skips(fresh, field, 0, line, end + 1, field_end) }
 
   skips(fresh, field, 0, line, field_end, line.size)
 }
@@ -150,7 +146,5 @@ pub proof fn number_is_fields_own(field: Field, line: [u8], bits: Int) {
     }
   }
 
-  spec span = span_of(field, line, line.size)
   span_explains(field, line, line.size)
-  prove fills(field, line, span.start, span.end) and is_number(line, span.start, span.end, bits)
 }

@@ -84,12 +84,7 @@ pub fn LineReader.is_record(self) -> Bool {
   claim result == lines.is_record(@layout, @bytes())
   claim never panics
 
-  head = @head.first_items(@size)
-  prove every beginning in @layout.beginnings {
-    beginning.is_prefix_of(head) == beginning.is_prefix_of(@bytes())
-  }
-
-  not @is_blank and @layout.allows_beginning(head)
+  not @is_blank and @layout.allows_beginning(@head.first_items(@size))
 }
 
 spec fn as_spec(fault: Fault?) -> FieldFault? {

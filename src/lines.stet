@@ -82,6 +82,5 @@ pub proof fn values_make_record(fields: [Field], line: [u8], values: [F64]) {
   claim numbers_of(fields, line) == bits_of(values[..fields.size])
   claim not is_blank(line)
 
-  first_fault_is_first(fields, fields.size, line)
   if is_blank(line) { findings.spaces_start_nothing(fields[0], line, line.size) }
 }

@@ -97,10 +97,7 @@ pub proof fn everything_is_counted(layout: Layout, text: [u8], size: Int) {
       and (so_far.line.size == 0) == (size == 0 or text[size - 1] == '\n')
   }
 
-  if size > 0 {
-    everything_is_counted(layout, text, size - 1)
-    takes_byte(Transcript { layout }, text, size - 1)
-  }
+  if size > 0 { everything_is_counted(layout, text, size - 1) }
 }
 
 // What a line gives depends on its own bytes and where it is, so a short line can't shift the next.
@@ -117,7 +114,6 @@ pub proof fn each_line_stands_alone(layout: Layout, earlier: [u8], line: [u8]) {
 
   everything_is_counted(layout, earlier, earlier.size)
   cuts_make_no_difference(layout, earlier, line + ['\n'])
-  stands_still(before, line + ['\n'])
   within_line(before, line + ['\n'], 0, line.size)
   takes_byte(before, line + ['\n'], line.size)
 }

@@ -24,8 +24,6 @@ pub inline fn find_end(text: [u8], from: Size) -> Size {
 
   var at = from
   while at + 64 <= text.size {
-    invariant every earlier in from..at { text[earlier] != '\n' }
-
     window = text[at..at + 64]
     feeds = masks.bitmask_x64(k => window[k] == '\n')
     if feeds != 0 { return at + masks.first_set_bit(feeds) }
@@ -44,8 +42,6 @@ pub inline fn store_values(layout: Layout, line: [u8], edit values: [F64; max_fi
   claim never panics
 
   for i, field in layout.fields {
-    invariant if floats.are_ieee() { hold_values(layout.fields, i, line, values) }
-
     values[i] = read_pdb_coordinate(line, field) catch _ {
       return store_any_values(layout, line, edit values)
     }
@@ -79,6 +75,7 @@ simd fn store_any_values(layout: Layout, line: [u8], edit values: [F64; max_fiel
   hint.no_inline()
   var finder = WordFinder {}, at: Size = 0
   for i, field in layout.fields {
+    // The finder goes on from the last word, and has counted as if from the line's start.
     invariant hold_values(layout.fields, i, line, values), has_read(finder, line, at)
 
     value = match field {

@@ -24,8 +24,6 @@ pub inline fn WordFinder.find(edit self, place: Int, text: [u8], from: Size) -> 
   claim never panics
 
   for at in from..text.size {
-    invariant @count < place, @words() == (old self).words().read(text, from, at)
-
     byte = text[at]
     match @context {
       :gap => if not is_white_space(byte) {

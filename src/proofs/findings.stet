@@ -122,10 +122,7 @@ pub proof fn within_number(
   claim finding.read(field, offset, text, from, to)
     == if from < to { Finding.within(reading) } else { finding }
 
-  if from < to {
-    syntax.reads_byte(finding.reading(), text, from, to - 1)
-    within_number(finding, field, offset, text, from, to - 1)
-  }
+  if from < to { within_number(finding, field, offset, text, from, to - 1) }
 }
 
 pub proof fn words_join(line: [u8], middle: Int, to: Int) {
@@ -142,7 +139,6 @@ pub proof fn number_is_one_word(line: [u8], start: Int, end: Int, place: Int) {
   decreases end - start
   claim Words {}.read(line, 0, end) == Words { count: place, context: :bare_word }
 
-  syntax.reads_byte(Reading {}, line, start, end - 1)
   if start < end - 1 { number_is_one_word(line, start, end - 1, place) }
 }
 
@@ -196,11 +192,5 @@ proof fn span_explains(field: Field, line: [u8], size: Int) {
   decreases size
   claim span_of(field, line, size).explains(finding_of(field, line, size), field, line, size)
 
-  if size > 0 {
-    span_explains(field, line, size - 1)
-    takes_byte(:before(Words {}), field, 0, line, 0, size - 1)
-    spec start = span_of(field, line, size - 1).start
-    syntax.reads_nothing(Reading {}, line, start)
-    if start < size { syntax.reads_byte(Reading {}, line, start, size - 1) }
-  }
+  if size > 0 { span_explains(field, line, size - 1) }
 }

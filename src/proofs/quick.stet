@@ -152,5 +152,5 @@ proof fn padding_is_masked(text: [u8], spaces: Int, is_negative: Bool, values: u
   require values == whole | (u64(text.load_le32(4) ^ 0x3030_302e) << 24)
 
   claim is_negative == (text[spaces] == '-') by { cases spaces }
-  claim values == three_place_values(text[spaces..]) by { cases spaces }
+  claim values == three_place_values(text[spaces..])
 }

@@ -19,10 +19,7 @@ pub proof fn within_line(start: Transcript, text: [u8], from: Int, to: Int) {
     start.read(text, to) == Transcript { ..so_far, line: so_far.line + text[from..to] }
   }
 
-  if from < to {
-    within_line(start, text, from, to - 1)
-    takes_byte(start, text, to - 1)
-  }
+  if from < to { within_line(start, text, from, to - 1) }
 }
 
 pub proof fn stays_refused(start: Transcript, text: [u8], from: Int, to: Int) {
@@ -35,23 +32,10 @@ pub proof fn stays_refused(start: Transcript, text: [u8], from: Int, to: Int) {
   if from < to { stays_refused(start, text, from, to - 1) }
 }
 
-proof fn later_bytes_dont_count(start: Transcript, text: [u8], chunk: [u8], size: Int) {
-  require 0 <= size <= text.size
-  decreases size
-  claim start.read(text + chunk, size) == start.read(text, size)
-
-  if size > 0 { later_bytes_dont_count(start, text, chunk, size - 1) }
-}
-
 proof fn joins(start: Transcript, text: [u8], chunk: [u8], size: Int) {
   require 0 <= size <= chunk.size
   decreases size
   claim start.read(text, text.size).read(chunk, size) == start.read(text + chunk, text.size + size)
 
-  if size > 0 {
-    joins(start, text, chunk, size - 1)
-    takes_byte(start, text + chunk, text.size + size - 1)
-  } else {
-    later_bytes_dont_count(start, text, chunk, text.size)
-  }
+  if size > 0 { joins(start, text, chunk, size - 1) }
 }
