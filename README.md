@@ -1,5 +1,5 @@
 # doubles
-A Stet package that converts decimal text to correctly rounded doubles, fast enough for a billion atom coordinates. Every result is the nearest double, with ties going to even, including subnormals, overflow and numbers of any length.
+A Stet package that converts decimal text to correctly rounded doubles, fast enough for a billion atom coordinates. Every result is the nearest double, with ties going to even, including subnormals, overflow and numbers of any length. It also reads whole atoms from PDB, mmCIF and XYZ files.
 
 Add it to a project with `stet add PATH/TO/doubles local/doubles`, and then:
 
@@ -20,12 +20,22 @@ fn main() {
   Console.print("{values}")
 
   _ = doubles.parse("1.2.3") catch e { Console.print("{e}") }
+
+  // A stream of records gives the wanted numbers of each line together. This is an XYZ file.
+  var atoms = doubles.RecordStream(doubles.Layout([:word(2), :word(3), :word(4)], skip: 2))
+  for chunk in ["2\nwater\nO 0 0 0.1", "17\nH 0 0.757"] {
+    atoms.push(chunk, (line, xyz) => Console.print("line {line}: {xyz}"))
+  }
+
+  atoms.finish((line, xyz) => Console.print("line {line}: {xyz}")) catch e { Console.print("{e}") }
 }
 ```
 ```text
 -6.504
 [11.104, 6.134, -6.504, 1000]
 malformed number: found '.' at byte 3
+line 3: [0, 0, 0.117]
+line 4, word 4: missing number: found the end of the line at offset 29
 ```
 
 | Call | What it does |
@@ -41,16 +51,51 @@ Each fails with `Malformed { position, found }`. `position` is the offset, from 
     number = [sign] (digits ["." [digits]] | "." digits) [("e" | "E") [sign] digits]
     sign   = "+" | "-"
 
-White space is a space, tab, line feed, vertical tab, form feed or carriage return. A number that's too large gives an infinity, and one that's too small gives a zero, each with its sign. `inf`, `nan`, hexadecimal and digit separators are refused. If a file also has words, commas or fixed columns, as PDB and mmCIF files do, slice out each field and pass it to `parse`.
+White space is a space, tab, line feed, vertical tab, form feed or carriage return. A number that's too large gives an infinity, and one that's too small gives a zero, each with its sign. `inf`, `nan`, hexadecimal and digit separators are refused. If a file also has words or fixed columns, read it as records. If it has commas, slice out each field and pass it to `parse`.
+
+## Records
+| Call | What it does |
+|-|-|
+| `Layout(fields, beginnings, skip)` | Says which lines are records, and where their numbers are. The last two are optional. |
+| `RecordStream(layout)` | Makes a stream, which allocates nothing after that. |
+| `stream.push(chunk, visit)` | Calls `visit` for each record whose line ends in the chunk, with the line's number and the wanted numbers in the layout's order. |
+| `stream.finish(visit)` | Ends the input, and reads the last line if no line feed followed it. |
+
+| Format | Layout |
+|-|-|
+| PDB | `Layout([:columns(31, 38), :columns(39, 46), :columns(47, 54)], ["ATOM", "HETATM"])` |
+| mmCIF | `Layout([:word(11), :word(12), :word(13)], ["ATOM", "HETATM"])` |
+| XYZ | `Layout([:word(2), :word(3), :word(4)], skip: 2)` |
+
+**mmCIF headers, rows that span lines and XYZ files of several frames aren't understood.** In an mmCIF file, check where `_atom_site.Cartn_x` comes among the `_atom_site` names, since x isn't always word 11.
+
+A line ends at a line feed or at the input's end, and a carriage return just before a line feed isn't part of it. All lines count, from 1. The first `skip` lines aren't records, and nor is one that's empty or all white space. If there are any `beginnings`, a record starts with one, byte for byte. Other lines, and the unwanted parts of records, may hold any bytes. Lines and numbers may have any length.
+
+A layout wants one to sixteen fields, in any order, all of one kind:
+- `:columns(first, last)` are bytes of the line, from 1. They hold one number, with optional white space around it, and may touch the next field. The field is missing if the line doesn't reach `last`.
+- `:word(place)` counts words from 1, with white space between them. A word that starts with `'` or `"` runs through the next such quote that white space follows, or else to the line's end. A wanted word has to be an unquoted number, and is missing if the line has too few.
+
+`Layout` fails with a `BadLayout` if it breaks those rules, if fields are backward, overlapping or repeated, if a beginning is empty or holds a line feed or carriage return, or if `skip` is negative.
+
+`push` and `finish` fail with `BadRecord { line, field, flaw, offset }`, where `offset` counts from 0 in the whole input.
+
+| `flaw` | `offset` is |
+|-|-|
+| `:malformed(some(byte))` | That of the first byte that the field can't have there, however wide it were. |
+| `:malformed(none)` | Just past a field that ends while a digit is still needed. |
+| `:missing` | The line's end. |
+
+The earliest offset wins, and then the leftmost field. A stream visits all the records before the refused one, and then stays failed. Here too, a visitor can't fail.
 
 ## The demo
-demo/main.stet streams x, y and z from standard input, and prints the box around the atoms.
+demo/main.stet streams x, y and z from standard input, and prints the box around the atoms. With `pdb`, `xyz` or `cif N` it reads that format, where x is word N, and y and z follow.
 
     stet build demo/main.stet -o tmp/demo
     printf '11.104 6.134 -6.504\n11.639 6.071 -5.147\n' | tmp/demo
+    printf '1\nwater\nO 0 0 0.117\n' | tmp/demo xyz
 
 ## Speed
-bench/main.stet reads made-up coordinates from memory: streams in chunks of 64 KiB, and PDB lines a field at a time. Its argument is how many millions make a tenth of that load.
+bench/main.stet reads made-up coordinates from memory: streams in chunks of 64 KiB, PDB lines a field at a time, and files of records. Its argument is how many millions make a tenth of the usual load.
 
     stet build bench/main.stet -o tmp/bench
     tmp/bench 30
@@ -72,6 +117,17 @@ These are nanoseconds a number, which is also seconds for a billion, on one core
 
 A stream is fastest in chunks of 4 KiB or more, with numbers of up to 19 digits, of which one to six are before the point. If they have exponents, they should all be as C's `%e` writes them: no leading plus, one digit, a point, the same count of places and an exponent of two digits. Other text is read one number at a time, as in the last three rows. A `push` uses about 20 KB of stack.
 
+These are for records, in nanoseconds a number, with three numbers to an atom. They're from a Xeon that takes about a fifth longer over the table above.
+
+| File | AVX-512 | AVX2 |
+|-|-:|-:|
+| PDB | 11 | 10 |
+| The same, split into lines and sliced by hand for `parse` | 17 | 17 |
+| mmCIF, with three places | 61 | 60 |
+| XYZ, with six places in padded columns | 51 | 51 |
+
+Words are slower than columns, since they're counted a byte at a time. Slicing by hand comes down to 13 if each line's coordinates have the same widths as the last one's.
+
 ## How it works
 | Module in src/ | Its job |
 |-|-|
@@ -83,6 +139,10 @@ A stream is fastest in chunks of 4 KiB or more, with numbers of up to 19 digits,
 | words, lanes | Check and combine eight digits at a time in a 64-bit word, and in eight such words side by side. |
 | rounding, powers | Multiply by a 128-bit power of five, from a table that's computed at build time, and read the double off the top bits. |
 | significand, natural | Keep the first 779 digits, and settle a doubtful rounding with long integers on the stack. |
+| layouts | Checks a layout. records.stet, beside doubles.stet, splits chunks into lines for it. |
+| whole_line | Reads a record whose line is all in one chunk, and declines it if anything is unusual. |
+| line_reader, field_reader | Read what's left, a piece at a time: lines that a chunk's end cuts, and those with long numbers or faults. |
+| word_finder | Counts a line's words, for both of those. |
 
 These modules never run. They give the claims their meaning, and src/proofs/ has the lemmas.
 
@@ -91,12 +151,13 @@ These modules never run. They give the claims their meaning, and src/proofs/ has
 | exact | The nearest double to `digits * 10^tens`, in whole numbers of any size. |
 | numerals, syntax, grammar | Which texts are numbers, and what each is worth. |
 | spacing | What a stream makes of its bytes, one at a time. |
+| findings, lines, transcripts | What a field holds, what a line gives, and what a stream of records makes of its bytes. |
 | marks | Where a batch's numbers start and end, and why lengths that add up mean that each was read whole. |
 | floats | The two facts about floats that the proofs suppose. |
 | visits | A record, for proofs alone, of what a visitor has been given. |
 
 ## What's proved
-These hold for input of any length, whichever path reads it. The claims are on `parse`, `parse_each`, `push` and `finish` in doubles.stet, and in proved.stet.
+These hold for input of any length, whichever path reads it. The claims are on `parse`, `parse_each`, `push` and `finish` in doubles.stet and records.stet, on `Layout.new`, and in proved.stet.
 
 - **`parse` accepts just the syntax above.** Otherwise it names the first byte that no number could have there, or the end of the text.
 - **It returns the nearest double,** with ties going to even, including subnormals, overflow and the sign of a zero. That covers every entry of the table, each quick method's error, the long arithmetic and the digits that aren't kept.
@@ -104,12 +165,14 @@ These hold for input of any length, whichever path reads it. The claims are on `
 - **Cuts between chunks make no difference,** to the numbers or to a refusal. Once a stream has refused its input, every later `push` and `finish` fails in the same way.
 - **Parsing never panics, allocates or loops forever.** The one exception is that a stream panics if it's given more than 2^56 bytes. `stet check` still counts some guards that stay in the code, but none that parsing reaches can fail.
 - **`parse` reads a PDB coordinate by its shortcut,** if it has three places, five to eight bytes and no plus.
+- **A layout is refused just if it breaks the rules above,** and making one never panics.
+- **A stream of records visits each record before the first refusal,** once, whole and in order, with its line's number and the nearest double to each field. It visits nothing else, and its refusal is the line's earliest fault, and then the leftmost. What's said above of cuts, staying failed, panics, allocation and ending holds for it too, once it's made.
 
-The definitions are checked too. No double is closer than the one that's called nearest. The syntax is the grammar above, no more and no less. White space between two texts neither loses a number nor joins two.
+The definitions are checked too. No double is closer than the one that's called nearest. The syntax is the grammar above, no more and no less. White space between two texts neither loses a number nor joins two. A field gives a number just if that number is all that it holds, so none comes from another field. What a line gives depends only on its own bytes and its place, and line numbers and offsets count everything before them.
 
 ### Where the proofs stop
-- **Two facts about floats are supposed.** Converting a 64-bit word gives the nearest double, and multiplying that by a power of two is exact if nothing leaves the normal range. Stet defines both, as IEEE 754 does, but its prover can't follow them, so they're only tested, in the very words that the proofs suppose (src/floats.stet and its tests). The value that `parse` returns rests on them, and so does all that's claimed of what a stream visits and first refuses. What `parse` refuses doesn't, and nor do panics, allocation or ending.
-- **A proof can't see your visitor being called,** only the record that `Visits.visit` keeps. The code that reads a chunk has no other way to reach the visitor. That `Visits.visit` calls it, and that `parse_each`, `push` and `finish` pass it there and do nothing else with it, is only tested.
+- **Two facts about floats are supposed.** Converting a 64-bit word gives the nearest double, and multiplying that by a power of two is exact if nothing leaves the normal range. Stet defines both, as IEEE 754 does, but its prover can't follow them, so they're only tested, in the very words that the proofs suppose (src/floats.stet and its tests). The value that `parse` returns rests on them, and so does all that's claimed of what either stream visits and first refuses. What `parse` refuses doesn't, and nor do panics, allocation or ending.
+- **A proof can't see your visitor being called,** only the list that `Visits.visit` or `RecordVisits.visit` keeps. The code that reads a chunk has no other way to reach the visitor. That those two call it, and that `parse_each`, `push` and `finish` pass it there and do nothing else with it, is only tested.
 - **A stream's claims are proved with this project's visitors.** For panics, allocation and ending, that's one that adds the numbers up. What your own visitor does is up to you.
 - **A module that says `must not panic` can't call the package,** since that check doesn't use a package's claims. `claim never panics` on your own function that calls `parse` or `parse_each` can be proved.
 - **That nothing is allocated isn't checked for JavaScript.**
@@ -117,7 +180,8 @@ The definitions are checked too. No double is closer than the one that's called 
 ## What's only tested
 - **That a stream uses batches.** The proofs would still hold if it never did. doubles.tests checks that batches read at least 95% of an ordinary file, in each of six formats, and are taken up again after unusual text. src/batch.tests checks that a fixed count of places gets the faster reader.
 - **The built vector code.** The proofs are about the source. test/large.sh makes optimized builds with and without AVX-512, and compares each one's batches with the one-at-a-time path on 10,000 files. It fails unless batches read at least 4 million of their numbers, and are the faster path. It can only try the instructions that its machine has.
-- **Speed and real sizes.** test/large.sh reads 50 million coordinates, and fails if a billion would take over five minutes in a style from the table's first seven rows, or half an hour in another. It also streams one number with a billion digits. No test checks the times in the table above.
+- **Speed and real sizes.** test/large.sh reads 50 million coordinates, and fails if a billion would take over five minutes in a style from the first table's first seven rows, or half an hour in another. It also streams one number with a billion digits. For records, it reads 10 million numbers in each format, with the half-hour limit, and a line of 2 GB, and fails if a PDB file is read faster by hand. No test checks the times in the tables above.
+- **That the definitions of a quoted word and of a field's fault are the ones above.** The code is proved to follow src/findings.stet, which states them a byte at a time. The tests compare streams with a slow reader that splits whole lines and words (tests/plain_records.tests), on made-up layouts and damaged files.
 - **The wording of a refusal,** and the demo.
 - **That a program can import the package** and release the example above, without proving the package again (test/importer.sh).
 

@@ -121,6 +121,7 @@ pub fn Layout.new(fields: [Field], beginnings: [[u8]] = [], skip: Int = 0) -> La
   Layout { fields, beginnings: beginnings.map(beginning => copy beginning), skip }
 }
 
+// Says that the line starts with one of the beginnings, or that there are none.
 pub inline fn Layout.allows_beginning(self, line: [u8]) -> Bool {
   claim result == lines.has_beginning(self, line)
 
