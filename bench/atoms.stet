@@ -45,7 +45,8 @@ fn line(format: Format, serial: Int, numbers: [Text]) -> Text {
     :cif => {
       name = ["P", "OP1", `"O5'"`, "N9"][serial % 4].pad_end(5)
       position = numbers.map(number => number.pad_end(8)).join(" ")
-      "ATOM   {"{serial}".pad_end(6)} O {name} . DA  A 1 12  ? {position} 1.00 20.00 ? 12  DA  A 1\n"
+      "ATOM   {"{serial}".pad_end(6)} O {name} . DA  A 1 12  ? {position} 1.00 20.00"
+        + " ? 12  DA  A 1\n"
     }
     :xyz => "C " + numbers.map(number => number.pad_start(13)).join("") + "\n"
   }

@@ -1,7 +1,6 @@
 // The common path for a record, if its line is all in one slice and its numbers are ordinary. It
 // declines anything else, and leaves the LineReader to read it or to say what's wrong with it.
 
-import hint
 import masks
 import ./field_reader { white_space }
 import ./findings { Words, answer_of }
@@ -67,12 +66,11 @@ inline fn read_pdb_coordinate(line: [u8], field: Field) -> F64 fails quick.Decli
   value
 }
 
-// Inlined, this would take the registers that a PDB file's loop needs.
-simd fn store_any_values(layout: Layout, line: [u8], edit values: [F64; max_fields]) -> Bool {
+// Does the same as `store_values`, for fields that aren't all PDB coordinates.
+fn store_any_values(layout: Layout, line: [u8], edit values: [F64; max_fields]) -> Bool {
   claim if result { hold_values(layout.fields, layout.fields.size, line, values) }
   claim never panics
 
-  hint.no_inline()
   var finder = WordFinder {}, at: Size = 0
   for i, field in layout.fields {
     // The finder goes on from the last word, and has counted as if from the line's start.

@@ -159,5 +159,7 @@ test message {
   :word(2), "\nC"       => "line 2, word 2: missing number: found the end of the line at offset 2"
   :word(2), "C ?"       => "line 1, word 2: malformed number: found '?' at offset 2"
   :columns(1, 3), "1e " => "line 1, columns 1-3: malformed number: found 0x20 at offset 2"
-  :columns(1, 2), "1e"  => "line 1, columns 1-2: malformed number: found the end of the field at offset 2"
 }
+
+expect message(:columns(1, 2), "1e")
+  == "line 1, columns 1-2: malformed number: found the end of the field at offset 2"
