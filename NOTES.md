@@ -4,12 +4,14 @@
 None.
 
 ## Rules that must always hold
-1. I get the double that's nearest to the number I wrote, and the even one on a tie, however small, large or long the number is.
+1. I get the double that's nearest to the number I wrote, and the even one on a tie, however small, large or long the number is. With a layout's power, it's the double that's nearest to my number times ten to that power, so there's still just one rounding.
 2. Text that isn't a number is never read as one. I'm told the first byte at which it went wrong.
 3. Where my input is cut into chunks makes no difference: I get the same numbers or records in the same order, and the same refusal.
 4. No input or layout crashes or hangs the parser.
 5. Parsing allocates nothing, and nor does reading records once their stream is made. Tens of millions of coordinates pass in seconds.
 6. Each record before the first refusal reaches me once, whole and in order, and nothing else does. No number in it comes from another field or line.
+7. A layout's power converts every number of every record, exactly once, and a zero keeps its sign. It never changes which records I get, or a refusal.
+8. Without a power, no answer differs and nothing is slower for there being powers. A PDB file takes about as long in nanometres as in ångströms.
 
 ## Other rules
 - A byte-order mark is like any other stray byte. It's refused in a number, and it keeps the first line from starting with a beginning such as `ATOM`.
@@ -17,6 +19,8 @@ None.
 - A record is refused when its line ends, by the call that would have handed it over, even if an earlier chunk had the bad byte.
 - A carriage return that no line feed follows is white space in its line, even at the input's end, so it can fill a column.
 - A layout that skips a negative count of lines is refused. Skipping more lines than the input has gives no records and no refusal.
+- Only the converted number has to fit in a double. `1e310` with the power -10 gives 1e300, and `1e300` with the power 10 gives an infinity, not a refusal.
+- The demo's P may have a plus or leading zeros, as its N may.
 - A beginning may be listed twice, may be white space, and may reach into a wanted field.
 - Forgetting `finish` isn't a compile error. It loses the last number if no white space follows that, or the last line if no line feed does.
 - One stream, of numbers or of records, takes up to 2^56 bytes (72 PB), which is as far as a position can count. A `push` beyond that panics before it reads any of its chunk.
