@@ -8,20 +8,21 @@ import ./exact { nearest_signed }
 import ./floats
 import ./grammar { after_sign, exponent_value, is_exponent }
 import ./numerals { are_digits, byte_at, followed_by, is_digit, value_of }
-import ./rounding
+import ./rounding { UnitPower }
 import ./significand { group_size }
-import ./syntax { is_number }
+import ./syntax { is_number, is_scaled_number }
 import ./words { byte, is_word_at, written_value }
 
-// Parses `text[start..end]`. It loads whole words, so it's faster if the text goes on past `end`.
-pub inline fn parse(text: [u8], start: Size, end: Size) -> F64? {
+// Parses `text[start..end]`, times `10^power`. It loads whole words, so it's faster if the text
+// goes on past `end`.
+pub inline fn parse(text: [u8], start: Size, end: Size, power: UnitPower = 0) -> F64? {
   require start < end <= text.size
-  claim if result is some(value) { is_number(text, start, end, value.bits()) }
+  claim if result is some(value) { is_scaled_number(text, start, end, power, value.bits()) }
   claim never panics
 
   (is_negative, first) = read_sign(text, start)
   (digits, exponent) = try (read_one_word(text, first, end) else read_parts(text, first, end))
-  rounding.with_sign(try rounding.quick_nearest(digits, exponent), is_negative)
+  rounding.with_sign(try rounding.quick_nearest(digits, exponent + power), is_negative)
 }
 
 // The compiler takes a failure to be rare, as it doesn't a none, and so keeps the code that handles

@@ -16,6 +16,18 @@ test "what it accepts, it reads as the plain method does, whatever is around it"
   }
 }
 
+test "it multiplies by a power of ten before it rounds" (seed: u64, power: UnitPower) {
+  var rng = random.new(seed)
+  for _ in 0..10 {
+    text = samples.number(edit rng)
+    if parse(text, 0, text.size, power) is some(value) {
+      expect value.bits() == plain.bits(text, power)
+    }
+  }
+}
+
+expect parse("1.1", 0, 3, 2) == 110.0
+
 test "the usual ways to write a coordinate are all accepted" {
   for text in ["0", "-0.000", "12.500", "+7", "-123.456789", "1.5E-03", "123.4567890123456789"] {
     expect parse_whole(text)?.bits() == plain.bits(text)

@@ -30,6 +30,12 @@ const max_lane_exponent = 150
 
 pub type LaneExponent = Int where -max_lane_exponent <= it <= max_lane_exponent
 
+// A number can be multiplied by ten to such a power, to change its units. That's added to its
+// exponent before it's rounded, since multiplying the double would round it a second time.
+pub const max_unit_power = 30
+
+pub type UnitPower = Int where -max_unit_power <= it <= max_unit_power
+
 // What a lane multiplies its digits by: the high word of a power of five, and then the power of two
 // that has this exponent field, less the digits' leading zeros.
 pub data Factor { power: u64, field: u64 }

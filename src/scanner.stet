@@ -1,7 +1,7 @@
 // Reads one number, which may arrive in pieces, as `syntax.stet` says to.
 
 import ./numerals { Written, are_digits, byte_at, followed_by, is_digit }
-import ./rounding
+import ./rounding { UnitPower }
 import ./significand { Significand, far_exponents_agree }
 import ./syntax { Reading, Stage, is_sign, next_stage, reads_byte, reads_digits }
 
@@ -137,10 +137,10 @@ pub fn Scanner.read(edit self, text: [u8], start: Size) -> Size {
   at
 }
 
-// Returns the number that has been read, or none if it still needs a digit.
-pub fn Scanner.value(self) -> F64? {
+// Returns the number that has been read, times `10^power`, or none if it still needs a digit.
+pub fn Scanner.value(self, power: UnitPower = 0) -> F64? {
   claim (result is not none) == @reading().is_complete()
-  claim if result is some(value) { value.bits() == @reading().bits() }
+  claim if result is some(value) { value.bits() == @reading().scaled_bits(power) }
   claim never panics
 
   if not @has_digit { return none }
@@ -151,11 +151,12 @@ pub fn Scanner.value(self) -> F64? {
     @written_exponent.value
   }
 
+  shift = power - @decimal_places
   proof if written != exponent {
-    far_exponents_agree(@significand, exponent - @decimal_places, written - @decimal_places)
+    far_exponents_agree(@significand, exponent + shift, written + shift)
   }
 
-  rounding.with_sign(@significand.nearest(exponent - @decimal_places), @is_negative)
+  rounding.with_sign(@significand.nearest(exponent + shift), @is_negative)
 }
 
 fn Scanner.read_digits(edit self, text: [u8], start: Size) -> Size {

@@ -60,10 +60,17 @@ pub spec fn Reading.read(self, text: [u8], from: Int, to: Int) -> Reading {
 
 pub spec fn Reading.is_complete(self) -> Bool { @stage is :whole | :fraction | :exponent }
 
+// The number is its digits times ten to this power.
+pub spec fn Reading.tens(self) -> Int {
+  (if @is_exponent_negative { -@exponent } else { @exponent }) - @places
+}
+
 // These are the bits of the nearest double.
-pub spec fn Reading.bits(self) -> Int {
-  exponent = if @is_exponent_negative { -@exponent } else { @exponent }
-  nearest_signed(@is_negative, @digits, exponent - @places)
+pub spec fn Reading.bits(self) -> Int { nearest_signed(@is_negative, @digits, @tens()) }
+
+// These are the bits of the double that's nearest to the number times `10^power`.
+pub spec fn Reading.scaled_bits(self, power: Int) -> Int {
+  nearest_signed(@is_negative, @digits, @tens() + power)
 }
 
 pub spec fn reading_of(text: [u8], from: Int, to: Int) -> Reading {
@@ -73,6 +80,10 @@ pub spec fn reading_of(text: [u8], from: Int, to: Int) -> Reading {
 // Says that a range of the text is one whole number, and that these are its nearest double's bits.
 pub spec fn is_number(text: [u8], from: Int, to: Int, bits: Int) -> Bool {
   reading_of(text, from, to).is_complete() and reading_of(text, from, to).bits() == bits
+}
+
+pub spec fn is_scaled_number(text: [u8], from: Int, to: Int, power: Int, bits: Int) -> Bool {
+  reading_of(text, from, to).is_complete() and reading_of(text, from, to).scaled_bits(power) == bits
 }
 
 // Says that some number starts with the text's first `size` bytes.

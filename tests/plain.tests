@@ -3,14 +3,14 @@
 
 import big { Integer, Nat }
 
-// Returns the bits of the double that's nearest to a well-formed number.
-pub fn bits(text: [u8]) -> u64 {
+// Returns the bits of the double that's nearest to a well-formed number times `10^tens`.
+pub fn bits(text: [u8], tens: Int = 0) -> u64 {
   lower = text.lower_ascii()
   (mantissa, exponent_text) = lower.trim_start_chars(ascii_set("+-")).cut('e')
   (whole, after_point) = mantissa.cut('.')
   fraction = after_point else []
   digits = natural(concat([whole, fraction]))
-  exponent = integer(exponent_text else []).sub_int(fraction.size)
+  exponent = integer(exponent_text else []).sub_int(fraction.size).add_int(tens)
   sign = if text[0] == '-' { u64(1) << 63 } else { 0 }
 
   // These are far outside a double's range, and their powers of ten might not fit in memory.
@@ -99,6 +99,12 @@ test "the plain method gives well-known answers" {
   expect bits("2.2250738585072011e-308") == 0x000f_ffff_ffff_ffff
   expect bits("1.7976931348623158e308") == 0x7fef_ffff_ffff_ffff
   expect bits("1.7976931348623159e308") == 0x7ff0_0000_0000_0000
+}
+
+test "the plain method moves the point by a power of ten" {
+  expect bits("1", -1) == bits("0.1")
+  expect bits("-12.5e3", 20) == bits("-1.25e24")
+  expect bits("1e310", -10) == bits("1e300")
 }
 
 test "the plain method agrees with the standard library" (digits: u64, exponent: i8) {
