@@ -19,6 +19,7 @@ import ./src/line_reader { LineReader }
 import ./src/lines
 import ./src/numerals { byte_at }
 import ./src/quick
+import ./src/rounding
 import ./src/scanner { Scanner }
 import ./src/spacing { Progress, is_space }
 import ./src/syntax { Reading, begins_number, reading_of }

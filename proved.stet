@@ -78,11 +78,16 @@ pub fn push_all_records(layout: Layout, chunks: [List<u8>]) -> RecordStream {
   stream
 }
 
-pub fn make_record_stream(fields: [Field], beginnings: [[u8]], skip: Int) -> RecordStream {
+pub fn make_record_stream(
+  fields: [Field],
+  beginnings: [[u8]],
+  skip: Int,
+  power: Int,
+) -> RecordStream {
   claim never panics
   claim terminates
 
-  RecordStream(Layout(fields, beginnings, skip))
+  RecordStream(Layout(fields, beginnings, skip, power))
 }
 
 pub fn sum_records(take stream: RecordStream, chunks: [List<u8>]) -> F64 {

@@ -4,6 +4,7 @@ part of doubles
 
 pub type Field = layouts.Field
 pub type Layout = layouts.Layout
+pub type UnitPower = rounding.UnitPower
 pub type BadLayout = layouts.BadLayout
 pub type Flaw = field_reader.Flaw
 
@@ -63,8 +64,8 @@ pub fn RecordStream.new(take layout: Layout) -> RecordStream {
 }
 
 // Calls `visit` for each record whose line ends in the chunk, with the line's number and the
-// record's numbers in the layout's order. If it fails, all the records before the refused one have
-// been visited, and every later call fails in the same way.
+// record's numbers in the layout's order and units. If it fails, all the records before the refused
+// one have been visited, and every later call fails in the same way.
 pub fn RecordStream.push(edit self, chunk: [u8], visit: fn(Int, [F64])) fails BadRecord {
   spec before = (old self).transcript()
   claim if floats.are_ieee() { @transcript() == before.read(chunk, chunk.size) }
@@ -188,7 +189,7 @@ simd fn RecordStream.read_whole_lines(
       // A blank line has no numbers, so it's declined too.
       if not whole_line.store_values(layout, line, edit values) { break }
       proof if floats.are_ieee() {
-        lines.values_make_record(layout.fields, line, values)
+        lines.values_make_record(layout, line, values)
         prove lines.is_record(layout, line)
       }
 
@@ -269,6 +270,6 @@ fn visit_line(
     fail BadRecord { line: number, field: fault.field, flaw: fault.flaw, offset: start + fault.at }
   }
 
-  proof lines.values_make_record(line.layout.fields, line.bytes(), values)
+  proof lines.values_make_record(line.layout, line.bytes(), values)
   visit(edit visits, number, values[..line.layout.fields.size])
 }

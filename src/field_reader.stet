@@ -3,6 +3,7 @@
 import ./findings { Finding, Words, may_be_in }
 import ./layouts { Field }
 import ./numerals { byte_at }
+import ./rounding { UnitPower }
 import ./scanner { Scanner }
 import ./windows { is_white_space }
 import ./word_finder { WordFinder }
@@ -20,8 +21,8 @@ pub fn Fault.comes_before(self, other: Fault) -> Bool {
   (@at, @field.first()) < (other.at, other.field.first())
 }
 
-// This is how far it has got with the field's number.
-type Phase = before | within | after(F64) | refused(Size, u8?)
+// This is how far it has got with the field's number. The scanner keeps one that has ended.
+type Phase = before | within | after | refused(Size, u8?)
 
 pub type FieldReader {
   pub readonly field: Field,
@@ -34,6 +35,7 @@ pub type FieldReader {
 }
   claim @field.is_valid(), @finder.count < @field.first()
   claim if @phase is :within { @scanner.count() <= @size }
+  claim if @phase is :after { @scanner.reading().is_complete() }
   claim if @phase is :refused(at, _) { at <= @size }
 
 // This is what it has made of the line so far.
@@ -41,7 +43,7 @@ pub spec fn FieldReader.finding(self) -> Finding {
   match @phase {
     :before => :before(@finder.words())
     :within => :within(@scanner.reading())
-    :after(value) => :after(value.bits())
+    :after => :after(@scanner.reading())
     :refused(at, found) => :refused(at, found)
   }
 }
@@ -82,10 +84,10 @@ pub fn FieldReader.read(edit self, piece: [u8]) {
   }
 }
 
-// Returns the field's number, if the line ends here.
-pub fn FieldReader.value(self) -> F64 fails Fault {
+// Returns the field's number times `10^power`, if the line ends here.
+pub fn FieldReader.value(self, power: UnitPower) -> F64 fails Fault {
   spec answer = @finding().answer(@field, @size)
-  claim if succeeds { answer == :number(result.bits()) }
+  claim if succeeds { answer.gives(result, power) }
   claim if fails fault {
     answer == :flawed(fault.flaw, fault.at) and fault.field == @field and fault.at <= @size
   }
@@ -100,8 +102,7 @@ pub fn FieldReader.value(self) -> F64 fails Fault {
   }
 
   if is_missing { fail Fault { field: @field, flaw: :missing, at: @size } }
-  if @phase is :after(value) { return value }
-  if @phase is :within and @scanner.value() is some(value) { return value }
+  if @phase is :within | :after and @scanner.value(power) is some(value) { return value }
   fail Fault { field: @field, flaw: :malformed(none), at: end }
 }
 
@@ -131,7 +132,7 @@ fn FieldReader.read_columns(edit self, piece: [u8], offset: Size, from: Size) {
     proof findings.joins(before, @field, offset, piece, start, at)
   }
 
-  if @phase is :after(_) {
+  if @phase is :after {
     end = piece.skip(at, white_space)
     proof findings.skips(before, @field, offset, piece, at, end)
     if end == piece.size { return }
@@ -165,7 +166,7 @@ fn FieldReader.read_number(edit self, piece: [u8], offset: Size, from: Size) -> 
   proved require from < piece.size, @can_go_on(piece, offset, from)
   proved require may_be_in(@field, offset + from, offset + piece.size)
   proved require before.is_at_number(@field, byte_at(piece, from))
-  claim from <= result <= piece.size, result == piece.size or @phase is :after(_) | :refused(_, _)
+  claim from <= result <= piece.size, result == piece.size or @phase is :after | :refused(_, _)
   claim @finding() == before.read(@field, offset, piece, from, result)
   claim never panics
 
@@ -175,7 +176,7 @@ fn FieldReader.read_number(edit self, piece: [u8], offset: Size, from: Size) -> 
   proof findings.takes_byte(before, @field, offset, piece, from, end)
   @phase = match piece.get(end) {
     none => :within
-    some(byte) if is_white_space(byte) and @scanner.value() is some(value) => :after(value)
+    some(byte) if is_white_space(byte) and @scanner.is_complete() => :after
     some(byte) if is_white_space(byte) and @field is :word(_) => :refused(offset + end, none)
     some(byte) => :refused(offset + end, byte)
   }

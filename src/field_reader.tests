@@ -1,11 +1,11 @@
 // Reads a line in two pieces, with a reader that has been left in the middle of another.
-fn value_in(line: [u8], field: Field) -> F64 {
+fn value_in(line: [u8], field: Field, power: UnitPower = 0) -> F64 {
   var reader = FieldReader(field)
   reader.read("7 -8e")
   reader.start_line()
   reader.read(line[..line.size / 2])
   reader.read(line[line.size / 2..])
-  reader.value()
+  reader.value(power)
 }
 
 fn fault_in(line: Str, field: Field) -> (Flaw, Size)? {
@@ -19,6 +19,10 @@ test "columns hold one number, with optional white space around it" {
 
 test "a word is one number" {
   expect value_in(each("9 -1.5", " x\t-1.5 9", "'1 2' -15e-1 '"), :word(2)) == -1.5
+}
+
+test "a number is converted once, whether or not white space has ended it" {
+  expect value_in(each("1.1", "1.1 "), each(Field.word(1), Field.columns(1, 3)), 2) == 110.0
 }
 
 test fault_in {

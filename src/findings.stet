@@ -6,7 +6,7 @@ import ./field_reader { Flaw }
 import ./layouts { Field }
 import ./numerals { byte_at }
 import ./spacing { are_spaces, is_space }
-import ./syntax { Reading, is_number, reading_of }
+import ./syntax { Reading, reading_of }
 import ./word_finder { Context }
 
 // `count` is how many words have begun.
@@ -32,9 +32,9 @@ pub spec fn Words.read(self, text: [u8], from: Int, to: Int) -> Words {
   if to <= from { self } else { @read(text, from, to - 1).next(u8(byte_at(text, to - 1))) }
 }
 
-// This is how far the field's number has got. `after` has its bits, and `refused` has a position in
-// the line and any byte that's named.
-pub spec type Finding = before(Words) | within(Reading) | after(Int) | refused(Int, u8?)
+// This is how far the field's number has got. `refused` has a position in the line, and any byte
+// that's named.
+pub spec type Finding = before(Words) | within(Reading) | after(Reading) | refused(Int, u8?)
 
 // Takes the byte that's at a position in the line.
 pub spec fn Finding.next(self, field: Field, at: Int, byte: u8) -> Finding {
@@ -44,7 +44,7 @@ pub spec fn Finding.next(self, field: Field, at: Int, byte: u8) -> Finding {
       :before(words.next(byte))
     }
     :before(_) if not is_space(byte) => next_in_number(Reading {}, at, byte)
-    :within(reading) if is_space(byte) and reading.is_complete() => :after(reading.bits())
+    :within(reading) if is_space(byte) and reading.is_complete() => :after(reading)
     :within(_) if is_space(byte) and field is :word(_) => :refused(at, none)
     :within(reading) => next_in_number(reading, at, byte)
     :after(_) if field is :columns(_, _) and not is_space(byte) => :refused(at, byte)
@@ -73,7 +73,13 @@ pub spec fn Finding.read(
   @read(field, offset, text, from, to - 1).next(field, offset + to - 1, u8(byte_at(text, to - 1)))
 }
 
-pub spec type Answer = number(Int) | flawed(Flaw, Int)
+// A number is as it was written. No power has a part in this, so none can change a flaw.
+pub spec type Answer = number(Reading) | flawed(Flaw, Int)
+
+// Says that the value is the double that's nearest to the field's number times `10^power`.
+pub spec fn Answer.gives(self, value: F64, power: Int) -> Bool {
+  self is :number(reading) and reading.scaled_bits(power) == value.bits()
+}
 
 // This is what the field holds, if the line ends at this size.
 pub spec fn Finding.answer(self, field: Field, size: Int) -> Answer {
@@ -81,8 +87,8 @@ pub spec fn Finding.answer(self, field: Field, size: Int) -> Answer {
     :refused(at, found) => :flawed(:malformed(found), at)
     _ if field is :columns(_, last) and size < last => :flawed(:missing, size)
     :before(_) if field is :word(_) => :flawed(:missing, size)
-    :after(bits) => :number(bits)
-    :within(reading) if reading.is_complete() => :number(reading.bits())
+    :after(reading) => :number(reading)
+    :within(reading) if reading.is_complete() => :number(reading)
     else => :flawed(:malformed(none), if field is :columns(_, last) { last } else { size })
   }
 }
@@ -114,10 +120,10 @@ pub spec fn fills(field: Field, line: [u8], start: Int, end: Int) -> Bool {
   }
 }
 
-// A number that fills its field gives just what `parse` does.
-pub proof fn number_is_read(field: Field, line: [u8], start: Int, end: Int, bits: Int) {
-  require fills(field, line, start, end), is_number(line, start, end, bits)
-  claim answer_of(field, line) == :number(bits)
+// A number that fills its field is read just as `parse` reads it.
+pub proof fn number_is_read(field: Field, line: [u8], start: Int, end: Int) {
+  require fills(field, line, start, end), reading_of(line, start, end).is_complete()
+  claim answer_of(field, line) == :number(reading_of(line, start, end))
 
   spec fresh = Finding.before(Words {})
   if field is :columns(first, _) {
@@ -138,11 +144,12 @@ pub proof fn number_is_read(field: Field, line: [u8], start: Int, end: Int, bits
 }
 
 // Nothing else is read as a number, so none can come from outside its field.
-pub proof fn number_is_fields_own(field: Field, line: [u8], bits: Int) {
-  require field.is_valid(), answer_of(field, line) == :number(bits)
+pub proof fn number_is_fields_own(field: Field, line: [u8], reading: Reading) {
+  require field.is_valid(), answer_of(field, line) == :number(reading)
+  claim reading.is_complete()
   claim any start in 0..line.size {
     any end in 0..=line.size {
-      fills(field, line, start, end) and is_number(line, start, end, bits)
+      fills(field, line, start, end) and reading_of(line, start, end) == reading
     }
   }
 

@@ -1,6 +1,7 @@
 // Says which lines of a file are records, and where their numbers are.
 
 import ./lines
+import ./rounding { UnitPower, max_unit_power }
 
 pub const max_fields = 16
 
@@ -39,6 +40,7 @@ pub type BadLayout =
   | empty_beginning
   | line_break_in_beginning
   | negative_skip
+  | power_out_of_range(Int)
 
 BadLayout is Shown {
   fn text(self) -> Text {
@@ -51,6 +53,9 @@ BadLayout is Shown {
       :empty_beginning => "a beginning is empty"
       :line_break_in_beginning => "a beginning holds a line feed or a carriage return"
       :negative_skip => "it skips a negative count of lines"
+      :power_out_of_range(power) => {
+        "its power is {power}, and has to be from -{max_unit_power} to {max_unit_power}"
+      }
     }
 
     "bad layout: {reason}"
@@ -61,14 +66,16 @@ pub type Layout {
   pub readonly fields: List<Field>,
   pub readonly beginnings: List<List<u8>>,
   pub readonly skip: Int,
+  pub readonly power: UnitPower,
 } where 1 <= fields.size <= max_fields
   claim every field in @fields { field.is_valid() }
 
-spec fn are_allowed(fields: [Field], beginnings: [[u8]], skip: Int) -> Bool {
+spec fn are_allowed(fields: [Field], beginnings: [[u8]], skip: Int, power: Int) -> Bool {
   1 <= fields.size <= 16
     and (every i in 0..fields.size { fits_with_earlier(fields, i) })
     and (every beginning in beginnings { can_begin_line(beginning) })
     and skip >= 0
+    and -30 <= power <= 30
 }
 
 spec fn fits_with_earlier(fields: [Field], i: Int) -> Bool {
@@ -87,13 +94,15 @@ spec fn can_begin_line(bytes: [u8]) -> Bool {
 }
 
 // A record's numbers come in the order of `fields`. If there are any `beginnings`, a record has to
-// start with one of them. The first `skip` lines aren't records.
-pub fn Layout.new(fields: [Field], beginnings: [[u8]] = [], skip: Int = 0) -> Layout
+// start with one of them. The first `skip` lines aren't records. Each number is multiplied by
+// `10^power` before it's rounded, so -1 turns ångströms into nanometres.
+pub fn Layout.new(fields: [Field], beginnings: [[u8]] = [], skip: Int = 0, power: Int = 0) -> Layout
     fails BadLayout {
-  claim succeeds == are_allowed(fields, beginnings, skip)
+  claim succeeds == are_allowed(fields, beginnings, skip, power)
   claim if succeeds {
     result.fields == fields
       and result.skip == skip
+      and result.power == power
       and result.beginnings.size == beginnings.size
       and every i, beginning in beginnings { result.beginnings[i] == beginning }
   }
@@ -118,7 +127,8 @@ pub fn Layout.new(fields: [Field], beginnings: [[u8]] = [], skip: Int = 0) -> La
   }
 
   if skip < 0 { fail :negative_skip }
-  Layout { fields, beginnings: beginnings.map(beginning => copy beginning), skip }
+  if not -max_unit_power <= power <= max_unit_power { fail :power_out_of_range(power) }
+  Layout { fields, beginnings: beginnings.map(beginning => copy beginning), skip, power }
 }
 
 // Says that the line starts with one of the beginnings, or that there are none.

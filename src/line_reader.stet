@@ -96,7 +96,7 @@ spec fn as_spec(fault: Fault?) -> FieldFault? {
 // those the leftmost field's.
 pub fn LineReader.store_values(self, edit values: [F64; max_fields]) fails Fault {
   spec fields = @layout.fields
-  claim if succeeds { lines.hold_values(fields, fields.size, @bytes(), values) }
+  claim if succeeds { lines.hold_values(@layout, fields.size, @bytes(), values) }
   claim if fails fault {
     first_fault(fields, fields.size, @bytes()) == as_spec(fault) and fault.at <= @size
   }
@@ -109,11 +109,11 @@ pub fn LineReader.store_values(self, edit values: [F64; max_fields]) fails Fault
     invariant if first is some(fault) {
       fault.at <= @size
     } else {
-      lines.hold_values(fields, i, @bytes(), values)
+      lines.hold_values(@layout, i, @bytes(), values)
     }
 
     prove answer_of(fields[i], @bytes()) == reader.finding().answer(reader.field, reader.size)
-    values[i] = reader.value() catch fault {
+    values[i] = reader.value(@layout.power) catch fault {
       if first is some(other) and not fault.comes_before(other) { continue }
       first = fault
       continue

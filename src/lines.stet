@@ -41,17 +41,19 @@ pub spec fn FieldFault.is_no_later(self, field: Field, at: Int) -> Bool {
 }
 
 // These are the bits of a record's numbers, if it has no fault.
-pub spec fn numbers_of(fields: [Field], line: [u8]) -> [Int] {
-  fields.map(field => if answer_of(field, line) is :number(bits) { bits } else { 0 })
+pub spec fn numbers_of(layout: Layout, line: [u8]) -> [Int] {
+  layout.fields.map(field => {
+    if answer_of(field, line) is :number(reading) { reading.scaled_bits(layout.power) } else { 0 }
+  })
 }
 
 pub spec fn bits_of(values: [F64]) -> [Int] { values.map(value => Int(value.bits())) }
 
-// Says that each of the first `count` fields holds the value that's in its place.
-pub spec fn hold_values(fields: [Field], count: Int, line: [u8], values: [F64]) -> Bool {
-  count <= fields.size
-    and count <= values.size
-    and every i in 0..count { answer_of(fields[i], line) == :number(values[i].bits()) }
+// Says that each of the first `count` fields gives the value that's in its place.
+pub spec fn hold_values(layout: Layout, count: Int, line: [u8], values: [F64]) -> Bool {
+  count <= layout.fields.size and count <= values.size and every i in 0..count {
+    answer_of(layout.fields[i], line).gives(values[i], layout.power)
+  }
 }
 
 // The first fault is one of the fields', no field has an earlier one, and none to its left has one
@@ -76,10 +78,13 @@ pub proof fn first_fault_is_first(fields: [Field], count: Int, line: [u8]) {
   if count > 0 { first_fault_is_first(fields, count - 1, line) }
 }
 
-pub proof fn values_make_record(fields: [Field], line: [u8], values: [F64]) {
-  require fields.size > 0, hold_values(fields, fields.size, line, values)
+pub proof fn values_make_record(layout: Layout, line: [u8], values: [F64]) {
+  spec fields = layout.fields
+
+  require hold_values(layout, fields.size, line, values)
+
   claim first_fault(fields, fields.size, line) is none
-  claim numbers_of(fields, line) == bits_of(values[..fields.size])
+  claim numbers_of(layout, line) == bits_of(values[..fields.size])
   claim not is_blank(line)
 
   if is_blank(line) { findings.spaces_start_nothing(fields[0], line, line.size) }

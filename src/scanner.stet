@@ -137,6 +137,13 @@ pub fn Scanner.read(edit self, text: [u8], start: Size) -> Size {
   at
 }
 
+// Says that what has been read needs no more digits to be a number.
+pub fn Scanner.is_complete(self) -> Bool {
+  claim result == @reading().is_complete()
+
+  @has_digit
+}
+
 // Returns the number that has been read, times `10^power`, or none if it still needs a digit.
 pub fn Scanner.value(self, power: UnitPower = 0) -> F64? {
   claim (result is not none) == @reading().is_complete()

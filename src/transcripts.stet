@@ -40,7 +40,7 @@ pub spec fn Transcript.judge(self, line: [u8]) -> Transcript {
     return Transcript { ..self, refusal }
   }
 
-  record = Record { line: @line_count + 1, numbers: lines.numbers_of(fields, line) }
+  record = Record { line: @line_count + 1, numbers: lines.numbers_of(@layout, line) }
   Transcript { ..self, records: @records + [record] }
 }
 

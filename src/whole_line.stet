@@ -8,6 +8,7 @@ import ./floats
 import ./layouts { Field, Layout, max_fields }
 import ./lines { hold_values }
 import ./quick
+import ./rounding { UnitPower }
 import ./syntax
 import ./windows { is_white_space }
 import ./word_finder { WordFinder }
@@ -34,12 +35,10 @@ pub inline fn find_end(text: [u8], from: Size) -> Size {
 
 // Stores the number in each field, or returns false if it declines the line.
 pub inline fn store_values(layout: Layout, line: [u8], edit values: [F64; max_fields]) -> Bool {
-  claim if result and floats.are_ieee() {
-    hold_values(layout.fields, layout.fields.size, line, values)
-  }
-
+  claim if result and floats.are_ieee() { hold_values(layout, layout.fields.size, line, values) }
   claim never panics
 
+  if layout.power != 0 { return store_any_values(layout, line, edit values) }
   for i, field in layout.fields {
     values[i] = read_pdb_coordinate(line, field) catch _ {
       return store_any_values(layout, line, edit values)
@@ -50,7 +49,7 @@ pub inline fn store_values(layout: Layout, line: [u8], edit values: [F64; max_fi
 }
 
 inline fn read_pdb_coordinate(line: [u8], field: Field) -> F64 fails quick.Declined {
-  claim if succeeds and floats.are_ieee() { answer_of(field, line) == :number(result.bits()) }
+  claim if succeeds and floats.are_ieee() { answer_of(field, line).gives(result, 0) }
   claim never panics
 
   :columns(first, last) = field else fail quick.Declined {}
@@ -60,7 +59,7 @@ inline fn read_pdb_coordinate(line: [u8], field: Field) -> F64 fails quick.Decli
   spec padding = quick.padding_of(text)
   proof if floats.are_ieee() {
     syntax.same_bytes_read_alike(text[padding..], 0, line, last - 8 + padding, 8 - padding)
-    findings.number_is_read(field, line, last - 8 + padding, last, value.bits())
+    findings.number_is_read(field, line, last - 8 + padding, last)
   }
 
   value
@@ -68,17 +67,17 @@ inline fn read_pdb_coordinate(line: [u8], field: Field) -> F64 fails quick.Decli
 
 // Does the same as `store_values`, for fields that aren't all PDB coordinates.
 fn store_any_values(layout: Layout, line: [u8], edit values: [F64; max_fields]) -> Bool {
-  claim if result { hold_values(layout.fields, layout.fields.size, line, values) }
+  claim if result { hold_values(layout, layout.fields.size, line, values) }
   claim never panics
 
   var finder = WordFinder {}, at: Size = 0
   for i, field in layout.fields {
     // The finder goes on from the last word, and has counted as if from the line's start.
-    invariant hold_values(layout.fields, i, line, values), has_read(finder, line, at)
+    invariant hold_values(layout, i, line, values), has_read(finder, line, at)
 
     value = match field {
-      :columns(first, last) => read_columns(line, first, last)
-      :word(place) => read_word(line, place, edit finder, edit at)
+      :columns(first, last) => read_columns(line, first, last, layout.power)
+      :word(place) => read_word(line, place, layout.power, edit finder, edit at)
     }
 
     values[i] = value else return false
@@ -87,12 +86,9 @@ fn store_any_values(layout: Layout, line: [u8], edit values: [F64; max_fields]) 
   true
 }
 
-inline fn read_columns(line: [u8], first: Int, last: Int) -> F64? {
+inline fn read_columns(line: [u8], first: Int, last: Int, power: UnitPower) -> F64? {
   proved require 1 <= first <= last
-  claim if result is some(value) {
-    answer_of(:columns(first, last), line) == :number(value.bits())
-  }
-
+  claim if result is some(value) { answer_of(:columns(first, last), line).gives(value, power) }
   claim never panics
 
   if last > line.size { return none }
@@ -100,9 +96,9 @@ inline fn read_columns(line: [u8], first: Int, last: Int) -> F64? {
   start = text.skip(first - 1, white_space)
   end = end_of_word(text, start)
   if start == end or text.skip(end, white_space) < last { return none }
-  value = try quick.parse(text, start, end)
+  value = try quick.parse(text, start, end, power)
   proof syntax.same_bytes_read_alike(text, start, line, start, end - start)
-  proof findings.number_is_read(:columns(first, last), line, start, end, value.bits())
+  proof findings.number_is_read(:columns(first, last), line, start, end)
   value
 }
 
@@ -111,10 +107,16 @@ spec fn has_read(finder: WordFinder, line: [u8], size: Int) -> Bool {
 }
 
 // The finder has read the line up to `at`, and is left just past the word.
-inline fn read_word(line: [u8], place: Int, edit finder: WordFinder, edit at: Size) -> F64? {
+inline fn read_word(
+  line: [u8],
+  place: Int,
+  power: UnitPower,
+  edit finder: WordFinder,
+  edit at: Size,
+) -> F64? {
   proved require place >= 1, has_read(finder, line, at)
   claim if result is some(value) {
-    answer_of(:word(place), line) == :number(value.bits()) and has_read(finder, line, at)
+    answer_of(:word(place), line).gives(value, power) and has_read(finder, line, at)
   }
 
   claim never panics
@@ -125,8 +127,8 @@ inline fn read_word(line: [u8], place: Int, edit finder: WordFinder, edit at: Si
   at = end_of_word(line, start)
   if start == at { return none }
   finder = WordFinder { count: place, context: :bare_word }
-  value = try quick.parse(line, start, at)
-  proof findings.number_is_read(:word(place), line, start, at, value.bits())
+  value = try quick.parse(line, start, at, power)
+  proof findings.number_is_read(:word(place), line, start, at)
   proof findings.number_is_one_word(line, start, at, place)
   value
 }

@@ -41,6 +41,16 @@ test "a beginning is any bytes that a line can start with" {
 
 expect Layout([:word(1)], skip: -1) fails :negative_skip
 
+test "a power is from -30 to 30, and is 0 if it's left out" {
+  expect Layout([:word(1)]).power == 0
+  for power in -30..=30 { expect Layout([:word(1)], power: power).power == power }
+  for power in [31, -31, Int.max_value(), Int.min_value()] {
+    expect Layout([:word(1), :word(2)], power: power) fails e
+      and e == :power_out_of_range(power)
+      and "{e}" == "bad layout: its power is {power}, and has to be from -30 to 30"
+  }
+}
+
 test message {
   []                                => "bad layout: it wants 0 fields, and has to want 1 to 16"
   [:word(0)]                        => "bad layout: it wants word 0, but they count from 1"

@@ -8,7 +8,7 @@ import ./plain
 // a refusal.
 pub data Outcome { records: List<(Int, List<u64>)> = [], refusal: BadRecord? = none }
 
-type Answer = number(u64) | flawed(Flaw, Int)
+type Answer = number(List<u8>) | flawed(Flaw, Int)
 
 pub fn outcome(layout: Layout, text: [u8]) -> Outcome {
   var records = List<(Int, List<u64>)>()
@@ -23,7 +23,7 @@ pub fn outcome(layout: Layout, text: [u8]) -> Outcome {
     var numbers = List<u64>(), refusals = List<BadRecord>()
     for field in layout.fields {
       match answer(line, field) {
-        :number(bits) => numbers.push(bits)
+        :number(written) => numbers.push(plain.bits(written, layout.power))
         :flawed(flaw, at) =>
           refusals.push(BadRecord { line: i + 1, field, flaw, offset: start + at })
       }
@@ -84,7 +84,7 @@ fn answer(line: [u8], field: Field) -> Answer {
     :word(place) => {
       (start, end) = words(line).get(place - 1) else return :flawed(:missing, line.size)
       word = line[start..end]
-      at = plain.refusal(word) else return :number(plain.bits(word))
+      at = plain.refusal(word) else return :number(word)
       :flawed(:malformed(word.get(at)), start + at)
     }
   }
@@ -101,11 +101,7 @@ fn answer_for_columns(line: [u8], first: Int, last: Int) -> Answer {
 
   if line.size < last { return :flawed(:missing, line.size) }
   text = line[first - 1..last]
-  if holds_number(text) {
-    :number(plain.bits(trimmed(text)))
-  } else {
-    :flawed(:malformed(none), last)
-  }
+  if holds_number(text) { :number(trimmed(text)) } else { :flawed(:malformed(none), last) }
 }
 
 fn holds_number(text: [u8]) -> Bool { plain.refusal(trimmed(text)) is none }

@@ -1,6 +1,6 @@
 // Compares a RecordStream with the slow way, on made-up layouts and files.
 
-import doubles { Field, Layout }
+import doubles { Field, Layout, UnitPower }
 import random { Rng }
 import ./plain_records
 import ./records { streamed }
@@ -14,10 +14,12 @@ fn check(edit rng: Rng, layout: Layout, text: [u8]) {
   expect streamed(layout, text, cuts) == expected
 }
 
-// Returns a layout that wants some of the fields, in any order.
+// Returns a layout that wants some of the fields, in any order. Half of them have a power.
 fn layout_of(edit rng: Rng, take fields: List<Field>, beginnings: [[u8]]) -> Layout {
   rng.shuffle(edit fields)
-  Layout(fields[..1 + rng.below(min(fields.size, 16))], beginnings, [0, 0, 1, 2][rng.below(4)])
+  wanted = fields[..1 + rng.below(min(fields.size, 16))]
+  power = if rng.chance(0.5) { 0 } else { rng.below(61) - 30 }
+  Layout(wanted, beginnings, [0, 0, 1, 2][rng.below(4)], power)
 }
 
 fn bytes_from(edit rng: Rng, choices: [u8], count: Size) -> List<u8> {
@@ -114,9 +116,11 @@ test "any layout is refused, or reads any bytes as the slow way does" (
   fields: List<Field>,
   beginnings: List<List<u8>>,
   skip: Int,
+  power: UnitPower,
   text: List<u8>,
 ) {
   var rng = random.new(1)
-  layout = Layout(fields, beginnings.map(beginning => beginning[..]), skip) catch _ { return }
+  starts = beginnings.map(beginning => beginning[..])
+  layout = Layout(fields, starts, skip, power) catch _ { return }
   check(edit rng, layout, text)
 }

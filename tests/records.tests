@@ -1,11 +1,11 @@
 import doubles { BadRecord, Field, Flaw, Layout, RecordStream }
 import ./plain_records { Outcome }
 
-fn record(line: Int, values: [F64]) -> (Int, List<u64>) {
+pub fn record(line: Int, values: [F64]) -> (Int, List<u64>) {
   (line, values.map(value => value.bits()))
 }
 
-fn refused(line: Int, field: Field, flaw: Flaw, offset: Size) -> Outcome {
+pub fn refused(line: Int, field: Field, flaw: Flaw, offset: Size) -> Outcome {
   Outcome { refusal: BadRecord { line, field, flaw, offset } }
 }
 
@@ -28,7 +28,7 @@ pub fn streamed(layout: Layout, text: [u8], cuts: [Int]) -> Outcome {
 
 // Returns a text's outcome, which has to be the slow way's whether the text is whole, cut in two
 // anywhere or given a byte at a time.
-fn outcome_of(layout: Layout, text: [u8]) -> Outcome {
+pub fn outcome_of(layout: Layout, text: [u8]) -> Outcome {
   whole = streamed(layout, text, [])
   expect plain_records.outcome(layout, text) == whole
   for cut in 0..=text.size { expect streamed(layout, text, [cut]) == whole }
@@ -36,11 +36,13 @@ fn outcome_of(layout: Layout, text: [u8]) -> Outcome {
   whole
 }
 
-fn pdb() -> Layout {
-  Layout([:columns(31, 38), :columns(39, 46), :columns(47, 54)], ["ATOM", "HETATM"])
+pub fn pdb(power: Int = 0) -> Layout {
+  Layout([:columns(31, 38), :columns(39, 46), :columns(47, 54)], ["ATOM", "HETATM"], power: power)
 }
 
-fn xyz() -> Layout { Layout([:word(2), :word(3), :word(4)], skip: 2) }
+pub fn xyz(power: Int = 0) -> Layout {
+  Layout([:word(2), :word(3), :word(4)], skip: 2, power: power)
+}
 
 const water = "HETATM    2  O   HOH A   2      12.345-123.456-100.001"
 

@@ -179,9 +179,12 @@ spec fn Span.explains(self, finding: Finding, field: Field, line: [u8], size: In
       :word(place) => words == Words {}.read(line, 0, size) and words.count < place
     }
     :within(so_far) => has_started and @end == reach and so_far == reading
-    :after(bits) => {
+    :after(number) => {
       gap_end = if field is :word(_) { @end + 1 } else { reach }
-      has_started and is_number(line, @start, @end, bits) and are_spaces(line, @end, gap_end)
+      has_started
+        and number == reading
+        and reading.is_complete()
+        and are_spaces(line, @end, gap_end)
     }
     :refused(_, _) => true
   }
