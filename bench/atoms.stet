@@ -4,24 +4,29 @@ import doubles { Layout }
 import random
 import ./coordinates { mix, pdb_head, pdb_tail, pdb_width, sample_size }
 
+const atom_lines = ["ATOM".bytes, "HETATM".bytes]
+
 pub table Format | title: Str {
   pdb            | "PDB"
   cif            | "mmCIF"
   xyz            | "XYZ"
 }
 
-pub fn Format.layout(self) -> Layout {
+pub fn Format.layout(self, power: Int) -> Layout {
   match self {
-    :pdb => Layout([:columns(31, 38), :columns(39, 46), :columns(47, 54)], ["ATOM", "HETATM"])
-    :cif => Layout([:word(11), :word(12), :word(13)], ["ATOM", "HETATM"])
-    :xyz => Layout([:word(2), :word(3), :word(4)], skip: 2)
+    :pdb => {
+      Layout([:columns(31, 38), :columns(39, 46), :columns(47, 54)], atom_lines, power: power)
+    }
+    :cif => Layout([:word(11), :word(12), :word(13)], atom_lines, power: power)
+    :xyz => Layout([:word(2), :word(3), :word(4)], skip: 2, power: power)
   }
 }
 
-// It has `sample_size` numbers, three to an atom, and a checksum like a Sample's.
-pub data File { format: Format, text: List<u8>, checksum: u64 }
+// It has `sample_size` numbers, three to an atom, and a checksum like a Sample's. That's of the
+// numbers times `10^power`.
+pub data File { format: Format, power: Int, text: List<u8>, checksum: u64 }
 
-pub fn file(format: Format) -> File {
+pub fn file(format: Format, power: Int = 0) -> File {
   count = sample_size.ceil_div(3)
   var rng = random.new(1), text = copy "{count}\nMade up\n".bytes, checksum = u64(0)
   for serial in 1..=count {
@@ -30,13 +35,13 @@ pub fn file(format: Format) -> File {
       _ => (500.0 * rng.float() - 250.0).to_fixed(if format is :xyz { 6 } else { 3 }),
     )
     for number in numbers {
-      checksum = mix(checksum, number.to_float() else panic("it's well formed"))
+      checksum = mix(checksum, "{number}e{power}".to_float() else panic("it's well formed"))
     }
 
     text.extend(line(format, serial, numbers))
   }
 
-  File { format, text, checksum }
+  File { format, power, text, checksum }
 }
 
 fn line(format: Format, serial: Int, numbers: [Text]) -> Text {
@@ -63,7 +68,7 @@ pub fn File.time<E>(self, repeats: Int, read: fn(File) -> u64 fails E) -> Durati
 }
 
 pub fn as_records(file: File, chunk_size: Size = 65_536) -> u64 {
-  var stream = doubles.RecordStream(file.format.layout()), checksum = u64(0)
+  var stream = doubles.RecordStream(file.format.layout(file.power)), checksum = u64(0)
   for chunk in file.text.chunks(chunk_size) {
     stream.push(chunk, (_, values) => mix_all(edit checksum, values))
   }

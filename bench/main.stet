@@ -57,6 +57,12 @@ fn main() -> u8 {
     if format is :pdb {
       report("PDB by hand", millions, file.time(millions, atoms.pdb_by_hand))
     }
+
+    report(
+      "{format.title} in nanometres",
+      millions,
+      atoms.file(format, power: -1).time(millions, input => atoms.as_records(input)),
+    )
   }
 
   0
