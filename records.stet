@@ -168,6 +168,27 @@ simd fn RecordStream.read_whole_lines(
   claim from <= result <= chunk.size, @line_start == old @line_start + (result - from)
   claim @has_reached(before, chunk, result)
 
+  // The loop is compiled twice, so that a layout with no power doesn't pay for one.
+  match @line.layout.power {
+    0 => @read_with_power(0, chunk, from, before, visit)
+    power => @read_with_power(power, chunk, from, before, visit)
+  }
+}
+
+inline fn RecordStream.read_with_power(
+  edit self,
+  power: UnitPower,
+  chunk: [u8],
+  from: Size,
+  before: ProofOnly<Transcript>,
+  visit: fn(edit RecordVisits, Int, [F64]),
+) -> Size {
+  require from <= chunk.size
+  proved require power == @line.layout.power, @can_take(chunk.size - from)
+  proved require @size() == @line_start, @has_reached(before, chunk, from)
+  claim from <= result <= chunk.size, @line_start == old @line_start + (result - from)
+  claim @has_reached(before, chunk, result)
+
   layout = @line.layout
   var at = from, count = @line_count, values = [0.0; max_fields]
   loop {
@@ -187,7 +208,7 @@ simd fn RecordStream.read_whole_lines(
     line = without_return(chunk[at..end])
     if count >= layout.skip and layout.allows_beginning(line) {
       // A blank line has no numbers, so it's declined too.
-      if not whole_line.store_values(layout, line, edit values) { break }
+      if not whole_line.store_values(layout, power, line, edit values) { break }
       proof if floats.are_ieee() {
         lines.values_make_record(layout, line, values)
         prove lines.is_record(layout, line)

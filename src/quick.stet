@@ -67,11 +67,15 @@ pub spec fn padding_of(text: [u8]) -> Int {
 }
 
 // Parses the same kind of number with spaces before it, in all eight of a PDB file's columns.
-// That's faster than trimming it, since neither load has to wait for the spaces to be counted.
-pub inline fn parse_padded(text: [u8]) -> F64 fails Declined {
+// That's faster than trimming it, since neither load has to wait for the spaces to be counted. The
+// answer is the number times `10^power`.
+pub inline fn parse_padded(text: [u8], power: UnitPower) -> F64 fails Declined {
   spec start = padding_of(text)
   require text.size == 8
-  claim if succeeds and floats.are_ieee() { is_number(text[start..], 0, 8 - start, result.bits()) }
+  claim if succeeds and floats.are_ieee() {
+    is_scaled_number(text[start..], 0, 8 - start, power, result.bits())
+  }
+
   claim succeeds == has_three_places(text[start..])
   claim never panics
 
@@ -91,7 +95,13 @@ pub inline fn parse_padded(text: [u8]) -> F64 fails Declined {
 
   if words.above_nine(values) != 0 { fail Declined {} }
   proof three_places_are_read(text[padding / 8..], values)
-  rounding.three_places(words.combine(values), is_negative)
+  digits = words.combine(values)
+  if power == 0 { return rounding.three_places(digits, is_negative) }
+
+  // With a power the rounding can be in doubt, and may even be a tie.
+  rounding.nearest_by_float(digits, power - 4, is_negative) catch _ {
+    rounding.with_sign(significand.nearest_to_group(digits, power - 4), is_negative)
+  }
 }
 
 // Returns the digits and the power of ten of a number such as 123.456, which has a point and fits

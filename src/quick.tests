@@ -69,3 +69,18 @@ test "a PDB coordinate with any byte changed is read as the plain method does, o
     }
   }
 }
+
+test "a padded coordinate is converted as the plain method does" (seed: u64, power: UnitPower) {
+  var rng = random.new(seed)
+  for _ in 0..20 {
+    text = samples.formatted(edit rng, samples.Format { whole_digits: 3, places: 3 })
+    expect parse_padded(text.pad_start(8), power).bits() == plain.bits(text, power)
+  }
+}
+
+// Each count of thousandths is odd, and has 54 bits once it's multiplied by 5^15.
+test "a power can make a padded coordinate a tie" {
+  for text in ["300.001", "300.003", "-300.001", "-300.003"] {
+    expect parse_padded(text.pad_start(8), 18).bits() == plain.bits(text, 18)
+  }
+}

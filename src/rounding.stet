@@ -170,6 +170,26 @@ pub inline fn three_places(digits: u64, is_negative: Bool) -> F64 {
   F64(Int.wrap(high)) * F64.from_bits(u64(sign_and_field) << fraction_bits)
 }
 
+pub data InDoubt {}
+
+// Rounds as `three_places` does, with another exponent. Then about 3 numbers in 1,000 are in doubt.
+pub inline fn nearest_by_float(digits: u64, exponent: LaneExponent, is_negative: Bool) -> F64
+    fails InDoubt {
+  claim if succeeds and floats.are_ieee() {
+    result.bits() == nearest_signed(is_negative, digits, exponent)
+  }
+
+  claim never panics
+
+  Factor { power, field } = factor(exponent)
+  zeros = digits.leading_zeros()
+  high = (digits <<% (zeros % 64)).mul_high(power) >> 1
+  rounded = F64(Int.wrap(high))
+  if rounded != F64(Int.wrap(high + 2)) and digits != 0 { fail InDoubt {} }
+  sign_and_field = sign_in_field * u64(is_negative) + field + 1 - u64(zeros)
+  rounded * F64.from_bits(sign_and_field <<% fraction_bits)
+}
+
 pub inline fn factor(exponent: LaneExponent) -> Factor { factors[exponent + max_lane_exponent] }
 
 pub inline fn is_negative_field(field: u64) -> Bool { field >= sign_in_field }

@@ -94,3 +94,21 @@ test "a lane is only trusted away from a midpoint" (seed: u64) {
   digits = lanes.row(k => first_digits + u64(k) - 3)
   _ = expect_lanes_as_plain(digits, exponent, false)
 }
+
+test "converting a word rounds as the plain method does, and is seldom in doubt" {
+  var rng = random.new(1), doubt_count = 0
+  for exponent in -max_lane_exponent..=max_lane_exponent {
+    for digits in [0, rng.next() >> rng.below(64), rng.next() % 100_000_000] {
+      value = nearest_by_float(digits, exponent, true) catch _ {
+        doubt_count += 1
+        continue
+      }
+
+      expect value.bits() == plain.bits("-{digits}e{exponent}")
+    }
+  }
+
+  expect doubt_count < 10
+}
+
+expect nearest_by_float(3000010, 14, false) fails InDoubt {}

@@ -33,14 +33,20 @@ pub inline fn find_end(text: [u8], from: Size) -> Size {
   at + text[at..].find_or_end('\n')
 }
 
-// Stores the number in each field, or returns false if it declines the line.
-pub inline fn store_values(layout: Layout, line: [u8], edit values: [F64; max_fields]) -> Bool {
+// Stores the number in each field, or returns false if it declines the line. The layout's power
+// is passed apart, so that it can be a constant.
+pub inline fn store_values(
+  layout: Layout,
+  power: UnitPower,
+  line: [u8],
+  edit values: [F64; max_fields],
+) -> Bool {
+  require power == layout.power
   claim if result and floats.are_ieee() { hold_values(layout, layout.fields.size, line, values) }
   claim never panics
 
-  if layout.power != 0 { return store_any_values(layout, line, edit values) }
   for i, field in layout.fields {
-    values[i] = read_pdb_coordinate(line, field) catch _ {
+    values[i] = read_pdb_coordinate(line, field, power) catch _ {
       return store_any_values(layout, line, edit values)
     }
   }
@@ -48,14 +54,15 @@ pub inline fn store_values(layout: Layout, line: [u8], edit values: [F64; max_fi
   true
 }
 
-inline fn read_pdb_coordinate(line: [u8], field: Field) -> F64 fails quick.Declined {
-  claim if succeeds and floats.are_ieee() { answer_of(field, line).gives(result, 0) }
+inline fn read_pdb_coordinate(line: [u8], field: Field, power: UnitPower) -> F64
+    fails quick.Declined {
+  claim if succeeds and floats.are_ieee() { answer_of(field, line).gives(result, power) }
   claim never panics
 
   :columns(first, last) = field else fail quick.Declined {}
   if not 8 <= last <= line.size or first != last - 7 { fail quick.Declined {} }
   text = line[last - 8..last]
-  value = quick.parse_padded(text)
+  value = quick.parse_padded(text, power)
   spec padding = quick.padding_of(text)
   proof if floats.are_ieee() {
     syntax.same_bytes_read_alike(text[padding..], 0, line, last - 8 + padding, 8 - padding)

@@ -2,7 +2,7 @@
 
 fn values_in(line: Str, fields: [Field]) -> List<F64>? {
   var values = [0.0; max_fields]
-  if store_values(Layout(fields), line, edit values) { values[..fields.size] } else { none }
+  if store_values(Layout(fields), 0, line, edit values) { values[..fields.size] } else { none }
 }
 
 test "ordinary lines are read, and faulty ones declined" {
@@ -15,9 +15,12 @@ test "ordinary lines are read, and faulty ones declined" {
   expect values_in("C 1", [:word(2), :word(3)]) == none
 }
 
-test "a PDB coordinate takes the shortcut" {
+test "a PDB coordinate takes the shortcut, with any power" {
   number = each("0.000", "-1.500", "12.345", "-12.345", "123.456", "-123.456", "1234.567")
-  expect read_pdb_coordinate("7" + number.pad_start(8), :columns(2, 9)) == number.to_float()
+  for power in -30..=30 {
+    expect read_pdb_coordinate("7" + number.pad_start(8), :columns(2, 9), power)
+      == "{number}e{power}".to_float()
+  }
 }
 
 test "a line's end is found wherever it is" {

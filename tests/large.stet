@@ -38,17 +38,23 @@ fn check_that_batches_use_vectors() {
   }
 }
 
-// Both numbers in the division are exact, so its one rounding gives the nearest double.
+// Both numbers in each division are exact, so its one rounding gives the nearest double.
 fn parse_every_pdb_coordinate() {
   var stream = RecordStream(Layout([:columns(1, 8)]))
+  var in_nanometres = RecordStream(Layout([:columns(1, 8)], power: -1))
   for thousandths in -999_999..=9_999_999 {
     sign = if thousandths < 0 { "-" } else { "" }
     number = "{sign}{thousandths.abs() / 1000}.{(thousandths.abs() % 1000).zero_pad(3)}"
     if doubles.parse(number) != F64(thousandths) / 1000.0 { panic("{number} was misread") }
 
+    line = number.pad_start(8) + "\n"
     var in_record: F64? = none
-    stream.push(number.pad_start(8) + "\n", (_, values) => { in_record = values[0] })
+    stream.push(line, (_, values) => { in_record = values[0] })
     if in_record != F64(thousandths) / 1000.0 { panic("{number} was misread in a record") }
+
+    var converted: F64? = none
+    in_nanometres.push(line, (_, values) => { converted = values[0] })
+    if converted != F64(thousandths) / 10_000.0 { panic("{number} was misread in nanometres") }
   }
 }
 
@@ -184,6 +190,19 @@ fn check_that_records_beat_slicing() {
   if as_records > by_hand { panic("records are slower than slicing by hand") }
 }
 
+// Nanometres take about a seventh longer, and would take over twice as long without the shortcut.
+fn check_that_a_power_costs_little() {
+  (plain, scaled) = (atoms.file(:pdb), atoms.file(:pdb, power: -1))
+  var angstroms = 1h, nanometres = 1h
+  for _ in 0..30 {
+    angstroms = min(angstroms, plain.time(1, file => atoms.as_records(file)))
+    nanometres = min(nanometres, scaled.time(1, file => atoms.as_records(file)))
+  }
+
+  Console.print("a million took {angstroms} in ångströms, and {nanometres} in nanometres")
+  if nanometres > angstroms * 3 / 2 { panic("a power makes a PDB file much slower") }
+}
+
 // Its one line has a gigabyte in an unwanted word, and then the huge number again.
 fn stream_one_huge_line() {
   letters = "x".repeat(1_000_000)
@@ -209,5 +228,6 @@ fn main() {
   stream_one_huge_number()
   stream_atoms()
   check_that_records_beat_slicing()
+  check_that_a_power_costs_little()
   stream_one_huge_line()
 }
