@@ -1,7 +1,7 @@
 // Reads the x, y and z of each atom from standard input, and prints the box that holds them all.
-// The arguments name the input's format. With none, it's just numbers.
+// The arguments name the input's format, and may give a power of ten. With none, it's just numbers.
 
-import doubles { Layout }
+import doubles { Field, Layout, UnitPower }
 import io
 
 const axes = ["x", "y", "z"]
@@ -23,13 +23,22 @@ fn Extent.add_atom(edit self, coordinates: [F64]) {
   for coordinate in coordinates { @add(coordinate) }
 }
 
-// Returns none if the arguments name no format.
+// Returns none unless the arguments are a format, and then perhaps a power.
 fn layout_for(arguments: [Str]) -> Layout? {
+  [.., "power", text] = arguments else return format_layout(arguments, 0)
+  power = try UnitPower.of(try text.to_int())
+  format_layout(arguments[..arguments.size - 2], power)
+}
+
+fn format_layout(arguments: [Str], power: UnitPower) -> Layout? {
   match arguments {
-    ["pdb"] => Layout([:columns(31, 38), :columns(39, 46), :columns(47, 54)], ["ATOM", "HETATM"])
-    ["xyz"] => Layout([:word(2), :word(3), :word(4)], skip: 2)
+    ["pdb"] => {
+      fields = [Field.columns(31, 38), :columns(39, 46), :columns(47, 54)]
+      Layout(fields, ["ATOM", "HETATM"], power: power)
+    }
+    ["xyz"] => Layout([:word(2), :word(3), :word(4)], skip: 2, power: power)
     ["cif", place] if place.to_int() is some(x) and 1 <= x <= Int.max_value() - 2 => {
-      Layout([:word(x), :word(x + 1), :word(x + 2)], ["ATOM", "HETATM"])
+      Layout([:word(x), :word(x + 1), :word(x + 2)], ["ATOM", "HETATM"], power: power)
     }
     else => none
   }
@@ -59,7 +68,10 @@ fn main() -> u8 {
   } else if layout_for(arguments.map(argument => argument[..])) is some(layout) {
     read_atoms(layout)
   } else {
-    return io.report(2, "usage: demo [pdb | xyz | cif N], where x is word N, from 1")
+    return io.report(
+      2,
+      "usage: demo [(pdb | xyz | cif N) [power P]], where x is word N, from 1, and P is -30 to 30",
+    )
   }
 
   if extent.count % 3 != 0 { return io.report(1, "the last atom lacks a coordinate") }

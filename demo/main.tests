@@ -50,3 +50,41 @@ test "other arguments are refused" {
   )
   expect run("1 2 3", line.words().map(word => copy word)) == (2, "")
 }
+
+test "a power gives the box in other units" {
+  pdb = "REMARK 1.2.3 isn't a number\n"
+    + "ATOM      1  N   ALA A   1      12.500   5.000  -2.500  1.00  0.00           N\n"
+    + "HETATM    2  O   HOH A   2      20.000-125.000-100.000\n"
+  expect run(pdb, ["pdb", "power", "-1"])
+    == (0, "2 atoms\nx from 1.25 to 2\ny from -12.5 to 0.5\nz from -10 to -0.25\n")
+  expect run(pdb, ["pdb", "power", "0"]) == run(pdb, ["pdb"])
+
+  cif = `ATOM 1 O "O5'" . DA A 1 1 ? 1.5 -2.25 5E-1 1.00` + "\n"
+  expect run(cif, ["cif", "11", "power", "1"])
+    == (0, "1 atom\nx from 15 to 15\ny from -22.5 to -22.5\nz from 5 to 5\n")
+
+  (power, atom) = each(("30", "1e-30 2e-30 3e-30"), ("-30", "1e30 2e30 3e30"), ("+01", ".1 .2 .3"))
+  expect run("1\n\nO {atom}", ["xyz", "power", power])
+    == (0, "1 atom\nx from 1 to 1\ny from 2 to 2\nz from 3 to 3\n")
+}
+
+test "a power that's wrong or out of place gets the usage line" {
+  line = each(
+    "pdb power",
+    "pdb power 31",
+    "pdb power -31",
+    "pdb power 99999999999999999999",
+    "xyz power 0.5",
+    "cif power 1",
+    "power 1",
+    "power 1 pdb",
+    "pdb power 1 power 1",
+  )
+  arguments = line.words().map(word => copy word)
+  expect run("1 2 3", arguments) == (2, "")
+
+  with Env = FakeEnv { arguments }, Stdin = FakeStdin.new(""), Log = FakeLog.new() {
+    _ = with Console = FakeStdout.new() { main() }
+    expect Log.lines is [usage] and usage.starts_with("usage: demo") and usage.contains("power P")
+  }
+}
