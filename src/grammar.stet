@@ -40,6 +40,7 @@ pub proof fn is_accepted(text: [u8], start: Int, point: Int, e: Int, end: Int) {
   require is_mantissa(text, start, point, e), is_exponent(text, e, end)
 
   claim is_number(text, start, end, nearest_signed(is_negative, value_of(text, start, e), tens))
+  claim reading_of(text, start, end).is_written(is_negative, value_of(text, start, e), tens)
 
   reads_mantissa(text, start, point, e)
   if e != end {

@@ -55,7 +55,7 @@ pub inline fn parse_three_places(text: [u8]) -> F64 fails Declined {
   values = u64(whole) | (u64(places) << 24)
   proof three_places_are_checked(text, values)
   if words.above_nine(values) != 0 { fail Declined {} }
-  proof three_places_are_read(text, values)
+  proof three_places_are_read(text, values, 0)
   rounding.three_places(words.combine(values), is_negative)
 }
 
@@ -94,7 +94,7 @@ pub inline fn parse_padded(text: [u8], power: UnitPower) -> F64 fails Declined {
   }
 
   if words.above_nine(values) != 0 { fail Declined {} }
-  proof three_places_are_read(text[padding / 8..], values)
+  proof three_places_are_read(text[padding / 8..], values, power)
   digits = words.combine(values)
   if power == 0 { return rounding.three_places(digits, is_negative) }
 

@@ -182,11 +182,20 @@ pub inline fn nearest_by_float(digits: u64, exponent: LaneExponent, is_negative:
   claim never panics
 
   Factor { power, field } = factor(exponent)
+  proof factor_is_right(exponent)
+  proof if digits != 0 {
+    word_is_close(digits, exponent, aligned_digits(digits).mul_high(power), 1)
+  }
+
   zeros = digits.leading_zeros()
   high = (digits <<% (zeros % 64)).mul_high(power) >> 1
   rounded = F64(Int.wrap(high))
   if rounded != F64(Int.wrap(high + 2)) and digits != 0 { fail InDoubt {} }
   sign_and_field = sign_in_field * u64(is_negative) + field + 1 - u64(zeros)
+  proof if floats.are_ieee() {
+    halved_product_rounds(digits, exponent, high, sign_and_field)
+  }
+
   rounded * F64.from_bits(sign_and_field <<% fraction_bits)
 }
 

@@ -73,6 +73,11 @@ pub spec fn Reading.scaled_bits(self, power: Int) -> Int {
   nearest_signed(@is_negative, @digits, @tens() + power)
 }
 
+// Says that it's a number that was written with this sign, these digits and this power of ten.
+pub spec fn Reading.is_written(self, is_negative: Bool, digits: Int, tens: Int) -> Bool {
+  @is_complete() and @is_negative == is_negative and @digits == digits and @tens() == tens
+}
+
 pub spec fn reading_of(text: [u8], from: Int, to: Int) -> Reading {
   Reading {}.read(text, from, to)
 }

@@ -8,7 +8,7 @@ spec fn is_unsigned(text: [u8], first: Int, end: Int, digits: Int, tens: Int) ->
 
   every start in first - 1..=first {
     if after_sign(text, start) == first {
-      is_number(text, start, end, nearest_signed(byte_at(text, start) == '-', digits, tens))
+      syntax.reading_of(text, start, end).is_written(byte_at(text, start) == '-', digits, tens)
     }
   }
 }
@@ -31,7 +31,7 @@ proof fn unsigned_number(text: [u8], first: Int, point: Int, e: Int, end: Int) {
 
   prove every start in first - 1..=first {
     if after_sign(text, start) == first {
-      is_number(text, start, end, nearest_signed(byte_at(text, start) == '-', digits, tens))
+      syntax.reading_of(text, start, end).is_written(byte_at(text, start) == '-', digits, tens)
     }
   } by {
     grammar.is_accepted(text, start, point, e, end)
@@ -124,14 +124,20 @@ proof fn three_places_are_checked(text: [u8], values: u64) {
   }
 }
 
-proof fn three_places_are_read(text: [u8], values: u64) {
+proof fn three_places_are_read(text: [u8], values: u64, power: Int) {
   spec digits = words.decimal_value(values)
 
   require has_three_places(text), every k in 0..8 { byte(values, k) <= 9 }
   require every k in 0..8 { byte(values, k) == three_place_byte(text, k) ^ '0' }
 
   claim digits < 100_000_000, digits % 10 == 0
-  claim is_number(text, 0, text.size, nearest_signed(text[0] == '-', digits, -4))
+  claim is_scaled_number(
+    text,
+    0,
+    text.size,
+    power,
+    nearest_signed(text[0] == '-', digits, power - 4),
+  )
 
   prove every k in 0..8 {
     is_digit(three_place_byte(text, k)) and byte(values, k) == three_place_byte(text, k) - '0'
@@ -140,7 +146,7 @@ proof fn three_places_are_read(text: [u8], values: u64) {
   prove digits == 10 * value_of(text, 0, text.size)
 
   grammar.is_accepted(text, 0, text.size - 4, text.size, text.size)
-  exact.nearest_moves_tens(value_of(text, 0, text.size), -4, 1)
+  exact.nearest_moves_tens(value_of(text, 0, text.size), power - 4, 1)
 }
 
 // Once its spaces and minus are masked, padded text has the values that it would have if trimmed.

@@ -258,6 +258,37 @@ proof fn three_places_round(digits: u64, high: u64, sign_and_field: u64) {
   }
 }
 
+// Halving the high word drops a bit, which leaves it short of the true product by less than 2.
+proof fn halved_product_rounds(
+  digits: u64,
+  exponent: LaneExponent,
+  high: u64,
+  sign_and_field: u64,
+) {
+  spec whole = aligned_digits(digits).mul_high(powers.of_five(exponent).high)
+  spec twos = high_unit(digits, exponent)
+
+  require floats.are_ieee(), high == whole >> 1, digits == 0 or F64(high) == F64(high + 2)
+  require sign_and_field < 4096, sign_and_field % 2048 == twos + 1 + exponent_bias
+
+  claim (F64(high) * F64.from_bits(sign_and_field << 52)).bits()
+    == nearest_signed(sign_and_field >= 2048, digits, exponent)
+
+  if digits == 0 {
+    floats.scaled_zero(sign_and_field)
+    exact.nearest_to_zero(exponent)
+  } else {
+    high_word_is_close(digits, exponent, whole)
+    exact.order_falls(digits, exponent, 2 * high, whole, twos)
+    exact.order_falls(digits, exponent, whole + 2, 2 * (high + 2), twos)
+    exact.order_moves_twos(digits, exponent, high, twos, 1)
+    exact.order_moves_twos(digits, exponent, high + 2, twos, 1)
+    floats.converts(high)
+    floats.converts(high + 2)
+    floats.scaled_word_is_nearest(digits, exponent, high, 2, sign_and_field)
+  }
+}
+
 spec fn lane_product(digits: u64, power: u64) -> Int {
   aligned = aligned_digits(digits)
   high_half(aligned) * high_half(power)
