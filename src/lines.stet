@@ -1,9 +1,11 @@
 // Says what a layout makes of one whole line. None of this runs.
 
+import ./exact
 import ./field_reader { Flaw }
 import ./findings { answer_of }
 import ./layouts { Field, Layout }
 import ./spacing { is_space }
+import ./syntax { Reading }
 
 pub spec fn is_blank(line: [u8]) -> Bool {
   every byte in line { is_space(byte) }
@@ -88,4 +90,32 @@ pub proof fn values_make_record(layout: Layout, line: [u8], values: [F64]) {
   claim not is_blank(line)
 
   if is_blank(line) { findings.spaces_start_nothing(fields[0], line, line.size) }
+}
+
+// This checks `numbers_of` without `scaled_bits`. Whichever field a number is in, it comes to what
+// `parse` would give if zeros were added to its digits, or if its point were moved to the left.
+pub proof fn each_number_is_converted(layout: Layout, line: [u8], i: Int, written: Reading) {
+  spec bits = numbers_of(layout, line)[i]
+  spec power = layout.power
+
+  require 0 <= i < layout.fields.size, answer_of(layout.fields[i], line) == :number(written)
+
+  claim if power == 0 { bits == written.bits() }
+  claim if power > 0 {
+    bits == Reading { ..written, digits: written.digits * pow10(power) }.bits()
+  }
+
+  claim if power < 0 {
+    bits == Reading { ..written, places: written.places - power }.bits()
+  }
+
+  // No power changes a sign, or makes something of a zero.
+  claim (bits >= 1 << 63) == written.is_negative
+  claim if written.digits == 0 { bits % (1 << 63) == 0 }
+
+  if power > 0 {
+    exact.nearest_moves_tens(written.digits, written.tens(), power)
+  }
+
+  exact.nearest_to_zero(written.tens() + power)
 }

@@ -117,3 +117,29 @@ pub proof fn each_line_stands_alone(layout: Layout, earlier: [u8], line: [u8]) {
   within_line(before, line + ['\n'], 0, line.size)
   takes_byte(before, line + ['\n'], line.size)
 }
+
+// Says that both have the same refusal, and records from the same lines with as many numbers.
+spec fn Transcript.differs_only_in_numbers(self, other: Transcript) -> Bool {
+  @refusal == other.refusal
+    and @records.size == other.records.size
+    and every i, record in @records {
+      record.line == other.records[i].line and record.numbers.size == other.records[i].numbers.size
+    }
+}
+
+spec fn differ_only_in_power(a: Layout, b: Layout) -> Bool {
+  a.fields == b.fields and a.beginnings == b.beginnings and a.skip == b.skip
+}
+
+// A power never changes which records are given, or a refusal, before the input ends or after.
+pub proof fn power_changes_only_numbers(a: Layout, b: Layout, text: [u8]) {
+  spec (one, other) = (transcript_of(a, text), transcript_of(b, text))
+
+  require differ_only_in_power(a, b)
+
+  claim one.differs_only_in_numbers(other)
+  claim one.finished().differs_only_in_numbers(other.finished())
+
+  keep_in_step(a, b, text, text.size)
+  judge_alike(one, other, one.line)
+}

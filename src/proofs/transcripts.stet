@@ -39,3 +39,33 @@ proof fn joins(start: Transcript, text: [u8], chunk: [u8], size: Int) {
 
   if size > 0 { joins(start, text, chunk, size - 1) }
 }
+
+spec fn are_in_step(one: Transcript, other: Transcript) -> Bool {
+  differ_only_in_power(one.layout, other.layout)
+    and one.differs_only_in_numbers(other)
+    and (one.line_count, one.line_start) == (other.line_count, other.line_start)
+    and one.line == other.line
+}
+
+proof fn judge_alike(one: Transcript, other: Transcript, line: [u8]) {
+  require are_in_step(one, other)
+  claim are_in_step(one.judge(line), other.judge(line))
+
+  unfold lines.is_record(one.layout, line)
+  unfold lines.is_record(other.layout, line)
+}
+
+proof fn keep_in_step(a: Layout, b: Layout, text: [u8], size: Int) {
+  require differ_only_in_power(a, b), 0 <= size <= text.size
+  decreases size
+  claim are_in_step(
+    Transcript { layout: a }.read(text, size),
+    Transcript { layout: b }.read(text, size),
+  )
+
+  if size > 0 {
+    spec one = Transcript { layout: a }.read(text, size - 1)
+    keep_in_step(a, b, text, size - 1)
+    judge_alike(one, Transcript { layout: b }.read(text, size - 1), before_return(one.line))
+  }
+}
