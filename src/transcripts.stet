@@ -141,5 +141,4 @@ pub proof fn power_changes_only_numbers(a: Layout, b: Layout, text: [u8]) {
   claim one.finished().differs_only_in_numbers(other.finished())
 
   keep_in_step(a, b, text, text.size)
-  judge_alike(one, other, one.line)
 }

@@ -275,7 +275,6 @@ proof fn halved_product_rounds(
     == nearest_signed(sign_and_field >= 2048, digits, exponent)
 
   if digits == 0 {
-    floats.scaled_zero(sign_and_field)
     exact.nearest_to_zero(exponent)
   } else {
     high_word_is_close(digits, exponent, whole)

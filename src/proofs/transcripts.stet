@@ -47,14 +47,6 @@ spec fn are_in_step(one: Transcript, other: Transcript) -> Bool {
     and one.line == other.line
 }
 
-proof fn judge_alike(one: Transcript, other: Transcript, line: [u8]) {
-  require are_in_step(one, other)
-  claim are_in_step(one.judge(line), other.judge(line))
-
-  unfold lines.is_record(one.layout, line)
-  unfold lines.is_record(other.layout, line)
-}
-
 proof fn keep_in_step(a: Layout, b: Layout, text: [u8], size: Int) {
   require differ_only_in_power(a, b), 0 <= size <= text.size
   decreases size
@@ -63,9 +55,5 @@ proof fn keep_in_step(a: Layout, b: Layout, text: [u8], size: Int) {
     Transcript { layout: b }.read(text, size),
   )
 
-  if size > 0 {
-    spec one = Transcript { layout: a }.read(text, size - 1)
-    keep_in_step(a, b, text, size - 1)
-    judge_alike(one, Transcript { layout: b }.read(text, size - 1), before_return(one.line))
-  }
+  if size > 0 { keep_in_step(a, b, text, size - 1) }
 }
