@@ -47,7 +47,7 @@ pub inline fn store_values(
 
   for i, field in layout.fields {
     values[i] = read_pdb_coordinate(line, field, power) catch _ {
-      return store_any_values(layout, line, edit values)
+      return store_any_values(layout, power, line, edit values)
     }
   }
 
@@ -73,7 +73,13 @@ inline fn read_pdb_coordinate(line: [u8], field: Field, power: UnitPower) -> F64
 }
 
 // Does the same as `store_values`, for fields that aren't all PDB coordinates.
-fn store_any_values(layout: Layout, line: [u8], edit values: [F64; max_fields]) -> Bool {
+inline fn store_any_values(
+  layout: Layout,
+  power: UnitPower,
+  line: [u8],
+  edit values: [F64; max_fields],
+) -> Bool {
+  proved require power == layout.power
   claim if result { hold_values(layout, layout.fields.size, line, values) }
   claim never panics
 
@@ -83,8 +89,8 @@ fn store_any_values(layout: Layout, line: [u8], edit values: [F64; max_fields]) 
     invariant hold_values(layout, i, line, values), has_read(finder, line, at)
 
     value = match field {
-      :columns(first, last) => read_columns(line, first, last, layout.power)
-      :word(place) => read_word(line, place, layout.power, edit finder, edit at)
+      :columns(first, last) => read_columns(line, first, last, power)
+      :word(place) => read_word(line, place, power, edit finder, edit at)
     }
 
     values[i] = value else return false
