@@ -1,5 +1,5 @@
 # doubles
-A Stet package that converts decimal text to correctly rounded doubles, fast enough for a billion atom coordinates. Every result is the nearest double, with ties going to even, including subnormals, overflow and numbers of any length. It also reads whole atoms from PDB, mmCIF and XYZ files.
+A Stet package that converts decimal text to correctly rounded doubles, fast enough for a billion atom coordinates. Every result is the nearest double, with ties going to even, including subnormals, overflow and numbers of any length. It also reads whole atoms from PDB, mmCIF and XYZ files, in the units that you choose.
 
 Add it to a project with `stet add PATH/TO/doubles local/doubles`, and then:
 
@@ -56,7 +56,7 @@ White space is a space, tab, line feed, vertical tab, form feed or carriage retu
 ## Records
 | Call | What it does |
 |-|-|
-| `Layout(fields, beginnings, skip)` | Says which lines are records, and where their numbers are. The last two are optional. |
+| `Layout(fields, beginnings, skip, power)` | Says which lines are records, where their numbers are, and what power of ten to multiply them by. The last three are optional. |
 | `RecordStream(layout)` | Makes a stream, which allocates nothing after that. |
 | `stream.push(chunk, visit)` | Calls `visit` for each record whose line ends in the chunk, with the line's number and the wanted numbers in the layout's order. |
 | `stream.finish(visit)` | Ends the input, and reads the last line if no line feed followed it. |
@@ -64,6 +64,7 @@ White space is a space, tab, line feed, vertical tab, form feed or carriage retu
 | Format | Layout |
 |-|-|
 | PDB | `Layout([:columns(31, 38), :columns(39, 46), :columns(47, 54)], ["ATOM", "HETATM"])` |
+| PDB, in nanometres | `Layout([:columns(31, 38), :columns(39, 46), :columns(47, 54)], ["ATOM", "HETATM"], power: -1)` |
 | mmCIF | `Layout([:word(11), :word(12), :word(13)], ["ATOM", "HETATM"])` |
 | XYZ | `Layout([:word(2), :word(3), :word(4)], skip: 2)` |
 
@@ -75,7 +76,9 @@ A layout wants one to sixteen fields, in any order, all of one kind:
 - `:columns(first, last)` are bytes of the line, from 1. They hold one number, with optional white space around it, and may touch the next field. The field is missing if the line doesn't reach `last`.
 - `:word(place)` counts words from 1, with white space between them. A word that starts with `'` or `"` runs through the next such quote that white space follows, or else to the line's end. A wanted word has to be an unquoted number, and is missing if the line has too few.
 
-`Layout` fails with a `BadLayout` if it breaks those rules, if fields are backward, overlapping or repeated, if a beginning is empty or holds a line feed or carriage return, or if `skip` is negative.
+Each wanted number is handed over multiplied by ten to the layout's `power`, which is a whole number from -30 to 30, or 0 if it's left out. So -1 turns ångströms into nanometres, 2 into picometres and -10 into metres. You get the double that's nearest to the exact product: `1.1` with the power 2 gives 110, where multiplying its double by 100 gives 110.00000000000001. A zero keeps its sign. `parse` and streams of plain numbers take no power.
+
+`Layout` fails with a `BadLayout` if it breaks those rules, if fields are backward, overlapping or repeated, if a beginning is empty or holds a line feed or carriage return, if `skip` is negative, or if `power` is out of range.
 
 `push` and `finish` fail with `BadRecord { line, field, flaw, offset }`, where `offset` counts from 0 in the whole input.
 
@@ -88,11 +91,12 @@ A layout wants one to sixteen fields, in any order, all of one kind:
 The earliest offset wins, and then the leftmost field. A stream visits all the records before the refused one, and then stays failed. Here too, a visitor can't fail.
 
 ## The demo
-demo/main.stet streams x, y and z from standard input, and prints the box around the atoms. With `pdb`, `xyz` or `cif N` it reads that format, where x is word N, and y and z follow.
+demo/main.stet streams x, y and z from standard input, and prints the box around the atoms. With `pdb`, `xyz` or `cif N` it reads that format, where x is word N, and y and z follow. After a format, `power P` prints the box in other units.
 
     stet build demo/main.stet -o tmp/demo
     printf '11.104 6.134 -6.504\n11.639 6.071 -5.147\n' | tmp/demo
     printf '1\nwater\nO 0 0 0.117\n' | tmp/demo xyz
+    printf '1\nwater\nO 0 0 0.117\n' | tmp/demo xyz power -1
 
 ## Speed
 bench/main.stet reads made-up coordinates from memory: streams in chunks of 64 KiB, PDB lines a field at a time, and files of records. Its argument is how many millions make a tenth of the usual load.
@@ -122,11 +126,12 @@ These are for records, in nanoseconds a number, with three numbers to an atom. T
 | File | AVX-512 | AVX2 |
 |-|-:|-:|
 | PDB | 11 | 10 |
-| The same, split into lines and sliced by hand for `parse` | 17 | 17 |
+| PDB, in nanometres | 13 | 12 |
+| PDB, split into lines and sliced by hand for `parse` | 17 | 17 |
 | mmCIF, with three places | 61 | 60 |
 | XYZ, with six places in padded columns | 51 | 51 |
 
-Words are slower than columns, since they're counted a byte at a time. Slicing by hand comes down to 13 if each line's coordinates have the same widths as the last one's.
+Words are slower than columns, since they're counted a byte at a time, and a power adds nothing to their time that can be measured. Slicing by hand comes down to 13 if each line's coordinates have the same widths as the last one's.
 
 ## How it works
 | Module in src/ | Its job |
@@ -143,6 +148,8 @@ Words are slower than columns, since they're counted a byte at a time. Slicing b
 | whole_line | Reads a record whose line is all in one chunk, and declines it if anything is unusual. |
 | line_reader, field_reader | Read what's left, a piece at a time: lines that a chunk's end cuts, and those with long numbers or faults. |
 | word_finder | Counts a line's words, for both of those. |
+
+A layout's power is added to each number's exponent before that's rounded, on every path.
 
 These modules never run. They give the claims their meaning, and src/proofs/ has the lemmas.
 
@@ -166,7 +173,9 @@ These hold for input of any length, whichever path reads it. The claims are on `
 - **Parsing never panics, allocates or loops forever.** The one exception is that a stream panics if it's given more than 2^56 bytes. `stet check` still counts some guards that stay in the code, but none that parsing reaches can fail.
 - **`parse` reads a PDB coordinate by its shortcut,** if it has three places, five to eight bytes and no plus.
 - **A layout is refused just if it breaks the rules above,** and making one never panics.
-- **A stream of records visits each record before the first refusal,** once, whole and in order, with its line's number and the nearest double to each field. It visits nothing else, and its refusal is the line's earliest fault, and then the leftmost. What's said above of cuts, staying failed, panics, allocation and ending holds for it too, once it's made.
+- **A stream of records visits each record before the first refusal,** once, whole and in order, with its line's number and the nearest double to each field in the layout's units. It visits nothing else, and its refusal is the line's earliest fault, and then the leftmost. What's said above of cuts, staying failed, panics, allocation and ending holds for it too, once it's made.
+- **A layout's power converts every number of every record exactly once.** Each is the nearest double to the written number times ten to that power, with the sign that was written, even if it's zero. With the power 0, it's what `parse` gives.
+- **A power never changes which records are visited, or a refusal.**
 
 The definitions are checked too. No double is closer than the one that's called nearest. The syntax is the grammar above, no more and no less. White space between two texts neither loses a number nor joins two. A field gives a number just if that number is all that it holds, so none comes from another field. What a line gives depends only on its own bytes and its place, and line numbers and offsets count everything before them.
 
@@ -180,9 +189,9 @@ The definitions are checked too. No double is closer than the one that's called 
 ## What's only tested
 - **That a stream uses batches.** The proofs would still hold if it never did. doubles.tests checks that batches read at least 95% of an ordinary file, in each of six formats, and are taken up again after unusual text. src/batch.tests checks that a fixed count of places gets the faster reader.
 - **The built vector code.** The proofs are about the source. test/large.sh makes optimized builds with and without AVX-512, and compares each one's batches with the one-at-a-time path on 10,000 files. It fails unless batches read at least 4 million of their numbers, and are the faster path. It can only try the instructions that its machine has.
-- **Speed and real sizes.** test/large.sh reads 50 million coordinates, and fails if a billion would take over five minutes in a style from the first table's first seven rows, or half an hour in another. It also streams one number with a billion digits. For records, it reads 10 million numbers in each format, with the half-hour limit, and a line of 2 GB, and fails if a PDB file is read faster by hand. No test checks the times in the tables above.
+- **Speed and real sizes.** test/large.sh reads 50 million coordinates, and fails if a billion would take over five minutes in a style from the first table's first seven rows, or half an hour in another. It also streams one number with a billion digits. For records, it reads 10 million numbers in each format, with the half-hour limit, and a line of 2 GB, and fails if a PDB file is read faster by hand, or takes over half as long again in nanometres. No test checks the times in the tables above, or that a layout with no power is as fast as before there were powers.
 - **That the definitions of a quoted word and of a field's fault are the ones above.** The code is proved to follow src/findings.stet, which states them a byte at a time. The tests compare streams with a slow reader that splits whole lines and words (tests/plain_records.tests), on made-up layouts and damaged files.
-- **The wording of a refusal,** and the demo.
+- **The wording of a refusal,** that a power that's left out is 0, and the demo.
 - **That a program can import the package** and release the example above, without proving the package again (test/importer.sh).
 
 Apart from the proofs, the tests compare answers and refusals with a slow exact method that shares no code with the package or its definitions (tests/plain.tests). They try numbers of every shape, the midpoints between doubles, damaged numbers and every cut of some short texts.
