@@ -164,34 +164,42 @@ These modules never run. They give the claims their meaning, and src/proofs/ has
 | visits | A record, for proofs alone, of what a visitor has been given. |
 
 ## What's proved
-These hold for input of any length, whichever path reads it. The claims are on `parse`, `parse_each`, `push` and `finish` in doubles.stet and records.stet, on `Layout.new`, and in proved.stet.
+These hold for input of any length, within the limits under "Where the proofs stop". The main claims are in doubles.stet, records.stet, proved.stet and src/layouts.stet.
 
+One number:
 - **`parse` accepts just the syntax above.** Otherwise it names the first byte that no number could have there, or the end of the text.
-- **It returns the nearest double,** with ties going to even, including subnormals, overflow and the sign of a zero. That covers every entry of the table, each quick method's error, the long arithmetic and the digits that aren't kept.
-- **A stream visits the nearest double to each of its numbers,** once each and in order, up to the first malformed one, and names the byte where that went wrong. That covers batches too.
-- **Cuts between chunks make no difference,** to the numbers or to a refusal. Once a stream has refused its input, every later `push` and `finish` fails in the same way.
-- **Parsing never panics, allocates or loops forever.** The one exception is that a stream panics if it's given more than 2^56 bytes. `stet check` still counts some guards that stay in the code, but none that parsing reaches can fail.
-- **`parse` reads a PDB coordinate by its shortcut,** if it has three places, five to eight bytes and no plus.
-- **A layout is refused just if it breaks the rules above,** and making one never panics.
-- **A stream of records visits each record before the first refusal,** once, whole and in order, with its line's number and the nearest double to each field in the layout's units. It visits nothing else, and its refusal is the line's earliest fault, and then the leftmost. What's said above of cuts, staying failed, panics, allocation and ending holds for it too, once it's made.
-- **A layout's power converts every number of every record exactly once.** Each is the nearest double to the written number times ten to that power, with the sign that was written, even if it's zero. With the power 0, it's what `parse` gives.
+- **It returns the nearest double,** with ties going to even, including subnormals, overflow and the sign of a zero.
+- **It reads a PDB coordinate by its shortcut,** if that has three places, five to eight bytes and no plus or exponent.
+
+Streams:
+- **A stream of numbers visits the nearest double to each,** once and in order, up to the first malformed one. It names the byte where that went wrong. White space never loses a number or joins two.
+- **A stream of records visits each record before the first refusal, and nothing else.** Each comes once, whole and in order, with its line's number. A refusal names the line's earliest fault, and the leftmost field on a tie.
+- **Each number comes from the columns or the word that the layout names,** on its own line. If they hold anything else but white space, the record is refused.
+- **Cuts between chunks make no difference,** to the numbers, the records or a refusal.
+- **A stream that has refused its input stays failed.** Every later `push` and `finish` fails in the same way.
+
+Layouts:
+- **A layout is refused if it breaks the rules above, and only then.** Making one never panics.
+- **A power converts every number of every record exactly once.** You get the nearest double to the written number times ten to that power, with the written sign, even for a zero. With the power 0, that's what `parse` gives.
 - **A power never changes which records are visited, or a refusal.**
 
-The definitions are checked too. No double is closer than the one that's called nearest. The syntax is the grammar above, no more and no less. White space between two texts neither loses a number nor joins two. A field gives a number just if that number is all that it holds, so none comes from another field. What a line gives depends only on its own bytes and its place, and line numbers and offsets count everything before them.
+All reading:
+- **Reading numbers or records never panics, allocates or loops forever.** Making a layout or a stream of records does allocate, and a stream panics if it's given more than 2^56 bytes. `stet check` lists guards that stay in the code, but reading can't make one fail.
 
 ### Where the proofs stop
-- **Two facts about floats are supposed.** Converting a 64-bit word gives the nearest double, and multiplying that by a power of two is exact if nothing leaves the normal range. Stet defines both, as IEEE 754 does, but its prover can't follow them, so they're only tested, in the very words that the proofs suppose (src/floats.stet and its tests). The value that `parse` returns rests on them, and so does all that's claimed of what either stream visits and first refuses. What `parse` refuses doesn't, and nor do panics, allocation or ending.
-- **A proof can't see your visitor being called,** only the list that `Visits.visit` or `RecordVisits.visit` keeps. The code that reads a chunk has no other way to reach the visitor. That those two call it, and that `parse_each`, `push` and `finish` pass it there and do nothing else with it, is only tested.
-- **A stream's claims are proved with this project's visitors.** For panics, allocation and ending, that's one that adds the numbers up. What your own visitor does is up to you.
-- **A module that says `must not panic` can't call the package,** since that check doesn't use a package's claims. `claim never panics` on your own function that calls `parse` or `parse_each` can be proved.
-- **That nothing is allocated isn't checked for JavaScript.**
+- **Nothing checks that a layout suits your file.** If x isn't in the word that you named, you get whatever number is. A number that overflows its columns may be cut short, and a line with a stray byte before `ATOM` isn't a record. You may get no refusal for any of these.
+- **Two facts about the processor's floats are only tested** (src/floats.stet). Converting a 64-bit whole number gives the nearest double, and multiplying by a power of two is exact within the normal range. IEEE 754 requires both, but the prover can't follow them. The value that `parse` returns rests on them, and so does what a stream visits and first refuses. What `parse` refuses doesn't, and nor do panics, allocation or ending.
+- **The last step, of calling your visitor, is only tested.** The proofs follow each number or record as far as a small function that calls it (src/visits.stet). Tests check that `parse_each`, `push` and `finish` pass your visitor there, and that it's called once each time.
+- **The streams' rules are proved with this project's own visitors,** such as one that adds the numbers up. Yours may still panic, allocate or run forever.
+- **That nothing is allocated is checked in this project's native build,** and not in your program or for JavaScript.
+- **Your own proofs can use only some of this.** `claim never panics` can be proved on your function that calls `parse`. On one that calls `parse_each`, it can't at present, and your release fails (see REVIEWS.md). A module that says `must not panic` can't call the package.
 
 ## What's only tested
 - **That a stream uses batches.** The proofs would still hold if it never did. doubles.tests checks that batches read at least 95% of an ordinary file, in each of six formats, and are taken up again after unusual text. src/batch.tests checks that a fixed count of places gets the faster reader.
 - **The built vector code.** The proofs are about the source. test/large.sh makes optimized builds with and without AVX-512, and compares each one's batches with the one-at-a-time path on 10,000 files. It fails unless batches read at least 4 million of their numbers, and are the faster path. It can only try the instructions that its machine has.
 - **Speed and real sizes.** test/large.sh reads 50 million coordinates, and fails if a billion would take over five minutes in a style from the first table's first seven rows, or half an hour in another. It also streams one number with a billion digits. For records, it reads 10 million numbers in each format, with the half-hour limit, and a line of 2 GB, and fails if a PDB file is read faster by hand, or takes over half as long again in nanometres. No test checks the times in the tables above, or that a layout with no power is as fast as before there were powers.
-- **That the definitions of a quoted word and of a field's fault are the ones above.** The code is proved to follow src/findings.stet, which states them a byte at a time. The tests compare streams with a slow reader that splits whole lines and words (tests/plain_records.tests), on made-up layouts and damaged files.
-- **The wording of a refusal,** that a power that's left out is 0, and the demo.
+- **That quoted words and a field's faults are as described above.** The code is proved to follow a definition of them (src/findings.stet), but that definition is only tested. The tests compare streams with a slow reader that splits whole lines and words (tests/plain_records.tests), on made-up layouts and damaged files.
+- **Which reason a bad layout is given,** the wording of every refusal, that a power that's left out is 0, and the demo.
 - **That a program can import the package** and release the example above, without proving the package again (test/importer.sh).
 
 Apart from the proofs, the tests compare answers and refusals with a slow exact method that shares no code with the package or its definitions (tests/plain.tests). They try numbers of every shape, the midpoints between doubles, damaged numbers and every cut of some short texts.
