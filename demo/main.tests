@@ -33,6 +33,14 @@ test "each format gives the box around its atoms" {
   expect run(cif, ["cif", "3"]) == (0, box)
 }
 
+test "indented mmCIF rows are atoms too" {
+  cif = "  ATOM 1 O O . DA A 1 1 ? 1.5 2.5 3.5\n"
+    + "HETATM 2 O O . HOH B 2 . ? 4 5 6\n"
+    + "\t ATOM 3 C C . DA A 1 1 ? 7 8 9\n"
+  expect run(cif, ["cif", "11"])
+    == (0, "3 atoms\nx from 1.5 to 7\ny from 2.5 to 8\nz from 3.5 to 9\n")
+}
+
 expect run("END\n", ["pdb"]) == (0, "0 atoms\n")
 expect run("2\n\nO 1 2 3\nH 1 2\n", ["xyz"]) == (1, "")
 

@@ -40,6 +40,10 @@ pub fn pdb(power: Int = 0) -> Layout {
   Layout([:columns(31, 38), :columns(39, 46), :columns(47, 54)], ["ATOM", "HETATM"], power: power)
 }
 
+pub fn cif(power: Int = 0) -> Layout {
+  Layout([:word(11), :word(12), :word(13)], ["ATOM", "HETATM"], power: power)
+}
+
 pub fn xyz(power: Int = 0) -> Layout {
   Layout([:word(2), :word(3), :word(4)], skip: 2, power: power)
 }

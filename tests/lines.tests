@@ -1,0 +1,29 @@
+// Where a line of records starts and ends.
+
+import doubles { Field, Layout }
+import ./plain_records { Outcome }
+import ./records { cif, outcome_of, pdb, record, refused }
+
+const atom = "ATOM      1  N   ALA A   1      11.104   6.134  -6.504"
+
+test "an mmCIF row may be indented" {
+  text = "  ATOM 1 O O . DA A 1 1 ? 1.5 2.5 3.5\n"
+    + "HETATM 2 O O . HOH B 2 . ? 4 5 6\n"
+    + "\t ATOM 3 C C . DA A 1 1 ? 7 8 9\n"
+  records = [record(1, [1.5, 2.5, 3.5]), record(2, [4.0, 5.0, 6.0]), record(3, [7.0, 8.0, 9.0])]
+  expect outcome_of(cif(), text) == Outcome { records }
+}
+
+test "an indented header line that starts like a row is refused, unless it's skipped" {
+  expect outcome_of(cif(), " ATOMIC MODEL\n") == refused(1, :word(11), :missing, 13)
+  expect outcome_of(Layout([:word(11)], ["ATOM"], skip: 1), " ATOMIC MODEL\n") == Outcome {}
+}
+
+test "a line of columns still has to start with a beginning" {
+  expect outcome_of(pdb(), " {atom}\n") == Outcome {}
+}
+
+test "a beginning follows all of a line's white space, or none of it" {
+  expect outcome_of(Layout([:word(2)], [" x"]), " x 1\n  x 2\nx 3\n")
+    == Outcome { records: [record(1, [1.0])] }
+}
