@@ -92,6 +92,28 @@ pub proof fn values_make_record(layout: Layout, line: [u8], values: [F64]) {
   if is_blank(line) { findings.spaces_start_nothing(fields[0], line, line.size) }
 }
 
+// White space before a row of words doesn't lose it, change its numbers or get it refused.
+pub proof fn indent_loses_nothing(layout: Layout, indent: [u8], row: [u8]) {
+  spec fields = layout.fields
+
+  require every field in fields { field is :word(_) }
+  require is_blank(indent), row.size > 0, not is_space(row[0]), is_record(layout, row)
+
+  claim is_record(layout, indent + row)
+  claim numbers_of(layout, indent + row) == numbers_of(layout, row)
+  claim (first_fault(fields, fields.size, indent + row) is none)
+    == (first_fault(fields, fields.size, row) is none)
+
+  prove every field in fields {
+    answer_of(field, indent + row) == answer_of(field, row).moved(indent.size)
+  } by {
+    findings.indent_moves_word(field, indent, row, row.size)
+  }
+
+  first_fault_is_first(fields, fields.size, row)
+  first_fault_is_first(fields, fields.size, indent + row)
+}
+
 // This checks `numbers_of` without `scaled_bits`. Whichever field a number is in, it comes to what
 // `parse` would give if zeros were added to its digits, or if its point were moved to the left.
 pub proof fn each_number_is_converted(layout: Layout, line: [u8], i: Int, written: Reading) {

@@ -15,10 +15,7 @@ pub fn outcome(layout: Layout, text: [u8]) -> Outcome {
   for i, (start, end) in lines(text) {
     line = text[start..end]
     if i < layout.skip or line.all(byte => is_space(byte)) { continue }
-    if layout.beginnings.size > 0
-        and not layout.beginnings.any(b => line.first_items(b.size) == b) {
-      continue
-    }
+    if layout.beginnings.size > 0 and not has_beginning(layout, line) { continue }
 
     var numbers = List<u64>(), refusals = List<BadRecord>()
     for field in layout.fields {
@@ -40,6 +37,11 @@ pub fn outcome(layout: Layout, text: [u8]) -> Outcome {
 }
 
 fn is_space(byte: u8) -> Bool { byte is 32 | 9 | 10 | 11 | 12 | 13 }
+
+fn has_beginning(layout: Layout, line: [u8]) -> Bool {
+  indent = if layout.fields[0] is :word(_) { words(line)[0].0 } else { 0 }
+  [0, indent].any(start => layout.beginnings.any(b => line[start..].first_items(b.size) == b))
+}
 
 fn left_edge(field: Field) -> Int {
   match field {

@@ -84,7 +84,7 @@ test "words match the slow way, however they're cut" (seed: u64, has_beginnings:
   fields = List.filled_by(count, i => Field.word(i + 2))
   layout = layout_of(edit rng, fields, ["BA".bytes, "A".bytes][..2 * Int(has_beginnings)])
   for _ in 0..rng.below(8) {
-    var line = spaces(edit rng, Int(rng.chance(0.2))) + bytes_from(edit rng, "AB", 2)
+    var line = spaces(edit rng, [0, 0, 0, 1, 2, 70][rng.below(6)]) + bytes_from(edit rng, "AB", 2)
     for field in fields {
       line.extend(spaces(edit rng, 1 + rng.below([1, 1, 4, 4, 4, 70][rng.below(6)])))
       line.extend(

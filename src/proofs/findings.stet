@@ -150,6 +150,29 @@ pub proof fn spaces_start_nothing(field: Field, line: [u8], size: Int) {
   if size > 0 { spaces_start_nothing(field, line, size - 1) }
 }
 
+spec fn Finding.moved(self, by_bytes: Int) -> Finding {
+  if self is :refused(at, found) { :refused(at + by_bytes, found) } else { self }
+}
+
+pub spec fn Answer.moved(self, by_bytes: Int) -> Answer {
+  if self is :flawed(flaw, at) { :flawed(flaw, at + by_bytes) } else { self }
+}
+
+// White space before a line only changes where a word's fault is.
+pub proof fn indent_moves_word(field: Field, indent: [u8], line: [u8], size: Int) {
+  require field.is_valid(), field is :word(_), 0 <= size <= line.size
+  require are_spaces(indent, 0, indent.size)
+  decreases size
+  claim finding_of(field, indent + line, indent.size + size)
+    == finding_of(field, line, size).moved(indent.size)
+
+  if size > 0 {
+    indent_moves_word(field, indent, line, size - 1)
+  } else {
+    spaces_start_nothing(field, indent + line, indent.size)
+  }
+}
+
 spec data Span { start: Int, end: Int }
 
 // This is the part of a line's first bytes that has been read as the field's number.
