@@ -70,7 +70,9 @@ White space is a space, tab, line feed, vertical tab, form feed or carriage retu
 
 **mmCIF headers, rows that span lines and XYZ files of several frames aren't understood.** In an mmCIF file, check where `_atom_site.Cartn_x` comes among the `_atom_site` names, since x isn't always word 11.
 
-A line ends at a line feed or at the input's end, and a carriage return just before a line feed isn't part of it. All lines count, from 1. The first `skip` lines aren't records, and nor is one that's empty or all white space. If there are any `beginnings`, a record starts with one, byte for byte. Other lines, and the unwanted parts of records, may hold any bytes. Lines and numbers may have any length.
+A line ends at a line feed or at the input's end, and a carriage return just before a line feed isn't part of it. All lines count, from 1. The first `skip` lines aren't records, and nor is one that's empty or all white space. Lines that aren't records, and the unwanted parts of records, may hold any bytes. Lines and numbers may have any length.
+
+If there are any `beginnings`, a record starts with one, byte for byte. In a layout of words, a line is also a record if a beginning follows all the white space at its start, so mmCIF rows may be indented. A header line that starts with `ATOM`, such as `ATOMIC MODEL`, is taken for a record and refused, whether or not it's indented. To avoid that, `skip` the header's lines.
 
 A layout wants one to sixteen fields, in any order, all of one kind:
 - `:columns(first, last)` are bytes of the line, from 1. They hold one number, with optional white space around it, and may touch the next field. The field is missing if the line doesn't reach `last`.
@@ -175,6 +177,7 @@ Streams:
 - **A stream of numbers visits the nearest double to each,** once and in order, up to the first malformed one. It names the byte where that went wrong. White space never loses a number or joins two.
 - **A stream of records visits each record before the first refusal, and nothing else.** Each comes once, whole and in order, with its line's number. A refusal names the line's earliest fault, and the leftmost field on a tie.
 - **Each number comes from the columns or the word that the layout names,** on its own line. If they hold anything else but white space, the record is refused.
+- **Indenting a record of words doesn't lose it,** change its numbers or get it refused, if it had no white space at its start.
 - **Cuts between chunks make no difference,** to the numbers, the records or a refusal.
 - **A stream that has refused its input stays failed.** Every later `push` and `finish` fails in the same way.
 

@@ -1,5 +1,6 @@
 // Says which lines of a file are records, and where their numbers are.
 
+import ./field_reader { white_space }
 import ./lines
 import ./rounding { UnitPower, max_unit_power }
 
@@ -94,8 +95,9 @@ spec fn can_begin_line(bytes: [u8]) -> Bool {
 }
 
 // A record's numbers come in the order of `fields`. If there are any `beginnings`, a record has to
-// start with one of them. The first `skip` lines aren't records. Each number is multiplied by
-// `10^power` before it's rounded, so -1 turns ångströms into nanometres.
+// start with one of them, though in a layout of words it may be indented first. The first `skip`
+// lines aren't records. Each number is multiplied by `10^power` before it's rounded, so -1 turns
+// ångströms into nanometres.
 pub fn Layout.new(fields: [Field], beginnings: [[u8]] = [], skip: Int = 0, power: Int = 0) -> Layout
     fails BadLayout {
   claim succeeds == are_allowed(fields, beginnings, skip, power)
@@ -131,9 +133,21 @@ pub fn Layout.new(fields: [Field], beginnings: [[u8]] = [], skip: Int = 0, power
   Layout { fields, beginnings: beginnings.map(beginning => copy beginning), skip, power }
 }
 
-// Says that the line starts with one of the beginnings, or that there are none.
+// Says that the line has one of the beginnings, or that there are none.
 pub inline fn Layout.allows_beginning(self, line: [u8]) -> Bool {
   claim result == lines.has_beginning(self, line)
 
-  @beginnings.is_empty() or @beginnings.any(beginning => line.starts_with(beginning))
+  @beginnings.is_empty()
+    or @begins(line)
+    or (@allows_indent() and @begins(line[line.skip(0, white_space)..]))
+}
+
+// An indent would move a line's columns, but it doesn't change its words.
+internal inline fn Layout.allows_indent(self) -> Bool { @fields[0] is :word(_) }
+
+// Says that the text starts with one of the beginnings.
+internal inline fn Layout.begins(self, text: [u8]) -> Bool {
+  claim result == lines.starts_with_beginning(self, text)
+
+  @beginnings.any(beginning => text.starts_with(beginning))
 }

@@ -13,16 +13,25 @@ spec data Line { bytes: List<u8> }
 pub type LineReader {
   pub readonly layout: Layout,
   pub readonly size: Size = 0,
-  is_blank: Bool = true,
-  // This has the line's first bytes, with room for the longest beginning.
+  // This is how many bytes of white space it starts with.
+  indent: Size = 0,
+  // These have its first bytes, and the first after the indent, with room for the longest
+  // beginning.
   head: List<u8>,
+  unindented_head: List<u8>,
   readers: List<FieldReader>,
   given: ProofOnly<Line> = proof_only(Line { bytes: [] }),
 } where readers.size == layout.fields.size
-  claim @size == @given.bytes.size, @is_blank == lines.is_blank(@given.bytes)
+  claim @size == @given.bytes.size, @indent == lines.indent_of(@given.bytes)
   claim every beginning in @layout.beginnings { beginning.size <= @head.size }
-  claim every at in 0..min(@size, @head.size) { @head[at] == @given.bytes[at] }
+  claim @unindented_head.size == @head.size
+  claim is_head(@head, @given.bytes, 0), is_head(@unindented_head, @given.bytes, @indent)
   claim every i, reader in @readers { has_read(reader, @layout.fields[i], @given.bytes) }
+
+// Says that `head` has as much as fits of the line, from a position on.
+spec fn is_head(head: [u8], line: [u8], from: Size) -> Bool {
+  every at in 0..min(line.size - from, head.size) { head[at] == line[from + at] }
+}
 
 spec fn has_read(reader: FieldReader, field: Field, line: [u8]) -> Bool {
   reader.field == field
@@ -45,14 +54,14 @@ pub fn LineReader.new(take layout: Layout) -> LineReader {
   }
 
   readers = layout.fields.map(field => FieldReader(field))
-  LineReader { layout, head, readers }
+  LineReader { layout, head, unindented_head: head, readers }
 }
 
 pub fn LineReader.start_line(edit self) {
   claim @bytes() == []
 
   @size = 0
-  @is_blank = true
+  @indent = 0
   for edit reader in @readers { reader.start_line() }
   @given = proof_only(Line { bytes: [] })
 }
@@ -64,9 +73,10 @@ pub fn LineReader.read(edit self, piece: [u8]) {
   claim @bytes() == before + piece
   claim never panics
 
-  kept = min(piece.size, @head.size - @size)
-  if kept > 0 { @head[@size..@size + kept].copy_from(piece[..kept]) }
-  @is_blank = @is_blank and piece.skip(0, white_space) == piece.size
+  spaces = if @indent == @size { piece.skip(0, white_space) } else { 0 }
+  copy_what_fits(edit @head, @size, piece)
+  copy_what_fits(edit @unindented_head, @size - @indent, piece[spaces..])
+  @indent += spaces
   for i in 0..@readers.size {
     invariant every k in 0..i { has_read(@readers[k], @layout.fields[k], before + piece) }
     invariant every k in i..@readers.size { has_read(@readers[k], @layout.fields[k], before) }
@@ -79,12 +89,20 @@ pub fn LineReader.read(edit self, piece: [u8]) {
   @given = proof_only(Line { bytes: before + piece })
 }
 
+inline fn copy_what_fits(edit head: [u8], at: Size, piece: [u8]) {
+  kept = min(piece.size, head.size - at)
+  if kept > 0 { head[at..at + kept].copy_from(piece[..kept]) }
+}
+
 // Says that the line is a record if it ends here, unless it's one of those that are skipped.
 pub fn LineReader.is_record(self) -> Bool {
   claim result == lines.is_record(@layout, @bytes())
   claim never panics
 
-  not @is_blank and @layout.allows_beginning(@head.first_items(@size))
+  if @indent == @size { return false }
+  @layout.beginnings.is_empty()
+    or @layout.begins(@head.first_items(@size))
+    or (@layout.allows_indent() and @layout.begins(@unindented_head.first_items(@size - @indent)))
 }
 
 spec fn as_spec(fault: Fault?) -> FieldFault? {

@@ -11,8 +11,19 @@ pub spec fn is_blank(line: [u8]) -> Bool {
   every byte in line { is_space(byte) }
 }
 
+// This is how many bytes of white space the line starts with.
+pub spec fn indent_of(line: [u8]) -> Int {
+  line.find_where(byte => not is_space(byte)) else line.size
+}
+
+pub spec fn starts_with_beginning(layout: Layout, text: [u8]) -> Bool {
+  any beginning in layout.beginnings { beginning.is_prefix_of(text) }
+}
+
 pub spec fn has_beginning(layout: Layout, line: [u8]) -> Bool {
-  layout.beginnings.size == 0 or any beginning in layout.beginnings { beginning.is_prefix_of(line) }
+  layout.beginnings.size == 0
+    or starts_with_beginning(layout, line)
+    or (layout.fields[0] is :word(_) and starts_with_beginning(layout, line[indent_of(line)..]))
 }
 
 // This leaves out whether the line is one of the first ones, which are skipped.
