@@ -13,6 +13,7 @@ None.
 7. A layout's power converts every number of every record, exactly once, and a zero keeps its sign. It never changes which records I get, or a refusal.
 8. Without a power, no answer differs and nothing is slower for there being powers. A PDB file takes about as long in nanometres as in ångströms.
 9. White space before a row of words, such as an mmCIF atom, never loses it.
+10. My program can be released, from an empty cache too, if my own function claims that it never panics and reads one number, a text, a stream of numbers or records.
 
 ## Other rules
 - A byte-order mark is like any other stray byte. It's refused in a number, and it keeps the first line from starting with a beginning such as `ATOM`.

@@ -195,7 +195,7 @@ All reading:
 - **The last step, of calling your visitor, is only tested.** The proofs follow each number or record as far as a small function that calls it (src/visits.stet). Tests check that `parse_each`, `push` and `finish` pass your visitor there, and that it's called once each time.
 - **The streams' rules are proved with this project's own visitors,** such as one that adds the numbers up. Yours may still panic, allocate or run forever.
 - **That nothing is allocated is checked in this project's native build,** and not in your program or for JavaScript.
-- **Your own proofs can use only some of this.** `claim never panics` can be proved on your function that calls `parse`. On one that calls `parse_each`, it can't at present, and your release fails (see REVIEWS.md). A module that says `must not panic` can't call the package.
+- **Your own proofs can use only some of this.** `claim never panics` can be proved, and your program released, if your function reads one number with `parse`, a text with `parse_each`, a `Stream` or a `RecordStream`. From an empty cache, that release takes a minute or two. A module that says `must not panic` can't call the package.
 
 ## What's only tested
 - **That a stream uses batches.** The proofs would still hold if it never did. doubles.tests checks that batches read at least 95% of an ordinary file, in each of six formats, and are taken up again after unusual text. src/batch.tests checks that a fixed count of places gets the faster reader.
@@ -204,5 +204,6 @@ All reading:
 - **That quoted words and a field's faults are as described above.** The code is proved to follow a definition of them (src/findings.stet), but that definition is only tested. The tests compare streams with a slow reader that splits whole lines and words (tests/plain_records.tests), on made-up layouts and damaged files.
 - **Which reason a bad layout is given,** the wording of every refusal, that a power that's left out is 0, and the demo.
 - **That a program can import the package** and release the example above, without proving the package again (test/importer.sh).
+- **That a program can claim `never panics` around each of the four readers,** and be released from an empty cache (slow/importer_claims.sh). An importer doesn't get the searches that are saved in proofs/found/, so slow/unaided_proofs.sh checks that no proof needs them. Each takes minutes, and `stet test --scripts` runs neither.
 
 Apart from the proofs, the tests compare answers and refusals with a slow exact method that shares no code with the package or its definitions (tests/plain.tests). They try numbers of every shape, the midpoints between doubles, damaged numbers and every cut of some short texts.

@@ -232,6 +232,21 @@ spec fn Parts.digits(self) -> Int {
   (@first * 100_000_000 + @second) * pow10(@third_length / 8) + @third
 }
 
+// The second word has `size` digits, and then trailing zeros. Keep this apart from `parts_in_text`,
+// among whose facts it takes a long search that an importer's release can miss.
+proof fn two_words_have_value(text: [u8], start: Int, size: Int, first: Int, second: Int) {
+  spec (middle, end) = (start + 8, start + 8 + size)
+
+  require 0 <= size <= 8, are_digits(text, middle, end)
+  require first == value_of(text, start, middle)
+  require second == value_of(text, middle, end) * pow10(8 - size)
+
+  claim first * 100_000_000 + second == value_of(text, start, end) * pow10(8 - size)
+
+  numerals.value_joins(text, start, middle, end)
+  pow10_of_sum(size, 8 - size)
+}
+
 proof fn parts_in_text(row: [u64; 3], parts: Parts, text: [u8], start: Int) {
   spec is_negative = byte(row[0], 0) == '-'
   spec end = start + parts.size()
@@ -260,10 +275,7 @@ proof fn parts_in_text(row: [u64; 3], parts: Parts, text: [u8], start: Int) {
     if size < 8 {
       pow10_of_sum(8 - max(size, point + 1), 8)
     } else {
-      numerals.value_joins(text, start, start + 8, start + 8 + second_size)
-      pow10_of_sum(second_size, 8 - second_size)
-      prove parts.first * 100_000_000 + parts.second
-        == value_of(text, start, start + 8 + second_size) * pow10(padding)
+      two_words_have_value(text, start, second_size, parts.first, parts.second)
       if second_size == 8 { numerals.value_joins(text, start, start + 16, end) }
     }
   }
