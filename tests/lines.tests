@@ -2,9 +2,10 @@
 
 import doubles { Field, Layout }
 import ./plain_records { Outcome }
-import ./records { cif, outcome_of, pdb, record, refused }
+import ./records { cif, outcome_of, pdb, record, refused, xyz }
 
 const atom = "ATOM      1  N   ALA A   1      11.104   6.134  -6.504"
+const water = "HETATM    2  O   HOH A   2      12.500   5.000  -2.500"
 
 test "an mmCIF row may be indented" {
   text = "  ATOM 1 O O . DA A 1 1 ? 1.5 2.5 3.5\n"
@@ -27,3 +28,19 @@ test "a beginning follows all of a line's white space, or none of it" {
   expect outcome_of(Layout([:word(2)], [" x"]), " x 1\n  x 2\nx 3\n")
     == Outcome { records: [record(1, [1.0])] }
 }
+
+test "lines may end in carriage returns" {
+  (first, second) = ([11.104, 6.134, -6.504], [12.5, 5.0, -2.5])
+  expect outcome_of(pdb(), "{atom}\r{water}\r{atom}\r")
+    == Outcome { records: [record(1, first), record(2, second), record(3, first)] }
+  expect outcome_of(xyz(), "1\rwater\rO 1 2 3\r")
+    == Outcome { records: [record(3, [1.0, 2.0, 3.0])] }
+}
+
+test "line endings may be mixed, and a carriage return doesn't separate words" {
+  records = [record(1, [1.0, 2.0]), record(2, [3.0, 4.0]), record(4, [5.0, 6.0])]
+  expect outcome_of(Layout([:word(1), :word(2)]), "1 2\r\n3 4\r\r\n5 6\n\r7\r8")
+    == Outcome { ..refused(6, :word(2), :missing, 17), records }
+}
+
+expect outcome_of(Layout([:columns(1, 2)]), "1\r") == refused(1, :columns(1, 2), :missing, 1)
