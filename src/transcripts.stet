@@ -118,6 +118,33 @@ pub proof fn each_line_stands_alone(layout: Layout, earlier: [u8], line: [u8]) {
   takes_byte(before, line + ['\n'], line.size)
 }
 
+// Says that both have the same records, and the same refusal but for its offset.
+spec fn Transcript.differs_only_in_offset(self, other: Transcript) -> Bool {
+  @records == other.records and match (@refusal, other.refusal) {
+    (some(a), some(b)) => a == Refusal { ..b, offset: a.offset }
+    (a, b) => a is none and b is none
+  }
+}
+
+// These are a text's first bytes, with a line feed in place of each line ending.
+spec fn with_line_feeds(text: [u8], size: Int) -> [u8] {
+  decreases size
+
+  if size <= 0 { return [] }
+  (earlier, byte) = (with_line_feeds(text, size - 1), u8(byte_at(text, size - 1)))
+  if byte == '\n' and byte_at(text, size - 2) == '\r' { return earlier }
+  earlier + [if byte == '\r' { '\n' } else { byte }]
+}
+
+// Whichever endings a file's lines have, it gives what it would with line feeds.
+pub proof fn endings_change_only_offsets(layout: Layout, text: [u8]) {
+  spec one = transcript_of(layout, text)
+  spec other = transcript_of(layout, with_line_feeds(text, text.size))
+
+  claim one.differs_only_in_offset(other)
+  claim one.finished().differs_only_in_offset(other.finished())
+}
+
 // Says that both have the same refusal, and records from the same lines with as many numbers.
 spec fn Transcript.differs_only_in_numbers(self, other: Transcript) -> Bool {
   @refusal == other.refusal

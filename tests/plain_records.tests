@@ -54,9 +54,9 @@ fn left_edge(field: Field) -> Int {
 fn lines(text: [u8]) -> List<(Int, Int)> {
   var spans = List<(Int, Int)>(), start = 0
   for at, byte in text {
-    if byte != '\n' { continue }
-    spans.push((start, if text[start..at].ends_with("\r") { at - 1 } else { at }))
-    start = at + 1
+    if at < start or byte is not '\n' | '\r' { continue }
+    spans.push((start, at))
+    start = at + if text[at..].starts_with("\r\n") { 2 } else { 1 }
   }
 
   spans + [(start, text.size)]

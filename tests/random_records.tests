@@ -27,7 +27,7 @@ fn bytes_from(edit rng: Rng, choices: [u8], count: Size) -> List<u8> {
 }
 
 fn spaces(edit rng: Rng, count: Size) -> List<u8> {
-  bytes_from(edit rng, [u8(32), 9, 11, 12, 13][..if rng.chance(0.8) { 1 } else { 5 }], count)
+  bytes_from(edit rng, [u8(32), 9, 11, 12][..if rng.chance(0.8) { 1 } else { 4 }], count)
 }
 
 fn number(edit rng: Rng) -> Text {
@@ -45,7 +45,7 @@ fn ended(edit rng: Rng, take line: List<u8>) -> List<u8> {
     else => {}
   }
 
-  concat([line, ["\n", "\r\n"][rng.below(2)]])
+  concat([line, ["\n", "\r\n", "\r"][rng.below(3)]])
 }
 
 test "columns match the slow way, however they're cut" (seed: u64, has_beginnings: Bool) {
