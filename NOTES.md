@@ -14,15 +14,15 @@ None.
 8. Without a power, no answer differs and nothing is slower for there being powers. A PDB file takes about as long in nanometres as in ångströms.
 9. White space before a row of words, such as an mmCIF atom, never loses it.
 10. My program can be released, from an empty cache too, if my own function claims that it never panics and reads one number, a text, a stream of numbers or records.
+11. The same lines give the same records, whichever line endings my file uses.
 
 ## Other rules
 - A byte-order mark is like any other stray byte. It's refused in a number, and it keeps the first line from starting with a beginning such as `ATOM`.
 - If white space cuts a number short, as in `1e 5`, the refusal is at that white space. A stream of numbers and a field of columns name that byte. A word has ended there, so it names none.
 - A record is refused when its line ends, by the call that would have handed it over, even if an earlier chunk had the bad byte.
-- A carriage return that no line feed follows is white space in its line, even at the input's end, so it can fill a column.
 - A layout that skips a negative count of lines is refused. Skipping more lines than the input has gives no records and no refusal.
 - Only the converted number has to fit in a double. `1e310` with the power -10 gives 1e300, and `1e300` with the power 10 gives an infinity, not a refusal.
 - The demo's P may have a plus or leading zeros, as its N may.
 - A beginning may be listed twice, may be white space, and may reach into a wanted field.
-- Forgetting `finish` isn't a compile error. It loses the last number if no white space follows that, or the last line if no line feed does.
+- Forgetting `finish` isn't a compile error. It loses the last number if no white space follows that, or the last line if it has no ending.
 - One stream, of numbers or of records, takes up to 2^56 bytes (72 PB), which is as far as a position can count. A `push` beyond that panics before it reads any of its chunk.

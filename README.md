@@ -59,7 +59,7 @@ White space is a space, tab, line feed, vertical tab, form feed or carriage retu
 | `Layout(fields, beginnings, skip, power)` | Says which lines are records, where their numbers are, and what power of ten to multiply them by. The last three are optional. |
 | `RecordStream(layout)` | Makes a stream, which allocates nothing after that. |
 | `stream.push(chunk, visit)` | Calls `visit` for each record whose line ends in the chunk, with the line's number and the wanted numbers in the layout's order. |
-| `stream.finish(visit)` | Ends the input, and reads the last line if no line feed followed it. |
+| `stream.finish(visit)` | Ends the input, and reads the last line if that has no ending. |
 
 | Format | Layout |
 |-|-|
@@ -70,7 +70,9 @@ White space is a space, tab, line feed, vertical tab, form feed or carriage retu
 
 **mmCIF headers, rows that span lines and XYZ files of several frames aren't understood.** In an mmCIF file, check where `_atom_site.Cartn_x` comes among the `_atom_site` names, since x isn't always word 11.
 
-A line ends at a line feed or at the input's end, and a carriage return just before a line feed isn't part of it. All lines count, from 1. The first `skip` lines aren't records, and nor is one that's empty or all white space. Lines that aren't records, and the unwanted parts of records, may hold any bytes. Lines and numbers may have any length.
+A line ends at a line feed, a carriage return, a carriage return and then a line feed, or the input's end. Endings may be mixed, and two carriage returns and then a line feed end two lines. If a chunk ends in a carriage return, that same `push` hands over the line's record or refuses it.
+
+All lines count, from 1. The first `skip` lines aren't records, and nor is one that's empty or all white space. Lines that aren't records, and the unwanted parts of records, may hold any bytes. Lines and numbers may have any length.
 
 If there are any `beginnings`, a record starts with one, byte for byte. In a layout of words, a line is also a record if a beginning follows all the white space at its start, so mmCIF rows may be indented. A header line that starts with `ATOM`, such as `ATOMIC MODEL`, is taken for a record and refused, whether or not it's indented. To avoid that, `skip` the header's lines.
 
@@ -177,6 +179,7 @@ Streams:
 - **A stream of numbers visits the nearest double to each,** once and in order, up to the first malformed one. It names the byte where that went wrong. White space never loses a number or joins two.
 - **A stream of records visits each record before the first refusal, and nothing else.** Each comes once, whole and in order, with its line's number. A refusal names the line's earliest fault, and the leftmost field on a tie.
 - **Each number comes from the columns or the word that the layout names,** on its own line. If they hold anything else but white space, the record is refused.
+- **A file gives the same records whichever endings its lines have,** with the same line numbers. Of a refusal, only the offset can differ.
 - **Indenting a record of words doesn't lose it,** change its numbers or get it refused, if it had no white space at its start.
 - **Cuts between chunks make no difference,** to the numbers, the records or a refusal.
 - **A stream that has refused its input stays failed.** Every later `push` and `finish` fails in the same way.

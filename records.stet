@@ -37,13 +37,13 @@ pub unique type RecordStream {
   // This is the offset at which the next one starts, and what has been read of it.
   line_start: Size = 0,
   line: LineReader,
-  // A carriage return is kept from `line` until the next byte shows that it's part of it.
-  holds_return: Bool = false,
+  // The last byte was a carriage return, so a line feed now doesn't end another line.
+  follows_return: Bool = false,
   refusal: BadRecord? = none,
   visits: RecordVisits = RecordVisits(),
 }
-  claim @line_count <= @line_start, @line_start + @line.size + Int(@holds_return) <= 1 << 56
-  claim @holds_return or not transcripts.ends_in_return(@line.bytes())
+  claim @line_count <= @line_start, @line_start + @line.size <= 1 << 56
+  claim not @follows_return or @line.size == 0
 
 // This is what the stream has made of its input. Its records are those that have been visited.
 internal spec fn RecordStream.transcript(self) -> Transcript {
@@ -53,7 +53,8 @@ internal spec fn RecordStream.transcript(self) -> Transcript {
     refusal: if @refusal is some(bad) { bad.refusal() } else { none },
     line_count: @line_count,
     line_start: @line_start,
-    line: if @holds_return { @line.bytes() + ['\r'] } else { @line.bytes() },
+    line: @line.bytes(),
+    follows_return: @follows_return,
   }
 }
 
@@ -64,8 +65,9 @@ pub fn RecordStream.new(take layout: Layout) -> RecordStream {
 }
 
 // Calls `visit` for each record whose line ends in the chunk, with the line's number and the
-// record's numbers in the layout's order and units. If it fails, all the records before the refused
-// one have been visited, and every later call fails in the same way.
+// record's numbers in the layout's order and units. A line ends at a carriage return without
+// waiting for a line feed. If it fails, all the records before the refused one have been visited,
+// and every later call fails in the same way.
 pub fn RecordStream.push(edit self, chunk: [u8], visit: fn(Int, [F64])) fails BadRecord {
   spec before = (old self).transcript()
   claim if floats.are_ieee() { @transcript() == before.read(chunk, chunk.size) }
@@ -90,7 +92,7 @@ pub fn RecordStream.push(edit self, chunk: [u8], visit: fn(Int, [F64])) fails Ba
   )
 }
 
-// Ends the input. If no line feed followed the last line, it's only visited or refused now.
+// Ends the input. If the last line has no ending, it's only visited or refused now.
 pub fn RecordStream.finish(take self, visit: fn(Int, [F64])) fails BadRecord {
   spec before = (old self).transcript()
   spec after = before.finished()
@@ -104,19 +106,23 @@ pub fn RecordStream.finish(take self, visit: fn(Int, [F64])) fails BadRecord {
   }
 
   if @refusal is some(refusal) { fail refusal }
-  if @holds_return { @line.read("\r") }
   visit_line(@line, @line_count + 1, @line_start, edit @visits, (edit visits, line, values) => {
     visits.visit(line, values, visit)
   })
 }
 
 // This is how many bytes have been read.
-fn RecordStream.size(self) -> Int { @line_start + @line.size + Int(@holds_return) }
+fn RecordStream.size(self) -> Int { @line_start + @line.size }
 
 // The next two functions are given the transcript from `before` the chunk. This says that the
 // stream has gone on from that as far as a position.
 spec fn RecordStream.has_reached(self, before: Transcript, chunk: [u8], at: Int) -> Bool {
   not floats.are_ieee() or @transcript() == before.read(chunk, at)
+}
+
+// Says that a position isn't between the two bytes of one line ending.
+spec fn RecordStream.is_past_ending(self, chunk: [u8], at: Int) -> Bool {
+  not (@follows_return and byte_at(chunk, at) == '\n')
 }
 
 spec fn RecordStream.can_take(self, count: Int) -> Bool {
@@ -139,15 +145,22 @@ inline fn RecordStream.read_chunk(
     invariant @has_reached(before, chunk, at)
     decreases chunk.size - at
 
+    if @follows_return and chunk.get(at) == '\n' {
+      proof transcripts.takes_byte(before, chunk, at)
+      @follows_return = false
+      @line_start += 1
+      at += 1
+    }
+
     if @size() == @line_start { at = @read_whole_lines(chunk, at, before, visit) }
-    end = at + chunk[at..].find_or_end('\n')
+    end = whole_line.find_end(chunk, at)
     @extend_line(chunk[at..end])
     proof transcripts.within_line(before, chunk, at, end)
     if end == chunk.size { return }
 
     proof transcripts.takes_byte(before, chunk, end)
     proof transcripts.stays_refused(before, chunk, end + 1, chunk.size)
-    @read_line_feed(visit)
+    @end_line(chunk[end], visit)
     at = end + 1
   }
 }
@@ -164,9 +177,10 @@ simd fn RecordStream.read_whole_lines(
   require from <= chunk.size
   proved require @can_take(chunk.size - from),
     @size() == @line_start,
-    @has_reached(before, chunk, from)
+    @has_reached(before, chunk, from),
+    @is_past_ending(chunk, from)
   claim from <= result <= chunk.size, @line_start == old @line_start + (result - from)
-  claim @has_reached(before, chunk, result)
+  claim @has_reached(before, chunk, result), @is_past_ending(chunk, result)
 
   // The loop is compiled twice, so that a layout with no power doesn't pay for one.
   match @line.layout.power {
@@ -186,26 +200,34 @@ inline fn RecordStream.read_with_power(
   require from <= chunk.size
   proved require power == @line.layout.power, @can_take(chunk.size - from)
   proved require @size() == @line_start, @has_reached(before, chunk, from)
+  proved require @is_past_ending(chunk, from)
   claim from <= result <= chunk.size, @line_start == old @line_start + (result - from)
-  claim @has_reached(before, chunk, result)
+  claim @has_reached(before, chunk, result), @is_past_ending(chunk, result)
 
   layout = @line.layout
   var at = from, count = @line_count, values = [0.0; max_fields]
   loop {
     spec line_start = @line_start + (at - from)
+    spec follows_return = if at == from { @follows_return } else { byte_at(chunk, at - 1) == '\r' }
 
+    invariant not (follows_return and byte_at(chunk, at) == '\n')
     invariant if floats.are_ieee() {
-      before.read(chunk, at)
-        == Transcript { layout, records: @visits.records(), line_count: count, line_start }
+      before.read(chunk, at) == Transcript {
+        layout,
+        records: @visits.records(),
+        line_count: count,
+        line_start,
+        follows_return,
+      }
     }
 
     decreases chunk.size - at
 
     end = whole_line.find_end(chunk, at)
     if end == chunk.size { break }
-    proof transcripts.within_line(before, chunk, at, end)
+    proof if floats.are_ieee() { transcripts.takes_line(before, chunk, at, end) }
 
-    line = without_return(chunk[at..end])
+    line = chunk[at..end]
     if count >= layout.skip and layout.allows_beginning(line) {
       // A blank line has no numbers, so it's declined too.
       if not whole_line.store_values(layout, power, line, edit values) { break }
@@ -219,36 +241,31 @@ inline fn RecordStream.read_with_power(
 
     count += 1
     at = end + 1
+    if chunk[end] == '\r' and chunk.get(at) == '\n' { at += 1 }
   }
 
+  if at > from { @follows_return = chunk[at - 1] == '\r' }
   @line_count = count
   @line_start += at - from
   at
 }
 
-inline fn without_return(text: [u8]) -> [u8] {
-  claim result == transcripts.before_return(text)
-
-  if text.last() == '\r' { text[..text.size - 1] } else { text }
-}
-
-// Reads more of a line, from a piece that has no line feed.
+// Reads more of a line, from a piece that doesn't end it.
 fn RecordStream.extend_line(edit self, piece: [u8]) {
-  spec before = (old self).transcript()
   proved require @can_take(piece.size)
-  claim @transcript() == Transcript { ..before, line: before.line + piece }
+  claim @transcript() == (old self).transcript().extended(piece)
   claim @size() == (old self).size() + piece.size
   claim never panics
 
-  last = piece.last() else return
-  if @holds_return { @line.read("\r") }
-  @line.read(without_return(piece))
-  @holds_return = last == '\r'
+  if piece.is_empty() { return }
+  @follows_return = false
+  @line.read(piece)
 }
 
-fn RecordStream.read_line_feed(edit self, visit: fn(edit RecordVisits, Int, [F64])) {
-  proved require @can_take(1)
-  claim @transcript() == (old self).transcript().next('\n')
+// Reads the first byte of a line's ending.
+fn RecordStream.end_line(edit self, byte: u8, visit: fn(edit RecordVisits, Int, [F64])) {
+  proved require @can_take(1), byte == '\r' or (byte == '\n' and not @follows_return)
+  claim @transcript() == (old self).transcript().next(byte)
   claim @size() == (old self).size() + Int(succeeds)
   claim if fails bad { @refusal == bad } else { @refusal is none }
 
@@ -260,7 +277,7 @@ fn RecordStream.read_line_feed(edit self, visit: fn(edit RecordVisits, Int, [F64
   @line_start = @size() + 1
   @line_count += 1
   @line.start_line()
-  @holds_return = false
+  @follows_return = byte == '\r'
 }
 
 // Visits or refuses a line that has ended, if it's a record. It starts at the offset `start`.

@@ -21,13 +21,11 @@ pub spec data Transcript {
   // This is the offset of the one that hasn't yet, and all of its bytes.
   line_start: Int = 0,
   line: List<u8> = [],
+  // The last byte was a carriage return, so a line feed now is part of the same ending.
+  follows_return: Bool = false,
 }
 
-pub spec fn ends_in_return(line: [u8]) -> Bool { byte_at(line, line.size - 1) == '\r' }
-
-pub spec fn before_return(line: [u8]) -> [u8] {
-  if ends_in_return(line) { line[..line.size - 1] } else { line }
-}
+pub spec fn is_break(byte: Int) -> Bool { byte == '\n' or byte == '\r' }
 
 // Adds the record or the refusal, if any, that the current line gives when it ends with these
 // bytes.
@@ -46,15 +44,22 @@ pub spec fn Transcript.judge(self, line: [u8]) -> Transcript {
 
 pub spec fn Transcript.next(self, byte: u8) -> Transcript {
   if @refusal is not none { return self }
-  if byte != '\n' { return Transcript { ..self, line: @line + [byte] } }
+  if not is_break(byte) {
+    return Transcript { ..self, line: @line + [byte], follows_return: false }
+  }
 
-  judged = @judge(before_return(@line))
+  if byte == '\n' and @follows_return {
+    return Transcript { ..self, line_start: @line_start + 1, follows_return: false }
+  }
+
+  judged = @judge(@line)
   if judged.refusal is not none { return judged }
   Transcript {
     ..judged,
     line_count: @line_count + 1,
     line_start: @line_start + @line.size + 1,
     line: [],
+    follows_return: byte == '\r',
   }
 }
 
@@ -82,49 +87,7 @@ pub proof fn cuts_make_no_difference(layout: Layout, text: [u8], chunk: [u8]) {
   joins(Transcript { layout }, text, chunk, chunk.size)
 }
 
-// The rest check `Transcript` against what a user expects, without its steps. Every line counts
-// toward a line's number, and every byte toward an offset.
-pub proof fn everything_is_counted(layout: Layout, text: [u8], size: Int) {
-  spec so_far = Transcript { layout }.read(text, size)
-
-  require 0 <= size <= text.size
-  decreases size
-
-  claim so_far.layout == layout
-  claim if so_far.refusal is none {
-    so_far.line_count == text[..size].count_of('\n')
-      and so_far.line_start + so_far.line.size == size
-      and (so_far.line.size == 0) == (size == 0 or text[size - 1] == '\n')
-  }
-
-  if size > 0 { everything_is_counted(layout, text, size - 1) }
-}
-
-// What a line gives depends on its own bytes and where it is, so a short line can't shift the next.
-pub proof fn each_line_stands_alone(layout: Layout, earlier: [u8], line: [u8]) {
-  spec before = transcript_of(layout, earlier)
-  spec after = transcript_of(layout, earlier + (line + ['\n']))
-  spec place = Transcript { layout, line_count: earlier.count_of('\n'), line_start: earlier.size }
-  spec alone = place.judge(before_return(line))
-
-  require earlier.size == 0 or earlier[earlier.size - 1] == '\n'
-  require before.refusal is none, not line.has('\n')
-
-  claim after.records == before.records + alone.records, after.refusal == alone.refusal
-
-  everything_is_counted(layout, earlier, earlier.size)
-  cuts_make_no_difference(layout, earlier, line + ['\n'])
-  within_line(before, line + ['\n'], 0, line.size)
-  takes_byte(before, line + ['\n'], line.size)
-}
-
-// Says that both have the same records, and the same refusal but for its offset.
-spec fn Transcript.differs_only_in_offset(self, other: Transcript) -> Bool {
-  @records == other.records and match (@refusal, other.refusal) {
-    (some(a), some(b)) => a == Refusal { ..b, offset: a.offset }
-    (a, b) => a is none and b is none
-  }
-}
+// The rest check `Transcript` against what a user expects, without its steps.
 
 // These are a text's first bytes, with a line feed in place of each line ending.
 spec fn with_line_feeds(text: [u8], size: Int) -> [u8] {
@@ -136,6 +99,52 @@ spec fn with_line_feeds(text: [u8], size: Int) -> [u8] {
   earlier + [if byte == '\r' { '\n' } else { byte }]
 }
 
+spec fn count_endings(text: [u8], size: Int) -> Int { with_line_feeds(text, size).count_of('\n') }
+
+// Every line counts toward a line's number, and every byte toward an offset.
+pub proof fn everything_is_counted(layout: Layout, text: [u8], size: Int) {
+  spec so_far = Transcript { layout }.read(text, size)
+
+  require 0 <= size <= text.size
+  decreases size
+
+  claim so_far.layout == layout
+  claim if so_far.refusal is none {
+    so_far.line_count == count_endings(text, size)
+      and so_far.line_start + so_far.line.size == size
+      and (so_far.line.size == 0) == (size == 0 or is_break(text[size - 1]))
+      and so_far.follows_return == (byte_at(text, size - 1) == '\r')
+  }
+
+  if size > 0 { everything_is_counted(layout, text, size - 1) }
+}
+
+// What a line gives depends on its own bytes and where it is, so a short line can't shift the next.
+pub proof fn each_line_stands_alone(layout: Layout, earlier: [u8], line: [u8], ending: u8) {
+  spec before = transcript_of(layout, earlier)
+  spec after = transcript_of(layout, earlier + (line + [ending]))
+  spec line_count = count_endings(earlier, earlier.size)
+  spec alone = Transcript { layout, line_count, line_start: earlier.size }.judge(line)
+
+  require earlier.size == 0 or is_break(earlier[earlier.size - 1])
+  require before.refusal is none, is_break(ending), every byte in line { not is_break(byte) }
+
+  claim after.records == before.records + alone.records, after.refusal == alone.refusal
+
+  everything_is_counted(layout, earlier, earlier.size)
+  cuts_make_no_difference(layout, earlier, line + [ending])
+  within_line(before, line + [ending], 0, line.size)
+  takes_byte(before, line + [ending], line.size)
+}
+
+// Says that both have the same records, and the same refusal but for its offset.
+spec fn Transcript.differs_only_in_offset(self, other: Transcript) -> Bool {
+  @records == other.records and match (@refusal, other.refusal) {
+    (some(a), some(b)) => a == Refusal { ..b, offset: a.offset }
+    (a, b) => a is none and b is none
+  }
+}
+
 // Whichever endings a file's lines have, it gives what it would with line feeds.
 pub proof fn endings_change_only_offsets(layout: Layout, text: [u8]) {
   spec one = transcript_of(layout, text)
@@ -143,6 +152,8 @@ pub proof fn endings_change_only_offsets(layout: Layout, text: [u8]) {
 
   claim one.differs_only_in_offset(other)
   claim one.finished().differs_only_in_offset(other.finished())
+
+  endings_keep_in_step(layout, text, text.size)
 }
 
 // Says that both have the same refusal, and records from the same lines with as many numbers.

@@ -58,11 +58,10 @@ test "a PDB file gives its atoms, though their fields touch" {
   expect outcome_of(pdb(), text) == Outcome { records }
 }
 
-test "a carriage return only fills a column if no line feed follows it" {
+test "a carriage return never fills a column" {
   short = water[..water.size - 1]
-  expect outcome_of(pdb(), short + "\r\n") == refused(1, :columns(47, 54), :missing, 53)
-  expect outcome_of(pdb(), short + each("\r", "\r\r\n", "\rx"))
-    == Outcome { records: [record(1, [12.345, -123.456, -100.0])] }
+  expect outcome_of(pdb(), short + each("\r\n", "\r", "\r\r\n", "\rx"))
+    == refused(1, :columns(47, 54), :missing, 53)
 }
 
 test "an mmCIF file gives its atoms, in the layout's order" {
@@ -99,12 +98,19 @@ test "a refusal is final" {
 
 test "a record is handed over as soon as its line ends" {
   var stream = RecordStream(Layout([:word(1)])), lines = List<Int>()
-  stream.push("1 x\r", (line, _) => lines.push(line))
-  expect lines == []
-  stream.push("\n2", (line, _) => lines.push(line))
-  expect lines == [1]
+  for (chunk, visited) in [("1 x", 0), ("\r", 1), ("", 1), ("\n2 x\r", 2), ("\n3", 2)] {
+    stream.push(chunk, (line, _) => lines.push(line))
+    expect lines.size == visited
+  }
+
   stream.finish((line, _) => lines.push(line))
-  expect lines == [1, 2]
+  expect lines == [1, 2, 3]
+}
+
+test "a record is refused as soon as its line ends" {
+  var stream = RecordStream(Layout([:word(1)]))
+  stream.push("x", (_, _) => {})
+  expect stream.push(each("\r", "\n"), (_, _) => {}) fails BadRecord { line: 1, .. }
 }
 
 test "malformed columns are refused at the earliest offset, and then the leftmost field" {

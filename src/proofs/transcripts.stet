@@ -9,17 +9,43 @@ pub proof fn takes_byte(start: Transcript, text: [u8], at: Int) {
   claim start.read(text, at + 1) == start.read(text, at).next(text[at])
 }
 
+pub spec fn Transcript.extended(self, piece: [u8]) -> Transcript {
+  Transcript { ..self, line: @line + piece, follows_return: @follows_return and piece.size == 0 }
+}
+
 pub proof fn within_line(start: Transcript, text: [u8], from: Int, to: Int) {
   spec so_far = start.read(text, from)
 
-  require 0 <= from <= to <= text.size, every at in from..to { text[at] != '\n' }
+  require 0 <= from <= to <= text.size, every at in from..to { not is_break(text[at]) }
   decreases to - from
 
-  claim if so_far.refusal is none {
-    start.read(text, to) == Transcript { ..so_far, line: so_far.line + text[from..to] }
-  }
+  claim if so_far.refusal is none { start.read(text, to) == so_far.extended(text[from..to]) }
 
   if from < to { within_line(start, text, from, to - 1) }
+}
+
+// Takes a line that starts at `from`, and all of its ending, which starts at `end`.
+pub proof fn takes_line(start: Transcript, text: [u8], from: Int, end: Int) {
+  spec so_far = start.read(text, from)
+  spec judged = so_far.judge(text[from..end])
+  spec next = end + 1 + Int(text[end] == '\r' and byte_at(text, end + 1) == '\n')
+
+  require 0 <= from <= end < text.size, is_break(text[end])
+  require every at in from..end { not is_break(text[at]) }
+  require so_far.line == [], not (so_far.follows_return and text[from] == '\n')
+
+  claim if so_far.refusal is none and judged.refusal is none {
+    start.read(text, next) == Transcript {
+      ..judged,
+      line_count: so_far.line_count + 1,
+      line_start: so_far.line_start + (next - from),
+      follows_return: text[next - 1] == '\r',
+    }
+  }
+
+  within_line(start, text, from, end)
+  takes_byte(start, text, end)
+  if next > end + 1 { takes_byte(start, text, end + 1) }
 }
 
 pub proof fn stays_refused(start: Transcript, text: [u8], from: Int, to: Int) {
@@ -45,6 +71,7 @@ spec fn are_in_step(one: Transcript, other: Transcript) -> Bool {
     and one.differs_only_in_numbers(other)
     and (one.line_count, one.line_start) == (other.line_count, other.line_start)
     and one.line == other.line
+    and one.follows_return == other.follows_return
 }
 
 proof fn keep_in_step(a: Layout, b: Layout, text: [u8], size: Int) {
@@ -56,4 +83,29 @@ proof fn keep_in_step(a: Layout, b: Layout, text: [u8], size: Int) {
   )
 
   if size > 0 { keep_in_step(a, b, text, size - 1) }
+}
+
+proof fn endings_keep_in_step(layout: Layout, text: [u8], size: Int) {
+  spec one = Transcript { layout }.read(text, size)
+  spec other = transcript_of(layout, with_line_feeds(text, size))
+
+  require 0 <= size <= text.size
+  decreases size
+
+  claim one.differs_only_in_offset(other), one.layout == layout, other.layout == layout
+  claim if one.refusal is none {
+    one.line_count == other.line_count
+      and one.line == other.line
+      and one.follows_return == (byte_at(text, size - 1) == '\r')
+      and not other.follows_return
+  }
+
+  if size > 0 {
+    spec byte = if text[size - 1] == '\r' { u8('\n') } else { text[size - 1] }
+    spec earlier = with_line_feeds(text, size - 1)
+    endings_keep_in_step(layout, text, size - 1)
+    cuts_make_no_difference(layout, earlier, [byte])
+    takes_byte(transcript_of(layout, earlier), [byte], 0)
+    stands_still(transcript_of(layout, earlier), [byte])
+  }
 }
