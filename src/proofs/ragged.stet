@@ -232,19 +232,22 @@ spec fn Parts.digits(self) -> Int {
   (@first * 100_000_000 + @second) * pow10(@third_length / 8) + @third
 }
 
-// The second word has `size` digits, and then trailing zeros. Keep this apart from `parts_in_text`,
-// among whose facts it takes a long search that an importer's release can miss.
-proof fn two_words_have_value(text: [u8], start: Int, size: Int, first: Int, second: Int) {
-  spec (middle, end) = (start + 8, start + 8 + size)
+// Says what the three words' digits come to, if the number fills the first. Keep this apart from
+// `parts_in_text`, among whose facts it takes a long search that an importer's release can miss.
+proof fn three_words_have_value(parts: Parts, text: [u8], start: Int, second_size: Int) {
+  spec (second, third) = (start + 8, start + 8 + second_size)
+  spec end = third + parts.third_length / 8
 
-  require 0 <= size <= 8, are_digits(text, middle, end)
-  require first == value_of(text, start, middle)
-  require second == value_of(text, middle, end) * pow10(8 - size)
+  require 0 <= second_size <= 8, second_size == 8 or end == third, are_digits(text, second, end)
+  require parts.first == value_of(text, start, second)
+  require parts.second == value_of(text, second, third) * pow10(8 - second_size)
+  require parts.third == value_of(text, third, end)
 
-  claim first * 100_000_000 + second == value_of(text, start, end) * pow10(8 - size)
+  claim parts.digits() == value_of(text, start, end) * pow10(8 - second_size)
 
-  numerals.value_joins(text, start, middle, end)
-  pow10_of_sum(size, 8 - size)
+  numerals.value_joins(text, start, second, third)
+  numerals.value_joins(text, start, third, end)
+  pow10_of_sum(second_size, 8 - second_size)
 }
 
 proof fn parts_in_text(row: [u64; 3], parts: Parts, text: [u8], start: Int) {
@@ -275,8 +278,7 @@ proof fn parts_in_text(row: [u64; 3], parts: Parts, text: [u8], start: Int) {
     if size < 8 {
       pow10_of_sum(8 - max(size, point + 1), 8)
     } else {
-      two_words_have_value(text, start, second_size, parts.first, parts.second)
-      if second_size == 8 { numerals.value_joins(text, start, start + 16, end) }
+      three_words_have_value(parts, text, start, second_size)
     }
   }
 
