@@ -27,6 +27,10 @@ pub spec data Transcript {
 
 pub spec fn is_break(byte: Int) -> Bool { byte == '\n' or byte == '\r' }
 
+pub spec fn starts_with_mark(text: [u8]) -> Bool {
+  byte_at(text, 0) == 0xef and byte_at(text, 1) == 0xbb and byte_at(text, 2) == 0xbf
+}
+
 // Adds the record or the refusal, if any, that the current line gives when it ends with these
 // bytes.
 pub spec fn Transcript.judge(self, line: [u8]) -> Transcript {
@@ -154,6 +158,20 @@ pub proof fn endings_change_only_offsets(layout: Layout, text: [u8]) {
   claim one.finished().differs_only_in_offset(other.finished())
 
   endings_keep_in_step(layout, text, text.size)
+}
+
+// A file gives the same with one byte-order mark as with none, and offsets count the mark.
+pub proof fn mark_changes_only_offsets(layout: Layout, text: [u8]) {
+  spec marked = transcript_of(layout, [0xef, 0xbb, 0xbf] + text)
+  spec plain = transcript_of(layout, text)
+
+  require not starts_with_mark(text)
+
+  claim marked.differs_only_in_offset(plain)
+  claim marked.finished().differs_only_in_offset(plain.finished())
+  claim if plain.finished().refusal is some(refusal) {
+    marked.finished().refusal == Refusal { ..refusal, offset: refusal.offset + 3 }
+  }
 }
 
 // Says that both have the same refusal, and records from the same lines with as many numbers.

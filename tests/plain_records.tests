@@ -52,7 +52,7 @@ fn left_edge(field: Field) -> Int {
 
 // Returns where each line starts and ends.
 fn lines(text: [u8]) -> List<(Int, Int)> {
-  var spans = List<(Int, Int)>(), start = 0
+  var spans = List<(Int, Int)>(), start = if text.starts_with("\u{feff}") { 3 } else { 0 }
   for at, byte in text {
     if at < start or byte is not '\n' | '\r' { continue }
     spans.push((start, at))

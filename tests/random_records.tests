@@ -6,7 +6,21 @@ import ./plain_records
 import ./records { streamed }
 import ./samples
 
+const mark = "\u{feff}".bytes
+
+// Compares the text as it is, and then after a byte-order mark or something that's nearly one.
 fn check(edit rng: Rng, layout: Layout, text: [u8]) {
+  compare(edit rng, layout, text)
+  var start = concat([mark, mark])
+  start.truncate(if rng.chance(0.7) { 3 } else { rng.below(7) })
+  if rng.chance(0.3) {
+    start.insert(rng.below(start.size + 1), bytes_from(edit rng, "\r\n 1", 1)[0])
+  }
+
+  compare(edit rng, layout, concat([start, text]))
+}
+
+fn compare(edit rng: Rng, layout: Layout, text: [u8]) {
   expected = plain_records.outcome(layout, text)
   expect streamed(layout, text, []) == expected
   expect streamed(layout, text, List.filled_by(text.size, at => at)) == expected
