@@ -6,7 +6,7 @@ None.
 ## Rules that must always hold
 1. I get the double that's nearest to the number I wrote, and the even one on a tie, however small, large or long the number is. With a layout's power, it's the double that's nearest to my number times ten to that power, so there's still just one rounding.
 2. Text that isn't a number is never read as one. I'm told the first byte at which it went wrong.
-3. Where my input is cut into chunks makes no difference: I get the same numbers or records in the same order, and the same refusal.
+3. Where my input is cut into chunks makes no difference: I get the same numbers or records in the same order, and the same refusal. That holds for a cut inside a byte-order mark or a line ending too.
 4. No input or layout crashes or hangs the parser.
 5. Parsing allocates nothing, and nor does reading records once their stream is made. Tens of millions of coordinates pass in seconds.
 6. Each record before the first refusal reaches me once, whole and in order, and nothing else does. No number in it comes from another field or line.
@@ -14,10 +14,9 @@ None.
 8. Without a power, no answer differs and nothing is slower for there being powers. A PDB file takes about as long in nanometres as in ångströms.
 9. White space before a row of words, such as an mmCIF atom, never loses it.
 10. My program can be released, from an empty cache too, if my own function claims that it never panics and reads one number, a text, a stream of numbers or records.
-11. The same lines give the same records, whichever line endings my file uses.
+11. The same lines give the same records, whichever line endings my file uses, and whether or not one byte-order mark comes first.
 
 ## Other rules
-- A byte-order mark is like any other stray byte. It's refused in a number, and it keeps the first line from starting with a beginning such as `ATOM`.
 - If white space cuts a number short, as in `1e 5`, the refusal is at that white space. A stream of numbers and a field of columns name that byte. A word has ended there, so it names none.
 - A record is refused when its line ends, by the call that would have handed it over, even if an earlier chunk had the bad byte.
 - A layout that skips a negative count of lines is refused. Skipping more lines than the input has gives no records and no refusal.

@@ -72,6 +72,8 @@ White space is a space, tab, line feed, vertical tab, form feed or carriage retu
 
 A line ends at a line feed, a carriage return, a carriage return and then a line feed, or the input's end. Endings may be mixed, and two carriage returns and then a line feed end two lines. If a chunk ends in a carriage return, that same `push` hands over the line's record or refuses it.
 
+If the input's first three bytes are a byte-order mark (EF BB BF), they're no part of line 1, whose columns, words and beginning start after them. Offsets still count them. A mark anywhere else, a second one or part of one is ordinary bytes, and `parse` and streams of plain numbers refuse a mark.
+
 All lines count, from 1. The first `skip` lines aren't records, and nor is one that's empty or all white space. Lines that aren't records, and the unwanted parts of records, may hold any bytes. Lines and numbers may have any length.
 
 If there are any `beginnings`, a record starts with one, byte for byte. In a layout of words, a line is also a record if a beginning follows all the white space at its start, so mmCIF rows may be indented. A header line that starts with `ATOM`, such as `ATOMIC MODEL`, is taken for a record and refused, whether or not it's indented. To avoid that, `skip` the header's lines.
@@ -180,6 +182,7 @@ Streams:
 - **A stream of records visits each record before the first refusal, and nothing else.** Each comes once, whole and in order, with its line's number. A refusal names the line's earliest fault, and the leftmost field on a tie.
 - **Each number comes from the columns or the word that the layout names,** on its own line. If they hold anything else but white space, the record is refused.
 - **A file gives the same records whichever endings its lines have,** with the same line numbers. Of a refusal, only the offset can differ.
+- **It gives the same records with one byte-order mark as with none.** A refusal is the same too, but three bytes later.
 - **Indenting a record of words doesn't lose it,** change its numbers or get it refused, if it had no white space at its start.
 - **Cuts between chunks make no difference,** to the numbers, the records or a refusal.
 - **A stream that has refused its input stays failed.** Every later `push` and `finish` fails in the same way.

@@ -15,7 +15,7 @@ import ./src/batch { Batch }
 import ./src/field_reader
 import ./src/floats
 import ./src/layouts { max_fields }
-import ./src/line_reader { LineReader }
+import ./src/line_reader { LineReader, byte_order_mark }
 import ./src/lines
 import ./src/numerals { byte_at }
 import ./src/quick

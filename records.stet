@@ -43,7 +43,7 @@ pub unique type RecordStream {
   visits: RecordVisits = RecordVisits(),
 }
   claim @line_count <= @line_start, @line_start + @line.size <= 1 << 56
-  claim not @follows_return or @line.size == 0
+  claim not @follows_return or (@line.size == 0 and @line_start > 0)
 
 // This is what the stream has made of its input. Its records are those that have been visited.
 internal spec fn RecordStream.transcript(self) -> Transcript {
@@ -120,9 +120,12 @@ spec fn RecordStream.has_reached(self, before: Transcript, chunk: [u8], at: Int)
   not floats.are_ieee() or @transcript() == before.read(chunk, at)
 }
 
-// Says that a position isn't between the two bytes of one line ending.
-spec fn RecordStream.is_past_ending(self, chunk: [u8], at: Int) -> Bool {
-  not (@follows_return and byte_at(chunk, at) == '\n')
+// Says that the byte at a position is the current line's, and not more of a mark or the last
+// ending.
+spec fn RecordStream.is_in_line(self, chunk: [u8], at: Int) -> Bool {
+  0 <= at <= chunk.size
+    and not @transcript().awaits_mark(chunk[at..])
+    and not (@follows_return and byte_at(chunk, at) == '\n')
 }
 
 spec fn RecordStream.can_take(self, count: Int) -> Bool {
@@ -139,10 +142,11 @@ inline fn RecordStream.read_chunk(
   claim @has_reached(before, chunk, chunk.size), @size() <= (old self).size() + chunk.size
   claim if fails bad { @refusal == bad } else { @refusal is none }
 
-  var at: Size = 0
+  var at = @skip_mark(chunk)
+  proof if floats.are_ieee() { transcripts.stands_still(before, chunk) }
   loop {
     invariant at <= chunk.size, @size() == (old self).size() + at, @refusal is none
-    invariant @has_reached(before, chunk, at)
+    invariant @has_reached(before, chunk, at), not @transcript().awaits_mark(chunk[at..])
     decreases chunk.size - at
 
     if @follows_return and chunk.get(at) == '\n' {
@@ -165,6 +169,26 @@ inline fn RecordStream.read_chunk(
   }
 }
 
+// Passes over a byte-order mark at the input's start, and returns where it ends in the chunk, or
+// else
+// 0. If an earlier chunk had some of it, that was read as part of line 1, which now starts again.
+fn RecordStream.skip_mark(edit self, chunk: [u8]) -> Size {
+  spec before = (old self).transcript()
+  proved require @can_take(chunk.size)
+  claim result <= chunk.size, @size() == (old self).size() + result
+  claim @transcript() == before.read(chunk, result), not @transcript().awaits_mark(chunk[result..])
+  claim never panics
+
+  proof transcripts.stands_still(before, chunk)
+  if @line_start > 0 or not @line.awaits_mark(chunk) { return 0 }
+
+  proof transcripts.takes_mark(before, chunk)
+  end = byte_order_mark.size - @line.size
+  @line.start_line()
+  @line_start = byte_order_mark.size
+  end
+}
+
 // Reads lines by the common path, from the start of one. Returns the start of the first that it
 // declines, or that the chunk cuts.
 simd fn RecordStream.read_whole_lines(
@@ -178,9 +202,9 @@ simd fn RecordStream.read_whole_lines(
   proved require @can_take(chunk.size - from),
     @size() == @line_start,
     @has_reached(before, chunk, from),
-    @is_past_ending(chunk, from)
+    @is_in_line(chunk, from)
   claim from <= result <= chunk.size, @line_start == old @line_start + (result - from)
-  claim @has_reached(before, chunk, result), @is_past_ending(chunk, result)
+  claim @has_reached(before, chunk, result), @is_in_line(chunk, result)
 
   // The loop is compiled twice, so that a layout with no power doesn't pay for one.
   match @line.layout.power {
@@ -200,9 +224,9 @@ inline fn RecordStream.read_with_power(
   require from <= chunk.size
   proved require power == @line.layout.power, @can_take(chunk.size - from)
   proved require @size() == @line_start, @has_reached(before, chunk, from)
-  proved require @is_past_ending(chunk, from)
+  proved require @is_in_line(chunk, from)
   claim from <= result <= chunk.size, @line_start == old @line_start + (result - from)
-  claim @has_reached(before, chunk, result), @is_past_ending(chunk, result)
+  claim @has_reached(before, chunk, result), @is_in_line(chunk, result)
 
   layout = @line.layout
   var at = from, count = @line_count, values = [0.0; max_fields]

@@ -48,6 +48,10 @@ pub spec fn Transcript.judge(self, line: [u8]) -> Transcript {
 
 pub spec fn Transcript.next(self, byte: u8) -> Transcript {
   if @refusal is not none { return self }
+  if @line_start == 0 and @line + [byte] == [0xef, 0xbb, 0xbf] {
+    return Transcript { ..self, line_start: 3, line: [], follows_return: false }
+  }
+
   if not is_break(byte) {
     return Transcript { ..self, line: @line + [byte], follows_return: false }
   }
@@ -116,7 +120,11 @@ pub proof fn everything_is_counted(layout: Layout, text: [u8], size: Int) {
   claim if so_far.refusal is none {
     so_far.line_count == count_endings(text, size)
       and so_far.line_start + so_far.line.size == size
-      and (so_far.line.size == 0) == (size == 0 or is_break(text[size - 1]))
+      and (so_far.line.size == 0)
+        == (size == 0 or is_break(text[size - 1]) or (size == 3 and starts_with_mark(text)))
+      and so_far.line_start >= 0
+      and so_far.line == text[so_far.line_start..size]
+      and (so_far.line_start > 0 or size < 3 or not starts_with_mark(text))
       and so_far.follows_return == (byte_at(text, size - 1) == '\r')
   }
 
@@ -128,7 +136,9 @@ pub proof fn each_line_stands_alone(layout: Layout, earlier: [u8], line: [u8], e
   spec before = transcript_of(layout, earlier)
   spec after = transcript_of(layout, earlier + (line + [ending]))
   spec line_count = count_endings(earlier, earlier.size)
-  spec alone = Transcript { layout, line_count, line_start: earlier.size }.judge(line)
+  spec mark_size = if earlier.size == 0 and starts_with_mark(line) { 3 } else { 0 }
+  spec place = Transcript { layout, line_count, line_start: earlier.size + mark_size }
+  spec alone = place.judge(line[mark_size..])
 
   require earlier.size == 0 or is_break(earlier[earlier.size - 1])
   require before.refusal is none, is_break(ending), every byte in line { not is_break(byte) }
@@ -137,7 +147,8 @@ pub proof fn each_line_stands_alone(layout: Layout, earlier: [u8], line: [u8], e
 
   everything_is_counted(layout, earlier, earlier.size)
   cuts_make_no_difference(layout, earlier, line + [ending])
-  within_line(before, line + [ending], 0, line.size)
+  if mark_size > 0 { takes_mark(before, line + [ending]) }
+  within_line(before, line + [ending], mark_size, line.size)
   takes_byte(before, line + [ending], line.size)
 }
 
@@ -172,6 +183,10 @@ pub proof fn mark_changes_only_offsets(layout: Layout, text: [u8]) {
   claim if plain.finished().refusal is some(refusal) {
     marked.finished().refusal == Refusal { ..refusal, offset: refusal.offset + 3 }
   }
+
+  mark_keeps_in_step(layout, text, text.size)
+  takes_mark(Transcript { layout }, [0xef, 0xbb, 0xbf])
+  cuts_make_no_difference(layout, [0xef, 0xbb, 0xbf], text)
 }
 
 // Says that both have the same refusal, and records from the same lines with as many numbers.

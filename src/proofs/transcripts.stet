@@ -13,13 +13,34 @@ pub spec fn Transcript.extended(self, piece: [u8]) -> Transcript {
   Transcript { ..self, line: @line + piece, follows_return: @follows_return and piece.size == 0 }
 }
 
+// Says that reading this text next would complete a byte-order mark at the input's start.
+pub spec fn Transcript.awaits_mark(self, text: [u8]) -> Bool {
+  @line_start == 0 and @line.size < 3 and starts_with_mark(@line + text)
+}
+
+pub proof fn takes_mark(start: Transcript, text: [u8]) {
+  spec end = 3 - start.line.size
+
+  require start.refusal is none, start.awaits_mark(text)
+
+  claim start.read(text, end)
+    == Transcript { ..start, line_start: 3, line: [], follows_return: false }
+
+  stands_still(start, text)
+  takes_byte(start, text, 0)
+  if end > 1 { takes_byte(start, text, 1) }
+  if end > 2 { takes_byte(start, text, 2) }
+}
+
 pub proof fn within_line(start: Transcript, text: [u8], from: Int, to: Int) {
   spec so_far = start.read(text, from)
 
   require 0 <= from <= to <= text.size, every at in from..to { not is_break(text[at]) }
   decreases to - from
 
-  claim if so_far.refusal is none { start.read(text, to) == so_far.extended(text[from..to]) }
+  claim if so_far.refusal is none and not so_far.awaits_mark(text[from..]) {
+    start.read(text, to) == so_far.extended(text[from..to])
+  }
 
   if from < to { within_line(start, text, from, to - 1) }
 }
@@ -33,6 +54,7 @@ pub proof fn takes_line(start: Transcript, text: [u8], from: Int, end: Int) {
   require 0 <= from <= end < text.size, is_break(text[end])
   require every at in from..end { not is_break(text[at]) }
   require so_far.line == [], not (so_far.follows_return and text[from] == '\n')
+  require not so_far.awaits_mark(text[from..])
 
   claim if so_far.refusal is none and judged.refusal is none {
     start.read(text, next) == Transcript {
@@ -96,6 +118,9 @@ proof fn endings_keep_in_step(layout: Layout, text: [u8], size: Int) {
   claim if one.refusal is none {
     one.line_count == other.line_count
       and one.line == other.line
+      and one.line_start >= other.line_start >= 0
+      and (one.line_start == 0) == (other.line_start == 0)
+      and (one.line_start > 0 or not one.follows_return)
       and one.follows_return == (byte_at(text, size - 1) == '\r')
       and not other.follows_return
   }
@@ -107,5 +132,21 @@ proof fn endings_keep_in_step(layout: Layout, text: [u8], size: Int) {
     cuts_make_no_difference(layout, earlier, [byte])
     takes_byte(transcript_of(layout, earlier), [byte], 0)
     stands_still(transcript_of(layout, earlier), [byte])
+  }
+}
+
+proof fn mark_keeps_in_step(layout: Layout, text: [u8], size: Int) {
+  spec plain = Transcript { layout }.read(text, size)
+  spec refusal = plain.refusal.map(refusal => Refusal { ..refusal, offset: refusal.offset + 3 })
+
+  require 0 <= size <= text.size, not starts_with_mark(text)
+  decreases size
+
+  claim Transcript { layout, line_start: 3 }.read(text, size)
+    == Transcript { ..plain, refusal, line_start: plain.line_start + 3 }
+
+  if size > 0 {
+    mark_keeps_in_step(layout, text, size - 1)
+    everything_is_counted(layout, text, size - 1)
   }
 }
