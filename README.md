@@ -70,6 +70,12 @@ White space is a space, tab, line feed, vertical tab, form feed or carriage retu
 
 **mmCIF headers, rows that span lines and XYZ files of several frames aren't understood.** In an mmCIF file, check where `_atom_site.Cartn_x` comes among the `_atom_site` names, since x isn't always word 11.
 
+**These give wrong or missing atoms with no refusal,** since a layout can't tell them from good input. So compare the count of records with the count that you expect. That won't show a wrong coordinate.
+- **XYZ.** The count and the comment aren't read. A file that's cut short gives fewer atoms, and can end in a shortened z. Cell vectors after the atoms count as atoms, and an extra column before x is taken for x.
+- **PDB.** A file's models are merged. A serial number of six digits can shift the columns into wrong coordinates.
+- **mmCIF.** Rows are only known by their beginning. A table with no `group_PDB` column gives no atoms, a second row on a line is lost, and a row inside a text field is counted.
+- **A compressed file** can give no atoms, so unpack it first.
+
 A line ends at a line feed, a carriage return, a carriage return and then a line feed, or the input's end. Endings may be mixed, and two carriage returns and then a line feed end two lines. If a chunk ends in a carriage return, that same `push` hands over the line's record or refuses it.
 
 If the input's first three bytes are a byte-order mark (EF BB BF), they're no part of line 1, whose columns, words and beginning start after them. Offsets still count them. A mark anywhere else, a second one or part of one is ordinary bytes, and `parse` and streams of plain numbers refuse a mark.
@@ -196,7 +202,7 @@ All reading:
 - **Reading numbers or records never panics, allocates or loops forever.** Making a layout or a stream of records does allocate, and a stream panics if it's given more than 2^56 bytes. `stet check` lists guards that stay in the code, but reading can't make one fail.
 
 ### Where the proofs stop
-- **Nothing checks that a layout suits your file.** If x isn't in the word that you named, you get whatever number is. A number that overflows its columns may be cut short, and a line with a stray byte before `ATOM` isn't a record. You may get no refusal for any of these.
+- **Nothing checks that a layout suits your file.** If x isn't in the word that you named, you get whatever number is. A number that overflows its columns may be cut short, and a line with a stray byte before `ATOM` isn't a record, unless that's an indent or a mark that the rules above allow. You may get no refusal for any of these, or for the limits beside the table of layouts.
 - **Two facts about the processor's floats are only tested** (src/floats.stet). Converting a 64-bit whole number gives the nearest double, and multiplying by a power of two is exact within the normal range. IEEE 754 requires both, but the prover can't follow them. The value that `parse` returns rests on them, and so does what a stream visits and first refuses. What `parse` refuses doesn't, and nor do panics, allocation or ending.
 - **The last step, of calling your visitor, is only tested.** The proofs follow each number or record as far as a small function that calls it (src/visits.stet). Tests check that `parse_each`, `push` and `finish` pass your visitor there, and that it's called once each time.
 - **The streams' rules are proved with this project's own visitors,** such as one that adds the numbers up. Yours may still panic, allocate or run forever.

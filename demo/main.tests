@@ -41,6 +41,11 @@ test "indented mmCIF rows are atoms too" {
     == (0, "3 atoms\nx from 1.5 to 7\ny from 2.5 to 8\nz from 3.5 to 9\n")
 }
 
+test "an XYZ file that's cut short gives the atoms that it has" {
+  expect run("3\nw\nO 1 2 3\nH 4 5 6.1", ["xyz"])
+    == (0, "2 atoms\nx from 1 to 4\ny from 2 to 5\nz from 3 to 6.1\n")
+}
+
 expect run("END\n", ["pdb"]) == (0, "0 atoms\n")
 expect run("2\n\nO 1 2 3\nH 1 2\n", ["xyz"]) == (1, "")
 

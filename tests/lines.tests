@@ -4,8 +4,8 @@ import doubles { Layout, Malformed }
 import ./plain_records { Outcome }
 import ./records { cif, outcome_of, pdb, record, refused, xyz }
 
-const atom = "ATOM      1  N   ALA A   1      11.104   6.134  -6.504"
-const water = "HETATM    2  O   HOH A   2      12.500   5.000  -2.500"
+pub const atom = "ATOM      1  N   ALA A   1      11.104   6.134  -6.504"
+pub const water = "HETATM    2  O   HOH A   2      12.500   5.000  -2.500"
 const mark = "\u{feff}"
 
 test "an mmCIF row may be indented" {
