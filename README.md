@@ -212,7 +212,7 @@ All reading:
 ## What's only tested
 - **That a stream uses batches.** The proofs would still hold if it never did. doubles.tests checks that batches read at least 95% of an ordinary file, in each of six formats, and are taken up again after unusual text. src/batch.tests checks that a fixed count of places gets the faster reader.
 - **The built vector code.** The proofs are about the source. test/large.sh makes optimized builds with and without AVX-512, and compares each one's batches with the one-at-a-time path on 10,000 files. It fails unless batches read at least 4 million of their numbers, and are the faster path. It can only try the instructions that its machine has.
-- **Speed and real sizes.** test/large.sh reads 50 million coordinates, and fails if a billion would take over five minutes in a style from the first table's first seven rows, or half an hour in another. It also streams one number with a billion digits. For records, it reads 10 million numbers in each format, with the half-hour limit, and a line of 2 GB, and fails if a PDB file is read faster by hand, or takes over half as long again in nanometres. No test checks the times in the tables above, or that a layout with no power is as fast as before there were powers.
+- **Speed and real sizes.** test/large.sh reads 50 million coordinates, and fails if a billion would take over five minutes in a style from the first table's first seven rows, or half an hour in another. It also streams one number with a billion digits. For records, it reads 10 million numbers in each format, with the half-hour limit, and a line of 2 GB, and fails if a PDB file is read faster by hand, or takes over half as long again in nanometres or with other line endings. No test checks the times in the tables above, or that a layout with no power is as fast as before there were powers.
 - **That quoted words and a field's faults are as described above.** The code is proved to follow a definition of them (src/findings.stet), but that definition is only tested. The tests compare streams with a slow reader that splits whole lines and words (tests/plain_records.tests), on made-up layouts and damaged files.
 - **Which reason a bad layout is given,** the wording of every refusal, that a power that's left out is 0, and the demo.
 - **That a program can import the package** and release the example above, without proving the package again (test/importer.sh).

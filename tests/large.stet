@@ -203,6 +203,23 @@ fn check_that_a_power_costs_little() {
   if nanometres > angstroms * 3 / 2 { panic("a power makes a PDB file much slower") }
 }
 
+// Lines that left the common path would give the same records, but take several times as long.
+fn check_that_endings_cost_little() {
+  with_feeds = atoms.file(:pdb)
+  for (name, ending) in [("CR", "\r"), ("CR LF", "\r\n")] {
+    text = concat(["\u{feff}", with_feeds.text.replace("\n", ending)])
+    marked = atoms.File { ..with_feeds, text }
+    var usual = 1h, other = 1h
+    for _ in 0..30 {
+      usual = min(usual, with_feeds.time(1, file => atoms.as_records(file)))
+      other = min(other, marked.time(1, file => atoms.as_records(file)))
+    }
+
+    Console.print("a million took {usual} with LF, and {other} with a mark and {name}")
+    if other > usual * 3 / 2 { panic("{name} makes a PDB file much slower") }
+  }
+}
+
 // Its one line has a gigabyte in an unwanted word, and then the huge number again.
 fn stream_one_huge_line() {
   letters = "x".repeat(1_000_000)
@@ -229,5 +246,6 @@ fn main() {
   stream_atoms()
   check_that_records_beat_slicing()
   check_that_a_power_costs_little()
+  check_that_endings_cost_little()
   stream_one_huge_line()
 }
