@@ -169,9 +169,8 @@ inline fn RecordStream.read_chunk(
   }
 }
 
-// Passes over a byte-order mark at the input's start, and returns where it ends in the chunk, or
-// else
-// 0. If an earlier chunk had some of it, that was read as part of line 1, which now starts again.
+// Passes over a byte-order mark at the input's start, and returns how many of the chunk's bytes it
+// took. If an earlier chunk had some of it, that was read as part of line 1, which starts again.
 fn RecordStream.skip_mark(edit self, chunk: [u8]) -> Size {
   spec before = (old self).transcript()
   proved require @can_take(chunk.size)
@@ -179,7 +178,6 @@ fn RecordStream.skip_mark(edit self, chunk: [u8]) -> Size {
   claim @transcript() == before.read(chunk, result), not @transcript().awaits_mark(chunk[result..])
   claim never panics
 
-  proof transcripts.stands_still(before, chunk)
   if @line_start > 0 or not @line.awaits_mark(chunk) { return 0 }
 
   proof transcripts.takes_mark(before, chunk)

@@ -247,6 +247,8 @@ proof fn three_words_have_value(parts: Parts, text: [u8], start: Int, second_siz
 
   numerals.value_joins(text, start, second, third)
   numerals.value_joins(text, start, third, end)
+
+  // The second word's digits and its trailing zeros make eight places.
   pow10_of_sum(second_size, 8 - second_size)
 }
 

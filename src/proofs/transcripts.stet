@@ -67,7 +67,6 @@ pub proof fn takes_line(start: Transcript, text: [u8], from: Int, end: Int) {
 
   within_line(start, text, from, end)
   takes_byte(start, text, end)
-  if next > end + 1 { takes_byte(start, text, end + 1) }
 }
 
 pub proof fn stays_refused(start: Transcript, text: [u8], from: Int, to: Int) {
