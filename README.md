@@ -207,7 +207,7 @@ All reading:
 - **The last step, of calling your visitor, is only tested.** The proofs follow each number or record as far as a small function that calls it (src/visits.stet). Tests check that `parse_each`, `push` and `finish` pass your visitor there, and that it's called once each time.
 - **The streams' rules are proved with this project's own visitors,** such as one that adds the numbers up. Yours may still panic, allocate or run forever.
 - **That nothing is allocated is checked in this project's native build,** and not in your program or for JavaScript.
-- **Your own proofs can use only some of this.** `claim never panics` can be proved, and your program released, if your function reads one number with `parse`, a text with `parse_each`, a `Stream` or a `RecordStream`. From an empty cache, that release takes a minute or two. A module that says `must not panic` can't call the package.
+- **Your own proofs can use only some of this.** `claim never panics` can be proved, and your program released, if your function reads one number with `parse`, a text with `parse_each`, a `Stream` or a `RecordStream`. From an empty cache, that release takes a minute or two. If it may push more than 2^56 bytes, as a loop over any count of chunks may, write `claim never panics except [doubles.positions_ran_out]`. A module that says `must not panic` can't call the package.
 
 ## What's only tested
 - **That a stream uses batches.** The proofs would still hold if it never did. doubles.tests checks that batches read at least 95% of an ordinary file, in each of six formats, and are taken up again after unusual text. src/batch.tests checks that a fixed count of places gets the faster reader.
