@@ -13,6 +13,9 @@ fn run(input: Str, arguments: List<Text> = []) -> (u8, Text) {
 expect run("1 2.5 -3\n0.5 4 -1e1")
   == (0, "2 atoms\nx from 0.5 to 1\ny from 2.5 to 4\nz from -10 to -3\n")
 
+expect run("1 2 3\n".repeat(1000))
+  == (0, "1,000 atoms\nx from 1 to 1\ny from 2 to 2\nz from 3 to 3\n")
+
 expect run("") == (0, "0 atoms\n")
 expect run("1 2 3 4") == (1, "")
 expect run("1 2 3.4.5") == (1, "")
@@ -48,6 +51,15 @@ test "an XYZ file that's cut short gives the atoms that it has" {
 
 expect run("END\n", ["pdb"]) == (0, "0 atoms\n")
 expect run("2\n\nO 1 2 3\nH 1 2\n", ["xyz"]) == (1, "")
+
+test "a refusal goes to standard error" {
+  input = "2\n\nO 1 2 3\nH 1 2\n"
+  with Env = FakeEnv { arguments: ["xyz"] }, Stdin = FakeStdin.new(input), Log = FakeLog.new() {
+    _ = with Console = FakeStdout.new() { main() }
+    expect Log.lines
+      == ["error: line 4, word 4: missing number: found the end of the line at offset 16"]
+  }
+}
 
 test "other arguments are refused" {
   line = each(

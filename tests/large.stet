@@ -89,7 +89,7 @@ fn random_file(edit rng: Rng) -> List<u8> {
 }
 
 // Returns the bits of the numbers, and then the position of any refusal.
-fn outcome(text: [u8], chunk_size: Size) -> (List<u64>, Size?) {
+fn numbers_by_package(text: [u8], chunk_size: Size) -> (List<u64>, Size?) {
   require chunk_size > 0
 
   var stream = doubles.Stream(), numbers = List<u64>()
@@ -124,10 +124,10 @@ fn compare_batches_with_single_numbers() {
   var rng = random.new(3), batched_count = 0
   for i in 0..10_000 {
     text = random_file(edit rng)
-    singly = outcome(text, batch.min_text_size - 1)
+    singly = numbers_by_package(text, batch.min_text_size - 1)
     visited = batched(text)
     batched_count += visited.size
-    if outcome(text, rng.between(1000, 70_000)) != singly
+    if numbers_by_package(text, rng.between(1000, 70_000)) != singly
         or singly.0.first_items(visited.size) != visited {
       panic("batches read file {i} differently")
     }

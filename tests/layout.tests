@@ -2,8 +2,8 @@ import doubles { Field, Layout }
 
 fn first_words(count: Size) -> List<Field> { List.filled_by(count, i => Field.word(i + 1)) }
 
-fn message(fields: [Field]) -> Text {
-  _ = Layout(fields) catch e { return "{e}" }
+fn message(fields: [Field], beginnings: [[u8]] = [], skip: Int = 0) -> Text {
+  _ = Layout(fields, beginnings, skip) catch e { return "{e}" }
   "accepted"
 }
 
@@ -57,4 +57,12 @@ test message {
   [:word(2), :word(2)]              => "bad layout: it wants word 2 twice"
   [:columns(8, 5)]                  => "bad layout: columns 8-5 run backward"
   [:columns(1, 8), :columns(8, 12)] => "bad layout: columns 1-8 overlap columns 8-12"
+}
+
+test "a layout's other faults are put in words too" {
+  expect message([:word(1), :columns(5, 8)]) == "bad layout: it wants both columns and words"
+  expect message([:word(1)], [""]) == "bad layout: a beginning is empty"
+  expect message([:word(1)], ["A\r"])
+    == "bad layout: a beginning holds a line feed or a carriage return"
+  expect message([:word(1)], skip: -1) == "bad layout: it skips a negative count of lines"
 }

@@ -1,5 +1,5 @@
-// The slow way to read records, which a RecordStream is tested against. It has the whole text,
-// splits it into lines and words, and shares only types with the package.
+// The slow model that a RecordStream is tested against. It has the whole text, splits it into lines
+// and words, and shares only types with the package.
 
 import doubles { BadRecord, Field, Flaw, Layout }
 import ./plain
@@ -10,7 +10,7 @@ pub data Outcome { records: List<(Int, List<u64>)> = [], refusal: BadRecord? = n
 
 type Answer = number(List<u8>) | flawed(Flaw, Int)
 
-pub fn outcome(layout: Layout, text: [u8]) -> Outcome {
+pub fn records_by_model(layout: Layout, text: [u8]) -> Outcome {
   var records = List<(Int, List<u64>)>()
   for i, (start, end) in lines(text) {
     line = text[start..end]

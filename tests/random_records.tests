@@ -2,11 +2,9 @@
 
 import doubles { Field, Layout, UnitPower }
 import random { Rng }
-import ./plain_records
-import ./records { streamed }
+import ./plain_records { records_by_model }
+import ./record_helpers { mark, records_by_package }
 import ./samples
-
-const mark = "\u{feff}".bytes
 
 // Compares the text as it is, and then after a byte-order mark or something that's nearly one.
 fn check(edit rng: Rng, layout: Layout, text: [u8]) {
@@ -21,11 +19,11 @@ fn check(edit rng: Rng, layout: Layout, text: [u8]) {
 }
 
 fn compare(edit rng: Rng, layout: Layout, text: [u8]) {
-  expected = plain_records.outcome(layout, text)
-  expect streamed(layout, text, []) == expected
-  expect streamed(layout, text, List.filled_by(text.size, at => at)) == expected
+  expected = records_by_model(layout, text)
+  expect records_by_package(layout, text, []) == expected
+  expect records_by_package(layout, text, List.filled_by(text.size, at => at)) == expected
   cuts = List.filled_by(4, _ => rng.below(text.size + 1)).sorted()
-  expect streamed(layout, text, cuts) == expected
+  expect records_by_package(layout, text, cuts) == expected
 }
 
 // Returns a layout that wants some of the fields, in any order. Half of them have a power.

@@ -1,33 +1,11 @@
 import doubles { Malformed, Stream }
 import random
 import ./plain
+import ./plain_stream { Outcome, numbers_by_model }
 import ./samples
 
-// This is all that a caller sees: the bits of each number, and then perhaps a refusal.
-data Outcome { numbers: List<u64> = [], refusal: Malformed? = none }
-
-fn plain_outcome(text: [u8]) -> Outcome {
-  var outcome = Outcome {}, start = 0
-  for end in 0..=text.size {
-    if end < text.size and text[end] is not 32 | 9 | 10 | 11 | 12 | 13 { continue }
-    word = text[start..end]
-    if word.size > 0 {
-      if plain.refusal(word) is some(at) {
-        outcome.refusal = Malformed { position: start + at, found: text.get(start + at) }
-        break
-      }
-
-      outcome.numbers.push(plain.bits(word))
-    }
-
-    start = end + 1
-  }
-
-  outcome
-}
-
-// The cuts are positions in the text, in order.
-fn streamed(text: [u8], cuts: [Int]) -> Outcome {
+// Reads the text with a Stream. The cuts are positions in the text, in order.
+fn numbers_by_package(text: [u8], cuts: [Int]) -> Outcome {
   var outcome = Outcome {}, stream = Stream(), start = 0
   {
     for end in cuts + [text.size] {
@@ -51,8 +29,19 @@ test "a whole text gives its numbers in order" {
   expect values == [11.104, 6.134, -6.504, 1000.0, 0.5]
 }
 
+test "a whole text gives the numbers before one that's cut short" {
+  (text, visited, message) = each(
+    ("1 2 3e", 2, "malformed number: found the end of the input at byte 6"),
+    ("1 2e 3", 1, "malformed number: found 0x20 at byte 4"),
+  )
+
+  var values = List<F64>()
+  expect doubles.parse_each(text, value => values.push(value)) fails e and "{e}" == message
+  expect values == [1.0, 2.0][..visited]
+}
+
 test "white space alone has no numbers" {
-  for text in ["", " ", "\n".repeat(200)] { expect streamed(text, []) == Outcome {} }
+  for text in ["", " ", "\n".repeat(200)] { expect numbers_by_package(text, []) == Outcome {} }
 }
 
 test "a number is held back until it's known to have ended" {
@@ -84,9 +73,11 @@ test "any two cuts make no difference" {
     "1 -+2",
     "7 1e-",
   ] {
-    expected = plain_outcome(text)
+    expected = numbers_by_model(text)
     for first in 0..=text.size {
-      for second in first..=text.size { expect streamed(text, [first, second]) == expected }
+      for second in first..=text.size {
+        expect numbers_by_package(text, [first, second]) == expected
+      }
     }
   }
 }
@@ -94,10 +85,11 @@ test "any two cuts make no difference" {
 test "a stream matches the plain method, however it's cut" (seed: u64, is_damaged: Bool) {
   var rng = random.new(seed)
   text = samples.numbers(edit rng, rng.below(60), if is_damaged { 0.05 } else { 0.0 })
-  expected = plain_outcome(text)
-  expect streamed(text, []) == expected
-  expect streamed(text, cuts_every(1, text.size)) == expected
-  expect streamed(text, List.filled_by(4, _ => rng.below(text.size + 1)).sorted()) == expected
+  expected = numbers_by_model(text)
+  expect numbers_by_package(text, []) == expected
+  expect numbers_by_package(text, cuts_every(1, text.size)) == expected
+  expect numbers_by_package(text, List.filled_by(4, _ => rng.below(text.size + 1)).sorted())
+    == expected
 }
 
 test "a file in one format matches the plain method, however it's cut" (seed: u64, is_odd: Bool) {
@@ -107,17 +99,18 @@ test "a file in one format matches the plain method, however it's cut" (seed: u6
     rng.below([100, 100, 600][rng.below(3)]),
     if is_odd { 0.01 } else { 0.0 },
   )
-  expected = plain_outcome(text)
-  expect streamed(text, []) == expected
-  expect streamed(text, List.filled_by(2, _ => rng.below(text.size + 1)).sorted()) == expected
+  expected = numbers_by_model(text)
+  expect numbers_by_package(text, []) == expected
+  expect numbers_by_package(text, List.filled_by(2, _ => rng.below(text.size + 1)).sorted())
+    == expected
 }
 
 test "batches go on after a stretch that they can't read" {
   text =
     "-1.250 ".repeat(300) + "7".repeat(200) + " ".repeat(9000) + "8.5e0 " + "2.125\n".repeat(900)
-  expected = plain_outcome(text + "3..1 ".repeat(100))
+  expected = numbers_by_model(text + "3..1 ".repeat(100))
   for step in [500, 4096, 100_000] {
-    expect streamed(text + "3..1 ".repeat(100), cuts_every(step, text.size)) == expected
+    expect numbers_by_package(text + "3..1 ".repeat(100), cuts_every(step, text.size)) == expected
   }
 }
 
@@ -126,7 +119,7 @@ test "a long near tie is rounded alike in chunks of any size" {
   for nudge in -1..=1 {
     text = plain.near_midpoint(below, nudge, 50)
     for step in [1, 7, 19, 64, 779] {
-      expect streamed(text, cuts_every(step, text.size))
+      expect numbers_by_package(text, cuts_every(step, text.size))
         == Outcome { numbers: [below + u64(nudge > 0)] }
     }
   }
@@ -137,6 +130,6 @@ test "any byte, anywhere in a line of coordinates" {
   for byte in 0..256 {
     var text = copy line.bytes
     text[byte * 7 % line.size] = u8(byte)
-    expect streamed(text, []) == plain_outcome(text)
+    expect numbers_by_package(text, []) == numbers_by_model(text)
   }
 }
