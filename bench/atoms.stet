@@ -2,7 +2,7 @@
 
 import doubles { Layout }
 import random
-import ./coordinates { mix, pdb_head, pdb_tail, pdb_width, sample_size }
+import ./coordinates { mix, mix_pdb_line, pdb_head, pdb_tail, pdb_width, sample_size }
 
 const atom_lines = ["ATOM".bytes, "HETATM".bytes]
 
@@ -86,10 +86,7 @@ pub fn pdb_by_hand(file: File) -> u64 {
   var checksum = u64(0)
   for line in file.text.split('\n') {
     if not line.starts_with("ATOM") and not line.starts_with("HETATM") { continue }
-    for axis in 0..3 {
-      start = pdb_head.size + axis * pdb_width
-      checksum = mix(checksum, doubles.parse(line[start..start + pdb_width].trim()))
-    }
+    mix_pdb_line(edit checksum, line)
   }
 
   checksum

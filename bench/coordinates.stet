@@ -68,13 +68,18 @@ fn read_stream(text: [u8], chunk_size: Size) -> u64 {
 fn read_pdb(text: [u8]) -> u64 {
   var checksum = u64(0)
   for line in text.chunks(pdb_head.size + 3 * pdb_width + pdb_tail.size) {
-    for axis in 0..3 {
-      start = pdb_head.size + axis * pdb_width
-      checksum = mix(checksum, doubles.parse(line[start..start + pdb_width].trim()))
-    }
+    mix_pdb_line(edit checksum, line)
   }
 
   checksum
+}
+
+// Slices x, y and z out of a line, as a caller would without a RecordStream.
+pub inline fn mix_pdb_line(edit checksum: u64, line: [u8]) {
+  for axis in 0..3 {
+    start = pdb_head.size + axis * pdb_width
+    checksum = mix(checksum, doubles.parse(line[start..start + pdb_width].trim()))
+  }
 }
 
 pub inline fn mix(checksum: u64, value: F64) -> u64 { checksum.rotate_left(5) +% value.bits() }

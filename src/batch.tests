@@ -1,17 +1,12 @@
 import random
+import ../tests/batches
 import ../tests/plain
 import ../tests/samples
 
 // Returns what batches make of the text, or none if one is declined.
 fn read_all(text: [u8]) -> List<u64>? {
-  padded = concat([" ".repeat(margin), text, " ".repeat(min_text_size)])
-  var numbers = Batch(), at: Size = margin, visited = List<u64>(), visits = Visits()
-  while at + min_text_size <= padded.size {
-    at = try numbers.read(padded, at)
-    numbers.visit_each(edit visits, (_, value) => visited.push(value.bits()))
-  }
-
-  visited
+  outcome = batches.read(text)
+  if outcome.is_declined { none } else { outcome.numbers }
 }
 
 fn expect_read(text: Str) {
@@ -35,7 +30,7 @@ fn expect_only_numbers_accepted(number: Str) {
 
 // The ragged reader would give the same answers for many of these, but takes twice as long.
 fn is_read_as_fixed(text: Str) -> Bool {
-  padded = concat([" ".repeat(margin), text, " ".repeat(min_text_size)])
+  padded = batches.pad(text)
   var numbers = Batch()
   numbers.mark(padded)
   numbers.first_format(padded[margin..]) is some(format) and numbers.read_fixed(padded, format)

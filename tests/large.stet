@@ -4,8 +4,9 @@ import doubles { Layout, RecordStream }
 import random { Rng }
 import ../bench/atoms { Format }
 import ../bench/coordinates { Style }
-import ../src/batch { Batch }
-import ../src/visits { Visits }
+import ../src/batch
+import ./batches
+import ./samples
 
 // A billion have to pass in minutes: five for a usual style, and half an hour for any other. Each
 // limit is over ten times what's needed, so that a busy machine passes.
@@ -22,16 +23,30 @@ fn stream_coordinates() {
   }
 }
 
-// Batches take about a third of the time with vector instructions, and longer without them. Chunks
-// of 256 bytes are too small for a batch. Taking the best of several runs lets a busy machine pass.
-fn check_that_batches_use_vectors() {
-  sample = coordinates.sample(:three_places)
-  var in_batches = 1h, singly = 1h
-  for _ in 0..10 {
-    in_batches = min(in_batches, sample.time(1))
-    singly = min(singly, sample.time(1, chunk_size: 256))
+// Returns the best time of each of two jobs, which take turns. That lets a busy machine pass.
+fn best_times<E>(
+  rounds: Int,
+  first: fn() -> Duration fails E,
+  second: fn() -> Duration fails E,
+) -> (Duration, Duration) {
+  var best_first = 1h, best_second = 1h
+  for _ in 0..rounds {
+    best_first = min(best_first, first())
+    best_second = min(best_second, second())
   }
 
+  (best_first, best_second)
+}
+
+fn time_as_records(file: atoms.File, millions: Int = 1) -> Duration {
+  file.time(millions, input => atoms.as_records(input))
+}
+
+// Batches take about a third of the time with vector instructions, and longer without them. Chunks
+// of 256 bytes are too small for a batch.
+fn check_that_batches_use_vectors() {
+  sample = coordinates.sample(:three_places)
+  (in_batches, singly) = best_times(10, () => sample.time(1), () => sample.time(1, chunk_size: 256))
   Console.print("a million took {in_batches} in batches, and {singly} one at a time")
   if in_batches >= singly {
     panic("batches are no faster, so this build can't be using vectors")
@@ -58,13 +73,6 @@ fn parse_every_pdb_coordinate() {
   }
 }
 
-fn random_digits(edit rng: Rng, count: Size) -> Text {
-  choices = ["0123456789", "0123456789", "00000005", "99999994"][rng.below(4)]
-  var text = ""
-  for _ in 0..count { text.push_char(Char(choices[rng.below(choices.size)])) }
-  text
-}
-
 // Returns a file whose numbers are of one kind, which may have a wrong byte somewhere.
 fn random_file(edit rng: Rng) -> List<u8> {
   whole_digits = [1, 1, 3, 3, 4, 7][rng.below(6)]
@@ -72,13 +80,13 @@ fn random_file(edit rng: Rng) -> List<u8> {
   kind = rng.below(3)
   var text = List<u8>()
   for _ in 0..rng.below(2000) {
-    text.extend(["", "-"][rng.below(2)] + random_digits(edit rng, 1 + rng.below(whole_digits)))
+    text.extend(["", "-"][rng.below(2)] + samples.digits(edit rng, 1 + rng.below(whole_digits)))
     text.extend(
       "."
-        + random_digits(edit rng, if kind == 0 { rng.below(most_places + 1) } else { most_places })
+        + samples.digits(edit rng, if kind == 0 { rng.below(most_places + 1) } else { most_places })
     )
     if kind == 1 {
-      text.extend(["e+", "e-", "E+"][rng.below(3)] + random_digits(edit rng, 2))
+      text.extend(["e+", "e-", "E+"][rng.below(3)] + samples.digits(edit rng, 2))
     }
 
     text.extend([" ", " ", "\r\n", "\t   "][rng.below(4)])
@@ -103,21 +111,6 @@ fn numbers_by_package(text: [u8], chunk_size: Size) -> (List<u64>, Size?) {
   (numbers, none)
 }
 
-// Returns the bits of the numbers that batches read, until one is declined. It has no Stream, so it
-// can't fall back on reading them one at a time.
-fn batched(text: [u8]) -> List<u64> {
-  padded = concat([" ".repeat(batch.margin), text, " ".repeat(batch.min_text_size)])
-  var numbers = Batch(), at: Size = batch.margin, visited = List<u64>(), visits = Visits()
-  while at + batch.min_text_size <= padded.size {
-    at = numbers.read(padded, at) else break
-    numbers.visit_each(edit visits, (edit record, value) => {
-      record.visit(value, number => visited.push(number.bits()))
-    })
-  }
-
-  visited
-}
-
 // Tests run vector code a lane at a time, so this compares the real instructions with the path that
 // chunks take when they're too small for a batch.
 fn compare_batches_with_single_numbers() {
@@ -125,7 +118,7 @@ fn compare_batches_with_single_numbers() {
   for i in 0..10_000 {
     text = random_file(edit rng)
     singly = numbers_by_package(text, batch.min_text_size - 1)
-    visited = batched(text)
+    visited = batches.read(text).numbers
     batched_count += visited.size
     if numbers_by_package(text, rng.between(1000, 70_000)) != singly
         or singly.0.first_items(visited.size) != visited {
@@ -169,7 +162,7 @@ fn stream_one_huge_number() {
 // The limit is over ten times what's needed, so that a busy machine passes.
 fn stream_atoms() {
   for format in Format.all {
-    elapsed = atoms.file(format).time(10, file => atoms.as_records(file))
+    elapsed = time_as_records(atoms.file(format), 10)
     Console.print("10 million in {format.title} records in {elapsed}")
     if elapsed * 100 > 30m {
       panic("a billion in {format.title} records would take {elapsed * 100}")
@@ -177,15 +170,11 @@ fn stream_atoms() {
   }
 }
 
-// Records take under two thirds of the time. Taking the best of many runs lets a busy machine pass.
+// Records take under two thirds of the time.
 fn check_that_records_beat_slicing() {
   pdb = atoms.file(:pdb)
-  var as_records = 1h, by_hand = 1h
-  for _ in 0..30 {
-    as_records = min(as_records, pdb.time(1, file => atoms.as_records(file)))
-    by_hand = min(by_hand, pdb.time(1, atoms.pdb_by_hand))
-  }
-
+  (as_records, by_hand) =
+    best_times(30, () => time_as_records(pdb), () => pdb.time(1, atoms.pdb_by_hand))
   Console.print("a million in a PDB file took {as_records} as records, and {by_hand} by hand")
   if as_records > by_hand { panic("records are slower than slicing by hand") }
 }
@@ -193,12 +182,8 @@ fn check_that_records_beat_slicing() {
 // Nanometres take about a seventh longer, and would take over twice as long without the shortcut.
 fn check_that_a_power_costs_little() {
   (plain, scaled) = (atoms.file(:pdb), atoms.file(:pdb, power: -1))
-  var angstroms = 1h, nanometres = 1h
-  for _ in 0..30 {
-    angstroms = min(angstroms, plain.time(1, file => atoms.as_records(file)))
-    nanometres = min(nanometres, scaled.time(1, file => atoms.as_records(file)))
-  }
-
+  (angstroms, nanometres) =
+    best_times(30, () => time_as_records(plain), () => time_as_records(scaled))
   Console.print("a million took {angstroms} in ångströms, and {nanometres} in nanometres")
   if nanometres > angstroms * 3 / 2 { panic("a power makes a PDB file much slower") }
 }
@@ -209,12 +194,8 @@ fn check_that_endings_cost_little() {
   for (name, ending) in [("CR", "\r"), ("CR LF", "\r\n")] {
     text = concat(["\u{feff}", with_feeds.text.replace("\n", ending)])
     marked = atoms.File { ..with_feeds, text }
-    var usual = 1h, other = 1h
-    for _ in 0..30 {
-      usual = min(usual, with_feeds.time(1, file => atoms.as_records(file)))
-      other = min(other, marked.time(1, file => atoms.as_records(file)))
-    }
-
+    (usual, other) =
+      best_times(30, () => time_as_records(with_feeds), () => time_as_records(marked))
     Console.print("a million took {usual} with LF, and {other} with a mark and {name}")
     if other > usual * 3 / 2 { panic("{name} makes a PDB file much slower") }
   }

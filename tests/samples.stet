@@ -1,4 +1,4 @@
-// Makes up text to parse.
+// Makes up text to parse. It isn't a .tests file, since the program in large.stet uses it too.
 
 import random { Rng }
 
@@ -87,9 +87,10 @@ pub fn file(edit rng: Rng, count: Size, oddity: F64) -> List<u8> {
 
 fn sign(edit rng: Rng) -> Text { ["", "", "-", "+"][rng.below(4)] }
 
-// Runs of zeros and nines are common, since they lead to carries and to skipped digits.
-fn digits(edit rng: Rng, count: Size) -> Text {
-  choices = ["0123456789", "0123456789", "00000001", "99999990"][rng.below(4)]
+// Runs of zeros and nines are common, since they lead to carries, skipped digits and near ties.
+pub fn digits(edit rng: Rng, count: Size) -> Text {
+  runs = ["00000001", "99999990", "00000005", "99999994"]
+  choices = if rng.chance(0.5) { "0123456789" } else { runs[rng.below(runs.size)] }
   var text = ""
   for _ in 0..count { text.push_char(Char(choices[rng.below(choices.size)])) }
   text
