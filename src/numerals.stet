@@ -63,12 +63,6 @@ pub spec fn followed_by(number: Int, text: [u8], from: Int, to: Int) -> Int {
   number * pow10(to - from) + value_of(text, from, to)
 }
 
-pub proof fn one_more_digit(number: Int, text: [u8], from: Int, at: Int) {
-  require from <= at, is_digit(byte_at(text, at))
-  claim followed_by(number, text, from, at + 1)
-    == with_digit(followed_by(number, text, from, at), byte_at(text, at))
-}
-
 // Lets a proof keep a number that's too long for the code to.
 pub spec data Written { value: Int }
 

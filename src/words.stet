@@ -133,11 +133,6 @@ pub proof fn power_of_ten(exponent: Int) {
   claim powers_of_ten[exponent] == pow10(exponent)
 }
 
-// Digits that are appended with wrapping arithmetic are exact, if they fit.
-pub proof fn appends_exactly(digits: u64, scale: u64, added: u64) {
-  claim if digits * scale + added < 1 << 64 { digits *% scale +% added == digits * scale + added }
-}
-
 pub spec fn has_digits(word: u64, from: Int, to: Int) -> Bool {
   every k in 0..8 {
     if from <= k < to { is_digit(byte(word, k)) }

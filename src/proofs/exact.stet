@@ -50,15 +50,6 @@ pub proof fn order_of_multiples(digits: Int, tens: Int, whole: Int, twos: Int, f
   claim order(digits * factor, tens, whole * factor, twos) == order(digits, tens, whole, twos)
 }
 
-// Adding to the digits, or taking from the other side, moves the order up, and off any tie.
-pub proof fn order_grows(low: Int, high: Int, tens: Int, large: Int, small: Int, twos: Int) {
-  require low <= high, small <= large
-  claim order(low, tens, large, twos) <= order(high, tens, small, twos)
-  claim if low < high or small < large {
-    order(low, tens, large, twos) < 0 or order(high, tens, small, twos) > 0
-  }
-}
-
 pub proof fn order_falls(digits: Int, tens: Int, small: Int, large: Int, twos: Int) {
   require small <= large
   claim order(digits, tens, large, twos) <= order(digits, tens, small, twos)

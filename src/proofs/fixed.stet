@@ -347,17 +347,3 @@ proof fn lane_is_found(
     )
   }
 }
-
-pub proof fn found_in(
-  format: Format,
-  row: [u64; 4],
-  length: u64,
-  bits: Int,
-  text: [u8],
-  end: Size,
-) {
-  require text.size <= Size.max_items(),
-    format.finds(row, length, bits),
-    format.are_words_at(row, text, end)
-  claim is_number(text, end - length / 8, end, bits)
-}

@@ -312,8 +312,3 @@ proof fn lane_is_found(row: [u64; 3], parts: Parts) {
     parts_in_text(row, parts, text, start)
   }
 }
-
-pub proof fn found_in(row: [u64; 3], length: u64, bits: Int, text: [u8], start: Size) {
-  require text.size <= Size.max_items(), finds(row, length, bits), are_words_at(row, text, start)
-  claim is_number(text, start, start + length / 8, bits)
-}

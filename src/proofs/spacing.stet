@@ -78,8 +78,6 @@ pub proof fn within_number(progress: Progress, text: [u8], from: Int, to: Int) {
   if from < to { within_number(progress, text, from, to - 1) }
 }
 
-pub proof fn no_numbers_yet(text: [u8], at: Int) { claim are_numbers(text, at, at, []) }
-
 pub proof fn more_spaces(text: [u8], from: Int, at: Int, to: Int, numbers: [Int]) {
   require are_numbers(text, from, at, numbers), at <= to, are_spaces(text, at, to)
   decreases to - at
