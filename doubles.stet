@@ -25,6 +25,7 @@ import ./src/spacing { Progress, is_space }
 import ./src/syntax { Reading, begins_number, reading_of }
 import ./src/transcripts { Record, Refusal, Transcript }
 import ./src/visits { RecordVisits, Visits }
+import ./src/white_space { is_white_space }
 import ./src/whole_line
 import ./src/windows
 
@@ -360,7 +361,7 @@ fn Stream.scan(
     return end
   }
 
-  if windows.is_white_space(chunk[end]) and scanner.value() is some(value) {
+  if is_white_space(chunk[end]) and scanner.value() is some(value) {
     visit(edit @visits, value)
     return end + 1
   }

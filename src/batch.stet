@@ -25,7 +25,7 @@ import ./rounding { Decimals, LaneExponent, is_negative_field }
 import ./significand
 import ./spacing { are_numbers, is_space }
 import ./visits { Visits }
-import ./windows
+import ./white_space { is_white_space }
 import ./words
 
 const window_size = 64
@@ -212,7 +212,7 @@ simd fn Batch.mark(edit self, padded: [u8]) {
     var window = [u8(0); window_size]
     for i in 0..window_size { window[i] = text[window_size * window_count + i] }
     carried = filled >> 63
-    filled = masks.bitmask_x64(i => not windows.is_white_space(window[i]))
+    filled = masks.bitmask_x64(i => not is_white_space(window[i]))
     follows_filled = (filled <<% 1) | carried
     ends = ~filled & follows_filled
     proof {

@@ -5,10 +5,8 @@ import ./layouts { Field }
 import ./numerals { byte_at }
 import ./rounding { UnitPower }
 import ./scanner { Scanner }
-import ./windows { is_white_space }
+import ./white_space { is_white_space, white_space_set }
 import ./word_finder { WordFinder }
-
-pub const white_space = ascii_set_where(byte => is_white_space(byte))
 
 // `malformed` holds the first byte that the field can't have, or none if the field ended while a
 // digit was still needed.
@@ -124,7 +122,7 @@ fn FieldReader.read_columns(edit self, piece: [u8], offset: Size, from: Size) {
   claim never panics
 
   proof findings.skips(before, @field, offset, piece, 0, from)
-  var at = if @phase is :before { piece.skip(from, white_space) } else { from }
+  var at = if @phase is :before { piece.skip(from, white_space_set) } else { from }
   proof findings.skips(before, @field, offset, piece, from, at)
   if @phase is :before | :within and at < piece.size {
     spec start = at
@@ -133,7 +131,7 @@ fn FieldReader.read_columns(edit self, piece: [u8], offset: Size, from: Size) {
   }
 
   if @phase is :after {
-    end = piece.skip(at, white_space)
+    end = piece.skip(at, white_space_set)
     proof findings.skips(before, @field, offset, piece, at, end)
     if end == piece.size { return }
     @phase = :refused(offset + end, piece[end])

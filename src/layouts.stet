@@ -1,8 +1,8 @@
 // Says which lines of a file are records, and where their numbers are.
 
-import ./field_reader { white_space }
 import ./lines
 import ./rounding { UnitPower, max_unit_power }
+import ./white_space { white_space_set }
 
 pub const max_fields = 16
 
@@ -139,7 +139,7 @@ pub inline fn Layout.allows_beginning(self, line: [u8]) -> Bool {
 
   @beginnings.is_empty()
     or @begins(line)
-    or (@allows_indent() and @begins(line[line.skip(0, white_space)..]))
+    or (@allows_indent() and @begins(line[line.skip(0, white_space_set)..]))
 }
 
 // An indent would move a line's columns, but it doesn't change its words.

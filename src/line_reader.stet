@@ -3,11 +3,12 @@
 // Whether a line is a record may depend on bytes that come after its fields, so it reads the fields
 // of every line, and only judges them at the end.
 
-import ./field_reader { Fault, FieldReader, white_space }
+import ./field_reader { Fault, FieldReader }
 import ./findings { answer_of, finding_of }
 import ./layouts { Field, Layout, max_fields }
 import ./lines { FieldFault, first_fault }
 import ./transcripts
+import ./white_space { white_space_set }
 
 pub const byte_order_mark = "\u{feff}".bytes
 
@@ -76,7 +77,7 @@ pub fn LineReader.read(edit self, piece: [u8]) {
   claim @bytes() == before + piece
   claim never panics
 
-  spaces = if @indent == @size { piece.skip(0, white_space) } else { 0 }
+  spaces = if @indent == @size { piece.skip(0, white_space_set) } else { 0 }
   copy_what_fits(edit @head, @size, piece)
   copy_what_fits(edit @unindented_head, @size - @indent, piece[spaces..])
   @indent += spaces

@@ -2,7 +2,6 @@
 // declines anything else, and leaves the LineReader to read it or to say what's wrong with it.
 
 import masks
-import ./field_reader { white_space }
 import ./findings { Words, answer_of }
 import ./floats
 import ./layouts { Field, Layout, max_fields }
@@ -11,7 +10,7 @@ import ./quick
 import ./rounding { UnitPower }
 import ./syntax
 import ./transcripts { is_break }
-import ./windows { is_white_space }
+import ./white_space { is_white_space, white_space_set }
 import ./word_finder { WordFinder }
 
 const line_breaks = ascii_set("\n\r")
@@ -109,9 +108,9 @@ inline fn read_columns(line: [u8], first: Int, last: Int, power: UnitPower) -> F
 
   if last > line.size { return none }
   text = line[..last]
-  start = text.skip(first - 1, white_space)
+  start = text.skip(first - 1, white_space_set)
   end = end_of_word(text, start)
-  if start == end or text.skip(end, white_space) < last { return none }
+  if start == end or text.skip(end, white_space_set) < last { return none }
   value = try quick.parse(text, start, end, power)
   proof syntax.same_bytes_read_alike(text, start, line, start, end - start)
   proof findings.number_is_read(:columns(first, last), line, start, end)

@@ -10,18 +10,12 @@ import ./quick
 import ./spacing { are_numbers, are_spaces, is_space, numbers_in }
 import ./syntax { is_number }
 import ./visits { Visits }
+import ./white_space { is_white_space }
 
 const window_size = 64
 
 // A word that starts in the window may reach past it.
 const padded_size = window_size + 8
-
-// This has no branch, so that it can test a whole window in a few vector instructions.
-pub inline fn is_white_space(byte: u8) -> Bool {
-  claim result == (byte is ' ' | '\t'..='\r')
-
-  (byte == ' ') | (byte -% '\t' <= '\r' - '\t')
-}
 
 // Visits numbers from a position that isn't inside one, and returns another such position. If it's
 // before `until`, it starts a number that's left for the Scanner: one that the common path

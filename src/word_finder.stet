@@ -1,7 +1,7 @@
 // Counts the words of a line, which may arrive in pieces, with mmCIF's rule for quotes.
 
 import ./findings { Words }
-import ./windows { is_white_space }
+import ./white_space { is_white_space }
 
 // This is what came last. After a `closing_quote`, the word only ends if white space is next.
 pub type Context = gap | bare_word | quoted_word(u8) | closing_quote(u8)
