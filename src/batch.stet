@@ -15,7 +15,7 @@ part proofs/batch
 
 import masks
 import ./exact { nearest_signed }
-import ./fixed { Format, Layout }
+import ./fixed { Format, Shape }
 import ./floats
 import ./lanes { Row }
 import ./marks { Mark, count_before, is_filled, is_found, is_mask, is_rest_of_mask, position }
@@ -250,20 +250,20 @@ simd fn Batch.read_fixed(edit self, padded: [u8], format: Format) -> Bool {
   claim if result { @has_read(padded) and @is_ready() }
   claim never panics
 
-  match format.layout {
-    :short => @read_layout(padded, format, :short)
-    :long => @read_layout(padded, format, :long)
-    :scientific => @read_layout(padded, format, :scientific)
-    :long_scientific => @read_layout(padded, format, :long_scientific)
+  match format.shape {
+    :short => @read_shape(padded, format, :short)
+    :long => @read_shape(padded, format, :long)
+    :scientific => @read_shape(padded, format, :scientific)
+    :long_scientific => @read_shape(padded, format, :long_scientific)
   }
 }
 
-inline fn Batch.read_layout(edit self, padded: [u8], format: Format, layout: Layout) -> Bool {
-  proved require @has_marked(padded), layout == format.layout
+inline fn Batch.read_shape(edit self, padded: [u8], format: Format, shape: Shape) -> Bool {
+  proved require @has_marked(padded), shape == format.shape
   claim if result { @has_read(padded) and @is_ready() }
   claim never panics
 
-  word_count = 1 + layout.tail_words
+  word_count = 1 + shape.tail_words
   offsets: Offsets = [
     -8 - format.tail_size,
     8 - 8 * word_count,
@@ -275,10 +275,10 @@ inline fn Batch.read_layout(edit self, padded: [u8], format: Format, layout: Lay
     mark: :end,
     offsets,
     word_count,
-    has_factors: not layout.has_exponent,
+    has_factors: not shape.has_exponent,
   }
 
-  @copy_words(padded, :end, layout.per_window, word_count, offsets, proof_only(source))
+  @copy_words(padded, :end, shape.per_window, word_count, offsets, proof_only(source))
 
   var tally = Tally.new()
   for at in 0..@count by lanes.count {
@@ -286,13 +286,13 @@ inline fn Batch.read_layout(edit self, padded: [u8], format: Format, layout: Lay
     invariant tally.taken.size == at, @is_partly_read(source, tally)
 
     row: Count = at  // A closure's proof only knows the types of what it captures.
-    decimals = format.read(layout, (j, k) => @columns[j][row + k])
+    decimals = format.read(shape, (j, k) => @columns[j][row + k])
     proof fixed_row_is_right(format, source, @columns, at, decimals)
     @store(at, decimals, edit tally, proof_only(source))
   }
 
   is_read = @adds_up(tally, proof_only(source))
-  if layout.has_exponent { @look_up_factors() }
+  if shape.has_exponent { @look_up_factors() }
   is_read
 }
 

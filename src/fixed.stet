@@ -33,9 +33,9 @@ const exponent_size = 4
 // This is how a word that ends with e-01 differs from one that ends with e+01.
 const exponent_minus = u64('+' ^ '-') << 40
 
-// Each layout takes as many places as leave room in its head for a sign and a usual whole part.
+// Each shape takes as many places as leave room in its head for a sign and a usual whole part.
 // `per_window` is how many of its numbers usually end in 64 bytes, which only affects the speed.
-pub table Layout  | has_exponent: Bool | tail_words: Int | max_places: Int | per_window: Int {
+pub table Shape   | has_exponent: Bool | tail_words: Int | max_places: Int | per_window: Int {
   short           | false              | 0               | 3               | 6
   long            | false              | 1               | 11              | 6
   scientific      | true               | 1               | 8               | 5
@@ -46,7 +46,7 @@ type Places = Int where 0 <= it < group_size
 
 // All but the first two fields follow from those.
 pub type Format {
-  pub readonly layout: Layout,
+  pub readonly shape: Shape,
   places: Places,
   pub readonly tail_size: Int where 0 <= it <= 24,
   // These are the bytes of each tail word that belong to the tail.
@@ -85,17 +85,17 @@ pub fn Format.of(number: [u8]) -> Format? {
 }
 
 fn Format.compute(places: Places, has_exponent: Bool) -> Format? {
-  layout =
-    try Layout.all.first_where(it => it.has_exponent == has_exponent and places <= it.max_places)
+  shape =
+    try Shape.all.first_where(it => it.has_exponent == has_exponent and places <= it.max_places)
   suffix_size = exponent_size * Int(has_exponent)
-  tail_places = min(places, 8 * layout.tail_words - suffix_size)
+  tail_places = min(places, 8 * shape.tail_words - suffix_size)
   tail_size = tail_places + suffix_size
-  first_word_size = tail_size - 8 * (layout.tail_words - 1)
+  first_word_size = tail_size - 8 * (shape.tail_words - 1)
   head_places = places - tail_places
   point = 56 - 8 * head_places
   proof words.power_of_ten(tail_places)
   Format {
-    layout,
+    shape,
     places,
     tail_size,
     tail_masks: [
@@ -132,14 +132,14 @@ pub spec fn Format.finds(self, row: [u64; 4], length: u64, bits: Int) -> Bool {
 
 pub spec fn Format.are_words_at(self, row: [u64; 4], text: [u8], end: Int) -> Bool {
   is_word_at(row[0], text, end - @tail_size - 8) and every j in 1..4 {
-    j > @layout.tail_words or is_word_at(row[j], text, end - 8 * (@layout.tail_words + 1 - j))
+    j > @shape.tail_words or is_word_at(row[j], text, end - 8 * (@shape.tail_words + 1 - j))
   }
 }
 
 // Says that a lane has no length, or else is right. With an exponent, its Factor is left for later.
 pub spec fn Format.is_right(self, row: [u64; 4], decimals: Decimals, k: lanes.Lane) -> Bool {
   length = decimals.lengths[k]
-  has_factor = if @layout.has_exponent {
+  has_factor = if @shape.has_exponent {
     rounding.is_only_sign(decimals.fields[k])
   } else {
     decimals.has_factor(k)
@@ -151,30 +151,30 @@ pub spec fn Format.is_right(self, row: [u64; 4], decimals: Decimals, k: lanes.La
     and (length == 0 or (row[0] != 0 and @finds(row, length, decimals.bits(k))))
 }
 
-// `word` gives a lane's head, at 0, and then the words that end with its tail. `layout` is the
-// format's own, and is a literal, so that each layout gets code with only what it needs.
-pub inline fn Format.read(self, layout: Layout, word: fn(Int, lanes.Lane) -> u64) -> Decimals {
-  require layout == @layout
+// `word` gives a lane's head, at 0, and then the words that end with its tail. `shape` is the
+// format's own, and is a literal, so that each shape gets code with only what it needs.
+pub inline fn Format.read(self, shape: Shape, word: fn(Int, lanes.Lane) -> u64) -> Decimals {
+  require shape == @shape
   claim every k in 0..lanes.count {
     @is_right([word(0, k), word(1, k), word(2, k), word(3, k)], result, k)
   }
 
   head = @read_heads(lanes.row(k => word(0, k)))
-  tail = @read_tails(layout, word)
+  tail = @read_tails(shape, word)
 
   // This only wraps in a lane that doesn't fit, or isn't a number, and so gets no length.
   digits = lanes.row(k => {
-    if layout.tail_words == 0 {
+    if shape.tail_words == 0 {
       head.digits[k]
     } else {
       head.digits[k] *% @head_scale +% tail.digits[k]
     }
   })
 
-  tail_length = if layout.tail_words == 0 { 0 } else { u64(8 * @tail_size) }
+  tail_length = if shape.tail_words == 0 { 0 } else { u64(8 * @tail_size) }
   lengths = lanes.row(k => {
-    fits = (layout.tail_words <= 1) | (head.digits[k] < @head_limit)
-    has_tail = (layout.tail_words == 0) | (tail.errors[k] == 0)
+    fits = (shape.tail_words <= 1) | (head.digits[k] < @head_limit)
+    has_tail = (shape.tail_words == 0) | (tail.errors[k] == 0)
     is_number = (head.lengths[k] >= @min_head_length) & has_tail & fits
     unsigned = head.lengths[k] + tail_length
     signed = if is_minus(head.before[k]) { unsigned + 8 } else { unsigned }
@@ -182,7 +182,7 @@ pub inline fn Format.read(self, layout: Layout, word: fn(Int, lanes.Lane) -> u64
   })
 
   var exponents: [LaneExponent; lanes.count] = [-@places; lanes.count]
-  if layout.has_exponent {
+  if shape.has_exponent {
     for k in 0..lanes.count { exponents[k] = tail.exponents[k] - @places }
   }
 
@@ -246,17 +246,17 @@ inline fn is_minus(before: u64) -> Bool { before == '-' ^ '0' }
 // A lane's `errors` is zero if its tail is well formed, and otherwise the rest means nothing.
 data Tails { digits: Row, exponents: [Int; lanes.count], errors: Row }
 
-inline fn Format.read_tails(self, layout: Layout, word: fn(Int, lanes.Lane) -> u64) -> Tails {
-  proved require layout == @layout
+inline fn Format.read_tails(self, shape: Shape, word: fn(Int, lanes.Lane) -> u64) -> Tails {
+  proved require shape == @shape
   claim every k in 0..lanes.count { -128 < result.exponents[k] < 128 }
   claim every k in 0..lanes.count {
-    if result.errors[k] == 0 or layout.tail_words == 0 {
+    if result.errors[k] == 0 or shape.tail_words == 0 {
       @is_tail(word(1, k), word(2, k), word(3, k), result.digits[k], result.exponents[k])
     }
   }
 
   var digits = [u64(0); lanes.count], errors = [u64(0); lanes.count]
-  whole_words = layout.tail_words - Int(layout.has_exponent)
+  whole_words = shape.tail_words - Int(shape.has_exponent)
   for j in 0..whole_words {
     invariant every k in 0..lanes.count {
       if errors[k] == 0 or j == 0 { @are_whole_words(word(1, k), word(2, k), j, digits[k]) }
@@ -281,7 +281,7 @@ inline fn Format.read_tails(self, layout: Layout, word: fn(Int, lanes.Lane) -> u
     }
   }
 
-  if not layout.has_exponent { return Tails { digits, exponents: [0; lanes.count], errors } }
+  if not shape.has_exponent { return Tails { digits, exponents: [0; lanes.count], errors } }
   last = read_exponent_words(
     lanes.row(k => word(1 + whole_words, k)),
     @tail_masks[whole_words],

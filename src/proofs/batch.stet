@@ -218,8 +218,8 @@ proof fn fixed_lane_is_right(
 spec fn Source.suits(self, format: Format) -> Bool {
   @mark is :end
     and @text.size <= Size.max_items()
-    and @word_count == 1 + format.layout.tail_words
-    and @has_factors != format.layout.has_exponent
+    and @word_count == 1 + format.shape.tail_words
+    and @has_factors != format.shape.has_exponent
     and @offsets[0] == -8 - format.tail_size
     and every j in 1..4 { @offsets[j] == 8 * (j - @word_count) }
 }

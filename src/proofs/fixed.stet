@@ -2,12 +2,12 @@
 
 part of fixed
 
-spec fn Format.tail_places(self) -> Int { @tail_size - exponent_size * Int(@layout.has_exponent) }
+spec fn Format.tail_places(self) -> Int { @tail_size - exponent_size * Int(@shape.has_exponent) }
 spec fn Format.head_places(self) -> Int { @places - @tail_places() }
 
 // This is where the tail starts in one of its words.
 spec fn Format.first_byte(self, j: Int) -> Int {
-  min(max(8 * (@layout.tail_words - j) - @tail_size, 0), 8)
+  min(max(8 * (@shape.tail_words - j) - @tail_size, 0), 8)
 }
 
 spec fn bytes_from(first: Int) -> u64 {
@@ -17,8 +17,8 @@ spec fn bytes_from(first: Int) -> u64 {
 spec fn Format.has_fitting_sizes(self) -> Bool {
   0 <= @head_places() <= 4
     and 0 <= @tail_places() <= 18
-    and @tail_size <= 8 * @layout.tail_words
-    and (@layout.tail_words <= 1 or @tail_size > 12)
+    and @tail_size <= 8 * @shape.tail_words
+    and (@shape.tail_words <= 1 or @tail_size > 12)
     and @min_head_length == 8 * (@head_places() + 2)
 }
 
@@ -29,14 +29,14 @@ spec fn Format.has_fitting_masks(self) -> Bool {
     and @head_nines == nines ^ (u64(9) <<% point)
     and @through_point == u64.max_value() >> (56 - point)
     and every j in 0..3 {
-      j >= @layout.tail_words or @tail_masks[j] == bytes_from(@first_byte(j))
+      j >= @shape.tail_words or @tail_masks[j] == bytes_from(@first_byte(j))
     }
 }
 
 spec fn Format.has_fitting_scales(self) -> Bool {
   @head_scale == pow10(@tail_places())
     and @head_limit == pow10(group_size - @tail_places())
-    and if @layout.has_exponent {
+    and if @shape.has_exponent {
       @field == 0
     } else {
       @power == rounding.factor(-@places).power and @field == rounding.factor(-@places).field
@@ -178,8 +178,8 @@ spec fn Format.are_whole_words(self, one: u64, two: u64, count: Int, digits: Int
 }
 
 spec fn Format.is_tail(self, one: u64, two: u64, three: u64, digits: u64, exponent: Int) -> Bool {
-  match @layout {
-    :short | :long => @are_whole_words(one, two, @layout.tail_words, digits) and exponent == 0
+  match @shape {
+    :short | :long => @are_whole_words(one, two, @shape.tail_words, digits) and exponent == 0
     :scientific => is_exponent_word(one, @first_byte(0), digits, exponent)
     :long_scientific => {
       @are_whole_words(one, two, 2, digits / 10_000)
@@ -197,7 +197,7 @@ proof fn long_tail(
   last: u64,
   exponent: Int,
 ) {
-  require format.layout is :long_scientific, format.are_whole_words(one, two, 2, digits)
+  require format.shape is :long_scientific, format.are_whole_words(one, two, 2, digits)
   require is_exponent_word(three, format.first_byte(2), last, exponent)
   claim format.is_tail(one, two, three, digits *% 10_000 +% last, exponent)
 
@@ -237,12 +237,12 @@ proof fn tail_in_text(
   claim is_exponent(text, e, end), exponent == exponent_value(text, e, end)
 
   spec first = format.first_byte(0)
-  if format.layout is :long { words.word_has_digits(row[1], text, end - 8, first, 8) }
-  if format.layout is :scientific {
+  if format.shape is :long { words.word_has_digits(row[1], text, end - 8, first, 8) }
+  if format.shape is :scientific {
     exponent_word_in_text(row[1], first, digits, exponent, text, end)
   }
 
-  if format.layout is :long_scientific {
+  if format.shape is :long_scientific {
     words.word_has_digits(row[1], text, end - 24, first, 8)
     words.word_has_digits(row[2], text, end - 16, format.first_byte(1), 8)
     exponent_word_in_text(row[3], 0, digits % 10_000, exponent, text, end)
@@ -294,11 +294,11 @@ proof fn head_and_tail_join(text: [u8], first: Int, point: Int, middle: Int, e: 
 
 proof fn tail_fits(format: Format, row: [u64; 4], head: u64, tail: u64, exponent: Int) {
   require format.is_tail(row[1], row[2], row[3], tail, exponent), head < 1_000_000
-  require format.layout.tail_words <= 1 or head < format.head_limit
+  require format.shape.tail_words <= 1 or head < format.head_limit
   claim head * format.head_scale + tail < 1 << 64
 
   spec places = format.tail_places()
-  if format.layout.tail_words <= 1 {
+  if format.shape.tail_words <= 1 {
     pow10_grows(places, 8)
   } else {
     pow10_of_sum(group_size - places, places)
@@ -322,10 +322,10 @@ proof fn lane_is_found(
 
   require length <= 56, format.is_head(row[0], length, head, before)
   require format.is_tail(row[1], row[2], row[3], tail, exponent)
-  require format.layout.tail_words <= 1 or head < format.head_limit
+  require format.shape.tail_words <= 1 or head < format.head_limit
 
   claim row[0] != 0, length % 8 == 0, head *% format.head_scale +% tail == digits
-  claim format.layout.tail_words > 0 or (digits == head and format.tail_size == 0)
+  claim format.shape.tail_words > 0 or (digits == head and format.tail_size == 0)
   claim format.finds(row, u64(8 * size), bits)
 
   tail_fits(format, row, head, tail, exponent)
