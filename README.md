@@ -171,7 +171,7 @@ These modules never run. They give the claims their meaning, and src/proofs/ has
 | numerals, syntax, grammar | Which texts are numbers, and what each is worth. |
 | spacing | What a stream makes of its bytes, one at a time. |
 | findings, lines, transcripts | What a field holds, what a line gives, and what a stream of records makes of its bytes. |
-| marks | Where a batch's numbers start and end, and why lengths that add up mean that each was read whole. |
+| tags | Where a batch's numbers start and end, and why lengths that add up mean that each was read whole. |
 | floats | The two facts about floats that the proofs suppose. |
 | visits | A record, for proofs alone, of what a visitor has been given. |
 

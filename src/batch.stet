@@ -1,14 +1,14 @@
 // The hot path of a stream. It takes a few hundred numbers through four short loops, none of which
 // has a branch that depends on one number:
 //
-// 1. Mark where the numbers start and end, 64 bytes at a time.
+// 1. Tag where the numbers start and end, 64 bytes at a time.
 // 2. Copy a few words of each into arrays, so that a vector can hold the same word of eight.
 // 3. Check and combine their digits, eight numbers at a time.
 // 4. Round and visit them, eight at a time.
 //
 // A lane never counts white space in its number's length, and so can't reach into another number.
 // If the lengths add up to all the bytes that aren't white space, every number was therefore read
-// whole. If they don't, the batch is declined before anything has been visited. marks.stet
+// whole. If they don't, the batch is declined before anything has been visited. tags.stet
 // proves that.
 
 part proofs/batch
@@ -18,12 +18,12 @@ import ./exact { nearest_signed }
 import ./fixed { Format, Shape }
 import ./floats
 import ./lanes { Row }
-import ./marks { Mark, count_before, is_filled, is_found, is_mask, is_rest_of_mask, position }
 import ./numerals { byte_at }
 import ./ragged
 import ./rounding { Decimals, LaneExponent, is_negative_field }
 import ./significand
 import ./spacing { are_numbers, is_space }
+import ./tags { Tag, count_before, is_filled, is_found, is_mask, is_rest_of_mask, position }
 import ./visits { Visits }
 import ./white_space { is_white_space }
 import ./words
@@ -32,7 +32,7 @@ const window_size = 64
 const max_windows = 128
 const prefetch_distance = 4096
 
-pub const margin = marks.margin
+pub const margin = tags.margin
 
 // A batch needs this much text from where it starts.
 pub const min_text_size = window_size + margin
@@ -53,7 +53,7 @@ type Exponents = [LaneExponent; capacity]
 type Count = Int where 0 <= it < enough + window_size
 type WindowCount = Int where 0 <= it <= max_windows
 
-// These say where each column's word starts, from a number's mark.
+// These say where each column's word starts, from a number's tag.
 type Offset = Int where -margin <= it <= margin - 8
 type Offsets = [Offset; 4]
 
@@ -92,7 +92,7 @@ pub fn Batch.read(edit self, text: [u8], from: Size) -> Size? {
   claim never panics
 
   padded = text[from - margin..]
-  @mark(padded)
+  @tag(padded)
   if @size <= 0 { return none }
   proof spacing.same_bytes_go_alike(spacing.Progress {}, padded, margin, text, from, @size)
   if @first_format(text[from..]) is some(format) and @read_fixed(padded, format) {
@@ -189,10 +189,10 @@ fn Batch.settle(edit self, at: Size, doubts: u64) {
   }
 }
 
-// Marks as many whole windows as it needs. `padded` starts `margin` bytes before the first.
-simd fn Batch.mark(edit self, padded: [u8]) {
+// Tags as many whole windows as it needs. `padded` starts `margin` bytes before the first.
+simd fn Batch.tag(edit self, padded: [u8]) {
   require padded.size >= margin + min_text_size
-  claim @has_marked(padded)
+  claim @has_tagged(padded)
   claim never panics
 
   text = padded[margin..padded.size - margin]
@@ -203,7 +203,7 @@ simd fn Batch.mark(edit self, padded: [u8]) {
     invariant at <= text.size, count == count_before(padded, :end, at)
     invariant filled_size == count_before(padded, :filled, at)
 
-    // Each window so far has its marks, and the last one's top bit is carried into the next.
+    // Each window so far has its tags, and the last one's top bit is carried into the next.
     invariant are_masks(@starts, window_count, padded, :start)
       and are_masks(@ends, window_count, padded, :end)
       and filled >> 63 == Int(is_filled(padded, at - 1))
@@ -216,9 +216,9 @@ simd fn Batch.mark(edit self, padded: [u8]) {
     follows_filled = (filled <<% 1) | carried
     ends = ~filled & follows_filled
     proof {
-      marks.masks_follow(filled, carried, padded, at)
-      marks.mask_is_counted(filled, padded, :filled, at)
-      marks.mask_is_counted(ends, padded, :end, at)
+      tags.masks_follow(filled, carried, padded, at)
+      tags.mask_is_counted(filled, padded, :filled, at)
+      tags.mask_is_counted(ends, padded, :end, at)
       one_more_mask(@starts, window_count, filled & ~follows_filled, padded, :start)
       one_more_mask(@ends, window_count, ends, padded, :end)
     }
@@ -230,7 +230,7 @@ simd fn Batch.mark(edit self, padded: [u8]) {
     window_count += 1
   }
 
-  proof marks.cut_is_counted(filled, padded, window_size * (window_count - 1))
+  proof tags.cut_is_counted(filled, padded, window_size * (window_count - 1))
   cut_size = (~filled).leading_zeros()
   @window_count = window_count
   @count = count
@@ -244,9 +244,9 @@ fn Batch.first_format(self, text: [u8]) -> Format? {
   Format.of(try text.slice(masks.first_set_bit(@starts[0]), masks.first_set_bit(@ends[0])))
 }
 
-// This and `read_ragged` return whether each mark had one whole number.
+// This and `read_ragged` return whether each tag had one whole number.
 simd fn Batch.read_fixed(edit self, padded: [u8], format: Format) -> Bool {
-  proved require @has_marked(padded)
+  proved require @has_tagged(padded)
   claim if result { @has_read(padded) and @is_ready() }
   claim never panics
 
@@ -259,7 +259,7 @@ simd fn Batch.read_fixed(edit self, padded: [u8], format: Format) -> Bool {
 }
 
 inline fn Batch.read_shape(edit self, padded: [u8], format: Format, shape: Shape) -> Bool {
-  proved require @has_marked(padded), shape == format.shape
+  proved require @has_tagged(padded), shape == format.shape
   claim if result { @has_read(padded) and @is_ready() }
   claim never panics
 
@@ -272,7 +272,7 @@ inline fn Batch.read_shape(edit self, padded: [u8], format: Format, shape: Shape
   ]
   spec source = Source {
     text: padded,
-    mark: :end,
+    tag: :end,
     offsets,
     word_count,
     has_factors: not shape.has_exponent,
@@ -326,14 +326,14 @@ inline fn Batch.look_up_factors(edit self) {
 }
 
 simd fn Batch.read_ragged(edit self, padded: [u8]) -> Bool {
-  proved require @has_marked(padded)
+  proved require @has_tagged(padded)
   claim if result { @has_read(padded) and @is_ready() }
   claim never panics
 
   offsets: Offsets = [0, 8, 16, 24]
   spec source = Source {
     text: padded,
-    mark: :start,
+    tag: :start,
     offsets,
     word_count: ragged.word_count,
     has_factors: true,
@@ -394,7 +394,7 @@ inline fn Batch.store(
 }
 
 inline fn Batch.adds_up(self, tally: Tally, source: ProofOnly<Source>) -> Bool {
-  proved require @has_marked(source.text), source.mark is :start | :end
+  proved require @has_tagged(source.text), source.tag is :start | :end
   proved require @count <= tally.taken.size <= capacity, @is_partly_read(source, tally)
   claim if result { @has_read(source.text) }
   claim if source.has_factors { @is_ready() } else { have_only_signs(@columns, 0, @count) }
@@ -412,41 +412,36 @@ inline fn Batch.adds_up(self, tally: Tally, source: ProofOnly<Source>) -> Bool {
 inline fn Batch.copy_words(
   edit self,
   padded: [u8],
-  mark: Mark,
+  tag: Tag,
   usual_count: Int,
   word_count: Int,
   offsets: Offsets,
   source: ProofOnly<Source>,
 ) {
   require padded.size >= window_size * @window_count + 2 * margin
-  proved require @has_marked(padded),
-    mark is :start | :end,
+  proved require @has_tagged(padded),
+    tag is :start | :end,
     0 <= usual_count <= 8,
     1 <= word_count <= 4
-  proved require source.text == padded, source.mark == mark, source.copies(offsets, word_count)
+  proved require source.text == padded, source.tag == tag, source.copies(offsets, word_count)
   claim is_read_so_far(source, @count, @columns, @exponents, [])
   claim never panics
 
-  proof marks.marks_alternate(padded, window_size * @window_count)
+  proof tags.tags_alternate(padded, window_size * @window_count)
   var count: Size = 0
   for index in 0..@window_count {
-    invariant count == count_before(padded, mark, window_size * index),
+    invariant count == count_before(padded, tag, window_size * index),
       are_copied(source, @columns, 0, count)
 
     window = padded[window_size * index..][..window_size + 2 * margin]
-    var rest = if mark is :start { @starts[index] } else { @ends[index] }, at = count
+    var rest = if tag is :start { @starts[index] } else { @ends[index] }, at = count
     proof {
-      prove is_mask(rest, padded, mark, window_size * index) by {
-        mask_at(if mark is :start { @starts } else { @ends }, @window_count, padded, mark, index)
+      prove is_mask(rest, padded, tag, window_size * index) by {
+        mask_at(if tag is :start { @starts } else { @ends }, @window_count, padded, tag, index)
       }
 
-      marks.mask_is_counted(rest, padded, mark, window_size * index)
-      marks.counts_grow(
-        padded,
-        mark,
-        window_size * index + window_size,
-        window_size * @window_count,
-      )
+      tags.mask_is_counted(rest, padded, tag, window_size * index)
+      tags.counts_grow(padded, tag, window_size * index + window_size, window_size * @window_count)
     }
 
     count += rest.count_ones()
@@ -482,28 +477,28 @@ inline fn copy_next(
   at: Size,
   window: [u8],
   edit rest: u64,
-  mark_count: Int,
+  tag_count: Int,
   word_count: Int,
   offsets: Offsets,
   place: ProofOnly<Place>,
 ) {
-  proved require mark_count >= 0, at + mark_count <= capacity, 0 <= word_count <= 4
+  proved require tag_count >= 0, at + tag_count <= capacity, 0 <= word_count <= 4
   proved require place.source.copies(offsets, word_count), place.is_window(window)
   proved require place.is_copied_to(columns, at, rest)
-  claim place.is_copied_to(columns, at + mark_count, rest)
-  claim mark_count == 0 or rest == 0 or rest < old rest
+  claim place.is_copied_to(columns, at + tag_count, rest)
+  claim tag_count == 0 or rest == 0 or rest < old rest
   claim never panics
 
-  for i in 0..mark_count {
+  for i in 0..tag_count {
     invariant place.is_copied_to(columns, at + i, rest), i == 0 or rest == 0 or rest < old rest
 
-    spec (before, marked) = (columns, rest)
-    mark = masks.first_set_bit(rest)
+    spec (before, tagged) = (columns, rest)
+    bit = masks.first_set_bit(rest)
     rest = masks.clear_first_set_bit(rest)
     for j in 0..word_count {
-      columns[j][at + i] = window[margin + offsets[j]..].load_le64(mark)
+      columns[j][at + i] = window[margin + offsets[j]..].load_le64(bit)
     }
 
-    proof one_more_is_copied(place, window, before, columns, at + i, marked)
+    proof one_more_is_copied(place, window, before, columns, at + i, tagged)
   }
 }

@@ -32,7 +32,7 @@ fn expect_only_numbers_accepted(number: Str) {
 fn is_read_as_fixed(text: Str) -> Bool {
   padded = batches.pad(text)
   var numbers = Batch()
-  numbers.mark(padded)
+  numbers.tag(padded)
   numbers.first_format(padded[margin..]) is some(format) and numbers.read_fixed(padded, format)
 }
 

@@ -56,10 +56,10 @@ pub simd fn read_numbers(
     var starts = filled & ~(filled <<% 1), ends = ~filled & (filled <<% 1)
     spec var done = 0
     while ends != 0 {
-      // The window's first `done` bytes have been read, and the marks that are left come after
+      // The window's first `done` bytes have been read, and the tags that are left come after
       // them.
       invariant 0 <= done <= window_size
-        and are_marks_from(filled, done, starts, ends)
+        and are_tags_from(filled, done, starts, ends)
         and are_numbers(text, from, at + done, numbers_in(text, from, at + done))
       invariant visits.numbers() == (old visits).numbers() + numbers_in(text, from, at + done)
 

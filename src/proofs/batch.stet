@@ -1,29 +1,29 @@
-// Says what a Batch holds after each of its loops: marks, then words, then numbers, then doubles.
+// Says what a Batch holds after each of its loops: tags, then words, then numbers, then doubles.
 
 part of batch
 
-spec fn are_masks(words: [u64], count: Int, text: [u8], mark: Mark) -> Bool {
-  count <= 0 or has_masks(words, count, text, mark)
+spec fn are_masks(words: [u64], count: Int, text: [u8], tag: Tag) -> Bool {
+  count <= 0 or has_masks(words, count, text, tag)
 }
 
-spec fn has_masks(words: [u64], count: Int, text: [u8], mark: Mark) -> Bool {
+spec fn has_masks(words: [u64], count: Int, text: [u8], tag: Tag) -> Bool {
   opaque
 
-  count <= words.size and every i in 0..count { is_mask(words[i], text, mark, window_size * i) }
+  count <= words.size and every i in 0..count { is_mask(words[i], text, tag, window_size * i) }
 }
 
-proof fn one_more_mask(words: [u64], count: Int, word: u64, text: [u8], mark: Mark) {
-  require 0 <= count < words.size, are_masks(words, count, text, mark)
-  require is_mask(word, text, mark, window_size * count)
-  claim are_masks(words.with_item_at(count, word), count + 1, text, mark)
+proof fn one_more_mask(words: [u64], count: Int, word: u64, text: [u8], tag: Tag) {
+  require 0 <= count < words.size, are_masks(words, count, text, tag)
+  require is_mask(word, text, tag, window_size * count)
+  claim are_masks(words.with_item_at(count, word), count + 1, text, tag)
 }
 
-proof fn mask_at(words: [u64], count: Int, text: [u8], mark: Mark, index: Int) {
-  require 0 <= index < count <= words.size, are_masks(words, count, text, mark)
-  claim is_mask(words[index], text, mark, window_size * index)
+proof fn mask_at(words: [u64], count: Int, text: [u8], tag: Tag, index: Int) {
+  require 0 <= index < count <= words.size, are_masks(words, count, text, tag)
+  claim is_mask(words[index], text, tag, window_size * index)
 }
 
-spec fn Batch.has_marked(self, text: [u8]) -> Bool {
+spec fn Batch.has_tagged(self, text: [u8]) -> Bool {
   0 <= @size <= window_size * @window_count <= text.size - 2 * margin
     and are_masks(@starts, @window_count, text, :start)
     and are_masks(@ends, @window_count, text, :end)
@@ -33,13 +33,7 @@ spec fn Batch.has_marked(self, text: [u8]) -> Bool {
 }
 
 // Says where the columns' words come from, and whether reading them finds their Factors too.
-spec data Source {
-  text: List<u8>,
-  mark: Mark,
-  offsets: Offsets,
-  word_count: Int,
-  has_factors: Bool,
-}
+spec data Source { text: List<u8>, tag: Tag, offsets: Offsets, word_count: Int, has_factors: Bool }
 
 spec fn Source.copies(self, offsets: Offsets, word_count: Int) -> Bool {
   @offsets == offsets and @word_count == word_count
@@ -48,7 +42,7 @@ spec fn Source.copies(self, offsets: Offsets, word_count: Int) -> Bool {
 spec fn Source.has_word(self, word: u64, column: Int, index: Int) -> Bool {
   opaque
 
-  at = margin + position(@text, @mark, index)
+  at = margin + position(@text, @tag, index)
   0 <= column < 4 and words.is_word_at(word, @text, at + @offsets[column])
 }
 
@@ -76,27 +70,27 @@ spec fn Place.is_window(self, window: [u8]) -> Bool {
     and window == @source.text[@start..@start + window_size + 2 * margin]
 }
 
-// Says that the marks that are left come from this index on, and all those before have been copied.
+// Says that the tags that are left come from this index on, and all those before have been copied.
 spec fn Place.is_copied_to(self, columns: Columns, index: Int, rest: u64) -> Bool {
-  total = count_before(@source.text, @source.mark, @start + window_size)
+  total = count_before(@source.text, @source.tag, @start + window_size)
   index >= 0
     and rest.count_ones() == max(total - index, 0)
-    and is_rest_of_mask(rest, @source.text, @source.mark, @start)
+    and is_rest_of_mask(rest, @source.text, @source.tag, @start)
     and are_copied(@source, columns, 0, min(index, total))
 }
 
-spec fn window_word(window: [u8], mark: Int, offset: Offset) -> u64 {
-  at = margin + offset + mark
+spec fn window_word(window: [u8], bit: Int, offset: Offset) -> u64 {
+  at = margin + offset + bit
   if 0 <= at <= window.size - 8 { window.load_le64(at) } else { 0 }
 }
 
-proof fn word_is_copied(place: Place, window: [u8], mark: Int, column: Int, index: Int) {
+proof fn word_is_copied(place: Place, window: [u8], bit: Int, column: Int, index: Int) {
   spec source = place.source
 
-  require place.is_window(window), 0 <= mark < window_size, 0 <= column < 4
-  require position(source.text, source.mark, index) == place.start + mark
+  require place.is_window(window), 0 <= bit < window_size, 0 <= column < 4
+  require position(source.text, source.tag, index) == place.start + bit
 
-  claim source.has_word(window_word(window, mark, source.offsets[column]), column, index)
+  claim source.has_word(window_word(window, bit, source.offsets[column]), column, index)
 }
 
 proof fn one_more_is_copied(
@@ -108,27 +102,27 @@ proof fn one_more_is_copied(
   rest: u64,
 ) {
   spec source = place.source
-  spec mark = rest.trailing_zeros()
+  spec bit = rest.trailing_zeros()
 
   require place.is_window(window), place.is_copied_to(before, index, rest), index < capacity
   require are_same_rows(after, before, 0, index), source.word_count <= 4
   require every j in 0..source.word_count {
-    after[j][index] == window_word(window, mark, source.offsets[j])
+    after[j][index] == window_word(window, bit, source.offsets[j])
   }
 
   claim place.is_copied_to(after, index + 1, rest & (rest -% 1))
 
-  spec total = count_before(source.text, source.mark, place.start + window_size)
+  spec total = count_before(source.text, source.tag, place.start + window_size)
   prove are_copied(source, after, 0, min(index, total))
   prove (rest == 0) == (rest.count_ones() == 0) by bits
   if rest != 0 {
-    marks.rest_is_counted(rest, source.text, source.mark, place.start)
-    marks.clearing_a_mark(rest, source.text, source.mark, place.start)
-    marks.position_of_mark(source.text, source.mark, place.start + mark)
+    tags.rest_is_counted(rest, source.text, source.tag, place.start)
+    tags.clearing_a_tag(rest, source.text, source.tag, place.start)
+    tags.position_of_tag(source.text, source.tag, place.start + bit)
     prove every j in 0..4 {
       j >= source.word_count or source.has_word(after[j][index], j, index)
     } by {
-      word_is_copied(place, window, mark, j, index)
+      word_is_copied(place, window, bit, j, index)
     }
   }
 }
@@ -169,7 +163,7 @@ spec fn have_only_signs(columns: Columns, from: Int, to: Int) -> Bool {
   }
 }
 
-// Says that a lane's length and number are right for its mark, if it was given that mark's words.
+// Says that a lane's length and number are right for its tag, if it was given that tag's words.
 spec fn is_right_lane(
   source: Source,
   columns: Columns,
@@ -187,7 +181,7 @@ spec fn is_right_lane(
       rounding.is_only_sign(decimals.fields[k])
     })
     and (not is_copied(source, columns, i)
-      or is_found(source.text, source.mark, i, length, decimals.bits(k)))
+      or is_found(source.text, source.tag, i, length, decimals.bits(k)))
 }
 
 spec fn is_right_row(source: Source, columns: Columns, at: Int, decimals: Decimals) -> Bool {
@@ -216,7 +210,7 @@ proof fn fixed_lane_is_right(
 }
 
 spec fn Source.suits(self, format: Format) -> Bool {
-  @mark is :end
+  @tag is :end
     and @text.size <= Size.max_items()
     and @word_count == 1 + format.shape.tail_words
     and @has_factors != format.shape.has_exponent
@@ -248,7 +242,7 @@ proof fn fixed_row_is_right(
 }
 
 spec fn Source.suits_ragged(self) -> Bool {
-  @mark is :start
+  @tag is :start
     and @text.size <= Size.max_items()
     and @has_factors
     and @copies([0, 8, 16, 24], ragged.word_count)
@@ -279,7 +273,7 @@ spec fn is_row_so_far(
   }
 
   if i >= count { return taken[i] == 0 }
-  is_found(source.text, source.mark, i, taken[i], number_at(columns, exponents, i))
+  is_found(source.text, source.tag, i, taken[i], number_at(columns, exponents, i))
     and if source.has_factors {
       has_factor(columns, exponents, i)
     } else {
@@ -376,7 +370,7 @@ proof fn all_is_read(
 ) {
   spec text = source.text
 
-  require source.mark is :start | :end,
+  require source.tag is :start | :end,
     0 <= size <= text.size,
     count == count_before(text, :end, size)
   require count <= taken.size <= count + lanes.count,
@@ -397,7 +391,7 @@ proof fn all_is_read(
   spec numbers = numbers_in(columns, exponents, count)
 
   if is_space(byte_at(text, margin - 1)) and taken.sum() == 8 * count_before(text, :filled, size) {
-    marks.lengths_add_up(text, source.mark, taken, numbers, size)
+    tags.lengths_add_up(text, source.tag, taken, numbers, size)
   }
 }
 
