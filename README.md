@@ -153,7 +153,7 @@ Words are slower than columns, since they're counted a byte at a time, and a pow
 | windows | Finds a stream's numbers one at a time, where a batch is declined or doesn't fit. |
 | quick | Reads one number of up to 19 digits, with a shortcut for a PDB coordinate, and declines anything unusual. |
 | scanner | Reads what's left: long numbers, malformed ones and those cut by a chunk's end. |
-| words, lanes | Check and combine eight digits at a time in a 64-bit word, and in eight such words side by side. |
+| packed, lanes | Check and combine eight digits at a time in a 64-bit word, and in eight such words side by side. |
 | rounding, powers | Multiply by a 128-bit power of five, from a table that's computed at build time, and read the double off the top bits. |
 | significand, natural | Keep the first 779 digits, and settle a doubtful rounding with long integers on the stack. |
 | layouts | Checks a layout. records.stet, beside doubles.stet, splits chunks into lines for it. |

@@ -19,6 +19,7 @@ import ./fixed { Format, Shape }
 import ./floats
 import ./lanes { Row }
 import ./numerals { byte_at }
+import ./packed
 import ./ragged
 import ./rounding { Decimals, LaneExponent, is_negative_field }
 import ./significand
@@ -26,7 +27,6 @@ import ./spacing { are_numbers, is_space }
 import ./tags { Tag, count_before, is_filled, is_found, is_mask, is_rest_of_mask, position }
 import ./visits { Visits }
 import ./white_space { is_white_space }
-import ./words
 
 const window_size = 64
 const max_windows = 128

@@ -17,12 +17,12 @@ import ./exact { nearest_signed }
 import ./grammar { exponent_value, is_exponent }
 import ./lanes { Row, high_half, is_excess, low_half }
 import ./numerals { are_digits, byte_at, is_digit, value_of }
+import ./packed {
+  are_values, byte, decimal_value, every_byte, has_digits, is_word_at, written_value,
+}
 import ./rounding { Decimals, LaneExponent, is_negative_field, signed_field }
 import ./significand { group_size }
 import ./syntax { is_number }
-import ./words {
-  are_values, byte, decimal_value, every_byte, has_digits, is_word_at, written_value,
-}
 
 const zeros = every_byte * '0'
 const nines = every_byte * 9
@@ -93,7 +93,7 @@ fn Format.compute(places: Places, has_exponent: Bool) -> Format? {
   first_word_size = tail_size - 8 * (shape.tail_words - 1)
   head_places = places - tail_places
   point = 56 - 8 * head_places
-  proof words.power_of_ten(tail_places)
+  proof packed.power_of_ten(tail_places)
   Format {
     shape,
     places,
@@ -107,8 +107,8 @@ fn Format.compute(places: Places, has_exponent: Bool) -> Format? {
     head_nines: nines ^ (u64(9) << point),
     through_point: u64.max_value() >> (8 * head_places),
     min_head_length: u64(8 * (head_places + 2)),
-    head_scale: words.powers_of_ten[tail_places],
-    head_limit: words.powers_of_ten[group_size - tail_places],
+    head_scale: packed.powers_of_ten[tail_places],
+    head_limit: packed.powers_of_ten[group_size - tail_places],
     power: if has_exponent { 0 } else { rounding.factor(-places).power },
     field: if has_exponent { 0 } else { rounding.factor(-places).field },
   }

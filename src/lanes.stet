@@ -1,7 +1,7 @@
 // Works on eight 64-bit words side by side, one for each of eight numbers. Inside a `simd fn`, each
 // loop here becomes a vector instruction or two.
 
-import ./words { are_values, byte, decimal_value, four_digits }
+import ./packed { are_values, byte, decimal_value, four_digits }
 
 pub const count = 8
 
@@ -58,7 +58,7 @@ pub spec fn is_excess(excess: u64, word: u64, limits: u64) -> Bool {
   every i in 0..8 { byte(excess, i) == max(byte(word, i) - byte(limits, i), 0) }
 }
 
-// Returns the number whose eight decimal digits are each word's bytes, as `words.combine` does.
+// Returns the number whose eight decimal digits are each word's bytes, as `packed.combine` does.
 pub inline fn combine(values: Row) -> Row {
   claim every k in 0..count {
     if are_values(values[k]) { result[k] == decimal_value(values[k]) }

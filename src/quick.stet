@@ -8,20 +8,20 @@ import ./exact { nearest_signed }
 import ./floats
 import ./grammar { after_sign, exponent_value, is_exponent }
 import ./numerals { are_digits, byte_at, followed_by, is_digit, value_of }
+import ./packed { byte, is_word_at, written_value }
 import ./rounding { UnitPower }
 import ./significand { group_size }
 import ./syntax { is_number, is_scaled_number }
-import ./words { byte, is_word_at, written_value }
 
-// Parses `text[start..end]`, times `10^power`. It loads whole words, so it's faster if the text
-// goes on past `end`.
+// Parses `text[start..end]`, times `10^power`. It loads eight bytes at a time, so it's faster if
+// the text goes on past `end`.
 pub inline fn parse(text: [u8], start: Size, end: Size, power: UnitPower = 0) -> F64? {
   require start < end <= text.size
   claim if result is some(value) { is_scaled_number(text, start, end, power, value.bits()) }
   claim never panics
 
   (is_negative, first) = read_sign(text, start)
-  (digits, exponent) = try (read_one_word(text, first, end) else read_parts(text, first, end))
+  (digits, exponent) = try (read_short(text, first, end) else read_parts(text, first, end))
   rounding.with_sign(try rounding.quick_nearest(digits, exponent + power), is_negative)
 }
 
@@ -54,9 +54,9 @@ pub inline fn parse_three_places(text: [u8]) -> F64 fails Declined {
   places = text.load_le32(text.size - 4) ^ 0x3030_302e
   values = u64(whole) | (u64(places) << 24)
   proof three_places_are_checked(text, values)
-  if words.above_nine(values) != 0 { fail Declined {} }
+  if packed.above_nine(values) != 0 { fail Declined {} }
   proof three_places_are_read(text, values, 0)
-  rounding.three_places(words.combine(values), is_negative)
+  rounding.three_places(packed.combine(values), is_negative)
 }
 
 // This counts up to three spaces at the start of a text.
@@ -93,9 +93,9 @@ pub inline fn parse_padded(text: [u8], power: UnitPower) -> F64 fails Declined {
     three_places_are_checked(text[padding / 8..], values)
   }
 
-  if words.above_nine(values) != 0 { fail Declined {} }
+  if packed.above_nine(values) != 0 { fail Declined {} }
   proof three_places_are_read(text[padding / 8..], values, power)
-  digits = words.combine(values)
+  digits = packed.combine(values)
   if power == 0 { return rounding.three_places(digits, is_negative) }
 
   // With a power the rounding can be in doubt, and may even be a tie.
@@ -105,21 +105,21 @@ pub inline fn parse_padded(text: [u8], power: UnitPower) -> F64 fails Declined {
 }
 
 // Returns the digits and the power of ten of a number such as 123.456, which has a point and fits
-// in a word. Most coordinates do, and with the point taken out, their digits are combined at once.
-inline fn read_one_word(text: [u8], start: Size, end: Size) -> (u64, Int)? {
+// in eight bytes. Most coordinates do, and with the point out, their digits are combined at once.
+inline fn read_short(text: [u8], start: Size, end: Size) -> (u64, Int)? {
   require start <= end <= text.size
   claim if result is some((digits, exponent)) { is_unsigned(text, start, end, digits, exponent) }
   claim never panics
 
   count = end - start - 1
   if not 1 <= count < 8 { return none }
-  word = words.load(text, start)
-  point = words.digit_count(word)
+  word = packed.load(text, start)
+  point = packed.digit_count(word)
   if point > count or text[start + point] != '.' { return none }
-  joined = words.without_byte(word, point)
-  if words.digit_count(joined) < count { return none }
+  joined = packed.without_byte(word, point)
+  if packed.digit_count(joined) < count { return none }
   proof point_is_taken_out(text, start, word, point, joined, count)
-  (words.leading_value(joined, count), point - count)
+  (packed.leading_value(joined, count), point - count)
 }
 
 // Returns the same for a number of any shape, by reading its parts in turn.
@@ -160,16 +160,16 @@ inline fn read_exponent(text: [u8], start: Size, end: Size) -> Int? {
   if end - start < 2 or text[start] is not 'e' | 'E' { return none }
   (is_negative, first) = read_sign(text, start + 1)
   count = end - first
-  word = words.load(text, first)
-  if not 1 <= count <= words.digit_count(word) { return none }
+  word = packed.load(text, first)
+  if not 1 <= count <= packed.digit_count(word) { return none }
   proof {
-    words.leading_digits(word, text, first, count)
+    packed.leading_digits(word, text, first, count)
     pow10_grows(count, 8)
     prove value_of(text, start, start + 1) == 0
     numerals.value_joins(text, start, first, end)
   }
 
-  Int(words.leading_value(word, count)) * (1 - 2 * Int(is_negative))
+  Int(packed.leading_value(word, count)) * (1 - 2 * Int(is_negative))
 }
 
 // Returns whether there's a minus, and the position after any sign. Signs come at random, so this
@@ -195,16 +195,16 @@ inline fn read_digits(text: [u8], start: Size, edit digits: u64) -> Size {
     invariant start <= at <= text.size, are_digits(text, start, at)
     invariant if so_far < 1 << 64 { digits == so_far }
 
-    word = words.load(text, at)
-    count = words.digit_count(word)
+    word = packed.load(text, at)
+    count = packed.digit_count(word)
     proof {
-      words.leading_digits(word, text, at, count)
-      words.power_of_ten(count)
+      packed.leading_digits(word, text, at, count)
+      packed.power_of_ten(count)
       numerals.value_grows(old digits, text, start, at, at + count)
       mul_monotonic(1, pow10(count), so_far)
     }
 
-    digits = digits *% words.powers_of_ten[count] +% words.leading_value(word, count)
+    digits = digits *% packed.powers_of_ten[count] +% packed.leading_value(word, count)
     if count < 8 { return at + count }
     at += 8
   }

@@ -39,12 +39,12 @@ test "twenty digits are declined, even if they wrap to a small number" {
   expect parse_whole("1844674407.3709551616") is none
 }
 
-test "the point can be anywhere in a word" {
+test "the point can be anywhere in a short number" {
   for count in 1..8 {
     for point in 0..=count {
       digits = "9876543"[..count]
       text = "{digits[..point]}.{digits[point..]}"
-      expect read_one_word(text, 0, text.size)
+      expect read_short(text, 0, text.size)
         == (digits.to_u64() else panic("it's a number"), point - count)
     }
   }

@@ -8,12 +8,12 @@ import ./exact { nearest_signed }
 import ./grammar
 import ./lanes { Row, flags_over_nine, is_excess, low_half }
 import ./numerals { are_digits, byte_at, value_of }
+import ./packed {
+  are_values, byte, decimal_value, every_byte, has_digits, is_word_at, powers_of_ten, written_value,
+}
 import ./rounding { Decimals, LaneExponent, is_negative_field, signed_field }
 import ./significand { group_size }
 import ./syntax { is_number }
-import ./words {
-  are_values, byte, decimal_value, every_byte, has_digits, is_word_at, powers_of_ten, written_value,
-}
 
 pub const word_count = 3
 

@@ -6,11 +6,11 @@ part proofs/significand
 import ./exact { infinity, versus_midpoint }
 import ./natural { Natural }
 import ./numerals { Written, are_digits, byte_at, followed_by, is_digit, value_of }
+import ./packed
 import ./powers
 import ./rounding
-import ./words
 
-// A word holds any number of this many digits.
+// A 64-bit word holds any number of this many digits.
 pub const group_size = 19
 
 // No midpoint between two doubles has more than 768 significant digits. So the digits after these
@@ -74,12 +74,12 @@ internal fn Significand.append(edit self, text: [u8], start: Size) -> Size {
     // The type's claim is true again after each run of digits.
     invariant holds(@groups, @digit_count, @has_dropped_nonzero, @written.value)
 
-    word = words.load(text, at)
-    count = min(words.digit_count(word), group_size - @digit_count % group_size)
-    proof words.leading_digits(word, text, at, count)
+    word = packed.load(text, at)
+    count = min(packed.digit_count(word), group_size - @digit_count % group_size)
+    proof packed.leading_digits(word, text, at, count)
     if count == 0 { return at }
     proof {
-      words.power_of_ten(count)
+      packed.power_of_ten(count)
       if @digit_count == 0 { first_digit_counts(text, at, at + count) }
       digits_are_kept(
         @groups,
@@ -92,7 +92,7 @@ internal fn Significand.append(edit self, text: [u8], start: Size) -> Size {
     }
 
     edit group = @groups[@digit_count / group_size]
-    group = group * words.powers_of_ten[count] + words.leading_value(word, count)
+    group = group * packed.powers_of_ten[count] + packed.leading_value(word, count)
     @written = proof_only(Written { value: followed_by(@written.value, text, at, at + count) })
     @digit_count += count
     at += count
@@ -168,8 +168,8 @@ fn Significand.kept_digits(self) -> Natural {
     invariant number.size <= i + 1, number.value() == kept_value(@groups, min(group_size * i, kept))
 
     size = min(kept - group_size * i, group_size)
-    proof words.power_of_ten(size)
-    number.multiply_add(words.powers_of_ten[size], @groups[i])
+    proof packed.power_of_ten(size)
+    number.multiply_add(packed.powers_of_ten[size], @groups[i])
   }
 
   number

@@ -14,7 +14,7 @@ import ./white_space { is_white_space }
 
 const window_size = 64
 
-// A word that starts in the window may reach past it.
+// A load of eight bytes that starts in the window may reach past it.
 const padded_size = window_size + 8
 
 // Visits numbers from a position that isn't inside one, and returns another such position. If it's

@@ -43,7 +43,7 @@ spec fn Source.has_word(self, word: u64, column: Int, index: Int) -> Bool {
   opaque
 
   at = margin + position(@text, @tag, index)
-  0 <= column < 4 and words.is_word_at(word, @text, at + @offsets[column])
+  0 <= column < 4 and packed.is_word_at(word, @text, at + @offsets[column])
 }
 
 spec fn is_copied(source: Source, columns: Columns, i: Int) -> Bool {

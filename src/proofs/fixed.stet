@@ -139,7 +139,7 @@ spec fn is_exponent_word(word: u64, first: Int, digits: Int, exponent: Int) -> B
 }
 
 proof fn exponent_word_is_read(word: u64, first: Int, differences: u64, values: u64) {
-  spec size = words.four_digits(values, 4)
+  spec size = packed.four_digits(values, 4)
   spec is_negative = has_negative_exponent(differences)
 
   require 0 <= first <= 4
@@ -151,7 +151,7 @@ proof fn exponent_word_is_read(word: u64, first: Int, differences: u64, values: 
   claim is_exponent_word(
     word,
     first,
-    words.four_digits(values, 0),
+    packed.four_digits(values, 0),
     if is_negative { -size } else { size },
   )
 
@@ -201,7 +201,7 @@ proof fn long_tail(
   require is_exponent_word(three, format.first_byte(2), last, exponent)
   claim format.is_tail(one, two, three, digits *% 10_000 +% last, exponent)
 
-  words.written_is_small(one, format.first_byte(0), 8)
+  packed.written_is_small(one, format.first_byte(0), 8)
 }
 
 proof fn exponent_word_in_text(
@@ -237,14 +237,14 @@ proof fn tail_in_text(
   claim is_exponent(text, e, end), exponent == exponent_value(text, e, end)
 
   spec first = format.first_byte(0)
-  if format.shape is :long { words.word_has_digits(row[1], text, end - 8, first, 8) }
+  if format.shape is :long { packed.word_has_digits(row[1], text, end - 8, first, 8) }
   if format.shape is :scientific {
     exponent_word_in_text(row[1], first, digits, exponent, text, end)
   }
 
   if format.shape is :long_scientific {
-    words.word_has_digits(row[1], text, end - 24, first, 8)
-    words.word_has_digits(row[2], text, end - 16, format.first_byte(1), 8)
+    packed.word_has_digits(row[1], text, end - 24, first, 8)
+    packed.word_has_digits(row[2], text, end - 16, format.first_byte(1), 8)
     exponent_word_in_text(row[3], 0, digits % 10_000, exponent, text, end)
     if first < 8 { numerals.value_joins(text, start, end - 16, end - 8) }
     prove value_of(text, start, end - 8) == digits / 10_000
@@ -271,7 +271,7 @@ proof fn head_in_text(
   claim is_minus(before) == (byte_at(text, first - 1) == '-')
 
   unfold format.is_head(word, length, digits, before)
-  words.word_has_value(word, text, end - 8, 8 - length / 8, 8)
+  packed.word_has_value(word, text, end - 8, 8 - length / 8, 8)
 }
 
 proof fn head_and_tail_join(text: [u8], first: Int, point: Int, middle: Int, e: Int, end: Int) {
@@ -303,7 +303,7 @@ proof fn tail_fits(format: Format, row: [u64; 4], head: u64, tail: u64, exponent
   } else {
     pow10_of_sum(group_size - places, places)
     mul_monotonic(head, format.head_limit, format.head_scale)
-    words.written_is_small(row[1], format.first_byte(0), 8)
+    packed.written_is_small(row[1], format.first_byte(0), 8)
   }
 }
 

@@ -80,8 +80,8 @@ proof fn point_is_taken_out(
   count: Int,
 ) {
   require 0 <= first <= text.size, is_word_at(word, text, first), 1 <= count < 8
-  require point == words.digit_count(word), point <= count, byte_at(text, first + point) == '.'
-  require joined == words.without_byte(word, point), words.digit_count(joined) >= count
+  require point == packed.digit_count(word), point <= count, byte_at(text, first + point) == '.'
+  require joined == packed.without_byte(word, point), packed.digit_count(joined) >= count
   claim is_unsigned(text, first, first + count + 1, written_value(joined, 0, count), point - count)
 
   spec end = first + count + 1
@@ -90,7 +90,7 @@ proof fn point_is_taken_out(
   }
 
   value_without_point(word, point, joined, count)
-  words.word_has_value(word, text, first, 0, count + 1)
+  packed.word_has_value(word, text, first, 0, count + 1)
   unsigned_number(text, first, first + point, end, end)
 }
 
@@ -111,21 +111,21 @@ spec fn three_place_byte(text: [u8], k: Int) -> Int {
 proof fn three_places_are_checked(text: [u8], values: u64) {
   require 5 <= text.size <= 8, text[text.size - 4] == '.', values == three_place_values(text)
   claim every k in 0..8 { byte(values, k) == three_place_byte(text, k) ^ '0' }
-  claim (words.above_nine(values) == 0) == has_three_places(text)
-  claim if words.above_nine(values) == 0 {
+  claim (packed.above_nine(values) == 0) == has_three_places(text)
+  claim if packed.above_nine(values) == 0 {
     every k in 0..8 { byte(values, k) <= 9 }
   }
 
   prove every k in 0..8 { byte(values, k) == three_place_byte(text, k) ^ '0' }
 
-  prove (words.above_nine(values) == 0) == every k in 0..8 { byte(values, k) <= 9 } by bits
+  prove (packed.above_nine(values) == 0) == every k in 0..8 { byte(values, k) <= 9 } by bits
   prove every k in 0..8 {
     (byte(values, k) <= 9) == is_digit(three_place_byte(text, k))
   }
 }
 
 proof fn three_places_are_read(text: [u8], values: u64, power: Int) {
-  spec digits = words.decimal_value(values)
+  spec digits = packed.decimal_value(values)
 
   require has_three_places(text), every k in 0..8 { byte(values, k) <= 9 }
   require every k in 0..8 { byte(values, k) == three_place_byte(text, k) ^ '0' }

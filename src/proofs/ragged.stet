@@ -269,11 +269,11 @@ proof fn parts_in_text(row: [u64; 3], parts: Parts, text: [u8], start: Int) {
   prove (size == 8 or second_size == 0) and (second_size == 8 or third_size == 0)
   prove byte(row[0], 0) == byte_at(text, start)
     and byte(row[0], point) == byte_at(text, start + point)
-  words.word_has_digits(row[0], text, start, Int(syntax.is_sign(byte(row[0], 0))), point)
-  if size > point { words.word_has_digits(row[0], text, start, point + 1, size) }
-  words.word_has_value(row[0], text, start, 0, size)
-  words.word_has_digits(row[1], text, start + 8, 0, second_size)
-  words.word_has_digits(row[2], text, start + 16, 0, third_size)
+  packed.word_has_digits(row[0], text, start, Int(syntax.is_sign(byte(row[0], 0))), point)
+  if size > point { packed.word_has_digits(row[0], text, start, point + 1, size) }
+  packed.word_has_value(row[0], text, start, 0, size)
+  packed.word_has_digits(row[1], text, start + 8, 0, second_size)
+  packed.word_has_digits(row[2], text, start + 16, 0, third_size)
   grammar.is_accepted(text, start, start + point, end, end)
 
   prove parts.digits() == value_of(text, start, end) * pow10(padding) by {
@@ -303,7 +303,7 @@ proof fn lane_is_found(row: [u64; 3], parts: Parts) {
 
   unfold is_second(row[1], parts.second_kept, parts.second)
   prove length == 8 * parts.size() and byte(row[0], 0) == row[0] & 0xff
-  words.written_is_small(row[2], 0, count)
+  packed.written_is_small(row[2], 0, count)
   prove every text: [u8] {
     every start: Size {
       if are_words_at(row, text, start) { is_number(text, start, start + parts.size(), bits) }
