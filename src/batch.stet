@@ -21,7 +21,7 @@ import ./lanes { Row }
 import ./numerals { byte_at }
 import ./packed
 import ./ragged
-import ./rounding { Decimals, LaneExponent, is_negative_field }
+import ./rounding { Decimals, LaneExponent, has_sign_bit }
 import ./significand
 import ./spacing { are_numbers, is_space }
 import ./tags { Tag, count_before, is_filled, is_found, is_mask, is_rest_of_mask, position }
@@ -46,7 +46,7 @@ const capacity = enough + window_size + 2 * lanes.count
 // Once the words in the columns have been read, these take their place.
 const digits_column = 0
 const powers_column = 1
-const fields_column = 2
+const biased_column = 2
 
 type Columns = [[u64; capacity]; 4]
 type Exponents = [LaneExponent; capacity]
@@ -145,7 +145,7 @@ inline fn Batch.round(edit self, at: Size) {
   (values, doubts) = rounding.nearest_in_lanes(
     lanes.row(k => @columns[digits_column][at + k]),
     lanes.row(k => @columns[powers_column][at + k]),
-    lanes.row(k => @columns[fields_column][at + k]),
+    lanes.row(k => @columns[biased_column][at + k]),
   )
 
   for k in 0..lanes.count { @values[at + k] = values[k] }
@@ -185,7 +185,7 @@ fn Batch.settle(edit self, at: Size, doubts: u64) {
     if i >= @count { return }
     rest = masks.clear_first_set_bit(rest)
     bits = significand.nearest_to_group(@columns[digits_column][i], @exponents[i])
-    @values[i] = rounding.with_sign(bits, is_negative_field(@columns[fields_column][i]))
+    @values[i] = rounding.with_sign(bits, has_sign_bit(@columns[biased_column][i]))
   }
 }
 
@@ -296,7 +296,7 @@ inline fn Batch.read_shape(edit self, padded: [u8], format: Format, shape: Shape
   is_read
 }
 
-// Fills in each number's Factor, keeping the sign that's in its field.
+// Fills in each number's Factor, keeping its sign bit.
 inline fn Batch.look_up_factors(edit self) {
   proved require have_only_signs(@columns, 0, @count)
   claim @is_ready(), @numbers() == (old self).numbers()
@@ -306,21 +306,20 @@ inline fn Batch.look_up_factors(edit self) {
     invariant have_factors(@columns, @exponents, 0, min(at, @count)),
       have_only_signs(@columns, at, @count)
 
-    var powers = [u64(0); lanes.count], fields = [u64(0); lanes.count]
+    var powers = [u64(0); lanes.count], biased = [u64(0); lanes.count]
     for k in 0..lanes.count {
       factor = rounding.factor(@exponents[at + k])
-      (powers[k], fields[k]) = (factor.power, factor.field)
+      (powers[k], biased[k]) = (factor.power, factor.biased)
     }
 
     spec before = @columns
     for k in 0..lanes.count { @columns[powers_column][at + k] = powers[k] }
-    for k in 0..lanes.count { @columns[fields_column][at + k] |= fields[k] }
+    for k in 0..lanes.count { @columns[biased_column][at + k] |= biased[k] }
     prove every i in at..min(at + lanes.count, @count) {
       has_factor(@columns, @exponents, i)
-        and is_negative_field(@columns[fields_column][i])
-          == is_negative_field(before[fields_column][i])
+        and has_sign_bit(@columns[biased_column][i]) == has_sign_bit(before[biased_column][i])
     } by {
-      sign_takes_factor(before[fields_column][i], @exponents[i])
+      sign_takes_factor(before[biased_column][i], @exponents[i])
     }
   }
 }
@@ -375,7 +374,7 @@ inline fn Batch.store(
   for k in 0..lanes.count { @columns[digits_column][at + k] = decimals.digits[k] }
   for k in 0..lanes.count { @exponents[at + k] = decimals.exponents[k] }
   for k in 0..lanes.count { @columns[powers_column][at + k] = decimals.powers[k] }
-  for k in 0..lanes.count { @columns[fields_column][at + k] = decimals.fields[k] }
+  for k in 0..lanes.count { @columns[biased_column][at + k] = decimals.biased[k] }
 
   // A lane's length is at most 256, so these sums never wrap.
   for k in 0..lanes.count { tally.lengths[k] +%= decimals.lengths[k] }

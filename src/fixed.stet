@@ -20,7 +20,7 @@ import ./numerals { are_digits, byte_at, is_digit, value_of }
 import ./packed {
   are_values, byte, decimal_value, every_byte, has_digits, is_word_at, written_value,
 }
-import ./rounding { Decimals, LaneExponent, is_negative_field, signed_field }
+import ./rounding { Decimals, LaneExponent, has_sign_bit, with_sign_bit }
 import ./significand { group_size }
 import ./syntax { is_number }
 
@@ -64,7 +64,7 @@ pub type Format {
   // These are the numbers' Factor. They're zeros if each has its own exponent, since the caller can
   // load those factors sooner in a loop of its own.
   power: u64,
-  field: u64,
+  biased: u64,
 }
   claim @has_fitting_sizes()
   claim @has_fitting_masks()
@@ -110,7 +110,7 @@ fn Format.compute(places: Places, has_exponent: Bool) -> Format? {
     head_scale: packed.powers_of_ten[tail_places],
     head_limit: packed.powers_of_ten[group_size - tail_places],
     power: if has_exponent { 0 } else { rounding.factor(-places).power },
-    field: if has_exponent { 0 } else { rounding.factor(-places).field },
+    biased: if has_exponent { 0 } else { rounding.factor(-places).biased },
   }
 }
 
@@ -140,7 +140,7 @@ pub spec fn Format.are_words_at(self, row: [u64; 4], text: [u8], end: Int) -> Bo
 pub spec fn Format.is_right(self, row: [u64; 4], decimals: Decimals, k: lanes.Lane) -> Bool {
   length = decimals.lengths[k]
   has_factor = if @shape.has_exponent {
-    rounding.is_only_sign(decimals.fields[k])
+    rounding.is_only_sign(decimals.biased[k])
   } else {
     decimals.has_factor(k)
   }
@@ -186,8 +186,8 @@ pub inline fn Format.read(self, shape: Shape, word: fn(Int, lanes.Lane) -> u64) 
     for k in 0..lanes.count { exponents[k] = tail.exponents[k] - @places }
   }
 
-  fields = lanes.row(k => signed_field(@field, is_minus(head.before[k])))
-  decimals = Decimals { digits, exponents, powers: [@power; lanes.count], fields, lengths }
+  biased = lanes.row(k => with_sign_bit(@biased, is_minus(head.before[k])))
+  decimals = Decimals { digits, exponents, powers: [@power; lanes.count], biased, lengths }
   prove every k in 0..lanes.count {
     @is_right([word(0, k), word(1, k), word(2, k), word(3, k)], decimals, k)
   } by {

@@ -10,7 +10,7 @@ pub spec fn are_ieee() -> Bool {
   opaque
 
   (every word: u64 { converts_to_nearest(word) }) and every x: F64 {
-    every sign_and_field: u64 { scales_exactly(x, sign_and_field) }
+    every sign_and_biased: u64 { scales_exactly(x, sign_and_biased) }
   }
 }
 
@@ -25,13 +25,13 @@ fn converts_to_nearest(word: u64) -> Bool {
 
 // If a positive double, a power of two and their product are all normal, multiplying them only adds
 // the power's sign and exponent to the double's bits.
-fn scales_exactly(x: F64, sign_and_field: u64) -> Bool {
+fn scales_exactly(x: F64, sign_and_biased: u64) -> Bool {
   own = Int(x.bits() >> 52)
-  added = Int(sign_and_field % 2048)
+  added = Int(sign_and_biased % 2048)
   are_normal = 1 <= own <= 2046 and 1 <= added <= 2046 and 1 <= own + added - 1023 <= 2046
-  if sign_and_field >= 4096 or not are_normal { return true }
-  (x * F64.from_bits(sign_and_field << 52)).bits()
-    == x.bits() +% (sign_and_field << 52) -% (1023 << 52)
+  if sign_and_biased >= 4096 or not are_normal { return true }
+  (x * F64.from_bits(sign_and_biased << 52)).bits()
+    == x.bits() +% (sign_and_biased << 52) -% (1023 << 52)
 }
 
 pub proof fn converts(word: u64) {
@@ -39,9 +39,9 @@ pub proof fn converts(word: u64) {
   claim F64(word).bits() == nearest(word, 0)
 }
 
-proof fn scales(x: F64, sign_and_field: u64) {
+proof fn scales(x: F64, sign_and_biased: u64) {
   require are_ieee()
-  claim scales_exactly(x, sign_and_field)
+  claim scales_exactly(x, sign_and_biased)
 }
 
 // Words from 2^61 on round to doubles whose midpoints are multiples of 256.
@@ -88,16 +88,16 @@ pub proof fn scaled_word_is_nearest(
   tens: Int,
   word: u64,
   error: Int,
-  sign_and_field: u64,
+  sign_and_biased: u64,
 ) {
-  spec twos = sign_and_field % 2048 - 1023
+  spec twos = sign_and_biased % 2048 - 1023
 
-  require are_ieee(), sign_and_field < 4096, -900 <= twos <= 900, word >= 1 << 61
+  require are_ieee(), sign_and_biased < 4096, -900 <= twos <= 900, word >= 1 << 61
   require is_just_above(digits, tens, word, error, twos)
   require nearest(word, 0) == nearest(word + error, 0)
 
-  claim (F64(word) * F64.from_bits(sign_and_field << 52)).bits()
-    == nearest_signed(sign_and_field >= 2048, digits, tens)
+  claim (F64(word) * F64.from_bits(sign_and_biased << 52)).bits()
+    == nearest_signed(sign_and_biased >= 2048, digits, tens)
 
   spec bits = nearest(word, 0)
   large_word(word)
@@ -108,11 +108,11 @@ pub proof fn scaled_word_is_nearest(
   exact.order_falls(digits, tens, word + error, whole_midpoint(bits), twos)
   scaled_by_midpoint(digits, tens, bits, twos)
 
-  scales(F64(word), sign_and_field)
+  scales(F64(word), sign_and_biased)
 }
 
-pub proof fn scaled_zero(sign_and_field: u64) {
-  require sign_and_field < 4096, 1 <= sign_and_field % 2048 <= 2046
-  claim (F64(u64(0)) * F64.from_bits(sign_and_field << 52)).bits()
-    == if sign_and_field >= 2048 { 1 << 63 } else { 0 }
+pub proof fn scaled_zero(sign_and_biased: u64) {
+  require sign_and_biased < 4096, 1 <= sign_and_biased % 2048 <= 2046
+  claim (F64(u64(0)) * F64.from_bits(sign_and_biased << 52)).bits()
+    == if sign_and_biased >= 2048 { 1 << 63 } else { 0 }
 }

@@ -23,8 +23,8 @@ test "converting a word turns at a midpoint, at every size" (seed: u64) {
 }
 
 test "every power of two scales a double exactly" (bits: u64) {
-  for sign_and_field in u64(0)..4096 {
-    expect scales_exactly(F64.from_bits(bits >> 1), sign_and_field)
-    expect scales_exactly(F64(bits), sign_and_field)
+  for sign_and_biased in u64(0)..4096 {
+    expect scales_exactly(F64.from_bits(bits >> 1), sign_and_biased)
+    expect scales_exactly(F64(bits), sign_and_biased)
   }
 }

@@ -11,7 +11,7 @@ import ./numerals { are_digits, byte_at, value_of }
 import ./packed {
   are_values, byte, decimal_value, every_byte, has_digits, is_word_at, powers_of_ten, written_value,
 }
-import ./rounding { Decimals, LaneExponent, is_negative_field, signed_field }
+import ./rounding { Decimals, LaneExponent, has_sign_bit, with_sign_bit }
 import ./significand { group_size }
 import ./syntax { is_number }
 
@@ -31,7 +31,7 @@ const limits: Row = lanes.row(count => powers_of_ten[group_size - 8 - count])
 // These are indexed by the exponent, from the lowest that a number here can have.
 const min_exponent = -22
 const factor_powers: [u64; 16] = table(i => rounding.factor(min_exponent + i).power)
-const factor_fields: [u64; 16] = table(i => rounding.factor(min_exponent + i).field)
+const factor_biased: [u64; 16] = table(i => rounding.factor(min_exponent + i).biased)
 
 fn table(entry: fn(Int) -> u64) -> [u64; 16] {
   var entries = [u64(0); 16]
@@ -112,11 +112,11 @@ pub inline fn read(word: fn(Int, lanes.Lane) -> u64) -> Decimals {
   var exponents: [LaneExponent; lanes.count] = [0; lanes.count]
   for k in 0..lanes.count { exponents[k] = min_exponent + Int(index[k]) }
   powers = lanes.row(k => factor_powers[Int(index[k])])
-  fields = lanes.row(k => {
-    signed_field(factor_fields[Int(index[k])], word(0, k) & 0xff == '-')
+  biased = lanes.row(k => {
+    with_sign_bit(factor_biased[Int(index[k])], word(0, k) & 0xff == '-')
   })
 
-  decimals = Decimals { digits, exponents, powers, fields, lengths }
+  decimals = Decimals { digits, exponents, powers, biased, lengths }
   prove every k in 0..lanes.count {
     is_right([word(0, k), word(1, k), word(2, k)], decimals, k)
   } by {

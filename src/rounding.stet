@@ -1,6 +1,8 @@
 // Rounds `digits * 10^exponent` to a double with a multiplication by a power of five, as in the
 // Eisel-Lemire method. A double is handled as its bits, without a sign. Adding 1 to those gives the
 // next double up, even from the largest subnormal, or from the largest double to infinity.
+//
+// An `exponent` here is one of ten. A double's own, as its bits have it, is called `biased`.
 
 part proofs/rounding
 
@@ -12,8 +14,8 @@ import ./powers
 const fraction_bits = 52
 const exponent_bias = 1023
 
-// A double's sign is the bit above its exponent field.
-const sign_in_field = 1 << 11
+// A double's sign is the bit above its biased exponent.
+const sign_bit = 1 << 11
 
 // In a product whose first 1 is at bit 62, this is the bit that follows the mantissa.
 const lowest_half_bit = 61 - fraction_bits
@@ -23,7 +25,7 @@ const min_quick_exponent = -307
 const max_quick_exponent = 288
 
 const half_ten_thousandth = powers.of_five(-4).high >> 1
-const ten_thousandth_field = powers.log2_of_ten(-4) + exponent_bias + 2
+const ten_thousandth_biased = powers.log2_of_ten(-4) + exponent_bias + 2
 
 // This covers a written exponent of two digits, less a count of places.
 const max_lane_exponent = 150
@@ -37,34 +39,34 @@ pub const max_unit_power = 30
 pub type UnitPower = Int where -max_unit_power <= it <= max_unit_power
 
 // What a lane multiplies its digits by: the high word of a power of five, and then the power of two
-// that has this exponent field, less the digits' leading zeros.
-pub data Factor { power: u64, field: u64 }
+// that has this biased exponent, less the digits' leading zeros.
+pub data Factor { power: u64, biased: u64 }
 
 // What was read in each lane: the number `digits * 10^exponent`, and how many bits of text it took.
 // A length is 0 if there's no number, and may cover only part of a word, as it would in `1.5x`.
 pub data Decimals {
   digits: Row,
   exponents: [LaneExponent; lanes.count],
-  // These are the exponents' Factors, with each number's sign in its field.
+  // These are the exponents' Factors, with each number's sign bit in `biased`.
   powers: Row,
-  fields: Row,
+  biased: Row,
   lengths: Row,
 }
 
 // These are the bits of a lane's nearest double.
 pub spec fn Decimals.bits(self, k: lanes.Lane) -> Int {
-  nearest_signed(is_negative_field(@fields[k]), @digits[k], @exponents[k])
+  nearest_signed(has_sign_bit(@biased[k]), @digits[k], @exponents[k])
 }
 
 pub spec fn Decimals.has_factor(self, k: lanes.Lane) -> Bool {
-  is_factor(@powers[k], @fields[k], @exponents[k], is_negative_field(@fields[k]))
+  is_factor(@powers[k], @biased[k], @exponents[k], has_sign_bit(@biased[k]))
 }
 
 const factors: List<Factor> = List.filled_by(2 * max_lane_exponent + 1, i => {
   exponent = i - max_lane_exponent
   Factor {
     power: powers.of_five(exponent).high,
-    field: u64(powers.log2_of_ten(exponent) + exponent_bias + 1),
+    biased: u64(powers.log2_of_ten(exponent) + exponent_bias + 1),
   }
 })
 
@@ -112,13 +114,13 @@ pub fn estimate(digits: u64, exponent: Int) -> Estimate {
   zeros = digits.leading_zeros()
   (high, low) = leading_product(digits << zeros, powers.of_five(exponent))
   top_bit = Int(high >> 63)
-  field = exponent_field(exponent, zeros, top_bit)
+  biased = biased_exponent(exponent, zeros, top_bit)
   proof wide_product_is_close(digits, exponent, high, low)
-  proof product_rounds(digits, exponent, high, low, field)
-  if field > 2 * exponent_bias { return Estimate { below: infinity, direction: :down } }
+  proof product_rounds(digits, exponent, high, low, biased)
+  if biased > 2 * exponent_bias { return Estimate { below: infinity, direction: :down } }
 
   // This bit of `high` is worth half the gap between doubles. It's higher in a subnormal.
-  half_bit = lowest_half_bit + top_bit + max(1 - field, 0)
+  half_bit = lowest_half_bit + top_bit + max(1 - biased, 0)
   if half_bit > 63 { return Estimate { below: 0, direction: :down } }
 
   // The true product is at least (high, low), and exceeds it by less than 2.
@@ -126,7 +128,7 @@ pub fn estimate(digits: u64, exponent: Int) -> Estimate {
   rest = high & (half | (half - 1))
   is_at_midpoint = (rest == half and low == 0) or (rest == half - 1 and low == u64.max_value())
   Estimate {
-    below: assemble(max(field, 1), high >> half_bit >> 1),
+    below: assemble(max(biased, 1), high >> half_bit >> 1),
     direction: if is_at_midpoint { :in_doubt } else if rest >= half { :up } else { :down },
   }
 }
@@ -150,8 +152,8 @@ pub inline fn quick_nearest(digits: u64, exponent: Int) -> u64? {
   half = u64(1) << lowest_half_bit
   if (aligned + half + 1) % (2 * half) <= 1 { return none }
   proof high_word_is_close(digits, exponent, high)
-  proof high_word_rounds(digits, exponent, high, exponent_field(exponent, zeros, top_bit))
-  assemble(exponent_field(exponent, zeros, top_bit), (aligned + half) / (2 * half))
+  proof high_word_rounds(digits, exponent, high, biased_exponent(exponent, zeros, top_bit))
+  assemble(biased_exponent(exponent, zeros, top_bit), (aligned + half) / (2 * half))
 }
 
 // Returns the double that's nearest to `digits / 10,000`, for eight digits that end in a zero. It's
@@ -165,9 +167,9 @@ pub inline fn three_places(digits: u64, is_negative: Bool) -> F64 {
   // With the power halved, the product fits in an Int, and converting that rounds its top bits.
   zeros = digits.leading_zeros()
   high = (digits <<% (zeros % 64)).mul_high(half_ten_thousandth)
-  sign_and_field = sign_in_field * Int(is_negative) + ten_thousandth_field - zeros
-  proof if is_covered { three_places_round(digits, high, u64(sign_and_field)) }
-  F64(Int.wrap(high)) * F64.from_bits(u64(sign_and_field) << fraction_bits)
+  sign_and_biased = sign_bit * Int(is_negative) + ten_thousandth_biased - zeros
+  proof if is_covered { three_places_round(digits, high, u64(sign_and_biased)) }
+  F64(Int.wrap(high)) * F64.from_bits(u64(sign_and_biased) << fraction_bits)
 }
 
 pub data InDoubt {}
@@ -181,7 +183,7 @@ pub inline fn nearest_by_float(digits: u64, exponent: LaneExponent, is_negative:
 
   claim never panics
 
-  Factor { power, field } = factor(exponent)
+  Factor { power, biased } = factor(exponent)
   proof factor_is_right(exponent)
   proof if digits != 0 {
     word_is_close(digits, exponent, aligned_digits(digits).mul_high(power), 1)
@@ -191,46 +193,46 @@ pub inline fn nearest_by_float(digits: u64, exponent: LaneExponent, is_negative:
   high = (digits <<% (zeros % 64)).mul_high(power) >> 1
   rounded = F64(Int.wrap(high))
   if rounded != F64(Int.wrap(high + 2)) and digits != 0 { fail InDoubt {} }
-  sign_and_field = sign_in_field * u64(is_negative) + field + 1 - u64(zeros)
+  sign_and_biased = sign_bit * u64(is_negative) + biased + 1 - u64(zeros)
   proof if floats.are_ieee() {
-    halved_product_rounds(digits, exponent, high, sign_and_field)
+    halved_product_rounds(digits, exponent, high, sign_and_biased)
   }
 
-  rounded * F64.from_bits(sign_and_field <<% fraction_bits)
+  rounded * F64.from_bits(sign_and_biased <<% fraction_bits)
 }
 
 pub inline fn factor(exponent: LaneExponent) -> Factor { factors[exponent + max_lane_exponent] }
 
-pub inline fn is_negative_field(field: u64) -> Bool { field >= sign_in_field }
+pub inline fn has_sign_bit(biased: u64) -> Bool { biased >= sign_bit }
 
-pub spec fn is_only_sign(field: u64) -> Bool { field == 0 or field == sign_in_field }
+pub spec fn is_only_sign(biased: u64) -> Bool { biased == 0 or biased == sign_bit }
 
-pub inline fn signed_field(field: u64, is_negative: Bool) -> u64 {
-  if is_negative { field | sign_in_field } else { field }
+pub inline fn with_sign_bit(biased: u64, is_negative: Bool) -> u64 {
+  if is_negative { biased | sign_bit } else { biased }
 }
 
-// Says that a lane has this exponent's Factor, with a sign in its field.
-pub spec fn is_factor(power: u64, field: u64, exponent: LaneExponent, is_negative: Bool) -> Bool {
-  power == factor(exponent).power and field == signed_field(factor(exponent).field, is_negative)
+// Says that a lane has this exponent's Factor, with a sign bit in `biased`.
+pub spec fn is_factor(power: u64, biased: u64, exponent: LaneExponent, is_negative: Bool) -> Bool {
+  power == factor(exponent).power and biased == with_sign_bit(factor(exponent).biased, is_negative)
 }
 
 // Says that a value is the nearest double, for whichever sign and exponent the lane was given.
-pub spec fn is_rounded_lane(value: F64, digits: u64, power: u64, field: u64) -> Bool {
+pub spec fn is_rounded_lane(value: F64, digits: u64, power: u64, biased: u64) -> Bool {
   opaque
 
   every exponent: LaneExponent {
-    if is_factor(power, field, exponent, is_negative_field(field)) {
-      value.bits() == nearest_signed(is_negative_field(field), digits, exponent)
+    if is_factor(power, biased, exponent, has_sign_bit(biased)) {
+      value.bits() == nearest_signed(has_sign_bit(biased), digits, exponent)
     }
   }
 }
 
-// Rounds eight numbers side by side, given each one's Factor, with its sign in the field. Also
+// Rounds eight numbers side by side, given each one's Factor, with its sign bit in `biased`. Also
 // returns a bit for each lane that's in doubt, as about 3 in 1,000 are. Those have the right sign.
-pub inline fn nearest_in_lanes(digits: Row, power: Row, fields: Row) -> ([F64; lanes.count], u64) {
+pub inline fn nearest_in_lanes(digits: Row, power: Row, biased: Row) -> ([F64; lanes.count], u64) {
   claim every k in 0..lanes.count {
     if floats.are_ieee() and not has_bit(result.1, k) {
-      is_rounded_lane(result.0[k], digits[k], power[k], fields[k])
+      is_rounded_lane(result.0[k], digits[k], power[k], biased[k])
     }
   }
 
@@ -253,7 +255,7 @@ pub inline fn nearest_in_lanes(digits: Row, power: Row, fields: Row) -> ([F64; l
   // that holds no number can wrap.
   var values = [0.0; lanes.count], doubts = u64(0)
   for k in 0..lanes.count {
-    values[k] = F64(high[k]) * F64.from_bits((fields[k] -% zeros[k]) <<% fraction_bits)
+    values[k] = F64(high[k]) * F64.from_bits((biased[k] -% zeros[k]) <<% fraction_bits)
   }
 
   for k in 0..lanes.count {
@@ -267,10 +269,10 @@ pub inline fn nearest_in_lanes(digits: Row, power: Row, fields: Row) -> ([F64; l
 
   prove every k in 0..lanes.count {
     if floats.are_ieee() and not has_bit(doubts, k) {
-      is_rounded_lane(values[k], digits[k], power[k], fields[k])
+      is_rounded_lane(values[k], digits[k], power[k], biased[k])
     }
   } by {
-    lane_is_rounded(digits[k], power[k], fields[k])
+    lane_is_rounded(digits[k], power[k], biased[k])
   }
 
   (values, doubts)
@@ -282,8 +284,8 @@ pub fn midpoint_above(bits: u64) -> (u64, Int) {
   claim result.0 == 2 * mantissa(bits) + 1, result.1 == scale(bits) - 1
   claim never panics
 
-  field = max(Int(bits >> fraction_bits), 1)
-  (2 * (bits - assemble(field, 0)) + 1, field - exponent_bias - fraction_bits - 1)
+  biased = max(Int(bits >> fraction_bits), 1)
+  (2 * (bits - assemble(biased, 0)) + 1, biased - exponent_bias - fraction_bits - 1)
 }
 
 pub inline fn with_sign(bits: u64, is_negative: Bool) -> F64 {
@@ -307,12 +309,12 @@ fn leading_product(digits: u64, power: powers.Power) -> (u64, u64) {
 
 // Returns the double's biased exponent, as if that had no limits. The digits were shifted left by
 // `zeros`, and their product's first 1 is at bit `62 + top_bit` of its high word.
-inline fn exponent_field(exponent: powers.Exponent, zeros: Int, top_bit: Int) -> Int {
+inline fn biased_exponent(exponent: powers.Exponent, zeros: Int, top_bit: Int) -> Int {
   powers.log2_of_ten(exponent) + 63 - zeros + top_bit + exponent_bias
 }
 
-// A normal mantissa's leading 1 is added to the exponent field. A subnormal has none, and so its
-// field of 1 is stored as 0.
-inline fn assemble(field: Int, mantissa_bits: u64) -> u64 {
-  (u64(field - 1) << fraction_bits) + mantissa_bits
+// A normal mantissa's leading 1 is added to the biased exponent. A subnormal has none, and so its
+// biased exponent of 1 is stored as 0.
+inline fn assemble(biased: Int, mantissa_bits: u64) -> u64 {
+  (u64(biased - 1) << fraction_bits) + mantissa_bits
 }

@@ -14,8 +14,8 @@ fn expect_turn_at_midpoint(below: u64, extra_places: Size) {
   expect round(plain.near_midpoint(below, 1, extra_places)) == below + 1
 }
 
-test "rounding turns exactly at a midpoint" (field: u16, fraction: u64, extra_places: u8) {
-  below = (u64(field % 2047) << 52) + fraction % (1 << 52)
+test "rounding turns exactly at a midpoint" (biased: u16, fraction: u64, extra_places: u8) {
+  below = (u64(biased % 2047) << 52) + fraction % (1 << 52)
   expect_turn_at_midpoint(below, 1 + Int(extra_places))
 }
 

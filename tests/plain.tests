@@ -36,9 +36,9 @@ pub fn refusal(text: [u8]) -> Int? {
 // Returns the exact decimal text of the point halfway between a finite double and the next one up,
 // plus `nudge` in the last of `extra_places` further decimal places.
 pub fn near_midpoint(below: u64, nudge: Int, extra_places: Size) -> Text {
-  field = Int(below >> 52)
-  mantissa = below % (1 << 52) + if field == 0 { 0 } else { 1 << 52 }
-  twos = max(field, 1) - 1076
+  biased = Int(below >> 52)
+  mantissa = below % (1 << 52) + if biased == 0 { 0 } else { 1 << 52 }
+  twos = max(biased, 1) - 1076
   places = max(-twos, 0) + extra_places
   scaled = Nat.from_u64(2 * mantissa + 1).mul(Nat.from_u64(5).pow(places)).shl(twos + places)
   "{scaled.to_integer().add_int(nudge).decimal()}e-{places}"

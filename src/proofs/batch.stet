@@ -129,11 +129,7 @@ proof fn one_more_is_copied(
 
 spec fn number_at(columns: Columns, exponents: Exponents, i: Int) -> Int {
   if not 0 <= i < capacity { return 0 }
-  nearest_signed(
-    is_negative_field(columns[fields_column][i]),
-    columns[digits_column][i],
-    exponents[i],
-  )
+  nearest_signed(has_sign_bit(columns[biased_column][i]), columns[digits_column][i], exponents[i])
 }
 
 spec fn numbers_in(columns: Columns, exponents: Exponents, count: Int) -> [Int] {
@@ -149,8 +145,8 @@ spec fn numbers_in(columns: Columns, exponents: Exponents, count: Int) -> [Int] 
 
 spec fn has_factor(columns: Columns, exponents: Exponents, i: Int) -> Bool {
   if not 0 <= i < capacity { return false }
-  field = columns[fields_column][i]
-  rounding.is_factor(columns[powers_column][i], field, exponents[i], is_negative_field(field))
+  biased = columns[biased_column][i]
+  rounding.is_factor(columns[powers_column][i], biased, exponents[i], has_sign_bit(biased))
 }
 
 spec fn have_factors(columns: Columns, exponents: Exponents, from: Int, to: Int) -> Bool {
@@ -159,7 +155,7 @@ spec fn have_factors(columns: Columns, exponents: Exponents, from: Int, to: Int)
 
 spec fn have_only_signs(columns: Columns, from: Int, to: Int) -> Bool {
   every i in from..to {
-    0 <= i < capacity and rounding.is_only_sign(columns[fields_column][i])
+    0 <= i < capacity and rounding.is_only_sign(columns[biased_column][i])
   }
 }
 
@@ -178,7 +174,7 @@ spec fn is_right_lane(
     and (if source.has_factors {
       decimals.has_factor(k)
     } else {
-      rounding.is_only_sign(decimals.fields[k])
+      rounding.is_only_sign(decimals.biased[k])
     })
     and (not is_copied(source, columns, i)
       or is_found(source.text, source.tag, i, length, decimals.bits(k)))
@@ -277,7 +273,7 @@ spec fn is_row_so_far(
     and if source.has_factors {
       has_factor(columns, exponents, i)
     } else {
-      rounding.is_only_sign(columns[fields_column][i])
+      rounding.is_only_sign(columns[biased_column][i])
     }
 }
 
@@ -346,7 +342,7 @@ proof fn row_is_stored(
     columns[digits_column][i] == decimals.digits[i - at]
       and exponents[i] == decimals.exponents[i - at]
       and columns[powers_column][i] == decimals.powers[i - at]
-      and columns[fields_column][i] == decimals.fields[i - at]
+      and columns[biased_column][i] == decimals.biased[i - at]
   }
 
   claim is_read_so_far(source, count, columns, exponents, taken + decimals.lengths)
@@ -396,17 +392,12 @@ proof fn all_is_read(
 }
 
 proof fn sign_takes_factor(sign: u64, exponent: LaneExponent) {
-  spec field = sign | rounding.factor(exponent).field
+  spec biased = sign | rounding.factor(exponent).biased
 
   require rounding.is_only_sign(sign)
 
-  claim is_negative_field(field) == is_negative_field(sign)
-  claim rounding.is_factor(
-    rounding.factor(exponent).power,
-    field,
-    exponent,
-    is_negative_field(field),
-  )
+  claim has_sign_bit(biased) == has_sign_bit(sign)
+  claim rounding.is_factor(rounding.factor(exponent).power, biased, exponent, has_sign_bit(biased))
 }
 
 spec fn Batch.is_rounded(self, i: Int) -> Bool {
@@ -418,10 +409,10 @@ spec fn Batch.are_rounded(self, from: Int, to: Int) -> Bool {
 }
 
 proof fn lane_is_rounded(columns: Columns, exponents: Exponents, i: Int, value: F64) {
-  spec (digits, power, field) =
-    (columns[digits_column][i], columns[powers_column][i], columns[fields_column][i])
+  spec (digits, power, biased) =
+    (columns[digits_column][i], columns[powers_column][i], columns[biased_column][i])
 
-  require has_factor(columns, exponents, i), rounding.is_rounded_lane(value, digits, power, field)
+  require has_factor(columns, exponents, i), rounding.is_rounded_lane(value, digits, power, biased)
 
   claim value.bits() == number_at(columns, exponents, i)
 }

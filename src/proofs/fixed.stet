@@ -37,9 +37,9 @@ spec fn Format.has_fitting_scales(self) -> Bool {
   @head_scale == pow10(@tail_places())
     and @head_limit == pow10(group_size - @tail_places())
     and if @shape.has_exponent {
-      @field == 0
+      @biased == 0
     } else {
-      @power == rounding.factor(-@places).power and @field == rounding.factor(-@places).field
+      @power == rounding.factor(-@places).power and @biased == rounding.factor(-@places).biased
     }
 }
 

@@ -198,12 +198,12 @@ proof fn third_is_read(word: u64, errors: u64, length: u64) {
 }
 
 proof fn lane_has_factor(index: Int, is_negative: Bool) {
-  spec field = signed_field(factor_fields[index], is_negative)
+  spec biased = with_sign_bit(factor_biased[index], is_negative)
 
   require 0 <= index < 16
 
-  claim is_negative_field(field) == is_negative
-  claim rounding.is_factor(factor_powers[index], field, min_exponent + index, is_negative)
+  claim has_sign_bit(biased) == is_negative
+  claim rounding.is_factor(factor_powers[index], biased, min_exponent + index, is_negative)
 }
 
 // This is all that was read in one lane.

@@ -69,8 +69,8 @@ proof fn wide_product_is_close(digits: u64, exponent: powers.Exponent, high: u64
   }
 }
 
-spec fn half_bit_of(high: u64, field: Int) -> Int {
-  lowest_half_bit + Int(high >> 63) + max(1 - field, 0)
+spec fn half_bit_of(high: u64, biased: Int) -> Int {
+  lowest_half_bit + Int(high >> 63) + max(1 - biased, 0)
 }
 
 // These are the bits of the high word that make the mantissa, and those that are left.
@@ -91,10 +91,10 @@ proof fn word_splits(word: u64, half_bit: Int) {
   pow2_is_shift(half_bit)
 }
 
-proof fn high_word_splits(high: u64, field: Int) {
-  spec half_bit = half_bit_of(high, field)
+proof fn high_word_splits(high: u64, biased: Int) {
+  spec half_bit = half_bit_of(high, biased)
   spec kept = kept_bits(high, half_bit)
-  spec below = (max(field, 1) - 1) * (1 << 52) + kept
+  spec below = (max(biased, 1) - 1) * (1 << 52) + kept
 
   require high >= 1 << 62
 
@@ -106,8 +106,8 @@ proof fn high_word_splits(high: u64, field: Int) {
     pow2(half_bit) >= 1 << 64
   }
 
-  claim 0 <= kept < 1 << 53, field < 1 or kept >= 1 << 52
-  claim mantissa(below) == kept, scale(below) == max(field, 1) - 1075
+  claim 0 <= kept < 1 << 53, biased < 1 or kept >= 1 << 52
+  claim mantissa(below) == kept, scale(below) == max(biased, 1) - 1075
 
   if half_bit <= 63 {
     pow2_is_shift(half_bit)
@@ -117,18 +117,18 @@ proof fn high_word_splits(high: u64, field: Int) {
   }
 }
 
-proof fn product_rounds(digits: u64, exponent: powers.Exponent, high: u64, low: u64, field: Int) {
-  spec half_bit = half_bit_of(high, field)
-  spec below = (max(field, 1) - 1) * (1 << 52) + kept_bits(high, half_bit)
+proof fn product_rounds(digits: u64, exponent: powers.Exponent, high: u64, low: u64, biased: Int) {
+  spec half_bit = half_bit_of(high, biased)
+  spec below = (max(biased, 1) - 1) * (1 << 52) + kept_bits(high, half_bit)
   spec rest = rest_bits(high, half_bit) * (1 << 64) + low
   spec half = pow2(half_bit) * (1 << 64)
   spec bits = nearest(digits, exponent)
 
   require is_wide_product(digits, exponent, high, low)
-  require field == high_unit(digits, exponent) + 62 + Int(high >> 63) + exponent_bias
+  require biased == high_unit(digits, exponent) + 62 + Int(high >> 63) + exponent_bias
 
-  claim if field > 2 * exponent_bias { bits == infinity }
-  claim if field <= 2 * exponent_bias {
+  claim if biased > 2 * exponent_bias { bits == infinity }
+  claim if biased <= 2 * exponent_bias {
     0 <= below < infinity
       and below <= bits <= below + 1
       and (rest + 2 > half or bits == below)
@@ -140,9 +140,9 @@ proof fn product_rounds(digits: u64, exponent: powers.Exponent, high: u64, low: 
 
   spec whole = high * (1 << 64) + low
   spec twos = high_unit(digits, exponent) - 64
-  high_word_splits(high, field)
+  high_word_splits(high, biased)
   pow2_of_sum(half_bit, 64)
-  if field > 2 * exponent_bias {
+  if biased > 2 * exponent_bias {
     exact.order_moves_twos(digits, exponent, mantissa(below), twos, half_bit + 65)
     exact.order_falls(digits, exponent, mantissa(below) * pow2(half_bit + 65), whole, twos)
     exact.nearest_at_least(digits, exponent, below)
@@ -201,18 +201,18 @@ proof fn high_word_is_close(digits: u64, exponent: powers.Exponent, high: u64) {
   word_is_close(digits, exponent, high, 1)
 }
 
-proof fn high_word_rounds(digits: u64, exponent: powers.Exponent, high: u64, field: Int) {
+proof fn high_word_rounds(digits: u64, exponent: powers.Exponent, high: u64, biased: Int) {
   spec aligned = high >> Int(high >> 63)
 
   require is_just_above(digits, exponent, high, 2, high_unit(digits, exponent)), high >= 1 << 62
-  require field == high_unit(digits, exponent) + 62 + Int(high >> 63) + exponent_bias
-  require 1 <= field <= 2 * exponent_bias, (aligned + 513) % 1024 > 1
+  require biased == high_unit(digits, exponent) + 62 + Int(high >> 63) + exponent_bias
+  require 1 <= biased <= 2 * exponent_bias, (aligned + 513) % 1024 > 1
 
-  claim nearest(digits, exponent) == (field - 1) * (1 << 52) + (aligned + 512) / 1024
+  claim nearest(digits, exponent) == (biased - 1) * (1 << 52) + (aligned + 512) / 1024
 
-  spec half_bit = half_bit_of(high, field)
-  spec below = (field - 1) * (1 << 52) + kept_bits(high, half_bit)
-  high_word_splits(high, field)
+  spec half_bit = half_bit_of(high, biased)
+  spec below = (biased - 1) * (1 << 52) + kept_bits(high, half_bit)
+  high_word_splits(high, biased)
   exact.nearest_by_rest(digits, exponent, below, half_bit, rest_bits(high, half_bit), 2)
   cases high >> 63 == 0
 }
@@ -237,15 +237,15 @@ proof fn no_midpoint_is_near(high: Int, multiple: Int) {
   }
 }
 
-proof fn three_places_round(digits: u64, high: u64, sign_and_field: u64) {
+proof fn three_places_round(digits: u64, high: u64, sign_and_biased: u64) {
   spec zeros = digits.leading_zeros()
 
   require floats.are_ieee(), digits < 100_000_000, digits % 10 == 0
   require high == aligned_digits(digits).mul_high(half_ten_thousandth)
-  require sign_and_field < 4096, sign_and_field % 2048 == ten_thousandth_field - zeros
+  require sign_and_biased < 4096, sign_and_biased % 2048 == ten_thousandth_biased - zeros
 
-  claim (F64(high) * F64.from_bits(sign_and_field << 52)).bits()
-    == nearest_signed(sign_and_field >= 2048, digits, -4)
+  claim (F64(high) * F64.from_bits(sign_and_biased << 52)).bits()
+    == nearest_signed(sign_and_biased >= 2048, digits, -4)
 
   if digits != 0 {
     alignment(digits)
@@ -254,7 +254,7 @@ proof fn three_places_round(digits: u64, high: u64, sign_and_field: u64) {
     no_midpoint_is_near(high, multiple)
 
     exact.product_is_close(digits, -4, zeros, half_ten_thousandth, -76, high, 2, 64)
-    floats.scaled_word_is_nearest(digits, -4, high, 2, sign_and_field)
+    floats.scaled_word_is_nearest(digits, -4, high, 2, sign_and_biased)
   }
 }
 
@@ -263,16 +263,16 @@ proof fn halved_product_rounds(
   digits: u64,
   exponent: LaneExponent,
   high: u64,
-  sign_and_field: u64,
+  sign_and_biased: u64,
 ) {
   spec whole = aligned_digits(digits).mul_high(powers.of_five(exponent).high)
   spec twos = high_unit(digits, exponent)
 
   require floats.are_ieee(), high == whole >> 1, digits == 0 or F64(high) == F64(high + 2)
-  require sign_and_field < 4096, sign_and_field % 2048 == twos + 1 + exponent_bias
+  require sign_and_biased < 4096, sign_and_biased % 2048 == twos + 1 + exponent_bias
 
-  claim (F64(high) * F64.from_bits(sign_and_field << 52)).bits()
-    == nearest_signed(sign_and_field >= 2048, digits, exponent)
+  claim (F64(high) * F64.from_bits(sign_and_biased << 52)).bits()
+    == nearest_signed(sign_and_biased >= 2048, digits, exponent)
 
   if digits == 0 {
     exact.nearest_to_zero(exponent)
@@ -284,7 +284,7 @@ proof fn halved_product_rounds(
     exact.order_moves_twos(digits, exponent, high + 2, twos, 1)
     floats.converts(high)
     floats.converts(high + 2)
-    floats.scaled_word_is_nearest(digits, exponent, high, 2, sign_and_field)
+    floats.scaled_word_is_nearest(digits, exponent, high, 2, sign_and_biased)
   }
 }
 
@@ -300,9 +300,9 @@ spec fn is_lane_in_doubt(digits: u64, power: u64) -> Bool {
   digits != 0 and F64(high) != F64(high +% 4)
 }
 
-spec fn lane_value(digits: u64, power: u64, field: u64) -> F64 {
+spec fn lane_value(digits: u64, power: u64, biased: u64) -> F64 {
   F64(u64.wrap(lane_product(digits, power)))
-    * F64.from_bits((field -% u64(digits.leading_zeros())) <<% fraction_bits)
+    * F64.from_bits((biased -% u64(digits.leading_zeros())) <<% fraction_bits)
 }
 
 proof fn lane_product_is_close(digits: u64, power: u64) {
@@ -317,40 +317,40 @@ proof fn lane_product_is_close(digits: u64, power: u64) {
 
 pub proof fn factor_is_right(exponent: LaneExponent) {
   claim factor(exponent).power == powers.of_five(exponent).high
-  claim factor(exponent).field == powers.log2_of_ten(exponent) + 1024
+  claim factor(exponent).biased == powers.log2_of_ten(exponent) + 1024
 }
 
-proof fn lane_is_nearest(digits: u64, power: u64, field: u64, exponent: LaneExponent) {
+proof fn lane_is_nearest(digits: u64, power: u64, biased: u64, exponent: LaneExponent) {
   require floats.are_ieee(), not is_lane_in_doubt(digits, power)
-  require is_factor(power, field, exponent, is_negative_field(field))
-  claim lane_value(digits, power, field).bits()
-    == nearest_signed(is_negative_field(field), digits, exponent)
+  require is_factor(power, biased, exponent, has_sign_bit(biased))
+  claim lane_value(digits, power, biased).bits()
+    == nearest_signed(has_sign_bit(biased), digits, exponent)
 
-  spec sign_and_field = field -% u64(digits.leading_zeros())
+  spec sign_and_biased = biased -% u64(digits.leading_zeros())
   factor_is_right(exponent)
   lane_product_is_close(digits, power)
   spec high = u64(lane_product(digits, power))
   if digits == 0 {
-    floats.scaled_zero(sign_and_field)
+    floats.scaled_zero(sign_and_biased)
     exact.nearest_to_zero(exponent)
   } else {
     word_is_close(digits, exponent, high, 3)
-    floats.scaled_word_is_nearest(digits, exponent, high, 4, sign_and_field)
+    floats.scaled_word_is_nearest(digits, exponent, high, 4, sign_and_biased)
   }
 }
 
-proof fn lane_is_rounded(digits: u64, power: u64, field: u64) {
-  spec value = lane_value(digits, power, field)
+proof fn lane_is_rounded(digits: u64, power: u64, biased: u64) {
+  spec value = lane_value(digits, power, biased)
 
   require floats.are_ieee(), not is_lane_in_doubt(digits, power)
 
-  claim is_rounded_lane(value, digits, power, field)
+  claim is_rounded_lane(value, digits, power, biased)
 
   prove every exponent: LaneExponent {
-    if is_factor(power, field, exponent, is_negative_field(field)) {
-      value.bits() == nearest_signed(is_negative_field(field), digits, exponent)
+    if is_factor(power, biased, exponent, has_sign_bit(biased)) {
+      value.bits() == nearest_signed(has_sign_bit(biased), digits, exponent)
     }
   } by {
-    lane_is_nearest(digits, power, field, exponent)
+    lane_is_nearest(digits, power, biased, exponent)
   }
 }
