@@ -45,7 +45,7 @@ const capacity = enough + window_size + 2 * lanes.count
 
 // Once the words in the columns have been read, these take their place.
 const digits_column = 0
-const powers_column = 1
+const multipliers_column = 1
 const biased_column = 2
 
 type Columns = [[u64; capacity]; 4]
@@ -144,7 +144,7 @@ inline fn Batch.round(edit self, at: Size) {
 
   (values, doubts) = rounding.nearest_in_lanes(
     lanes.row(k => @columns[digits_column][at + k]),
-    lanes.row(k => @columns[powers_column][at + k]),
+    lanes.row(k => @columns[multipliers_column][at + k]),
     lanes.row(k => @columns[biased_column][at + k]),
   )
 
@@ -306,14 +306,14 @@ inline fn Batch.look_up_factors(edit self) {
     invariant have_factors(@columns, @exponents, 0, min(at, @count)),
       have_only_signs(@columns, at, @count)
 
-    var powers = [u64(0); lanes.count], biased = [u64(0); lanes.count]
+    var multipliers = [u64(0); lanes.count], biased = [u64(0); lanes.count]
     for k in 0..lanes.count {
       factor = rounding.factor(@exponents[at + k])
-      (powers[k], biased[k]) = (factor.power, factor.biased)
+      (multipliers[k], biased[k]) = (factor.multiplier, factor.biased)
     }
 
     spec before = @columns
-    for k in 0..lanes.count { @columns[powers_column][at + k] = powers[k] }
+    for k in 0..lanes.count { @columns[multipliers_column][at + k] = multipliers[k] }
     for k in 0..lanes.count { @columns[biased_column][at + k] |= biased[k] }
     prove every i in at..min(at + lanes.count, @count) {
       has_factor(@columns, @exponents, i)
@@ -373,7 +373,10 @@ inline fn Batch.store(
 
   for k in 0..lanes.count { @columns[digits_column][at + k] = decimals.digits[k] }
   for k in 0..lanes.count { @exponents[at + k] = decimals.exponents[k] }
-  for k in 0..lanes.count { @columns[powers_column][at + k] = decimals.powers[k] }
+  for k in 0..lanes.count {
+    @columns[multipliers_column][at + k] = decimals.multipliers[k]
+  }
+
   for k in 0..lanes.count { @columns[biased_column][at + k] = decimals.biased[k] }
 
   // A lane's length is at most 256, so these sums never wrap.

@@ -63,7 +63,7 @@ pub type Format {
   head_limit: u64,
   // These are the numbers' Factor. They're zeros if each has its own exponent, since the caller can
   // load those factors sooner in a loop of its own.
-  power: u64,
+  multiplier: u64,
   biased: u64,
 }
   claim @has_fitting_sizes()
@@ -109,7 +109,7 @@ fn Format.compute(places: Places, has_exponent: Bool) -> Format? {
     min_head_length: u64(8 * (head_places + 2)),
     head_scale: packed.powers_of_ten[tail_places],
     head_limit: packed.powers_of_ten[group_size - tail_places],
-    power: if has_exponent { 0 } else { rounding.factor(-places).power },
+    multiplier: if has_exponent { 0 } else { rounding.factor(-places).multiplier },
     biased: if has_exponent { 0 } else { rounding.factor(-places).biased },
   }
 }
@@ -187,7 +187,14 @@ pub inline fn Format.read(self, shape: Shape, word: fn(Int, lanes.Lane) -> u64) 
   }
 
   biased = lanes.row(k => with_sign_bit(@biased, is_minus(head.before[k])))
-  decimals = Decimals { digits, exponents, powers: [@power; lanes.count], biased, lengths }
+  decimals = Decimals {
+    digits,
+    exponents,
+    multipliers: [@multiplier; lanes.count],
+    biased,
+    lengths,
+  }
+
   prove every k in 0..lanes.count {
     @is_right([word(0, k), word(1, k), word(2, k), word(3, k)], decimals, k)
   } by {

@@ -30,7 +30,7 @@ const limits: Row = lanes.row(count => powers_of_ten[group_size - 8 - count])
 
 // These are indexed by the exponent, from the lowest that a number here can have.
 const min_exponent = -22
-const factor_powers: [u64; 16] = table(i => rounding.factor(min_exponent + i).power)
+const factor_multipliers: [u64; 16] = table(i => rounding.factor(min_exponent + i).multiplier)
 const factor_biased: [u64; 16] = table(i => rounding.factor(min_exponent + i).biased)
 
 fn table(entry: fn(Int) -> u64) -> [u64; 16] {
@@ -111,12 +111,12 @@ pub inline fn read(word: fn(Int, lanes.Lane) -> u64) -> Decimals {
   index = lanes.row(k => (u64(first.whole[k].count_ones()) + (56 - third_length[k])) / 8)
   var exponents: [LaneExponent; lanes.count] = [0; lanes.count]
   for k in 0..lanes.count { exponents[k] = min_exponent + Int(index[k]) }
-  powers = lanes.row(k => factor_powers[Int(index[k])])
+  multipliers = lanes.row(k => factor_multipliers[Int(index[k])])
   biased = lanes.row(k => {
     with_sign_bit(factor_biased[Int(index[k])], word(0, k) & 0xff == '-')
   })
 
-  decimals = Decimals { digits, exponents, powers, biased, lengths }
+  decimals = Decimals { digits, exponents, multipliers, biased, lengths }
   prove every k in 0..lanes.count {
     is_right([word(0, k), word(1, k), word(2, k)], decimals, k)
   } by {

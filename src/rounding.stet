@@ -38,9 +38,9 @@ pub const max_unit_power = 30
 
 pub type UnitPower = Int where -max_unit_power <= it <= max_unit_power
 
-// What a lane multiplies its digits by: the high word of a power of five, and then the power of two
-// that has this biased exponent, less the digits' leading zeros.
-pub data Factor { power: u64, biased: u64 }
+// What digits are multiplied by: `multiplier`, which is the high word of a power of five, and then
+// the power of two that has this biased exponent, less the digits' leading zeros.
+pub data Factor { multiplier: u64, biased: u64 }
 
 // What was read in each lane: the number `digits * 10^exponent`, and how many bits of text it took.
 // A length is 0 if there's no number, and may cover only part of a word, as it would in `1.5x`.
@@ -48,7 +48,7 @@ pub data Decimals {
   digits: Row,
   exponents: [LaneExponent; lanes.count],
   // These are the exponents' Factors, with each number's sign bit in `biased`.
-  powers: Row,
+  multipliers: Row,
   biased: Row,
   lengths: Row,
 }
@@ -59,13 +59,13 @@ pub spec fn Decimals.bits(self, k: lanes.Lane) -> Int {
 }
 
 pub spec fn Decimals.has_factor(self, k: lanes.Lane) -> Bool {
-  is_factor(@powers[k], @biased[k], @exponents[k], has_sign_bit(@biased[k]))
+  is_factor(@multipliers[k], @biased[k], @exponents[k], has_sign_bit(@biased[k]))
 }
 
 const factors: List<Factor> = List.filled_by(2 * max_lane_exponent + 1, i => {
   exponent = i - max_lane_exponent
   Factor {
-    power: powers.of_five(exponent).high,
+    multiplier: powers.of_five(exponent).high,
     biased: u64(powers.log2_of_ten(exponent) + exponent_bias + 1),
   }
 })
@@ -133,8 +133,8 @@ pub fn estimate(digits: u64, exponent: Int) -> Estimate {
   }
 }
 
-// Returns the nearest double if the power's high word alone settles it, as it does for about 998
-// numbers in 1,000. It also returns none near the ends of the range.
+// Returns the nearest double if the high word of the power of five settles it, as it does for about
+// 998 numbers in 1,000. It also returns none near the ends of the range.
 pub inline fn quick_nearest(digits: u64, exponent: Int) -> u64? {
   claim if result is some(bits) { bits == nearest(digits, exponent) }
   claim never panics
@@ -183,14 +183,14 @@ pub inline fn nearest_by_float(digits: u64, exponent: LaneExponent, is_negative:
 
   claim never panics
 
-  Factor { power, biased } = factor(exponent)
+  Factor { multiplier, biased } = factor(exponent)
   proof factor_is_right(exponent)
   proof if digits != 0 {
-    word_is_close(digits, exponent, aligned_digits(digits).mul_high(power), 1)
+    word_is_close(digits, exponent, aligned_digits(digits).mul_high(multiplier), 1)
   }
 
   zeros = digits.leading_zeros()
-  high = (digits <<% (zeros % 64)).mul_high(power) >> 1
+  high = (digits <<% (zeros % 64)).mul_high(multiplier) >> 1
   rounded = F64(Int.wrap(high))
   if rounded != F64(Int.wrap(high + 2)) and digits != 0 { fail InDoubt {} }
   sign_and_biased = sign_bit * u64(is_negative) + biased + 1 - u64(zeros)
@@ -212,16 +212,22 @@ pub inline fn with_sign_bit(biased: u64, is_negative: Bool) -> u64 {
 }
 
 // Says that a lane has this exponent's Factor, with a sign bit in `biased`.
-pub spec fn is_factor(power: u64, biased: u64, exponent: LaneExponent, is_negative: Bool) -> Bool {
-  power == factor(exponent).power and biased == with_sign_bit(factor(exponent).biased, is_negative)
+pub spec fn is_factor(
+  multiplier: u64,
+  biased: u64,
+  exponent: LaneExponent,
+  is_negative: Bool,
+) -> Bool {
+  multiplier == factor(exponent).multiplier
+    and biased == with_sign_bit(factor(exponent).biased, is_negative)
 }
 
 // Says that a value is the nearest double, for whichever sign and exponent the lane was given.
-pub spec fn is_rounded_lane(value: F64, digits: u64, power: u64, biased: u64) -> Bool {
+pub spec fn is_rounded_lane(value: F64, digits: u64, multiplier: u64, biased: u64) -> Bool {
   opaque
 
   every exponent: LaneExponent {
-    if is_factor(power, biased, exponent, has_sign_bit(biased)) {
+    if is_factor(multiplier, biased, exponent, has_sign_bit(biased)) {
       value.bits() == nearest_signed(has_sign_bit(biased), digits, exponent)
     }
   }
@@ -229,10 +235,14 @@ pub spec fn is_rounded_lane(value: F64, digits: u64, power: u64, biased: u64) ->
 
 // Rounds eight numbers side by side, given each one's Factor, with its sign bit in `biased`. Also
 // returns a bit for each lane that's in doubt, as about 3 in 1,000 are. Those have the right sign.
-pub inline fn nearest_in_lanes(digits: Row, power: Row, biased: Row) -> ([F64; lanes.count], u64) {
+pub inline fn nearest_in_lanes(
+  digits: Row,
+  multipliers: Row,
+  biased: Row,
+) -> ([F64; lanes.count], u64) {
   claim every k in 0..lanes.count {
     if floats.are_ieee() and not has_bit(result.1, k) {
-      is_rounded_lane(result.0[k], digits[k], power[k], biased[k])
+      is_rounded_lane(result.0[k], digits[k], multipliers[k], biased[k])
     }
   }
 
@@ -244,12 +254,12 @@ pub inline fn nearest_in_lanes(digits: Row, power: Row, biased: Row) -> ([F64; l
   // shifted out of two more, this is short of the true product by less than 4.
   high = lanes.row(k => {
     aligned = digits[k] <<% Int(zeros[k] % 64)
-    high_half(aligned) * high_half(power[k])
-      + high_half(high_half(aligned) * low_half(power[k]))
-      + high_half(low_half(aligned) * high_half(power[k]))
+    high_half(aligned) * high_half(multipliers[k])
+      + high_half(high_half(aligned) * low_half(multipliers[k]))
+      + high_half(low_half(aligned) * high_half(multipliers[k]))
   })
 
-  prove every k in 0..lanes.count { high[k] == lane_product(digits[k], power[k]) }
+  prove every k in 0..lanes.count { high[k] == lane_product(digits[k], multipliers[k]) }
 
   // Converting a word rounds its top bits, and multiplying by a power of two is exact. Only a lane
   // that holds no number can wrap.
@@ -260,7 +270,7 @@ pub inline fn nearest_in_lanes(digits: Row, power: Row, biased: Row) -> ([F64; l
 
   for k in 0..lanes.count {
     invariant every j in 0..k {
-      has_bit(doubts, j) or not is_lane_in_doubt(digits[j], power[j])
+      has_bit(doubts, j) or not is_lane_in_doubt(digits[j], multipliers[j])
     }
 
     is_in_doubt = (digits[k] != 0) & (F64(high[k]) != F64(high[k] +% 4))
@@ -269,10 +279,10 @@ pub inline fn nearest_in_lanes(digits: Row, power: Row, biased: Row) -> ([F64; l
 
   prove every k in 0..lanes.count {
     if floats.are_ieee() and not has_bit(doubts, k) {
-      is_rounded_lane(values[k], digits[k], power[k], biased[k])
+      is_rounded_lane(values[k], digits[k], multipliers[k], biased[k])
     }
   } by {
-    lane_is_rounded(digits[k], power[k], biased[k])
+    lane_is_rounded(digits[k], multipliers[k], biased[k])
   }
 
   (values, doubts)
@@ -297,14 +307,14 @@ pub inline fn with_sign(bits: u64, is_negative: Bool) -> F64 {
 }
 
 // Returns the top two words of the 192-bit product.
-fn leading_product(digits: u64, power: powers.Power) -> (u64, u64) {
-  spec product = digits * (power.high * (1 << 64) + power.low)
+fn leading_product(digits: u64, power_of_five: powers.Power) -> (u64, u64) {
+  spec product = digits * (power_of_five.high * (1 << 64) + power_of_five.low)
   claim 0 <= product - (result.0 * (1 << 64) + result.1) * (1 << 64) < 1 << 64
   claim never panics
 
-  carried = digits.mul_high(power.low)
-  low = digits *% power.high +% carried
-  (digits.mul_high(power.high) + u64(low < carried), low)
+  carried = digits.mul_high(power_of_five.low)
+  low = digits *% power_of_five.high +% carried
+  (digits.mul_high(power_of_five.high) + u64(low < carried), low)
 }
 
 // Returns the double's biased exponent, as if that had no limits. The digits were shifted left by

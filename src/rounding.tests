@@ -62,9 +62,9 @@ test "the quick range has no subnormal and no overflow" {
 
 // Returns how many lanes were in doubt.
 fn expect_lanes_as_plain(digits: Row, exponent: LaneExponent, is_negative: Bool) -> Int {
-  power = [factor(exponent).power; lanes.count]
+  multipliers = [factor(exponent).multiplier; lanes.count]
   biased = [with_sign_bit(factor(exponent).biased, is_negative); lanes.count]
-  (values, doubts) = nearest_in_lanes(digits, power, biased)
+  (values, doubts) = nearest_in_lanes(digits, multipliers, biased)
   for k, value in values {
     expect value.bits() >> 63 == u64(is_negative)
     if doubts & (1 << k) == 0 {

@@ -146,7 +146,7 @@ spec fn numbers_in(columns: Columns, exponents: Exponents, count: Int) -> [Int] 
 spec fn has_factor(columns: Columns, exponents: Exponents, i: Int) -> Bool {
   if not 0 <= i < capacity { return false }
   biased = columns[biased_column][i]
-  rounding.is_factor(columns[powers_column][i], biased, exponents[i], has_sign_bit(biased))
+  rounding.is_factor(columns[multipliers_column][i], biased, exponents[i], has_sign_bit(biased))
 }
 
 spec fn have_factors(columns: Columns, exponents: Exponents, from: Int, to: Int) -> Bool {
@@ -341,7 +341,7 @@ proof fn row_is_stored(
   require every i in at..at + lanes.count {
     columns[digits_column][i] == decimals.digits[i - at]
       and exponents[i] == decimals.exponents[i - at]
-      and columns[powers_column][i] == decimals.powers[i - at]
+      and columns[multipliers_column][i] == decimals.multipliers[i - at]
       and columns[biased_column][i] == decimals.biased[i - at]
   }
 
@@ -397,7 +397,12 @@ proof fn sign_takes_factor(sign: u64, exponent: LaneExponent) {
   require rounding.is_only_sign(sign)
 
   claim has_sign_bit(biased) == has_sign_bit(sign)
-  claim rounding.is_factor(rounding.factor(exponent).power, biased, exponent, has_sign_bit(biased))
+  claim rounding.is_factor(
+    rounding.factor(exponent).multiplier,
+    biased,
+    exponent,
+    has_sign_bit(biased),
+  )
 }
 
 spec fn Batch.is_rounded(self, i: Int) -> Bool {
@@ -409,10 +414,11 @@ spec fn Batch.are_rounded(self, from: Int, to: Int) -> Bool {
 }
 
 proof fn lane_is_rounded(columns: Columns, exponents: Exponents, i: Int, value: F64) {
-  spec (digits, power, biased) =
-    (columns[digits_column][i], columns[powers_column][i], columns[biased_column][i])
+  spec (digits, multiplier, biased) =
+    (columns[digits_column][i], columns[multipliers_column][i], columns[biased_column][i])
 
-  require has_factor(columns, exponents, i), rounding.is_rounded_lane(value, digits, power, biased)
+  require has_factor(columns, exponents, i),
+    rounding.is_rounded_lane(value, digits, multiplier, biased)
 
   claim value.bits() == number_at(columns, exponents, i)
 }

@@ -39,7 +39,8 @@ spec fn Format.has_fitting_scales(self) -> Bool {
     and if @shape.has_exponent {
       @biased == 0
     } else {
-      @power == rounding.factor(-@places).power and @biased == rounding.factor(-@places).biased
+      @multiplier == rounding.factor(-@places).multiplier
+        and @biased == rounding.factor(-@places).biased
     }
 }
 

@@ -203,7 +203,7 @@ proof fn lane_has_factor(index: Int, is_negative: Bool) {
   require 0 <= index < 16
 
   claim has_sign_bit(biased) == is_negative
-  claim rounding.is_factor(factor_powers[index], biased, min_exponent + index, is_negative)
+  claim rounding.is_factor(factor_multipliers[index], biased, min_exponent + index, is_negative)
 }
 
 // This is all that was read in one lane.

@@ -4,7 +4,7 @@ part of rounding
 
 spec fn aligned_digits(digits: u64) -> u64 { digits <<% (digits.leading_zeros() % 64) }
 
-spec fn whole_power(exponent: powers.Exponent) -> Int {
+spec fn whole_power_of_five(exponent: powers.Exponent) -> Int {
   powers.of_five(exponent).high * (1 << 64) + powers.of_five(exponent).low
 }
 
@@ -50,9 +50,9 @@ spec fn is_wide_product(digits: u64, exponent: powers.Exponent, high: u64, low: 
 proof fn wide_product_is_close(digits: u64, exponent: powers.Exponent, high: u64, low: u64) {
   spec whole = high * (1 << 64) + low
   spec aligned = aligned_digits(digits)
-  spec power = whole_power(exponent)
+  spec power_of_five = whole_power_of_five(exponent)
 
-  require digits != 0, 0 <= aligned * power - whole * (1 << 64) < 1 << 64
+  require digits != 0, 0 <= aligned * power_of_five - whole * (1 << 64) < 1 << 64
 
   claim is_wide_product(digits, exponent, high, low)
 
@@ -60,12 +60,21 @@ proof fn wide_product_is_close(digits: u64, exponent: powers.Exponent, high: u64
   spec twos = powers.log2_of_ten(exponent) - 127
   alignment(digits)
   powers.entry_is_right(exponent)
-  product_grows(1 << 63, 1 << 127, aligned, power)
-  product_grows(aligned, power, (1 << 64) - 1, 1 << 128)
-  exact.product_is_close(digits, exponent, zeros, power, twos, whole, 2, 64)
+  product_grows(1 << 63, 1 << 127, aligned, power_of_five)
+  product_grows(aligned, power_of_five, (1 << 64) - 1, 1 << 128)
+  exact.product_is_close(digits, exponent, zeros, power_of_five, twos, whole, 2, 64)
   if digits >= 1_000_000_000_000_000_000 {
-    product_grows(pow2(zeros), power + 1, 16, 1 << 128)
-    exact.product_is_close(digits + 1, exponent, zeros, power, twos, whole, 17 * (1 << 64), 64)
+    product_grows(pow2(zeros), power_of_five + 1, 16, 1 << 128)
+    exact.product_is_close(
+      digits + 1,
+      exponent,
+      zeros,
+      power_of_five,
+      twos,
+      whole,
+      17 * (1 << 64),
+      64,
+    )
   }
 }
 
@@ -166,26 +175,27 @@ proof fn word_is_close(digits: u64, exponent: powers.Exponent, high: u64, shortf
 
   spec aligned = aligned_digits(digits)
   spec zeros = digits.leading_zeros()
-  spec power = powers.of_five(exponent)
+  spec power_of_five = powers.of_five(exponent)
   alignment(digits)
   powers.entry_is_right(exponent)
-  product_grows(1 << 63, 1 << 63, aligned, power.high)
-  product_grows(aligned, power.high, (1 << 64) - 1, (1 << 64) - 5)
+  product_grows(1 << 63, 1 << 63, aligned, power_of_five.high)
+  product_grows(aligned, power_of_five.high, (1 << 64) - 1, (1 << 64) - 5)
   prove pow2(128) == (1 << 64) * (1 << 64)
 
   // The power's low word and its own error add less than 1 to the high word.
-  prove aligned * (whole_power(exponent) + 1) <= (high + shortfall + 1) * pow2(128) by {
-    product_grows(aligned, power.low + 1, 1 << 64, 1 << 64)
-    prove aligned * whole_power(exponent) == product * (1 << 64) + aligned * power.low
+  prove aligned * (whole_power_of_five(exponent) + 1) <= (high + shortfall + 1) * pow2(128) by {
+    product_grows(aligned, power_of_five.low + 1, 1 << 64, 1 << 64)
+    prove aligned * whole_power_of_five(exponent)
+      == product * (1 << 64) + aligned * power_of_five.low
   }
 
-  multiply_both_sides(aligned, digits * pow2(zeros), whole_power(exponent))
-  multiply_both_sides(aligned, digits * pow2(zeros), whole_power(exponent) + 1)
+  multiply_both_sides(aligned, digits * pow2(zeros), whole_power_of_five(exponent))
+  multiply_both_sides(aligned, digits * pow2(zeros), whole_power_of_five(exponent) + 1)
   exact.product_is_close(
     digits,
     exponent,
     zeros,
-    whole_power(exponent),
+    whole_power_of_five(exponent),
     powers.log2_of_ten(exponent) - 127,
     high,
     shortfall + 1,
@@ -288,48 +298,48 @@ proof fn halved_product_rounds(
   }
 }
 
-spec fn lane_product(digits: u64, power: u64) -> Int {
+spec fn lane_product(digits: u64, multiplier: u64) -> Int {
   aligned = aligned_digits(digits)
-  high_half(aligned) * high_half(power)
-    + high_half(high_half(aligned) * low_half(power))
-    + high_half(low_half(aligned) * high_half(power))
+  high_half(aligned) * high_half(multiplier)
+    + high_half(high_half(aligned) * low_half(multiplier))
+    + high_half(low_half(aligned) * high_half(multiplier))
 }
 
-spec fn is_lane_in_doubt(digits: u64, power: u64) -> Bool {
-  high = u64.wrap(lane_product(digits, power))
+spec fn is_lane_in_doubt(digits: u64, multiplier: u64) -> Bool {
+  high = u64.wrap(lane_product(digits, multiplier))
   digits != 0 and F64(high) != F64(high +% 4)
 }
 
-spec fn lane_value(digits: u64, power: u64, biased: u64) -> F64 {
-  F64(u64.wrap(lane_product(digits, power)))
+spec fn lane_value(digits: u64, multiplier: u64, biased: u64) -> F64 {
+  F64(u64.wrap(lane_product(digits, multiplier)))
     * F64.from_bits((biased -% u64(digits.leading_zeros())) <<% fraction_bits)
 }
 
-proof fn lane_product_is_close(digits: u64, power: u64) {
-  spec high = lane_product(digits, power)
-  claim 0 <= high * (1 << 64) <= aligned_digits(digits) * power < (high + 3) * (1 << 64)
+proof fn lane_product_is_close(digits: u64, multiplier: u64) {
+  spec high = lane_product(digits, multiplier)
+  claim 0 <= high * (1 << 64) <= aligned_digits(digits) * multiplier < (high + 3) * (1 << 64)
 
   spec aligned = aligned_digits(digits)
   spec (a, b) = (high_half(aligned), low_half(aligned))
-  spec (c, d) = (high_half(power), low_half(power))
-  prove aligned * power == (a * (1 << 32) + b) * (c * (1 << 32) + d)
+  spec (c, d) = (high_half(multiplier), low_half(multiplier))
+  prove aligned * multiplier == (a * (1 << 32) + b) * (c * (1 << 32) + d)
 }
 
 pub proof fn factor_is_right(exponent: LaneExponent) {
-  claim factor(exponent).power == powers.of_five(exponent).high
+  claim factor(exponent).multiplier == powers.of_five(exponent).high
   claim factor(exponent).biased == powers.log2_of_ten(exponent) + 1024
 }
 
-proof fn lane_is_nearest(digits: u64, power: u64, biased: u64, exponent: LaneExponent) {
-  require floats.are_ieee(), not is_lane_in_doubt(digits, power)
-  require is_factor(power, biased, exponent, has_sign_bit(biased))
-  claim lane_value(digits, power, biased).bits()
+proof fn lane_is_nearest(digits: u64, multiplier: u64, biased: u64, exponent: LaneExponent) {
+  require floats.are_ieee(), not is_lane_in_doubt(digits, multiplier)
+  require is_factor(multiplier, biased, exponent, has_sign_bit(biased))
+  claim lane_value(digits, multiplier, biased).bits()
     == nearest_signed(has_sign_bit(biased), digits, exponent)
 
   spec sign_and_biased = biased -% u64(digits.leading_zeros())
   factor_is_right(exponent)
-  lane_product_is_close(digits, power)
-  spec high = u64(lane_product(digits, power))
+  lane_product_is_close(digits, multiplier)
+  spec high = u64(lane_product(digits, multiplier))
   if digits == 0 {
     floats.scaled_zero(sign_and_biased)
     exact.nearest_to_zero(exponent)
@@ -339,18 +349,18 @@ proof fn lane_is_nearest(digits: u64, power: u64, biased: u64, exponent: LaneExp
   }
 }
 
-proof fn lane_is_rounded(digits: u64, power: u64, biased: u64) {
-  spec value = lane_value(digits, power, biased)
+proof fn lane_is_rounded(digits: u64, multiplier: u64, biased: u64) {
+  spec value = lane_value(digits, multiplier, biased)
 
-  require floats.are_ieee(), not is_lane_in_doubt(digits, power)
+  require floats.are_ieee(), not is_lane_in_doubt(digits, multiplier)
 
-  claim is_rounded_lane(value, digits, power, biased)
+  claim is_rounded_lane(value, digits, multiplier, biased)
 
   prove every exponent: LaneExponent {
-    if is_factor(power, biased, exponent, has_sign_bit(biased)) {
+    if is_factor(multiplier, biased, exponent, has_sign_bit(biased)) {
       value.bits() == nearest_signed(has_sign_bit(biased), digits, exponent)
     }
   } by {
-    lane_is_nearest(digits, power, biased, exponent)
+    lane_is_nearest(digits, multiplier, biased, exponent)
   }
 }
