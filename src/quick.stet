@@ -13,6 +13,12 @@ import ./rounding { UnitPower }
 import ./significand { group_size }
 import ./syntax { is_number, is_scaled_number }
 
+// These are the texts "    ", "0000" and ".000", as a load of four bytes gives them. XOR with one
+// of them clears each byte that matches it, and turns a digit into its value where it has a '0'.
+const four_spaces: u32 = 0x2020_2020
+const four_zeros: u32 = 0x3030_3030
+const point_and_zeros: u32 = 0x3030_302e
+
 // Parses `text[start..end]`, times `10^power`. It loads eight bytes at a time, so it's faster if
 // the text goes on past `end`.
 pub inline fn parse(text: [u8], start: Size, end: Size, power: UnitPower = 0) -> F64? {
@@ -46,17 +52,15 @@ pub inline fn parse_three_places(text: [u8]) -> F64 fails Declined {
 
   if not 5 <= text.size <= 8 or text[text.size - 4] != '.' { fail Declined {} }
 
-  // A minus becomes a leading zero, and the shift drops the bytes that both loads have. The places
-  // then go over the point, which leaves a zero after them.
+  // A minus becomes a leading zero, and the shift drops the bytes that both loads have.
   is_negative = text[0] == '-'
   first = text.load_le32(0) +% ('0' - '-') * u32(is_negative)
-  whole = (first ^ 0x3030_3030) <<% (64 - 8 * text.size)
-  places = text.load_le32(text.size - 4) ^ 0x3030_302e
-  values = u64(whole) | (u64(places) << 24)
+  whole = (first ^ four_zeros) <<% (64 - 8 * text.size)
+  values = with_places(u64(whole), text)
   proof three_places_are_checked(text, values)
   if packed.above_nine(values) != 0 { fail Declined {} }
   proof three_places_are_read(text, values, 0)
-  rounding.three_places(packed.combine(values), is_negative)
+  round_ten_thousandths(packed.combine(values), is_negative, 0)
 }
 
 // This counts up to three spaces at the start of a text.
@@ -66,9 +70,9 @@ pub spec fn padding_of(text: [u8]) -> Int {
   if byte_at(text, 2) != ' ' { 2 } else { 3 }
 }
 
-// Parses the same kind of number with spaces before it, in all eight of a PDB file's columns.
-// That's faster than trimming it, since neither load has to wait for the spaces to be counted. The
-// answer is the number times `10^power`.
+// Parses the same kind of number with spaces before it, in all eight of a PDB file's columns, and
+// returns it times `10^power`. It finds the whole part in its own way for speed: if it trimmed the
+// text for `parse_three_places`, the loads would have to wait for the spaces to be counted.
 pub inline fn parse_padded(text: [u8], power: UnitPower) -> F64 fails Declined {
   spec start = padding_of(text)
   require text.size == 8
@@ -83,10 +87,10 @@ pub inline fn parse_padded(text: [u8], power: UnitPower) -> F64 fails Declined {
 
   // The spaces and a minus become leading zeros.
   first = text.load_le32(0)
-  padding = (first ^ 0x2020_2020).trailing_zeros() & 24
+  padding = (first ^ four_spaces).trailing_zeros() & 24
   is_negative = (first >> padding) & 0xff == '-'
-  whole = u64(first ^ 0x3030_3030) & (u64.max_value() <<% (padding + 8 * Int(is_negative)))
-  values = whole | (u64(text.load_le32(4) ^ 0x3030_302e) << 24)
+  whole = u64(first ^ four_zeros) & (u64.max_value() <<% (padding + 8 * Int(is_negative)))
+  values = with_places(whole, text)
   proof {
     prove padding == 8 * start or (padding == 0 and text[0] == ' ' and text[start] == ' ')
     padding_is_masked(text, padding / 8, is_negative, values)
@@ -95,12 +99,33 @@ pub inline fn parse_padded(text: [u8], power: UnitPower) -> F64 fails Declined {
 
   if packed.above_nine(values) != 0 { fail Declined {} }
   proof three_places_are_read(text[padding / 8..], values, power)
-  digits = packed.combine(values)
+  round_ten_thousandths(packed.combine(values), is_negative, power)
+}
+
+// Adds the values of a text's three places to the four of its whole part. They go over the point,
+// which leaves a zero in the eighth byte. So -12.345 gives 00123450, a count of ten-thousandths.
+inline fn with_places(whole: u64, text: [u8]) -> u64 {
+  require text.size >= 4
+
+  whole | (u64(text.load_le32(text.size - 4) ^ point_and_zeros) << 24)
+}
+
+// Returns the double that's nearest to such a count, times `10^power`.
+inline fn round_ten_thousandths(digits: u64, is_negative: Bool, power: UnitPower) -> F64 {
+  spec is_covered = floats.are_ieee() and digits < 100_000_000 and digits % 10 == 0
+  claim if is_covered {
+    result.bits() == nearest_signed(is_negative, digits, power - 4)
+  }
+
+  claim never panics
+
   if power == 0 { return rounding.three_places(digits, is_negative) }
 
-  // With a power the rounding can be in doubt, and may even be a tie.
-  rounding.nearest_by_float(digits, power - 4, is_negative) catch _ {
-    rounding.with_sign(significand.nearest_to_group(digits, power - 4), is_negative)
+  // The digits have four places: the three that were written, and the zero after them. With a power
+  // the rounding can be in doubt, and may even be a tie.
+  exponent = power - 4
+  rounding.nearest_by_float(digits, exponent, is_negative) catch _ {
+    rounding.with_sign(significand.nearest_to_group(digits, exponent), is_negative)
   }
 }
 

@@ -159,6 +159,9 @@ pub inline fn quick_nearest(digits: u64, exponent: Int) -> u64? {
 // Returns the double that's nearest to `digits / 10,000`, for eight digits that end in a zero. It's
 // never in doubt. A number with three places is at least 1/250 of the gap between doubles from any
 // midpoint. That's more than 2 in `high`, which is short of the true product by less than 2.
+//
+// This is a copy of `nearest_by_float` for one exponent, and is kept for speed. It has no test for
+// doubt, which takes a second conversion, and it halves a constant and not each product.
 pub inline fn three_places(digits: u64, is_negative: Bool) -> F64 {
   spec is_covered = floats.are_ieee() and digits < 100_000_000 and digits % 10 == 0
   claim if is_covered { result.bits() == nearest_signed(is_negative, digits, -4) }
@@ -174,7 +177,7 @@ pub inline fn three_places(digits: u64, is_negative: Bool) -> F64 {
 
 pub data InDoubt {}
 
-// Rounds as `three_places` does, with another exponent. Then about 3 numbers in 1,000 are in doubt.
+// Rounds as `three_places` does, but with any exponent, so about 3 numbers in 1,000 are in doubt.
 pub inline fn nearest_by_float(digits: u64, exponent: LaneExponent, is_negative: Bool) -> F64
     fails InDoubt {
   claim if succeeds and floats.are_ieee() {

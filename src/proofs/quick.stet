@@ -94,6 +94,7 @@ proof fn point_is_taken_out(
   unsigned_number(text, first, first + point, end, end)
 }
 
+// This spells out its own constants, so that a slip in the code's can't change both.
 spec fn three_place_values(text: [u8]) -> u64 {
   require 5 <= text.size <= 8
 
