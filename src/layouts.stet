@@ -133,20 +133,23 @@ pub fn Layout.new(fields: [Field], beginnings: [[u8]] = [], skip: Int = 0, power
   Layout { fields, beginnings: beginnings.map(beginning => copy beginning), skip, power }
 }
 
-// Says that the line has one of the beginnings, or that there are none.
+// Says that a line has one of the beginnings, or that there are none. It only needs the line's
+// first bytes, and the first after its indent. Those are asked for last, since finding them takes
+// time.
+internal inline fn Layout.allows_head(self, head: [u8], unindented_head: fn() -> [u8]) -> Bool {
+  // An indent would move a line's columns, but it doesn't change its words.
+  @beginnings.is_empty() or @begins(head) or (@fields[0] is :word(_) and @begins(unindented_head()))
+}
+
+// Says the same of a line that's all in one slice.
 pub inline fn Layout.allows_beginning(self, line: [u8]) -> Bool {
   claim result == lines.has_beginning(self, line)
 
-  @beginnings.is_empty()
-    or @begins(line)
-    or (@allows_indent() and @begins(line[line.skip(0, white_space_set)..]))
+  @allows_head(line, () => line[line.skip(0, white_space_set)..])
 }
 
-// An indent would move a line's columns, but it doesn't change its words.
-internal inline fn Layout.allows_indent(self) -> Bool { @fields[0] is :word(_) }
-
 // Says that the text starts with one of the beginnings.
-internal inline fn Layout.begins(self, text: [u8]) -> Bool {
+inline fn Layout.begins(self, text: [u8]) -> Bool {
   claim result == lines.starts_with_beginning(self, text)
 
   @beginnings.any(beginning => text.starts_with(beginning))

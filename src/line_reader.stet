@@ -114,9 +114,7 @@ pub fn LineReader.is_record(self) -> Bool {
   claim never panics
 
   if @indent == @size { return false }
-  @layout.beginnings.is_empty()
-    or @layout.begins(@head.first_items(@size))
-    or (@layout.allows_indent() and @layout.begins(@unindented_head.first_items(@size - @indent)))
+  @layout.allows_head(@head.first_items(@size), () => @unindented_head.first_items(@size - @indent))
 }
 
 spec fn as_spec(fault: Fault?) -> FieldFault? {
