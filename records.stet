@@ -114,8 +114,8 @@ pub fn RecordStream.finish(take self, visit: fn(Int, [F64])) fails BadRecord {
 // This is how many bytes have been read.
 fn RecordStream.size(self) -> Int { @line_start + @line.size }
 
-// The next two functions are given the transcript from `before` the chunk. This says that the
-// stream has gone on from that as far as a position.
+// `before` is the transcript from before the chunk, here and wherever else it's passed. This says
+// that the stream has gone on from that as far as a position.
 spec fn RecordStream.has_reached(self, before: Transcript, chunk: [u8], at: Int) -> Bool {
   not floats.are_ieee() or @transcript() == before.read(chunk, at)
 }
@@ -156,7 +156,7 @@ inline fn RecordStream.read_chunk(
       at += 1
     }
 
-    if @size() == @line_start { at = @read_whole_lines(chunk, at, before, visit) }
+    if @size() == @line_start { at = @dispatch_whole_lines(chunk, at, before, visit) }
     end = whole_line.find_end(chunk, at)
     @extend_line(chunk[at..end])
     proof transcripts.within_line(before, chunk, at, end)
@@ -187,9 +187,8 @@ fn RecordStream.skip_mark(edit self, chunk: [u8]) -> Size {
   end
 }
 
-// Reads lines by the common path, from the start of one. Returns the start of the first that it
-// declines, or that the chunk cuts.
-simd fn RecordStream.read_whole_lines(
+// Has `read_whole_lines` compiled twice, so that a layout with no power doesn't pay for one.
+simd fn RecordStream.dispatch_whole_lines(
   edit self,
   chunk: [u8],
   from: Size,
@@ -204,14 +203,16 @@ simd fn RecordStream.read_whole_lines(
   claim from <= result <= chunk.size, @line_start == old @line_start + (result - from)
   claim @has_reached(before, chunk, result), @is_in_line(chunk, result)
 
-  // The loop is compiled twice, so that a layout with no power doesn't pay for one.
   match @line.layout.power {
-    0 => @read_with_power(0, chunk, from, before, visit)
-    power => @read_with_power(power, chunk, from, before, visit)
+    0 => @read_whole_lines(0, chunk, from, before, visit)
+    power => @read_whole_lines(power, chunk, from, before, visit)
   }
 }
 
-inline fn RecordStream.read_with_power(
+// Reads lines by the common path, from the start of one. Returns the start of the first that it
+// declines, or that the chunk cuts. The layout's power is passed apart, so that it can be a
+// constant.
+inline fn RecordStream.read_whole_lines(
   edit self,
   power: UnitPower,
   chunk: [u8],
