@@ -15,10 +15,11 @@ pub module
 part records, stream
 
 import ./src/batch { Batch }
+import ./src/endings
 import ./src/field_reader
 import ./src/floats
 import ./src/layouts { max_fields }
-import ./src/line_reader { LineReader, byte_order_mark }
+import ./src/line_reader { LineReader }
 import ./src/lines
 import ./src/numerals { byte_at }
 import ./src/quick
@@ -26,7 +27,7 @@ import ./src/rounding
 import ./src/scanner { Scanner }
 import ./src/spacing { Progress, is_space }
 import ./src/syntax { Reading, begins_number, reading_of }
-import ./src/transcripts { Record, Refusal, Transcript }
+import ./src/transcripts { Record, Refusal, Transcript, agrees_with_mark }
 import ./src/visits { RecordVisits, Visits }
 import ./src/white_space { is_white_space }
 import ./src/whole_line

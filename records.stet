@@ -2,6 +2,8 @@
 
 part of doubles
 
+const byte_order_mark = "\u{feff}".bytes
+
 pub type Field = layouts.Field
 pub type Layout = layouts.Layout
 pub type UnitPower = rounding.UnitPower
@@ -32,34 +34,46 @@ spec fn BadRecord.refusal(self) -> Refusal {
 // Reads a layout's records from chunks that may be cut anywhere. Once it's made, it allocates
 // nothing, however long a line or a number is.
 pub unique type RecordStream {
-  // This is how many lines have ended.
+  // This is how many bytes have been pushed, including all of the current chunk. After a refusal,
+  // it's where the refused line ends.
+  size: Size = 0,
+  // This is how many lines have ended, and what has been read of the next.
   line_count: Size = 0,
-  // This is the offset at which the next one starts, and what has been read of it.
-  line_start: Size = 0,
   line: LineReader,
-  // The last byte was a carriage return, so a line feed now doesn't end another line.
-  follows_return: Bool = false,
+  // While all of the input may yet be a byte-order mark, it's held back from `line`.
+  may_be_mark: Bool = true,
+  // Between chunks, this says that the last byte was a carriage return. Only `read_chunk` uses it.
+  ends_in_return: Bool = false,
   refusal: BadRecord? = none,
   visits: RecordVisits = RecordVisits(),
 }
-  claim @line_count <= @line_start, @line_start + @line.size <= 1 << 56
-  claim not @follows_return or (@line.size == 0 and @line_start > 0)
+  claim @line_count + @line.size <= @size, not @ends_in_return or @line.size == 0
+  claim if @may_be_mark {
+    @size < 3 and @line_count == 0 and @line.size == 0 and not @ends_in_return and @refusal is none
+  } else {
+    @refusal is not none or @size > @line.size or not agrees_with_mark(@line.bytes())
+  }
 
 // This is what the stream has made of its input. Its records are those that have been visited.
 internal spec fn RecordStream.transcript(self) -> Transcript {
+  @transcript_at(@size, @ends_in_return)
+}
+
+spec fn RecordStream.transcript_at(self, size: Int, follows_return: Bool) -> Transcript {
+  line = if @may_be_mark { byte_order_mark[..@size] } else { @line.bytes() }
   Transcript {
     layout: @line.layout,
     records: @visits.records(),
     refusal: if @refusal is some(bad) { bad.refusal() } else { none },
     line_count: @line_count,
-    line_start: @line_start,
-    line: @line.bytes(),
-    follows_return: @follows_return,
+    line_start: size - line.size,
+    line,
+    follows_return,
   }
 }
 
 pub fn RecordStream.new(take layout: Layout) -> RecordStream {
-  claim result.transcript() == Transcript { layout: old layout }, result.size() == 0
+  claim result.transcript() == Transcript { layout: old layout }, result.size == 0
 
   RecordStream { line: LineReader(layout) }
 }
@@ -80,11 +94,11 @@ pub fn RecordStream.push(edit self, chunk: [u8], visit: fn(Int, [F64])) fails Ba
   claim if before.refusal is not none { @transcript() == before }
 
   // It only gives up once it has been given more bytes than an offset can count.
-  claim @size() <= (old self).size() + chunk.size
-  claim before positions_ran_out { (old self).size() + chunk.size > 1 << 56 }
+  claim @size <= old @size + chunk.size
+  claim before positions_ran_out { old @size + chunk.size > 1 << 56 }
 
   if @refusal is some(refusal) { fail refusal }
-  if chunk.size > Size.largest() - @size() { positions_ran_out() }
+  if chunk.size > Size.largest() - @size { positions_ran_out() }
   @read_chunk(
     chunk,
     proof_only(before),
@@ -106,85 +120,134 @@ pub fn RecordStream.finish(take self, visit: fn(Int, [F64])) fails BadRecord {
   }
 
   if @refusal is some(refusal) { fail refusal }
-  visit_line(@line, @line_count + 1, @line_start, edit @visits, (edit visits, line, values) => {
-    visits.visit(line, values, visit)
-  })
+  if @may_be_mark { @line.read(byte_order_mark[..@size]) }
+  visit_line(
+    @line,
+    @line_count + 1,
+    @size - @line.size,
+    edit @visits,
+    (edit visits, line, values) => { visits.visit(line, values, visit) },
+  )
 }
-
-// This is how many bytes have been read.
-fn RecordStream.size(self) -> Int { @line_start + @line.size }
 
 // `before` is the transcript from before the chunk, here and wherever else it's passed. This says
 // that the stream has gone on from that as far as a position.
 spec fn RecordStream.has_reached(self, before: Transcript, chunk: [u8], at: Int) -> Bool {
-  not floats.are_ieee() or @transcript() == before.read(chunk, at)
+  not floats.are_ieee()
+    or @transcript_at(@size - chunk.size + at, follows_return(before, chunk, at))
+      == before.read(chunk, at)
 }
 
-// Says that the byte at a position is the current line's, and not more of a mark or the last
+spec fn follows_return(before: Transcript, chunk: [u8], at: Int) -> Bool {
+  if at == 0 { before.follows_return } else { byte_at(chunk, at - 1) == '\r' }
+}
+
+// Says that the bytes from a position on are the current line's, and not a mark or more of the last
 // ending.
-spec fn RecordStream.is_in_line(self, chunk: [u8], at: Int) -> Bool {
-  0 <= at <= chunk.size
-    and not @transcript().awaits_mark(chunk[at..])
-    and not (@follows_return and byte_at(chunk, at) == '\n')
+spec fn RecordStream.can_go_on(self, before: Transcript, chunk: [u8], at: Int) -> Bool {
+  offset = @size - chunk.size + at
+  0 <= at <= chunk.size <= @size
+    and @refusal is none
+    and @line_count + @line.size <= offset
+    and not @may_be_mark
+    and not @ends_in_return
+    and (offset > @line.size or not agrees_with_mark(@line.bytes() + chunk[at..]))
+    and (not follows_return(before, chunk, at) or (@line.size == 0 and byte_at(chunk, at) != '\n'))
 }
 
-spec fn RecordStream.can_take(self, count: Int) -> Bool {
-  @refusal is none and @size() + count <= 1 << 56
-}
-
+// Reads a chunk's lines, once it has passed over any of a byte-order mark or of the last chunk's
+// line ending.
 inline fn RecordStream.read_chunk(
   edit self,
   chunk: [u8],
   before: ProofOnly<Transcript>,
   visit: fn(edit RecordVisits, Int, [F64]),
 ) {
-  proved require @can_take(chunk.size), @has_reached(before, chunk, 0)
-  claim @has_reached(before, chunk, chunk.size), @size() <= (old self).size() + chunk.size
+  proved require @refusal is none, @size + chunk.size <= 1 << 56, before == @transcript()
+  claim if floats.are_ieee() { @transcript() == before.read(chunk, chunk.size) }
+  claim @size <= old @size + chunk.size
   claim if fails bad { @refusal == bad } else { @refusal is none }
 
-  var at = @skip_mark(chunk)
-  proof if floats.are_ieee() { transcripts.stands_still(before, chunk) }
-  loop {
-    invariant at <= chunk.size, @size() == (old self).size() + at, @refusal is none
-    invariant @has_reached(before, chunk, at), not @transcript().awaits_mark(chunk[at..])
-    decreases chunk.size - at
+  proof transcripts.stands_still(before, chunk)
+  last = chunk.last() else return
+  proof transcripts.takes_byte(before, chunk, 0)
+  offset = @size
+  @size += chunk.size
+  var at = endings.skip_rest(chunk, 0, @ends_in_return)
+  @ends_in_return = false
+  if @may_be_mark {
+    proof if chunk.size > 1 { transcripts.takes_byte(before, chunk, 1) }
+    proof if before.awaits_mark(chunk) { transcripts.takes_mark(before, chunk) }
+    at = skip_mark(chunk, offset, edit @line) else return
+    @may_be_mark = false
+  }
 
-    if @follows_return and chunk.get(at) == '\n' {
-      proof transcripts.takes_byte(before, chunk, at)
-      @follows_return = false
-      @line_start += 1
-      at += 1
+  @read_lines(chunk, at, before, visit)
+  @ends_in_return = last == '\r'
+}
+
+// Returns how many of a chunk's bytes complete a byte-order mark whose first few have been held
+// back, or none if it's too soon to tell. If there's no mark after all, the line gets the held
+// bytes.
+fn skip_mark(chunk: [u8], held_size: Size, edit line: LineReader) -> Size? {
+  spec start = byte_order_mark[..held_size] + chunk
+  proved require held_size < 3, line.size == 0
+  claim result
+    == if not agrees_with_mark(start) {
+      some(0)
+    } else if start.size < 3 {
+      none
+    } else {
+      some(3 - held_size)
     }
 
-    if @size() == @line_start { at = @dispatch_whole_lines(chunk, at, before, visit) }
-    end = whole_line.find_end(chunk, at)
-    @extend_line(chunk[at..end])
+  claim line.bytes() == if result == 0 { byte_order_mark[..held_size] } else { [] }
+  claim line.layout == old line.layout
+  claim never panics
+
+  rest = byte_order_mark[held_size..]
+  if chunk.starts_with(rest) { return rest.size }
+  if rest.starts_with(chunk) { return none }
+  line.read(byte_order_mark[..held_size])
+  0
+}
+
+// Reads the rest of a chunk. The LineReader gets each line that the common path leaves.
+inline fn RecordStream.read_lines(
+  edit self,
+  chunk: [u8],
+  from: Size,
+  before: ProofOnly<Transcript>,
+  visit: fn(edit RecordVisits, Int, [F64]),
+) {
+  proved require @can_go_on(before, chunk, from), @has_reached(before, chunk, from)
+  claim if succeeds {
+    @can_go_on(before, chunk, chunk.size)
+      and @has_reached(before, chunk, chunk.size)
+      and @size == old @size
+  }
+
+  claim if fails bad { @refusal == bad and @size <= old @size }
+  claim if fails and floats.are_ieee() { @transcript() == before.read(chunk, chunk.size) }
+
+  var at = from
+  loop {
+    invariant @can_go_on(before, chunk, at), @has_reached(before, chunk, at), @size == old @size
+    decreases chunk.size - at
+
+    if @line.size == 0 { at = @dispatch_whole_lines(chunk, at, before, visit) }
+    if at == chunk.size { return }
+    end = endings.find_end(chunk, at)
+    if end > at { @line.read(chunk[at..end]) }
     proof transcripts.within_line(before, chunk, at, end)
     if end == chunk.size { return }
 
     proof transcripts.takes_byte(before, chunk, end)
     proof transcripts.stays_refused(before, chunk, end + 1, chunk.size)
-    @end_line(chunk[end], visit)
-    at = end + 1
+    @end_line(@size - chunk.size + end, visit)
+    at = endings.skip_rest(chunk, end + 1, chunk[end] == '\r')
+    proof if at > end + 1 { transcripts.takes_byte(before, chunk, end + 1) }
   }
-}
-
-// Passes over a byte-order mark at the input's start, and returns how many of the chunk's bytes it
-// took. If an earlier chunk had some of it, that was read as part of line 1, which starts again.
-fn RecordStream.skip_mark(edit self, chunk: [u8]) -> Size {
-  spec before = (old self).transcript()
-  proved require @can_take(chunk.size)
-  claim result <= chunk.size, @size() == (old self).size() + result
-  claim @transcript() == before.read(chunk, result), not @transcript().awaits_mark(chunk[result..])
-  claim never panics
-
-  if @line_start > 0 or not @line.awaits_mark(chunk) { return 0 }
-
-  proof transcripts.takes_mark(before, chunk)
-  end = byte_order_mark.size - @line.size
-  @line.start_line()
-  @line_start = byte_order_mark.size
-  end
 }
 
 // Has `read_whole_lines` compiled twice, so that a layout with no power doesn't pay for one.
@@ -196,12 +259,9 @@ simd fn RecordStream.dispatch_whole_lines(
   visit: fn(edit RecordVisits, Int, [F64]),
 ) -> Size {
   require from <= chunk.size
-  proved require @can_take(chunk.size - from),
-    @size() == @line_start,
-    @has_reached(before, chunk, from),
-    @is_in_line(chunk, from)
-  claim from <= result <= chunk.size, @line_start == old @line_start + (result - from)
-  claim @has_reached(before, chunk, result), @is_in_line(chunk, result)
+  proved require @line.size == 0, @can_go_on(before, chunk, from), @has_reached(before, chunk, from)
+  claim from <= result <= chunk.size
+  claim @can_go_on(before, chunk, result), @has_reached(before, chunk, result)
 
   match @line.layout.power {
     0 => @read_whole_lines(0, chunk, from, before, visit)
@@ -221,34 +281,36 @@ inline fn RecordStream.read_whole_lines(
   visit: fn(edit RecordVisits, Int, [F64]),
 ) -> Size {
   require from <= chunk.size
-  proved require power == @line.layout.power, @can_take(chunk.size - from)
-  proved require @size() == @line_start, @has_reached(before, chunk, from)
-  proved require @is_in_line(chunk, from)
-  claim from <= result <= chunk.size, @line_start == old @line_start + (result - from)
-  claim @has_reached(before, chunk, result), @is_in_line(chunk, result)
+  proved require power == @line.layout.power, @line.size == 0
+  proved require @can_go_on(before, chunk, from), @has_reached(before, chunk, from)
+  claim from <= result <= chunk.size
+  claim @can_go_on(before, chunk, result), @has_reached(before, chunk, result)
 
   layout = @line.layout
   var at = from, count = @line_count, values = [0.0; max_fields]
   loop {
-    spec line_start = @line_start + (at - from)
-    spec follows_return = if at == from { @follows_return } else { byte_at(chunk, at - 1) == '\r' }
+    spec line_start = @size - chunk.size + at
 
-    invariant not (follows_return and byte_at(chunk, at) == '\n')
+    invariant count <= line_start, line_start > 0 or not agrees_with_mark(chunk[at..])
+    invariant not (follows_return(before, chunk, at) and byte_at(chunk, at) == '\n')
     invariant if floats.are_ieee() {
       before.read(chunk, at) == Transcript {
         layout,
         records: @visits.records(),
         line_count: count,
         line_start,
-        follows_return,
+        follows_return: follows_return(before, chunk, at),
       }
     }
 
     decreases chunk.size - at
 
-    end = whole_line.find_end(chunk, at)
+    end = endings.find_end(chunk, at)
     if end == chunk.size { break }
-    proof if floats.are_ieee() { transcripts.takes_line(before, chunk, at, end) }
+    proof if floats.are_ieee() {
+      prove not before.read(chunk, at).awaits_mark(chunk[at..])
+      transcripts.takes_line(before, chunk, at, end)
+    }
 
     line = chunk[at..end]
     if count >= layout.skip and layout.allows_beginning(line) {
@@ -263,44 +325,37 @@ inline fn RecordStream.read_whole_lines(
     }
 
     count += 1
-    at = end + 1
-    if chunk[end] == '\r' and chunk.get(at) == '\n' { at += 1 }
+    at = endings.skip_rest(chunk, end + 1, chunk[end] == '\r')
   }
 
-  if at > from { @follows_return = chunk[at - 1] == '\r' }
   @line_count = count
-  @line_start += at - from
   at
 }
 
-// Reads more of a line, from a piece that doesn't end it.
-fn RecordStream.extend_line(edit self, piece: [u8]) {
-  proved require @can_take(piece.size)
-  claim @transcript() == (old self).transcript().extended(piece)
-  claim @size() == (old self).size() + piece.size
-  claim never panics
+// Visits or refuses the line that has been read, whose ending is at the offset `end`.
+fn RecordStream.end_line(edit self, end: Size, visit: fn(edit RecordVisits, Int, [F64])) {
+  spec judged = (old self).transcript_at(end, false).judge((old @line).bytes())
+  proved require @refusal is none, not @may_be_mark, not @ends_in_return
+  proved require @line_count + @line.size <= end < @size
+  claim @visits.records() == judged.records, @line.layout == old @line.layout
+  claim if fails bad {
+    @refusal == bad and @transcript() == judged and @size == end
+  } else {
+    @refusal is none
+      and judged.refusal is none
+      and @size == old @size
+      and @line_count == old @line_count + 1
+      and @line.bytes() == []
+  }
 
-  if piece.is_empty() { return }
-  @follows_return = false
-  @line.read(piece)
-}
-
-// Reads the first byte of a line's ending.
-fn RecordStream.end_line(edit self, byte: u8, visit: fn(edit RecordVisits, Int, [F64])) {
-  proved require @can_take(1), byte == '\r' or (byte == '\n' and not @follows_return)
-  claim @transcript() == (old self).transcript().next(byte)
-  claim @size() == (old self).size() + Int(succeeds)
-  claim if fails bad { @refusal == bad } else { @refusal is none }
-
-  visit_line(@line, @line_count + 1, @line_start, edit @visits, visit) catch refusal {
+  visit_line(@line, @line_count + 1, end - @line.size, edit @visits, visit) catch refusal {
     @refusal = refusal
+    @size = end
     fail refusal
   }
 
-  @line_start = @size() + 1
   @line_count += 1
   @line.start_line()
-  @follows_return = byte == '\r'
 }
 
 // Visits or refuses a line that has ended, if it's a record. It starts at the offset `start`.

@@ -7,10 +7,7 @@ import ./field_reader { Fault, FieldReader }
 import ./findings { answer_of, finding_of }
 import ./layouts { Field, Layout, max_fields }
 import ./lines { FieldFault, first_fault }
-import ./transcripts
 import ./white_space { white_space_set }
-
-pub const byte_order_mark = "\u{feff}".bytes
 
 spec data Line { bytes: List<u8> }
 
@@ -20,7 +17,7 @@ pub type LineReader {
   // This is how many bytes of white space it starts with.
   indent: Size = 0,
   // These have its first bytes, and the first after the indent, with room for the longest
-  // beginning or a byte-order mark.
+  // beginning.
   head: List<u8>,
   unindented_head: List<u8>,
   readers: List<FieldReader>,
@@ -28,7 +25,7 @@ pub type LineReader {
 } where readers.size == layout.fields.size
   claim @size == @given.bytes.size, @indent == lines.indent_of(@given.bytes)
   claim every beginning in @layout.beginnings { beginning.size <= @head.size }
-  claim @unindented_head.size == @head.size >= byte_order_mark.size
+  claim @unindented_head.size == @head.size
   claim is_head(@head, @given.bytes, 0), is_head(@unindented_head, @given.bytes, @indent)
   claim every i, reader in @readers { has_read(reader, @layout.fields[i], @given.bytes) }
 
@@ -50,7 +47,7 @@ pub fn LineReader.new(take layout: Layout) -> LineReader {
   claim result.layout == old layout, result.bytes() == []
   claim never panics
 
-  var head = List.filled(byte_order_mark.size, u8(0))
+  var head = List<u8>()
   for i, beginning in layout.beginnings {
     invariant every earlier in layout.beginnings[..i] { earlier.size <= head.size }
 
@@ -96,16 +93,6 @@ pub fn LineReader.read(edit self, piece: [u8]) {
 inline fn copy_what_fits(edit head: [u8], at: Size, piece: [u8]) {
   kept = min(piece.size, head.size - at)
   if kept > 0 { head[at..at + kept].copy_from(piece[..kept]) }
-}
-
-// Says that the line so far is short of a byte-order mark, and that the piece would complete one.
-pub fn LineReader.awaits_mark(self, piece: [u8]) -> Bool {
-  claim result == (@size < 3 and transcripts.starts_with_mark(@bytes() + piece))
-  claim never panics
-
-  @size < byte_order_mark.size
-    and byte_order_mark.starts_with(@head[..@size])
-    and piece.starts_with(byte_order_mark[@size..])
 }
 
 // Says that the line is a record if it ends here, unless it's one of those that are skipped.

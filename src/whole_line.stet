@@ -1,7 +1,6 @@
 // The common path for a record, if its line is all in one slice and its numbers are ordinary. It
 // declines anything else, and leaves the LineReader to read it or to say what's wrong with it.
 
-import masks
 import ./findings { Words, answer_of }
 import ./floats
 import ./layouts { Field, Layout, max_fields }
@@ -9,31 +8,8 @@ import ./lines { hold_values }
 import ./quick
 import ./rounding { UnitPower }
 import ./syntax
-import ./transcripts { is_break }
 import ./white_space { is_white_space, white_space_set }
 import ./word_finder { WordFinder }
-
-const line_breaks = ascii_set("\n\r")
-
-// Returns where the next line feed or carriage return is, or else the end of the text. A line is
-// too short to pay for the call that `find_in` makes.
-pub inline fn find_end(text: [u8], from: Size) -> Size {
-  require from <= text.size
-  claim from <= result <= text.size
-  claim every at in from..result { not is_break(text[at]) }
-  claim result == text.size or is_break(text[result])
-  claim never panics
-
-  var at = from
-  while at + 64 <= text.size {
-    window = text[at..at + 64]
-    breaks = masks.bitmask_x64(k => (window[k] == '\n') | (window[k] == '\r'))
-    if breaks != 0 { return at + masks.first_set_bit(breaks) }
-    at += 64
-  }
-
-  at + (text[at..].find_in(line_breaks) else text.size - at)
-}
 
 // Stores the number in each field, or returns false if it declines the line. The layout's power
 // is passed apart, so that it can be a constant.

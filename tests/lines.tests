@@ -85,6 +85,14 @@ test "a second mark, a later one and part of one are ordinary bytes" {
     == Outcome { ..refused(2, :word(1), :malformed(0xef), 4), records: [record(1, [1.0, 2.0])] }
 }
 
+test "part of a mark can be a beginning, or all of a line" {
+  piece = mark.bytes[..each(1, 2)]
+  expect records_by_both(Layout([:word(2)], [piece]), concat([piece, " 7\n8 9"]))
+    == Outcome { records: [record(1, [7.0])] }
+  expect records_by_both(Layout([:word(2)]), concat([piece, each("", "\n", "\r\n1 2")]))
+    == refused(1, :word(2), :missing, piece.size)
+}
+
 test "plain numbers still refuse a mark" {
   refusal = Malformed { position: 0, found: 0xef }
   var stream = doubles.Stream()

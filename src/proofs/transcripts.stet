@@ -18,6 +18,13 @@ pub spec fn Transcript.awaits_mark(self, text: [u8]) -> Bool {
   @line_start == 0 and @line.size < 3 and starts_with_mark(@line + text)
 }
 
+// Says that the text starts with a byte-order mark, or could if there were more of it.
+pub spec fn agrees_with_mark(text: [u8]) -> Bool {
+  (text.size < 1 or text[0] == 0xef)
+    and (text.size < 2 or text[1] == 0xbb)
+    and (text.size < 3 or text[2] == 0xbf)
+}
+
 pub proof fn takes_mark(start: Transcript, text: [u8]) {
   spec end = 3 - start.line.size
 
