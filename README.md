@@ -1,16 +1,92 @@
 # doubles
-A Stet package that converts decimal text to correctly rounded doubles, fast enough for a billion atom coordinates. Every result is the nearest double, with ties going to even, including subnormals, overflow and numbers of any length. It also reads whole atoms from PDB, mmCIF and XYZ files, in the units that you choose.
+This Stet package turns decimal text into doubles, fast enough for a billion atom coordinates. It reads the atoms of PDB, mmCIF and XYZ files in the units that you choose, and it reads plain numbers too. Every result is the nearest double, and malformed text is refused with its position.
 
-Add it to a project with `stet add PATH/TO/doubles local/doubles`, and then:
+## Streaming the atoms of a PDB file
+Add the package to your project with `stet add PATH/TO/doubles local/doubles`. This program then prints each atom of a PDB file that comes on standard input.
+
+```stet
+import io
+import local/doubles
+
+fn print_atom(line: Int, xyz: [F64]) { Console.print("line {line}: {xyz}") }
+
+fn main() {
+  // An atom's line starts with ATOM or HETATM, and has x, y and z in these columns.
+  layout = doubles.Layout([:columns(31, 38), :columns(39, 46), :columns(47, 54)], ["ATOM", "HETATM"])
+  var atoms = doubles.RecordStream(layout)
+  while io.read_stdin_chunk() is some(chunk) { atoms.push(chunk, print_atom) }
+  atoms.finish(print_atom)  // Without this, a last line with no ending would be lost.
+}
+```
+
+Give it this file:
+
+```pdb
+REMARK One atom of a protein, and one of water
+ATOM      1  N   ALA A   1      11.104   6.134  -6.504  1.00  0.00           N
+HETATM    2  O   HOH A   2      12.345-123.456-100.001  1.00  0.00           O
+END
+```
+
+It prints this:
+
+```text
+line 2: [11.104, 6.134, -6.504]
+line 3: [12.345, -123.456, -100.001]
+```
+
+The layout says which lines are *records*, and which of their *fields* hold the numbers that you want. The chunks may be cut anywhere, and the stream takes the same memory however large the file is. If a coordinate is malformed or missing, `push` or `finish` fails and says where. Before you rely on the atoms, read the warnings beside [the table of layouts](#records), which also has the other formats.
+
+## What's proved
+These hold for input of any length, within the limits under "Where the proofs stop".
+
+- **Every number is the nearest double to what was written,** with ties going to even. That includes subnormals, overflow and the sign of a zero.
+- **`parse` accepts just [the syntax below](#numbers).** Otherwise it names the first byte that no number could have there, or the end of the text.
+- **A stream of numbers visits each one once and in order,** up to the first that's malformed, and names the byte where that went wrong. White space never loses a number or joins two.
+- **A stream of records visits each record before the first refusal, and nothing else.** Each comes once, whole and in order, with its line's number. A refusal names the line's earliest fault, and the leftmost field on a tie.
+- **Each number comes from the columns or the word that the layout names,** on its own line. If they hold anything else but white space, the record is refused.
+- **Cuts between chunks make no difference** to the numbers, the records or a refusal. Once a stream has refused its input, every later `push` and `finish` fails in the same way.
+- **A file gives the same records whichever endings its lines have, and with one byte-order mark as with none.** Of a refusal, only the offset can differ, and a mark makes it three bytes later.
+- **Indenting a record of words doesn't lose it,** change its numbers or get it refused, if it had no white space at its start.
+- **A layout's power of ten converts every number exactly once,** before it's rounded. It never changes a sign, which records are visited, or a refusal.
+- **A layout is refused if it breaks [the rules below](#records), and only then.** Making one never panics.
+- **Reading never panics, allocates or loops forever,** except that a stream panics if it's given more than 2^56 bytes. Making a layout or a stream of records does allocate. `stet check` lists guards that stay in the code, but reading can't make one fail.
+- **`parse` reads a PDB coordinate by its shortcut,** if that has three places, five to eight bytes and no plus or exponent.
+
+### Where the proofs stop
+- **Nothing checks that a layout suits your file.** If x isn't in the word that you named, you get whatever number is. A number that overflows its columns may be cut short, and a line with a stray byte before `ATOM` isn't a record, unless that's an indent or a mark that the rules below allow. You may get no refusal for any of these.
+- **The numbers rest on two facts about the processor that are only tested** (src/floats.stet). Converting a 64-bit whole number gives the nearest double, and multiplying by a power of two is exact within the normal range. IEEE 754 requires both. What a stream visits and first refuses rests on them too, but what `parse` refuses doesn't, and nor do panics, allocation or ending.
+- **The streams' rules are proved with this project's own visitors,** such as one that adds the numbers up. Your visitor, the function that you pass in, may still panic, allocate or run forever.
+- **That nothing is allocated is checked in this project's native build,** and not in your program or for JavaScript.
+- **Your own proofs can use only some of this.** `claim never panics` can be proved, and your program released, if your function reads one number with `parse`, a text with `parse_each`, a `Stream` or a `RecordStream`. From an empty cache, that release takes a minute or two. If it may push more than 2^56 bytes, as a loop over any count of chunks may, write `claim never panics except [doubles.positions_ran_out]`. A module that says `must not panic` can't call the package.
+
+## What's only tested
+- **Tests check the last step, of calling your visitor.** The proofs follow each number or record as far as a small function that calls it (src/visits.stet).
+- **Tests check that quoted words and a field's faults are as described below.** The code is proved to follow a definition of them (src/findings.stet), but that definition is only tested.
+- **Tests check the wording of refusals,** which reason a bad layout is given, that a power that's left out is 0, and the demo.
+- **Tests check speed and real sizes,** but not the times in the tables below. stream.tests checks that ordinary numbers are read in batches, and test/large.sh times tens of millions of coordinates and reads a line of 2 GB.
+- **Tests check the built vector code,** since the proofs are about the source. test/large.sh compares it with the one-at-a-time path, with and without AVX-512, as far as its machine has those instructions.
+- **Scripts check that your program can be released.** test/importer.sh releases and runs both examples on this page. The scripts in slow/ release programs that claim `never panics` from an empty cache, and prove the package without its saved searches. They take minutes, so `stet test --scripts` doesn't run them.
+
+The tests also compare answers and refusals with slow models that share no code with the package or its definitions (tests/plain*.tests). They try numbers of every shape, the midpoints between doubles, made-up layouts, damaged files and every cut of some short texts.
+
+## Numbers
+A number has this syntax, and may have any length.
+
+    number = [sign] (digits ["." [digits]] | "." digits) [("e" | "E") [sign] digits]
+    sign   = "+" | "-"
+
+White space is a space, tab, line feed, vertical tab, form feed or carriage return. A number that's too large gives an infinity, and one that's too small gives a zero, each with its sign. `inf`, `nan`, hexadecimal and digit separators are refused. If a file also has words or fixed columns, read it as records. If it has commas, slice out each field and pass it to `parse`.
+
+This program reads one number, and then a stream of them from chunks that are cut inside numbers.
 
 ```stet
 import local/doubles
 
 fn main() {
-  // This parses one number, from a Str or any slice of bytes.
   Console.print("{doubles.parse("-6.504")}")
+  _ = doubles.parse("1.2.3") catch e { Console.print("{e}") }
 
-  // A stream takes chunks that may be cut anywhere, even inside a number.
   var stream = doubles.Stream(), values = List<F64>()
   for chunk in ["11.104 6.1", "34 -6.504\n1e", "3"] {
     stream.push(chunk, value => values.push(value))
@@ -18,24 +94,12 @@ fn main() {
 
   stream.finish(value => values.push(value))  // Without this, the last number would be lost.
   Console.print("{values}")
-
-  _ = doubles.parse("1.2.3") catch e { Console.print("{e}") }
-
-  // A stream of records gives the wanted numbers of each line together. This is an XYZ file.
-  var atoms = doubles.RecordStream(doubles.Layout([:word(2), :word(3), :word(4)], skip: 2))
-  for chunk in ["2\nwater\nO 0 0 0.1", "17\nH 0 0.757"] {
-    atoms.push(chunk, (line, xyz) => Console.print("line {line}: {xyz}"))
-  }
-
-  atoms.finish((line, xyz) => Console.print("line {line}: {xyz}")) catch e { Console.print("{e}") }
 }
 ```
 ```text
 -6.504
-[11.104, 6.134, -6.504, 1000]
 malformed number: found '.' at byte 3
-line 3: [0, 0, 0.117]
-line 4, word 4: missing number: found the end of the line at offset 29
+[11.104, 6.134, -6.504, 1000]
 ```
 
 | Call | What it does |
@@ -47,19 +111,17 @@ line 4, word 4: missing number: found the end of the line at offset 29
 
 Each fails with `Malformed { position, found }`. `position` is the offset, from 0 at the start of the whole input, of the first byte that no number could have there. `found` is that byte, or none if the input ended too soon. A stream visits all the numbers before a malformed one, and then stays failed. A visitor can't fail, so it has to catch its own failures.
 
-## Syntax
-    number = [sign] (digits ["." [digits]] | "." digits) [("e" | "E") [sign] digits]
-    sign   = "+" | "-"
-
-White space is a space, tab, line feed, vertical tab, form feed or carriage return. A number that's too large gives an infinity, and one that's too small gives a zero, each with its sign. `inf`, `nan`, hexadecimal and digit separators are refused. If a file also has words or fixed columns, read it as records. If it has commas, slice out each field and pass it to `parse`.
-
 ## Records
+These calls read a few numbers from each line of a file.
+
 | Call | What it does |
 |-|-|
 | `Layout(fields, beginnings, skip, power)` | Says which lines are records, where their numbers are, and what power of ten to multiply them by. The last three are optional. |
 | `RecordStream(layout)` | Makes a stream, which allocates nothing after that. |
 | `stream.push(chunk, visit)` | Calls `visit` for each record whose line ends in the chunk, with the line's number and the wanted numbers in the layout's order. |
 | `stream.finish(visit)` | Ends the input, and reads the last line if that has no ending. |
+
+These are the layouts of the usual formats.
 
 | Format | Layout |
 |-|-|
@@ -76,20 +138,23 @@ White space is a space, tab, line feed, vertical tab, form feed or carriage retu
 - **mmCIF.** Rows are only known by their beginning. A table with no `group_PDB` column gives no atoms, a second row on a line is lost, and a row inside a text field is counted.
 - **A compressed file** can give no atoms, so unpack it first.
 
+### Lines
 A line ends at a line feed, a carriage return, a carriage return and then a line feed, or the input's end. Endings may be mixed, and two carriage returns and then a line feed end two lines. If a chunk ends in a carriage return, that same `push` hands over the line's record or refuses it.
 
 If the input's first three bytes are a byte-order mark (EF BB BF), they're no part of line 1, whose columns, words and beginning start after them. Offsets still count them. A mark anywhere else, a second one or part of one is ordinary bytes, and `parse` and streams of plain numbers refuse a mark.
 
-All lines count, from 1. The first `skip` lines aren't records, and nor is one that's empty or all white space. Lines that aren't records, and the unwanted parts of records, may hold any bytes. Lines and numbers may have any length.
+All lines count, from 1. The first `skip` lines aren't records, and nor is one that's empty or all white space. Lines that aren't records, and the unwanted parts of records, may hold any bytes. Lines may have any length.
 
 If there are any `beginnings`, a record starts with one, byte for byte. In a layout of words, a line is also a record if a beginning follows all the white space at its start, so mmCIF rows may be indented. A header line that starts with `ATOM`, such as `ATOMIC MODEL`, is taken for a record and refused, whether or not it's indented. To avoid that, `skip` the header's lines.
 
+### Fields and units
 A layout wants one to sixteen fields, in any order, all of one kind:
 - `:columns(first, last)` are bytes of the line, from 1. They hold one number, with optional white space around it, and may touch the next field. The field is missing if the line doesn't reach `last`.
 - `:word(place)` counts words from 1, with white space between them. A word that starts with `'` or `"` runs through the next such quote that white space follows, or else to the line's end. A wanted word has to be an unquoted number, and is missing if the line has too few.
 
 Each wanted number is handed over multiplied by ten to the layout's `power`, which is a whole number from -30 to 30, or 0 if it's left out. So -1 turns ångströms into nanometres, 2 into picometres and -10 into metres. You get the double that's nearest to the exact product: `1.1` with the power 2 gives 110, where multiplying its double by 100 gives 110.00000000000001. A zero keeps its sign. `parse` and streams of plain numbers take no power.
 
+### Refusals
 `Layout` fails with a `BadLayout` if it breaks those rules, if fields are backward, overlapping or repeated, if a beginning is empty or holds a line feed or carriage return, if `skip` is negative, or if `power` is out of range.
 
 `push` and `finish` fail with `BadRecord { line, field, flaw, offset }`, where `offset` counts from 0 in the whole input.
@@ -111,7 +176,7 @@ demo/main.stet streams x, y and z from standard input, and prints the box around
     printf '1\nwater\nO 0 0 0.117\n' | tmp/demo xyz power -1
 
 ## Speed
-bench/main.stet reads made-up coordinates from memory: streams in chunks of 64 KiB, PDB lines a field at a time, and files of records. Its argument is how many millions make a tenth of the usual load.
+bench/main.stet times made-up coordinates from memory, in chunks of 64 KiB. Its argument scales the load.
 
     stet build bench/main.stet -o tmp/bench
     tmp/bench 30
@@ -143,9 +208,11 @@ These are for records, in nanoseconds a number, with three numbers to an atom. T
 | mmCIF, with three places | 61 | 60 |
 | XYZ, with six places in padded columns | 51 | 51 |
 
-Words are slower than columns, since they're counted a byte at a time, and a power adds nothing to their time that can be measured. Slicing by hand comes down to 13 if each line's coordinates have the same widths as the last one's.
+Words are slower than columns, since they're counted a byte at a time, and a power adds nothing to their time that can be measured.
 
 ## How it works
+The public calls are in doubles.stet and its two parts: stream.stet has `Stream`, and records.stet has `RecordStream`. The main claims are there too, and in proved.stet, src/layouts.stet and src/transcripts.stet.
+
 | Module in src/ | Its job |
 |-|-|
 | batch | Finds a few hundred of a stream's numbers, has them read eight at a time, and declines them all if any is unusual. |
@@ -156,66 +223,10 @@ Words are slower than columns, since they're counted a byte at a time, and a pow
 | packed, lanes | Check and combine eight digits at a time in a 64-bit word, and in eight such words side by side. |
 | rounding, powers | Multiply by a 128-bit power of five, from a table that's computed at build time, and read the double off the top bits. |
 | significand, natural | Keep the first 779 digits, and settle a doubtful rounding with long integers on the stack. |
-| layouts | Checks a layout. records.stet, beside doubles.stet, splits chunks into lines for it. |
+| white_space, endings | Say which bytes are white space, and find where a line ends. |
+| layouts | Checks a layout, and says whether a line has one of its beginnings. |
 | whole_line | Reads a record whose line is all in one chunk, and declines it if anything is unusual. |
 | line_reader, field_reader | Read what's left, a piece at a time: lines that a chunk's end cuts, and those with long numbers or faults. |
 | word_finder | Counts a line's words, for both of those. |
 
-A layout's power is added to each number's exponent before that's rounded, on every path.
-
-These modules never run. They give the claims their meaning, and src/proofs/ has the lemmas.
-
-| Module in src/ | What it defines |
-|-|-|
-| exact | The nearest double to `digits * 10^tens`, in whole numbers of any size. |
-| numerals, syntax, grammar | Which texts are numbers, and what each is worth. |
-| spacing | What a stream makes of its bytes, one at a time. |
-| findings, lines, transcripts | What a field holds, what a line gives, and what a stream of records makes of its bytes. |
-| tags | Where a batch's numbers start and end, and why lengths that add up mean that each was read whole. |
-| floats | The two facts about floats that the proofs suppose. |
-| visits | A record, for proofs alone, of what a visitor has been given. |
-
-## What's proved
-These hold for input of any length, within the limits under "Where the proofs stop". The main claims are in doubles.stet, records.stet, proved.stet and src/layouts.stet.
-
-One number:
-- **`parse` accepts just the syntax above.** Otherwise it names the first byte that no number could have there, or the end of the text.
-- **It returns the nearest double,** with ties going to even, including subnormals, overflow and the sign of a zero.
-- **It reads a PDB coordinate by its shortcut,** if that has three places, five to eight bytes and no plus or exponent.
-
-Streams:
-- **A stream of numbers visits the nearest double to each,** once and in order, up to the first malformed one. It names the byte where that went wrong. White space never loses a number or joins two.
-- **A stream of records visits each record before the first refusal, and nothing else.** Each comes once, whole and in order, with its line's number. A refusal names the line's earliest fault, and the leftmost field on a tie.
-- **Each number comes from the columns or the word that the layout names,** on its own line. If they hold anything else but white space, the record is refused.
-- **A file gives the same records whichever endings its lines have,** with the same line numbers. Of a refusal, only the offset can differ.
-- **It gives the same records with one byte-order mark as with none.** A refusal is the same too, but three bytes later.
-- **Indenting a record of words doesn't lose it,** change its numbers or get it refused, if it had no white space at its start.
-- **Cuts between chunks make no difference,** to the numbers, the records or a refusal.
-- **A stream that has refused its input stays failed.** Every later `push` and `finish` fails in the same way.
-
-Layouts:
-- **A layout is refused if it breaks the rules above, and only then.** Making one never panics.
-- **A power converts every number of every record exactly once.** You get the nearest double to the written number times ten to that power, with the written sign, even for a zero. With the power 0, that's what `parse` gives.
-- **A power never changes which records are visited, or a refusal.**
-
-All reading:
-- **Reading numbers or records never panics, allocates or loops forever.** Making a layout or a stream of records does allocate, and a stream panics if it's given more than 2^56 bytes. `stet check` lists guards that stay in the code, but reading can't make one fail.
-
-### Where the proofs stop
-- **Nothing checks that a layout suits your file.** If x isn't in the word that you named, you get whatever number is. A number that overflows its columns may be cut short, and a line with a stray byte before `ATOM` isn't a record, unless that's an indent or a mark that the rules above allow. You may get no refusal for any of these, or for the limits beside the table of layouts.
-- **Two facts about the processor's floats are only tested** (src/floats.stet). Converting a 64-bit whole number gives the nearest double, and multiplying by a power of two is exact within the normal range. IEEE 754 requires both, but the prover can't follow them. The value that `parse` returns rests on them, and so does what a stream visits and first refuses. What `parse` refuses doesn't, and nor do panics, allocation or ending.
-- **The last step, of calling your visitor, is only tested.** The proofs follow each number or record as far as a small function that calls it (src/visits.stet). Tests check that `parse_each`, `push` and `finish` pass your visitor there, and that it's called once each time.
-- **The streams' rules are proved with this project's own visitors,** such as one that adds the numbers up. Yours may still panic, allocate or run forever.
-- **That nothing is allocated is checked in this project's native build,** and not in your program or for JavaScript.
-- **Your own proofs can use only some of this.** `claim never panics` can be proved, and your program released, if your function reads one number with `parse`, a text with `parse_each`, a `Stream` or a `RecordStream`. From an empty cache, that release takes a minute or two. If it may push more than 2^56 bytes, as a loop over any count of chunks may, write `claim never panics except [doubles.positions_ran_out]`. A module that says `must not panic` can't call the package.
-
-## What's only tested
-- **That a stream uses batches.** The proofs would still hold if it never did. doubles.tests checks that batches read at least 95% of an ordinary file, in each of six formats, and are taken up again after unusual text. src/batch.tests checks that a fixed count of places gets the faster reader.
-- **The built vector code.** The proofs are about the source. test/large.sh makes optimized builds with and without AVX-512, and compares each one's batches with the one-at-a-time path on 10,000 files. It fails unless batches read at least 4 million of their numbers, and are the faster path. It can only try the instructions that its machine has.
-- **Speed and real sizes.** test/large.sh reads 50 million coordinates, and fails if a billion would take over five minutes in a style from the first table's first seven rows, or half an hour in another. It also streams one number with a billion digits. For records, it reads 10 million numbers in each format, with the half-hour limit, and a line of 2 GB, and fails if a PDB file is read faster by hand, or takes over half as long again in nanometres or with other line endings. No test checks the times in the tables above, or that a layout with no power is as fast as before there were powers.
-- **That quoted words and a field's faults are as described above.** The code is proved to follow a definition of them (src/findings.stet), but that definition is only tested. The tests compare streams with a slow reader that splits whole lines and words (tests/plain_records.tests), on made-up layouts and damaged files.
-- **Which reason a bad layout is given,** the wording of every refusal, that a power that's left out is 0, and the demo.
-- **That a program can import the package** and release the example above, without proving the package again (test/importer.sh).
-- **That a program can claim `never panics` around each of the four readers,** and be released from an empty cache (slow/importer_claims.sh). An importer doesn't get the searches that are saved in proofs/found/, so slow/unaided_proofs.sh checks that no proof needs them. Each takes minutes, and `stet test --scripts` runs neither.
-
-Apart from the proofs, the tests compare answers and refusals with a slow exact method that shares no code with the package or its definitions (tests/plain.tests). They try numbers of every shape, the midpoints between doubles, damaged numbers and every cut of some short texts.
+The other modules give the claims their meaning, and src/proofs/ has the lemmas. exact defines the nearest double, and numerals, syntax and grammar say which texts are numbers. spacing says what a stream of numbers makes of its bytes, and findings, lines and transcripts do so for records. tags says where a batch's numbers start and end, floats has the two facts that the proofs suppose, and visits records what a visitor has been given.
