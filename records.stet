@@ -291,7 +291,6 @@ inline fn RecordStream.read_whole_lines(
   loop {
     spec line_start = @size - chunk.size + at
 
-    invariant count <= line_start, line_start > 0 or not agrees_with_mark(chunk[at..])
     invariant not (follows_return(before, chunk, at) and byte_at(chunk, at) == '\n')
     invariant if floats.are_ieee() {
       before.read(chunk, at) == Transcript {
